@@ -1,0 +1,71 @@
+fn mistake_in(text: Str) -> Text {
+  _ = parse(text) catch mistake { return "{mistake.line else 0}: {mistake.message}" }
+  "accepted"
+}
+
+test "a job with every kind of line" {
+  text = """
+    # A comment
+    blade 3
+    keep 250
+
+    wood White  oak
+    stock 3050 2440 3050
+    2 x 720 Door #2
+    grain Fronts
+      1 x 450 Left
+      2 x 600
+    end
+    1 x 90 Block
+    """
+  pieces: List<Piece> = [
+    Piece { label: "Door #2", length: 720 },
+    Piece { label: "Door #2", length: 720 },
+    Piece { label: "Left", length: 450, grain: Grain { group: "Fronts", position: 1 } },
+    Piece { label: "", length: 600, grain: Grain { group: "Fronts", position: 2 } },
+    Piece { label: "", length: 600, grain: Grain { group: "Fronts", position: 3 } },
+    Piece { label: "Block", length: 90 },
+  ]
+  expect parse(text).shop == Shop { blade: 3, keep: 250 }
+  expect parse(text).woods == [Wood { name: "White oak", stock: [3050, 2440], pieces }]
+}
+
+test "a wood that's named again, in any case, is the same wood" {
+  woods = parse("blade 0\nwood Oak\n1 x 5\nwood Ash\n1 x 6\nwood Elm\nwood OAK\n1 x 7").woods
+  expect woods.map(wood => "{wood.name} {wood.pieces.size}") == ["Oak 2", "Ash 1"]
+}
+
+test "a file from a Windows editor is read" {
+  expect parse("\u{feff}blade 3\r\nwood Oak\r\n1\tx\t5\r\n").shop == Shop { blade: 3, keep: 300 }
+}
+
+test "a length has to be whole and in range" {
+  word = each("0", "-5", "7.5", "30001", "720mm", "99999999999999999999")
+  start = each("1 x", "stock", "keep")
+  expect mistake_in("wood Oak\n{start} {word}")
+    == "2: expected whole millimeters from 1 to 30000, but found \"{word}\""
+}
+
+test "each mistake is reported with its line" {
+  expect mistake_in("") == "0: the saw blade's width is missing, as in \"blade 3\""
+  expect mistake_in("blade 3\nwood Oak") == "0: there are no pieces to cut"
+  expect mistake_in("blade 3.2")
+    == "1: expected whole millimeters from 0 to 1000 (round a fraction up)"
+  expect mistake_in("blade 3\n\nblade 3") == "3: \"blade\" is given twice"
+  expect mistake_in("keep 3\nkeep 3") == "2: \"keep\" is given twice"
+  expect mistake_in("1 x 5") == "1: name the wood first, as in \"wood Oak\""
+  expect mistake_in("stock 5") == "1: name the wood first, as in \"wood Oak\""
+  expect mistake_in("wood") == "1: a name is missing"
+  expect mistake_in("wood \u{1b}[2J") == "1: the line has a control character"
+  expect mistake_in("wood Oak\n0 x 5") == "2: expected a count from 1 to 30000, but found \"0\""
+  expect mistake_in("wood Oak\n30000 x 5\n1 x 5") == "3: one wood can have at most 30000 pieces"
+  expect mistake_in("wood Oak\n4 720 Stile").starts_with("2: expected COUNT x MM LABEL")
+}
+
+test "a grain group holds pieces of one wood, and has to end" {
+  expect mistake_in("wood Oak\ngrain A\n1 x 5") == "2: this grain group has no \"end\""
+  expect mistake_in("wood Oak\ngrain A\n1 x 5\nwood Ash") == "4: expected a piece or \"end\""
+  expect mistake_in("grain A\ngrain B") == "2: expected a piece or \"end\""
+  expect mistake_in("grain A\nend") == "2: the grain group has no pieces"
+  expect mistake_in("end") == "1: there's no grain group to end"
+}

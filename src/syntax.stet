@@ -1,0 +1,53 @@
+// The lines, names and numbers that job files and rack files have in common.
+import unicode
+import ./job { Count, Length, max_count, max_length }
+
+// A mistake in the file as a whole has no line.
+pub data Mistake { line: Int?, message: Text }
+
+// A line that isn't blank or a comment.
+pub data Line { number: Int, words: List<Str> }
+
+// A line such as "4 x 720 Door stile". The label may be empty.
+pub data Entry { count: Count, length: Length, label: Text }
+
+pub fn lines(text: Str) -> List<Line> {
+  var found = List<Line>()
+  for index, content in text.trim_prefix("\u{feff}").lines() {
+    line = Line { number: index + 1, words: unicode.words(content) }
+    first = line.words.first() else continue
+    if first.starts_with("#") { continue }
+    if line.words.any(word => word.char_list().any(char => char.is_unsafe_to_print())) {
+      fail line.mistake("the line has a control character")
+    }
+
+    found.push(line)
+  }
+
+  found
+}
+
+pub fn Line.mistake(self, message: Str) -> Mistake { Mistake { line: @number, message } }
+
+// Returns the words after the keyword.
+pub fn Line.name(self) -> Text {
+  if @words.size < 2 { fail @mistake("a name is missing") }
+  @words[1..].join(" ")
+}
+
+pub fn Line.length(self, word: Str) -> Length {
+  if word.parse_digits(10) is some(number) and Length.of(number) is some(length) { return length }
+  fail @mistake("expected whole millimeters from 1 to {max_length}, but found \"{word}\"")
+}
+
+// Returns none if the line is of another kind.
+pub fn Line.entry(self) -> Entry? {
+  [digits, "x", length, ..] = @words else return none
+  if digits.parse_digits(10) is some(number) and Count.of(number) is some(count) {
+    return Entry { count, length: @length(length), label: @words[3..].join(" ") }
+  }
+
+  fail @mistake("expected a count from 1 to {max_count}, but found \"{digits}\"")
+}
+
+pub fn Line.lacks_wood(self) -> Mistake { @mistake("name the wood first, as in \"wood Oak\"") }
