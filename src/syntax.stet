@@ -43,6 +43,7 @@ pub fn Line.length(self, word: Str) -> Length {
 // Returns none if the line is of another kind.
 pub fn Line.entry(self) -> Entry? {
   [digits, "x", length, ..] = @words else return none
+  if digits == "wood" or digits == "grain" { return none }  // A name can begin with "x".
   if digits.parse_digits(10) is some(number) and Count.of(number) is some(count) {
     return Entry { count, length: @length(length), label: @words[3..].join(" ") }
   }

@@ -1,0 +1,22 @@
+test "a rack is written longest first, with equal lengths counted together" {
+  rack = parse("# Bay 1\nwood Oak\n1 x 400\n1 x 900\nwood Elm\nwood Ash\n1 x 5\nwood oak\n2 x 400")
+  expect rack.file_text() == "wood Oak\n1 x 900\n3 x 400\n\nwood Ash\n1 x 5\n"
+  expect rack.lengths("OAK") == [900, 400, 400, 400]
+  expect rack.lengths("Teak").is_empty()
+}
+
+test "what's written reads back the same" (oak: List<Length>, ash: List<Length>) {
+  var rack = Rack.new()
+  rack.set_lengths("White oak", oak)
+  rack.set_lengths("x 2", ash)  // "wood x 2" mustn't be taken for COUNT x MM.
+  again = parse(rack.file_text())
+  expect again.lengths("White oak").sorted() == oak.sorted()
+  expect again.lengths("x 2").sorted() == ash.sorted()
+}
+
+test "mistakes are reported with their lines" {
+  expect parse("1 x 400") fails syntax.Mistake { line: 1, .. }
+  expect parse("wood Oak\n400") fails syntax.Mistake { line: 2, .. }
+  expect parse("wood Oak\n1 x 400 500") fails syntax.Mistake { line: 2, .. }
+  expect parse("wood Oak\n30000 x 400\n1 x 5") fails syntax.Mistake { line: 3, .. }
+}
