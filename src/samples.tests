@@ -1,10 +1,67 @@
 // Jobs that several modules' tests share.
-import ./job { Length }
+import ./job { Grain, Length, Piece, Shop, Wood }
 import ./job_file
 import ./problem { Problem }
+import ./rack
+
+const kitchen_job: [u8] = embed "../examples/kitchen.job"
+const kitchen_rack: [u8] = embed "../examples/rack.txt"
 
 // Reads the lines of one wood, for a 3 mm blade and the default keep length of 300 mm.
 pub fn problem_of(lines: Str, leftovers: [Length] = []) -> Problem {
   order = job_file.parse("blade 3\nwood Oak\n{lines}")
   Problem.new(order.shop, order.woods[0], leftovers)
+}
+
+pub fn kitchen_problems() -> List<Problem> {
+  kitchen = job_file.parse(kitchen_job.utf8_lossy())
+  leftovers = rack.parse(kitchen_rack.utf8_lossy())
+  kitchen.woods.map(wood => Problem.new(kitchen.shop, wood, leftovers.lengths(wood.name)))
+}
+
+// A generated length is a small number of units, so that ties and exact fits are common. The
+// largest scale reaches the longest board and the widest blade.
+pub type Units = Int where 1 <= it <= 40
+
+pub table Scale | unit: Int | blade: Int {
+  tiny          | 1         | 2
+  knife         | 7         | 0
+  usual         | 61        | 3
+  huge          | 750       | 1000
+}
+
+// A piece that `is_matched` joins the grain group of the one before it, or else starts one.
+pub data Part { units: Units, is_matched: Bool }
+
+pub data Sample {
+  scale: Scale,
+  keep: Units,
+  stock: List<Units>,
+  rack: List<Units>,
+  parts: List<Part>,
+}
+
+pub fn Sample.shop(self) -> Shop { Shop { blade: @scale.blade, keep: @keep * @scale.unit } }
+
+pub fn Sample.leftovers(self) -> List<Length> { @rack.map(units => units * @scale.unit) }
+
+// Pieces are measured in thirds of a unit, so that several fit on most boards.
+pub fn Sample.wood(self) -> Wood {
+  var pieces = List<Piece>(), position = 0
+  for index, part in @parts {
+    position = if part.is_matched { position + 1 } else { 0 }
+    var piece = Piece { label: "p{index}", length: (part.units * @scale.unit).ceil_div(3) }
+    if part.is_matched {
+      piece.grain = Grain { group: "g{index + 1 - position}", position }
+    }
+
+    pieces.push(piece)
+  }
+
+  Wood { name: "Oak", stock: @stock.map(units => units * @scale.unit), pieces }
+}
+
+// Returns none if a run is too long for every board, as such a job never reaches a packer.
+pub fn Sample.problem(self) -> Problem? {
+  Problem.new(@shop(), @wood(), @leftovers()) catch _ { return none }
 }
