@@ -126,28 +126,45 @@ fn Batch.buy(edit self, problem: Problem, lane: Lane, size: Span) -> u16? {
   u16(place)
 }
 
-// Returns each lane's unusable waste, or none if it ran out of boards.
-pub simd fn Batch.wastes(self, problem: Problem) -> List<Int?> {
-  blade = u16(problem.shop.blade)
-  worth_keeping = u16(problem.shop.keep + problem.shop.blade)
-  var taken = [u32(0); lane_count]
-  for place, spans in @boards {
-    rooms = @rooms[place]
-    for lane in 0..lane_count {
-      // Spans and rooms both include one blade more than the wood that's there.
-      spared = if rooms[lane] >= worth_keeping { rooms[lane] } else { blade }
-      taken[lane] += if rooms[lane] == spans[lane] { 0 } else { u32(spans[lane] -% spared) }
-    }
-  }
+// `bought` is the length of the new boards that were used.
+pub data Cost { waste: Int, bought: Int }
 
+// Returns each lane's cost, or none if it ran out of boards.
+pub fn Batch.costs(self, problem: Problem) -> List<Cost?> {
+  blade = u16(problem.shop.blade)
+  first_new = problem.rack.size
+  taken = used_length(@boards, @rooms, blade, u16(problem.shop.keep + problem.shop.blade))
+  bought = used_length(@boards[first_new..], @rooms[first_new..], blade, u16.max_value())
   List.filled_by(lane_count, lane => {
-    if @is_stuck[lane] { none } else { some(Int(taken[lane]) - problem.total_length) }
+    cost = Cost { waste: Int(taken[lane]) - problem.total_length, bought: bought[lane] }
+    if @is_stuck[lane] { none } else { some(cost) }
   })
 }
 
+// Adds up the lengths of the boards that were cut, less the offcuts of those whose room is at least
+// `kept_room`.
+simd fn used_length(boards: [Row], rooms: [Row], blade: u16, kept_room: u16) -> [u32; lane_count] {
+  require boards.size == rooms.size
+
+  var total = [u32(0); lane_count]
+  for place, spans in boards {
+    for lane in 0..lane_count {
+      // A span and a room both have one blade added. Nothing wraps: a room is at most its span, and
+      // there are fewer than 2^16 boards.
+      room = rooms[place][lane]
+      spared = if room >= kept_room { room } else { blade }
+      used = if room == spans[lane] { 0 } else { spans[lane] -% spared }
+      total[lane] = total[lane] +% u32(used)
+    }
+  }
+
+  total
+}
+
 pub fn Batch.packing(self, problem: Problem, lane: Lane) -> Packing? {
+  cost = try @costs(problem)[lane]
   Packing {
-    waste: try @wastes(problem)[lane],
+    waste: cost.waste,
     boards: @boards[..@board_counts[lane]].map(row => row[lane]),
     homes: @homes.map(row => row[lane]),
   }

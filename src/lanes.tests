@@ -24,7 +24,7 @@ test "the longest and shortest lengths don't overflow a lane" (first_seed: Seed)
 test "a lane that runs out of boards doesn't disturb the others" {
   // It only fits as 500 + 490 and 400 + 300.
   problem = problem_of("1 x 500\n1 x 490\n1 x 400\n1 x 300", [1000, 710])
-  wastes = pack(problem, 0).wastes(problem)
-  expect wastes.has(none) and wastes.has(20)
+  costs = pack(problem, 0).costs(problem)
+  expect costs.has(none) and costs.has(Cost { waste: 20, bought: 0 })
   expect_same_as_plain(problem, 0)
 }

@@ -1,0 +1,46 @@
+import ./plain
+import ./samples { Sample, kitchen_problems, problem_of }
+
+// This covers part of one batch, whole batches and a ragged end.
+type FewTries = Int where 1 <= it <= 70
+
+fn new_wood(problem: Problem, packing: Packing) -> Int {
+  var total = 0
+  for place in problem.rack.size..packing.boards.size {
+    if packing.homes.has(u16(place)) { total += Int(packing.boards[place]) - problem.shop.blade }
+  }
+
+  total
+}
+
+fn plain_best(problem: Problem, tries: Tries) -> Winner? {
+  var tried = List<Winner>()
+  for seed in 0..tries {
+    if plain.pack(problem, u32(seed)) is some(packing) {
+      tried.push(Winner { seed: u32(seed), packing })
+    }
+  }
+
+  tried.min_by(one => (one.packing.waste, new_wood(problem, one.packing), one.seed))
+}
+
+test "it picks what a plain search picks" (sample: Sample, tries: FewTries) {
+  if sample.problem() is some(problem) { expect best(problem, tries) == plain_best(problem, tries) }
+}
+
+test "of plans with equal waste, the one that buys less wins" {
+  expect best(problem_of("stock 1000 3000\n1 x 500"), 64)?.packing.boards == [1003]
+}
+
+test "there's no winner if the rack is too small" {
+  expect best(problem_of("2 x 900", [1000]), 64) is none
+}
+
+test "on a real kitchen, it wastes less than best fit, and buys at most one board more" {
+  for problem in kitchen_problems() {
+    textbook = plain.pack(problem, 0) else panic("the kitchen has stock")
+    winner = best(problem, 256) else panic("the kitchen has stock")
+    expect winner.packing.waste < textbook.waste
+    expect new_wood(problem, winner.packing) <= new_wood(problem, textbook) + 2440
+  }
+}
