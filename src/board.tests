@@ -1,5 +1,6 @@
 fn board_of(length: Length, lengths: [Length]) -> Board {
-  lay_out(:new, length, lengths.map(each => Piece { label: "", length: each }), 3)
+  pieces = List.filled_by(lengths.size, index => Piece { index, label: "", length: lengths[index] })
+  lay_out(:new, length, pieces, 3)
 }
 
 const shop = Shop { blade: 3, keep: 300 }

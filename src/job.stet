@@ -16,7 +16,8 @@ pub data Shop { blade: Blade, keep: Length }
 // A piece's place in a grain-matched group. The first has position 1.
 pub data Grain { group: Text, position: Int }
 
-pub data Piece { label: Text, length: Length, grain: Grain? = none }
+// `index` is the piece's place in its wood's list, and tells apart pieces that look alike.
+pub data Piece { index: Size, label: Text, length: Length, grain: Grain? = none }
 
 // `stock` has the lengths in which new boards can be bought.
 pub data Wood { name: Text, stock: List<Length> = [], pieces: List<Piece> = [] }

@@ -80,7 +80,7 @@ fn Reader.add_pieces(edit self, line: Line, entry: syntax.Entry) {
   }
 
   for _ in 0..entry.count {
-    var piece = Piece { label: entry.label, length: entry.length }
+    var piece = Piece { index: wood.pieces.size, label: entry.label, length: entry.length }
     if edit @group is some(group) {
       group.size += 1
       piece.grain = Grain { group: group.name, position: group.size }

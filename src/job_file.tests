@@ -19,12 +19,12 @@ test "a job with every kind of line" {
     1 x 90 Block
     """
   pieces: List<Piece> = [
-    Piece { label: "Door #2", length: 720 },
-    Piece { label: "Door #2", length: 720 },
-    Piece { label: "Left", length: 450, grain: Grain { group: "Fronts", position: 1 } },
-    Piece { label: "", length: 600, grain: Grain { group: "Fronts", position: 2 } },
-    Piece { label: "", length: 600, grain: Grain { group: "Fronts", position: 3 } },
-    Piece { label: "Block", length: 90 },
+    Piece { index: 0, label: "Door #2", length: 720 },
+    Piece { index: 1, label: "Door #2", length: 720 },
+    Piece { index: 2, label: "Left", length: 450, grain: Grain { group: "Fronts", position: 1 } },
+    Piece { index: 3, label: "", length: 600, grain: Grain { group: "Fronts", position: 2 } },
+    Piece { index: 4, label: "", length: 600, grain: Grain { group: "Fronts", position: 3 } },
+    Piece { index: 5, label: "Block", length: 90 },
   ]
   expect parse(text).shop == Shop { blade: 3, keep: 250 }
   expect parse(text).woods == [Wood { name: "White oak", stock: [3050, 2440], pieces }]

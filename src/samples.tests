@@ -50,7 +50,7 @@ pub fn Sample.wood(self) -> Wood {
   var pieces = List<Piece>(), position = 0
   for index, part in @parts {
     position = if part.is_matched { position + 1 } else { 0 }
-    var piece = Piece { label: "p{index}", length: (part.units * @scale.unit).ceil_div(3) }
+    var piece = Piece { index, label: "p{index}", length: (part.units * @scale.unit).ceil_div(3) }
     if part.is_matched {
       piece.grain = Grain { group: "g{index + 1 - position}", position }
     }

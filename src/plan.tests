@@ -1,0 +1,77 @@
+import ./job_file
+import ./samples { Sample }
+
+fn plan_of(lines: Str, rack_text: Str, method: Method = :search(32)) -> Plan {
+  make(job_file.parse("blade 3\n{lines}"), rack.parse(rack_text), method)
+}
+
+// Follows the plan as a sawyer would, taking boards off the rack and putting offcuts back.
+test "any seed's plan can be cut, and leaves the rack that it says" (sample: Sample, seed: Seed) {
+  shop = sample.shop()
+  wood = sample.wood()
+  var before = Rack.new()
+  before.set_lengths(wood.name, sample.leftovers())
+  planned = make(Job { shop, woods: [wood] }, before, :replay([seed])) catch _ {
+    // A job is only refused if some run is longer than all the stock.
+    expect Problem.new(shop, wood, []) fails problem.TooLong { .. }
+    return
+  }
+
+  var on_rack = sample.leftovers(), labels = List<Text>()
+  for each in planned.woods[0].boards {
+    match each.source {
+      :rack => _ = on_rack.remove(on_rack.find(each.length) else panic("it isn't on the rack"))
+      :new => expect wood.stock.has(each.length)
+    }
+
+    var left: Int = each.length, previous = ""
+    for cut in each.cuts {
+      expect cut.start == each.length - left and cut.piece.length <= left
+      index = cut.piece.index
+      expect cut.piece == wood.pieces[index]
+      if index > 0 and sample.parts[index].is_matched and sample.parts[index - 1].is_matched {
+        expect previous == "p{index - 1}"
+      }
+
+      left -= cut.piece.length + shop.blade
+      previous = cut.piece.label
+      labels.push(cut.piece.label)
+    }
+
+    if left >= shop.keep { on_rack.push(left) }
+  }
+
+  expect labels.sorted() == wood.pieces.map(piece => piece.label).sorted()
+  expect planned.rack.lengths(wood.name).sorted() == on_rack.sorted()
+}
+
+test "a leftover is only used for its own wood, and other woods stay on the rack" {
+  planned = plan_of(
+    "wood Oak\nstock 1000\n1 x 500\nwood ash\n1 x 400",
+    "wood Elm\n1 x 500\nwood Ash\n1 x 400\n1 x 20",
+  )
+  expect planned.woods.map(wood => wood.boards[0].length) == [1000, 400]
+  expect planned.rack.file_text() == "wood Elm\n1 x 500\n\nwood Ash\n1 x 20\n\nwood Oak\n1 x 497\n"
+}
+
+test "a job that can't be cut is refused" {
+  expect plan_of("wood Oak\nstock 400\n1 x 500", "") fails :too_long("Oak", _)
+  expect plan_of("wood Oak\n2 x 500", "wood Oak\n1 x 600") fails :out_of_boards("Oak")
+  expect plan_of("wood Oak\nstock 600\n1 x 500", "", :replay([1, 2])) fails :wrong_seed_count(1)
+}
+
+test "the checks reject wrong plans" {
+  pieces = job_file.parse("blade 3\nwood Oak\ngrain A\n2 x 100\nend\n1 x 100").woods[0].pieces
+  expect cuts_each_piece_once(pieces, boards_of(pieces, [[2], [0, 1]]))
+  expect not cuts_each_piece_once(pieces, boards_of(pieces, [[0, 1]]))
+  expect not cuts_each_piece_once(pieces, boards_of(pieces, [[0, 1], [0]]))
+  expect not cuts_each_piece_once(pieces, boards_of(pieces, [[0, 1, 2], [2]]))
+  expect keeps_grain(boards_of(pieces, [[2, 0, 1]]))
+  expect not keeps_grain(boards_of(pieces, [[1, 0, 2]]))
+  expect not keeps_grain(boards_of(pieces, [[0, 2, 1]]))
+  expect not keeps_grain(boards_of(pieces, [[2, 0], [1]]))
+}
+
+fn boards_of(pieces: [Piece], layout: List<List<Int>>) -> List<Board> {
+  layout.map(indexes => board.lay_out(:new, 1000, indexes.map(index => pieces[index]), 3))
+}
