@@ -1,0 +1,114 @@
+// Prints a plan: cutting diagrams, labels, the updated rack and a summary.
+//
+// Boards are numbered through the whole job, and the mark "7.2" is board 7's second piece.
+import unicode
+import ./board { Board }
+import ./diagram
+import ./job { Length, Piece, Shop }
+import ./plan { Plan, WoodPlan }
+
+pub fn full_text(planned: Plan) -> Text {
+  [diagrams(planned), labels(planned), updated_rack(planned), summary(planned)].join("\n")
+}
+
+fn diagrams(planned: Plan) -> Text {
+  var text = "CUTTING DIAGRAMS\n{diagram.legend}\n"
+  lengths = planned.woods.flat_map(part => part.boards.map(each => each.length))
+  longest = lengths.max() else return text
+  each_board(planned, (number, wood, each) => {
+    source = match each.source {
+      :new => "new"
+      :rack => "from the rack"
+    }
+
+    text.add("\nBoard {number}: {wood}, {each.length} mm, {source}\n")
+    text.add("{diagram.draw(each, planned.shop, longest)}\n")
+    text.add(cut_table(number, each))
+    text.add("  {balance(each, planned.shop)}\n")
+  })
+
+  text
+}
+
+fn cut_table(number: Int, subject: Board) -> Text {
+  var rows = List<List<Text>>()
+  for at, cut in subject.cuts {
+    place = "{cut.start} to {cut.start + cut.piece.length}"
+    rows.push(["", mark(number, at), "{cut.piece.length} mm", place, description(cut.piece)])
+  }
+
+  unicode.format_table(rows, [:left, :left, :right, :right])
+}
+
+// Accounts for every millimeter of a board.
+fn balance(subject: Board, shop: Shop) -> Text {
+  usage = subject.usage(shop)
+  var text = "pieces {usage.pieces} + saw cuts {usage.sawdust}"
+  if usage.scrap > 0 { text.add(" + scrap {usage.scrap}") }
+  if usage.leftover > 0 { text.add(" + leftover {usage.leftover}") }
+  "{text} = {subject.length} mm"
+}
+
+fn labels(planned: Plan) -> Text {
+  var rows = List<List<Text>>()
+  each_board(planned, (number, wood, each) => {
+    for at, cut in each.cuts {
+      rows.push([mark(number, at), "{cut.piece.length} mm", wood, description(cut.piece)])
+    }
+  })
+
+  "LABELS\n{unicode.format_table(rows, [:left, :right])}"
+}
+
+fn updated_rack(planned: Plan) -> Text {
+  listing = planned.rack.file_text()
+  if listing.is_empty() { "UPDATED RACK\nIt's empty.\n" } else { "UPDATED RACK\n{listing}" }
+}
+
+fn summary(planned: Plan) -> Text {
+  var rows: List<List<Text>> = [["Wood", "Pieces", "Waste", "", "To rack", "New boards"]]
+  for part in planned.woods {
+    waste = part.boards.sum(each => each.usage(planned.shop).waste())
+    percent = 100.0 * F64(waste) / F64(part.boards.sum(each => each.length))
+    rows.push([
+      part.wood.name,
+      "{part.wood.pieces.size}",
+      "{waste} mm",
+      "{percent.to_fixed(1)}%",
+      "{part.boards.sum(each => each.usage(planned.shop).leftover)} mm",
+      shopping_list(part),
+    ])
+  }
+
+  """
+    SUMMARY
+    {unicode.format_table(rows, [:left, :right, :right, :right, :right])}
+    Waste is the cuts of a {planned.shop.blade} mm blade, and offcuts under {planned.shop.keep} mm.
+    Seed: {planned.woods.map(part => "{part.seed}").join("-")}
+
+    """
+}
+
+fn shopping_list(part: WoodPlan) -> Text {
+  lengths = part.boards.filter(each => each.source is :new).map(each => each.length).sorted()
+  if lengths.is_empty() { return "none" }
+  lengths.chunks_by(length => length).map(alike => "{alike.size} x {alike[0]}").join(", ")
+}
+
+// Visits each board with its number and its wood's name.
+fn each_board(planned: Plan, visit: fn(Int, Str, Board)) {
+  var number = 0
+  for part in planned.woods {
+    for each in part.boards {
+      number += 1
+      visit(number, part.wood.name, each)
+    }
+  }
+}
+
+fn mark(board_number: Int, cut_index: Int) -> Text { "{board_number}.{cut_index + 1}" }
+
+fn description(piece: Piece) -> Text {
+  grain = piece.grain else return piece.label
+  "{piece.label} (grain: {grain.group} #{grain.position})".trim_start()
+}
