@@ -1,7 +1,7 @@
 # Notes
 
 ## Open questions
-- **Should buying less wood count for more than wasting less?** The spec says to keep the plan with the least unusable waste, and a leftover that goes on the rack isn't waste. So the winner may buy more wood than another plan, and put the difference on the rack. The program follows the spec. To hold that in check, it takes a new board only while the boards in hand are too short in total, or when none has room for the next piece.
+- **Should buying less wood count for more than wasting less?** The spec says to keep the plan with the least unusable waste, and a leftover that goes on the rack isn't waste. So the winner may buy more wood than another plan, and put the difference on the rack. With stock of 2440 and 3050, a 2300 piece is cut from the 3050, since that leaves a leftover and no scrap. The program follows the spec. To hold that in check, it takes a new board only while the boards in hand are too short in total, or when none has room for the next piece. A higher `keep` also favors buying less.
 - **How short is "unusable"?** The spec doesn't say. A job sets it with `keep`, and otherwise it's anything under 300 mm.
 
 ## Rules that must always hold
@@ -12,3 +12,13 @@
 5. The updated rack is what I'll really have: the leftovers that weren't touched, and the new ones that are worth keeping.
 6. Of all the plans that were tried, I get the one with the least unusable waste.
 7. The plain version, given the winning seed, makes the same plan.
+
+## Other rules
+- Unusable waste is sawdust plus scrap. If two plans tie, the one that buys less length wins, and then the lower seed.
+- A piece that ends flush with its board needs no cut after it. If less than a blade's width is left, the last cut takes just that. Nothing is allowed for trimming a board's ends.
+- There's no limit on how many boards of a stock length can be bought. A board that gets no piece isn't bought.
+- Each wood is searched by itself, over the seeds from 0 up, so the same input always gives the same plan. The printed seed has a number for each wood that has pieces, in the job's order.
+- A wood's name is matched without regard to case or spacing, and naming it again adds to it.
+- A leftover that isn't touched stays on the rack, even if it's shorter than `keep` or its wood isn't in the job. A saved rack has no comments.
+- If any piece can't be placed, the whole job is refused. A job that depends on a nearly full rack can be refused though a way exists, and more tries may find it.
+- The rack is saved after the plan is printed, and isn't saved if printing fails.
