@@ -67,6 +67,8 @@ pub data Usage { pieces: Int, sawdust: Int, scrap: Int, leftover: Int }
 
 pub fn Board.usage(self, shop: Shop) -> Usage {
   claim result.pieces + result.sawdust + result.scrap + result.leftover == @length
+  claim result.pieces == @cuts.sum(cut => cut.piece.length)
+  claim result.scrap + result.leftover == @offcut
 
   // Nothing that's worth keeping is thrown away, and nothing shorter is kept.
   claim 0 <= result.scrap < shop.keep
