@@ -95,6 +95,15 @@ test "bad input exits with 2" with scenarios {
   })
 }
 
+test "a rack that can't be saved exits with 3" with scenarios {
+  with_tool(() => {
+    outcome = run_command("job --rack rack --tries 1 --save-rack gone/next")
+    expect outcome.exit_code == 3
+    expect outcome.stderr
+      == "cutlist: the rack wasn't saved: \"gone/next\": no such file or folder\n"
+  })
+}
+
 test "a reader that goes away ends the tool before the rack is saved" with scenarios {
   with_tool(() => {
     process = start_command("job --rack rack --tries 1 --save-rack next")
