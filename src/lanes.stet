@@ -4,13 +4,12 @@
 // All lanes place the same run at each step. Row b of `rooms` has the room that's left on board b
 // in every lane, so one pass down the rows finds each lane's best board, with masks and no
 // branches.
-import ./preferences { Preferences, Seed, tolerance_limit }
+import hint
+import cpu/simd512
+import ./lane_preferences { LanePreferences, Seeds }
+import ./preferences { tolerance_limit }
 import ./problem { Packing, Problem, Span }
-
-pub const lane_count = 32
-
-pub type Lane = Int where 0 <= it < lane_count
-type Row = [u16; lane_count]
+import ./rows { Lane, Mask, Row, all_lanes, each_lane, lane_count, lanes_where, only, row_of }
 
 // A board's rank is one number, and each kind of fit has its own range. Snug fits start at 0.
 const first_aimed: u16 = tolerance_limit
@@ -21,68 +20,62 @@ const no_fit: u16 = 0xffff
 // Lanes buy boards at different times. One that a lane doesn't have yet has no room, so nothing
 // fits.
 pub type Batch {
-  likes: List<Preferences>,
+  likes: LanePreferences,
   boards: List<Row>,
   rooms: List<Row>,
   homes: List<Row>,
-  board_counts: [Size; lane_count],
-  total_spans: [Int; lane_count],
-  is_stuck: [Bool; lane_count],
+  board_counts: Row,
+
+  // How much more wood each lane will buy before it's needed.
+  shortfalls: [i32; lane_count],
+
+  // The lanes that haven't run out of boards.
+  live: Mask = all_lanes,
 }
 
-// Lane k follows the seed `first_seed + k`.
-pub fn pack(problem: Problem, first_seed: Seed) -> Batch {
+pub fn pack(problem: Problem, seeds: Seeds) -> Batch {
   rack = problem.rack.map(span => [u16(span); lane_count])
   var batch = Batch {
-    likes: List.filled_by(lane_count, lane => Preferences.new(problem, first_seed +% u32(lane))),
+    likes: LanePreferences.new(problem, seeds),
     boards: rack,
     rooms: rack,
     homes: [],
-    board_counts: [rack.size; lane_count],
-    total_spans: [problem.rack.sum(span => Int(span)); lane_count],
-    is_stuck: [false; lane_count],
+    board_counts: [u16(rack.size); lane_count],
+    shortfalls: [i32(problem.total_size - problem.rack.sum(span => Int(span))); lane_count],
   }
 
+  each_lane(~batch.likes.buys_ahead, lane => { batch.shortfalls[lane] = 0 })
   for step in 0..problem.runs.size { batch.place(problem, step) }
   batch
 }
 
 simd fn Batch.place(edit self, problem: Problem, step: Size) {
+  simd512.enable()
   size = problem.runs[step].size
-  var wishes = Wishes {}
-  for lane in 0..lane_count {
-    if @total_spans[lane] < problem.total_size and @likes[lane].buys_ahead {
-      _ = @buy(problem, lane, size)
-    }
+  if lanes_where(lane => @shortfalls[lane] > 0) != 0 { @buy_ahead(problem, size) }
 
-    wishes.tolerance[lane] = @likes[lane].tolerance
-    wishes.roomy[lane] = @likes[lane].roomy
-    wishes.aim[lane] = @likes[lane].aim(problem, step)
-    wishes.mixer[lane] = @likes[lane].mixer(step)
+  wishes = Wishes {
+    tolerance: @likes.tolerance,
+    roomy: @likes.roomy,
+    aim: @likes.aims(problem, step),
+    mixer: @likes.mixers(step),
   }
 
   var homes = scan(@rooms, size, wishes)
-  for lane in 0..lane_count {
-    if homes[lane] == no_fit {
-      homes[lane] = @buy(problem, lane, size) else {
-        @is_stuck[lane] = true
-        continue
-      }
+  each_lane(lanes_where(lane => homes[lane] == no_fit), lane => {
+    if @buy(problem, lane, size) is some(place) {
+      homes[lane] = place
+    } else {
+      @live &= ~only(lane)
     }
+  })
 
-    @rooms[homes[lane]][lane] -= size
-  }
-
+  each_lane(@live, lane => { @rooms[homes[lane]][lane] -= size })
   @homes.push(homes)
 }
 
 // Each lane's preferences for one step.
-type Wishes {
-  tolerance: Row = [0; lane_count],
-  roomy: Row = [0; lane_count],
-  aim: Row = [0; lane_count],
-  mixer: Row = [0; lane_count],
-}
+type Wishes { tolerance: Row, roomy: Row, aim: Row, mixer: Row }
 
 // Returns each lane's best board for a run, or `no_fit`.
 simd fn scan(rooms: [Row], size: Span, wishes: Wishes) -> Row {
@@ -110,10 +103,23 @@ simd fn scan(rooms: [Row], size: Span, wishes: Wishes) -> Row {
   best_place
 }
 
+// The lanes that are still short of wood have bought a board at every step that had stock for it.
+// So they have the most boards, and the next one begins a row.
+simd fn Batch.buy_ahead(edit self, problem: Problem, size: Span) {
+  simd512.enable()
+  wanted = @likes.new_boards(problem, @boards.size, size) else return
+  spans = row_of(lane => if @shortfalls[lane] > 0 { wanted[lane] } else { 0 })
+  @boards.push(spans)
+  @rooms.push(spans)
+  @board_counts = row_of(lane => @board_counts[lane] + min(spans[lane], 1))
+  for lane in 0..lane_count { @shortfalls[lane] -= i32(spans[lane]) }
+}
+
 // Gives one lane a new board that can hold a run of `size`, and returns its place.
-fn Batch.buy(edit self, problem: Problem, lane: Lane, size: Span) -> u16? {
+simd fn Batch.buy(edit self, problem: Problem, lane: Lane, size: Span) -> u16? {
+  hint.no_inline()
   place = @board_counts[lane]
-  span = try @likes[lane].new_board(problem, place, size)
+  span = (try @likes.new_boards(problem, place, size))[lane]
   if place == @boards.size {
     @boards.push([0; lane_count])
     @rooms.push([0; lane_count])
@@ -122,8 +128,7 @@ fn Batch.buy(edit self, problem: Problem, lane: Lane, size: Span) -> u16? {
   @boards[place][lane] = span
   @rooms[place][lane] = span
   @board_counts[lane] += 1
-  @total_spans[lane] += span
-  u16(place)
+  place
 }
 
 // `bought` is the length of the new boards that were used.
@@ -137,7 +142,7 @@ pub fn Batch.costs(self, problem: Problem) -> List<Cost?> {
   bought = used_length(@boards[first_new..], @rooms[first_new..], blade, u16.max_value())
   List.filled_by(lane_count, lane => {
     cost = Cost { waste: Int(taken[lane]) - problem.total_length, bought: bought[lane] }
-    if @is_stuck[lane] { none } else { some(cost) }
+    if @live & only(lane) == 0 { none } else { some(cost) }
   })
 }
 

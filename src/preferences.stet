@@ -12,11 +12,11 @@ pub const always_snug: u16 = 0x7fff
 pub const tolerance_limit: u16 = 128
 
 // Which board to choose, of those that would still have plenty of room.
-type Taste = fullest | emptiest | scattered
+pub type Taste = fullest | emptiest | scattered
 
 pub type Preferences {
-  key: u32,
-  taste: Taste = :fullest,
+  pub readonly key: u32,
+  pub readonly taste: Taste = :fullest,
 
   // A fit is snug if it leaves at most this much room.
   pub readonly tolerance: u16 = always_snug,
@@ -29,8 +29,8 @@ pub type Preferences {
   pub readonly buys_ahead: Bool = false,
 
   // The stock length to try first, and how many times in 256 to stay with it.
-  favorite_stock: Int,
-  loyalty: Int = 256,
+  pub readonly favorite_stock: Int,
+  pub readonly loyalty: Int = 256,
 }
 
 pub fn Preferences.new(problem: Problem, seed: Seed) -> Preferences {
@@ -87,14 +87,19 @@ pub fn Preferences.new_board(self, problem: Problem, place: Size, size: Span) ->
   problem.stock[max(wanted, shortest)]
 }
 
-type Question = setup | aim | mixer | loyalty | stock
+pub type Question = setup | aim | mixer | loyalty | stock
 
 // Returns a random number below `limit`, or 0 if the limit is 0.
 inline fn draw(key: u32, question: Question, index: Size, limit: u16) -> Size {
-  counter = u32.wrap(index * Question.all.size + Int(question))
-  bits = mix(key +% (counter *% 0x9e37_79b9)) >> 16
-  (bits * u32(limit)) >> 16
+  (random_bits(key, salt(question, index)) * u32(limit)) >> 16
 }
+
+pub inline fn salt(question: Question, index: Size) -> u32 {
+  u32.wrap(index * Question.all.size + Int(question)) *% 0x9e37_79b9
+}
+
+// Returns 16 random bits.
+pub inline fn random_bits(key: u32, salted: u32) -> u32 { mix(key +% salted) >> 16 }
 
 // This is the finalizer of MurmurHash3.
 inline fn mix(value: u32) -> u32 {

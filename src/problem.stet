@@ -9,13 +9,15 @@ import ./job { Blade, Length, Piece, Shop, Wood, max_blade, max_length }
 
 // A length with one blade added.
 pub type Span = u16 where 1 <= it <= max_length + max_blade
+pub type WideSpan = u32 where 1 <= it <= max_length + max_blade
 
 // The run's pieces are `first..end` in the wood's list.
 pub data Run { first: Size, end: Size, size: Span }
 
 pub type Problem {
   pub readonly shop: Shop,
-  pub readonly runs: List<Run>,  // longest first
+  pub readonly runs: List<Run>,        // longest first
+  pub readonly sizes: List<WideSpan>,  // the runs' sizes alone, for a vector to gather
   pub readonly rack: List<Span>,
   pub readonly stock: List<Span>,  // shortest first
   pub readonly total_size: Int,    // of the runs
@@ -40,9 +42,11 @@ pub fn Problem.new(shop: Shop, wood: Wood, leftovers: [Length]) -> Problem {
     first = end
   }
 
+  runs.sort_by(run => -Int(run.size))
   Problem {
     shop,
-    runs: runs.sorted_by(run => -Int(run.size)),
+    runs,
+    sizes: runs.map(run => WideSpan(run.size)),
     rack: leftovers.map(length => span(length, shop.blade)),
     stock: wood.stock.sorted().map(length => span(length, shop.blade)),
     total_size: runs.sum(run => Int(run.size)),

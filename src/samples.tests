@@ -1,4 +1,5 @@
 // Jobs that several modules' tests share.
+import sim
 import ./job { Grain, Length, Piece, Shop, Wood }
 import ./job_file
 import ./problem { Problem }
@@ -17,6 +18,20 @@ pub fn kitchen_problems() -> List<Problem> {
   kitchen = job_file.parse(kitchen_job.utf8_lossy())
   leftovers = rack.parse(kitchen_rack.utf8_lossy())
   kitchen.woods.map(wood => Problem.new(kitchen.shop, wood, leftovers.lengths(wood.name)))
+}
+
+// Generates a job like a shop's, with dozens of boards, and lengths that mostly repeat.
+pub fn shop_problem() -> Problem {
+  var lines = "blade {sim.one_of([0, 3, 40])}\nkeep {sim.one_of([1, 300, 700])}\nwood Oak\n"
+  lines.add("stock {sim.one_of(["2440", "2440 3050", "1000 1001 1003 1500 1800 3660"])}\n")
+  for _ in 0..=Sim.below(24) {
+    lines.add("{sim.one_of([1, 1, 4, 25])} x {sim.one_of([20, 140]) + Sim.below(810)}\n")
+  }
+
+  leftovers = List.filled_by(Sim.below(40), _ => Length(100 + 20 * Sim.below(120)))
+  trace((lines, leftovers))
+  order = job_file.parse(lines)
+  Problem.new(order.shop, order.woods[0], leftovers)
 }
 
 // A generated length is a small number of units, so that ties and exact fits are common. The

@@ -1,6 +1,8 @@
 // Tries many seeds, on all cores, and keeps the best.
+import arrays
 import parallel
-import ./lanes { lane_count }
+import ./lanes
+import ./rows { lane_count }
 import ./preferences { Seed }
 import ./problem { Packing, Problem }
 
@@ -25,7 +27,7 @@ pub fn best(problem: Problem, tries: Tries) -> Winner? {
     nothing_yet,
     (edit leader, index) => {
       first_seed = index * lane_count
-      costs = lanes.pack(problem, u32(first_seed)).costs(problem)
+      costs = lanes.pack(problem, arrays.filled_by(lane => u32(first_seed + lane))).costs(problem)
       for lane, outcome in costs.first_items(tries - first_seed) {
         cost = outcome else continue
         seed = u32(first_seed + lane)
@@ -36,7 +38,8 @@ pub fn best(problem: Problem, tries: Tries) -> Winner? {
   )
 
   // Only scores were kept, so the winner is packed again.
-  packing = lanes.pack(problem, score.seed).packing(problem, 0) else panic("a seed has one outcome")
+  packing = lanes.pack(problem, [score.seed; lane_count]).packing(problem, 0)
+    else panic("a seed has one outcome")
   Winner { seed: score.seed, packing }
 }
 

@@ -1,0 +1,86 @@
+// The preferences of 32 seeds, with each random number drawn for all of them at once.
+import cpu/simd
+import ./preferences { Preferences, Question, Seed, Taste, random_bits }
+import ./problem { Problem, Span, WideSpan }
+import ./rows { Mask, Row, lane_count, only, row_of }
+
+pub type Seeds = [Seed; lane_count]
+
+pub type LanePreferences {
+  keys: [u32; lane_count] = [0; lane_count],
+  tastes: Row = [0; lane_count],
+  pub readonly tolerance: Row = [0; lane_count],
+  pub readonly roomy: Row = [0; lane_count],
+  pub readonly buys_ahead: Mask = 0,
+  favorite_stock: Row = [0; lane_count],
+  loyalty: Row = [0; lane_count],
+}
+
+pub fn LanePreferences.new(problem: Problem, seeds: Seeds) -> LanePreferences {
+  var all = LanePreferences {}
+  for lane, seed in seeds {
+    likes = Preferences.new(problem, seed)
+    all.keys[lane] = likes.key
+    all.tastes[lane] = u16(Int(likes.taste))
+    all.tolerance[lane] = likes.tolerance
+    all.roomy[lane] = likes.roomy
+    if likes.buys_ahead { all.buys_ahead |= only(lane) }
+    if not problem.stock.is_empty() { all.favorite_stock[lane] = u16(likes.favorite_stock) }
+    all.loyalty[lane] = u16(likes.loyalty)
+  }
+
+  all
+}
+
+pub inline fn LanePreferences.aims(self, problem: Problem, step: Size) -> Row {
+  later = problem.sizes[step + 1..]
+  if later.is_empty() { return [0; lane_count] }
+  pick(later, @keys, preferences.salt(:aim, step))
+}
+
+// The picks stay in 32 bits, so that they need no guard and are read by gathers.
+inline fn pick(sizes: [WideSpan], keys: [u32; lane_count], salt: u32) -> Row {
+  require 0 < sizes.size <= 0xffff
+
+  simd.enable_gathers()
+  limit = u32(sizes.size)
+  var picks = [u32(0); lane_count], picked = [u32(0); lane_count]
+  for lane in 0..lane_count { picks[lane] = (random_bits(keys[lane], salt) * limit) >> 16 }
+  for lane in 0..lane_count { picked[lane] = sizes[picks[lane]] }
+  row_of(lane => u16(picked[lane]))
+}
+
+pub inline fn LanePreferences.mixers(self, step: Size) -> Row {
+  drawn = @draw(:mixer, step, 0xffff)
+  row_of(lane => {
+    steady: u16 = if @tastes[lane] == u16(Int(Taste.fullest)) { 1 } else { 0xffff }
+    if @tastes[lane] == u16(Int(Taste.scattered)) { drawn[lane] | 1 } else { steady }
+  })
+}
+
+// Returns the stock that each lane would buy as board number `place`, or none if no stock can hold
+// a run of `size`.
+pub inline fn LanePreferences.new_boards(self, problem: Problem, place: Size, size: Span) -> Row? {
+  shortest = u16(try problem.stock.find_where(stock => stock >= size))
+  if shortest == problem.stock.size - 1 { return [u16(problem.stock[shortest]); lane_count] }
+
+  urges = @draw(:loyalty, place, 256)
+  others = @draw(:stock, place, u16(problem.stock.size))
+  picks = row_of(lane => {
+    max(if urges[lane] < @loyalty[lane] { @favorite_stock[lane] } else { others[lane] }, shortest)
+  })
+
+  var spans: Row = [0; lane_count]
+  for index, span in problem.stock {
+    number = u16(index)
+    spans = row_of(lane => if picks[lane] == number { span } else { spans[lane] })
+  }
+
+  spans
+}
+
+inline fn LanePreferences.draw(self, question: Question, index: Size, limit: u16) -> Row {
+  salt = preferences.salt(question, index)
+  bits = row_of(lane => u16(random_bits(@keys[lane], salt)))
+  row_of(lane => u16((u32(bits[lane]) * u32(limit)) >> 16))
+}
