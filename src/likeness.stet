@@ -1,0 +1,55 @@
+// Orders seeds so that neighbors have similar preferences. Such seeds fill the same boards at about
+// the same time, so a batch of them has few open boards to scan. The order only affects speed.
+import ./preferences { Preferences, Seed, Taste }
+import ./problem { Problem }
+
+pub const max_seeds = 65_536
+
+// Each kind of preference is cut into a few ranges. These are the ends of the tolerances' ranges.
+const tolerance_ends: [u16; 10] = [1, 2, 3, 5, 8, 12, 18, 28, 44, 70]
+const tolerance_ranges = tolerance_ends.size + 1
+const favorite_ranges = 3
+const loyalty_ranges = 8
+const roomy_ranges = 8
+
+const kind_count =
+  Taste.all.size * tolerance_ranges * favorite_ranges * loyalty_ranges * roomy_ranges
+
+// Returns the `count` seeds that begin at `first`, each as its distance from `first`.
+pub fn order(problem: Problem, first: Seed, count: Size) -> List<u16> {
+  require count <= max_seeds
+
+  var kinds = List.filled(count, u16(0))
+  kinds.parallel_chunks(2048, (start, edit chunk) => {
+    for at in 0..chunk.size { chunk[at] = kind_of(problem, u32(Int(first) + start + at)) }
+  })
+
+  // This is a counting sort.
+  var starts = List.filled(kind_count + 1, u32(0))
+  for kind in kinds { starts[Int(kind) + 1] += 1 }
+  for kind in 0..kind_count { starts[kind + 1] += starts[kind] }
+
+  var distances = List.filled(count, u16(0))
+  for distance, kind in kinds {
+    distances[starts[kind]] = u16(distance)
+    starts[kind] += 1
+  }
+
+  distances
+}
+
+// The preference that matters most comes first.
+fn kind_of(problem: Problem, seed: Seed) -> u16 {
+  likes = Preferences.new(problem, seed)
+  has_choice = problem.stock.size > 1
+  loyalty = if has_choice { likes.loyalty * loyalty_ranges / 257 } else { 0 }
+  favorite = if has_choice { likes.favorite_stock % favorite_ranges } else { 0 }
+  is_keep = Int(likes.roomy) == problem.shop.keep + problem.shop.blade
+  roomy = if is_keep { 0 } else { 1 + Int(likes.roomy) / 32 % (roomy_ranges - 1) }
+
+  var kind = Int(likes.taste)
+  kind = kind * tolerance_ranges + tolerance_ends.count(end => end <= likes.tolerance)
+  kind = kind * favorite_ranges + favorite
+  kind = kind * loyalty_ranges + loyalty
+  u16(kind * roomy_ranges + roomy)
+}
