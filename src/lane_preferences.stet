@@ -8,6 +8,7 @@ pub type Seeds = [Seed; lane_count]
 
 pub type LanePreferences {
   keys: [u32; lane_count] = [0; lane_count],
+  pub readonly shared_taste: Taste = :scattered,
   tastes: Row = [0; lane_count],
   pub readonly tolerance: Row = [0; lane_count],
   pub readonly roomy: Row = [0; lane_count],
@@ -22,6 +23,12 @@ pub fn LanePreferences.new(problem: Problem, seeds: Seeds) -> LanePreferences {
     likes = Preferences.new(problem, seed)
     all.keys[lane] = likes.key
     all.tastes[lane] = u16(Int(likes.taste))
+    all.shared_taste = if lane == 0 or likes.taste == all.shared_taste {
+      likes.taste
+    } else {
+      :scattered
+    }
+
     all.tolerance[lane] = likes.tolerance
     all.roomy[lane] = likes.roomy
     if likes.buys_ahead { all.buys_ahead |= only(lane) }
@@ -33,9 +40,8 @@ pub fn LanePreferences.new(problem: Problem, seeds: Seeds) -> LanePreferences {
 }
 
 pub inline fn LanePreferences.aims(self, problem: Problem, step: Size) -> Row {
-  later = problem.sizes[step + 1..]
-  if later.is_empty() { return [0; lane_count] }
-  pick(later, @keys, preferences.salt(:aim, step))
+  if step + 1 >= problem.sizes.size { return [0; lane_count] }
+  pick(problem.sizes[step + 1..], @keys, preferences.salt(:aim, step))
 }
 
 // The picks stay in 32 bits, so that they need no guard and are read by gathers.

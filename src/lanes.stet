@@ -1,134 +1,181 @@
 // The vector packer. It follows 32 seeds at once, one in each 16-bit lane, and gives each the plan
 // that the plain packer would.
 //
-// All lanes place the same run at each step. Row b of `rooms` has the room that's left on board b
-// in every lane, so one pass down the rows finds each lane's best board, with masks and no
-// branches.
+// All lanes place the same run at each step.
 import hint
 import cpu/simd512
 import ./lane_preferences { LanePreferences, Seeds }
-import ./preferences { tolerance_limit }
+import ./open_boards { Fits, Needs, OpenBoards, Wishes, max_repeated, too_long }
+import ./preferences { Taste }
 import ./problem { Packing, Problem, Span }
-import ./rows { Lane, Mask, Row, all_lanes, each_lane, lane_count, lanes_where, only, row_of }
+import ./rows {
+  Lane, Mask, Row, Block, block_size, all_lanes, each_lane, lane_count, lanes_where, only, row_of,
+}
 
-// A board's rank is one number, and each kind of fit has its own range. Snug fits start at 0.
-const first_aimed: u16 = tolerance_limit
-const first_roomy: u16 = 2 * tolerance_limit
-const first_awkward: u16 = 0x8000
-const no_fit: u16 = 0xffff
+// The boards to scan are chosen again after this many steps, or sooner if a lane has begun this
+// many new boards.
+const stretch_steps = 32
+const stretch_boards: u16 = 8
 
-// Lanes buy boards at different times. One that a lane doesn't have yet has no room, so nothing
-// fits.
 pub type Batch {
   likes: LanePreferences,
-  boards: List<Row>,
-  rooms: List<Row>,
-  homes: List<Row>,
-  board_counts: Row,
+  open: OpenBoards = OpenBoards.new(),
+  spans: List<Row> = [],
+  homes: List<Row>? = none,
+  board_counts: Row = [0; lane_count],
 
   // How much more wood each lane will buy before it's needed.
   shortfalls: [i32; lane_count],
+  buying: Mask,
 
   // The lanes that haven't run out of boards.
   live: Mask = all_lanes,
 }
 
-pub fn pack(problem: Problem, seeds: Seeds) -> Batch {
-  rack = problem.rack.map(span => [u16(span); lane_count])
+pub fn pack(problem: Problem, seeds: Seeds, keeps_homes: Bool = true) -> Batch {
+  likes = LanePreferences.new(problem, seeds)
+  shortfall = problem.total_size - problem.rack.sum(span => Int(span))
   var batch = Batch {
-    likes: LanePreferences.new(problem, seeds),
-    boards: rack,
-    rooms: rack,
-    homes: [],
-    board_counts: [u16(rack.size); lane_count],
-    shortfalls: [i32(problem.total_size - problem.rack.sum(span => Int(span))); lane_count],
+    likes,
+    shortfalls: [i32(shortfall); lane_count],
+    buying: if shortfall > 0 { likes.buys_ahead } else { 0 },
   }
 
+  if keeps_homes { batch.homes = List<Row>() }
   each_lane(~batch.likes.buys_ahead, lane => { batch.shortfalls[lane] = 0 })
-  for step in 0..problem.runs.size { batch.place(problem, step) }
+  batch.add_rack(problem)
+  var step: Size = 0
+  while step < problem.runs.size and batch.live != 0 {
+    end = min(step + stretch_steps, problem.runs.size)
+    batch.shortlist(problem, problem.runs[end - 1].size)
+    step = batch.place_stretch(problem, step, end)
+  }
+
   batch
 }
 
-simd fn Batch.place(edit self, problem: Problem, step: Size) {
+simd fn Batch.add_rack(edit self, problem: Problem) {
   simd512.enable()
-  size = problem.runs[step].size
-  if lanes_where(lane => @shortfalls[lane] > 0) != 0 { @buy_ahead(problem, size) }
-
-  wishes = Wishes {
-    tolerance: @likes.tolerance,
-    roomy: @likes.roomy,
-    aim: @likes.aims(problem, step),
-    mixer: @likes.mixers(step),
-  }
-
-  var homes = scan(@rooms, size, wishes)
-  each_lane(lanes_where(lane => homes[lane] == no_fit), lane => {
-    if @buy(problem, lane, size) is some(place) {
-      homes[lane] = place
-    } else {
-      @live &= ~only(lane)
-    }
-  })
-
-  each_lane(@live, lane => { @rooms[homes[lane]][lane] -= size })
-  @homes.push(homes)
+  for place, span in problem.rack { @add(place, [u16(span); lane_count]) }
 }
 
-// Each lane's preferences for one step.
-type Wishes { tolerance: Row, roomy: Row, aim: Row, mixer: Row }
+// A taste for the emptiest board begins new ones too fast for it to pay to ignore any.
+inline fn repeated(problem: Problem, taste: Taste) -> [Span] {
+  problem.stock.last_items(if taste is :emptiest { 0 } else { max_repeated })
+}
 
-// Returns each lane's best board for a run, or `no_fit`.
-simd fn scan(rooms: [Row], size: Span, wishes: Wishes) -> Row {
-  require rooms.size < no_fit
-
-  var best_rank = [no_fit; lane_count], best_place = [no_fit; lane_count]
-  for place, row in rooms {
-    for lane in 0..lane_count {
-      // A difference that wraps is 2^15 or more, which is above any tolerance.
-      rest = row[lane] -% size
-      past_aim = rest -% wishes.aim[lane]
-      roomy_rank = first_roomy +% ((rest *% wishes.mixer[lane]) >> 2)
-
-      var rank = first_awkward | rest
-      rank = if rest >= wishes.roomy[lane] { roomy_rank } else { rank }
-      rank = if past_aim <= wishes.tolerance[lane] { first_aimed +% past_aim } else { rank }
-      rank = if rest <= wishes.tolerance[lane] { rest } else { rank }
-
-      is_better = (row[lane] >= size) & (rank < best_rank[lane])
-      best_rank[lane] = if is_better { rank } else { best_rank[lane] }
-      best_place[lane] = if is_better { u16(place) } else { best_place[lane] }
-    }
+simd fn Batch.shortlist(edit self, problem: Problem, size: Span) {
+  simd512.enable()
+  shortest = problem.runs[problem.runs.size - 1].size
+  var open: Row = [size; lane_count]
+  each_lane(~@live, lane => { open[lane] = too_long })
+  needs = Needs {
+    open,
+    aimed: row_of(lane => open[lane] +% shortest),
+    roomy: row_of(lane => open[lane] +% @likes.roomy[lane]),
   }
 
-  best_place
+  @open.shortlist(needs, repeated(problem, @likes.shared_taste), stretch_boards)
+}
+
+// Places the runs from `first` on, up to `end` at most, and returns the next step.
+simd fn Batch.place_stretch(edit self, problem: Problem, first: Size, end: Size) -> Size {
+  simd512.enable()
+  match @likes.shared_taste {
+    :fullest => @place_runs(problem, first, end, :fullest)
+    :emptiest => @place_runs(problem, first, end, :emptiest)
+    :scattered => @place_runs(problem, first, end, :scattered)
+  }
+}
+
+inline fn Batch.place_runs(
+  edit self,
+  problem: Problem,
+  first: Size,
+  end: Size,
+  taste: Taste,
+) -> Size {
+  var begun: Row = [0; lane_count]
+  var never_snug: u16 = 0  // a size for which no lane has a snug fit
+  var aim = @likes.aims(problem, first)
+  for step in first..end {
+    size = problem.runs[step].size
+    if @buying != 0 {
+      @buy_ahead(problem, size)
+      if lanes_where(lane => @spans[@spans.size - 1][lane] -% size <= @likes.tolerance[lane]) != 0 {
+        never_snug = 0
+      }
+    }
+
+    wishes = Wishes {
+      size,
+      tolerance: @likes.tolerance,
+      roomy: @likes.roomy,
+      aim,
+      mixer: @likes.mixers(step),
+    }
+
+    var fits = @open.choose(wishes, taste, @live, size != never_snug)
+    homeless = lanes_where(lane => fits.room[lane] == 0) & @live
+    if homeless != 0 {
+      fits = @buy(problem, homeless, size, fits)
+      if @live == 0 { return end }
+    }
+
+    rests = row_of(lane => fits.room[lane] -% size)
+    @open.set_rooms(fits.place, rests)
+    aim = @likes.aims(problem, step + 1)
+    if edit @homes is some(homes) { homes.push(fits.place) }
+
+    snug = lanes_where(lane => min(rests[lane], rests[lane] -% size) <= wishes.tolerance[lane])
+    never_snug = if snug & @live == 0 { size } else { 0 }
+    for span in repeated(problem, taste) {
+      begun = row_of(lane => if fits.room[lane] == span { begun[lane] +% 1 } else { begun[lane] })
+    }
+
+    if lanes_where(lane => begun[lane] >= stretch_boards) != 0 { return step + 1 }
+  }
+
+  end
+}
+
+inline fn Batch.add(edit self, place: Size, spans: Row) {
+  if place == @spans.size { @spans.push([0; lane_count]) }
+  edit row = @spans[place]
+  for lane in 0..lane_count { row[lane] |= spans[lane] }
+  @board_counts = row_of(lane => @board_counts[lane] +% min(spans[lane], 1))
+  @open.add(place, spans)
 }
 
 // The lanes that are still short of wood have bought a board at every step that had stock for it.
 // So they have the most boards, and the next one begins a row.
 simd fn Batch.buy_ahead(edit self, problem: Problem, size: Span) {
+  hint.no_inline()
   simd512.enable()
-  wanted = @likes.new_boards(problem, @boards.size, size) else return
+  wanted = @likes.new_boards(problem, @spans.size, size) else return
   spans = row_of(lane => if @shortfalls[lane] > 0 { wanted[lane] } else { 0 })
-  @boards.push(spans)
-  @rooms.push(spans)
-  @board_counts = row_of(lane => @board_counts[lane] + min(spans[lane], 1))
+  @add(@spans.size, spans)
   for lane in 0..lane_count { @shortfalls[lane] -= i32(spans[lane]) }
+  @buying = lanes_where(lane => @shortfalls[lane] > 0)
 }
 
-// Gives one lane a new board that can hold a run of `size`, and returns its place.
-simd fn Batch.buy(edit self, problem: Problem, lane: Lane, size: Span) -> u16? {
+// Gives each of `lanes` a new board that can hold a run of `size`, as its fit.
+simd fn Batch.buy(edit self, problem: Problem, lanes: Mask, size: Span, take fits: Fits) -> Fits {
   hint.no_inline()
-  place = @board_counts[lane]
-  span = (try @likes.new_boards(problem, place, size))[lane]
-  if place == @boards.size {
-    @boards.push([0; lane_count])
-    @rooms.push([0; lane_count])
-  }
+  each_lane(lanes, lane => {
+    place = @board_counts[lane]
+    wanted = @likes.new_boards(problem, place, size) else {
+      @live &= ~only(lane)
+      return
+    }
 
-  @boards[place][lane] = span
-  @rooms[place][lane] = span
-  @board_counts[lane] += 1
-  place
+    var spans: Row = [0; lane_count]
+    spans[lane] = wanted[lane]
+    @add(place, spans)
+    (fits.place[lane], fits.room[lane]) = (place, wanted[lane])
+  })
+
+  fits
 }
 
 // `bought` is the length of the new boards that were used.
@@ -138,8 +185,8 @@ pub data Cost { waste: Int, bought: Int }
 pub fn Batch.costs(self, problem: Problem) -> List<Cost?> {
   blade = u16(problem.shop.blade)
   first_new = problem.rack.size
-  taken = used_length(@boards, @rooms, blade, u16(problem.shop.keep + problem.shop.blade))
-  bought = used_length(@boards[first_new..], @rooms[first_new..], blade, u16.max_value())
+  taken = used_length(@spans, @open.rooms, 0, blade, u16(problem.shop.keep + problem.shop.blade))
+  bought = used_length(@spans, @open.rooms, first_new, blade, u16.max_value())
   List.filled_by(lane_count, lane => {
     cost = Cost { waste: Int(taken[lane]) - problem.total_length, bought: bought[lane] }
     if @live & only(lane) == 0 { none } else { some(cost) }
@@ -148,15 +195,21 @@ pub fn Batch.costs(self, problem: Problem) -> List<Cost?> {
 
 // Adds up the lengths of the boards that were cut, less the offcuts of those whose room is at least
 // `kept_room`.
-simd fn used_length(boards: [Row], rooms: [Row], blade: u16, kept_room: u16) -> [u32; lane_count] {
-  require boards.size == rooms.size
-
+simd fn used_length(
+  boards: [Row],
+  rooms: [Row],
+  first: Size,
+  blade: u16,
+  kept_room: u16,
+) -> [u32; lane_count] {
   var total = [u32(0); lane_count]
-  for place, spans in boards {
+  for place in first..boards.size {
+    spans = boards[place]
+    row = rooms[place]
     for lane in 0..lane_count {
       // A span and a room both have one blade added. Nothing wraps: a room is at most its span, and
       // there are fewer than 2^16 boards.
-      room = rooms[place][lane]
+      room = row[lane]
       spared = if room >= kept_room { room } else { blade }
       used = if room == spans[lane] { 0 } else { spans[lane] -% spared }
       total[lane] = total[lane] +% u32(used)
@@ -170,7 +223,7 @@ pub fn Batch.packing(self, problem: Problem, lane: Lane) -> Packing? {
   cost = try @costs(problem)[lane]
   Packing {
     waste: cost.waste,
-    boards: @boards[..@board_counts[lane]].map(row => row[lane]),
-    homes: @homes.map(row => row[lane]),
+    boards: @spans[..@board_counts[lane]].map(row => row[lane]),
+    homes: (try @homes).map(row => row[lane]),
   }
 }

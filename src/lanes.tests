@@ -1,32 +1,50 @@
 import arrays
 import ./plain
-import ./preferences { Seed }
+import ./preferences { Preferences, Seed }
 import ./samples { Sample, kitchen_problems, problem_of, shop_problem }
 
 fn seeds_from(first: Seed) -> Seeds { arrays.filled_by(lane => first +% u32(lane)) }
 
-fn expect_same_as_plain(problem: Problem, first_seed: Seed) {
-  batch = pack(problem, seeds_from(first_seed))
-  for lane in 0..lane_count {
-    expect batch.packing(problem, lane) == plain.pack(problem, first_seed +% u32(lane))
+// Each taste has a scan of its own, which only runs if all the lanes share it.
+fn seeds_with(taste: Taste?, problem: Problem, first: Seed) -> Seeds {
+  var seeds = seeds_from(first), next = first
+  wanted = taste else return seeds
+  for edit seed in seeds {
+    while Preferences.new(problem, next).taste != wanted { next = next +% 1 }
+    seed = next
+    next = next +% 1
+  }
+
+  seeds
+}
+
+fn expect_same_as_plain(problem: Problem, first_seed: Seed, taste: Taste? = none) {
+  seeds = seeds_with(taste, problem, first_seed)
+  batch = pack(problem, seeds)
+  for lane, seed in seeds {
+    expect batch.packing(problem, lane) == plain.pack(problem, seed)
   }
 }
 
-test "every lane gets the plain packer's plan" (sample: Sample, first_seed: Seed) {
-  if sample.problem() is some(problem) { expect_same_as_plain(problem, first_seed) }
+test "every lane gets the plain packer's plan" (sample: Sample, first_seed: Seed, taste: Taste?) {
+  if sample.problem() is some(problem) { expect_same_as_plain(problem, first_seed, taste) }
 }
 
 test "every lane gets the plain packer's plan for a real kitchen" {
-  for problem in kitchen_problems() { expect_same_as_plain(problem, 0) }
+  taste: Taste? = each(none, some(Taste.fullest), some(Taste.emptiest), some(Taste.scattered))
+  for problem in kitchen_problems() { expect_same_as_plain(problem, 0, taste) }
 }
 
-test "every lane gets the plain packer's plan when lengths repeat" (first_seed: Seed) {
-  expect_same_as_plain(shop_problem(), first_seed)
+test "every lane gets the plain packer's plan when lengths repeat" (
+  first_seed: Seed,
+  taste: Taste?,
+) {
+  expect_same_as_plain(shop_problem(), first_seed, taste)
 }
 
-test "the longest and shortest lengths don't overflow a lane" (first_seed: Seed) {
+test "the longest and shortest lengths don't overflow a lane" (first_seed: Seed, taste: Taste?) {
   lines = "stock 30000 1\n2 x 30000\n1 x 29999\n3 x 14998\n4 x 1"
-  expect_same_as_plain(problem_of(lines, [30_000, 1]), first_seed)
+  expect_same_as_plain(problem_of(lines, [30_000, 1]), first_seed, taste)
 }
 
 test "a lane that runs out of boards doesn't disturb the others" {

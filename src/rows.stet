@@ -28,3 +28,10 @@ pub inline fn each_lane(lanes: Mask, visit: fn(Lane)) {
     left &= left - 1
   }
 }
+
+// Boards are kept in blocks. Row j of block b is for board number `b * block_size + j`.
+pub const block_size = 8
+
+pub type Block = [Row; block_size]
+
+pub const empty_block: Block = [[0; lane_count]; block_size]

@@ -48,7 +48,7 @@ fn best_of_round(problem: Problem, first: Seed, count: Size, so_far: Score?) -> 
       // The last batch fills any spare lanes with its last seed.
       seeds: Seeds =
         arrays.filled_by(lane => first + distances[min(index * lane_count + lane, count - 1)])
-      for lane, outcome in lanes.pack(problem, seeds).costs(problem) {
+      for lane, outcome in lanes.pack(problem, seeds, false).costs(problem) {
         cost = outcome else continue
         keep_better(edit leader, Score {
           waste: cost.waste,
