@@ -6,6 +6,7 @@ import hint
 import cpu/simd512
 import ./lane_preferences { LanePreferences, Seeds }
 import ./open_boards { Fits, Needs, OpenBoards, Wishes, max_repeated, too_long }
+import ./outlook { Outlook }
 import ./preferences { Taste }
 import ./problem { Packing, Problem, Span }
 import ./rows {
@@ -18,6 +19,7 @@ const stretch_steps = 32
 const stretch_boards: u16 = 8
 
 pub type Batch {
+  pub readonly step: Size = 0,
   likes: LanePreferences,
   open: OpenBoards = OpenBoards.new(),
   spans: List<Row> = [],
@@ -28,11 +30,11 @@ pub type Batch {
   shortfalls: [i32; lane_count],
   buying: Mask,
 
-  // The lanes that haven't run out of boards.
-  live: Mask = all_lanes,
+  // The lanes that haven't run out of boards or been given up.
+  pub readonly live: Mask = all_lanes,
 }
 
-pub fn pack(problem: Problem, seeds: Seeds, keeps_homes: Bool = true) -> Batch {
+fn Batch.new(problem: Problem, seeds: Seeds) -> Batch {
   likes = LanePreferences.new(problem, seeds)
   shortfall = problem.total_size - problem.rack.sum(span => Int(span))
   var batch = Batch {
@@ -41,17 +43,53 @@ pub fn pack(problem: Problem, seeds: Seeds, keeps_homes: Bool = true) -> Batch {
     buying: if shortfall > 0 { likes.buys_ahead } else { 0 },
   }
 
-  if keeps_homes { batch.homes = List<Row>() }
   each_lane(~batch.likes.buys_ahead, lane => { batch.shortfalls[lane] = 0 })
   batch.add_rack(problem)
-  var step: Size = 0
-  while step < problem.runs.size and batch.live != 0 {
-    end = min(step + stretch_steps, problem.runs.size)
-    batch.shortlist(problem, problem.runs[end - 1].size)
-    step = batch.place_stretch(problem, step, end)
+  batch
+}
+
+// Follows every seed to the end, and notes where each run goes.
+pub fn pack(problem: Problem, seeds: Seeds) -> Batch {
+  var batch = Batch.new(problem, seeds)
+  batch.homes = List<Row>()
+  while not batch.is_done(problem) { batch.advance(problem) }
+  batch
+}
+
+// Follows each seed only while it could still end with at most `max_waste`. That takes time to
+// check, so it isn't checked before the step `first_check`.
+pub fn race(
+  problem: Problem,
+  outlook: Outlook,
+  seeds: Seeds,
+  max_waste: Int?,
+  first_check: Int,
+) -> Batch {
+  var batch = Batch.new(problem, seeds)
+  while not batch.is_done(problem) {
+    batch.advance(problem)
+    if max_waste is some(limit) and batch.step >= first_check and not batch.is_done(problem) {
+      batch.drop_losers(problem, outlook, limit)
+    }
   }
 
   batch
+}
+
+fn Batch.is_done(self, problem: Problem) -> Bool { @step == problem.runs.size or @live == 0 }
+
+fn Batch.advance(edit self, problem: Problem) {
+  end = min(@step + stretch_steps, problem.runs.size)
+  @shortlist(problem, problem.runs[end - 1].size)
+  @step = @place_stretch(problem, @step, end)
+}
+
+fn Batch.drop_losers(edit self, problem: Problem, outlook: Outlook, max_waste: Int) {
+  stubs = outlook.count_stubs(@spans, @open.rooms)
+  each_lane(@live, lane => {
+    floor = outlook.least_waste(problem, stubs, lane, @step, @board_counts[lane])
+    if floor > max_waste { @live &= ~only(lane) }
+  })
 }
 
 simd fn Batch.add_rack(edit self, problem: Problem) {
@@ -181,7 +219,7 @@ simd fn Batch.buy(edit self, problem: Problem, lanes: Mask, size: Span, take fit
 // `bought` is the length of the new boards that were used.
 pub data Cost { waste: Int, bought: Int }
 
-// Returns each lane's cost, or none if it ran out of boards.
+// Returns each lane's cost, or none if it ran out of boards or was given up.
 pub fn Batch.costs(self, problem: Problem) -> List<Cost?> {
   blade = u16(problem.shop.blade)
   first_new = problem.rack.size

@@ -5,6 +5,7 @@ import ./lane_preferences { Seeds }
 import ./lanes
 import ./likeness
 import ./rows { lane_count }
+import ./outlook { Outlook }
 import ./preferences { Seed }
 import ./problem { Packing, Problem }
 
@@ -18,14 +19,24 @@ data Score { waste: Int, bought: Int, seed: Seed }
 
 Score is Ordered
 
-const parts = 64
+// Seeds are tried in rounds, each of which has to beat the best of those before it. The rounds
+// grow, so that there's soon a plan to beat.
+const first_round = 256
+const round_growth = 7
+
+// A round is cut into this many parts, which the cores share.
+const parts = 128
+
+// A batch is first checked this many steps before it's expected to be hopeless.
+const check_lead = 40
 
 // Tries the seeds from 0 to `tries - 1`. Returns none if they all run out of boards.
 pub fn best(problem: Problem, tries: Tries) -> Winner? {
+  outlook = Outlook.new(problem)
   var leader: Score? = none, done = 0
   while done < tries {
-    count = min(tries - done, likeness.max_seeds)
-    leader = best_of_round(problem, u32(done), count, leader)
+    count = min(tries - done, (done * round_growth).clamp(first_round, likeness.max_seeds))
+    leader = best_of_round(problem, outlook, u32(done), count, leader)
     done += count
   }
 
@@ -38,27 +49,47 @@ pub fn best(problem: Problem, tries: Tries) -> Winner? {
 }
 
 // Returns the best of `so_far` and the `count` seeds that begin at `first`.
-fn best_of_round(problem: Problem, first: Seed, count: Size, so_far: Score?) -> Score? {
+fn best_of_round(
+  problem: Problem,
+  outlook: Outlook,
+  first: Seed,
+  count: Size,
+  so_far: Score?,
+) -> Score? {
   distances = likeness.order(problem, first, count)
-  parallel.fold(
-    count.ceil_div(lane_count),
-    parts,
-    so_far,
-    (edit leader, index) => {
-      // The last batch fills any spare lanes with its last seed.
-      seeds: Seeds =
-        arrays.filled_by(lane => first + distances[min(index * lane_count + lane, count - 1)])
-      for lane, outcome in lanes.pack(problem, seeds, false).costs(problem) {
-        cost = outcome else continue
-        keep_better(edit leader, Score {
-          waste: cost.waste,
-          bought: cost.bought,
-          seed: seeds[lane],
-        })
-      }
-    },
-    (edit leader, take other) => keep_better(edit leader, other),
-  )
+  shares = distances.chunks(count.ceil_div(parts).round_up(lane_count)).list()
+  var leader = so_far
+  for score in parallel.map(shares, share => best_of_part(problem, outlook, first, share, so_far)) {
+    keep_better(edit leader, score)
+  }
+
+  leader
+}
+
+fn best_of_part(
+  problem: Problem,
+  outlook: Outlook,
+  first: Seed,
+  distances: [u16],
+  so_far: Score?,
+) -> Score? {
+  var leader = so_far, first_check = problem.runs.size / 2
+  for group in distances.chunks(lane_count) {
+    // The last batch fills any spare lanes with its last seed.
+    seeds: Seeds = arrays.filled_by(lane => first + group[min(lane, group.size - 1)])
+    batch = lanes.race(problem, outlook, seeds, leader?.waste, first_check)
+
+    // The next batch has similar seeds, so it will probably be given up at about the same step.
+    due = batch.step - check_lead
+    first_check = min(due, (first_check + due) / 2)
+    if batch.live == 0 { continue }
+    for lane, outcome in batch.costs(problem) {
+      cost = outcome else continue
+      keep_better(edit leader, Score { waste: cost.waste, bought: cost.bought, seed: seeds[lane] })
+    }
+  }
+
+  leader
 }
 
 fn keep_better(edit leader: Score?, challenger: Score?) {
