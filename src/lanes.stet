@@ -4,13 +4,14 @@
 // All lanes place the same run at each step.
 import hint
 import cpu/simd512
+import ./boards_in_hand { BoardsInHand, max_repeated }
 import ./lane_preferences { LanePreferences, Seeds }
-import ./open_boards { Fits, Needs, OpenBoards, Wishes, max_repeated, too_long }
+import ./open_boards { OpenBoards, Wishes, too_long }
 import ./outlook { Outlook }
 import ./preferences { Taste }
 import ./problem { Packing, Problem, Span }
 import ./rows {
-  Lane, Mask, Row, Block, block_size, all_lanes, each_lane, lane_count, lanes_where, only, row_of,
+  Lane, Mask, Row, all_lanes, any_lane, each_lane, lane_count, lanes_where, only, row_of,
 }
 
 // The boards to scan are chosen again after this many steps, or sooner if a lane has begun this
@@ -22,9 +23,8 @@ pub type Batch {
   pub readonly step: Size = 0,
   likes: LanePreferences,
   open: OpenBoards = OpenBoards.new(),
-  spans: List<Row> = [],
+  boards: BoardsInHand = BoardsInHand.new(),
   homes: List<Row>? = none,
-  board_counts: Row = [0; lane_count],
 
   // How much more wood each lane will buy before it's needed.
   shortfalls: [i32; lane_count],
@@ -45,6 +45,8 @@ fn Batch.new(problem: Problem, seeds: Seeds) -> Batch {
 
   each_lane(~batch.likes.buys_ahead, lane => { batch.shortfalls[lane] = 0 })
   batch.add_rack(problem)
+  if batch.buying != 0 { _ = batch.buy_ahead(problem, 0) }
+  batch.boards.take_back(batch.open)
   batch
 }
 
@@ -80,21 +82,23 @@ fn Batch.is_done(self, problem: Problem) -> Bool { @step == problem.runs.size or
 
 fn Batch.advance(edit self, problem: Problem) {
   end = min(@step + stretch_steps, problem.runs.size)
-  @shortlist(problem, problem.runs[end - 1].size)
-  @step = @place_stretch(problem, @step, end)
+  @open_for(problem, problem.runs[end - 1].size)
+  homeless = @place_stretch(problem, end)
+  @boards.take_back(@open)
+  if homeless != 0 { @buy(problem, homeless) }
 }
 
 fn Batch.drop_losers(edit self, problem: Problem, outlook: Outlook, max_waste: Int) {
-  stubs = outlook.count_stubs(@spans, @open.rooms)
+  stubs = outlook.count_stubs(@boards.spans, @boards.rooms)
   each_lane(@live, lane => {
-    floor = outlook.least_waste(problem, stubs, lane, @step, @board_counts[lane])
+    floor = outlook.least_waste(problem, stubs, lane, @step, @boards.counts[lane])
     if floor > max_waste { @live &= ~only(lane) }
   })
 }
 
 simd fn Batch.add_rack(edit self, problem: Problem) {
   simd512.enable()
-  for place, span in problem.rack { @add(place, [u16(span); lane_count]) }
+  for place, span in problem.rack { @boards.add(place, [u16(span); lane_count]) }
 }
 
 // A taste for the emptiest board begins new ones too fast for it to pay to ignore any.
@@ -102,49 +106,37 @@ inline fn repeated(problem: Problem, taste: Taste) -> [Span] {
   problem.stock.last_items(if taste is :emptiest { 0 } else { max_repeated })
 }
 
-simd fn Batch.shortlist(edit self, problem: Problem, size: Span) {
+// Opens the boards that runs of `size` or more could go on.
+simd fn Batch.open_for(edit self, problem: Problem, size: Span) {
   simd512.enable()
-  shortest = problem.runs[problem.runs.size - 1].size
-  var open: Row = [size; lane_count]
-  each_lane(~@live, lane => { open[lane] = too_long })
-  needs = Needs {
-    open,
-    aimed: row_of(lane => open[lane] +% shortest),
-    roomy: row_of(lane => open[lane] +% @likes.roomy[lane]),
-  }
+  var least: Row = [size; lane_count]
+  each_lane(~@live, lane => { least[lane] = too_long })
+  @boards.lend(least, repeated(problem, @likes.shared_taste), stretch_boards, edit @open)
 
-  @open.shortlist(needs, repeated(problem, @likes.shared_taste), stretch_boards)
+  shortest = problem.runs[problem.runs.size - 1].size
+  @open.list_blocks(
+    row_of(lane => least[lane] +% shortest),
+    row_of(lane => least[lane] +% @likes.roomy[lane]),
+  )
 }
 
-// Places the runs from `first` on, up to `end` at most, and returns the next step.
-simd fn Batch.place_stretch(edit self, problem: Problem, first: Size, end: Size) -> Size {
+// Places runs, up to the step `end` at most. If some lanes have no room for a run, it stops before
+// that step, and returns them.
+simd fn Batch.place_stretch(edit self, problem: Problem, end: Size) -> Mask {
   simd512.enable()
   match @likes.shared_taste {
-    :fullest => @place_runs(problem, first, end, :fullest)
-    :emptiest => @place_runs(problem, first, end, :emptiest)
-    :scattered => @place_runs(problem, first, end, :scattered)
+    :fullest => @place_runs(problem, end, :fullest)
+    :emptiest => @place_runs(problem, end, :emptiest)
+    :scattered => @place_runs(problem, end, :scattered)
   }
 }
 
-inline fn Batch.place_runs(
-  edit self,
-  problem: Problem,
-  first: Size,
-  end: Size,
-  taste: Taste,
-) -> Size {
+inline fn Batch.place_runs(edit self, problem: Problem, end: Size, taste: Taste) -> Mask {
   var begun: Row = [0; lane_count]
   var never_snug: u16 = 0  // a size for which no lane has a snug fit
-  var aim = @likes.aims(problem, first)
-  for step in first..end {
+  var aim = @likes.aims(problem, @step)
+  for step in @step..end {
     size = problem.runs[step].size
-    if @buying != 0 {
-      @buy_ahead(problem, size)
-      if lanes_where(lane => @spans[@spans.size - 1][lane] -% size <= @likes.tolerance[lane]) != 0 {
-        never_snug = 0
-      }
-    }
-
     wishes = Wishes {
       size,
       tolerance: @likes.tolerance,
@@ -153,17 +145,15 @@ inline fn Batch.place_runs(
       mixer: @likes.mixers(step),
     }
 
-    var fits = @open.choose(wishes, taste, @live, size != never_snug)
+    fits = @open.choose(wishes, taste, @live, size != never_snug)
     homeless = lanes_where(lane => fits.room[lane] == 0) & @live
-    if homeless != 0 {
-      fits = @buy(problem, homeless, size, fits)
-      if @live == 0 { return end }
-    }
+    if homeless != 0 { return homeless }
 
-    rests = row_of(lane => fits.room[lane] -% size)
-    @open.set_rooms(fits.place, rests)
+    // A lane that isn't live may have no fit.
+    rests = row_of(lane => fits.room[lane].saturating_sub(size))
+    @open.set_rooms(fits.slot, rests)
     aim = @likes.aims(problem, step + 1)
-    if edit @homes is some(homes) { homes.push(fits.place) }
+    if edit @homes is some(homes) { homes.push(@boards.places(fits.slot)) }
 
     snug = lanes_where(lane => min(rests[lane], rests[lane] -% size) <= wishes.tolerance[lane])
     never_snug = if snug & @live == 0 { size } else { 0 }
@@ -171,49 +161,41 @@ inline fn Batch.place_runs(
       begun = row_of(lane => if fits.room[lane] == span { begun[lane] +% 1 } else { begun[lane] })
     }
 
-    if lanes_where(lane => begun[lane] >= stretch_boards) != 0 { return step + 1 }
+    @step = step + 1
+    if @buying != 0 and @buy_ahead(problem, step + 1) { never_snug = 0 }
+    if lanes_where(lane => begun[lane] >= stretch_boards) & @live != 0 { break }
   }
 
-  end
-}
-
-inline fn Batch.add(edit self, place: Size, spans: Row) {
-  if place == @spans.size { @spans.push([0; lane_count]) }
-  edit row = @spans[place]
-  for lane in 0..lane_count { row[lane] |= spans[lane] }
-  @board_counts = row_of(lane => @board_counts[lane] +% min(spans[lane], 1))
-  @open.add(place, spans)
+  0
 }
 
 // The lanes that are still short of wood have bought a board at every step that had stock for it.
-// So they have the most boards, and the next one begins a row.
-simd fn Batch.buy_ahead(edit self, problem: Problem, size: Span) {
+// So they have the most boards, and the next one begins a row. Returns whether one is a snug fit.
+simd fn Batch.buy_ahead(edit self, problem: Problem, step: Size) -> Bool {
   hint.no_inline()
   simd512.enable()
-  wanted = @likes.new_boards(problem, @spans.size, size) else return
+  run = problem.runs.get(step) else return false
+  wanted = @likes.new_boards(problem, @boards.spans.size, run.size) else return false
   spans = row_of(lane => if @shortfalls[lane] > 0 { wanted[lane] } else { 0 })
-  @add(@spans.size, spans)
+  @boards.add_lent(spans, edit @open)
   for lane in 0..lane_count { @shortfalls[lane] -= i32(spans[lane]) }
   @buying = lanes_where(lane => @shortfalls[lane] > 0)
+  any_lane(lane => spans[lane] -% run.size <= @likes.tolerance[lane])
 }
 
-// Gives each of `lanes` a new board that can hold a run of `size`, as its fit.
-simd fn Batch.buy(edit self, problem: Problem, lanes: Mask, size: Span, take fits: Fits) -> Fits {
-  hint.no_inline()
-  each_lane(lanes, lane => {
-    place = @board_counts[lane]
-    wanted = @likes.new_boards(problem, place, size) else {
-      @live &= ~only(lane)
-      return
-    }
+// Gives each of `lanes` a new board that can hold the next run.
+simd fn Batch.buy(edit self, problem: Problem, lanes: Mask) {
+  simd512.enable()
+  var waiting = lanes
+  while waiting != 0 {
+    place = @boards.counts[waiting.trailing_zeros()]
+    wanted = @likes.new_boards(problem, place, problem.runs[@step].size) else break
+    buyers = waiting & lanes_where(lane => @boards.counts[lane] == place)
+    @boards.add(place, row_of(lane => if buyers & only(lane) != 0 { wanted[lane] } else { 0 }))
+    waiting &= ~buyers
+  }
 
-    var spans: Row = [0; lane_count]
-    spans[lane] = wanted[lane]
-    @add(place, spans)
-    (fits.place[lane], fits.room[lane]) = (place, wanted[lane])
-  })
-
-  fits
+  @live &= ~waiting
 }
 
 // `bought` is the length of the new boards that were used.
@@ -223,8 +205,9 @@ pub data Cost { waste: Int, bought: Int }
 pub fn Batch.costs(self, problem: Problem) -> List<Cost?> {
   blade = u16(problem.shop.blade)
   first_new = problem.rack.size
-  taken = used_length(@spans, @open.rooms, 0, blade, u16(problem.shop.keep + problem.shop.blade))
-  bought = used_length(@spans, @open.rooms, first_new, blade, u16.max_value())
+  taken =
+    used_length(@boards.spans, @boards.rooms, 0, blade, u16(problem.shop.keep + problem.shop.blade))
+  bought = used_length(@boards.spans, @boards.rooms, first_new, blade, u16.max_value())
   List.filled_by(lane_count, lane => {
     cost = Cost { waste: Int(taken[lane]) - problem.total_length, bought: bought[lane] }
     if @live & only(lane) == 0 { none } else { some(cost) }
@@ -261,7 +244,7 @@ pub fn Batch.packing(self, problem: Problem, lane: Lane) -> Packing? {
   cost = try @costs(problem)[lane]
   Packing {
     waste: cost.waste,
-    boards: @spans[..@board_counts[lane]].map(row => row[lane]),
+    boards: @boards.spans[..@boards.counts[lane]].map(row => row[lane]),
     homes: (try @homes).map(row => row[lane]),
   }
 }

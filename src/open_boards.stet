@@ -1,13 +1,17 @@
-// The room that's left on every lane's boards, and the scans that choose each lane's fit.
+// The room that's left on every lane's open boards, and the scans that choose each lane's fit.
 //
 // Each kind of fit has a scan of its own, which only finds the least rank in each block. That takes
 // as little as two instructions a row. A last pass then picks out, by masks, each lane's first
 // block that has the winning rank. A scan skips the blocks where no lane could have its kind of
 // fit.
 import hint
+import cpu/simd512
 import ./preferences { Taste, tolerance_limit }
 import ./problem { Span }
-import ./rows { Block, Lane, Mask, Row, block_size, empty_block, lane_count, lanes_where, row_of }
+import ./rows {
+  Block, Mask, Row, any_lane, block_at, block_size, empty_block, lane_count, lanes_where, most_of,
+  row_of,
+}
 
 // Every room is less than this, and a difference of two that wraps is at least this.
 pub const too_long: u16 = 0x8000
@@ -17,98 +21,59 @@ const no_rank: Row = [0xffff; lane_count]
 // A block's least rank in each scan, or `no_rank` if the scan skips it.
 type Ranks { tightest: Row = no_rank, aimed: Row = no_rank, roomy: Row = no_rank }
 
-// Lanes buy boards at different times. One that a lane doesn't have yet has no room.
 pub type OpenBoards {
+  // The first `row_count` rows are boards, and the rest of their last block has no room.
   pub readonly rooms: List<Row> = [],
-  ranks: List<Ranks> = [],
+  pub readonly row_count: Size = 0,
 
-  // The blocks that each scan visits, in order. The first list includes the others.
-  open_blocks: List<u16> = [],
+  ranks: List<Ranks> = [],  // one for each block
   aimed_blocks: List<u16> = [],
   roomy_blocks: List<u16> = [],
 }
 
 pub fn OpenBoards.new() -> OpenBoards { OpenBoards {} }
 
-// Gives each lane whose span isn't 0 a board at `place`.
-pub inline fn OpenBoards.add(edit self, place: Size, spans: Row) {
-  block = place / block_size
-  if block == @ranks.size {
-    @rooms.extend(empty_block)
-    @ranks.push(Ranks {})
-  }
-
-  edit row = @rooms[place]
-  for lane in 0..lane_count { row[lane] |= spans[lane] }
-
-  include(edit @open_blocks, u16(block))
-  include(edit @aimed_blocks, u16(block))
-  include(edit @roomy_blocks, u16(block))
+// Replaces the boards. `fill` writes at most `max_rows` rows, and returns how many of them count.
+pub inline fn OpenBoards.refill(edit self, max_rows: Size, fill: fn(edit [Row]) -> Size) {
+  @rooms.grow_to(max_rows + block_size, [0; lane_count])
+  @row_count = fill(edit @rooms)
+  for j in 0..block_size { @rooms[@row_count + j] = [0; lane_count] }
 }
 
-fn include(edit blocks: List<u16>, block: u16) {
-  if blocks.last() == block { return }
-  at = blocks.partition_point(other => other < block)
-  if blocks.get(at) != block { blocks.insert(at, block) }
-}
-
-// The least room that each lane could use for any fit, for an aimed one and for a roomy one.
-pub data Needs { open: Row, aimed: Row, roomy: Row }
-
-// Chooses the blocks to scan from now on. Rooms only shrink, so the choice lasts as long as
-// `needs`.
-//
-// The first of several equal boards always wins. So of the boards whose room is one of `repeated`,
-// all but the first `kept` are ignored, and the caller has to call again once it has cut that many.
-pub inline fn OpenBoards.shortlist(edit self, needs: Needs, repeated: [Span], kept: u16) {
-  require repeated.size <= max_repeated
-
-  @open_blocks.clear()
+// Lists the blocks where a lane has at least the room that an aimed fit takes, or a roomy one.
+// Rooms only shrink, so no other block will have such a fit.
+pub simd fn OpenBoards.list_blocks(edit self, least_aimed: Row, least_roomy: Row) {
+  simd512.enable()
+  @ranks.clear()
   @aimed_blocks.clear()
   @roomy_blocks.clear()
-  var counts: [Row; max_repeated] = [[0; lane_count]; max_repeated]
-  for number in 0..@ranks.size {
-    block = block_at(@rooms, number)
-    var most = most_room(block)
-    if repeated.first() is some(shortest) and lanes_where(lane => most[lane] >= shortest) != 0 {
-      var visible = copy block
-      for at, span in repeated { hide_repeats(edit visible, span, kept, edit counts[at]) }
-      most = most_room(visible)
-    }
-
-    if lanes_where(lane => most[lane] >= needs.open[lane]) == 0 { continue }
-    @ranks[number] = Ranks {}
-    @open_blocks.push(u16(number))
-    if lanes_where(lane => most[lane] >= needs.aimed[lane]) != 0 { @aimed_blocks.push(u16(number)) }
-    if lanes_where(lane => most[lane] >= needs.roomy[lane]) != 0 { @roomy_blocks.push(u16(number)) }
+  for number in 0..@row_count.ceil_div(block_size) {
+    most = most_of(block_at(@rooms, number))
+    @ranks.push(Ranks {})
+    if any_lane(lane => most[lane] >= least_aimed[lane]) { @aimed_blocks.push(u16(number)) }
+    if any_lane(lane => most[lane] >= least_roomy[lane]) { @roomy_blocks.push(u16(number)) }
   }
 }
 
-pub const max_repeated = 8
-
-inline fn hide_repeats(edit block: Block, span: u16, kept: u16, edit count: Row) {
-  var seen = count
-  shown = row_of(lane => if seen[lane] < kept { span } else { 0 })
-  for j in 0..block_size {
-    row = block[j]
-    seen = row_of(lane => if row[lane] == span { seen[lane] +% 1 } else { seen[lane] })
-    block[j] = row_of(lane => if row[lane] == span { shown[lane] } else { row[lane] })
+pub inline fn OpenBoards.push(edit self, rooms: Row) {
+  number = u16(@row_count / block_size)
+  if number == @ranks.size {
+    @ranks.push(Ranks {})
+    @rooms.grow_to(@row_count + block_size, [0; lane_count])
+    for j in 0..block_size { @rooms[@row_count + j] = [0; lane_count] }
   }
 
-  count = seen
-}
-
-inline fn most_room(block: Block) -> Row {
-  var most = block[0]
-  for j in 1..block_size { most = row_of(lane => max(most[lane], block[j][lane])) }
-  most
+  @rooms[@row_count] = rooms
+  @row_count += 1
+  if @aimed_blocks.last() != number { @aimed_blocks.push(number) }
+  if @roomy_blocks.last() != number { @roomy_blocks.push(number) }
 }
 
 // What the lanes want at one step.
 pub data Wishes { size: Span, tolerance: Row, roomy: Row, aim: Row, mixer: Row }
 
-// Each lane's best board, and its room. The room is 0 if the run fits on no board.
-pub data Fits { place: Row, room: Row }
+// The row of each lane's best board, and its room. The room is 0 if the run fits on no board.
+pub data Fits { slot: Row, room: Row }
 
 // `taste` is one that all lanes share, or else :scattered, whose scan suits any mixer. The caller
 // can often tell that no lane has a snug fit, which saves a scan. Only `live` lanes' fits count.
@@ -140,10 +105,11 @@ pub inline fn OpenBoards.choose(
   // The best snug fit and the best awkward one are both the tightest.
   var rest = no_rank
   if may_be_snug or lacking & live != 0 {
-    rest = scan(@rooms, @open_blocks, (number, block) => {
-      @ranks[number].tightest = least_past(block, size)
-      @ranks[number].tightest
-    })
+    for number in 0..@ranks.size {
+      least = least_past(block_at(@rooms, number), size)
+      @ranks[number].tightest = least
+      rest = row_of(lane => min(rest[lane], least[lane]))
+    }
   }
 
   var limits = Ranks {}, wanted = copy roomy
@@ -192,7 +158,7 @@ inline fn OpenBoards.scan_fullest(edit self, wishes: Wishes) -> Ties {
 
 inline fn OpenBoards.scan_emptiest(edit self, wishes: Wishes) -> Ties {
   flipped = scan(@rooms, @roomy_blocks, (number, block) => {
-    most = most_room(block)
+    most = most_of(block)
     @ranks[number].roomy = row_of(lane => ~most[lane])
     @ranks[number].roomy
   })
@@ -251,15 +217,14 @@ inline fn least_mixed(block: Block, floor: Row, mixer: Row, base: Row) -> Row {
 }
 
 inline fn OpenBoards.first_wanted(self, limits: Ranks, wanted: Ties, taste: Taste) -> Fits {
-  var chosen = empty_block, numbers: Row = [0; lane_count]
-  for number in reverse @open_blocks {
-    ranks = @ranks[number]
+  var chosen = empty_block, first_rows: Row = [0; lane_count]
+  for number, ranks in reverse @ranks {
     block = block_at(@rooms, number)
     for lane in 0..lane_count {
       wins = (ranks.tightest[lane] < limits.tightest[lane])
         | (ranks.aimed[lane] < limits.aimed[lane])
         | (ranks.roomy[lane] < limits.roomy[lane])
-      numbers[lane] = if wins { number } else { numbers[lane] }
+      first_rows[lane] = if wins { 0 } else { first_rows[lane] +% block_size }
       for j in 0..block_size {
         room = block[j][lane]
         chosen[j][lane] = if wins { room } else { chosen[j][lane] }
@@ -267,7 +232,7 @@ inline fn OpenBoards.first_wanted(self, limits: Ranks, wanted: Ties, taste: Tast
     }
   }
 
-  var fits = Fits { place: [0; lane_count], room: [0; lane_count] }
+  var fits = Fits { slot: [0; lane_count], room: [0; lane_count] }
   for back in 0..block_size {
     j = block_size - 1 - back
     for lane in 0..lane_count {
@@ -279,12 +244,12 @@ inline fn OpenBoards.first_wanted(self, limits: Ranks, wanted: Ties, taste: Tast
         room -% wanted.base[lane] < wanted.limit[lane]
       }
 
-      fits.place[lane] = if is_wanted { u16(j) } else { fits.place[lane] }
+      fits.slot[lane] = if is_wanted { first_rows[lane] +% u16(j) } else { fits.slot[lane] }
       fits.room[lane] = if is_wanted { room } else { fits.room[lane] }
     }
   }
 
-  Fits { place: row_of(lane => numbers[lane] *% block_size +% fits.place[lane]), room: fits.room }
+  fits
 }
 
 pub inline fn OpenBoards.set_rooms(edit self, places: Row, rooms: Row) {
@@ -295,12 +260,4 @@ pub inline fn OpenBoards.set_rooms(edit self, places: Row, rooms: Row) {
 fn scatter(edit rows: [Row], places: Row, values: Row) {
   hint.no_inline()
   for lane in 0..lane_count { rows[places[lane]][lane] = values[lane] }
-}
-
-inline fn block_at(rooms: [Row], number: Size) -> Block {
-  first = number * block_size
-  rows = rooms[first..first + block_size]
-  var block = empty_block
-  for j in 0..block_size { block[j] = rows[j] }
-  block
 }

@@ -19,6 +19,8 @@ pub inline fn row_of(value: fn(Lane) -> u16) -> Row {
 
 pub inline fn lanes_where(holds: fn(Lane) -> Bool) -> Mask { masks.bitmask_x32(holds) }
 
+pub inline fn any_lane(holds: fn(Lane) -> Bool) -> Bool { lanes_where(holds) != 0 }
+
 pub inline fn only(lane: Lane) -> Mask { u32(1) << lane }
 
 pub inline fn each_lane(lanes: Mask, visit: fn(Lane)) {
@@ -29,9 +31,23 @@ pub inline fn each_lane(lanes: Mask, visit: fn(Lane)) {
   }
 }
 
-// Boards are kept in blocks. Row j of block b is for board number `b * block_size + j`.
+// Rows are scanned a block at a time.
 pub const block_size = 8
 
 pub type Block = [Row; block_size]
 
 pub const empty_block: Block = [[0; lane_count]; block_size]
+
+pub inline fn block_at(rows: [Row], number: Size) -> Block {
+  first = number * block_size
+  part = rows[first..first + block_size]
+  var block = empty_block
+  for j in 0..block_size { block[j] = part[j] }
+  block
+}
+
+pub inline fn most_of(block: Block) -> Row {
+  var most = block[0]
+  for j in 1..block_size { most = row_of(lane => max(most[lane], block[j][lane])) }
+  most
+}

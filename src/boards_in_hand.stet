@@ -1,0 +1,116 @@
+// Every lane's boards, of which those that are open are lent out to be scanned.
+//
+// Most boards are too full for the runs that come next, or are one of many that are still whole.
+// So for a stretch of steps, just the rows that some lane could use are moved to a shorter table.
+import cpu/simd512
+import ./open_boards { OpenBoards }
+import ./problem { Span }
+import ./rows {
+  Block, Row, any_lane, block_at, block_size, empty_block, lane_count, most_of, row_of,
+}
+
+// Row b is for board number b. Lanes buy boards at different times, and one that a lane doesn't
+// have yet has a span of 0.
+pub type BoardsInHand {
+  pub readonly spans: List<Row> = [],
+  pub readonly counts: Row = [0; lane_count],
+
+  // This has whole blocks. A board's room is 0 here while it's lent out.
+  pub readonly rooms: List<Row> = [],
+
+  // The number of each row that's lent out, and then scratch space.
+  lent: List<u16> = [],
+}
+
+pub fn BoardsInHand.new() -> BoardsInHand { BoardsInHand {} }
+
+// Gives each lane whose span isn't 0 a board at `place`.
+pub inline fn BoardsInHand.add(edit self, place: Size, spans: Row) {
+  if place == @spans.size { @spans.push([0; lane_count]) }
+  if place == @rooms.size {
+    @rooms.extend(empty_block)
+    @lent.grow_by(block_size, 0)
+  }
+
+  (old_spans, old_rooms) = (@spans[place], @rooms[place])
+  @spans[place] = row_of(lane => old_spans[lane] | spans[lane])
+  @rooms[place] = row_of(lane => old_rooms[lane] | spans[lane])
+  @counts = row_of(lane => @counts[lane] +% min(spans[lane], 1))
+}
+
+// Adds a row of boards after the last, and lends it out at once.
+pub inline fn BoardsInHand.add_lent(edit self, spans: Row, edit open: OpenBoards) {
+  place = @spans.size
+  @add(place, spans)
+  @rooms[place] = [0; lane_count]
+  @lent[open.row_count] = u16(place)
+  open.push(spans)
+}
+
+pub const max_repeated = 8
+
+// Lends out each row where a lane has a board with at least its `least_room`.
+//
+// The first of several equal boards always wins. So of the boards whose room is one of `repeated`,
+// only the first `shown` are sure to be lent, and the stretch has to end once a lane has cut so
+// many.
+pub simd fn BoardsInHand.lend(
+  edit self,
+  least_room: Row,
+  repeated: [Span],
+  shown: u16,
+  edit open: OpenBoards,
+) {
+  require repeated.size <= max_repeated
+
+  simd512.enable()
+  open.refill(@rooms.size, (edit rows) => {
+    var seen: [Row; max_repeated] = [[0; lane_count]; max_repeated], count: Size = 0
+    for number in 0..@rooms.size / block_size {
+      var block = block_at(@rooms, number)
+      most = most_of(block)
+      if not any_lane(lane => most[lane] >= least_room[lane]) { continue }
+      for at, span in repeated {
+        if not any_lane(lane => most[lane] >= span) { break }
+        hide_repeats(edit block, span, shown, edit seen[at])
+      }
+
+      // Every row is written, and the next one overwrites it unless it's wanted.
+      for j in 0..block_size {
+        rows[count] = block[j]
+        @lent[count] = u16(number * block_size + j)
+        count += Int(any_lane(lane => block[j][lane] >= least_room[lane]))
+      }
+    }
+
+    for slot, place in @lent[..count] {
+      (had, moved) = (@rooms[place], rows[slot])
+      @rooms[place] = row_of(lane => had[lane] ^ moved[lane])
+    }
+
+    count
+  })
+}
+
+inline fn hide_repeats(edit block: Block, span: u16, shown: u16, edit count: Row) {
+  var seen = count
+  room = row_of(lane => if seen[lane] < shown { span } else { 0 })
+  for j in 0..block_size {
+    row = block[j]
+    seen = row_of(lane => if row[lane] == span { seen[lane] +% 1 } else { seen[lane] })
+    block[j] = row_of(lane => if row[lane] == span { room[lane] } else { row[lane] })
+  }
+
+  count = seen
+}
+
+pub simd fn BoardsInHand.take_back(edit self, open: OpenBoards) {
+  simd512.enable()
+  for slot, place in @lent[..open.row_count] {
+    (kept, returned) = (@rooms[place], open.rooms[slot])
+    @rooms[place] = row_of(lane => kept[lane] | returned[lane])
+  }
+}
+
+// Returns the numbers of the boards that are in these rows of the open boards.
+pub fn BoardsInHand.places(self, slots: Row) -> Row { row_of(lane => @lent[slots[lane]]) }
