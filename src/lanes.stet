@@ -112,12 +112,7 @@ simd fn Batch.open_for(edit self, problem: Problem, size: Span) {
   var least: Row = [size; lane_count]
   each_lane(~@live, lane => { least[lane] = too_long })
   @boards.lend(least, repeated(problem, @likes.shared_taste), stretch_boards, edit @open)
-
-  shortest = problem.runs[problem.runs.size - 1].size
-  @open.list_blocks(
-    row_of(lane => least[lane] +% shortest),
-    row_of(lane => least[lane] +% @likes.roomy[lane]),
-  )
+  @open.list_blocks(row_of(lane => least[lane] +% @likes.roomy[lane]))
 }
 
 // Places runs, up to the step `end` at most. If some lanes have no room for a run, it stops before

@@ -1,9 +1,8 @@
-// The room that's left on every lane's open boards, and the scans that choose each lane's fit.
+// The room that's left on every lane's open boards, and the scan that chooses each lane's fit.
 //
-// Each kind of fit has a scan of its own, which only finds the least rank in each block. That takes
-// as little as two instructions a row. A last pass then picks out, by masks, each lane's first
-// block that has the winning rank. A scan skips the blocks where no lane could have its kind of
-// fit.
+// The scan only finds each block's least rank for each kind of fit, which takes as little as two
+// instructions a row. A second pass picks out, by masks, each lane's first block with the winning
+// rank, and the board is then found among those few rows.
 import hint
 import cpu/simd512
 import ./preferences { Taste, tolerance_limit }
@@ -18,7 +17,8 @@ pub const too_long: u16 = 0x8000
 
 const no_rank: Row = [0xffff; lane_count]
 
-// A block's least rank in each scan, or `no_rank` if the scan skips it.
+// The least rank for each kind of fit. The best snug fit and the best awkward one are both the
+// tightest.
 type Ranks { tightest: Row = no_rank, aimed: Row = no_rank, roomy: Row = no_rank }
 
 pub type OpenBoards {
@@ -27,8 +27,10 @@ pub type OpenBoards {
   pub readonly row_count: Size = 0,
 
   ranks: List<Ranks> = [],  // one for each block
-  aimed_blocks: List<u16> = [],
+
+  // Each block is in one of these, by whether any lane may have a roomy fit in it.
   roomy_blocks: List<u16> = [],
+  tight_blocks: List<u16> = [],
 }
 
 pub fn OpenBoards.new() -> OpenBoards { OpenBoards {} }
@@ -40,18 +42,20 @@ pub inline fn OpenBoards.refill(edit self, max_rows: Size, fill: fn(edit [Row]) 
   for j in 0..block_size { @rooms[@row_count + j] = [0; lane_count] }
 }
 
-// Lists the blocks where a lane has at least the room that an aimed fit takes, or a roomy one.
-// Rooms only shrink, so no other block will have such a fit.
-pub simd fn OpenBoards.list_blocks(edit self, least_aimed: Row, least_roomy: Row) {
+// Rooms only shrink, so a block with none of `floor` or more will never have a roomy fit.
+pub simd fn OpenBoards.list_blocks(edit self, floor: Row) {
   simd512.enable()
   @ranks.clear()
-  @aimed_blocks.clear()
+  @tight_blocks.clear()
   @roomy_blocks.clear()
   for number in 0..@row_count.ceil_div(block_size) {
     most = most_of(block_at(@rooms, number))
     @ranks.push(Ranks {})
-    if any_lane(lane => most[lane] >= least_aimed[lane]) { @aimed_blocks.push(u16(number)) }
-    if any_lane(lane => most[lane] >= least_roomy[lane]) { @roomy_blocks.push(u16(number)) }
+    if any_lane(lane => most[lane] >= floor[lane]) {
+      @roomy_blocks.push(u16(number))
+    } else {
+      @tight_blocks.push(u16(number))
+    }
   }
 }
 
@@ -65,7 +69,7 @@ pub inline fn OpenBoards.push(edit self, rooms: Row) {
 
   @rooms[@row_count] = rooms
   @row_count += 1
-  if @aimed_blocks.last() != number { @aimed_blocks.push(number) }
+  if @tight_blocks.last() == number { _ = @tight_blocks.pop() }
   if @roomy_blocks.last() != number { @roomy_blocks.push(number) }
 }
 
@@ -84,34 +88,25 @@ pub inline fn OpenBoards.choose(
   live: Mask,
   may_be_snug: Bool,
 ) -> Fits {
-  size: Row = [wishes.size; lane_count]
-  target = row_of(lane => size[lane] +% wishes.aim[lane])
-  past_aim = scan(@rooms, @aimed_blocks, (number, block) => {
-    @ranks[number].aimed = least_past(block, target)
-    @ranks[number].aimed
-  })
-
+  scales = Scales.new(wishes)
+  var best = if may_be_snug { @scan(scales, taste, true) } else { @scan(scales, taste, false) }
   roomy = match taste {
-    :fullest => @scan_fullest(wishes)
-    :emptiest => @scan_emptiest(wishes)
-    :scattered => @scan_scattered(wishes)
+    :fullest => fullest_ties(best.roomy, scales)
+    :emptiest => emptiest_ties(best.roomy, scales)
+    :scattered => scattered_ties(best.roomy, scales)
   }
 
-  // A room that's short of a target wraps to more than this, but maybe not to more than
-  // always_snug.
+  // A room that's short of a target wraps to more than this, though not to more than always_snug.
   slack = row_of(lane => min(wishes.tolerance[lane], tolerance_limit))
-  lacking = lanes_where(lane => (past_aim[lane] > slack[lane]) & (roomy.limit[lane] == 0))
-
-  // The best snug fit and the best awkward one are both the tightest.
-  var rest = no_rank
-  if may_be_snug or lacking & live != 0 {
+  lacking = lanes_where(lane => (best.aimed[lane] > slack[lane]) & (roomy.limit[lane] == 0))
+  if not may_be_snug and lacking & live != 0 {
     for number in 0..@ranks.size {
-      least = least_past(block_at(@rooms, number), size)
-      @ranks[number].tightest = least
-      rest = row_of(lane => min(rest[lane], least[lane]))
+      tightest = least_past(block_at(@rooms, number), scales.size)
+      note(tightest, edit @ranks[number].tightest, edit best.tightest)
     }
   }
 
+  (rest, past_aim) = (best.tightest, best.aimed)
   var limits = Ranks {}, wanted = copy roomy
   for lane in 0..lane_count {
     is_snug = rest[lane] <= wishes.tolerance[lane]
@@ -123,7 +118,7 @@ pub inline fn OpenBoards.choose(
     limits.aimed[lane] = if is_aimed { past_aim[lane] +% 1 } else { 0 }
     limits.roomy[lane] = if is_roomy { roomy.limit[lane] } else { 0 }
 
-    from = if is_aimed { target[lane] } else { size[lane] }
+    from = if is_aimed { scales.target[lane] } else { scales.size[lane] }
     wanted.floor[lane] = if is_roomy { roomy.floor[lane] } else { 0 }
     wanted.mixer[lane] = if is_roomy { roomy.mixer[lane] } else { 1 }
     wanted.base[lane] = if is_roomy { roomy.base[lane] } else { from }
@@ -137,60 +132,87 @@ pub inline fn OpenBoards.choose(
 // modulo 2^16. The blocks that have one are those whose rank is below `limit`. It's 0 if none has.
 type Ties { floor: Row = [0; lane_count], mixer: Row = [1; lane_count], base: Row, limit: Row }
 
-// The least room that makes a roomy fit.
-inline fn Wishes.floor(self) -> Row { row_of(lane => min(@size +% @roomy[lane], too_long)) }
+// What ranks are measured from. A room of `target` is a perfect aimed fit, and one of `floor` is
+// the least that's roomy. A scattered rank is `room * mixer - base`. That's one less than the mixed
+// rest, which is never 0, so it's never `no_rank`.
+type Scales { size: Row, target: Row, floor: Row, mixer: Row, base: Row }
 
-// In all three tastes, ranks tie if they differ only in their last two bits.
-inline fn OpenBoards.scan_fullest(edit self, wishes: Wishes) -> Ties {
-  floor = wishes.floor()
-  past = scan(@rooms, @roomy_blocks, (number, block) => {
-    @ranks[number].roomy = least_past(block, floor)
-    @ranks[number].roomy
-  })
-
-  limit = row_of(lane => {
-    last_tie = (past[lane] +% wishes.roomy[lane]) | 3
-    if past[lane] < too_long { last_tie -% wishes.roomy[lane] +% 1 } else { 0 }
-  })
-
-  Ties { base: floor, limit }
+inline fn Scales.new(wishes: Wishes) -> Scales {
+  size = u16(wishes.size)
+  Scales {
+    size: [size; lane_count],
+    target: row_of(lane => size +% wishes.aim[lane]),
+    floor: row_of(lane => min(size +% wishes.roomy[lane], too_long)),
+    mixer: wishes.mixer,
+    base: row_of(lane => size *% wishes.mixer[lane] +% 1),
+  }
 }
 
-inline fn OpenBoards.scan_emptiest(edit self, wishes: Wishes) -> Ties {
-  flipped = scan(@rooms, @roomy_blocks, (number, block) => {
-    most = most_of(block)
-    @ranks[number].roomy = row_of(lane => ~most[lane])
-    @ranks[number].roomy
+// Notes each block's least ranks, and returns the least of all.
+inline fn OpenBoards.scan(edit self, scales: Scales, taste: Taste, with_tightest: Bool) -> Ranks {
+  var best = Ranks {}
+  for number in @tight_blocks {
+    rank_close_fits(block_at(@rooms, number), scales, with_tightest, edit @ranks[number], edit best)
+  }
+
+  for number in @roomy_blocks {
+    block = block_at(@rooms, number)
+    rank_close_fits(block, scales, with_tightest, edit @ranks[number], edit best)
+    note(least_roomy(block, scales, taste), edit @ranks[number].roomy, edit best.roomy)
+  }
+
+  best
+}
+
+inline fn rank_close_fits(
+  block: Block,
+  scales: Scales,
+  with_tightest: Bool,
+  edit ranks: Ranks,
+  edit best: Ranks,
+) {
+  note(least_past(block, scales.target), edit ranks.aimed, edit best.aimed)
+  if with_tightest {
+    note(least_past(block, scales.size), edit ranks.tightest, edit best.tightest)
+  }
+}
+
+inline fn least_roomy(block: Block, scales: Scales, taste: Taste) -> Row {
+  match taste {
+    :fullest => least_past(block, scales.floor)
+    :emptiest => {
+      most = most_of(block)
+      row_of(lane => ~most[lane])
+    }
+    :scattered => least_mixed(block, scales)
+  }
+}
+
+inline fn note(rank: Row, edit of_block: Row, edit best: Row) {
+  of_block = rank
+  for lane in 0..lane_count { best[lane] = min(best[lane], rank[lane]) }
+}
+
+// In all three tastes, ranks tie if they differ only in their last two bits.
+inline fn fullest_ties(past: Row, scales: Scales) -> Ties {
+  limit = row_of(lane => {
+    rest = past[lane] +% scales.floor[lane] -% scales.size[lane]
+    if past[lane] < too_long { past[lane] +% (~rest & 3) +% 1 } else { 0 }
   })
 
-  floor = wishes.floor()
-  size = u16(wishes.size)
-  least_tie = row_of(lane => max(size -% ((size -% ~flipped[lane]) | 3), floor[lane]))
+  Ties { base: scales.floor, limit }
+}
+
+inline fn emptiest_ties(flipped: Row, scales: Scales) -> Ties {
+  (size, floor) = (scales.size, scales.floor)
+  least_tie = row_of(lane => max(size[lane] -% ((size[lane] -% ~flipped[lane]) | 3), floor[lane]))
   limit = row_of(lane => if ~flipped[lane] >= floor[lane] { ~least_tie[lane] +% 1 } else { 0 })
   Ties { base: least_tie, limit }
 }
 
-// A mixed rest is never 0, so 1 is taken off it, which leaves the highest rank free for `no_rank`.
-inline fn OpenBoards.scan_scattered(edit self, wishes: Wishes) -> Ties {
-  floor = wishes.floor()
-  base = row_of(lane => wishes.size *% wishes.mixer[lane] +% 1)
-  best = scan(@rooms, @roomy_blocks, (number, block) => {
-    @ranks[number].roomy = least_mixed(block, floor, wishes.mixer, base)
-    @ranks[number].roomy
-  })
-
+inline fn scattered_ties(best: Row, scales: Scales) -> Ties {
   limit = row_of(lane => if best[lane] != no_rank[lane] { (best[lane] +% 1) | 3 } else { 0 })
-  Ties { floor, mixer: wishes.mixer, base, limit }
-}
-
-inline fn scan(rooms: [Row], numbers: [u16], least_rank: fn(u16, Block) -> Row) -> Row {
-  var best = no_rank
-  for number in numbers {
-    least = least_rank(number, block_at(rooms, number))
-    best = row_of(lane => min(best[lane], least[lane]))
-  }
-
-  best
+  Ties { floor: scales.floor, mixer: scales.mixer, base: scales.base, limit }
 }
 
 // Ranks rooms by how far they are past `from`. One that falls short wraps, and so ranks last.
@@ -203,13 +225,13 @@ inline fn least_past(block: Block, from: Row) -> Row {
   least
 }
 
-inline fn least_mixed(block: Block, floor: Row, mixer: Row, base: Row) -> Row {
+inline fn least_mixed(block: Block, scales: Scales) -> Row {
   var least = no_rank
   for j in 0..block_size {
     least = row_of(lane => {
       room = block[j][lane]
-      lower = min(least[lane], room *% mixer[lane] -% base[lane])
-      if room >= floor[lane] { lower } else { least[lane] }
+      lower = min(least[lane], room *% scales.mixer[lane] -% scales.base[lane])
+      if room >= scales.floor[lane] { lower } else { least[lane] }
     })
   }
 
