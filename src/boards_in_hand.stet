@@ -38,13 +38,12 @@ pub inline fn BoardsInHand.add(edit self, place: Size, spans: Row) {
   @counts = row_of(lane => @counts[lane] +% min(spans[lane], 1))
 }
 
-// Adds a row of boards after the last, and lends it out at once.
-pub inline fn BoardsInHand.add_lent(edit self, spans: Row, edit open: OpenBoards) {
+// Adds a row of boards after the last, which the caller has as row `slot` of the open boards.
+pub inline fn BoardsInHand.add_lent(edit self, spans: Row, slot: Size) {
   place = @spans.size
   @add(place, spans)
   @rooms[place] = [0; lane_count]
-  @lent[open.row_count] = u16(place)
-  open.push(spans)
+  @lent[slot] = u16(place)
 }
 
 pub const max_repeated = 8

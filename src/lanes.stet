@@ -112,7 +112,7 @@ simd fn Batch.open_for(edit self, problem: Problem, size: Span) {
   var least: Row = [size; lane_count]
   each_lane(~@live, lane => { least[lane] = too_long })
   @boards.lend(least, repeated(problem, @likes.shared_taste), stretch_boards, edit @open)
-  @open.list_blocks(row_of(lane => least[lane] +% @likes.roomy[lane]))
+  @open.list_blocks(row_of(lane => least[lane] +% @likes.roomy[lane]), @likes.shared_taste)
 }
 
 // Places runs, up to the step `end` at most. If some lanes have no room for a run, it stops before
@@ -146,7 +146,7 @@ inline fn Batch.place_runs(edit self, problem: Problem, end: Size, taste: Taste)
 
     // A lane that isn't live may have no fit.
     rests = row_of(lane => fits.room[lane].saturating_sub(size))
-    @open.set_rooms(fits.slot, rests)
+    @open.cut(fits, rests, taste)
     aim = @likes.aims(problem, step + 1)
     if edit @homes is some(homes) { homes.push(@boards.places(fits.slot)) }
 
@@ -172,7 +172,8 @@ simd fn Batch.buy_ahead(edit self, problem: Problem, step: Size) -> Bool {
   run = problem.runs.get(step) else return false
   wanted = @likes.new_boards(problem, @boards.spans.size, run.size) else return false
   spans = row_of(lane => if @shortfalls[lane] > 0 { wanted[lane] } else { 0 })
-  @boards.add_lent(spans, edit @open)
+  @boards.add_lent(spans, @open.row_count)
+  @open.push(spans, @likes.shared_taste)
   for lane in 0..lane_count { @shortfalls[lane] -= i32(spans[lane]) }
   @buying = lanes_where(lane => @shortfalls[lane] > 0)
   any_lane(lane => spans[lane] -% run.size <= @likes.tolerance[lane])

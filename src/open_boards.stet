@@ -31,6 +31,10 @@ pub type OpenBoards {
   // Each block is in one of these, by whether any lane may have a roomy fit in it.
   roomy_blocks: List<u16> = [],
   tight_blocks: List<u16> = [],
+
+  // For a taste for the emptiest board, roomy ranks don't depend on the run. So they're kept up to
+  // date as boards are cut, and this is the least of them.
+  emptiest: Row = no_rank,
 }
 
 pub fn OpenBoards.new() -> OpenBoards { OpenBoards {} }
@@ -43,14 +47,16 @@ pub inline fn OpenBoards.refill(edit self, max_rows: Size, fill: fn(edit [Row]) 
 }
 
 // Rooms only shrink, so a block with none of `floor` or more will never have a roomy fit.
-pub simd fn OpenBoards.list_blocks(edit self, floor: Row) {
+pub simd fn OpenBoards.list_blocks(edit self, floor: Row, taste: Taste) {
   simd512.enable()
+  @emptiest = no_rank
   @ranks.clear()
   @tight_blocks.clear()
   @roomy_blocks.clear()
   for number in 0..@row_count.ceil_div(block_size) {
     most = most_of(block_at(@rooms, number))
     @ranks.push(Ranks {})
+    if taste is :emptiest { note(flip(most), edit @ranks[number].roomy, edit @emptiest) }
     if any_lane(lane => most[lane] >= floor[lane]) {
       @roomy_blocks.push(u16(number))
     } else {
@@ -59,7 +65,7 @@ pub simd fn OpenBoards.list_blocks(edit self, floor: Row) {
   }
 }
 
-pub inline fn OpenBoards.push(edit self, rooms: Row) {
+pub inline fn OpenBoards.push(edit self, rooms: Row, taste: Taste) {
   number = u16(@row_count / block_size)
   if number == @ranks.size {
     @ranks.push(Ranks {})
@@ -69,6 +75,10 @@ pub inline fn OpenBoards.push(edit self, rooms: Row) {
 
   @rooms[@row_count] = rooms
   @row_count += 1
+  if taste is :emptiest {
+    note(flip(most_of(block_at(@rooms, number))), edit @ranks[number].roomy, edit @emptiest)
+  }
+
   if @tight_blocks.last() == number { _ = @tight_blocks.pop() }
   if @roomy_blocks.last() != number { @roomy_blocks.push(number) }
 }
@@ -77,7 +87,8 @@ pub inline fn OpenBoards.push(edit self, rooms: Row) {
 pub data Wishes { size: Span, tolerance: Row, roomy: Row, aim: Row, mixer: Row }
 
 // The row of each lane's best board, and its room. The room is 0 if the run fits on no board.
-pub data Fits { slot: Row, room: Row }
+// `rival` is the most room on the other boards of its block.
+pub data Fits { slot: Row, room: Row, rival: Row = [0; lane_count] }
 
 // `taste` is one that all lanes share, or else :scattered, whose scan suits any mixer. The caller
 // can often tell that no lane has a snug fit, which saves a scan. Only `live` lanes' fits count.
@@ -151,6 +162,16 @@ inline fn Scales.new(wishes: Wishes) -> Scales {
 // Notes each block's least ranks, and returns the least of all.
 inline fn OpenBoards.scan(edit self, scales: Scales, taste: Taste, with_tightest: Bool) -> Ranks {
   var best = Ranks {}
+  if taste is :emptiest {
+    best.roomy = @emptiest
+    for number in 0..@ranks.size {
+      block = block_at(@rooms, number)
+      rank_close_fits(block, scales, with_tightest, edit @ranks[number], edit best)
+    }
+
+    return best
+  }
+
   for number in @tight_blocks {
     rank_close_fits(block_at(@rooms, number), scales, with_tightest, edit @ranks[number], edit best)
   }
@@ -158,7 +179,13 @@ inline fn OpenBoards.scan(edit self, scales: Scales, taste: Taste, with_tightest
   for number in @roomy_blocks {
     block = block_at(@rooms, number)
     rank_close_fits(block, scales, with_tightest, edit @ranks[number], edit best)
-    note(least_roomy(block, scales, taste), edit @ranks[number].roomy, edit best.roomy)
+    roomy = if taste is :fullest {
+      least_past(block, scales.floor)
+    } else {
+      least_mixed(block, scales)
+    }
+
+    note(roomy, edit @ranks[number].roomy, edit best.roomy)
   }
 
   best
@@ -177,16 +204,7 @@ inline fn rank_close_fits(
   }
 }
 
-inline fn least_roomy(block: Block, scales: Scales, taste: Taste) -> Row {
-  match taste {
-    :fullest => least_past(block, scales.floor)
-    :emptiest => {
-      most = most_of(block)
-      row_of(lane => ~most[lane])
-    }
-    :scattered => least_mixed(block, scales)
-  }
-}
+inline fn flip(rooms: Row) -> Row { row_of(lane => ~rooms[lane]) }
 
 inline fn note(rank: Row, edit of_block: Row, edit best: Row) {
   of_block = rank
@@ -271,11 +289,36 @@ inline fn OpenBoards.first_wanted(self, limits: Ranks, wanted: Ties, taste: Tast
     }
   }
 
+  if taste is :emptiest {
+    own = row_of(lane => fits.slot[lane] % block_size)
+    for j in 0..block_size {
+      chosen[j] = row_of(lane => if own[lane] == u16(j) { 0 } else { chosen[j][lane] })
+    }
+
+    fits.rival = most_of(chosen)
+  }
+
   fits
 }
 
-pub inline fn OpenBoards.set_rooms(edit self, places: Row, rooms: Row) {
-  scatter(edit @rooms, places, rooms)
+// Leaves `rests` of room on the boards that `choose` found.
+pub inline fn OpenBoards.cut(edit self, fits: Fits, rests: Row, taste: Taste) {
+  scatter(edit @rooms, fits.slot, rests)
+  if taste is not :emptiest { return }
+
+  changed = flip(row_of(lane => max(fits.rival[lane], rests[lane])))
+  var blocks_away = row_of(lane => fits.slot[lane] / block_size), best = no_rank
+  for edit ranks in @ranks {
+    had = ranks.roomy
+    note(
+      row_of(lane => if blocks_away[lane] == 0 { changed[lane] } else { had[lane] }),
+      edit ranks.roomy,
+      edit best,
+    )
+    blocks_away = row_of(lane => blocks_away[lane] -% 1)
+  }
+
+  @emptiest = best
 }
 
 // Inlined, this would extract each lane from a vector, which is slower than loading it.
