@@ -6,7 +6,7 @@ import cpu/simd512
 import ./open_boards { OpenBoards }
 import ./problem { Span }
 import ./rows {
-  Block, Row, any_lane, block_at, block_size, empty_block, lane_count, most_of, row_of,
+  Block, Row, any_reaches, hidden, block_at, block_size, empty_block, lane_count, most_of, row_of,
 }
 
 // Row b is for board number b. Lanes buy boards at different times, and one that a lane doesn't
@@ -15,7 +15,7 @@ pub type BoardsInHand {
   pub readonly spans: List<Row> = [],
   pub readonly counts: Row = [0; lane_count],
 
-  // This has whole blocks. A board's room is 0 here while it's lent out.
+  // This has whole blocks. A board's room is out of date here while it's lent out.
   pub readonly rooms: List<Row> = [],
 
   // The number of each row that's lent out, and then scratch space.
@@ -42,7 +42,6 @@ pub inline fn BoardsInHand.add(edit self, place: Size, spans: Row) {
 pub inline fn BoardsInHand.add_lent(edit self, spans: Row, slot: Size) {
   place = @spans.size
   @add(place, spans)
-  @rooms[place] = [0; lane_count]
   @lent[slot] = u16(place)
 }
 
@@ -68,9 +67,9 @@ pub simd fn BoardsInHand.lend(
     for number in 0..@rooms.size / block_size {
       var block = block_at(@rooms, number)
       most = most_of(block)
-      if not any_lane(lane => most[lane] >= least_room[lane]) { continue }
+      if not any_reaches(most, least_room) { continue }
       for at, span in repeated {
-        if not any_lane(lane => most[lane] >= span) { break }
+        if not any_reaches(most, [span; lane_count]) { break }
         hide_repeats(edit block, span, shown, edit seen[at])
       }
 
@@ -78,13 +77,8 @@ pub simd fn BoardsInHand.lend(
       for j in 0..block_size {
         rows[count] = block[j]
         @lent[count] = u16(number * block_size + j)
-        count += Int(any_lane(lane => block[j][lane] >= least_room[lane]))
+        count += Int(any_reaches(block[j], least_room))
       }
-    }
-
-    for slot, place in @lent[..count] {
-      (had, moved) = (@rooms[place], rows[slot])
-      @rooms[place] = row_of(lane => had[lane] ^ moved[lane])
     }
 
     count
@@ -93,7 +87,7 @@ pub simd fn BoardsInHand.lend(
 
 inline fn hide_repeats(edit block: Block, span: u16, shown: u16, edit count: Row) {
   var seen = count
-  room = row_of(lane => if seen[lane] < shown { span } else { 0 })
+  room = row_of(lane => if seen[lane] < shown { span } else { hidden })
   for j in 0..block_size {
     row = block[j]
     seen = row_of(lane => if row[lane] == span { seen[lane] +% 1 } else { seen[lane] })
@@ -107,7 +101,9 @@ pub simd fn BoardsInHand.take_back(edit self, open: OpenBoards) {
   simd512.enable()
   for slot, place in @lent[..open.row_count] {
     (kept, returned) = (@rooms[place], open.rooms[slot])
-    @rooms[place] = row_of(lane => kept[lane] | returned[lane])
+
+    // A hidden room is the largest u16.
+    @rooms[place] = row_of(lane => min(kept[lane], returned[lane]))
   }
 }
 

@@ -46,7 +46,6 @@ fn Batch.new(problem: Problem, seeds: Seeds) -> Batch {
   each_lane(~batch.likes.buys_ahead, lane => { batch.shortfalls[lane] = 0 })
   batch.add_rack(problem)
   if batch.buying != 0 { _ = batch.buy_ahead(problem, 0) }
-  batch.boards.take_back(batch.open)
   batch
 }
 
@@ -112,7 +111,10 @@ simd fn Batch.open_for(edit self, problem: Problem, size: Span) {
   var least: Row = [size; lane_count]
   each_lane(~@live, lane => { least[lane] = too_long })
   @boards.lend(least, repeated(problem, @likes.shared_taste), stretch_boards, edit @open)
-  @open.list_blocks(row_of(lane => least[lane] +% @likes.roomy[lane]), @likes.shared_taste)
+  @open.list_blocks(
+    row_of(lane => min(least[lane] +% @likes.roomy[lane], too_long)),
+    @likes.shared_taste,
+  )
 }
 
 // Places runs, up to the step `end` at most. If some lanes have no room for a run, it stops before

@@ -8,12 +8,12 @@ import cpu/simd512
 import ./preferences { Taste, tolerance_limit }
 import ./problem { Span }
 import ./rows {
-  Block, Mask, Row, any_lane, block_at, block_size, empty_block, lane_count, lanes_where, most_of,
-  row_of,
+  Block, Mask, Row, any_reaches, reaches, block_at, block_size, empty_block, lane_count,
+  lanes_where, most_of, row_of,
 }
 
 // Every room is less than this, and a difference of two that wraps is at least this.
-pub const too_long: u16 = 0x8000
+pub const too_long: u16 = 0x7fff
 
 const no_rank: Row = [0xffff; lane_count]
 
@@ -57,7 +57,7 @@ pub simd fn OpenBoards.list_blocks(edit self, floor: Row, taste: Taste) {
     most = most_of(block_at(@rooms, number))
     @ranks.push(Ranks {})
     if taste is :emptiest { note(flip(most), edit @ranks[number].roomy, edit @emptiest) }
-    if any_lane(lane => most[lane] >= floor[lane]) {
+    if any_reaches(most, floor) {
       @roomy_blocks.push(u16(number))
     } else {
       @tight_blocks.push(u16(number))
@@ -249,7 +249,7 @@ inline fn least_mixed(block: Block, scales: Scales) -> Row {
     least = row_of(lane => {
       room = block[j][lane]
       lower = min(least[lane], room *% scales.mixer[lane] -% scales.base[lane])
-      if room >= scales.floor[lane] { lower } else { least[lane] }
+      if reaches(room, scales.floor[lane]) { lower } else { least[lane] }
     })
   }
 
@@ -278,7 +278,7 @@ inline fn OpenBoards.first_wanted(self, limits: Ranks, wanted: Ties, taste: Tast
     for lane in 0..lane_count {
       room = chosen[j][lane]
       is_wanted = if taste is :scattered {
-        (room >= wanted.floor[lane])
+        reaches(room, wanted.floor[lane])
           & (room *% wanted.mixer[lane] -% wanted.base[lane] < wanted.limit[lane])
       } else {
         room -% wanted.base[lane] < wanted.limit[lane]

@@ -8,7 +8,7 @@ import ./problem { Problem }
 import ./rows { Lane, Row, lane_count, lanes_where, row_of }
 
 // Stubs are counted in this many bands of room. More would give a higher floor, but take longer.
-const band_count = 8
+const band_count = 6
 
 // A band has the rooms from the last band's end up to its own. `first_run` is the longest that's
 // shorter than its end.

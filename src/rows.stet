@@ -46,8 +46,21 @@ pub inline fn block_at(rows: [Row], number: Size) -> Block {
   block
 }
 
-pub inline fn most_of(block: Block) -> Row {
-  var most = block[0]
-  for j in 1..block_size { most = row_of(lane => max(most[lane], block[j][lane])) }
+// This stands for the room of a board that a scan is to ignore. Real rooms fit in 15 bits, so
+// they're compared as signed numbers, which makes this the least.
+pub const hidden: u16 = 0xffff
+
+pub inline fn reaches(room: u16, least: u16) -> Bool { i16.wrap(room) >= i16.wrap(least) }
+
+pub inline fn any_reaches(rooms: Row, least: Row) -> Bool {
+  any_lane(lane => reaches(rooms[lane], least[lane]))
+}
+
+pub inline fn most_of(rooms: Block) -> Row {
+  var most = rooms[0]
+  for j in 1..block_size {
+    most = row_of(lane => u16.wrap(max(i16.wrap(most[lane]), i16.wrap(rooms[j][lane]))))
+  }
+
   most
 }
