@@ -24,6 +24,16 @@ pub type BoardsInHand {
 
 pub fn BoardsInHand.new() -> BoardsInHand { BoardsInHand {} }
 
+// Gives every lane just the rack.
+pub simd fn BoardsInHand.start_with(edit self, rack: [Span]) {
+  simd512.enable()
+  @spans.clear()
+  @rooms.clear()
+  @lent.clear()
+  @counts = [0; lane_count]
+  for place, span in rack { @add(place, [u16(span); lane_count]) }
+}
+
 // Gives each lane whose span isn't 0 a board at `place`.
 pub inline fn BoardsInHand.add(edit self, place: Size, spans: Row) {
   if place == @spans.size { @spans.push([0; lane_count]) }
@@ -102,7 +112,7 @@ pub simd fn BoardsInHand.take_back(edit self, open: OpenBoards) {
   for slot, place in @lent[..open.row_count] {
     (kept, returned) = (@rooms[place], open.rooms[slot])
 
-    // A hidden room is the largest u16.
+    // Rooms only shrink, and as a u16, `hidden` is more than any.
     @rooms[place] = row_of(lane => min(kept[lane], returned[lane]))
   }
 }

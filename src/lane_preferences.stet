@@ -8,14 +8,18 @@ pub type Seeds = [Seed; lane_count]
 
 pub type LanePreferences {
   keys: [u32; lane_count] = [0; lane_count],
-  pub readonly shared_taste: Taste = :scattered,
   tastes: Row = [0; lane_count],
   pub readonly tolerance: Row = [0; lane_count],
   pub readonly roomy: Row = [0; lane_count],
   pub readonly buys_ahead: Mask = 0,
   favorite_stock: Row = [0; lane_count],
   loyalty: Row = [0; lane_count],
+
+  // The taste of every lane, or else :scattered, which covers any mixer.
+  pub readonly shared_taste: Taste = :scattered,
 }
+
+pub fn LanePreferences.blank() -> LanePreferences { LanePreferences {} }
 
 pub fn LanePreferences.new(problem: Problem, seeds: Seeds) -> LanePreferences {
   var all = LanePreferences {}
@@ -23,12 +27,8 @@ pub fn LanePreferences.new(problem: Problem, seeds: Seeds) -> LanePreferences {
     likes = Preferences.new(problem, seed)
     all.keys[lane] = likes.key
     all.tastes[lane] = u16(Int(likes.taste))
-    all.shared_taste = if lane == 0 or likes.taste == all.shared_taste {
-      likes.taste
-    } else {
-      :scattered
-    }
-
+    is_shared = lane == 0 or likes.taste == all.shared_taste
+    all.shared_taste = if is_shared { likes.taste } else { :scattered }
     all.tolerance[lane] = likes.tolerance
     all.roomy[lane] = likes.roomy
     if likes.buys_ahead { all.buys_ahead |= only(lane) }

@@ -1,7 +1,8 @@
 // The vector packer. It follows 32 seeds at once, one in each 16-bit lane, and gives each the plan
 // that the plain packer would.
 //
-// All lanes place the same run at each step.
+// All lanes place the same run at each step. The steps are taken in *stretches*, each of which
+// scans only the boards that are open for its runs.
 import hint
 import cpu/simd512
 import ./boards_in_hand { BoardsInHand, max_repeated }
@@ -14,67 +15,60 @@ import ./rows {
   Lane, Mask, Row, all_lanes, any_lane, each_lane, lane_count, lanes_where, only, row_of,
 }
 
-// The boards to scan are chosen again after this many steps, or sooner if a lane has begun this
-// many new boards.
+// A stretch ends after this many steps, or sooner if a lane has begun this many new boards.
 const stretch_steps = 32
 const stretch_boards: u16 = 8
 
 pub type Batch {
   pub readonly step: Size = 0,
-  likes: LanePreferences,
-  open: OpenBoards = OpenBoards.new(),
+  likes: LanePreferences = LanePreferences.blank(),
   boards: BoardsInHand = BoardsInHand.new(),
+  open: OpenBoards = OpenBoards.new(),
   homes: List<Row>? = none,
 
-  // How much more wood each lane will buy before it's needed.
-  shortfalls: [i32; lane_count],
-  buying: Mask,
+  // How much more wood each lane will buy before it's needed, and the lanes for which that's any.
+  shortfalls: [i32; lane_count] = [0; lane_count],
+  buying: Mask = 0,
 
   // The lanes that haven't run out of boards or been given up.
-  pub readonly live: Mask = all_lanes,
+  pub readonly live: Mask = 0,
 }
 
-fn Batch.new(problem: Problem, seeds: Seeds) -> Batch {
-  likes = LanePreferences.new(problem, seeds)
-  shortfall = problem.total_size - problem.rack.sum(span => Int(span))
-  var batch = Batch {
-    likes,
-    shortfalls: [i32(shortfall); lane_count],
-    buying: if shortfall > 0 { likes.buys_ahead } else { 0 },
-  }
-
-  each_lane(~batch.likes.buys_ahead, lane => { batch.shortfalls[lane] = 0 })
-  batch.add_rack(problem)
-  if batch.buying != 0 { _ = batch.buy_ahead(problem, 0) }
-  batch
-}
+// A batch can race one set of seeds after another, in the same memory.
+pub fn Batch.new() -> Batch { Batch {} }
 
 // Follows every seed to the end, and notes where each run goes.
 pub fn pack(problem: Problem, seeds: Seeds) -> Batch {
-  var batch = Batch.new(problem, seeds)
-  batch.homes = List<Row>()
+  var batch = Batch { homes: List<Row>() }
+  batch.start(problem, seeds)
   while not batch.is_done(problem) { batch.advance(problem) }
   batch
 }
 
-// Follows each seed only while it could still end with at most `max_waste`. That takes time to
-// check, so it isn't checked before the step `first_check`.
-pub fn race(
-  problem: Problem,
-  outlook: Outlook,
-  seeds: Seeds,
-  max_waste: Int?,
-  first_check: Int,
-) -> Batch {
-  var batch = Batch.new(problem, seeds)
-  while not batch.is_done(problem) {
-    batch.advance(problem)
-    if max_waste is some(limit) and batch.step >= first_check and not batch.is_done(problem) {
-      batch.drop_losers(problem, outlook, limit)
-    }
-  }
+// When to give up a try: once it's sure to waste more than `max_waste`. That takes time to check,
+// so it isn't checked before the step `first_check`.
+pub data Cutoff { max_waste: Int?, first_check: Int }
 
-  batch
+pub fn Batch.race(edit self, problem: Problem, outlook: Outlook, seeds: Seeds, cutoff: Cutoff) {
+  @start(problem, seeds)
+  while not @is_done(problem) {
+    @advance(problem)
+    max_waste = cutoff.max_waste else continue
+    if cutoff.first_check <= @step < problem.runs.size { @drop_losers(problem, outlook, max_waste) }
+  }
+}
+
+fn Batch.start(edit self, problem: Problem, seeds: Seeds) {
+  (@step, @live) = (0, all_lanes)
+  @likes = LanePreferences.new(problem, seeds)
+  @boards.start_with(problem.rack)
+  @open.clear()
+
+  shortfall = i32(problem.total_size - problem.rack.sum(span => Int(span)))
+  @buying = if shortfall > 0 { @likes.buys_ahead } else { 0 }
+  @shortfalls = [0; lane_count]
+  each_lane(@buying, lane => { @shortfalls[lane] = shortfall })
+  if @buying != 0 { _ = @buy_ahead(problem, 0) }
 }
 
 fn Batch.is_done(self, problem: Problem) -> Bool { @step == problem.runs.size or @live == 0 }
@@ -95,11 +89,6 @@ fn Batch.drop_losers(edit self, problem: Problem, outlook: Outlook, max_waste: I
   })
 }
 
-simd fn Batch.add_rack(edit self, problem: Problem) {
-  simd512.enable()
-  for place, span in problem.rack { @boards.add(place, [u16(span); lane_count]) }
-}
-
 // A taste for the emptiest board begins new ones too fast for it to pay to ignore any.
 inline fn repeated(problem: Problem, taste: Taste) -> [Span] {
   problem.stock.last_items(if taste is :emptiest { 0 } else { max_repeated })
@@ -111,10 +100,8 @@ simd fn Batch.open_for(edit self, problem: Problem, size: Span) {
   var least: Row = [size; lane_count]
   each_lane(~@live, lane => { least[lane] = too_long })
   @boards.lend(least, repeated(problem, @likes.shared_taste), stretch_boards, edit @open)
-  @open.list_blocks(
-    row_of(lane => min(least[lane] +% @likes.roomy[lane], too_long)),
-    @likes.shared_taste,
-  )
+  least_roomy = row_of(lane => min(least[lane] + @likes.roomy[lane], too_long))
+  @open.list_blocks(least_roomy, @likes.shared_taste)
 }
 
 // Places runs, up to the step `end` at most. If some lanes have no room for a run, it stops before
@@ -152,6 +139,7 @@ inline fn Batch.place_runs(edit self, problem: Problem, end: Size, taste: Taste)
     aim = @likes.aims(problem, step + 1)
     if edit @homes is some(homes) { homes.push(@boards.places(fits.slot)) }
 
+    // A lane may have another snug fit if it has just taken one, or has just made one.
     snug = lanes_where(lane => min(rests[lane], rests[lane] -% size) <= wishes.tolerance[lane])
     never_snug = if snug & @live == 0 { size } else { 0 }
     for span in repeated(problem, taste) {
@@ -203,8 +191,8 @@ pub data Cost { waste: Int, bought: Int }
 pub fn Batch.costs(self, problem: Problem) -> List<Cost?> {
   blade = u16(problem.shop.blade)
   first_new = problem.rack.size
-  taken =
-    used_length(@boards.spans, @boards.rooms, 0, blade, u16(problem.shop.keep + problem.shop.blade))
+  kept_room = u16(problem.shop.keep + problem.shop.blade)
+  taken = used_length(@boards.spans, @boards.rooms, 0, blade, kept_room)
   bought = used_length(@boards.spans, @boards.rooms, first_new, blade, u16.max_value())
   List.filled_by(lane_count, lane => {
     cost = Cost { waste: Int(taken[lane]) - problem.total_length, bought: bought[lane] }
@@ -240,9 +228,10 @@ simd fn used_length(
 
 pub fn Batch.packing(self, problem: Problem, lane: Lane) -> Packing? {
   cost = try @costs(problem)[lane]
+  homes = @homes else panic("only `pack` notes where the runs go")
   Packing {
     waste: cost.waste,
     boards: @boards.spans[..@boards.counts[lane]].map(row => row[lane]),
-    homes: (try @homes).map(row => row[lane]),
+    homes: homes.map(row => row[lane]),
   }
 }

@@ -54,3 +54,34 @@ test "a lane that runs out of boards doesn't disturb the others" {
   expect costs.has(none) and costs.has(Cost { waste: 20, bought: 0 })
   expect_same_as_plain(problem, 0)
 }
+
+test "a race gives up no try that would match the cutoff" (
+  first_seed: Seed,
+  taste: Taste?,
+  pacer: Lane,
+) {
+  problem = shop_problem()
+  outlook = Outlook.new(problem)
+  seeds = seeds_with(taste, problem, first_seed)
+  costs = pack(problem, seeds).costs(problem).map(cost => cost else panic("there's stock"))
+  cutoff = Cutoff { max_waste: costs[pacer].waste, first_check: 0 }
+
+  // Nothing may be left over from the batch's last race.
+  var batch = Batch.new()
+  batch.race(problem, outlook, seeds_from(0), cutoff)
+  batch.race(problem, outlook, seeds, cutoff)
+  for lane, outcome in batch.costs(problem) {
+    expect outcome == costs[lane] or (outcome is none and costs[lane].waste > costs[pacer].waste)
+  }
+}
+
+test "a race stops early if every try is hopeless" {
+  problem = problem_of("stock 1000\n200 x 900")
+  var batch = Batch.new()
+  batch.race(problem, Outlook.new(problem), seeds_from(0), Cutoff {
+    max_waste: 500,
+    first_check: 0,
+  })
+
+  expect batch.live == 0 and batch.step <= stretch_steps
+}

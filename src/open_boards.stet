@@ -39,6 +39,11 @@ pub type OpenBoards {
 
 pub fn OpenBoards.new() -> OpenBoards { OpenBoards {} }
 
+pub fn OpenBoards.clear(edit self) {
+  @row_count = 0
+  @ranks.clear()
+}
+
 // Replaces the boards. `fill` writes at most `max_rows` rows, and returns how many of them count.
 pub inline fn OpenBoards.refill(edit self, max_rows: Size, fill: fn(edit [Row]) -> Size) {
   @rooms.grow_to(max_rows + block_size, [0; lane_count])

@@ -2,12 +2,12 @@
 import arrays
 import parallel
 import ./lane_preferences { Seeds }
-import ./lanes
+import ./lanes { Batch, Cutoff }
 import ./likeness
-import ./rows { lane_count }
 import ./outlook { Outlook }
 import ./preferences { Seed }
 import ./problem { Packing, Problem }
+import ./rows { lane_count }
 
 // There are only 2^32 seeds.
 pub type Tries = Int where 1 <= it <= 4_294_967_296
@@ -25,7 +25,7 @@ const first_round = 256
 const round_growth = 7
 
 // A round is cut into this many parts, which the cores share.
-const parts = 128
+const parts = 96
 
 // A batch is first checked this many steps before it's expected to be hopeless.
 const check_lead = 40
@@ -73,11 +73,11 @@ fn best_of_part(
   distances: [u16],
   so_far: Score?,
 ) -> Score? {
-  var leader = so_far, first_check = problem.runs.size / 2
+  var batch = Batch.new(), leader = so_far, first_check = problem.runs.size / 2
   for group in distances.chunks(lane_count) {
     // The last batch fills any spare lanes with its last seed.
     seeds: Seeds = arrays.filled_by(lane => first + group[min(lane, group.size - 1)])
-    batch = lanes.race(problem, outlook, seeds, leader?.waste, first_check)
+    batch.race(problem, outlook, seeds, Cutoff { max_waste: leader?.waste, first_check })
 
     // The next batch has similar seeds, so it will probably be given up at about the same step.
     due = batch.step - check_lead

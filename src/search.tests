@@ -28,6 +28,11 @@ test "it picks what a plain search picks" (sample: Sample, tries: FewTries) {
   if sample.problem() is some(problem) { expect best(problem, tries) == plain_best(problem, tries) }
 }
 
+test "it picks what a plain search picks, over two rounds in which tries are given up" {
+  problem = problem_of("stock 2440 3050\n14 x 715\n9 x 503\n16 x 353\n1 x 290\n6 x 203", [940, 410])
+  expect best(problem, 2 * first_round + 1) == plain_best(problem, 2 * first_round + 1)
+}
+
 test "of plans with equal waste, the one that buys less wins" {
   expect best(problem_of("stock 1000 3000\n1 x 500"), 64)?.packing.boards == [1003]
 }
