@@ -58,7 +58,7 @@ fn run(options: Options) {
   planned = plan.make(order, leftovers, method) catch e { fail explain(e) }
 
   // The plan is printed first, so that a rack is never saved for a plan that nobody got.
-  io.with_stdout(add => add(report.full_text(planned))) catch e {
+  io.with_stdout(add => report.write(planned, text => add(text))) catch e {
     fail Failure { trouble: :lost_output, message: "the plan wasn't all printed: {e}" }
   }
 

@@ -3,6 +3,7 @@ import server/scenarios {
   CommandResult, check_all_or_nothing, check_concurrent, read_file, run_command, start_command,
   write_file,
 }
+import ./samples { full_text }
 
 const sample_job = """
   blade 3
@@ -136,5 +137,5 @@ test "a damaged job is planned or refused, without a panic" (position: u16, new_
   if new_byte is some(byte) { input[index] = byte } else { input.truncate(index) }
   order = job_file.parse(input.utf8_lossy()) catch _ { return }
   planned = plan.make(order, rack.parse(sample_rack), :search(2)) catch _ { return }
-  expect report.full_text(planned).contains("Seed: ")
+  expect full_text(planned).contains("Seed: ")
 }

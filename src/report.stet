@@ -7,27 +7,28 @@ import ./diagram
 import ./job { Length, Piece, Shop }
 import ./plan { Plan, WoodPlan }
 
-pub fn full_text(planned: Plan) -> Text {
-  [diagrams(planned), labels(planned), updated_rack(planned), summary(planned)].join("\n")
+// Passes the report to `add` a piece at a time.
+pub fn write<E>(planned: Plan, add: fn(Str) fails E) fails E {
+  write_diagrams(planned, add)
+  write_labels(planned, add)
+  add("\n{updated_rack(planned)}\n{summary(planned)}")
 }
 
-fn diagrams(planned: Plan) -> Text {
-  var text = "CUTTING DIAGRAMS\n{diagram.legend}\n"
+fn write_diagrams<E>(planned: Plan, add: fn(Str) fails E) fails E {
+  add("CUTTING DIAGRAMS\n{diagram.legend}\n")
   lengths = planned.woods.flat_map(part => part.boards.map(each => each.length))
-  longest = lengths.max() else return text
+  longest = lengths.max() else return
   each_board(planned, (number, wood, each) => {
     source = match each.source {
       :new => "new"
       :rack => "from the rack"
     }
 
-    text.add("\nBoard {number}: {wood}, {each.length} mm, {source}\n")
-    text.add("{diagram.draw(each, planned.shop, longest)}\n")
-    text.add(cut_table(number, each))
-    text.add("  {balance(each, planned.shop)}\n")
+    add("\nBoard {number}: {wood}, {each.length} mm, {source}\n")
+    add("{diagram.draw(each, planned.shop, longest)}\n")
+    add(cut_table(number, each))
+    add("  {balance(each, planned.shop)}\n")
   })
-
-  text
 }
 
 fn cut_table(number: Int, subject: Board) -> Text {
@@ -49,15 +50,34 @@ fn balance(subject: Board, shop: Shop) -> Text {
   "{text} = {subject.length} mm"
 }
 
-fn labels(planned: Plan) -> Text {
-  var rows = List<List<Text>>()
+// Each board's labels are formatted under the same widest row, so that they all line up.
+fn write_labels<E>(planned: Plan, add: fn(Str) fails E) fails E {
+  add("\nLABELS\n")
+  widest = widest_label(planned)
   each_board(planned, (number, wood, each) => {
+    var rows: List<List<Text>> = [widest]
     for at, cut in each.cuts {
       rows.push([mark(number, at), "{cut.piece.length} mm", wood, description(cut.piece)])
     }
+
+    (_, lines) = unicode.format_table(rows, [:left, :right]).cut('\n')
+    add(lines else panic("every row ends in a newline"))
+  })
+}
+
+// Returns the widest mark, length and wood of any label.
+fn widest_label(planned: Plan) -> List<Text> {
+  var widest_mark = "", longest = 0
+  each_board(planned, (number, _, each) => {
+    last_mark = mark(number, each.cuts.size - 1)
+    if last_mark.size > widest_mark.size { widest_mark = last_mark }
+    for cut in each.cuts { longest = max(longest, cut.piece.length) }
   })
 
-  "LABELS\n{unicode.format_table(rows, [:left, :right])}"
+  // A table leaves out some invisible characters, so a name is measured as it would be shown.
+  names = planned.woods.map(part => part.wood.name)
+  wood = names.max_by(name => unicode.display_width(unicode.format_table([[name]], [])))
+  [widest_mark, "{longest} mm", wood else ""]
 }
 
 fn updated_rack(planned: Plan) -> Text {
@@ -96,7 +116,7 @@ fn shopping_list(part: WoodPlan) -> Text {
 }
 
 // Visits each board with its number and its wood's name.
-fn each_board(planned: Plan, visit: fn(Int, Str, Board)) {
+fn each_board<E>(planned: Plan, visit: fn(Int, Str, Board) fails E) fails E {
   var number = 0
   for part in planned.woods {
     for each in part.boards {

@@ -1,5 +1,6 @@
 import ./job_file
 import ./rack
+import ./samples { full_text }
 
 test "a whole report" {
   order = job_file.parse("""
@@ -57,4 +58,19 @@ test "a whole report" {
 
     """
   expect full_text(plan.make(order, leftovers, :replay([0, 7]))) == expected
+}
+
+test "the labels line up as they would in one table" {
+  order = job_file.parse(
+    "blade 3\nwood Oak\nstock 1200\n1 x 1100 Long\n12 x 50\nwood 胡桃木\nstock 900\n9 x 800 Rail"
+  )
+  planned = plan.make(order, rack.parse(""), :replay([0, 0]))
+  var rows = List<List<Text>>()
+  each_board(planned, (number, wood, each) => {
+    for at, cut in each.cuts {
+      rows.push([mark(number, at), "{cut.piece.length} mm", wood, cut.piece.label])
+    }
+  })
+
+  expect full_text(planned).contains("LABELS\n{unicode.format_table(rows, [:left, :right])}\n")
 }

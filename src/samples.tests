@@ -1,9 +1,11 @@
-// Jobs that several modules' tests share.
+// Jobs and helpers that several modules' tests share.
 import sim
 import ./job { Grain, Length, Piece, Shop, Wood }
 import ./job_file
+import ./plan { Plan }
 import ./problem { Problem }
 import ./rack
+import ./report
 
 const kitchen_job: [u8] = embed "../examples/kitchen.job"
 const kitchen_rack: [u8] = embed "../examples/rack.txt"
@@ -79,4 +81,10 @@ pub fn Sample.wood(self) -> Wood {
 // Returns none if a run is too long for every board, as such a job never reaches a packer.
 pub fn Sample.problem(self) -> Problem? {
   Problem.new(@shop(), @wood(), @leftovers()) catch _ { return none }
+}
+
+pub fn full_text(planned: Plan) -> Text {
+  var text = ""
+  report.write(planned, piece => text.add(piece))
+  text
 }
