@@ -31,7 +31,11 @@ pub fn parse(text: Str) -> Job {
   blade = reader.blade
     else fail Mistake { line: none, message: "the saw blade's width is missing, as in \"blade 3\"" }
 
-  woods = reader.woods.values().filter(wood => not wood.pieces.is_empty())
+  var woods = List<Wood>()
+  for _, wood in take reader.woods {
+    if not wood.pieces.is_empty() { woods.push(wood) }
+  }
+
   if woods.is_empty() {
     fail Mistake { line: none, message: "there are no pieces to cut" }
   }

@@ -57,6 +57,7 @@ test "each mistake is reported with its line" {
   expect mistake_in("stock 5") == "1: name the wood first, as in \"wood Oak\""
   expect mistake_in("wood") == "1: a name is missing"
   expect mistake_in("wood \u{1b}[2J") == "1: the line has a control character"
+  expect mistake_in("nonsense\n\n# \u{7}\nwood \u{7}") == "4: the line has a control character"
   expect mistake_in("wood Oak\n0 x 5") == "2: expected a count from 1 to 30000, but found \"0\""
   expect mistake_in("wood Oak\n30000 x 5\n1 x 5") == "3: one wood can have at most 30000 pieces"
   expect mistake_in("wood Oak\n4 720 Stile").starts_with("2: expected COUNT x MM LABEL")

@@ -3,7 +3,7 @@ import ./board { Board }
 import ./job { Job, Length, Piece, Shop, Wood }
 import ./plain
 import ./preferences { Seed }
-import ./problem { Problem }
+import ./problem { Problem, Run }
 import ./rack { Rack }
 import ./search { Tries, Winner }
 
@@ -26,13 +26,13 @@ pub type PlanError =
   | out_of_boards(wood: Text)
   | wrong_seed_count(expected: Int)
 
-pub fn make(order: Job, old_rack: Rack, method: Method) -> Plan {
+pub fn make(take order: Job, old_rack: Rack, method: Method) -> Plan {
   if method is :replay(seeds) and seeds.size != order.woods.size {
     fail PlanError.wrong_seed_count(order.woods.size)
   }
 
   var woods = List<WoodPlan>(), new_rack = old_rack
-  for index, wood in order.woods {
+  for index, wood in take order.woods {
     task = Problem.new(order.shop, wood, old_rack.lengths(wood.name)) catch run {
       fail PlanError.too_long(wood.name, run)
     }
@@ -42,8 +42,9 @@ pub fn make(order: Job, old_rack: Rack, method: Method) -> Plan {
       :replay(seeds) => replay(task, seeds[index])
     }
 
-    planned = plan_wood(wood, task, winner else fail PlanError.out_of_boards(wood.name))
-    new_rack.set_lengths(wood.name, planned.leftovers)
+    found = winner else fail PlanError.out_of_boards(wood.name)
+    planned = plan_wood(wood, task, found)
+    new_rack.set_lengths(planned.wood.name, planned.leftovers)
     woods.push(planned)
   }
 
@@ -62,15 +63,14 @@ fn search_and_confirm(task: Problem, tries: Tries) -> Winner? {
   winner
 }
 
-fn plan_wood(wood: Wood, task: Problem, winner: Winner) -> WoodPlan {
+fn plan_wood(take wood: Wood, task: Problem, winner: Winner) -> WoodPlan {
   packing = winner.packing
-  var pieces_by_board = packing.boards.map(_ => List<Piece>())
-  for step, run in task.runs {
-    pieces_by_board[packing.homes[step]].extend(wood.pieces[run.first..run.end])
-  }
+  var runs_by_board = packing.boards.map(_ => List<Run>())
+  for step, run in task.runs { runs_by_board[packing.homes[step]].push(run) }
 
   var boards = List<Board>(), leftovers = List<Length>(), waste = 0
-  for place, pieces in pieces_by_board {
+  for place, runs in runs_by_board {
+    pieces = runs.flat_map(run => copy wood.pieces[run.first..run.end])
     source: board.Source = if place < task.rack.size { :rack } else { :new }
     length = Int(packing.boards[place]) - task.shop.blade
     if pieces.is_empty() {
@@ -95,8 +95,16 @@ fn plan_wood(wood: Wood, task: Problem, winner: Winner) -> WoodPlan {
 }
 
 fn cuts_each_piece_once(pieces: [Piece], boards: [Board]) -> Bool {
-  cut_pieces = boards.flat_map(each => each.cuts.map(cut => cut.piece))
-  cut_pieces.sorted_by(piece => piece.index) == pieces
+  var is_cut = List.filled(pieces.size, false)
+  for each in boards {
+    for cut in each.cuts {
+      index = cut.piece.index
+      if index >= pieces.size or is_cut[index] or cut.piece != pieces[index] { return false }
+      is_cut[index] = true
+    }
+  }
+
+  not is_cut.has(false)
 }
 
 fn keeps_grain(boards: [Board]) -> Bool {

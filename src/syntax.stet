@@ -11,20 +11,38 @@ pub data Line { number: Int, words: List<Str> }
 // A line such as "4 x 720 Door stile". The label may be empty.
 pub data Entry { count: Count, length: Length, label: Text }
 
-pub fn lines(text: Str) -> List<Line> {
-  var found = List<Line>()
-  for index, content in text.trim_prefix("\u{feff}").lines() {
-    line = Line { number: index + 1, words: unicode.words(content) }
-    first = line.words.first() else continue
-    if first.starts_with("#") { continue }
-    if line.words.any(word => word.char_list().any(char => char.is_unsafe_to_print())) {
-      fail line.mistake("the line has a control character")
+// Splits each line only when it's reached, so that a whole file's words are never in memory.
+pub type Lines { rest: Str?, number: Int = 0 }
+
+pub Lines is Iterator {
+  fn next(edit self) -> Line? {
+    while @rest is some(text) {
+      (content, rest) = text.cut('\n')
+      @rest = rest
+      @number += 1
+      words = unicode.words(content)
+      if words.first() is some(first) and not first.starts_with("#") {
+        return Line { number: @number, words }
+      }
     }
 
-    found.push(line)
+    none
+  }
+}
+
+// A control character on any line is reported before any other mistake.
+pub fn lines(text: Str) -> Lines {
+  content = text.trim_prefix("\u{feff}")
+  is_plain = content.bytes.all(byte => byte is ' '..='~' | '\n')
+  if not is_plain {
+    for line in (Lines { rest: content }) {
+      if line.words.any(word => word.char_list().any(char => char.is_unsafe_to_print())) {
+        fail line.mistake("the line has a control character")
+      }
+    }
   }
 
-  found
+  Lines { rest: content }
 }
 
 pub fn Line.mistake(self, message: Str) -> Mistake { Mistake { line: @number, message } }
