@@ -22,7 +22,13 @@ pub type BoardsInHand {
   lent: List<u16> = [],
 }
 
-pub fn BoardsInHand.new() -> BoardsInHand { BoardsInHand {} }
+pub fn BoardsInHand.new(expected_rows: Size) -> BoardsInHand {
+  var boards = BoardsInHand {}
+  boards.spans.reserve(expected_rows)
+  boards.rooms.reserve(expected_rows)
+  boards.lent.reserve(expected_rows)
+  boards
+}
 
 // Gives every lane just the rack.
 pub simd fn BoardsInHand.start_with(edit self, rack: [Span]) {

@@ -22,8 +22,8 @@ const stretch_boards: u16 = 8
 pub type Batch {
   pub readonly step: Size = 0,
   likes: LanePreferences = LanePreferences.blank(),
-  boards: BoardsInHand = BoardsInHand.new(),
-  open: OpenBoards = OpenBoards.new(),
+  boards: BoardsInHand,
+  open: OpenBoards,
   homes: List<Row>? = none,
 
   // How much more wood each lane will buy before it's needed, and the lanes for which that's any.
@@ -35,11 +35,20 @@ pub type Batch {
 }
 
 // A batch can race one set of seeds after another, in the same memory.
-pub fn Batch.new() -> Batch { Batch {} }
+pub fn Batch.new(problem: Problem) -> Batch {
+  // A list that grows leaves its old blocks in the core's heap, so these start with room for the
+  // boards that may be bought ahead, and a few more. The rounding lets each wood reuse the last
+  // one's blocks.
+  shortfall = max(problem.shortfall(), 0)
+  ahead = problem.stock.first().map(shortest => shortfall / shortest) else 0
+  expected_rows = (problem.rack.size + min(ahead, problem.runs.size) + 16).round_up(512)
+  Batch { boards: BoardsInHand.new(expected_rows), open: OpenBoards.new(expected_rows) }
+}
 
 // Follows every seed to the end, and notes where each run goes.
 pub fn pack(problem: Problem, seeds: Seeds) -> Batch {
-  var batch = Batch { homes: List<Row>() }
+  var batch = Batch.new(problem)
+  batch.homes = List.filled(problem.runs.size, [u16(0); lane_count])
   batch.start(problem, seeds)
   while not batch.is_done(problem) { batch.advance(problem) }
   batch
@@ -64,7 +73,7 @@ fn Batch.start(edit self, problem: Problem, seeds: Seeds) {
   @boards.start_with(problem.rack)
   @open.clear()
 
-  shortfall = i32(problem.total_size - problem.rack.sum(span => Int(span)))
+  shortfall = i32(problem.shortfall())
   @buying = if shortfall > 0 { @likes.buys_ahead } else { 0 }
   @shortfalls = [0; lane_count]
   each_lane(@buying, lane => { @shortfalls[lane] = shortfall })
@@ -137,7 +146,7 @@ inline fn Batch.place_runs(edit self, problem: Problem, end: Size, taste: Taste)
     rests = row_of(lane => fits.room[lane].saturating_sub(size))
     @open.cut(fits, rests, taste)
     aim = @likes.aims(problem, step + 1)
-    if edit @homes is some(homes) { homes.push(@boards.places(fits.slot)) }
+    if edit @homes is some(homes) { homes[step] = @boards.places(fits.slot) }
 
     // A lane may have another snug fit if it has just taken one, or has just made one.
     snug = lanes_where(lane => min(rests[lane], rests[lane] -% size) <= wishes.tolerance[lane])

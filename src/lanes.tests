@@ -67,7 +67,7 @@ test "a race gives up no try that would match the cutoff" (
   cutoff = Cutoff { max_waste: costs[pacer].waste, first_check: 0 }
 
   // Nothing may be left over from the batch's last race.
-  var batch = Batch.new()
+  var batch = Batch.new(problem)
   batch.race(problem, outlook, seeds_from(0), cutoff)
   batch.race(problem, outlook, seeds, cutoff)
   for lane, outcome in batch.costs(problem) {
@@ -77,7 +77,7 @@ test "a race gives up no try that would match the cutoff" (
 
 test "a race stops early if every try is hopeless" {
   problem = problem_of("stock 1000\n200 x 900")
-  var batch = Batch.new()
+  var batch = Batch.new(problem)
   batch.race(problem, Outlook.new(problem), seeds_from(0), Cutoff {
     max_waste: 500,
     first_check: 0,

@@ -19,7 +19,7 @@ const kind_count =
 pub fn order(problem: Problem, first: Seed, count: Size) -> List<u16> {
   require count <= max_seeds
 
-  var kinds = List.filled(count, u16(0))
+  var kinds = zeros(count)
   kinds.parallel_chunks(2048, (start, edit chunk) => {
     for at in 0..chunk.size { chunk[at] = kind_of(problem, u32(Int(first) + start + at)) }
   })
@@ -29,13 +29,21 @@ pub fn order(problem: Problem, first: Seed, count: Size) -> List<u16> {
   for kind in kinds { starts[Int(kind) + 1] += 1 }
   for kind in 0..kind_count { starts[kind + 1] += starts[kind] }
 
-  var distances = List.filled(count, u16(0))
+  var distances = zeros(count)
   for distance, kind in kinds {
     distances[starts[kind]] = u16(distance)
     starts[kind] += 1
   }
 
   distances
+}
+
+// Every round asks the heap for blocks of the same size, and so gets the last round's.
+fn zeros(count: Size) -> List<u16> {
+  var list = List<u16>()
+  list.reserve(max_seeds)
+  list.grow_to(count, 0)
+  list
 }
 
 // The preference that matters most comes first.

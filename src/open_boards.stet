@@ -37,7 +37,12 @@ pub type OpenBoards {
   emptiest: Row = no_rank,
 }
 
-pub fn OpenBoards.new() -> OpenBoards { OpenBoards {} }
+pub fn OpenBoards.new(expected_rows: Size) -> OpenBoards {
+  var open = OpenBoards {}
+  open.rooms.reserve(expected_rows + block_size)
+  open.ranks.reserve(expected_rows / block_size)
+  open
+}
 
 pub fn OpenBoards.clear(edit self) {
   @row_count = 0

@@ -54,4 +54,7 @@ pub fn Problem.new(shop: Shop, wood: Wood, leftovers: [Length]) -> Problem {
   }
 }
 
+// How much longer the runs are than the rack, in total.
+pub fn Problem.shortfall(self) -> Int { @total_size - @rack.sum(each => Int(each)) }
+
 fn span(length: Length, blade: Blade) -> Span { u16(length + blade) }

@@ -73,7 +73,7 @@ fn best_of_part(
   distances: [u16],
   so_far: Score?,
 ) -> Score? {
-  var batch = Batch.new(), leader = so_far, first_check = problem.runs.size / 2
+  var batch = Batch.new(problem), leader = so_far, first_check = problem.runs.size / 2
   for group in distances.chunks(lane_count) {
     // The last batch fills any spare lanes with its last seed.
     seeds: Seeds = arrays.filled_by(lane => first + group[min(lane, group.size - 1)])
