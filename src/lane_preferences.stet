@@ -1,4 +1,5 @@
 // The preferences of 32 seeds, with each random number drawn for all of them at once.
+import hint
 import cpu/simd
 import ./preferences { Preferences, Question, Seed, Taste, random_bits }
 import ./problem { Problem, Span, WideSpan }
@@ -76,6 +77,7 @@ pub inline fn LanePreferences.new_boards(self, problem: Problem, place: Size, si
     max(if urges[lane] < @loyalty[lane] { @favorite_stock[lane] } else { others[lane] }, shortest)
   })
 
+  if problem.stock.size > lane_count { return look_up(problem.stock, picks) }
   var spans: Row = [0; lane_count]
   for index, span in problem.stock {
     number = u16(index)
@@ -83,6 +85,12 @@ pub inline fn LanePreferences.new_boards(self, problem: Problem, place: Size, si
   }
 
   spans
+}
+
+// Inlined, this scalar code would cost its callers their versions for AVX-512.
+fn look_up(stock: [Span], picks: Row) -> Row {
+  hint.no_inline()
+  row_of(lane => stock[picks[lane]])
 }
 
 inline fn LanePreferences.draw(self, question: Question, index: Size, limit: u16) -> Row {

@@ -47,6 +47,11 @@ test "the longest and shortest lengths don't overflow a lane" (first_seed: Seed,
   expect_same_as_plain(problem_of(lines, [30_000, 1]), first_seed, taste)
 }
 
+test "there can be more stock lengths than lanes" (first_seed: Seed, taste: Taste?) {
+  lengths = List.filled_by(40, index => "{500 + 50 * index}").join(" ")
+  expect_same_as_plain(problem_of("stock {lengths}\n9 x 700\n9 x 320"), first_seed, taste)
+}
+
 test "a lane that runs out of boards doesn't disturb the others" {
   // It only fits as 500 + 490 and 400 + 300.
   problem = problem_of("1 x 500\n1 x 490\n1 x 400\n1 x 300", [1000, 710])
