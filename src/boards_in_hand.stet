@@ -2,11 +2,10 @@
 //
 // Most boards are too full for the runs that come next, or are one of many that are still whole.
 // So for a stretch of steps, just the rows that some lane could use are moved to a shorter table.
-import cpu/simd512
 import ./open_boards { OpenBoards }
 import ./problem { Span }
 import ./rows {
-  Block, Row, any_reaches, hidden, block_at, block_size, empty_block, lane_count, most_of, row_of,
+  Block, Row, any_reaches, block_at, block_size, empty_block, hidden, lane_count, most_of, row_of,
 }
 
 // Row b is for board number b. Lanes buy boards at different times, and one that a lane doesn't
@@ -19,7 +18,7 @@ pub type BoardsInHand {
   pub readonly rooms: List<Row> = [],
 
   // The number of each row that's lent out, and then scratch space.
-  lent: List<u16> = [],
+  pub readonly lent: List<u16> = [],
 }
 
 pub fn BoardsInHand.new(expected_rows: Size) -> BoardsInHand {
@@ -32,7 +31,6 @@ pub fn BoardsInHand.new(expected_rows: Size) -> BoardsInHand {
 
 // Gives every lane just the rack.
 pub simd fn BoardsInHand.start_with(edit self, rack: [Span]) {
-  simd512.enable()
   @spans.clear()
   @rooms.clear()
   @lent.clear()
@@ -77,7 +75,6 @@ pub simd fn BoardsInHand.lend(
 ) {
   require repeated.size <= max_repeated
 
-  simd512.enable()
   open.refill(@rooms.size, (edit rows) => {
     var seen: [Row; max_repeated] = [[0; lane_count]; max_repeated], count: Size = 0
     for number in 0..@rooms.size / block_size {
@@ -114,7 +111,6 @@ inline fn hide_repeats(edit block: Block, span: u16, shown: u16, edit count: Row
 }
 
 pub simd fn BoardsInHand.take_back(edit self, open: OpenBoards) {
-  simd512.enable()
   for slot, place in @lent[..open.row_count] {
     (kept, returned) = (@rooms[place], open.rooms[slot])
 
@@ -122,6 +118,3 @@ pub simd fn BoardsInHand.take_back(edit self, open: OpenBoards) {
     @rooms[place] = row_of(lane => min(kept[lane], returned[lane]))
   }
 }
-
-// Returns the numbers of the boards that are in these rows of the open boards.
-pub fn BoardsInHand.places(self, slots: Row) -> Row { row_of(lane => @lent[slots[lane]]) }

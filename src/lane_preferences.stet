@@ -1,9 +1,7 @@
 // The preferences of 32 seeds, with each random number drawn for all of them at once.
-import hint
-import cpu/simd
 import ./preferences { Preferences, Question, Seed, Taste, random_bits }
-import ./problem { Problem, Span, WideSpan }
-import ./rows { Mask, Row, lane_count, only, row_of }
+import ./problem { Problem, Span }
+import ./rows { Mask, Row, lane_count, look_up, only, row_of }
 
 pub type Seeds = [Seed; lane_count]
 
@@ -40,21 +38,19 @@ pub fn LanePreferences.new(problem: Problem, seeds: Seeds) -> LanePreferences {
   all
 }
 
-pub inline fn LanePreferences.aims(self, problem: Problem, step: Size) -> Row {
-  if step + 1 >= problem.sizes.size { return [0; lane_count] }
-  pick(problem.sizes[step + 1..], @keys, preferences.salt(:aim, step))
+// Fills `aims` for the steps from `first` on.
+pub fn LanePreferences.fill_aims(self, problem: Problem, first: Size, edit aims: [Row]) {
+  @pick_later_steps(u16(problem.runs.size), first, edit aims)
+  look_up(problem.aim_sizes, edit aims)
 }
 
-// The picks stay in 32 bits, so that they need no guard and are read by gathers.
-inline fn pick(sizes: [WideSpan], keys: [u32; lane_count], salt: u32) -> Row {
-  require 0 < sizes.size <= 0xffff
-
-  simd.enable_gathers()
-  limit = u32(sizes.size)
-  var picks = [u32(0); lane_count], picked = [u32(0); lane_count]
-  for lane in 0..lane_count { picks[lane] = (random_bits(keys[lane], salt) * limit) >> 16 }
-  for lane in 0..lane_count { picked[lane] = sizes[picks[lane]] }
-  row_of(lane => u16(picked[lane]))
+// The last step has none after it, so it picks the one past the end.
+simd fn LanePreferences.pick_later_steps(self, step_count: u16, first: Size, edit picks: [Row]) {
+  for at in 0..picks.size {
+    next = u16(first + at + 1)
+    drawn = @draw(:aim, first + at, step_count -% next)
+    picks[at] = row_of(lane => next +% drawn[lane])
+  }
 }
 
 pub inline fn LanePreferences.mixers(self, step: Size) -> Row {
@@ -77,20 +73,15 @@ pub inline fn LanePreferences.new_boards(self, problem: Problem, place: Size, si
     max(if urges[lane] < @loyalty[lane] { @favorite_stock[lane] } else { others[lane] }, shortest)
   })
 
-  if problem.stock.size > lane_count { return look_up(problem.stock, picks) }
+  // This takes a pass for each stock length or for each lane's pick, whichever are fewer.
   var spans: Row = [0; lane_count]
-  for index, span in problem.stock {
-    number = u16(index)
-    spans = row_of(lane => if picks[lane] == number { span } else { spans[lane] })
+  for pass in 0..min(problem.stock.size, lane_count) {
+    pick = if problem.stock.size <= lane_count { u16(pass) } else { picks[pass] }
+    span = problem.stock[pick]
+    spans = row_of(lane => if picks[lane] == pick { span } else { spans[lane] })
   }
 
   spans
-}
-
-// Inlined, this scalar code would cost its callers their versions for AVX-512.
-fn look_up(stock: [Span], picks: Row) -> Row {
-  hint.no_inline()
-  row_of(lane => stock[picks[lane]])
 }
 
 inline fn LanePreferences.draw(self, question: Question, index: Size, limit: u16) -> Row {

@@ -3,8 +3,6 @@
 //
 // All lanes place the same run at each step. The steps are taken in *stretches*, each of which
 // scans only the boards that are open for its runs.
-import hint
-import cpu/simd512
 import ./boards_in_hand { BoardsInHand, max_repeated }
 import ./lane_preferences { LanePreferences, Seeds }
 import ./open_boards { OpenBoards, Wishes, too_long }
@@ -12,7 +10,7 @@ import ./outlook { Outlook }
 import ./preferences { Taste }
 import ./problem { Packing, Problem, Span }
 import ./rows {
-  Lane, Mask, Row, all_lanes, any_lane, each_lane, lane_count, lanes_where, only, row_of,
+  Lane, Mask, Row, all_lanes, any_lane, each_lane, lane_count, lanes_where, look_up, only, row_of,
 }
 
 // A stretch ends after this many steps, or sooner if a lane has begun this many new boards.
@@ -24,7 +22,11 @@ pub type Batch {
   likes: LanePreferences = LanePreferences.blank(),
   boards: BoardsInHand,
   open: OpenBoards,
+
+  // Each run's board. Until its stretch ends, that's a row of the open boards.
   homes: List<Row>? = none,
+
+  aims: List<Row> = [],  // for the next few steps
 
   // How much more wood each lane will buy before it's needed, and the lanes for which that's any.
   shortfalls: [i32; lane_count] = [0; lane_count],
@@ -72,6 +74,7 @@ fn Batch.start(edit self, problem: Problem, seeds: Seeds) {
   @likes = LanePreferences.new(problem, seeds)
   @boards.start_with(problem.rack)
   @open.clear()
+  @aims.clear()
 
   shortfall = i32(problem.shortfall())
   @buying = if shortfall > 0 { @likes.buys_ahead } else { 0 }
@@ -84,9 +87,15 @@ fn Batch.is_done(self, problem: Problem) -> Bool { @step == problem.runs.size or
 
 fn Batch.advance(edit self, problem: Problem) {
   end = min(@step + stretch_steps, problem.runs.size)
+  (first, drawn) = (@step, @aims.size)
+  @aims.grow_to(end - first, [0; lane_count])
+  @likes.fill_aims(problem, first + drawn, edit @aims[drawn..])
+
   @open_for(problem, problem.runs[end - 1].size)
   homeless = @place_stretch(problem, end)
+  if edit @homes is some(homes) { look_up(@boards.lent, edit homes[first..@step]) }
   @boards.take_back(@open)
+  @aims.remove_range(0, @step - first)
   if homeless != 0 { @buy(problem, homeless) }
 }
 
@@ -105,7 +114,6 @@ inline fn repeated(problem: Problem, taste: Taste) -> [Span] {
 
 // Opens the boards that runs of `size` or more could go on.
 simd fn Batch.open_for(edit self, problem: Problem, size: Span) {
-  simd512.enable()
   var least: Row = [size; lane_count]
   each_lane(~@live, lane => { least[lane] = too_long })
   @boards.lend(least, repeated(problem, @likes.shared_taste), stretch_boards, edit @open)
@@ -116,7 +124,6 @@ simd fn Batch.open_for(edit self, problem: Problem, size: Span) {
 // Places runs, up to the step `end` at most. If some lanes have no room for a run, it stops before
 // that step, and returns them.
 simd fn Batch.place_stretch(edit self, problem: Problem, end: Size) -> Mask {
-  simd512.enable()
   match @likes.shared_taste {
     :fullest => @place_runs(problem, end, :fullest)
     :emptiest => @place_runs(problem, end, :emptiest)
@@ -127,14 +134,14 @@ simd fn Batch.place_stretch(edit self, problem: Problem, end: Size) -> Mask {
 inline fn Batch.place_runs(edit self, problem: Problem, end: Size, taste: Taste) -> Mask {
   var begun: Row = [0; lane_count]
   var never_snug: u16 = 0  // a size for which no lane has a snug fit
-  var aim = @likes.aims(problem, @step)
-  for step in @step..end {
+  first = @step
+  for step in first..end {
     size = problem.runs[step].size
     wishes = Wishes {
       size,
       tolerance: @likes.tolerance,
       roomy: @likes.roomy,
-      aim,
+      aim: @aims[step - first],
       mixer: @likes.mixers(step),
     }
 
@@ -145,8 +152,7 @@ inline fn Batch.place_runs(edit self, problem: Problem, end: Size, taste: Taste)
     // A lane that isn't live may have no fit.
     rests = row_of(lane => fits.room[lane].saturating_sub(size))
     @open.cut(fits, rests, taste)
-    aim = @likes.aims(problem, step + 1)
-    if edit @homes is some(homes) { homes[step] = @boards.places(fits.slot) }
+    if edit @homes is some(homes) { homes[step] = fits.slot }
 
     // A lane may have another snug fit if it has just taken one, or has just made one.
     snug = lanes_where(lane => min(rests[lane], rests[lane] -% size) <= wishes.tolerance[lane])
@@ -166,8 +172,6 @@ inline fn Batch.place_runs(edit self, problem: Problem, end: Size, taste: Taste)
 // The lanes that are still short of wood have bought a board at every step that had stock for it.
 // So they have the most boards, and the next one begins a row. Returns whether one is a snug fit.
 simd fn Batch.buy_ahead(edit self, problem: Problem, step: Size) -> Bool {
-  hint.no_inline()
-  simd512.enable()
   run = problem.runs.get(step) else return false
   wanted = @likes.new_boards(problem, @boards.spans.size, run.size) else return false
   spans = row_of(lane => if @shortfalls[lane] > 0 { wanted[lane] } else { 0 })
@@ -180,7 +184,6 @@ simd fn Batch.buy_ahead(edit self, problem: Problem, step: Size) -> Bool {
 
 // Gives each of `lanes` a new board that can hold the next run.
 simd fn Batch.buy(edit self, problem: Problem, lanes: Mask) {
-  simd512.enable()
   var waiting = lanes
   while waiting != 0 {
     place = @boards.counts[waiting.trailing_zeros()]

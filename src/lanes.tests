@@ -1,9 +1,12 @@
-import arrays
 import ./plain
 import ./preferences { Preferences, Seed }
 import ./samples { Sample, kitchen_problems, problem_of, shop_problem }
 
-fn seeds_from(first: Seed) -> Seeds { arrays.filled_by(lane => first +% u32(lane)) }
+fn seeds_from(first: Seed) -> Seeds {
+  var seeds: Seeds = [first; lane_count]
+  for lane in 0..lane_count { seeds[lane] = first +% u32(lane) }
+  seeds
+}
 
 // Each taste has a scan of its own, which only runs if all the lanes share it.
 fn seeds_with(taste: Taste?, problem: Problem, first: Seed) -> Seeds {

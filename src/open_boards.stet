@@ -3,13 +3,11 @@
 // The scan only finds each block's least rank for each kind of fit, which takes as little as two
 // instructions a row. A second pass picks out, by masks, each lane's first block with the winning
 // rank, and the board is then found among those few rows.
-import hint
-import cpu/simd512
 import ./preferences { Taste, tolerance_limit }
 import ./problem { Span }
 import ./rows {
-  Block, Mask, Row, any_reaches, reaches, block_at, block_size, empty_block, lane_count,
-  lanes_where, most_of, row_of,
+  Block, Mask, Row, any_reaches, block_at, block_size, empty_block, lane_count, lanes_where,
+  most_of, reaches, row_of,
 }
 
 // Every room is less than this, and a difference of two that wraps is at least this.
@@ -47,6 +45,8 @@ pub fn OpenBoards.new(expected_rows: Size) -> OpenBoards {
 pub fn OpenBoards.clear(edit self) {
   @row_count = 0
   @ranks.clear()
+  @tight_blocks.clear()
+  @roomy_blocks.clear()
 }
 
 // Replaces the boards. `fill` writes at most `max_rows` rows, and returns how many of them count.
@@ -58,7 +58,6 @@ pub inline fn OpenBoards.refill(edit self, max_rows: Size, fill: fn(edit [Row]) 
 
 // Rooms only shrink, so a block with none of `floor` or more will never have a roomy fit.
 pub simd fn OpenBoards.list_blocks(edit self, floor: Row, taste: Taste) {
-  simd512.enable()
   @emptiest = no_rank
   @ranks.clear()
   @tight_blocks.clear()
@@ -331,8 +330,6 @@ pub inline fn OpenBoards.cut(edit self, fits: Fits, rests: Row, taste: Taste) {
   @emptiest = best
 }
 
-// Inlined, this would extract each lane from a vector, which is slower than loading it.
 fn scatter(edit rows: [Row], places: Row, values: Row) {
-  hint.no_inline()
   for lane in 0..lane_count { rows[places[lane]][lane] = values[lane] }
 }

@@ -3,7 +3,6 @@
 //
 // Waste is one blade for each piece, plus the room less one blade on each board that was cut and is
 // too short to keep. Such a *stub* stays one, and only shrinks if a short run is put on it.
-import cpu/simd512
 import ./problem { Problem }
 import ./rows { Lane, Row, lane_count, lanes_where, row_of }
 
@@ -25,23 +24,20 @@ pub type Outlook {
 }
 
 pub fn Outlook.new(problem: Problem) -> Outlook {
-  var sizes_left = List.filled(problem.sizes.size + 1, u32(0))
-  for step, size in reverse problem.sizes { sizes_left[step] = sizes_left[step + 1] + size }
+  var sizes_left = List.filled(problem.runs.size + 1, u32(0))
+  for step, run in reverse problem.runs { sizes_left[step] = sizes_left[step + 1] + run.size }
 
   // The bands divide the short runs evenly, so they tend to end just short of a common size.
   kept_room = problem.shop.keep + problem.shop.blade
-  two_runs = min(2 * Int(problem.sizes.last() else 1), kept_room)
-  short = problem.sizes[first_shorter(problem, kept_room)..]
-  ends = List.filled_by(band_count, band => match band {
-    0 => two_runs
-    1 => kept_room
-    else => if short.is_empty() {
-      kept_room
-    } else {
-      Int(short[(short.size - 1) * (band - 1) / (band_count - 2)])
-    }
-  })
+  two_runs = min(2 * Int(problem.runs.last()?.size else 1), kept_room)
+  short = problem.runs[first_shorter(problem, kept_room)..]
+  var ends: List<Int> = [two_runs]
+  for band in 1..band_count - 1 {
+    if short.is_empty() { break }
+    ends.push(short[(short.size - 1) * band / (band_count - 2)].size)
+  }
 
+  ends.grow_to(band_count, kept_room)
   Outlook {
     bands: ends.sorted().map(end => Band { end: u16(end), first_run: first_shorter(problem, end) }),
     single_bands: ends.count(end => end <= two_runs),
@@ -50,7 +46,7 @@ pub fn Outlook.new(problem: Problem) -> Outlook {
 }
 
 fn first_shorter(problem: Problem, room: Int) -> Size {
-  problem.sizes.partition_point(size => size >= room)
+  problem.runs.partition_point(run => run.size >= room)
 }
 
 // For each band, how many stubs each lane has in it or below it, and their total room. A total
@@ -60,7 +56,6 @@ pub type Stubs { counts: [Row; band_count], totals: [Row; band_count] }
 pub simd fn Outlook.count_stubs(self, spans: [Row], rooms: [Row]) -> Stubs {
   require spans.size <= rooms.size
 
-  simd512.enable()
   var ends: [Row; band_count] = [[0; lane_count]; band_count], counts = ends, totals = ends
   for band in 0..band_count { ends[band] = [@bands[band].end; lane_count] }
   for place, whole in spans {

@@ -9,19 +9,18 @@ import ./job { Blade, Length, Piece, Shop, Wood, max_blade, max_length }
 
 // A length with one blade added.
 pub type Span = u16 where 1 <= it <= max_length + max_blade
-pub type WideSpan = u32 where 1 <= it <= max_length + max_blade
 
 // The run's pieces are `first..end` in the wood's list.
 pub data Run { first: Size, end: Size, size: Span }
 
 pub type Problem {
   pub readonly shop: Shop,
-  pub readonly runs: List<Run>,        // longest first
-  pub readonly sizes: List<WideSpan>,  // the runs' sizes alone, for a vector to gather
+  pub readonly runs: List<Run>,  // longest first
   pub readonly rack: List<Span>,
-  pub readonly stock: List<Span>,  // shortest first
-  pub readonly total_size: Int,    // of the runs
-  pub readonly total_length: Int,  // of the pieces, without blades
+  pub readonly stock: List<Span>,     // shortest first
+  pub readonly aim_sizes: List<u16>,  // of the runs, and then 0 for no run
+  pub readonly total_size: Int,       // of the runs
+  pub readonly total_length: Int,     // of the pieces, without blades
 }
 
 // What a packer makes of a Problem. `boards` has the whole rack and then the new boards, and some
@@ -46,9 +45,9 @@ pub fn Problem.new(shop: Shop, wood: Wood, leftovers: [Length]) -> Problem {
   Problem {
     shop,
     runs,
-    sizes: runs.map(run => WideSpan(run.size)),
     rack: leftovers.map(length => span(length, shop.blade)),
     stock: wood.stock.sorted().map(length => span(length, shop.blade)),
+    aim_sizes: runs.map(run => u16(run.size)) + [u16(0)],
     total_size: runs.sum(run => Int(run.size)),
     total_length: wood.pieces.sum(piece => piece.length),
   }

@@ -31,6 +31,13 @@ pub inline fn each_lane(lanes: Mask, visit: fn(Lane)) {
   }
 }
 
+// Replaces each index in `rows` with its entry.
+pub fn look_up(entries: [u16], edit rows: [Row]) {
+  for edit row in rows {
+    for lane in 0..lane_count { row[lane] = entries[row[lane]] }
+  }
+}
+
 // Rows are scanned a block at a time.
 pub const block_size = 8
 

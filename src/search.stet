@@ -1,5 +1,4 @@
 // Tries many seeds, on all cores, and keeps the best.
-import arrays
 import parallel
 import ./lane_preferences { Seeds }
 import ./lanes { Batch, Cutoff }
@@ -75,8 +74,9 @@ fn best_of_part(
 ) -> Score? {
   var batch = Batch.new(problem), leader = so_far, first_check = problem.runs.size / 2
   for group in distances.chunks(lane_count) {
-    // The last batch fills any spare lanes with its last seed.
-    seeds: Seeds = arrays.filled_by(lane => first + group[min(lane, group.size - 1)])
+    // The last batch fills any spare lanes with its first seed.
+    var seeds: Seeds = [first + group[0]; lane_count]
+    for lane, distance in group { seeds[lane] = first + distance }
     batch.race(problem, outlook, seeds, Cutoff { max_waste: leader?.waste, first_check })
 
     // The next batch has similar seeds, so it will probably be given up at about the same step.
