@@ -55,6 +55,18 @@ test "there can be more stock lengths than lanes" (first_seed: Seed, taste: Tast
   expect_same_as_plain(problem_of("stock {lengths}\n9 x 700\n9 x 320"), first_seed, taste)
 }
 
+// With one seed in every lane, no other lane prompts a scan that this one should have asked for.
+test "a board that's bought ahead can be a snug fit at once" {
+  problem = problem_of("stock 1000 2900\n24 x 1000")
+  seed = u32(each(0..16))
+  expect pack(problem, [seed; lane_count]).packing(problem, 0) == plain.pack(problem, seed)
+}
+
+test "a seed by itself gets the plain packer's plan" (seed: Seed) {
+  problem = shop_problem()
+  expect pack(problem, [seed; lane_count]).packing(problem, 0) == plain.pack(problem, seed)
+}
+
 test "a lane that runs out of boards doesn't disturb the others" {
   // It only fits as 500 + 490 and 400 + 300.
   problem = problem_of("1 x 500\n1 x 490\n1 x 400\n1 x 300", [1000, 710])
