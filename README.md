@@ -73,12 +73,18 @@ wood can have at most 30,000 pieces and 30,000 leftovers.
 A grain group is packed as one long piece (src/problem.stet). Pieces are placed longest first, and
 a seed decides which stock to buy and which fit to prefer (src/preferences.stet). src/plain.stet
 follows one seed in the obvious way. src/lanes.stet follows 32 at once, one in each SIMD lane, and
-scans their boards with masks. src/search.stet spreads those batches over the cores.
+scans their boards with masks. src/search.stet spreads those batches over the cores. These save
+work, and none of them changes which plan wins:
 
-On four cores of an AMD EPYC, the kitchen's 296 pieces take about 10 ms, and a million tries for
-each wood take 0.9 s. On its oak and maple, one core runs the lanes 8 to 13 times as fast as the
-plain packer with AVX-512, and 6 to 10 times with AVX2. Time grows with pieces times boards, so
-30,000 pieces on 60,000 boards take over four minutes.
+- A batch gets seeds with similar preferences (src/likeness.stet).
+- Only the boards that some lane could use for the next few runs are scanned
+  (src/boards_in_hand.stet), eight at a time (src/open_boards.stet).
+- A try is given up once it's sure to waste more than the best plan so far (src/outlook.stet).
+
+On four cores of a shared Intel Xeon with AVX-512, the kitchen's 296 pieces take about 6 ms. Eight
+kitchens, with 2,000 pieces and 500,000 tries for each wood (slow/batch.sh), take under 2 s and
+4 MB, or about twice as long with only AVX2. Time grows with pieces times open boards, so a job at
+the limits can take minutes.
 
 ## What's proved, checked and tested
 
@@ -97,6 +103,7 @@ plain packer with AVX-512, and 6 to 10 times with AVX2. Time grows with pieces t
 **Only tested:**
 - Every lane agrees with the plain packer, and the search picks the least waste of its tries. That
   may not be the least that's possible.
+- A try that's given up couldn't have won.
 - The plan only uses boards that you have or can buy, and the updated rack is right.
 - Reading the files, and printing the plan. test/audit.sh audits the printed text of a large job,
   and slow/largest.sh does so at the limits.
