@@ -1,6 +1,8 @@
+import sim
+import ./likeness
 import ./plain
 import ./preferences { Preferences, Seed }
-import ./samples { Sample, kitchen_problems, problem_of, shop_problem }
+import ./samples { Sample, kitchen_problems, new_wood, problem_of, shop_problem }
 
 fn seeds_from(first: Seed) -> Seeds {
   var seeds: Seeds = [first; lane_count]
@@ -93,6 +95,33 @@ test "a race gives up no try that would match the cutoff" (
   for lane, outcome in batch.costs(problem) {
     expect outcome == costs[lane] or (outcome is none and costs[lane].waste > costs[pacer].waste)
   }
+}
+
+// The search only shows its winner. This looks at every lane of batches like the search's, which
+// have similar seeds, share their memory and lose lanes as they go.
+test "in race after race, each lane has the plain packer's cost, or was rightly given up" (
+  first_seed: u16,
+  skipped: u8,
+) {
+  problem = shop_problem()
+  outlook = Outlook.new(problem)
+  distances = likeness.order(problem, first_seed, 260 * lane_count)[Int(skipped) * lane_count..]
+  var batch = Batch.new(problem)
+  for group in distances[..4 * lane_count].chunks(lane_count) {
+    var seeds = seeds_from(first_seed)
+    for lane, distance in group { seeds[lane] = u32(first_seed) + distance }
+    expected = seeds.map(seed => plain_cost(problem, seed))
+    max_waste = expected[Sim.below(lane_count)].waste
+    batch.race(problem, outlook, seeds, Cutoff { max_waste, first_check: 0 })
+    for lane, cost in batch.costs(problem) {
+      expect cost == expected[lane] or (cost is none and expected[lane].waste > max_waste)
+    }
+  }
+}
+
+fn plain_cost(problem: Problem, seed: Seed) -> Cost {
+  packing = plain.pack(problem, seed) else panic("there's stock")
+  Cost { waste: packing.waste, bought: new_wood(problem, packing) }
 }
 
 test "a race stops early if every try is hopeless" {

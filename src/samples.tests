@@ -3,7 +3,7 @@ import sim
 import ./job { Grain, Length, Piece, Shop, Wood }
 import ./job_file
 import ./plan { Plan }
-import ./problem { Problem }
+import ./problem { Packing, Problem }
 import ./rack
 import ./report
 
@@ -81,6 +81,15 @@ pub fn Sample.wood(self) -> Wood {
 // Returns none if a run is too long for every board, as such a job never reaches a packer.
 pub fn Sample.problem(self) -> Problem? {
   Problem.new(@shop(), @wood(), @leftovers()) catch _ { return none }
+}
+
+pub fn new_wood(problem: Problem, packing: Packing) -> Int {
+  var total = 0
+  for place in problem.rack.size..packing.boards.size {
+    if packing.homes.has(u16(place)) { total += Int(packing.boards[place]) - problem.shop.blade }
+  }
+
+  total
 }
 
 pub fn full_text(planned: Plan) -> Text {

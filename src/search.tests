@@ -1,17 +1,8 @@
 import ./plain
-import ./samples { Sample, kitchen_problems, problem_of }
+import ./samples { Sample, kitchen_problems, new_wood, problem_of }
 
 // This covers part of one batch, whole batches and a ragged end.
 type FewTries = Int where 1 <= it <= 70
-
-fn new_wood(problem: Problem, packing: Packing) -> Int {
-  var total = 0
-  for place in problem.rack.size..packing.boards.size {
-    if packing.homes.has(u16(place)) { total += Int(packing.boards[place]) - problem.shop.blade }
-  }
-
-  total
-}
 
 fn plain_best(problem: Problem, tries: Tries) -> Winner? {
   var tried = List<Winner>()
@@ -31,6 +22,60 @@ test "it picks what a plain search picks" (sample: Sample, tries: FewTries) {
 test "it picks what a plain search picks, over two rounds in which tries are given up" {
   problem = problem_of("stock 2440 3050\n14 x 715\n9 x 503\n16 x 353\n1 x 290\n6 x 203", [940, 410])
   expect best(problem, 2 * first_round + 1) == plain_best(problem, 2 * first_round + 1)
+}
+
+test "it picks what a plain search picks for a real kitchen, with the default 8,192 tries" {
+  set_time_limit(120s)
+  problem = kitchen_problems()[each(0..3)]
+  expect best(problem, 8192) == plain_best(problem, 8192)
+}
+
+// Returns each seed that beats all those before it.
+fn plain_records(problem: Problem, tries: Tries) -> List<Winner> {
+  var records = List<Winner>()
+  for seed in 0..tries {
+    packing = plain.pack(problem, u32(seed)) else continue
+    if records.last() is some(record)
+        and (record.packing.waste, new_wood(problem, record.packing))
+          <= (packing.waste, new_wood(problem, packing)) {
+      continue
+    }
+
+    records.push(Winner { seed: u32(seed), packing })
+  }
+
+  records
+}
+
+// The rounds that begin at 16,384 and 81,920 are as large as any gets, and this job's last record
+// comes after both.
+test "a better seed wins as soon as it's tried, through rounds of the largest size" {
+  set_time_limit(120s)
+  lines = """
+    stock 2440 3050
+    1 x 1210
+    2 x 881
+    5 x 719
+    1 x 644
+    4 x 503
+    6 x 353
+    3 x 290
+    4 x 203
+    3 x 167
+    """
+  problem = problem_of(lines, [940, 410])
+  records = plain_records(problem, 150_000)
+  expect records.any(record => 16_384 <= record.seed < 81_920)
+  expect records.any(record => record.seed >= 147_456)
+
+  var previous: Winner? = none
+  for record in records {
+    if record.seed > 0 { expect best(problem, record.seed) == previous }
+    expect best(problem, record.seed + 1) == record
+    previous = record
+  }
+
+  expect best(problem, 150_000) == previous
 }
 
 test "of plans with equal waste, the one that buys less wins" {
