@@ -1,4 +1,5 @@
 // What the shop wants cut. Every length is in whole millimeters.
+import unicode
 
 // The packer keeps lengths and board numbers in 16-bit lanes, which is where these limits come
 // from. A length plus a blade has to fit in 15 bits, and a wood's pieces plus its leftovers in 16.
@@ -26,3 +27,40 @@ pub data Job { shop: Shop, woods: List<Wood> }
 
 // Whether this piece has to be cut directly after the one that's listed before it.
 pub fn Piece.continues_grain(self) -> Bool { @grain is some(grain) and grain.position > 1 }
+
+// Whether `second` is the piece after `first` in a grain group. Claims use this, and not
+// `continues_grain`, so that a slip in the code can't change what they mean.
+pub spec fn are_matched(first: Piece, second: Piece) -> Bool {
+  first.grain is some(left)
+    and second.grain is some(right)
+    and left.group == right.group
+    and left.position + 1 == right.position
+}
+
+// Each piece knows its place, and each in a grain group either begins it or follows on.
+pub spec fn are_numbered(pieces: [Piece]) -> Bool {
+  every at, piece in pieces {
+    piece.index == at
+      and if piece.grain is some(grain) {
+        grain.position == 1
+          or (grain.position > 1 and at > 0 and are_matched(pieces[at - 1], piece))
+      }
+  }
+}
+
+pub spec fn Wood.is_valid(self) -> Bool {
+  @pieces.size <= max_count and @stock.size <= max_length and are_numbered(@pieces)
+}
+
+pub spec fn Job.is_valid(self) -> Bool {
+  are_different(@woods) and every wood in @woods { wood.is_valid() }
+}
+
+// If a wood were there twice, both would take the same leftovers.
+pub spec fn are_different(woods: [Wood]) -> Bool {
+  every later, wood in woods {
+    every earlier in 0..later {
+      unicode.name_key(woods[earlier].name) != unicode.name_key(wood.name)
+    }
+  }
+}

@@ -2,7 +2,7 @@
 must only panic explicitly
 
 import unicode
-import ./job { Blade, Grain, Job, Length, Piece, Shop, Wood, max_blade, max_count }
+import ./job { Blade, Grain, Job, Length, Piece, Shop, Wood, max_blade, max_count, max_length }
 import ./syntax { Line, Mistake }
 
 const default_keep = 300
@@ -18,9 +18,29 @@ type Reader {
   group: OpenGroup? = none,
 }
 
+spec fn Reader.is_valid(self) -> Bool {
+  (every key, wood in @woods {
+    key == unicode.name_key(wood.name) and wood.is_valid() and wood.stock.all_distinct(each => each)
+  })
+    and if @group is some(group) and group.size > 0 {
+      @woods.get(@current_key) is some(wood) and ends_with_group(wood.pieces, group)
+    }
+}
+
+spec fn ends_with_group(pieces: [Piece], group: OpenGroup) -> Bool {
+  pieces.last() is some(piece)
+    and piece.grain is some(grain)
+    and grain.group == group.name
+    and grain.position == group.size
+}
+
 pub fn parse(text: Str) -> Job {
+  claim if succeeds { result.is_valid() }
+
   var reader = Reader {}
   for line in syntax.lines(text) {
+    invariant reader.is_valid()
+
     if line.entry() is some(entry) { reader.add_pieces(line, entry) } else { reader.obey(line) }
   }
 
@@ -31,11 +51,7 @@ pub fn parse(text: Str) -> Job {
   blade = reader.blade
     else fail Mistake { line: none, message: "the saw blade's width is missing, as in \"blade 3\"" }
 
-  var woods = List<Wood>()
-  for _, wood in take reader.woods {
-    if not wood.pieces.is_empty() { woods.push(wood) }
-  }
-
+  woods = with_pieces(take reader.woods)
   if woods.is_empty() {
     fail Mistake { line: none, message: "there are no pieces to cut" }
   }
@@ -43,8 +59,31 @@ pub fn parse(text: Str) -> Job {
   Job { shop: Shop { blade, keep: reader.keep else default_keep }, woods }
 }
 
+fn with_pieces(take named: Map<Text, Wood>) -> List<Wood> {
+  proved require every key, wood in named { key == unicode.name_key(wood.name) and wood.is_valid() }
+  claim job.are_different(result) and every wood in result { wood.is_valid() }
+
+  spec entries = named.entry_list()
+  spec var seen = 0
+  var woods = List<Wood>()
+  for _, wood in take named {
+    invariant job.are_different(woods)
+    invariant every done in woods {
+      every at in seen..entries.size { entries[at].key != unicode.name_key(done.name) }
+    }
+
+    if not wood.pieces.is_empty() { woods.push(wood) }
+    spec seen += 1
+  }
+
+  woods
+}
+
 // Handles a line that begins with a keyword.
 fn Reader.obey(edit self, line: Line) {
+  proved require @is_valid()
+  claim if succeeds { @is_valid() }
+
   if @group.take() is some(group) {
     if line.words is not ["end"] { fail line.mistake("expected a piece or \"end\"") }
     if group.size == 0 { fail line.mistake("the grain group has no pieces") }
@@ -67,7 +106,7 @@ fn Reader.obey(edit self, line: Line) {
     }
     ["stock", _, ..] => {
       edit wood = @woods.get(@current_key) else fail line.lacks_wood()
-      for word in line.words[1..] { _ = wood.stock.push_unique(line.length(word)) }
+      add_stock(edit wood.stock, line)
     }
     ["grain", ..] => @group = OpenGroup { name: line.name(), line: line.number }
     ["end"] => fail line.mistake("there's no grain group to end")
@@ -77,13 +116,31 @@ fn Reader.obey(edit self, line: Line) {
   }
 }
 
+fn add_stock(edit stock: List<Length>, line: Line) {
+  require line.words.size > 0
+  proved require stock.all_distinct(each => each)
+  claim if succeeds {
+    stock.all_distinct(each => each) and stock.size <= max_length
+  }
+
+  for word in line.words[1..] { _ = stock.push_unique(line.length(word)) }
+  proof pigeonhole_in_range(stock, each => each, 1, max_length + 1)
+}
+
 fn Reader.add_pieces(edit self, line: Line, entry: syntax.Entry) {
+  proved require @is_valid()
+  claim if succeeds { @is_valid() }
+
   edit wood = @woods.get(@current_key) else fail line.lacks_wood()
   if wood.pieces.size + entry.count > max_count {
     fail line.mistake("one wood can have at most {max_count} pieces")
   }
 
-  for _ in 0..entry.count {
+  spec before = wood.pieces.size
+  for added in 0..entry.count {
+    invariant wood.pieces.size == before + added and job.are_numbered(wood.pieces)
+    invariant if @group is some(group) and group.size > 0 { ends_with_group(wood.pieces, group) }
+
     var piece = Piece { index: wood.pieces.size, label: entry.label, length: entry.length }
     if edit @group is some(group) {
       group.size += 1
