@@ -27,6 +27,8 @@ pub type PlanError =
   | wrong_seed_count(expected: Int)
 
 pub fn make(take order: Job, old_rack: Rack, method: Method) -> Plan {
+  proved require order.is_valid(), old_rack.is_within_limit()
+
   if method is :replay(seeds) and seeds.size != order.woods.size {
     fail PlanError.wrong_seed_count(order.woods.size)
   }

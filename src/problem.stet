@@ -5,7 +5,7 @@
 //
 // A board with n pieces needs n - 1 cuts between them. So one blade is added to the length of every
 // piece and of every board, and then pieces fit exactly if their sizes add up to at most its size.
-import ./job { Blade, Length, Piece, Shop, Wood, max_blade, max_length }
+import ./job { Blade, Length, Piece, Shop, Wood, are_matched, max_blade, max_count, max_length }
 
 // A length with one blade added.
 pub type Span = u16 where 1 <= it <= max_length + max_blade
@@ -22,6 +22,20 @@ pub type Problem {
   pub readonly total_size: Int,       // of the runs
   pub readonly total_length: Int,     // of the pieces, without blades
 }
+  claim @runs.size <= max_count and @rack.size <= max_count and @stock.size <= max_length
+  claim every later, run in @runs {
+    every earlier in 0..later { @runs[earlier].size >= run.size }
+  }
+  claim every later, each in @stock {
+    every earlier in 0..later { @stock[earlier] <= each }
+  }
+  claim every each in @rack { 1 <= each - @shop.blade <= max_length }
+  claim every each in @stock { 1 <= each - @shop.blade <= max_length }
+  claim @aim_sizes.size == @runs.size + 1
+    and @aim_sizes[@runs.size] == 0
+    and every step, run in @runs { @aim_sizes[step] == run.size }
+  claim @total_size == @runs.sum(run => Int(run.size))
+  claim 0 <= @total_length <= max_count * max_length
 
 // What a packer makes of a Problem. `boards` has the whole rack and then the new boards, and some
 // of either may be unused. `homes` has each run's place in `boards`.
@@ -31,9 +45,28 @@ pub data Packing { boards: List<Span>, homes: List<u16>, waste: Int }
 pub data TooLong { piece: Piece, needed: Int }
 
 pub fn Problem.new(shop: Shop, wood: Wood, leftovers: [Length]) -> Problem {
+  proved require wood.is_valid(), leftovers.size <= max_count
+  claim never panics
+  claim if succeeds { result.shop == shop and result.is_made_from(wood, leftovers) }
+
+  // It only refuses a piece or a grain group that's longer than every board.
+  claim if fails TooLong { piece, needed } {
+    (every length in wood.stock { length < needed })
+      and (every length in leftovers { length < needed })
+      and any end in 0..=wood.pieces.size {
+        is_run(wood.pieces, piece.index, end)
+          and needed == size_of(wood.pieces[piece.index..end], shop.blade) - shop.blade
+      }
+  }
+
   longest = max(wood.stock.max() else 0, leftovers.max() else 0)
   var runs = List<Run>(), first: Size = 0
-  for end in 1..=wood.pieces.size {
+  for end in 1..wood.pieces.size + 1 {
+    invariant runs.size <= first < end
+    invariant are_runs_of(runs, wood.pieces, shop.blade, first)
+    invariant is_boundary(wood.pieces, first)
+      and every at in first + 1..end { not is_boundary(wood.pieces, at) }
+
     if wood.pieces.get(end) is some(next) and next.continues_grain() { continue }
     needed = wood.pieces[first..end].sum(piece => piece.length + shop.blade) - shop.blade
     if needed > longest { fail TooLong { piece: wood.pieces[first], needed } }
@@ -51,6 +84,45 @@ pub fn Problem.new(shop: Shop, wood: Wood, leftovers: [Length]) -> Problem {
     total_size: runs.sum(run => Int(run.size)),
     total_length: wood.pieces.sum(piece => piece.length),
   }
+}
+
+pub spec fn Problem.is_made_from(self, wood: Wood, leftovers: [Length]) -> Bool {
+  are_runs_of(@runs, wood.pieces, @shop.blade, wood.pieces.size)
+    and @total_length == wood.pieces.sum(piece => piece.length)
+    and @rack.size == leftovers.size
+    and (every place, length in leftovers { @rack[place] == length + @shop.blade })
+    and (every each in @stock {
+      any length in wood.stock { each == length + @shop.blade }
+    })
+    and every length in wood.stock {
+      any each in @stock { each == length + @shop.blade }
+    }
+}
+
+// Each of the first `count` pieces is in exactly one run, and the others are in none.
+pub spec fn are_runs_of(runs: [Run], pieces: [Piece], blade: Int, count: Int) -> Bool {
+  (every run in runs {
+    is_run(pieces, run.first, run.end) and run.size == size_of(pieces[run.first..run.end], blade)
+  })
+    and every index in 0..pieces.size {
+      runs.count(run => run.first <= index < run.end) == Int(index < count)
+    }
+}
+
+// Whether `first..end` is one whole grain group, or a piece that's in none.
+pub spec fn is_run(pieces: [Piece], first: Int, end: Int) -> Bool {
+  0 <= first < end <= pieces.size
+    and is_boundary(pieces, first)
+    and is_boundary(pieces, end)
+    and every at in first + 1..end { not is_boundary(pieces, at) }
+}
+
+pub spec fn is_boundary(pieces: [Piece], at: Int) -> Bool {
+  not (0 < at < pieces.size and are_matched(pieces[at - 1], pieces[at]))
+}
+
+pub spec fn size_of(pieces: [Piece], blade: Int) -> Int {
+  pieces.sum(piece => piece.length + blade)
 }
 
 // How much longer the runs are than the rack, in total.

@@ -13,7 +13,14 @@ pub type Rack { shelves: Map<Text, Shelf> }
 
 pub fn Rack.new() -> Rack { Rack { shelves: Map() } }
 
+// A rack that a plan has added to may have more leftovers than the next plan can take.
+pub spec fn Rack.is_within_limit(self) -> Bool {
+  every _, shelf in @shelves { shelf.lengths.size <= max_count }
+}
+
 pub fn parse(text: Str) -> Rack {
+  claim if succeeds { result.is_within_limit() }
+
   var shelves = Map<Text, Shelf>(), current_key = ""
   for line in syntax.lines(text) {
     if line.entry() is some(entry) and entry.label.is_empty() {
