@@ -1,7 +1,9 @@
 // The plain packer, which follows one seed, one board at a time. It defines what that seed's plan
 // is.
+import ./job { max_count }
 import ./preferences { Preferences, Seed }
 import ./problem { Packing, Problem, Span }
+import ./soundness { are_available, has_stock_for_all, is_sound, load, taken_from }
 
 // How good a board is for a run, from best to worst.
 type Fit =
@@ -12,10 +14,21 @@ type Fit =
 
 // Returns none if a run finds no room, and there's no stock that's long enough for it.
 pub fn pack(problem: Problem, seed: Seed) -> Packing? {
+  claim never panics
+  claim terminates
+  claim if result is some(packing) { is_sound(problem, packing) }
+  claim if has_stock_for_all(problem) { result is not none }
+
   likes = Preferences.new(problem, seed)
   var boards = copy problem.rack, homes = List<u16>()
   var rooms = problem.rack.map(span => Int(span))
   for step, run in problem.runs {
+    invariant rooms.size == boards.size <= problem.rack.size + step and homes.size == step
+    invariant are_available(problem, boards) and every home in homes { home < boards.size }
+    invariant every place, span in boards {
+      0 <= rooms[place] == span - load(problem.runs, homes, place)
+    }
+
     if likes.buys_ahead
         and boards.sum(span => Int(span)) < problem.total_size
         and likes.new_board(problem, boards.size, run.size) is some(span) {
@@ -39,8 +52,17 @@ pub fn pack(problem: Problem, seed: Seed) -> Packing? {
 
 // The first board wins a tie.
 fn best_board(rooms: [Int], size: Span, likes: Preferences, aim: u16, mixer: u16) -> Size {
+  proved require any room in rooms { room >= size }
+  proved require every room in rooms { room <= u16.max_value() }
+  claim never panics
+  claim result < rooms.size and rooms[result] >= size
+
   var best: Size? = none, best_rank = (0, 0)
   for place, room in rooms {
+    invariant if best is none {
+      every earlier in 0..place { rooms[earlier] < size }
+    }
+
     if room < size { continue }
     (fit, within_fit) = judge(u16(room - size), likes, aim, mixer)
     rank = (Int(fit), Int(within_fit))
@@ -60,6 +82,12 @@ fn judge(rest: u16, likes: Preferences, aim: u16, mixer: u16) -> (Fit, u16) {
 
 // Waste is all that's taken from the boards, and becomes neither a piece nor a leftover.
 fn waste(problem: Problem, boards: [Span], rooms: [Int]) -> Int {
+  proved require rooms.size == boards.size <= 2 * max_count
+  proved require every place, span in boards { 0 <= rooms[place] <= span }
+  claim never panics
+  claim result + problem.total_length == range_list(0, boards.size)
+    .sum(place => taken_from(problem.shop, boards[place], rooms[place]))
+
   var taken = 0
   for place, span in boards {
     if rooms[place] == span { continue }

@@ -33,7 +33,14 @@ pub type Preferences {
   pub readonly loyalty: Int = 256,
 }
 
+pub spec fn Preferences.suits(self, problem: Problem) -> Bool {
+  problem.stock.is_empty() or 0 <= @favorite_stock < problem.stock.size
+}
+
 pub fn Preferences.new(problem: Problem, seed: Seed) -> Preferences {
+  claim never panics
+  claim result.suits(problem)
+
   key = mix(seed)
 
   // Seed 0 is the textbook "best fit decreasing", so a search never does worse than that.
@@ -77,6 +84,11 @@ pub inline fn Preferences.mixer(self, step: Size) -> u16 {
 
 // Returns the stock to buy as board number `place`, or none if no stock can hold a run of `size`.
 pub fn Preferences.new_board(self, problem: Problem, place: Size, size: Span) -> Span? {
+  proved require @suits(problem)
+  claim never panics
+  claim (result is not none) == any span in problem.stock { span >= size }
+  claim if result is some(span) { span >= size and problem.stock.has(span) }
+
   shortest = try problem.stock.find_where(stock => stock >= size)
   wanted = if draw(@key, :loyalty, place, 256) < @loyalty {
     @favorite_stock

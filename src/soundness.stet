@@ -1,0 +1,64 @@
+// What it means for a packing to be right. Only claims use these, so they share no code with the
+// packers that they judge.
+import ./job { Shop }
+import ./problem { Packing, Problem, Run, Span }
+
+// Every run is on a board that's on the rack or can be bought, no board is overfilled, and the
+// waste is counted right.
+pub spec fn is_sound(problem: Problem, packing: Packing) -> Bool {
+  are_available(problem, packing.boards)
+    and packing.homes.size == problem.runs.size
+    and (every home in packing.homes { home < packing.boards.size })
+    and (every place, span in packing.boards { load(problem.runs, packing.homes, place) <= span })
+    and packing.waste == total_taken(problem, packing, packing.boards.size) - problem.total_length
+}
+
+// The boards are the whole rack, and then only stock.
+pub spec fn are_available(problem: Problem, boards: [Span]) -> Bool {
+  boards.size >= problem.rack.size and every place, span in boards {
+    if place < problem.rack.size { span == problem.rack[place] } else { problem.stock.has(span) }
+  }
+}
+
+// The total size of the runs whose home is `place`. There may be homes for just the first few runs.
+pub spec fn load(runs: [Run], homes: [u16], place: Int) -> Int {
+  claim result >= 0
+  claim if every home in homes { home != place } { result == 0 }
+
+  last = homes.last() else return 0
+  step = homes.size - 1
+  load(runs, homes[..step], place) + if last == place { size_at(runs, step) } else { 0 }
+}
+
+pub spec fn size_at(runs: [Run], step: Int) -> Int {
+  if 0 <= step < runs.size { runs[step].size } else { 0 }
+}
+
+// How much of a board ends up as pieces, sawdust or scrap.
+pub spec fn taken_from(shop: Shop, span: Int, room: Int) -> Int {
+  length = span - shop.blade
+  offcut = room - shop.blade
+  if room == span { 0 } else if offcut >= shop.keep { length - offcut } else { length }
+}
+
+// The same, for the first `count` boards.
+pub spec fn total_taken(problem: Problem, packing: Packing, count: Int) -> Int {
+  range_list(0, count).sum(place => {
+    taken_from(problem.shop, span_at(packing, place), final_room(problem, packing, place))
+  })
+}
+
+pub spec fn span_at(packing: Packing, place: Int) -> Int {
+  if 0 <= place < packing.boards.size { packing.boards[place] } else { 0 }
+}
+
+pub spec fn final_room(problem: Problem, packing: Packing, place: Int) -> Int {
+  span_at(packing, place) - load(problem.runs, packing.homes, place)
+}
+
+// Whether there's stock that's long enough for every run.
+pub spec fn has_stock_for_all(problem: Problem) -> Bool {
+  every run in problem.runs {
+    any span in problem.stock { span >= run.size }
+  }
+}
