@@ -39,6 +39,10 @@ pub fn lay_out(source: Source, length: Length, pieces: [Piece], blade: Blade) ->
     every cut in result.cuts { cut.kerf == blade }
   }
 
+  claim if succeeds {
+    result.offcut == max(length - pieces.sum(piece => piece.length + blade), 0)
+  }
+
   var cuts = List<Cut>(), start: Size = 0
   for at, piece in pieces {
     invariant start == min(length, pieces[..at].sum(each => each.length + blade))
@@ -53,6 +57,13 @@ pub fn lay_out(source: Source, length: Length, pieces: [Piece], blade: Blade) ->
   }
 
   Board { source, length, cuts, offcut: length - start }
+}
+
+// What `lay_out` promises of the saw cuts.
+pub spec fn Board.is_cut_with(self, blade: Int) -> Bool {
+  are_one_blade_apart(@cuts, blade) and every cut in @cuts {
+    cut.start + cut.piece.length + cut.kerf <= @length and (@offcut == 0 or cut.kerf == blade)
+  }
 }
 
 spec fn are_one_blade_apart(cuts: [Cut], blade: Int) -> Bool {

@@ -3,9 +3,11 @@ import ./board { Board }
 import ./job { Job, Length, Piece, Shop, Wood }
 import ./plain
 import ./preferences { Seed }
-import ./problem { Problem, Run }
+import ./problem { Packing, Problem, Run, is_boundary, is_run, length_in, size_of, times_in }
 import ./rack { Rack }
+import ./rules { cuts_each_piece_once, keeps_grain, times_cut, updates_rack, waste_on }
 import ./search { Tries, Winner }
+import ./soundness { is_sound, load, taken_from, total_taken }
 
 // Woods don't share boards, so each has a search and a winning seed of its own.
 pub type Method = search(Tries) | replay(List<Seed>)
@@ -17,7 +19,10 @@ pub type WoodPlan {
   pub readonly leftovers: List<Length>,  // all of this wood that will be on the rack
 }
   claim cuts_each_piece_once(@wood.pieces, @boards)
-  claim keeps_grain(@boards)
+  claim keeps_grain(@wood.pieces, @boards)
+  claim every each in @boards {
+    if each.source is :new { @wood.stock.has(each.length) }
+  }
 
 pub data Plan { shop: Shop, woods: List<WoodPlan>, rack: Rack }
 
@@ -35,7 +40,8 @@ pub fn make(take order: Job, old_rack: Rack, method: Method) -> Plan {
 
   var woods = List<WoodPlan>(), new_rack = old_rack
   for index, wood in take order.woods {
-    task = Problem.new(order.shop, wood, old_rack.lengths(wood.name)) catch run {
+    on_rack = old_rack.lengths(wood.name)
+    task = Problem.new(order.shop, wood, on_rack) catch run {
       fail PlanError.too_long(wood.name, run)
     }
 
@@ -45,7 +51,7 @@ pub fn make(take order: Job, old_rack: Rack, method: Method) -> Plan {
     }
 
     found = winner else fail PlanError.out_of_boards(wood.name)
-    planned = plan_wood(wood, task, found)
+    planned = plan_wood(wood, on_rack, task, found)
     new_rack.set_lengths(planned.wood.name, planned.leftovers)
     woods.push(planned)
   }
@@ -54,68 +60,182 @@ pub fn make(take order: Job, old_rack: Rack, method: Method) -> Plan {
 }
 
 fn replay(task: Problem, seed: Seed) -> Winner? {
+  claim if result is some(winner) { is_sound(task, winner.packing) }
+
   Winner { seed, packing: try plain.pack(task, seed) }
 }
 
 // One plain run costs little beside a search, so a seed is never printed until it's known to
 // replay.
 fn search_and_confirm(task: Problem, tries: Tries) -> Winner? {
+  claim if result is some(found) { is_sound(task, found.packing) }
+
   winner = try search.best(task, tries)
   if replay(task, winner.seed) != winner { panic("the vector and plain packers disagree") }
   winner
 }
 
-fn plan_wood(take wood: Wood, task: Problem, winner: Winner) -> WoodPlan {
-  packing = winner.packing
-  var runs_by_board = packing.boards.map(_ => List<Run>())
-  for step, run in task.runs { runs_by_board[packing.homes[step]].push(run) }
+fn plan_wood(take wood: Wood, on_rack: [Length], task: Problem, winner: Winner) -> WoodPlan {
+  proved require wood.is_valid(), task.is_made_from(wood, on_rack), is_sound(task, winner.packing)
+  claim never panics
+  claim result.wood == old wood and result.seed == winner.seed
+  claim every each in result.boards { each.is_cut_with(task.shop.blade) }
+  claim updates_rack(result.boards, task.shop, on_rack, result.leftovers)
+  claim result.boards.sum(each => waste_on(each, task.shop)) == winner.packing.waste
 
-  var boards = List<Board>(), leftovers = List<Length>(), waste = 0
+  packing = winner.packing
+  runs_by_board = group_runs(task, packing)
+  var boards = List<Board>(), leftovers = List<Length>()
   for place, runs in runs_by_board {
-    pieces = runs.flat_map(run => copy wood.pieces[run.first..run.end])
-    source: board.Source = if place < task.rack.size { :rack } else { :new }
-    length = Int(packing.boards[place]) - task.shop.blade
-    if pieces.is_empty() {
-      if source is :rack { leftovers.push(length) }
+    invariant every each in boards {
+      each.is_cut_with(task.shop.blade) and (each.source is :rack or wood.stock.has(each.length))
+    }
+
+    invariant every each in boards { are_in_order(wood.pieces, each.cuts.map(cut => cut.piece)) }
+    invariant every index in 0..wood.pieces.size {
+      times_cut(boards, index) == runs_by_board[..place].sum(each => times_in(each, index))
+    }
+
+    invariant updates_rack(boards, task.shop, on_rack[..min(place, on_rack.size)], leftovers)
+    invariant boards.sum(each => waste_on(each, task.shop))
+      == total_taken(task, packing, place)
+        - runs_by_board[..place].sum(each => length_in(each, task.shop.blade))
+
+    is_on_rack = place < on_rack.size
+    source: board.Source = if is_on_rack { :rack } else { :new }
+    length = if is_on_rack { on_rack[place] } else { Int(packing.boards[place]) - task.shop.blade }
+    if runs.is_empty() {
+      if is_on_rack { leftovers.push(length) }
       continue
     }
 
-    laid_out = board.lay_out(source, length, pieces, task.shop.blade) catch _ {
-      panic("the packer overfilled a board")
-    }
-
+    laid_out = lay_out_runs(source, length, wood.pieces, runs, task.shop)
     usage = laid_out.usage(task.shop)
     if usage.leftover > 0 { leftovers.push(usage.leftover) }
-    waste += usage.waste()
     boards.push(laid_out)
   }
 
-  if waste != packing.waste { panic("the packer miscounted the waste") }
-  if not cuts_each_piece_once(wood.pieces, boards) { panic("a piece was lost or repeated") }
-  if not keeps_grain(boards) { panic("a grain group was broken up") }
   WoodPlan { wood, seed: winner.seed, boards, leftovers }
 }
 
-fn cuts_each_piece_once(pieces: [Piece], boards: [Board]) -> Bool {
-  var is_cut = List.filled(pieces.size, false)
-  for each in boards {
-    for cut in each.cuts {
-      index = cut.piece.index
-      if index >= pieces.size or is_cut[index] or cut.piece != pieces[index] { return false }
-      is_cut[index] = true
-    }
+// Returns each board's runs.
+fn group_runs(task: Problem, packing: Packing) -> List<List<Run>> {
+  proved require is_sound(task, packing)
+  claim never panics
+  claim result.size == packing.boards.size
+  claim every place, runs in result {
+    runs.sum(run => Int(run.size)) == load(task.runs, packing.homes, place)
+      and every run in runs { task.runs.has(run) }
   }
 
-  not is_cut.has(false)
+  claim every index: Int {
+    result.sum(runs => times_in(runs, index)) == times_in(task.runs, index)
+  }
+
+  claim result.sum(runs => length_in(runs, task.shop.blade))
+    == length_in(task.runs, task.shop.blade)
+
+  var runs_by_board = packing.boards.map(_ => List<Run>())
+  for step, run in task.runs {
+    invariant runs_by_board.size == packing.boards.size
+    invariant every place, runs in runs_by_board {
+      runs.sum(each => Int(each.size)) == load(task.runs, packing.homes[..step], place)
+        and every each in runs { task.runs.has(each) }
+    }
+
+    invariant every index: Int {
+      runs_by_board.sum(runs => times_in(runs, index)) == times_in(task.runs[..step], index)
+    }
+
+    invariant runs_by_board.sum(runs => length_in(runs, task.shop.blade))
+      == length_in(task.runs[..step], task.shop.blade)
+
+    runs_by_board[packing.homes[step]].push(run)
+  }
+
+  runs_by_board
 }
 
-fn keeps_grain(boards: [Board]) -> Bool {
-  for each in boards {
-    for at, cut in each.cuts {
-      if not cut.piece.continues_grain() { continue }
-      if at == 0 or each.cuts[at - 1].piece.index != cut.piece.index - 1 { return false }
-    }
+fn lay_out_runs(
+  source: board.Source,
+  length: Length,
+  listed: [Piece],
+  runs: [Run],
+  shop: Shop,
+) -> Board {
+  spec room = length + shop.blade - runs.sum(run => Int(run.size))
+  proved require job.are_numbered(listed), runs.size > 0, room >= 0
+  proved require every run in runs {
+    is_run(listed, run.first, run.end)
+      and run.size == size_of(listed[run.first..run.end], shop.blade)
   }
 
-  true
+  claim never panics
+  claim result.source == source and result.length == length and result.is_cut_with(shop.blade)
+  claim are_in_order(listed, result.cuts.map(cut => cut.piece))
+  claim every index: Int {
+    result.cuts.count(cut => cut.piece.index == index) == times_in(runs, index)
+  }
+
+  claim waste_on(result, shop)
+    == taken_from(shop, length + shop.blade, room) - length_in(runs, shop.blade)
+
+  pieces = pieces_in(runs, listed, shop.blade)
+  laid_out = board.lay_out(source, length, pieces, shop.blade) catch _ {
+    panic("a sound packing overfills no board")
+  }
+
+  prove laid_out.cuts.map(cut => cut.piece) == pieces
+  laid_out
+}
+
+fn pieces_in(runs: [Run], listed: [Piece], blade: job.Blade) -> List<Piece> {
+  proved require job.are_numbered(listed)
+  proved require every run in runs {
+    is_run(listed, run.first, run.end) and run.size == size_of(listed[run.first..run.end], blade)
+  }
+
+  claim never panics
+  claim are_in_order(listed, result)
+  claim every index: Int {
+    result.count(piece => piece.index == index) == times_in(runs, index)
+  }
+
+  claim size_of(result, blade) == runs.sum(run => Int(run.size))
+  claim result.sum(piece => piece.length) == length_in(runs, blade)
+
+  var pieces = List<Piece>()
+  for at, run in runs {
+    invariant are_in_order(listed, pieces)
+    invariant every index: Int {
+      pieces.count(piece => piece.index == index) == times_in(runs[..at], index)
+    }
+
+    invariant size_of(pieces, blade) == runs[..at].sum(each => Int(each.size))
+    invariant pieces.sum(piece => piece.length) == length_in(runs[..at], blade)
+
+    prove every index: Int {
+      listed[run.first..run.end].count(piece => piece.index == index)
+        == Int(run.first <= index < run.end)
+    } by {
+      is_listed_once(listed, run.first, run.end, index)
+    }
+
+    pieces.extend(listed[run.first..run.end])
+  }
+
+  pieces
+}
+
+proof fn is_listed_once(listed: [Piece], first: Int, end: Int, index: Int) {
+  require 0 <= first <= end <= listed.size, every at, piece in listed { piece.index == at }
+  claim listed[first..end].count(piece => piece.index == index) == Int(first <= index < end)
+}
+
+// Each of `pieces` is a listed one, and follows any that it's matched with.
+spec fn are_in_order(listed: [Piece], pieces: [Piece]) -> Bool {
+  every at, piece in pieces {
+    listed.get(piece.index) == piece
+      and (is_boundary(listed, piece.index) or (at > 0 and pieces[at - 1].index == piece.index - 1))
+  }
 }

@@ -60,16 +60,16 @@ test "a job that can't be cut is refused" {
   expect plan_of("wood Oak\nstock 600\n1 x 500", "", :replay([1, 2])) fails :wrong_seed_count(1)
 }
 
-test "the checks reject wrong plans" {
+test "the rules reject wrong plans" {
   pieces = job_file.parse("blade 3\nwood Oak\ngrain A\n2 x 100\nend\n1 x 100").woods[0].pieces
-  expect cuts_each_piece_once(pieces, boards_of(pieces, [[2], [0, 1]]))
-  expect not cuts_each_piece_once(pieces, boards_of(pieces, [[0, 1]]))
-  expect not cuts_each_piece_once(pieces, boards_of(pieces, [[0, 1], [0]]))
-  expect not cuts_each_piece_once(pieces, boards_of(pieces, [[0, 1, 2], [2]]))
-  expect keeps_grain(boards_of(pieces, [[2, 0, 1]]))
-  expect not keeps_grain(boards_of(pieces, [[1, 0, 2]]))
-  expect not keeps_grain(boards_of(pieces, [[0, 2, 1]]))
-  expect not keeps_grain(boards_of(pieces, [[2, 0], [1]]))
+  claim cuts_each_piece_once(pieces, boards_of(pieces, [[2], [0, 1]]))
+  claim not cuts_each_piece_once(pieces, boards_of(pieces, [[0, 1]]))
+  claim not cuts_each_piece_once(pieces, boards_of(pieces, [[0, 1], [0]]))
+  claim not cuts_each_piece_once(pieces, boards_of(pieces, [[0, 1, 2], [2]]))
+  claim keeps_grain(pieces, boards_of(pieces, [[2, 0, 1]]))
+  claim not keeps_grain(pieces, boards_of(pieces, [[1, 0, 2]]))
+  claim not keeps_grain(pieces, boards_of(pieces, [[0, 2, 1]]))
+  claim not keeps_grain(pieces, boards_of(pieces, [[2, 0], [1]]))
 }
 
 fn boards_of(pieces: [Piece], layout: List<List<Int>>) -> List<Board> {

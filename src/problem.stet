@@ -35,6 +35,7 @@ pub type Problem {
     and @aim_sizes[@runs.size] == 0
     and every step, run in @runs { @aim_sizes[step] == run.size }
   claim @total_size == @runs.sum(run => Int(run.size))
+  claim @total_length == length_in(@runs, @shop.blade)
   claim 0 <= @total_length <= max_count * max_length
 
 // What a packer makes of a Problem. `boards` has the whole rack and then the new boards, and some
@@ -63,6 +64,7 @@ pub fn Problem.new(shop: Shop, wood: Wood, leftovers: [Length]) -> Problem {
   var runs = List<Run>(), first: Size = 0
   for end in 1..wood.pieces.size + 1 {
     invariant runs.size <= first < end
+    invariant length_in(runs, shop.blade) == wood.pieces[..first].sum(piece => piece.length)
     invariant are_runs_of(runs, wood.pieces, shop.blade, first)
     invariant is_boundary(wood.pieces, first)
       and every at in first + 1..end { not is_boundary(wood.pieces, at) }
@@ -103,10 +105,7 @@ pub spec fn Problem.is_made_from(self, wood: Wood, leftovers: [Length]) -> Bool 
 pub spec fn are_runs_of(runs: [Run], pieces: [Piece], blade: Int, count: Int) -> Bool {
   (every run in runs {
     is_run(pieces, run.first, run.end) and run.size == size_of(pieces[run.first..run.end], blade)
-  })
-    and every index in 0..pieces.size {
-      runs.count(run => run.first <= index < run.end) == Int(index < count)
-    }
+  }) and every index in 0..pieces.size { times_in(runs, index) == Int(index < count) }
 }
 
 // Whether `first..end` is one whole grain group, or a piece that's in none.
@@ -129,3 +128,13 @@ pub spec fn size_of(pieces: [Piece], blade: Int) -> Int {
 pub fn Problem.shortfall(self) -> Int { @total_size - @rack.sum(each => Int(each)) }
 
 fn span(length: Length, blade: Blade) -> Span { u16(length + blade) }
+
+// How many of the runs have the piece at `index`.
+pub spec fn times_in(runs: [Run], index: Int) -> Int {
+  runs.count(run => run.first <= index < run.end)
+}
+
+// The length of the runs' pieces, without blades.
+pub spec fn length_in(runs: [Run], blade: Int) -> Int {
+  runs.sum(run => run.size - (run.end - run.first) * blade)
+}
