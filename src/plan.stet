@@ -1,4 +1,5 @@
 // Turns a job and a rack into boards to cut, and the rack as it will be afterward.
+import unicode
 import ./board { Board }
 import ./job { Job, Length, Piece, Shop, Wood }
 import ./plain
@@ -34,16 +35,43 @@ pub type PlanError =
 pub fn make(take order: Job, old_rack: Rack, method: Method) -> Plan {
   proved require order.is_valid(), old_rack.is_within_limit()
 
+  // Every wood gets a plan, for the job's blade. WoodPlan's own claims say what's in one.
+  claim if succeeds {
+    result.shop == old order.shop
+      and result.woods.size == old order.woods.size
+      and every index, part in result.woods {
+        part.wood == (old order.woods)[index]
+          and every each in part.boards { each.is_cut_with(result.shop.blade) }
+      }
+  }
+
+  // Each wood takes its own leftovers and puts its own offcuts back, and other woods' stay.
+  claim if succeeds {
+    leaves_rack(result.woods, result.shop, old_rack, result.rack)
+  }
+
+  // Any seed gives a plan, if there's stock that's long enough for every piece and grain group.
+  claim if method is :replay(seeds)
+      and seeds.size == old order.woods.size
+      and every wood in old order.woods { has_long_stock(wood, old order.shop.blade) } {
+    never fails
+  }
+
   if method is :replay(seeds) and seeds.size != order.woods.size {
     fail PlanError.wrong_seed_count(order.woods.size)
   }
 
+  shop = order.shop
   var woods = List<WoodPlan>(), new_rack = old_rack
   for index, wood in take order.woods {
-    on_rack = old_rack.lengths(wood.name)
-    task = Problem.new(order.shop, wood, on_rack) catch run {
-      fail PlanError.too_long(wood.name, run)
+    invariant woods.size == index and leaves_rack(woods, shop, old_rack, new_rack)
+    invariant every at, part in woods {
+      part.wood == (old order.woods)[at]
+        and every each in part.boards { each.is_cut_with(shop.blade) }
     }
+
+    on_rack = old_rack.lengths(wood.name)
+    task = Problem.new(shop, wood, on_rack) catch run { fail PlanError.too_long(wood.name, run) }
 
     winner = match method {
       :search(tries) => search_and_confirm(task, tries)
@@ -56,10 +84,32 @@ pub fn make(take order: Job, old_rack: Rack, method: Method) -> Plan {
     woods.push(planned)
   }
 
-  Plan { shop: order.shop, woods, rack: new_rack }
+  Plan { shop, woods, rack: new_rack }
+}
+
+spec fn leaves_rack(woods: [WoodPlan], shop: Shop, before: Rack, after: Rack) -> Bool {
+  (every part in woods {
+    key = unicode.name_key(part.wood.name)
+    updates_rack(part.boards, shop, before.under(key), after.under(key))
+  })
+    and every key: Text {
+      after.under(key) == before.under(key)
+        or any part in woods { unicode.name_key(part.wood.name) == key }
+    }
+}
+
+spec fn has_long_stock(wood: Wood, blade: Int) -> Bool {
+  every end in 0..=wood.pieces.size {
+    every first in 0..end {
+      if is_run(wood.pieces, first, end) {
+        any length in wood.stock { size_of(wood.pieces[first..end], blade) - blade <= length }
+      }
+    }
+  }
 }
 
 fn replay(task: Problem, seed: Seed) -> Winner? {
+  claim if soundness.has_stock_for_all(task) { result is not none }
   claim if result is some(winner) { is_sound(task, winner.packing) }
 
   Winner { seed, packing: try plain.pack(task, seed) }

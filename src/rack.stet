@@ -44,13 +44,25 @@ pub fn parse(text: Str) -> Rack {
   rack
 }
 
+// The leftovers of the wood whose name has this key.
+pub spec fn Rack.under(self, key: Text) -> [Length] {
+  if @shelves.get(key) is some(shelf) { shelf.lengths } else { [] }
+}
+
 // Returns a wood's leftovers, longest first, so a plan doesn't depend on the order of the file.
 pub fn Rack.lengths(self, wood: Str) -> List<Length> {
+  claim result == @under(unicode.name_key(wood))
+
   shelf = @shelves.get(unicode.name_key(wood)) else return []
   shelf.lengths
 }
 
 pub fn Rack.set_lengths(edit self, wood: Str, lengths: [Length]) {
+  claim is_permutation(@under(unicode.name_key(wood)), lengths)
+  claim every key: Text {
+    key == unicode.name_key(wood) or @under(key) == (old self).under(key)
+  }
+
   edit shelf = @shelves.get_or_insert(unicode.name_key(wood), Shelf { wood })
   shelf.lengths = lengths.sorted_by(length => -length)
 }
