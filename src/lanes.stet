@@ -6,11 +6,13 @@
 import ./boards_in_hand { BoardsInHand, max_repeated }
 import ./lane_preferences { LanePreferences, Seeds }
 import ./open_boards { OpenBoards, Wishes, too_long }
-import ./outlook { Outlook }
+import ./outlook { Outlook, shows }
 import ./preferences { Taste }
 import ./problem { Packing, Problem, Span }
+import ./proofs/stage { Stage }
 import ./rows {
-  Lane, Mask, Row, all_lanes, any_lane, each_lane, lane_count, lanes_where, look_up, only, row_of,
+  Lane, Mask, Row, all_lanes, any_lane, each_lane, has_lane, lane_count, lanes_where, look_up, only,
+  row_of,
 }
 
 // A stretch ends after this many steps, or sooner if a lane has begun this many new boards.
@@ -61,6 +63,8 @@ pub fn pack(problem: Problem, seeds: Seeds) -> Batch {
 pub data Cutoff { max_waste: Int?, first_check: Int }
 
 pub fn Batch.race(edit self, problem: Problem, outlook: Outlook, seeds: Seeds, cutoff: Cutoff) {
+  proved require outlook.is_for(problem)
+
   @start(problem, seeds)
   while not @is_done(problem) {
     @advance(problem)
@@ -100,11 +104,42 @@ fn Batch.advance(edit self, problem: Problem) {
 }
 
 fn Batch.drop_losers(edit self, problem: Problem, outlook: Outlook, max_waste: Int) {
+  proved require outlook.is_for(problem)
+
+  // A try is only given up if every way of finishing it would waste more.
+  claim every lane in 0..lane_count {
+    if has_lane(old @live, lane) and not has_lane(@live, lane) {
+      is_hopeless(problem, @boards, @step, lane, max_waste)
+    }
+  }
+
+  spec was_live = @live
   stubs = outlook.count_stubs(@boards.spans, @boards.rooms)
   each_lane(@live, lane => {
+    invariant every other in 0..lane_count {
+      if has_lane(was_live, other) and not has_lane(@live, other) {
+        is_hopeless(problem, @boards, @step, other, max_waste)
+      }
+    }
+
     floor = outlook.least_waste(problem, stubs, lane, @step, @boards.counts[lane])
     if floor > max_waste { @live &= ~only(lane) }
   })
+}
+
+spec fn is_hopeless(
+  problem: Problem,
+  boards: BoardsInHand,
+  step: Int,
+  lane: Lane,
+  max_waste: Int,
+) -> Bool {
+  every stage: Stage {
+    if stage.is_at(problem, step, boards.counts[lane])
+        and shows(boards.spans, boards.rooms, lane, stage) {
+      stage.packing.waste > max_waste
+    }
+  }
 }
 
 // A taste for the emptiest board begins new ones too fast for it to pay to ignore any.

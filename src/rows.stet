@@ -23,6 +23,8 @@ pub inline fn any_lane(holds: fn(Lane) -> Bool) -> Bool { lanes_where(holds) != 
 
 pub inline fn only(lane: Lane) -> Mask { u32(1) << lane }
 
+pub spec fn has_lane(lanes: Mask, lane: Lane) -> Bool { (lanes >> lane) & 1 == 1 }
+
 pub inline fn each_lane(lanes: Mask, visit: fn(Lane)) {
   var left = lanes
   while left != 0 {

@@ -55,6 +55,8 @@ fn best_of_round(
   count: Size,
   so_far: Score?,
 ) -> Score? {
+  proved require outlook.is_for(problem)
+
   distances = likeness.order(problem, first, count)
   shares = distances.chunks(count.ceil_div(parts).round_up(lane_count)).list()
   var leader = so_far
@@ -72,6 +74,8 @@ fn best_of_part(
   distances: [u16],
   so_far: Score?,
 ) -> Score? {
+  proved require outlook.is_for(problem)
+
   var batch = Batch.new(problem), leader = so_far, first_check = problem.runs.size / 2
   for group in distances.chunks(lane_count) {
     // The last batch fills any spare lanes with its first seed.

@@ -12,6 +12,10 @@ pub spec fn Stage.is_valid(self) -> Bool {
     and every earlier in 0..@step { @packing.homes[earlier] < @board_count }
 }
 
+pub spec fn Stage.is_at(self, problem: Problem, step: Int, board_count: Int) -> Bool {
+  @problem == problem and @step == step and @board_count == board_count and @is_valid()
+}
+
 pub spec fn Stage.home(self, step: Int) -> Int {
   if 0 <= step < @packing.homes.size { @packing.homes[step] } else { -1 }
 }
@@ -74,6 +78,15 @@ proof fn Stage.load_grows(self, from: Int, until: Int, place: Int) {
   claim @load_before(from, place) <= @load_before(until, place)
 
   if from < until { @load_grows(from, until - 1, place) }
+}
+
+pub proof fn Stage.has_no_stubs_below_zero(self) {
+  require @is_valid()
+  claim @stub_count(0) == 0 and @lost_room(0) == 0
+
+  prove every place in 0..@packing.boards.size { not @is_stub(place, 0) } by {
+    @load_grows(@step, @problem.runs.size, place)
+  }
 }
 
 // A run fits in what's left of its board.
