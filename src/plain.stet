@@ -3,6 +3,7 @@
 import ./job { max_count }
 import ./preferences { Preferences, Seed }
 import ./problem { Packing, Problem, Span }
+import ./proofs/course { Course, Try, Wish, max_room, ranks_per_kind }
 import ./soundness { are_available, has_stock_for_all, is_sound, load, taken_from }
 
 // How good a board is for a run, from best to worst.
@@ -18,8 +19,10 @@ pub fn pack(problem: Problem, seed: Seed) -> Packing? {
   claim terminates
   claim if result is some(packing) { is_sound(problem, packing) }
   claim if has_stock_for_all(problem) { result is not none }
+  claim Course { problem, likes: Preferences.new(problem, seed) }.ends_as(result)
 
   likes = Preferences.new(problem, seed)
+  spec course = Course { problem, likes }
   var boards = copy problem.rack, homes = List<u16>()
   var rooms = problem.rack.map(span => Int(span))
   for step, run in problem.runs {
@@ -29,6 +32,11 @@ pub fn pack(problem: Problem, seed: Seed) -> Packing? {
       0 <= rooms[place] == span - load(problem.runs, homes, place)
     }
 
+    invariant course.end()
+      == course.end_from(course.after_buying_ahead(try_of(boards, rooms, homes)))
+
+    spec ahead = course.after_buying_ahead(try_of(boards, rooms, homes))
+    proof unfold course.offer(boards.size, step)
     if likes.buys_ahead
         and boards.sum(span => Int(span)) < problem.total_size
         and likes.new_board(problem, boards.size, run.size) is some(span) {
@@ -36,26 +44,48 @@ pub fn pack(problem: Problem, seed: Seed) -> Packing? {
       rooms.push(span)
     }
 
+    prove try_of(boards, rooms, homes) == ahead
     if not rooms.any(room => room >= run.size) {
+      proof {
+        course.buying_keeps_end(ahead)
+        unfold course.offer(boards.size, step)
+      }
+
       span = try likes.new_board(problem, boards.size, run.size)
       boards.push(span)
       rooms.push(span)
+      prove try_of(boards, rooms, homes) == course.after_buying(ahead)
     }
 
+    spec ready = try_of(boards, rooms, homes)
     home = best_board(rooms, run.size, likes, likes.aim(problem, step), likes.mixer(step))
+    proof {
+      unfold course.aim(step)
+      unfold course.mixer(step)
+      course.placing_keeps_end(ready, home)
+    }
+
     rooms[home] -= run.size
     homes.push(u16(home))
+    prove try_of(boards, rooms, homes) == ready.with_run(home, run.size)
   }
 
+  proof unfold course.end_from(try_of(boards, rooms, homes))
   Packing { waste: waste(problem, boards, rooms), boards, homes }
+}
+
+spec fn try_of(boards: [Span], rooms: [Int], homes: [u16]) -> Try {
+  Try { boards: boards.map(span => Int(span)), rooms, homes: homes.map(home => Int(home)) }
 }
 
 // The first board wins a tie.
 fn best_board(rooms: [Int], size: Span, likes: Preferences, aim: u16, mixer: u16) -> Size {
+  spec wish = Wish { size, tolerance: likes.tolerance, roomy: likes.roomy, aim, mixer }
   proved require any room in rooms { room >= size }
-  proved require every room in rooms { room <= u16.max_value() }
+  proved require every room in rooms { room <= max_room }
   claim never panics
   claim result < rooms.size and rooms[result] >= size
+  claim wish.prefers(rooms, result)
 
   var best: Size? = none, best_rank = (0, 0)
   for place, room in rooms {
@@ -63,9 +93,16 @@ fn best_board(rooms: [Int], size: Span, likes: Preferences, aim: u16, mixer: u16
       every earlier in 0..place { rooms[earlier] < size }
     }
 
+    invariant if best is some(chosen) {
+      wish.prefers(rooms[..place], chosen)
+        and 0 <= best_rank.1 < ranks_per_kind
+        and wish.rank(rooms[chosen]) == best_rank.0 * ranks_per_kind + best_rank.1
+    }
+
     if room < size { continue }
     (fit, within_fit) = judge(u16(room - size), likes, aim, mixer)
     rank = (Int(fit), Int(within_fit))
+    prove wish.rank(room) == rank.0 * ranks_per_kind + rank.1
     if best is none or rank < best_rank { (best, best_rank) = (place, rank) }
   }
 

@@ -69,6 +69,9 @@ pub fn Preferences.new(problem: Problem, seed: Seed) -> Preferences {
 // Returns the size of a later run that this step tries to leave just enough room for, or 0 at the
 // last step.
 pub inline fn Preferences.aim(self, problem: Problem, step: Size) -> u16 {
+  proved require step < problem.runs.size
+  claim never panics
+
   later = u16(problem.runs.size - step - 1)
   if later == 0 { 0 } else { problem.runs[step + 1 + draw(@key, :aim, step, later)].size }
 }
