@@ -3,7 +3,7 @@
 import ./job { max_count }
 import ./preferences { Preferences, Seed }
 import ./problem { Packing, Problem, Span }
-import ./proofs/course { Course, Try, Wish, max_room, ranks_per_kind }
+import ./proofs/course { Course, Try, Wish, course_of, max_room, ranks_per_kind }
 import ./soundness { are_available, has_stock_for_all, is_sound, load, taken_from }
 
 // How good a board is for a run, from best to worst.
@@ -19,7 +19,7 @@ pub fn pack(problem: Problem, seed: Seed) -> Packing? {
   claim terminates
   claim if result is some(packing) { is_sound(problem, packing) }
   claim if has_stock_for_all(problem) { result is not none }
-  claim Course { problem, likes: Preferences.new(problem, seed) }.ends_as(result)
+  claim course_of(problem, seed).ends_as(result)
 
   likes = Preferences.new(problem, seed)
   spec course = Course { problem, likes }

@@ -32,6 +32,8 @@ pub type Preferences {
   pub readonly favorite_stock: Int,
   pub readonly loyalty: Int = 256,
 }
+  claim @tolerance < tolerance_limit or @tolerance == always_snug
+  claim @roomy < always_snug
 
 pub spec fn Preferences.suits(self, problem: Problem) -> Bool {
   problem.stock.is_empty() or 0 <= @favorite_stock < problem.stock.size
@@ -106,7 +108,17 @@ pub type Question = setup | aim | mixer | loyalty | stock
 
 // Returns a random number below `limit`, or 0 if the limit is 0.
 inline fn draw(key: u32, question: Question, index: Size, limit: u16) -> Size {
+  claim result == drawn_for(key, question, index, limit)
+
   (random_bits(key, salt(question, index)) * u32(limit)) >> 16
+}
+
+pub spec fn drawn_for(key: u32, question: Question, index: Size, limit: u16) -> Int {
+  opaque
+
+  claim 0 <= result < max(limit, 1)
+
+  random_bits(key, salt(question, index)) * limit / 0x1_0000
 }
 
 pub inline fn salt(question: Question, index: Size) -> u32 {

@@ -35,6 +35,10 @@ pub inline fn each_lane(lanes: Mask, visit: fn(Lane)) {
 
 // Replaces each index in `rows` with its entry.
 pub fn look_up(entries: [u16], edit rows: [Row]) {
+  claim every at, row in rows {
+    every lane in 0..lane_count { entries.get((old rows)[at][lane]) == row[lane] }
+  }
+
   for edit row in rows {
     for lane in 0..lane_count { row[lane] = entries[row[lane]] }
   }

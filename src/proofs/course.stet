@@ -1,7 +1,7 @@
 // The course that one seed takes, as a model. Each packer is proved to follow it, and that's why
 // they agree.
 import ../job { max_blade, max_length }
-import ../preferences { Preferences }
+import ../preferences { Preferences, Seed }
 import ../problem { Packing, Problem, Span }
 import ../soundness { load, size_at }
 
@@ -72,6 +72,10 @@ pub spec fn Try.is_like(self, packing: Packing) -> Bool {
 }
 
 pub spec data Course { problem: Problem, likes: Preferences }
+
+pub spec fn course_of(problem: Problem, seed: Seed) -> Course {
+  Course { problem, likes: Preferences.new(problem, seed) }
+}
 
 pub spec fn Course.wish(self, step: Int) -> Wish {
   require 0 <= step < @problem.runs.size
