@@ -3,8 +3,11 @@
 // The scan only finds each block's least rank for each kind of fit, which takes as little as two
 // instructions a row. A second pass picks out, by masks, each lane's first block with the winning
 // rank, and the board is then found among those few rows.
+part proofs/ties
+
 import ./preferences { Taste, tolerance_limit }
 import ./problem { Span }
+import ./proofs/course { Wish, max_room }
 import ./rows {
   Block, Mask, Row, any_reaches, block_at, block_size, empty_block, lane_count, lanes_where,
   most_of, reaches, row_of,
@@ -110,11 +113,7 @@ pub inline fn OpenBoards.choose(
 ) -> Fits {
   scales = Scales.new(wishes)
   var best = if may_be_snug { @scan(scales, taste, true) } else { @scan(scales, taste, false) }
-  roomy = match taste {
-    :fullest => fullest_ties(best.roomy, scales)
-    :emptiest => emptiest_ties(best.roomy, scales)
-    :scattered => scattered_ties(best.roomy, scales)
-  }
+  roomy = roomy_ties(best.roomy, scales, taste)
 
   // A room that's short of a target wraps to more than this, though not to more than always_snug.
   slack = row_of(lane => min(wishes.tolerance[lane], tolerance_limit))
@@ -221,6 +220,14 @@ inline fn note(rank: Row, edit of_block: Row, edit best: Row) {
 }
 
 // In all three tastes, ranks tie if they differ only in their last two bits.
+inline fn roomy_ties(best: Row, scales: Scales, taste: Taste) -> Ties {
+  match taste {
+    :fullest => fullest_ties(best, scales)
+    :emptiest => emptiest_ties(best, scales)
+    :scattered => scattered_ties(best, scales)
+  }
+}
+
 inline fn fullest_ties(past: Row, scales: Scales) -> Ties {
   limit = row_of(lane => {
     rest = past[lane] +% scales.floor[lane] -% scales.size[lane]
