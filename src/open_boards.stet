@@ -3,18 +3,22 @@
 // The scan only finds each block's least rank for each kind of fit, which takes as little as two
 // instructions a row. A second pass picks out, by masks, each lane's first block with the winning
 // rank, and the board is then found among those few rows.
-part proofs/ties
+part proofs/blocks, proofs/ties
 
+import ./job
 import ./preferences { Taste, tolerance_limit }
 import ./problem { Span }
 import ./proofs/course { Wish, max_room }
 import ./rows {
-  Block, Mask, Row, any_reaches, block_at, block_size, empty_block, lane_count, lanes_where,
-  most_of, reaches, row_of,
+  Block, Lane, Mask, Row, any_reaches, block_at, block_size, cell, column, empty_block, is_block,
+  is_most, lane_count, lanes_where, most_of, reaches, row_of,
 }
 
 // Every room is less than this, and a difference of two that wraps is at least this.
 pub const too_long: u16 = 0x7fff
+
+// A lane has at most a board for each leftover and each run, and this is a whole number of blocks.
+pub const max_rows = 2 * job.max_count + block_size
 
 const no_rank: Row = [0xffff; lane_count]
 
@@ -36,6 +40,9 @@ pub type OpenBoards {
   // For a taste for the emptiest board, roomy ranks don't depend on the run. So they're kept up to
   // date as boards are cut, and this is the least of them.
   emptiest: Row = no_rank,
+
+  // The least room that could be roomy, when the blocks were listed.
+  pub readonly floor: ProofOnly<Row> = proof_only([0; lane_count]),
 }
 
 pub fn OpenBoards.new(expected_rows: Size) -> OpenBoards {
@@ -52,21 +59,32 @@ pub fn OpenBoards.clear(edit self) {
   @roomy_blocks.clear()
 }
 
-// Replaces the boards. `fill` writes at most `max_rows` rows, and returns how many of them count.
-pub inline fn OpenBoards.refill(edit self, max_rows: Size, fill: fn(edit [Row]) -> Size) {
-  @rooms.grow_to(max_rows + block_size, [0; lane_count])
+// Replaces the boards. `fill` writes at most `row_limit` rows, and returns how many of them count.
+pub inline fn OpenBoards.refill(edit self, row_limit: Size, fill: fn(edit [Row]) -> Size) {
+  @rooms.grow_to(row_limit + block_size, [0; lane_count])
   @row_count = fill(edit @rooms)
   for j in 0..block_size { @rooms[@row_count + j] = [0; lane_count] }
 }
 
 // Rooms only shrink, so a block with none of `floor` or more will never have a roomy fit.
 pub simd fn OpenBoards.list_blocks(edit self, floor: Row, taste: Taste) {
+  claim @rooms == old @rooms and @row_count == old @row_count and @floor == floor
+  claim every lane in 0..lane_count {
+    if @row_count <= max_rows and (old self).is_filled(lane, taste) { @is_ready(lane, taste) }
+  }
+
+  @floor = proof_only(floor)
   @emptiest = no_rank
   @ranks.clear()
   @tight_blocks.clear()
   @roomy_blocks.clear()
   for number in 0..@row_count.ceil_div(block_size) {
-    most = most_of(block_at(@rooms, number))
+    invariant @ranks.size == number and @lists_every_block()
+    invariant every lane in 0..lane_count {
+      if (old self).is_filled(lane, taste) { @knows_roomy(lane, taste) }
+    }
+
+    most = most_in(@rooms, number)
     @ranks.push(Ranks {})
     if taste is :emptiest { note(flip(most), edit @ranks[number].roomy, edit @emptiest) }
     if any_reaches(most, floor) {
@@ -78,6 +96,13 @@ pub simd fn OpenBoards.list_blocks(edit self, floor: Row, taste: Taste) {
 }
 
 pub inline fn OpenBoards.push(edit self, rooms: Row, taste: Taste) {
+  claim @row_count == old @row_count + 1 and @floor == old @floor
+  claim every lane in 0..lane_count {
+    if (old self).is_ready(lane, taste) and rooms[lane] <= max_room and @row_count <= max_rows {
+      @is_ready(lane, taste) and @column(lane) == (old self).column(lane) + [Int(rooms[lane])]
+    }
+  }
+
   number = u16(@row_count / block_size)
   if number == @ranks.size {
     @ranks.push(Ranks {})
@@ -87,8 +112,34 @@ pub inline fn OpenBoards.push(edit self, rooms: Row, taste: Taste) {
 
   @rooms[@row_count] = rooms
   @row_count += 1
+  prove every lane in 0..lane_count {
+    every slot in 0..old @row_count { cell(@rooms, slot, lane) == cell(old @rooms, slot, lane) }
+  }
+
+  prove every lane in 0..lane_count {
+    every earlier in 0..number {
+      block_least(:flipped, @rooms, lane, earlier)
+        == block_least(:flipped, old @rooms, lane, earlier)
+    }
+  } by {
+    block_least_stays(:flipped, old @rooms, @rooms, lane, earlier)
+  }
+
+  prove every lane in 0..lane_count {
+    if (old self).is_ready(lane, taste) and rooms[lane] <= max_room {
+      @is_filled(lane, taste)
+        and (old self).is_listed()
+        and (old self).knows_roomy(lane, taste)
+        and (number == old @ranks.size
+          or block_least(:flipped, @rooms, lane, number)
+            <= block_least(:flipped, old @rooms, lane, number))
+    }
+  } by {
+    unfold (old self).is_ready(lane, taste)
+  }
+
   if taste is :emptiest {
-    note(flip(most_of(block_at(@rooms, number))), edit @ranks[number].roomy, edit @emptiest)
+    note(flip(most_in(@rooms, number)), edit @ranks[number].roomy, edit @emptiest)
   }
 
   if @tight_blocks.last() == number { _ = @tight_blocks.pop() }
@@ -212,9 +263,24 @@ inline fn rank_close_fits(
   }
 }
 
+inline fn most_in(rooms: [Row], number: Size) -> Row {
+  claim every lane in 0..lane_count { is_most_in(result[lane], rooms, lane, number) }
+
+  block = block_at(rooms, number)
+  most = most_of(block)
+  prove every lane in 0..lane_count { is_most_in(most[lane], rooms, lane, number) } by {
+    block_has_cells(block, rooms, lane, number)
+  }
+
+  most
+}
+
 inline fn flip(rooms: Row) -> Row { row_of(lane => ~rooms[lane]) }
 
 inline fn note(rank: Row, edit of_block: Row, edit best: Row) {
+  claim of_block == rank
+    and every lane in 0..lane_count { best[lane] == min((old best)[lane], rank[lane]) }
+
   of_block = rank
   for lane in 0..lane_count { best[lane] = min(best[lane], rank[lane]) }
 }
@@ -319,12 +385,74 @@ inline fn OpenBoards.first_wanted(self, limits: Ranks, wanted: Ties, taste: Tast
 
 // Leaves `rests` of room on the boards that `choose` found.
 pub inline fn OpenBoards.cut(edit self, fits: Fits, rests: Row, taste: Taste) {
+  claim @row_count == old @row_count and @floor == old @floor
+  claim every lane in 0..lane_count {
+    if (old self).is_ready(lane, taste)
+        and (old self).holds(fits, lane, taste)
+        and rests[lane] <= fits.room[lane] <= max_room {
+      @is_ready(lane, taste)
+        and @column(lane) == (old self).column(lane).with_item_at(fits.slot[lane], Int(rests[lane]))
+    }
+  }
+
   scatter(edit @rooms, fits.slot, rests)
+  prove every lane in 0..lane_count {
+    if (old self).is_ready(lane, taste)
+        and (old self).holds(fits, lane, taste)
+        and rests[lane] <= max_room {
+      @is_listed() and @is_filled(lane, taste) and (old self).knows_roomy(lane, taste)
+    }
+  } by {
+    unfold (old self).is_ready(lane, taste)
+  }
+
   if taste is not :emptiest { return }
 
   changed = flip(row_of(lane => max(fits.rival[lane], rests[lane])))
-  var blocks_away = row_of(lane => fits.slot[lane] / block_size), best = no_rank
-  for edit ranks in @ranks {
+  prove every lane in 0..lane_count {
+    every number in 0..@ranks.size {
+      if (old self).holds(fits, lane, taste) {
+        block_least(:flipped, @rooms, lane, number)
+          == if number == fits.slot[lane] / block_size {
+            changed[lane]
+          } else {
+            block_least(:flipped, old @rooms, lane, number)
+          }
+      }
+    }
+  } by {
+    cut_changes_one_block(
+      old @rooms,
+      @rooms,
+      lane,
+      fits.slot[lane],
+      rests[lane],
+      fits.rival[lane],
+      number,
+    )
+  }
+
+  @emptiest = rerank(edit @ranks, row_of(lane => fits.slot[lane] / block_size), changed)
+}
+
+// Gives one block in each lane a new roomy rank, and returns the least of them all.
+inline fn rerank(edit blocks: [Ranks], numbers: Row, changed: Row) -> Row {
+  claim every lane in 0..lane_count {
+    if blocks.size <= max_rows {
+      is_reranked(old blocks, blocks, blocks.size, lane, numbers[lane], changed[lane], result[lane])
+    }
+  }
+
+  var blocks_away = numbers, best = no_rank
+  for done, edit ranks in blocks {
+    invariant every later in done..blocks.size { blocks[later] == (old blocks)[later] }
+    invariant every lane in 0..lane_count {
+      if blocks.size <= max_rows {
+        blocks_away[lane] == numbers[lane] -% u16(done)
+          and is_reranked(old blocks, blocks, done, lane, numbers[lane], changed[lane], best[lane])
+      }
+    }
+
     had = ranks.roomy
     note(
       row_of(lane => if blocks_away[lane] == 0 { changed[lane] } else { had[lane] }),
@@ -334,9 +462,18 @@ pub inline fn OpenBoards.cut(edit self, fits: Fits, rests: Row, taste: Taste) {
     blocks_away = row_of(lane => blocks_away[lane] -% 1)
   }
 
-  @emptiest = best
+  best
 }
 
 fn scatter(edit rows: [Row], places: Row, values: Row) {
-  for lane in 0..lane_count { rows[places[lane]][lane] = values[lane] }
+  claim every lane in 0..lane_count { is_cut(old rows, rows, lane, places[lane], values[lane]) }
+
+  for lane in 0..lane_count {
+    invariant every done in 0..lane { is_cut(old rows, rows, done, places[done], values[done]) }
+    invariant every later in lane..lane_count {
+      every at in 0..rows.size { rows[at][later] == (old rows)[at][later] }
+    }
+
+    rows[places[lane]][lane] = values[lane]
+  }
 }
