@@ -3,15 +3,15 @@
 // The scan only finds each block's least rank for each kind of fit, which takes as little as two
 // instructions a row. A second pass picks out, by masks, each lane's first block with the winning
 // rank, and the board is then found among those few rows.
-part proofs/blocks, proofs/ties
+part proofs/blocks, proofs/scan, proofs/ties
 
 import ./job
 import ./preferences { Taste, tolerance_limit }
 import ./problem { Span }
 import ./proofs/course { Wish, max_room }
 import ./rows {
-  Block, Lane, Mask, Row, any_reaches, block_at, block_size, cell, column, empty_block, is_block,
-  is_most, lane_count, lanes_where, most_of, reaches, row_of,
+  Block, Lane, Mask, Row, any_reaches, block_at, block_size, cell, column, empty_block, has_lane,
+  is_block, is_most, lane_count, lanes_where, most_of, reaches, row_of,
 }
 
 // Every room is less than this, and a difference of two that wraps is at least this.
@@ -22,8 +22,10 @@ pub const max_rows = 2 * job.max_count + block_size
 
 const no_rank: Row = [0xffff; lane_count]
 
-// The least rank for each kind of fit. The best snug fit and the best awkward one are both the
-// tightest.
+// The best snug fit and the best awkward one are both the tightest.
+type Kind = tightest | aimed | roomy
+
+// The least rank for each kind of fit.
 type Ranks { tightest: Row = no_rank, aimed: Row = no_rank, roomy: Row = no_rank }
 
 pub type OpenBoards {
@@ -162,6 +164,13 @@ pub inline fn OpenBoards.choose(
   live: Mask,
   may_be_snug: Bool,
 ) -> Fits {
+  claim @rooms == old @rooms and @row_count == old @row_count and @floor == old @floor
+  claim every lane in 0..lane_count {
+    if (old self).can_choose(wishes, taste, live, may_be_snug, lane) {
+      @is_ready(lane, taste) and @is_best(result, wishes.of(lane), lane, taste)
+    }
+  }
+
   scales = Scales.new(wishes)
   var best = if may_be_snug { @scan(scales, taste, true) } else { @scan(scales, taste, false) }
   roomy = roomy_ties(best.roomy, scales, taste)
@@ -169,11 +178,57 @@ pub inline fn OpenBoards.choose(
   // A room that's short of a target wraps to more than this, though not to more than always_snug.
   slack = row_of(lane => min(wishes.tolerance[lane], tolerance_limit))
   lacking = lanes_where(lane => (best.aimed[lane] > slack[lane]) & (roomy.limit[lane] == 0))
-  if not may_be_snug and lacking & live != 0 {
-    for number in 0..@ranks.size {
-      tightest = least_past(block_at(@rooms, number), scales.size)
-      note(tightest, edit @ranks[number].tightest, edit best.tightest)
+  prove every lane in 0..lane_count {
+    if has_lane(live, lane) and lacking & live == 0 {
+      best.aimed[lane] <= slack[lane] or roomy.limit[lane] != 0
     }
+  }
+
+  if not may_be_snug and lacking & live != 0 { @scan_tightest(scales, taste, edit best) }
+
+  (limits, wanted) = winning_ties(wishes, scales, slack, best, roomy)
+  spec choices = range_list(0, lane_count)
+    .map(lane => Choice { lane, wish: wishes.of(lane), taste, scales, best, roomy, limits, wanted })
+  prove every lane in 0..lane_count {
+    if (old self).can_choose(wishes, taste, live, may_be_snug, lane) {
+      @is_ready(lane, taste)
+        and @leads_to(choices[lane])
+        and @winners_are_wanted(limits, wanted, taste, lane)
+    }
+  } by {
+    @stays_ready(old self, lane, taste)
+    unfold @is_ready(lane, taste)
+    prove scales.is_for(lane, wishes.of(lane))
+    prove choices[lane].is_made_right()
+    @choice_wants_winners(choices[lane])
+  }
+
+  fits = @first_wanted(limits, wanted, taste)
+  prove every lane in 0..lane_count {
+    if (old self).can_choose(wishes, taste, live, may_be_snug, lane) {
+      @is_best(fits, wishes.of(lane), lane, taste)
+    }
+  } by {
+    @first_wanted_is_best(choices[lane], fits)
+  }
+
+  fits
+}
+
+// Returns the ranks that a winning block is below, and the rooms that tie for best.
+inline fn winning_ties(
+  wishes: Wishes,
+  scales: Scales,
+  slack: Row,
+  best: Ranks,
+  roomy: Ties,
+) -> (Ranks, Ties) {
+  proved require every lane in 0..lane_count {
+    slack[lane] == min(wishes.tolerance[lane], tolerance_limit)
+  }
+
+  claim every lane in 0..lane_count {
+    follow_winner(result.0, result.1, wishes.tolerance[lane], scales, best, roomy, lane)
   }
 
   (rest, past_aim) = (best.tightest, best.aimed)
@@ -195,7 +250,7 @@ pub inline fn OpenBoards.choose(
     wanted.limit[lane] = limits.tightest[lane] | limits.aimed[lane] | limits.roomy[lane]
   }
 
-  @first_wanted(limits, wanted, taste)
+  (limits, wanted)
 }
 
 // The rooms that tie for best are those from `floor` up for which `room * mixer - base < limit`,
@@ -220,47 +275,127 @@ inline fn Scales.new(wishes: Wishes) -> Scales {
 
 // Notes each block's least ranks, and returns the least of all.
 inline fn OpenBoards.scan(edit self, scales: Scales, taste: Taste, with_tightest: Bool) -> Ranks {
+  claim @is_rescan_of(old self, taste) and (with_tightest or result.tightest == no_rank)
+  claim every lane in 0..lane_count {
+    if (old self).can_scan(scales, taste, lane) {
+      @has_all_ranks(scales, taste, with_tightest, result, lane)
+    }
+  }
+
   var best = Ranks {}
   if taste is :emptiest {
     best.roomy = @emptiest
     for number in 0..@ranks.size {
+      invariant @is_mid_scan(old self, scales, taste, with_tightest, best)
+      invariant every done in 0..number {
+        @has_close_fits(scales, taste, with_tightest, best, done)
+      }
+
       block = block_at(@rooms, number)
-      rank_close_fits(block, scales, with_tightest, edit @ranks[number], edit best)
+      @rank_close_fits(block, number, scales, taste, with_tightest, edit best)
     }
 
+    proof @scan_is_complete(old self, scales, taste, with_tightest, best)
     return best
   }
 
-  for number in @tight_blocks {
-    rank_close_fits(block_at(@rooms, number), scales, with_tightest, edit @ranks[number], edit best)
-  }
-
-  for number in @roomy_blocks {
-    block = block_at(@rooms, number)
-    rank_close_fits(block, scales, with_tightest, edit @ranks[number], edit best)
-    roomy = if taste is :fullest {
-      least_past(block, scales.floor)
-    } else {
-      least_mixed(block, scales)
+  for at in 0..@tight_blocks.size {
+    invariant @is_mid_scan(old self, scales, taste, with_tightest, best)
+    invariant every done in @tight_blocks[..at] {
+      @has_close_fits(scales, taste, with_tightest, best, done)
     }
 
-    note(roomy, edit @ranks[number].roomy, edit best.roomy)
+    number = @tight_blocks[at]
+    @rank_close_fits(block_at(@rooms, number), number, scales, taste, with_tightest, edit best)
   }
 
+  for at in 0..@roomy_blocks.size {
+    invariant @is_mid_scan(old self, scales, taste, with_tightest, best)
+    invariant every done in @tight_blocks {
+      @has_close_fits(scales, taste, with_tightest, best, done)
+    }
+
+    invariant every done in @roomy_blocks[..at] {
+      @has_close_fits(scales, taste, with_tightest, best, done)
+        and @has_scanned(:roomy, scales, taste, best, done)
+    }
+
+    number = @roomy_blocks[at]
+    block = block_at(@rooms, number)
+    @rank_close_fits(block, number, scales, taste, with_tightest, edit best)
+    @rank_block(:roomy, block, number, scales, taste, edit best)
+  }
+
+  proof @scan_is_complete(old self, scales, taste, with_tightest, best)
   best
 }
 
-inline fn rank_close_fits(
+inline fn OpenBoards.scan_tightest(edit self, scales: Scales, taste: Taste, edit best: Ranks) {
+  proved require best.tightest == no_rank
+  claim @is_rescan_of(old self, taste) and @keeps_other_kinds(old self, best, old best)
+  claim every lane in 0..lane_count { @is_scanned(:tightest, scales, taste, best, lane) }
+
+  for number in 0..@ranks.size {
+    invariant @is_rescan_of(old self, taste) and @keeps_other_kinds(old self, best, old best)
+    invariant @has_found(:tightest, scales, taste, best)
+    invariant every done in 0..number { @has_scanned(:tightest, scales, taste, best, done) }
+
+    @rank_block(:tightest, block_at(@rooms, number), number, scales, taste, edit best)
+  }
+}
+
+inline fn OpenBoards.rank_close_fits(
+  edit self,
   block: Block,
+  number: Size,
   scales: Scales,
+  taste: Taste,
   with_tightest: Bool,
-  edit ranks: Ranks,
   edit best: Ranks,
 ) {
-  note(least_past(block, scales.target), edit ranks.aimed, edit best.aimed)
+  proved require is_block(block, @rooms, number)
+
+  @rank_block(:aimed, block, number, scales, taste, edit best)
   if with_tightest {
-    note(least_past(block, scales.size), edit ranks.tightest, edit best.tightest)
+    @rank_block(:tightest, block, number, scales, taste, edit best)
   }
+}
+
+inline fn OpenBoards.rank_block(
+  edit self,
+  kind: Kind,
+  block: Block,
+  number: Size,
+  scales: Scales,
+  taste: Taste,
+  edit best: Ranks,
+) {
+  proved require is_block(block, @rooms, number), kind is not :roomy or taste is not :emptiest
+  claim @differs_in_one_rank(old self, kind, number) and best.differs_in(old best, kind)
+  claim @has_scanned(kind, scales, taste, best, number)
+  claim @keeps_progress(old self, scales, taste, best, old best)
+
+  rank = match kind {
+    :tightest => least_past(block, scales.size)
+    :aimed => least_past(block, scales.target)
+    :roomy if taste is :fullest => least_past(block, scales.floor)
+    :roomy => least_mixed(block, scales)
+  }
+
+  prove every lane in 0..lane_count {
+    ranking = scales.ranking(kind, taste, lane)
+    ranking.capped(rank[lane]) == block_least(ranking, @rooms, lane, number)
+  } by {
+    is_block_least(rank[lane], scales.ranking(kind, taste, lane), block, @rooms, lane, number)
+  }
+
+  match kind {
+    :tightest => note(rank, edit @ranks[number].tightest, edit best.tightest)
+    :aimed => note(rank, edit @ranks[number].aimed, edit best.aimed)
+    :roomy => note(rank, edit @ranks[number].roomy, edit best.roomy)
+  }
+
+  proof @noting_keeps_progress(old self, kind, scales, taste, best, old best, number)
 }
 
 inline fn most_in(rooms: [Row], number: Size) -> Row {
@@ -317,6 +452,8 @@ inline fn scattered_ties(best: Row, scales: Scales) -> Ties {
 
 // Ranks rooms by how far they are past `from`. One that falls short wraps, and so ranks last.
 inline fn least_past(block: Block, from: Row) -> Row {
+  claim every lane in 0..lane_count { is_least(result[lane], :past(from[lane]), block, lane) }
+
   var least = row_of(lane => block[0][lane] -% from[lane])
   for j in 1..block_size {
     least = row_of(lane => min(least[lane], block[j][lane] -% from[lane]))
@@ -326,6 +463,10 @@ inline fn least_past(block: Block, from: Row) -> Row {
 }
 
 inline fn least_mixed(block: Block, scales: Scales) -> Row {
+  claim every lane in 0..lane_count {
+    is_least(result[lane], scales.ranking(:roomy, :scattered, lane), block, lane)
+  }
+
   var least = no_rank
   for j in 0..block_size {
     least = row_of(lane => {
@@ -339,8 +480,42 @@ inline fn least_mixed(block: Block, scales: Scales) -> Row {
 }
 
 inline fn OpenBoards.first_wanted(self, limits: Ranks, wanted: Ties, taste: Taste) -> Fits {
+  claim every lane in 0..lane_count {
+    if @winners_are_wanted(limits, wanted, taste, lane) {
+      @is_first_wanted(result, wanted, taste, lane)
+    }
+  }
+
+  (chosen, first_rows) = @first_winners(limits)
+  var fits = first_in(chosen, first_rows, wanted, taste)
+  if taste is :emptiest { fits.rival = rivals(chosen, fits.slot) }
+  prove every lane in 0..lane_count {
+    if @winners_are_wanted(limits, wanted, taste, lane) {
+      @is_first_wanted(fits, wanted, taste, lane)
+    }
+  } by {
+    @first_of_first_is_first(limits, wanted, taste, lane, chosen, first_rows[lane], fits)
+  }
+
+  fits
+}
+
+// Returns each lane's first block that has a rank below its limit, and that block's first row.
+inline fn OpenBoards.first_winners(self, limits: Ranks) -> (Block, Row) {
+  claim every lane in 0..lane_count {
+    if @ranks.size * block_size <= max_rows {
+      @is_first_winner(limits, lane, 0, result.0, result.1[lane])
+    }
+  }
+
   var chosen = empty_block, first_rows: Row = [0; lane_count]
   for number, ranks in reverse @ranks {
+    invariant every lane in 0..lane_count {
+      if @ranks.size * block_size <= max_rows {
+        @is_first_winner(limits, lane, number, chosen, first_rows[lane])
+      }
+    }
+
     block = block_at(@rooms, number)
     for lane in 0..lane_count {
       wins = (ranks.tightest[lane] < limits.tightest[lane])
@@ -354,8 +529,22 @@ inline fn OpenBoards.first_wanted(self, limits: Ranks, wanted: Ties, taste: Tast
     }
   }
 
+  (chosen, first_rows)
+}
+
+inline fn first_in(chosen: Block, first_rows: Row, wanted: Ties, taste: Taste) -> Fits {
+  claim every lane in 0..lane_count {
+    wanted.has(lane, 0, taste)
+      or is_first_in(chosen, first_rows[lane], wanted, taste, lane, 0, result)
+  }
+
   var fits = Fits { slot: [0; lane_count], room: [0; lane_count] }
   for back in 0..block_size {
+    invariant every lane in 0..lane_count {
+      wanted.has(lane, 0, taste)
+        or is_first_in(chosen, first_rows[lane], wanted, taste, lane, block_size - back, fits)
+    }
+
     j = block_size - 1 - back
     for lane in 0..lane_count {
       room = chosen[j][lane]
@@ -371,16 +560,21 @@ inline fn OpenBoards.first_wanted(self, limits: Ranks, wanted: Ties, taste: Tast
     }
   }
 
-  if taste is :emptiest {
-    own = row_of(lane => fits.slot[lane] % block_size)
-    for j in 0..block_size {
-      chosen[j] = row_of(lane => if own[lane] == u16(j) { 0 } else { chosen[j][lane] })
-    }
+  fits
+}
 
-    fits.rival = most_of(chosen)
+inline fn rivals(chosen: Block, slots: Row) -> Row {
+  claim every lane in 0..lane_count {
+    is_rival_in(chosen, lane, slots[lane] % block_size, result[lane])
   }
 
-  fits
+  own = row_of(lane => slots[lane] % block_size)
+  var others = empty_block
+  for j in 0..block_size {
+    others[j] = row_of(lane => if own[lane] == u16(j) { 0 } else { chosen[j][lane] })
+  }
+
+  most_of(others)
 }
 
 // Leaves `rests` of room on the boards that `choose` found.

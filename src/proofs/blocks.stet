@@ -4,7 +4,7 @@ part of open_boards
 // A lane's rooms.
 pub spec fn OpenBoards.column(self, lane: Lane) -> [Int] { column(@rooms, lane, @row_count) }
 
-spec fn least(ranking: Ranking, rooms: [Row], lane: Lane, from: Int, until: Int) -> Int {
+spec fn least_between(ranking: Ranking, rooms: [Row], lane: Lane, from: Int, until: Int) -> Int {
   opaque
 
   decreases max(until - from, 0)
@@ -13,11 +13,14 @@ spec fn least(ranking: Ranking, rooms: [Row], lane: Lane, from: Int, until: Int)
   claim from >= until or any slot in from..until { result == ranking.of(cell(rooms, slot, lane)) }
 
   if from >= until { return ranking.capped(0xffff) }
-  min(least(ranking, rooms, lane, from, until - 1), ranking.of(cell(rooms, until - 1, lane)))
+  min(
+    least_between(ranking, rooms, lane, from, until - 1),
+    ranking.of(cell(rooms, until - 1, lane)),
+  )
 }
 
 spec fn block_least(ranking: Ranking, rooms: [Row], lane: Lane, number: Int) -> Int {
-  least(ranking, rooms, lane, number * block_size, (number + 1) * block_size)
+  least_between(ranking, rooms, lane, number * block_size, (number + 1) * block_size)
 }
 
 // Whether `rank` is the least of a block's.
@@ -34,12 +37,10 @@ proof fn is_block_least(
   lane: Lane,
   number: Int,
 ) {
-  about is_least(rank, ranking, block, lane), is_block(block, rooms, number)
-  claim if is_least(rank, ranking, block, lane) and is_block(block, rooms, number) {
-    ranking.capped(rank) == block_least(ranking, rooms, lane, number)
-  }
+  require is_least(rank, ranking, block, lane), is_block(block, rooms, number)
+  claim ranking.capped(rank) == block_least(ranking, rooms, lane, number)
 
-  if is_block(block, rooms, number) { block_has_cells(block, rooms, lane, number) }
+  block_has_cells(block, rooms, lane, number)
 }
 
 proof fn block_has_cells(block: Block, rooms: [Row], lane: Lane, number: Int) {

@@ -1,8 +1,6 @@
 // Why the least 16-bit rank of each kind is enough to tell which rooms the plain packer likes best.
 part of open_boards
 
-spec type Kind = tightest | aimed | roomy
-
 spec fn Ranks.of(self, kind: Kind, lane: rows.Lane) -> u16 {
   match kind {
     :tightest => @tightest[lane]
@@ -121,20 +119,27 @@ spec fn winning_kind(tolerance: u16, best: Ranks, roomy: Ties, lane: rows.Lane) 
 }
 
 // Only the winning kind of fit has a limit, and the rooms that tie for it are the wanted ones.
-spec fn Choice.follows_winner(self) -> Bool {
-  lane = @lane
-  kind = winning_kind(@wish.tolerance, @best, @roomy, lane)
-  rest = @best.tightest[lane]
-  @limits.tightest[lane] == (if kind is :tightest and rest < too_long { rest + 1 } else { 0 })
-    and @limits.aimed[lane] == (if kind is :aimed { @best.aimed[lane] + 1 } else { 0 })
-    and @limits.roomy[lane] == (if kind is :roomy { @roomy.limit[lane] } else { 0 })
-    and @wanted.limit[lane] == @limits.of(kind, lane)
-    and @wanted.floor[lane] == (if kind is :roomy { @roomy.floor[lane] } else { 0 })
-    and @wanted.mixer[lane] == (if kind is :roomy { @roomy.mixer[lane] } else { 1 })
-    and @wanted.base[lane] == match kind {
-      :tightest => @scales.size[lane]
-      :aimed => @scales.target[lane]
-      :roomy => @roomy.base[lane]
+spec fn follow_winner(
+  limits: Ranks,
+  wanted: Ties,
+  tolerance: u16,
+  scales: Scales,
+  best: Ranks,
+  roomy: Ties,
+  lane: Lane,
+) -> Bool {
+  kind = winning_kind(tolerance, best, roomy, lane)
+  rest = best.tightest[lane]
+  limits.tightest[lane] == (if kind is :tightest and rest < too_long { rest + 1 } else { 0 })
+    and limits.aimed[lane] == (if kind is :aimed { best.aimed[lane] + 1 } else { 0 })
+    and limits.roomy[lane] == (if kind is :roomy { roomy.limit[lane] } else { 0 })
+    and wanted.limit[lane] == limits.of(kind, lane)
+    and wanted.floor[lane] == (if kind is :roomy { roomy.floor[lane] } else { 0 })
+    and wanted.mixer[lane] == (if kind is :roomy { roomy.mixer[lane] } else { 1 })
+    and wanted.base[lane] == match kind {
+      :tightest => scales.size[lane]
+      :aimed => scales.target[lane]
+      :roomy => roomy.base[lane]
     }
 }
 
@@ -153,7 +158,7 @@ spec fn Choice.is_made_right(self) -> Bool {
   can_serve(@taste, @wish)
     and @scales.is_for(@lane, @wish)
     and @roomy == roomy_ties(@best.roomy, @scales, @taste)
-    and @follows_winner()
+    and follow_winner(@limits, @wanted, @wish.tolerance, @scales, @best, @roomy, @lane)
 }
 
 // The tightest fit needn't be looked for if it's known to lose.
