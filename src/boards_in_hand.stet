@@ -2,10 +2,16 @@
 //
 // Most boards are too full for the runs that come next, or are one of many that are still whole.
 // So for a stretch of steps, just the rows that some lane could use are moved to a shorter table.
-import ./open_boards { OpenBoards }
+part proofs/lending
+
+import ./open_boards { OpenBoards, max_rows, too_long }
+import ./preferences { Taste }
 import ./problem { Span }
+import ./proofs/course { max_room }
+import ./proofs/loan { Loan, count_equal, is_repeat, or_zero, with_any }
 import ./rows {
-  Block, Row, any_reaches, block_at, block_size, empty_block, hidden, lane_count, most_of, row_of,
+  Block, Lane, Row, any_reaches, block_at, block_size, cell, column, empty_block, hidden,
+  lane_count, most_of, row_of,
 }
 
 // Row b is for board number b. Lanes buy boards at different times, and one that a lane doesn't
@@ -31,15 +37,39 @@ pub fn BoardsInHand.new(expected_rows: Size) -> BoardsInHand {
 
 // Gives every lane just the rack.
 pub simd fn BoardsInHand.start_with(edit self, rack: [Span]) {
+  proved require rack.size <= max_rows
+  claim @is_padded() and @spans.size == rack.size
+  claim every lane in 0..lane_count {
+    @is_tidy(lane) and @spans_of(lane) == @rooms_of(lane) == rack.map(span => Int(span))
+  }
+
   @spans.clear()
   @rooms.clear()
   @lent.clear()
   @counts = [0; lane_count]
-  for place, span in rack { @add(place, [u16(span); lane_count]) }
+  for place, span in rack {
+    invariant @is_padded() and @spans.size == place
+    invariant every lane in 0..lane_count {
+      @is_tidy(lane) and @spans_of(lane) == @rooms_of(lane) == rack[..place].map(each => Int(each))
+    }
+
+    @add(place, [u16(span); lane_count])
+  }
 }
 
 // Gives each lane whose span isn't 0 a board at `place`.
 pub inline fn BoardsInHand.add(edit self, place: Size, spans: Row) {
+  claim @spans.size == max(old @spans.size, place + 1) and (old @lent).is_prefix_of(@lent)
+  claim if (old self).is_padded() { @is_padded() }
+  claim every lane in 0..lane_count {
+    if (old self).is_padded()
+        and place < max_rows
+        and (old self).is_tidy(lane)
+        and (spans[lane] == 0 or (old @counts)[lane] == place) {
+      @has_gained(old self, lane, spans[lane])
+    }
+  }
+
   if place == @spans.size { @spans.push([0; lane_count]) }
   if place == @rooms.size {
     @rooms.extend(empty_block)
@@ -74,20 +104,64 @@ pub simd fn BoardsInHand.lend(
   edit open: OpenBoards,
 ) {
   require repeated.size <= max_repeated
+  claim identical(self, BoardsInHand { ..old self, lent: @lent }) and @lent.size == old @lent.size
+  claim if @can_lend(least_room) { @has_lent(open.row_count) }
+  claim every lane in 0..lane_count {
+    if @can_lend(least_room) and @is_tidy(lane) and @rooms_of(lane).all(room => room <= max_room) {
+      @has_opened(open, lane, least_room[lane], repeated, shown)
+    }
+  }
 
   open.refill(@rooms.size, (edit rows) => {
     var seen: [Row; max_repeated] = [[0; lane_count]; max_repeated], count: Size = 0
     for number in 0..@rooms.size / block_size {
+      invariant @lent.size == old @lent.size
+      invariant are_lent(
+        rows,
+        @lent,
+        count,
+        @rooms,
+        number * block_size,
+        least_room,
+        repeated,
+        shown,
+      )
+      invariant every at, span in repeated { has_seen(seen[at], @rooms, span, number) }
+
+      prove every at, span in repeated { has_seen(seen[at], @rooms, span, number + 1) } by {
+        skipping_a_block_is_safe(seen[at], @rooms, span, number)
+      }
+
       var block = block_at(@rooms, number)
       most = most_of(block)
       if not any_reaches(most, least_room) { continue }
       for at, span in repeated {
+        invariant is_masked(block, @rooms, number, repeated, shown)
+        invariant every other, each in repeated { has_seen(seen[other], @rooms, each, number + 1) }
+        invariant every later in at..repeated.size {
+          has_seen(seen[later], @rooms, repeated[later], number)
+        }
+
         if not any_reaches(most, [span; lane_count]) { break }
+        spec (whole, earlier) = (block, seen[at])
         hide_repeats(edit block, span, shown, edit seen[at])
+        proof hiding_is_safe(whole, block, earlier, seen[at], @rooms, number, repeated, span, shown)
       }
 
       // Every row is written, and the next one overwrites it unless it's wanted.
       for j in 0..block_size {
+        invariant @lent.size == old @lent.size
+        invariant are_lent(
+          rows,
+          @lent,
+          count,
+          @rooms,
+          number * block_size + j,
+          least_room,
+          repeated,
+          shown,
+        )
+
         rows[count] = block[j]
         @lent[count] = u16(number * block_size + j)
         count += Int(any_reaches(block[j], least_room))
@@ -96,9 +170,17 @@ pub simd fn BoardsInHand.lend(
 
     count
   })
+
+  prove if @is_padded() {
+    are_lent(open.rooms, @lent, open.row_count, @rooms, @rooms.size, least_room, repeated, shown)
+  }
+
+  proof if @can_lend(least_room) { @lending_opens(open, least_room, repeated, shown) }
 }
 
 inline fn hide_repeats(edit block: Block, span: u16, shown: u16, edit count: Row) {
+  claim hides_repeats(old block, block, span, shown, old count, count)
+
   var seen = count
   room = row_of(lane => if seen[lane] < shown { span } else { hidden })
   for j in 0..block_size {
@@ -111,7 +193,16 @@ inline fn hide_repeats(edit block: Block, span: u16, shown: u16, edit count: Row
 }
 
 pub simd fn BoardsInHand.take_back(edit self, open: OpenBoards) {
+  claim identical(self, BoardsInHand { ..old self, rooms: @rooms })
+  claim if (old self).is_padded() { @is_padded() }
+  claim every lane in 0..lane_count { @has_taken_back(old self, open, lane) }
+
   for slot, place in @lent[..open.row_count] {
+    invariant @rooms.size == old @rooms.size and if (old self).is_padded() { @is_padded() }
+    invariant every lane in 0..lane_count {
+      is_taken_back(old @rooms, @rooms, @lent, open.rooms, slot, lane)
+    }
+
     (kept, returned) = (@rooms[place], open.rooms[slot])
 
     // Rooms only shrink, and as a u16, `hidden` is more than any.
