@@ -74,9 +74,7 @@ pub fn pack(problem: Problem, seed: Seed) -> Packing? {
   Packing { waste: waste(problem, boards, rooms), boards, homes }
 }
 
-spec fn try_of(boards: [Span], rooms: [Int], homes: [u16]) -> Try {
-  Try { boards: boards.map(span => Int(span)), rooms, homes: homes.map(home => Int(home)) }
-}
+spec fn try_of(boards: [Span], rooms: [Int], homes: [u16]) -> Try { Try { boards, rooms, homes } }
 
 // The first board wins a tie.
 fn best_board(rooms: [Int], size: Span, likes: Preferences, aim: u16, mixer: u16) -> Size {

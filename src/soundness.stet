@@ -21,7 +21,7 @@ pub spec fn are_available(problem: Problem, boards: [Span]) -> Bool {
 }
 
 // The total size of the runs whose home is `place`. There may be homes for just the first few runs.
-pub spec fn load(runs: [Run], homes: [u16], place: Int) -> Int {
+pub spec fn load(runs: [Run], homes: [Int], place: Int) -> Int {
   claim result >= 0
   claim if every home in homes { home != place } { result == 0 }
 
@@ -54,6 +54,17 @@ pub spec fn span_at(packing: Packing, place: Int) -> Int {
 
 pub spec fn final_room(problem: Problem, packing: Packing, place: Int) -> Int {
   span_at(packing, place) - load(problem.runs, packing.homes, place)
+}
+
+// The length of the new boards that are cut, among the first `count`.
+pub spec fn total_bought(problem: Problem, packing: Packing, count: Int) -> Int {
+  range_list(problem.rack.size, count).sum(place => {
+    if load(problem.runs, packing.homes, place) > 0 {
+      span_at(packing, place) - problem.shop.blade
+    } else {
+      0
+    }
+  })
 }
 
 // Whether there's stock that's long enough for every run.

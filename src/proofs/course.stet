@@ -1,9 +1,11 @@
 // The course that one seed takes, as a model. Each packer is proved to follow it, and that's why
 // they agree.
 import ../job { max_blade, max_length }
+import ../plain
 import ../preferences { Preferences, Seed }
 import ../problem { Packing, Problem, Span }
-import ../soundness { load, size_at }
+import ./stage { Stage }
+import ../soundness { is_sound, load, size_at }
 
 pub const max_room = max_length + max_blade
 
@@ -67,8 +69,7 @@ pub spec fn Try.with_run(self, home: Int, size: Int) -> Try {
 }
 
 pub spec fn Try.is_like(self, packing: Packing) -> Bool {
-  @boards == packing.boards.map(span => Int(span))
-    and @homes == packing.homes.map(home => Int(home))
+  @boards == packing.boards and @homes == packing.homes
 }
 
 pub spec data Course { problem: Problem, likes: Preferences }
@@ -201,4 +202,139 @@ pub proof fn Course.buying_keeps_end(self, so_far: Try) {
     prove @has_room(@after_buying(so_far))
     unfold @end_from(@after_buying(so_far))
   }
+}
+
+// The plain packer's answer, with what's proved of it.
+pub spec fn plain_packing(problem: Problem, seed: Seed) -> Packing? {
+  opaque
+
+  claim course_of(problem, seed).ends_as(result)
+  claim if result is some(packing) { is_sound(problem, packing) }
+
+  plain.pack(problem, seed)
+}
+
+pub spec fn Try.adds_up(self, problem: Problem) -> Bool {
+  problem.rack.size <= @boards.size == @rooms.size
+    and @homes.size <= problem.runs.size
+    and (every home in @homes { 0 <= home < @boards.size })
+    and every place, span in @boards {
+      span <= max_room and 0 <= @rooms[place] == span - load(problem.runs, @homes, place)
+    }
+}
+
+// A try buys at most one board at each step that has stock, so it never has more than this.
+pub spec fn most_boards(problem: Problem, steps: Int) -> Int {
+  claim problem.rack.size <= result <= problem.rack.size + max(steps, 0)
+
+  if steps <= 0 {
+    problem.rack.size
+  } else {
+    most_boards(problem, steps - 1) + Int(has_stock(problem, steps - 1))
+  }
+}
+
+// Whether a try is on this course, and has bought ahead for its next run.
+pub spec fn Course.passes(self, so_far: Try) -> Bool {
+  opaque
+  spec most = most_boards(@problem, so_far.homes.size + 1)
+  claim if result {
+    so_far.rooms.size == so_far.boards.size <= most and so_far.rooms.all(room => room <= max_room)
+  }
+
+  claim if result and @is_short(so_far) { so_far.boards.size == most }
+
+  step = so_far.homes.size
+  @likes.suits(@problem)
+    and @end_from(so_far) == @end()
+    and so_far.adds_up(@problem)
+    and so_far.boards.size <= most_boards(@problem, step + 1)
+    and (so_far.boards.size <= most_boards(@problem, step) or @has_room(so_far))
+    and (not @is_short(so_far) or so_far.boards.size == most_boards(@problem, step + 1))
+}
+
+proof fn Course.bought_board_has_room(self, so_far: Try) {
+  require @likes.suits(@problem), so_far.boards.size <= 0xffff, so_far.adds_up(@problem)
+  claim @after_buying(so_far).adds_up(@problem)
+  claim if has_stock(@problem, so_far.homes.size) { @has_room(@after_buying(so_far)) }
+
+  prove if has_stock(@problem, so_far.homes.size) {
+    @after_buying(so_far).rooms[so_far.rooms.size] >= size_at(@problem.runs, so_far.homes.size)
+  }
+}
+
+pub proof fn Course.passes_its_start(self) {
+  require @likes.suits(@problem)
+  claim @passes(@after_buying_ahead(first_try(@problem)))
+
+  @bought_board_has_room(first_try(@problem))
+  unfold @passes(@after_buying_ahead(first_try(@problem)))
+}
+
+pub proof fn Course.passes_after_placing(self, so_far: Try, home: Int) {
+  spec step = so_far.homes.size
+  spec placed = so_far.with_run(home, size_at(@problem.runs, step))
+
+  require @passes(so_far), step < @problem.runs.size, @wish(step).prefers(so_far.rooms, home)
+
+  claim @passes(@after_buying_ahead(placed))
+
+  unfold @passes(so_far)
+  @placing_keeps_end(so_far, home)
+  @bought_board_has_room(placed)
+  unfold @passes(@after_buying_ahead(placed))
+}
+
+pub proof fn Course.passes_after_buying(self, so_far: Try) {
+  spec step = so_far.homes.size
+
+  require @passes(so_far), step < @problem.runs.size, not @has_room(so_far)
+
+  claim if has_stock(@problem, step) {
+    @passes(@after_buying(so_far)) and so_far.boards.size < most_boards(@problem, step + 1)
+  } else {
+    @end() is none
+  }
+
+  unfold @passes(so_far)
+  @buying_keeps_end(so_far)
+  @bought_board_has_room(so_far)
+  unfold @passes(@after_buying(so_far))
+}
+
+proof fn Course.end_only_adds(self, so_far: Try) {
+  decreases max(@problem.runs.size - so_far.homes.size, 0)
+  claim if @end_from(so_far) is some(done) {
+    so_far.boards.is_prefix_of(done.boards) and so_far.homes.is_prefix_of(done.homes)
+  }
+
+  step = so_far.homes.size
+  unfold @end_from(so_far)
+  ready = if @has_room(so_far) { so_far } else { @after_buying(so_far) }
+  if step < @problem.runs.size and @wish(step).best_of(ready.rooms) is some(home) {
+    @end_only_adds(@after_buying_ahead(ready.with_run(home, @problem.runs[step].size)))
+  }
+}
+
+// A try on the course is a stage of the packing that the course ends in.
+pub proof fn Course.passes_stages(self, so_far: Try, outcome: Packing?) {
+  spec step = so_far.homes.size
+
+  require @passes(so_far), @ends_as(outcome)
+
+  claim if step == @problem.runs.size { outcome is some(packing) and so_far.is_like(packing) }
+  claim if outcome is some(packing) and is_sound(@problem, packing) {
+    stage = Stage { problem: @problem, packing, step, board_count: so_far.boards.size }
+    stage.is_valid()
+      and so_far.boards.is_prefix_of(packing.boards)
+      and (every place, room in so_far.rooms { room == stage.room(place) })
+      and every place: Int {
+        place < so_far.boards.size or stage.load_before(step, place) == 0
+      }
+  }
+
+  unfold @passes(so_far)
+  @end_only_adds(so_far)
+  if step == @problem.runs.size { unfold @end_from(so_far) }
+  prove if outcome is some(packing) { so_far.homes == packing.homes[..step] }
 }
