@@ -60,7 +60,7 @@ pub simd fn BoardsInHand.start_with(edit self, rack: [Span]) {
 // Gives each lane whose span isn't 0 a board at `place`.
 pub inline fn BoardsInHand.add(edit self, place: Size, spans: Row) {
   claim @spans.size == max(old @spans.size, place + 1) and (old @lent).is_prefix_of(@lent)
-  claim if (old self).is_padded() { @is_padded() }
+  claim if (old self).is_padded() { @is_padded() and @rooms[..place] == (old @rooms)[..place] }
   claim every lane in 0..lane_count {
     if (old self).is_padded()
         and place < max_rows

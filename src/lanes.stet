@@ -3,16 +3,20 @@
 //
 // All lanes place the same run at each step. The steps are taken in *stretches*, each of which
 // scans only the boards that are open for its runs.
+part proofs/batch
+
 import ./boards_in_hand { BoardsInHand, max_repeated }
 import ./lane_preferences { LanePreferences, Seeds }
-import ./open_boards { OpenBoards, Wishes, too_long }
+import ./open_boards { Fits, OpenBoards, Wishes, too_long }
 import ./outlook { Outlook, shows }
-import ./preferences { Taste }
+import ./preferences { Seed, Taste }
 import ./problem { Packing, Problem, Span }
+import ./proofs/course { Course, Try, course_of, first_try, max_room, most_boards, plain_packing }
+import ./proofs/loan { Loan, is_among, or_zero }
 import ./proofs/stage { Stage }
 import ./rows {
-  Lane, Mask, Row, all_lanes, any_lane, each_lane, has_lane, lane_count, lanes_where, look_up, only,
-  row_of,
+  Lane, Mask, Row, all_lanes, any_lane, cell, each_lane, has_lane, lane_count, lanes_where, look_up,
+  only, row_of,
 }
 
 // A stretch ends after this many steps, or sooner if a lane has begun this many new boards.
@@ -36,6 +40,10 @@ pub type Batch {
 
   // The lanes that haven't run out of boards or been given up.
   pub readonly live: Mask = 0,
+
+  pub readonly seeds: ProofOnly<Seeds> = proof_only([0; lane_count]),
+  tries: ProofOnly<List<Try>> = proof_only([]),
+  stretch: ProofOnly<Stretch> = proof_only(Stretch { first: 0, least_size: 0 }),
 }
 
 // A batch can race one set of seeds after another, in the same memory.
@@ -51,10 +59,17 @@ pub fn Batch.new(problem: Problem) -> Batch {
 
 // Follows every seed to the end, and notes where each run goes.
 pub fn pack(problem: Problem, seeds: Seeds) -> Batch {
+  claim result.has_raced(problem, seeds, none)
+
   var batch = Batch.new(problem)
   batch.homes = List.filled(problem.runs.size, [u16(0); lane_count])
   batch.start(problem, seeds)
-  while not batch.is_done(problem) { batch.advance(problem) }
+  while not batch.is_done(problem) {
+    invariant batch.is_racing(problem, seeds, none)
+
+    batch.advance(problem)
+  }
+
   batch
 }
 
@@ -63,17 +78,45 @@ pub fn pack(problem: Problem, seeds: Seeds) -> Batch {
 pub data Cutoff { max_waste: Int?, first_check: Int }
 
 pub fn Batch.race(edit self, problem: Problem, outlook: Outlook, seeds: Seeds, cutoff: Cutoff) {
-  proved require outlook.is_for(problem)
+  proved require outlook.is_for(problem), @suits(problem)
+  claim @has_raced(problem, seeds, cutoff.max_waste)
 
   @start(problem, seeds)
   while not @is_done(problem) {
+    invariant @is_racing(problem, seeds, cutoff.max_waste)
+
     @advance(problem)
     max_waste = cutoff.max_waste else continue
     if cutoff.first_check <= @step < problem.runs.size { @drop_losers(problem, outlook, max_waste) }
   }
 }
 
+// Each live lane is where the plain packer would be, and each of the others couldn't have won.
+pub spec fn Batch.is_racing(self, problem: Problem, seeds: Seeds, max_waste: Int?) -> Bool {
+  @seeds == seeds
+    and @is_between_stretches(problem)
+    and @has_aims_from(problem, @step)
+    and every lane, seed in seeds {
+      has_lane(@live, lane) or is_hopeless(problem, seed, max_waste)
+    }
+}
+
+pub spec fn Batch.has_raced(self, problem: Problem, seeds: Seeds, max_waste: Int?) -> Bool {
+  @is_racing(problem, seeds, max_waste) and @is_done(problem)
+}
+
+// Whether the plain packer runs out of boards with this seed, or wastes more than `max_waste`.
+pub spec fn is_hopeless(problem: Problem, seed: Seed, max_waste: Int?) -> Bool {
+  packing = plain_packing(problem, seed) else return true
+  max_waste is some(most) and packing.waste > most
+}
+
 fn Batch.start(edit self, problem: Problem, seeds: Seeds) {
+  proved require @suits(problem)
+  claim @is_racing(problem, seeds, none)
+
+  @seeds = proof_only(seeds)
+  @tries = proof_only(range_list(0, lane_count).map(_ => first_try(problem)))
   (@step, @live) = (0, all_lanes)
   @likes = LanePreferences.new(problem, seeds)
   @boards.start_with(problem.rack)
@@ -82,14 +125,30 @@ fn Batch.start(edit self, problem: Problem, seeds: Seeds) {
 
   shortfall = i32(problem.shortfall())
   @buying = if shortfall > 0 { @likes.buys_ahead } else { 0 }
-  @shortfalls = [0; lane_count]
-  each_lane(@buying, lane => { @shortfalls[lane] = shortfall })
+  for lane in 0..lane_count {
+    @shortfalls[lane] = if @buying & only(lane) != 0 { shortfall } else { 0 }
+  }
+
+  prove first_try(problem).boards.sum() == problem.total_size - shortfall
+  prove every lane in 0..lane_count {
+    course = @course(problem, lane)
+    @tracks(problem, lane) and course.passes(course.after_buying_ahead(first_try(problem)))
+  } by {
+    @course(problem, lane).passes_its_start()
+  }
+
   if @buying != 0 { _ = @buy_ahead(problem, 0) }
 }
 
 fn Batch.is_done(self, problem: Problem) -> Bool { @step == problem.runs.size or @live == 0 }
 
 fn Batch.advance(edit self, problem: Problem) {
+  proved require @is_between_stretches(problem),
+    @has_aims_from(problem, @step),
+    @step < problem.runs.size
+  claim @is_between_stretches(problem) and @has_aims_from(problem, @step)
+  claim @only_loses_stuck_lanes(problem, old @live)
+
   end = min(@step + stretch_steps, problem.runs.size)
   (first, drawn) = (@step, @aims.size)
   @aims.grow_to(end - first, [0; lane_count])
@@ -97,49 +156,24 @@ fn Batch.advance(edit self, problem: Problem) {
 
   @open_for(problem, problem.runs[end - 1].size)
   homeless = @place_stretch(problem, end)
-  if edit @homes is some(homes) { look_up(@boards.lent, edit homes[first..@step]) }
-  @boards.take_back(@open)
+  @close_stretch(proof_only(problem), first)
   @aims.remove_range(0, @step - first)
   if homeless != 0 { @buy(problem, homeless) }
 }
 
 fn Batch.drop_losers(edit self, problem: Problem, outlook: Outlook, max_waste: Int) {
-  proved require outlook.is_for(problem)
+  proved require outlook.is_for(problem), @is_between_stretches(problem)
+  claim @only_loses_hopeless_lanes(problem, old @live, max_waste)
 
-  // A try is only given up if every way of finishing it would waste more.
-  claim every lane in 0..lane_count {
-    if has_lane(old @live, lane) and not has_lane(@live, lane) {
-      is_hopeless(problem, @boards, @step, lane, max_waste)
-    }
-  }
-
-  spec was_live = @live
   stubs = outlook.count_stubs(@boards.spans, @boards.rooms)
   each_lane(@live, lane => {
-    invariant every other in 0..lane_count {
-      if has_lane(was_live, other) and not has_lane(@live, other) {
-        is_hopeless(problem, @boards, @step, other, max_waste)
-      }
-    }
+    invariant @only_loses_hopeless_lanes(problem, old @live, max_waste)
 
+    prove has_lane(old @live, lane)
+    proof { (old self).lane_shows_plain_stage(problem, lane) }
     floor = outlook.least_waste(problem, stubs, lane, @step, @boards.counts[lane])
     if floor > max_waste { @live &= ~only(lane) }
   })
-}
-
-spec fn is_hopeless(
-  problem: Problem,
-  boards: BoardsInHand,
-  step: Int,
-  lane: Lane,
-  max_waste: Int,
-) -> Bool {
-  every stage: Stage {
-    if stage.is_at(problem, step, boards.counts[lane])
-        and shows(boards.spans, boards.rooms, lane, stage) {
-      stage.packing.waste > max_waste
-    }
-  }
 }
 
 // A taste for the emptiest board begins new ones too fast for it to pay to ignore any.
@@ -149,16 +183,43 @@ inline fn repeated(problem: Problem, taste: Taste) -> [Span] {
 
 // Opens the boards that runs of `size` or more could go on.
 simd fn Batch.open_for(edit self, problem: Problem, size: Span) {
-  var least: Row = [size; lane_count]
-  each_lane(~@live, lane => { least[lane] = too_long })
+  proved require @is_between_stretches(problem)
+  claim @is_in_stretch(problem) and @stretch == Stretch { first: @step, least_size: size }
+  claim every lane in 0..lane_count {
+    if has_lane(@live, lane) { @begun(problem, lane) == 0 }
+  }
+
+  @stretch = proof_only(Stretch { first: @step, least_size: size })
+  least = row_of(lane => if @live & only(lane) != 0 { size } else { too_long })
   @boards.lend(least, repeated(problem, @likes.shared_taste), stretch_boards, edit @open)
   least_roomy = row_of(lane => min(least[lane] + @likes.roomy[lane], too_long))
   @open.list_blocks(least_roomy, @likes.shared_taste)
 }
 
+fn Batch.close_stretch(edit self, problem: ProofOnly<Problem>, first: Size) {
+  proved require @is_in_stretch(problem), @is_on_course(problem), first == @stretch.first
+  claim @is_between_stretches(problem)
+
+  if edit @homes is some(homes) { look_up(@boards.lent, edit homes[first..@step]) }
+  @boards.take_back(@open)
+  prove every lane in 0..lane_count {
+    if has_lane(@live, lane) { @rests(problem, lane) }
+  } by {
+    @boards.taking_back_ends_loan(
+      old @boards,
+      @open,
+      (old self).loan(problem, lane),
+      @try_in(lane).rooms,
+    )
+  }
+}
+
 // Places runs, up to the step `end` at most. If some lanes have no room for a run, it stops before
 // that step, and returns them.
 simd fn Batch.place_stretch(edit self, problem: Problem, end: Size) -> Mask {
+  proved require @can_place_until(problem, end)
+  claim @is_in_stretch(problem) and @is_on_course(problem) and @are_homeless(problem, result)
+
   match @likes.shared_taste {
     :fullest => @place_runs(problem, end, :fullest)
     :emptiest => @place_runs(problem, end, :emptiest)
@@ -167,36 +228,46 @@ simd fn Batch.place_stretch(edit self, problem: Problem, end: Size) -> Mask {
 }
 
 inline fn Batch.place_runs(edit self, problem: Problem, end: Size, taste: Taste) -> Mask {
+  proved require @can_place_until(problem, end), taste == @likes.shared_taste
+  claim @is_in_stretch(problem) and @is_on_course(problem) and @are_homeless(problem, result)
+
   var begun: Row = [0; lane_count]
   var never_snug: u16 = 0  // a size for which no lane has a snug fit
   first = @step
   for step in first..end {
-    size = problem.runs[step].size
-    wishes = Wishes {
-      size,
-      tolerance: @likes.tolerance,
-      roomy: @likes.roomy,
-      aim: @aims[step - first],
-      mixer: @likes.mixers(step),
+    invariant @step == step and @is_in_stretch(problem) and @is_on_course(problem)
+    invariant every lane in 0..lane_count {
+      if has_lane(@live, lane) { @begun(problem, lane) <= begun[lane] < stretch_boards }
     }
 
-    fits = @open.choose(wishes, taste, @live, size != never_snug)
+    invariant if problem.runs.get(step) is some(run) and run.size == never_snug {
+      @has_no_snug_fit(run.size)
+    }
+
+    size = problem.runs[step].size
+    fits = @choose_fits(problem, step, @aims[step - first], taste, size != never_snug)
     homeless = lanes_where(lane => fits.room[lane] == 0) & @live
+    prove every lane in 0..lane_count {
+      has_lane(homeless, lane) == (has_lane(@live, lane) and fits.room[lane] == 0)
+    }
+
     if homeless != 0 { return homeless }
 
     // A lane that isn't live may have no fit.
     rests = row_of(lane => fits.room[lane].saturating_sub(size))
-    @open.cut(fits, rests, taste)
-    if edit @homes is some(homes) { homes[step] = fits.slot }
+    @cut_fits(proof_only(problem), step, fits, rests, taste)
 
     // A lane may have another snug fit if it has just taken one, or has just made one.
-    snug = lanes_where(lane => min(rests[lane], rests[lane] -% size) <= wishes.tolerance[lane])
-    never_snug = if snug & @live == 0 { size } else { 0 }
-    for span in repeated(problem, taste) {
-      begun = row_of(lane => if fits.room[lane] == span { begun[lane] +% 1 } else { begun[lane] })
+    snug = lanes_where(lane => min(rests[lane], rests[lane] -% size) <= @likes.tolerance[lane])
+    prove every lane in 0..lane_count {
+      if snug & @live == 0 and has_lane(@live, lane) {
+        min(rests[lane], rests[lane] -% size) > @likes.tolerance[lane]
+      }
     }
 
-    @step = step + 1
+    never_snug = if snug & @live == 0 { size } else { 0 }
+    count_begun(edit begun, fits.room, repeated(problem, taste))
+
     if @buying != 0 and @buy_ahead(problem, step + 1) { never_snug = 0 }
     if lanes_where(lane => begun[lane] >= stretch_boards) & @live != 0 { break }
   }
@@ -204,28 +275,236 @@ inline fn Batch.place_runs(edit self, problem: Problem, end: Size, taste: Taste)
   0
 }
 
+inline fn Batch.choose_fits(
+  edit self,
+  problem: Problem,
+  step: Size,
+  aim: Row,
+  taste: Taste,
+  may_be_snug: Bool,
+) -> Fits {
+  proved require @is_in_stretch(problem),
+    step == @step < problem.runs.size,
+    taste == @likes.shared_taste
+  proved require problem.runs[step].size >= @stretch.least_size,
+    may_be_snug or @has_no_snug_fit(problem.runs[step].size)
+  proved require every lane in 0..lane_count {
+    if has_lane(@live, lane) {
+      aim[lane] == @course(problem, lane).aim(step) and @begun(problem, lane) < stretch_boards
+    }
+  }
+
+  claim @is_in_stretch(problem)
+  claim every lane in 0..lane_count {
+    if has_lane(@live, lane) {
+      @is_plain_fit(problem, result, lane)
+        and @begun(problem, lane) == (old self).begun(problem, lane)
+    }
+  }
+
+  wishes = Wishes {
+    size: problem.runs[step].size,
+    tolerance: @likes.tolerance,
+    roomy: @likes.roomy,
+    aim,
+    mixer: @likes.mixers(step),
+  }
+
+  prove every lane in 0..lane_count {
+    if has_lane(@live, lane) {
+      wishes.of(lane) == @course(problem, lane).wish(step)
+        and @open.can_choose(wishes, taste, @live, may_be_snug, lane)
+    }
+  }
+
+  fits = @open.choose(wishes, taste, @live, may_be_snug)
+  prove every lane in 0..lane_count {
+    if has_lane(@live, lane) { @is_plain_fit(problem, fits, lane) }
+  } by {
+    @loan(problem, lane).best_is_open(@try_in(lane).rooms, wishes.of(lane))
+  }
+
+  fits
+}
+
+inline fn Batch.cut_fits(
+  edit self,
+  problem: ProofOnly<Problem>,
+  step: Size,
+  fits: Fits,
+  rests: Row,
+  taste: Taste,
+) {
+  spec size = problem.runs[step].size
+  proved require @is_in_stretch(problem),
+    @is_on_course(problem),
+    step == @step < problem.runs.size,
+    taste == @likes.shared_taste
+  proved require every lane in 0..lane_count {
+    if has_lane(@live, lane) {
+      @is_plain_fit(problem, fits, lane) and rests[lane] == fits.room[lane] - size
+    }
+  }
+
+  claim @step == step + 1 and @is_in_stretch(problem) and @is_due_to_buy_ahead(problem)
+  claim every lane in 0..lane_count {
+    if has_lane(@live, lane) {
+      @begun(problem, lane)
+        <= (old self).begun(problem, lane)
+          + Int(is_among(repeated(problem, taste), fits.room[lane]))
+    }
+  }
+
+  claim @has_no_snug_fit(size) or any lane in 0..lane_count {
+    has_lane(@live, lane) and min(rests[lane], rests[lane] -% size) <= @likes.tolerance[lane]
+  }
+
+  @tries = proof_only(@tries_after_cuts(fits, size))
+  @open.cut(fits, rests, taste)
+  if edit @homes is some(homes) { homes[step] = fits.slot }
+  @step = step + 1
+  prove every lane in 0..lane_count {
+    course = @course(problem, lane)
+    if has_lane(@live, lane) {
+      @tracks(problem, lane)
+        and @is_open(problem, lane)
+        and course.passes(course.after_buying_ahead(@try_in(lane)))
+        and @begun(problem, lane)
+          <= (old self).begun(problem, lane)
+            + Int(is_among(repeated(problem, taste), fits.room[lane]))
+    }
+  } by {
+    (old self).loan(problem, lane)
+      .survives_a_cut((old self).try_in(lane).rooms, fits.slot[lane], size)
+    @course(problem, lane)
+      .passes_after_placing((old self).try_in(lane), @boards.lent[fits.slot[lane]])
+  }
+}
+
+inline fn count_begun(edit begun: Row, rooms: Row, spans: [Span]) {
+  proved require spans.size <= max_repeated
+  claim every lane in 0..lane_count {
+    (old begun)[lane] >= stretch_boards
+      or begun[lane] >= (old begun)[lane] + Int(is_among(spans, rooms[lane]))
+  }
+
+  for at, span in spans {
+    invariant every lane in 0..lane_count {
+      (old begun)[lane] >= stretch_boards
+        or Int(is_among(spans[..at], rooms[lane])) <= begun[lane] - (old begun)[lane] <= at
+    }
+
+    begun = row_of(lane => if rooms[lane] == span { begun[lane] +% 1 } else { begun[lane] })
+  }
+}
+
 // The lanes that are still short of wood have bought a board at every step that had stock for it.
 // So they have the most boards, and the next one begins a row. Returns whether one is a snug fit.
 simd fn Batch.buy_ahead(edit self, problem: Problem, step: Size) -> Bool {
+  proved require @is_set_up(problem), @is_due_to_buy_ahead(problem), step == @step
+  proved require every lane in 0..lane_count {
+    if has_lane(@live, lane) { @tracks(problem, lane) }
+  }
+
+  claim @is_set_up(problem) and @is_on_course(problem)
+  claim every lane in 0..lane_count {
+    if has_lane(@live, lane) and (old self).rests(problem, lane) { @rests(problem, lane) }
+  }
+
+  claim if (old self).is_in_stretch(problem) {
+    @is_in_stretch(problem)
+      and (every lane in 0..lane_count {
+        if has_lane(@live, lane) { @begun(problem, lane) == (old self).begun(problem, lane) }
+      })
+      and if problem.runs.get(step) is some(next) and (old self).has_no_snug_fit(next.size) {
+        result or @has_no_snug_fit(next.size)
+      }
+  }
+
   run = problem.runs.get(step) else return false
   wanted = @likes.new_boards(problem, @boards.spans.size, run.size) else return false
   spans = row_of(lane => if @shortfalls[lane] > 0 { wanted[lane] } else { 0 })
+  prove every lane in 0..lane_count {
+    if has_lane(@live, lane) {
+      spans[lane] <= max_room
+        and @tries_after_buying(spans)[lane]
+          == @course(problem, lane).after_buying_ahead(@try_in(lane))
+    }
+  } by {
+    unfold @course(problem, lane).offer(@boards.spans.size, step)
+  }
+
+  @tries = proof_only(@tries_after_buying(spans))
   @boards.add_lent(spans, @open.row_count)
   @open.push(spans, @likes.shared_taste)
   for lane in 0..lane_count { @shortfalls[lane] -= i32(spans[lane]) }
   @buying = lanes_where(lane => @shortfalls[lane] > 0)
+  prove every lane in 0..lane_count {
+    if has_lane(@live, lane) {
+      @boards.has_gained(old @boards, lane, spans[lane]) and @tracks(problem, lane)
+    }
+  }
+
+  prove every lane in 0..lane_count {
+    if has_lane(@live, lane) and (old self).is_in_stretch(problem) {
+      @is_open(problem, lane) and @begun(problem, lane) == (old self).begun(problem, lane)
+    }
+  } by {
+    loan = (old self).loan(problem, lane)
+    loan.survives_a_new_row(
+      (old self).try_in(lane).rooms,
+      @boards.rooms,
+      u16(old @boards.spans.size),
+      spans[lane],
+    )
+    prove @loan(problem, lane).lent == loan.lent + [u16(old @boards.spans.size)]
+  }
+
   any_lane(lane => spans[lane] -% run.size <= @likes.tolerance[lane])
 }
 
 // Gives each of `lanes` a new board that can hold the next run.
 simd fn Batch.buy(edit self, problem: Problem, lanes: Mask) {
+  proved require @is_between_stretches(problem), @are_homeless(problem, lanes)
+  claim @is_between_stretches(problem) and @only_loses_stuck_lanes(problem, old @live)
+
   var waiting = lanes
   while waiting != 0 {
+    invariant @is_between_stretches(problem) and @are_homeless(problem, waiting)
+
+    prove has_lane(waiting, waiting.trailing_zeros())
     place = @boards.counts[waiting.trailing_zeros()]
     wanted = @likes.new_boards(problem, place, problem.runs[@step].size) else break
     buyers = waiting & lanes_where(lane => @boards.counts[lane] == place)
-    @boards.add(place, row_of(lane => if buyers & only(lane) != 0 { wanted[lane] } else { 0 }))
+    prove every lane in 0..lane_count {
+      has_lane(buyers, lane) == (has_lane(waiting, lane) and @boards.counts[lane] == place)
+    }
+
+    spans = row_of(lane => if buyers & only(lane) != 0 { wanted[lane] } else { 0 })
+    prove every lane in 0..lane_count {
+      if has_lane(buyers, lane) {
+        @course(problem, lane).passes(@tries_after_buying(spans)[lane])
+          and place < most_boards(problem, @step + 1)
+      } else {
+        spans[lane] == 0
+      }
+    } by {
+      if has_lane(buyers, lane) {
+        unfold @course(problem, lane).offer(place, @step)
+        @course(problem, lane).passes_after_buying(@try_in(lane))
+      }
+    }
+
+    prove place < most_boards(problem, @step + 1)
+    @tries = proof_only(@tries_after_buying(spans))
+    @boards.add(place, spans)
     waiting &= ~buyers
+  }
+
+  prove every lane in 0..lane_count {
+    if has_lane(waiting, lane) { plain_packing(problem, @seeds[lane]) is none }
+  } by {
+    @course(problem, lane).passes_after_buying(@try_in(lane))
   }
 
   @live &= ~waiting

@@ -80,6 +80,9 @@ pub inline fn Preferences.aim(self, problem: Problem, step: Size) -> u16 {
 
 // Roomy fits are ranked by their room times this number, modulo 2^16.
 pub inline fn Preferences.mixer(self, step: Size) -> u16 {
+  claim never panics
+  claim result % 2 == 1
+
   match @taste {
     :fullest => 1
     :emptiest => 0xffff

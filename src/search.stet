@@ -78,6 +78,8 @@ fn best_of_part(
 
   var batch = Batch.new(problem), leader = so_far, first_check = problem.runs.size / 2
   for group in distances.chunks(lane_count) {
+    invariant batch.suits(problem)
+
     // The last batch fills any spare lanes with its first seed.
     var seeds: Seeds = [first + group[0]; lane_count]
     for lane, distance in group { seeds[lane] = first + distance }

@@ -75,6 +75,10 @@ pub spec fn Try.is_like(self, packing: Packing) -> Bool {
 pub spec data Course { problem: Problem, likes: Preferences }
 
 pub spec fn course_of(problem: Problem, seed: Seed) -> Course {
+  opaque
+
+  claim result.problem == problem and result.likes.suits(problem)
+
   Course { problem, likes: Preferences.new(problem, seed) }
 }
 
@@ -101,7 +105,14 @@ pub spec fn Course.aim(self, step: Int) -> u16 {
 
 pub spec fn Course.mixer(self, step: Int) -> u16 {
   opaque
-  if 0 <= step < @problem.runs.size { @likes.mixer(step) } else { 1 }
+
+  claim match @likes.taste {
+    :fullest => result == 1
+    :emptiest => result == 0xffff
+    :scattered => result % 2 == 1
+  }
+
+  @likes.mixer(if 0 <= step < @problem.runs.size { step } else { 0 })
 }
 
 // The span of the board to buy as number `place`, or 0 if no stock can hold the run.

@@ -1,0 +1,221 @@
+// How a batch's rows stand for its live lanes' tries, between stretches and during one.
+part of lanes
+
+spec fn Batch.try_in(self, lane: Lane) -> Try {
+  @tries.get(lane) else Try { boards: [], rooms: [], homes: [] }
+}
+
+spec fn Batch.course(self, problem: Problem, lane: Lane) -> Course {
+  course_of(problem, @seeds[lane])
+}
+
+spec fn Batch.is_set_up(self, problem: Problem) -> Bool {
+  @likes.is_for(problem)
+    and (every lane in 0..lane_count { @likes.courses[lane] == @course(problem, lane) })
+    and @boards.is_padded()
+    and @step <= problem.runs.size
+    and @boards.spans.size <= problem.rack.size + @step + 1
+    and @suits(problem)
+}
+
+pub spec fn Batch.suits(self, problem: Problem) -> Bool {
+  homes = @homes else return true
+  homes.size == problem.runs.size
+}
+
+spec fn Batch.has_aims_from(self, problem: Problem, first: Int) -> Bool {
+  first + @aims.size <= problem.runs.size and every at, row in @aims {
+    every lane in 0..lane_count { row[lane] == @course(problem, lane).aim(first + at) }
+  }
+}
+
+// Whether a lane has its try's boards, and knows how much wood it's short of.
+spec fn Batch.tracks(self, problem: Problem, lane: Lane) -> Bool {
+  so_far = @try_in(lane)
+  @boards.is_tidy(lane)
+    and @boards.spans_of(lane) == so_far.boards
+    and so_far.rooms.size == so_far.boards.size
+    and so_far.homes.size == @step
+    and if @course(problem, lane).is_short(so_far) {
+      @shortfalls[lane] == problem.total_size - so_far.boards.sum()
+        and has_lane(@buying, lane)
+        and @boards.counts[lane] == @boards.spans.size
+    } else {
+      @shortfalls[lane] <= 0
+    }
+}
+
+spec fn Batch.has_homes(self, lane: Lane, until: Int) -> Bool {
+  if @homes is some(homes) {
+    every step in 0..until {
+      cell(homes, step, lane) == or_zero(@try_in(lane).homes, step)
+    }
+  } else {
+    true
+  }
+}
+
+spec fn Batch.is_on_course(self, problem: Problem) -> Bool {
+  every lane in 0..lane_count {
+    if has_lane(@live, lane) { @course(problem, lane).passes(@try_in(lane)) }
+  }
+}
+
+spec fn Batch.is_due_to_buy_ahead(self, problem: Problem) -> Bool {
+  @boards.spans.size <= problem.rack.size + @step and every lane in 0..lane_count {
+    course = @course(problem, lane)
+    if has_lane(@live, lane) { course.passes(course.after_buying_ahead(@try_in(lane))) }
+  }
+}
+
+spec fn Batch.rests(self, problem: Problem, lane: Lane) -> Bool {
+  @tracks(problem, lane)
+    and @boards.rooms_of(lane) == @try_in(lane).rooms
+    and @has_homes(lane, @step)
+}
+
+spec fn Batch.is_between_stretches(self, problem: Problem) -> Bool {
+  @is_set_up(problem) and @is_on_course(problem) and every lane in 0..lane_count {
+    if has_lane(@live, lane) { @rests(problem, lane) }
+  }
+}
+
+// A stretch's first step, and the size of its shortest run.
+spec data Stretch { first: Int, least_size: Int }
+
+spec fn Batch.loan(self, problem: Problem, lane: Lane) -> Loan {
+  @boards.loan(
+    @open,
+    lane,
+    @stretch.least_size,
+    repeated(problem, @likes.shared_taste),
+    stretch_boards,
+  )
+}
+
+spec fn Batch.begun(self, problem: Problem, lane: Lane) -> Int {
+  @loan(problem, lane).begun(@try_in(lane).rooms)
+}
+
+spec fn Batch.has_open_homes(self, lane: Lane) -> Bool {
+  homes = @homes else return true
+  every step in @stretch.first..@step {
+    slot = cell(homes, step, lane)
+    slot < @open.row_count
+      and @boards.lent.get(slot) is some(home)
+      and home == or_zero(@try_in(lane).homes, step)
+  }
+}
+
+spec fn Batch.is_open(self, problem: Problem, lane: Lane) -> Bool {
+  @open.is_ready(lane, @likes.shared_taste)
+    and @open.floor[lane] == min(@stretch.least_size + @likes.roomy[lane], too_long)
+    and @loan(problem, lane).shows(@try_in(lane).rooms)
+    and @has_homes(lane, @stretch.first)
+    and @has_open_homes(lane)
+}
+
+spec fn Batch.is_in_stretch(self, problem: Problem) -> Bool {
+  @is_set_up(problem)
+    and @boards.has_lent(@open.row_count)
+    and 0 <= @stretch.first <= @step
+    and every lane in 0..lane_count {
+      if has_lane(@live, lane) { @tracks(problem, lane) and @is_open(problem, lane) }
+    }
+}
+
+spec fn Batch.can_place_until(self, problem: Problem, end: Int) -> Bool {
+  @is_in_stretch(problem)
+    and @is_on_course(problem)
+    and @has_aims_from(problem, @step)
+    and @step < end <= problem.runs.size
+    and @stretch.least_size == problem.runs[end - 1].size
+    and every lane in 0..lane_count {
+      if has_lane(@live, lane) { @begun(problem, lane) == 0 }
+    }
+}
+
+// Whether `lanes` are all live, and have no room for their next run.
+spec fn Batch.are_homeless(self, problem: Problem, lanes: Mask) -> Bool {
+  every lane in 0..lane_count {
+    if has_lane(lanes, lane) {
+      has_lane(@live, lane)
+        and @step < problem.runs.size
+        and not @course(problem, lane).has_room(@try_in(lane))
+    }
+  }
+}
+
+spec fn Batch.has_no_snug_fit(self, size: Int) -> Bool {
+  every lane in 0..lane_count {
+    if has_lane(@live, lane) {
+      every room in @open.column(lane) {
+        not (size <= room <= min(size + @likes.tolerance[lane], max_room))
+      }
+    }
+  }
+}
+
+// Whether a lane's fit is the board that the plain packer would choose.
+spec fn Batch.is_plain_fit(self, problem: Problem, fits: Fits, lane: Lane) -> Bool {
+  require @step < problem.runs.size
+
+  (course, rooms) = (@course(problem, lane), @try_in(lane).rooms)
+  if fits.room[lane] == 0 { return not course.has_room(@try_in(lane)) }
+  @open.is_best(fits, course.wish(@step), lane, @likes.shared_taste)
+    and @boards.lent.get(fits.slot[lane]) is some(home)
+    and course.wish(@step).prefers(rooms, home)
+    and rooms[home] == fits.room[lane]
+}
+
+spec fn Batch.tries_after_cuts(self, fits: Fits, size: Int) -> [Try] {
+  range_list(0, lane_count)
+    .map(lane => @try_in(lane).with_run(@boards.lent.get(fits.slot[lane]) else 0, size))
+}
+
+spec fn Batch.tries_after_buying(self, spans: Row) -> [Try] {
+  range_list(0, lane_count).map(lane => if spans[lane] == 0 {
+    @try_in(lane)
+  } else {
+    @try_in(lane).with_board(spans[lane])
+  })
+}
+
+// The lanes that are lost on the way to `self` are those whose boards run out.
+spec fn Batch.only_loses_stuck_lanes(self, problem: Problem, was_live: Mask) -> Bool {
+  every lane in 0..lane_count {
+    if has_lane(was_live, lane) and not has_lane(@live, lane) {
+      plain_packing(problem, @seeds[lane]) is none
+    }
+  }
+}
+
+spec fn Batch.only_loses_hopeless_lanes(
+  self,
+  problem: Problem,
+  was_live: Mask,
+  max_waste: Int,
+) -> Bool {
+  every lane in 0..lane_count {
+    if has_lane(@live, lane) {
+      has_lane(was_live, lane)
+    } else {
+      not has_lane(was_live, lane) or is_hopeless(problem, @seeds[lane], max_waste)
+    }
+  }
+}
+
+proof fn Batch.lane_shows_plain_stage(self, problem: Problem, lane: Lane) {
+  require @rests(problem, lane), @course(problem, lane).passes(@try_in(lane)), @is_set_up(problem)
+  claim if plain_packing(problem, @seeds[lane]) is some(packing) {
+    stage = Stage { problem, packing, step: @step, board_count: @boards.counts[lane] }
+    stage.is_at(problem, @step, @boards.counts[lane])
+      and shows(@boards.spans, @boards.rooms, lane, stage)
+  }
+
+  @course(problem, lane).passes_stages(@try_in(lane), plain_packing(problem, @seeds[lane]))
+  prove every place in 0..@boards.counts[lane] {
+    @boards.spans[place][lane] == @try_in(lane).boards[place]
+      and @boards.rooms[place][lane] == @try_in(lane).rooms[place]
+  }
+}
