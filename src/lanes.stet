@@ -18,6 +18,7 @@ import ./rows {
   Lane, Mask, Row, all_lanes, any_lane, cell, each_lane, has_lane, lane_count, lanes_where, look_up,
   only, row_of,
 }
+import ./soundness { total_bought, total_taken }
 
 // A stretch ends after this many steps, or sooner if a lane has begun this many new boards.
 const stretch_steps = 32
@@ -103,6 +104,10 @@ pub spec fn Batch.is_racing(self, problem: Problem, seeds: Seeds, max_waste: Int
 
 pub spec fn Batch.has_raced(self, problem: Problem, seeds: Seeds, max_waste: Int?) -> Bool {
   @is_racing(problem, seeds, max_waste) and @is_done(problem)
+}
+
+pub spec fn Batch.is_finished(self, problem: Problem) -> Bool {
+  @is_between_stretches(problem) and @is_done(problem)
 }
 
 // Whether the plain packer runs out of boards with this seed, or wastes more than `max_waste`.
@@ -515,15 +520,41 @@ pub data Cost { waste: Int, bought: Int }
 
 // Returns each lane's cost, or none if it ran out of boards or was given up.
 pub fn Batch.costs(self, problem: Problem) -> List<Cost?> {
+  proved require @is_finished(problem)
+  claim result.size == lane_count and every lane, outcome in result {
+    if outcome is some(found) {
+      has_lane(@live, lane) and is_plain_cost(problem, @seeds[lane], found)
+    } else {
+      not has_lane(@live, lane)
+    }
+  }
+
   blade = u16(problem.shop.blade)
   first_new = problem.rack.size
   kept_room = u16(problem.shop.keep + problem.shop.blade)
   taken = used_length(@boards.spans, @boards.rooms, 0, blade, kept_room)
   bought = used_length(@boards.spans, @boards.rooms, first_new, blade, u16.max_value())
+  prove every lane in 0..lane_count {
+    if has_lane(@live, lane) {
+      is_plain_cost(problem, @seeds[lane], Cost {
+        waste: taken[lane] - problem.total_length,
+        bought: bought[lane],
+      })
+    }
+  } by {
+    @lane_ends_as_plain(problem, lane)
+  }
+
   List.filled_by(lane_count, lane => {
     cost = Cost { waste: Int(taken[lane]) - problem.total_length, bought: bought[lane] }
     if @live & only(lane) == 0 { none } else { some(cost) }
   })
+}
+
+pub spec fn is_plain_cost(problem: Problem, seed: Seed, cost: Cost) -> Bool {
+  plain_packing(problem, seed) is some(packing)
+    and cost.waste == packing.waste
+    and cost.bought == total_bought(problem, packing, packing.boards.size)
 }
 
 // Adds up the lengths of the boards that were cut, less the offcuts of those whose room is at least
@@ -535,8 +566,17 @@ simd fn used_length(
   blade: u16,
   kept_room: u16,
 ) -> [u32; lane_count] {
+  proved require boards.size <= u16.max_value()
+  claim every lane in 0..lane_count {
+    result[lane] == used_between(boards, rooms, lane, first, boards.size, blade, kept_room)
+  }
+
   var total = [u32(0); lane_count]
   for place in first..boards.size {
+    invariant every lane in 0..lane_count {
+      total[lane] == used_between(boards, rooms, lane, first, place, blade, kept_room)
+    }
+
     spans = boards[place]
     row = rooms[place]
     for lane in 0..lane_count {
@@ -553,6 +593,14 @@ simd fn used_length(
 }
 
 pub fn Batch.packing(self, problem: Problem, lane: Lane) -> Packing? {
+  proved require @is_finished(problem)
+  claim if has_lane(@live, lane) {
+    result == plain_packing(problem, @seeds[lane])
+  } else {
+    result is none
+  }
+
+  proof if has_lane(@live, lane) { @lane_ends_as_plain(problem, lane) }
   cost = try @costs(problem)[lane]
   homes = @homes else panic("only `pack` notes where the runs go")
   Packing {

@@ -219,3 +219,70 @@ proof fn Batch.lane_shows_plain_stage(self, problem: Problem, lane: Lane) {
       and @boards.rooms[place][lane] == @try_in(lane).rooms[place]
   }
 }
+
+spec fn used_between(
+  spans: [Row],
+  rooms: [Row],
+  lane: Lane,
+  from: Int,
+  until: Int,
+  blade: u16,
+  kept_room: u16,
+) -> Int {
+  decreases max(until - from, 0)
+  claim 0 <= result <= max(until - from, 0) * u16.max_value()
+
+  if until <= from { return 0 }
+  (span, room) = (cell(spans, until - 1, lane), cell(rooms, until - 1, lane))
+  spared = if room >= kept_room { room } else { blade }
+  used_between(spans, rooms, lane, from, until - 1, blade, kept_room)
+    + if room == span { 0 } else { span -% spared }
+}
+
+proof fn rows_add_up(
+  spans: [Row],
+  rooms: [Row],
+  lane: Lane,
+  problem: Problem,
+  packing: Packing,
+  until: Int,
+) {
+  spec blade = u16(problem.shop.blade)
+  spec count = min(until, packing.boards.size)
+
+  require until >= 0, soundness.is_sound(problem, packing)
+  require every place in 0..until {
+    cell(spans, place, lane) == soundness.span_at(packing, place)
+      and cell(rooms, place, lane) == soundness.final_room(problem, packing, place)
+  }
+
+  claim used_between(spans, rooms, lane, 0, until, blade, u16(problem.shop.keep + blade))
+    == total_taken(problem, packing, count)
+  claim used_between(spans, rooms, lane, problem.rack.size, until, blade, u16.max_value())
+    == total_bought(problem, packing, count)
+
+  if until > 0 { rows_add_up(spans, rooms, lane, problem, packing, until - 1) }
+}
+
+proof fn Batch.lane_ends_as_plain(self, problem: Problem, lane: Lane) {
+  spec (spans, rooms, blade) = (@boards.spans, @boards.rooms, u16(problem.shop.blade))
+
+  require @is_finished(problem), has_lane(@live, lane)
+
+  claim plain_packing(problem, @seeds[lane]) is some(packing)
+    and @try_in(lane).is_like(packing)
+    and used_between(spans, rooms, lane, 0, spans.size, blade, u16(problem.shop.keep + blade))
+      == packing.waste + problem.total_length
+    and used_between(spans, rooms, lane, problem.rack.size, spans.size, blade, u16.max_value())
+      == total_bought(problem, packing, packing.boards.size)
+
+  @course(problem, lane).passes_stages(@try_in(lane), plain_packing(problem, @seeds[lane]))
+  prove every place in 0..@boards.counts[lane] {
+    cell(spans, place, lane) == @try_in(lane).boards[place]
+      and cell(rooms, place, lane) == @try_in(lane).rooms[place]
+  }
+
+  if plain_packing(problem, @seeds[lane]) is some(packing) {
+    rows_add_up(spans, rooms, lane, problem, packing, spans.size)
+  }
+}
