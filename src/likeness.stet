@@ -1,5 +1,7 @@
 // Orders seeds so that neighbors have similar preferences. Such seeds fill the same boards at about
 // the same time, so a batch of them has few open boards to scan. The order only affects speed.
+part proofs/likeness
+
 import ./preferences { Preferences, Seed, Taste }
 import ./problem { Problem }
 
@@ -18,19 +20,59 @@ const kind_count =
 // Returns the `count` seeds that begin at `first`, each as its distance from `first`.
 pub fn order(problem: Problem, first: Seed, count: Size) -> List<u16> {
   require count <= max_seeds
+  claim has_each_below(result, count)
 
   var kinds = zeros(count)
   kinds.parallel_chunks(2048, (start, edit chunk) => {
     for at in 0..chunk.size { chunk[at] = kind_of(problem, u32(Int(first) + start + at)) }
   })
 
-  // This is a counting sort.
-  var starts = List.filled(kind_count + 1, u32(0))
-  for kind in kinds { starts[Int(kind) + 1] += 1 }
-  for kind in 0..kind_count { starts[kind + 1] += starts[kind] }
+  sort_by_kind(kinds)
+}
 
-  var distances = zeros(count)
+pub spec fn has_each_below(distances: [u16], count: Int) -> Bool {
+  distances.size == count
+    and (every distance in distances { distance < count })
+    and every wanted in 0..count {
+      any distance in distances { distance == wanted }
+    }
+}
+
+// This is a counting sort.
+fn sort_by_kind(kinds: [u16]) -> List<u16> {
+  claim has_each_below(result, kinds.size)
+
+  var starts = List.filled(kind_count + 1, u32(0))
+  for at, kind in kinds {
+    invariant starts.size == kind_count + 1
+      and every each, start in starts { start == count_equal(kinds[..at], each - 1) }
+
+    starts[Int(kind) + 1] += 1
+  }
+
+  for kind in 0..kind_count {
+    invariant starts.size == kind_count + 1 and every each, start in starts {
+      start == if each <= kind { count_below(kinds, each) } else { count_equal(kinds, each - 1) }
+    }
+
+    starts[kind + 1] += starts[kind]
+  }
+
+  var distances = zeros(kinds.size)
   for distance, kind in kinds {
+    invariant every each, start in starts {
+      start == count_below(kinds, each) + count_equal(kinds[..distance], each)
+    }
+
+    invariant distances.size == kinds.size and every each in distances { each < kinds.size }
+    invariant every done in 0..distance {
+      distances.get(position(kinds, done)) is some(found) and found == done
+    }
+
+    prove every done in 0..distance { position(kinds, done) != position(kinds, distance) } by {
+      positions_differ(kinds, done, distance)
+    }
+
     distances[starts[kind]] = u16(distance)
     starts[kind] += 1
   }

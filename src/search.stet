@@ -1,12 +1,14 @@
 // Tries many seeds, on all cores, and keeps the best.
 import parallel
 import ./lane_preferences { Seeds }
-import ./lanes { Batch, Cutoff }
+import ./lanes { Batch, Cost, Cutoff, is_plain_cost }
 import ./likeness
 import ./outlook { Outlook }
 import ./preferences { Seed }
 import ./problem { Packing, Problem }
+import ./proofs/course { plain_packing }
 import ./rows { lane_count }
+import ./soundness { total_bought }
 
 // There are only 2^32 seeds.
 pub type Tries = Int where 1 <= it <= 4_294_967_296
@@ -31,9 +33,25 @@ const check_lead = 40
 
 // Tries the seeds from 0 to `tries - 1`. Returns none if they all run out of boards.
 pub fn best(problem: Problem, tries: Tries) -> Winner? {
+  // The winner was tried, and the plain packer makes the same packing from its seed.
+  claim if result is some(winner) {
+    winner.seed < tries and plain_packing(problem, winner.seed) == winner.packing
+  }
+
+  // If the plain packer finds a way with any of those seeds, there's a winner that's no worse.
+  claim every seed: Seed {
+    if seed < tries and plain_packing(problem, seed) is some(other) {
+      result is some(winner)
+        and standing(problem, winner.packing, winner.seed) <= standing(problem, other, seed)
+    }
+  }
+
   outlook = Outlook.new(problem)
   var leader: Score? = none, done = 0
   while done < tries {
+    invariant 0 <= done <= tries and is_earned(problem, leader, done)
+    invariant every seed: Seed { seed >= done or is_no_worse(problem, leader, seed) }
+
     count = min(tries - done, (done * round_growth).clamp(first_round, likeness.max_seeds))
     leader = best_of_round(problem, outlook, u32(done), count, leader)
     done += count
@@ -47,6 +65,28 @@ pub fn best(problem: Problem, tries: Tries) -> Winner? {
   Winner { seed: score.seed, packing }
 }
 
+spec fn standing(problem: Problem, packing: Packing, seed: Seed) -> (Int, Int, Int) {
+  (packing.waste, total_bought(problem, packing, packing.boards.size), Int(seed))
+}
+
+// Whether any leader has the true score of a seed that's below `end`.
+spec fn is_earned(problem: Problem, leader: Score?, end: Int) -> Bool {
+  score = leader else return true
+  score.seed < end
+    and is_plain_cost(problem, score.seed, Cost { waste: score.waste, bought: score.bought })
+}
+
+spec fn is_no_worse(problem: Problem, leader: Score?, seed: Seed) -> Bool {
+  packing = plain_packing(problem, seed) else return true
+  leader is some(score)
+    and (score.waste, score.bought, Int(score.seed)) <= standing(problem, packing, seed)
+}
+
+spec fn keeps_up_with(leader: Score?, rival: Score?) -> Bool {
+  other = rival else return true
+  leader is some(score) and score <= other
+}
+
 // Returns the best of `so_far` and the `count` seeds that begin at `first`.
 fn best_of_round(
   problem: Problem,
@@ -55,12 +95,28 @@ fn best_of_round(
   count: Size,
   so_far: Score?,
 ) -> Score? {
-  proved require outlook.is_for(problem)
+  proved require outlook.is_for(problem), is_earned(problem, so_far, first)
+  claim is_earned(problem, result, first + count) and keeps_up_with(result, so_far)
+  claim every seed: Seed {
+    if first <= seed < first + count { is_no_worse(problem, result, seed) }
+  }
 
   distances = likeness.order(problem, first, count)
   shares = distances.chunks(count.ceil_div(parts).round_up(lane_count)).list()
   var leader = so_far
-  for score in parallel.map(shares, share => best_of_part(problem, outlook, first, share, so_far)) {
+  scores = parallel.map(shares, share => best_of_part(problem, outlook, first, share, so_far))
+  prove every share in shares {
+    every distance in share { distance < count }
+  }
+
+  prove every distance in distances {
+    any share in shares { share.has(distance) }
+  }
+
+  for at, score in scores {
+    invariant is_earned(problem, leader, first + count) and keeps_up_with(leader, so_far)
+    invariant every done in 0..at { keeps_up_with(leader, scores[done]) }
+
     keep_better(edit leader, score)
   }
 
@@ -75,14 +131,29 @@ fn best_of_part(
   so_far: Score?,
 ) -> Score? {
   proved require outlook.is_for(problem)
+  claim comes_from(problem, result, so_far, first, distances)
+  claim has_tried(problem, result, first, distances)
 
+  spec var tried = 0
   var batch = Batch.new(problem), leader = so_far, first_check = problem.runs.size / 2
   for group in distances.chunks(lane_count) {
-    invariant batch.suits(problem)
+    invariant batch.suits(problem) and comes_from(problem, leader, so_far, first, distances)
+    invariant 0 <= tried <= distances.size
+      and _rest.remaining() == distances[tried..].chunks(lane_count).remaining()
+    invariant has_tried(problem, leader, first, distances[..tried])
+
+    prove tried + group.size <= distances.size and group == distances[tried..tried + group.size]
+    spec tried += group.size
+    spec before = leader
 
     // The last batch fills any spare lanes with its first seed.
     var seeds: Seeds = [first + group[0]; lane_count]
     for lane, distance in group { seeds[lane] = first + distance }
+    prove every lane, distance in group { seeds[lane] == first + distance }
+    prove every seed in seeds {
+      any distance in distances { seed == first + distance }
+    }
+
     batch.race(problem, outlook, seeds, Cutoff { max_waste: leader?.waste, first_check })
 
     // The next batch has similar seeds, so it will probably be given up at about the same step.
@@ -90,12 +161,35 @@ fn best_of_part(
     first_check = min(due, (first_check + due) / 2)
     if batch.live == 0 { continue }
     for lane, outcome in batch.costs(problem) {
+      invariant comes_from(problem, leader, so_far, first, distances)
+        and keeps_up_with(leader, before)
+      invariant every done in 0..lane { is_no_worse(problem, leader, seeds[done]) }
+
       cost = outcome else continue
       keep_better(edit leader, Score { waste: cost.waste, bought: cost.bought, seed: seeds[lane] })
     }
   }
 
   leader
+}
+
+// Whether the leader is `so_far`, or else a better one of these seeds.
+spec fn comes_from(
+  problem: Problem,
+  leader: Score?,
+  so_far: Score?,
+  first: Seed,
+  distances: [u16],
+) -> Bool {
+  keeps_up_with(leader, so_far)
+    and (leader == so_far
+      or any distance in distances { is_earned(problem, leader, first + distance + 1) })
+}
+
+spec fn has_tried(problem: Problem, leader: Score?, first: Seed, distances: [u16]) -> Bool {
+  every distance in distances {
+    u32.of(first + Int(distance)) is some(seed) and is_no_worse(problem, leader, seed)
+  }
 }
 
 fn keep_better(edit leader: Score?, challenger: Score?) {
