@@ -1,14 +1,15 @@
 // Turns a job and a rack into boards to cut, and the rack as it will be afterward.
 import unicode
 import ./board { Board }
-import ./job { Job, Length, Piece, Shop, Wood }
+import ./job { Job, Length, Piece, Shop, Wood, max_count }
 import ./plain
 import ./preferences { Seed }
 import ./problem { Packing, Problem, Run, is_boundary, is_run, length_in, size_of, times_in }
+import ./proofs/course { plain_packing }
 import ./rack { Rack }
-import ./rules { cuts_each_piece_once, keeps_grain, times_cut, updates_rack, waste_on }
+import ./rules { cuts_each_piece_once, keeps_grain, new_length, times_cut, updates_rack, waste_on }
 import ./search { Tries, Winner }
-import ./soundness { is_sound, load, taken_from, total_taken }
+import ./soundness { is_sound, load, taken_from, total_bought, total_taken }
 
 // Woods don't share boards, so each has a search and a winning seed of its own.
 pub type Method = search(Tries) | replay(List<Seed>)
@@ -50,11 +51,15 @@ pub fn make(take order: Job, old_rack: Rack, method: Method) -> Plan {
     leaves_rack(result.woods, result.shop, old_rack, result.rack)
   }
 
-  // Any seed gives a plan, if there's stock that's long enough for every piece and grain group.
-  claim if method is :replay(seeds)
-      and seeds.size == old order.woods.size
-      and every wood in old order.woods { has_long_stock(wood, old order.shop.blade) } {
-    never fails
+  // The plain packer makes the same plan from each wood's seed. After a search, no other seed that
+  // was tried gives a better one.
+  claim if succeeds {
+    every index, part in result.woods { is_chosen_by(method, index, part, result.shop, old_rack) }
+  }
+
+  // A job gets a plan if there's stock that's long enough for every piece and grain group.
+  claim if every wood in old order.woods { has_long_stock(wood, old order.shop.blade) } {
+    fails == (method is :replay(seeds) and seeds.size != old order.woods.size)
   }
 
   if method is :replay(seeds) and seeds.size != order.woods.size {
@@ -68,18 +73,15 @@ pub fn make(take order: Job, old_rack: Rack, method: Method) -> Plan {
     invariant every at, part in woods {
       part.wood == (old order.woods)[at]
         and every each in part.boards { each.is_cut_with(shop.blade) }
+        and is_chosen_by(method, at, part, shop, old_rack)
     }
 
     on_rack = old_rack.lengths(wood.name)
-    task = Problem.new(shop, wood, on_rack) catch run { fail PlanError.too_long(wood.name, run) }
-
-    winner = match method {
-      :search(tries) => search_and_confirm(task, tries)
-      :replay(seeds) => replay(task, seeds[index])
+    planned = match method {
+      :search(tries) => search_wood(shop, wood, on_rack, tries)
+      :replay(seeds) => replay_wood(shop, wood, on_rack, seeds[index])
     }
 
-    found = winner else fail PlanError.out_of_boards(wood.name)
-    planned = plan_wood(wood, on_rack, task, found)
     new_rack.set_lengths(planned.wood.name, planned.leftovers)
     woods.push(planned)
   }
@@ -108,21 +110,92 @@ spec fn has_long_stock(wood: Wood, blade: Int) -> Bool {
   }
 }
 
-fn replay(task: Problem, seed: Seed) -> Winner? {
-  claim if soundness.has_stock_for_all(task) { result is not none }
-  claim if result is some(winner) { is_sound(task, winner.packing) }
-
-  Winner { seed, packing: try plain.pack(task, seed) }
+spec fn is_chosen_by(
+  method: Method,
+  index: Int,
+  part: WoodPlan,
+  shop: Shop,
+  old_rack: Rack,
+) -> Bool {
+  on_rack = old_rack.under(unicode.name_key(part.wood.name))
+  part.is_replayed(shop, on_rack) and match method {
+    :search(tries) => part.is_best_of(tries, shop, on_rack)
+    :replay(seeds) => seeds.get(index) == part.seed
+  }
 }
 
-// One plain run costs little beside a search, so a seed is never printed until it's known to
-// replay.
-fn search_and_confirm(task: Problem, tries: Tries) -> Winner? {
-  claim if result is some(found) { is_sound(task, found.packing) }
+spec fn WoodPlan.is_replayed(self, shop: Shop, on_rack: [Length]) -> Bool {
+  replayed(shop, @wood, on_rack, @seed) == self
+}
 
-  winner = try search.best(task, tries)
-  if replay(task, winner.seed) != winner { panic("the vector and plain packers disagree") }
-  winner
+spec fn WoodPlan.is_best_of(self, tries: Int, shop: Shop, on_rack: [Length]) -> Bool {
+  @seed < tries and every seed: Seed {
+    if seed < tries and replayed(shop, @wood, on_rack, seed) is some(other) {
+      @standing(shop) <= other.standing(shop)
+    }
+  }
+}
+
+// The least waste wins, then the least new wood, and then the lowest seed.
+spec fn WoodPlan.standing(self, shop: Shop) -> (Int, Int, Int) {
+  (@boards.sum(each => waste_on(each, shop)), new_length(@boards), Int(@seed))
+}
+
+// The plan that `--seed` gives for one wood.
+spec fn replayed(shop: Shop, wood: Wood, on_rack: [Length], seed: Seed) -> WoodPlan? {
+  if not wood.is_valid() or on_rack.size > max_count { return none }
+  replay_or_none(shop, wood, on_rack, seed)
+}
+
+// Claims go through this, since a proof only sees into code that builds lists if it's known to
+// return, as it is here whenever the result isn't none.
+fn replay_or_none(shop: Shop, wood: Wood, on_rack: [Length], seed: Seed) -> WoodPlan? {
+  proved require wood.is_valid(), on_rack.size <= max_count
+
+  replay_wood(shop, wood, on_rack, seed) catch _ { return none }
+}
+
+fn replay_wood(shop: Shop, take wood: Wood, on_rack: [Length], seed: Seed) -> WoodPlan {
+  proved require wood.is_valid(), on_rack.size <= max_count
+
+  task = task_for(shop, wood, on_rack)
+  packing = plain.pack(task, seed) else fail PlanError.out_of_boards(wood.name)
+  plan_wood(wood, on_rack, task, Winner { seed, packing })
+}
+
+fn search_wood(shop: Shop, take wood: Wood, on_rack: [Length], tries: Tries) -> WoodPlan {
+  proved require wood.is_valid(), on_rack.size <= max_count
+  claim if succeeds {
+    result.is_replayed(shop, on_rack) and result.is_best_of(tries, shop, on_rack)
+  }
+
+  // It only refuses a wood if every seed does.
+  claim if fails {
+    every seed: Seed {
+      seed >= tries or replayed(shop, old wood, on_rack, seed) is none
+    }
+  }
+
+  claim if has_long_stock(old wood, shop.blade) { never fails }
+
+  task = task_for(shop, wood, on_rack)
+  prove every seed: Seed { plain_packing(task, seed) == plain.pack(task, seed) }
+  prove if has_long_stock(wood, shop.blade) { plain_packing(task, 0) is not none }
+  winner = search.best(task, tries) else fail PlanError.out_of_boards(wood.name)
+
+  // The proofs rule this out for the source. One plain run also checks the built vector code, and
+  // costs little beside a search.
+  if plain.pack(task, winner.seed) != winner.packing {
+    panic("the vector and plain packers disagree")
+  }
+
+  plan_wood(wood, on_rack, task, winner)
+}
+
+fn task_for(shop: Shop, wood: Wood, on_rack: [Length]) -> Problem {
+  proved require wood.is_valid(), on_rack.size <= max_count
+
+  Problem.new(shop, wood, on_rack) catch run { fail PlanError.too_long(wood.name, run) }
 }
 
 fn plan_wood(take wood: Wood, on_rack: [Length], task: Problem, winner: Winner) -> WoodPlan {
@@ -132,6 +205,7 @@ fn plan_wood(take wood: Wood, on_rack: [Length], task: Problem, winner: Winner) 
   claim every each in result.boards { each.is_cut_with(task.shop.blade) }
   claim updates_rack(result.boards, task.shop, on_rack, result.leftovers)
   claim result.boards.sum(each => waste_on(each, task.shop)) == winner.packing.waste
+  claim new_length(result.boards) == total_bought(task, winner.packing, winner.packing.boards.size)
 
   packing = winner.packing
   runs_by_board = group_runs(task, packing)
@@ -147,6 +221,7 @@ fn plan_wood(take wood: Wood, on_rack: [Length], task: Problem, winner: Winner) 
     }
 
     invariant updates_rack(boards, task.shop, on_rack[..min(place, on_rack.size)], leftovers)
+    invariant new_length(boards) == total_bought(task, packing, place)
     invariant boards.sum(each => waste_on(each, task.shop))
       == total_taken(task, packing, place)
         - runs_by_board[..place].sum(each => length_in(each, task.shop.blade))

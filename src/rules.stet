@@ -39,3 +39,7 @@ pub spec fn updates_rack(boards: [Board], shop: Shop, before: [Length], after: [
 pub spec fn waste_on(subject: Board, shop: Shop) -> Int {
   subject.cuts.sum(cut => cut.kerf) + if subject.offcut < shop.keep { subject.offcut } else { 0 }
 }
+
+pub spec fn new_length(boards: [Board]) -> Int {
+  boards.sum(each => if each.source is :new { Int(each.length) } else { 0 })
+}
