@@ -6,8 +6,7 @@ part proofs/lending
 
 import ./open_boards { OpenBoards, max_rows, too_long }
 import ./preferences { Taste }
-import ./problem { Span }
-import ./proofs/course { max_room }
+import ./problem { Span, max_room }
 import ./proofs/loan { Loan, count_equal, is_repeat, or_zero, with_any }
 import ./rows {
   Block, Lane, Row, any_reaches, block_at, block_size, cell, column, empty_block, hidden,
@@ -38,6 +37,7 @@ pub fn BoardsInHand.new(expected_rows: Size) -> BoardsInHand {
 // Gives every lane just the rack.
 pub simd fn BoardsInHand.start_with(edit self, rack: [Span]) {
   proved require rack.size <= max_rows
+  claim never panics
   claim @is_padded() and @spans.size == rack.size
   claim every lane in 0..lane_count {
     @is_tidy(lane) and @spans_of(lane) == @rooms_of(lane) == rack.map(span => Int(span))
@@ -59,6 +59,8 @@ pub simd fn BoardsInHand.start_with(edit self, rack: [Span]) {
 
 // Gives each lane whose span isn't 0 a board at `place`.
 pub inline fn BoardsInHand.add(edit self, place: Size, spans: Row) {
+  proved require @is_padded(), place <= @spans.size
+  claim never panics
   claim @spans.size == max(old @spans.size, place + 1) and (old @lent).is_prefix_of(@lent)
   claim if (old self).is_padded() { @is_padded() and @rooms[..place] == (old @rooms)[..place] }
   claim every lane in 0..lane_count {
@@ -103,7 +105,10 @@ pub simd fn BoardsInHand.lend(
   shown: u16,
   edit open: OpenBoards,
 ) {
+  proved require @can_lend(least_room)
   require repeated.size <= max_repeated
+  claim never panics
+  claim open.row_count + block_size <= open.rooms.size
   claim identical(self, BoardsInHand { ..old self, lent: @lent }) and @lent.size == old @lent.size
   claim if @can_lend(least_room) { @has_lent(open.row_count) }
   claim every lane in 0..lane_count {
@@ -193,6 +198,8 @@ inline fn hide_repeats(edit block: Block, span: u16, shown: u16, edit count: Row
 }
 
 pub simd fn BoardsInHand.take_back(edit self, open: OpenBoards) {
+  proved require @is_padded(), @has_lent(open.row_count), open.row_count <= open.rooms.size
+  claim never panics
   claim identical(self, BoardsInHand { ..old self, rooms: @rooms })
   claim if (old self).is_padded() { @is_padded() }
   claim every lane in 0..lane_count { @has_taken_back(old self, open, lane) }

@@ -44,6 +44,7 @@ pub spec fn LanePreferences.is_for(self, problem: Problem) -> Bool {
 pub fn LanePreferences.blank() -> LanePreferences { LanePreferences {} }
 
 pub fn LanePreferences.new(problem: Problem, seeds: Seeds) -> LanePreferences {
+  claim never panics
   claim result.is_for(problem)
   claim every lane in 0..lane_count { result.courses.get(lane) == course_of(problem, seeds[lane]) }
 
@@ -74,6 +75,8 @@ pub fn LanePreferences.new(problem: Problem, seeds: Seeds) -> LanePreferences {
 
 // Fills `aims` for the steps from `first` on.
 pub fn LanePreferences.fill_aims(self, problem: Problem, first: Size, edit aims: [Row]) {
+  proved require @is_for(problem), first + aims.size <= problem.runs.size
+  claim never panics
   claim if @is_for(problem) and first + aims.size <= problem.runs.size {
     every at, row in aims {
       every lane in 0..lane_count { row[lane] == @courses[lane].aim(first + at) }
@@ -124,6 +127,8 @@ pub inline fn LanePreferences.mixers(self, step: Size) -> Row {
 // Returns the stock that each lane would buy as board number `place`, or none if no stock can hold
 // a run of `size`.
 pub inline fn LanePreferences.new_boards(self, problem: Problem, place: Size, size: Span) -> Row? {
+  proved require @is_for(problem)
+  claim never panics
   claim (result is not none) == any span in problem.stock { span >= size }
   claim if @is_for(problem) and result is some(row) {
     every lane in 0..lane_count {

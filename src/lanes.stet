@@ -10,8 +10,8 @@ import ./lane_preferences { LanePreferences, Seeds }
 import ./open_boards { Fits, OpenBoards, Wishes, too_long }
 import ./outlook { Outlook, shows }
 import ./preferences { Seed, Taste }
-import ./problem { Packing, Problem, Span }
-import ./proofs/course { Course, Try, course_of, first_try, max_room, most_boards, plain_packing }
+import ./problem { Packing, Problem, Span, max_room }
+import ./proofs/course { Course, Try, course_of, first_try, most_boards, plain_packing }
 import ./proofs/loan { Loan, is_among, or_zero }
 import ./proofs/stage { Stage }
 import ./rows {
@@ -60,13 +60,17 @@ pub fn Batch.new(problem: Problem) -> Batch {
 
 // Follows every seed to the end, and notes where each run goes.
 pub fn pack(problem: Problem, seeds: Seeds) -> Batch {
+  claim never panics
+  claim terminates
+  claim result.notes_homes()
   claim result.has_raced(problem, seeds, none)
 
   var batch = Batch.new(problem)
   batch.homes = List.filled(problem.runs.size, [u16(0); lane_count])
   batch.start(problem, seeds)
   while not batch.is_done(problem) {
-    invariant batch.is_racing(problem, seeds, none)
+    invariant batch.is_racing(problem, seeds, none) and batch.notes_homes()
+    decreases batch.work_left(problem)
 
     batch.advance(problem)
   }
@@ -80,11 +84,14 @@ pub data Cutoff { max_waste: Int?, first_check: Int }
 
 pub fn Batch.race(edit self, problem: Problem, outlook: Outlook, seeds: Seeds, cutoff: Cutoff) {
   proved require outlook.is_for(problem), @suits(problem)
+  claim never panics
+  claim terminates
   claim @has_raced(problem, seeds, cutoff.max_waste)
 
   @start(problem, seeds)
   while not @is_done(problem) {
     invariant @is_racing(problem, seeds, cutoff.max_waste)
+    decreases @work_left(problem)
 
     @advance(problem)
     max_waste = cutoff.max_waste else continue
@@ -118,6 +125,7 @@ pub spec fn is_hopeless(problem: Problem, seed: Seed, max_waste: Int?) -> Bool {
 
 fn Batch.start(edit self, problem: Problem, seeds: Seeds) {
   proved require @suits(problem)
+  claim never panics
   claim @is_racing(problem, seeds, none)
 
   @seeds = proof_only(seeds)
@@ -148,9 +156,14 @@ fn Batch.start(edit self, problem: Problem, seeds: Seeds) {
 fn Batch.is_done(self, problem: Problem) -> Bool { @step == problem.runs.size or @live == 0 }
 
 fn Batch.advance(edit self, problem: Problem) {
+  proved require @live != 0
   proved require @is_between_stretches(problem),
     @has_aims_from(problem, @step),
     @step < problem.runs.size
+  claim never panics
+  claim terminates
+  claim @work_left(problem) < (old self).work_left(problem)
+    and @notes_homes() == (old self).notes_homes()
   claim @is_between_stretches(problem) and @has_aims_from(problem, @step)
   claim @only_loses_stuck_lanes(problem, old @live)
 
@@ -163,11 +176,13 @@ fn Batch.advance(edit self, problem: Problem) {
   homeless = @place_stretch(problem, end)
   @close_stretch(proof_only(problem), first)
   @aims.remove_range(0, @step - first)
+  prove homeless == 0 or has_lane(homeless, homeless.trailing_zeros())
   if homeless != 0 { @buy(problem, homeless) }
 }
 
 fn Batch.drop_losers(edit self, problem: Problem, outlook: Outlook, max_waste: Int) {
   proved require outlook.is_for(problem), @is_between_stretches(problem)
+  claim never panics
   claim @only_loses_hopeless_lanes(problem, old @live, max_waste)
 
   stubs = outlook.count_stubs(@boards.spans, @boards.rooms)
@@ -189,6 +204,7 @@ inline fn repeated(problem: Problem, taste: Taste) -> [Span] {
 // Opens the boards that runs of `size` or more could go on.
 simd fn Batch.open_for(edit self, problem: Problem, size: Span) {
   proved require @is_between_stretches(problem)
+  claim never panics
   claim @is_in_stretch(problem) and @stretch == Stretch { first: @step, least_size: size }
   claim every lane in 0..lane_count {
     if has_lane(@live, lane) { @begun(problem, lane) == 0 }
@@ -203,6 +219,8 @@ simd fn Batch.open_for(edit self, problem: Problem, size: Span) {
 
 fn Batch.close_stretch(edit self, problem: ProofOnly<Problem>, first: Size) {
   proved require @is_in_stretch(problem), @is_on_course(problem), first == @stretch.first
+  claim never panics
+  claim @notes_homes() == (old self).notes_homes()
   claim @is_between_stretches(problem)
 
   if edit @homes is some(homes) { look_up(@boards.lent, edit homes[first..@step]) }
@@ -223,6 +241,10 @@ fn Batch.close_stretch(edit self, problem: ProofOnly<Problem>, first: Size) {
 // that step, and returns them.
 simd fn Batch.place_stretch(edit self, problem: Problem, end: Size) -> Mask {
   proved require @can_place_until(problem, end)
+  claim never panics
+  claim @has_moved_on(problem, old self, result)
+    and @step <= end
+    and @notes_homes() == (old self).notes_homes()
   claim @is_in_stretch(problem) and @is_on_course(problem) and @are_homeless(problem, result)
 
   match @likes.shared_taste {
@@ -234,12 +256,18 @@ simd fn Batch.place_stretch(edit self, problem: Problem, end: Size) -> Mask {
 
 inline fn Batch.place_runs(edit self, problem: Problem, end: Size, taste: Taste) -> Mask {
   proved require @can_place_until(problem, end), taste == @likes.shared_taste
+  claim never panics
+  claim @has_moved_on(problem, old self, result)
+    and @step <= end
+    and @notes_homes() == (old self).notes_homes()
   claim @is_in_stretch(problem) and @is_on_course(problem) and @are_homeless(problem, result)
 
   var begun: Row = [0; lane_count]
   var never_snug: u16 = 0  // a size for which no lane has a snug fit
   first = @step
+  prove has_lane(@live, @live.trailing_zeros())
   for step in first..end {
+    invariant @notes_homes() == (old self).notes_homes() and (step > first or @tries == old @tries)
     invariant @step == step and @is_in_stretch(problem) and @is_on_course(problem)
     invariant every lane in 0..lane_count {
       if has_lane(@live, lane) { @begun(problem, lane) <= begun[lane] < stretch_boards }
@@ -288,17 +316,18 @@ inline fn Batch.choose_fits(
   taste: Taste,
   may_be_snug: Bool,
 ) -> Fits {
+  proved require every lane in 0..lane_count { aim[lane] == @course(problem, lane).aim(step) }
   proved require @is_in_stretch(problem),
     step == @step < problem.runs.size,
     taste == @likes.shared_taste
   proved require problem.runs[step].size >= @stretch.least_size,
     may_be_snug or @has_no_snug_fit(problem.runs[step].size)
   proved require every lane in 0..lane_count {
-    if has_lane(@live, lane) {
-      aim[lane] == @course(problem, lane).aim(step) and @begun(problem, lane) < stretch_boards
-    }
+    if has_lane(@live, lane) { @begun(problem, lane) < stretch_boards }
   }
 
+  claim never panics
+  claim @open.has_slots(result.slot)
   claim @is_in_stretch(problem)
   claim every lane in 0..lane_count {
     if has_lane(@live, lane) {
@@ -351,6 +380,9 @@ inline fn Batch.cut_fits(
     }
   }
 
+  proved require @open.has_slots(fits.slot), @open.row_count > 0
+  claim never panics
+  claim @notes_homes() == (old self).notes_homes()
   claim @step == step + 1 and @is_in_stretch(problem) and @is_due_to_buy_ahead(problem)
   claim every lane in 0..lane_count {
     if has_lane(@live, lane) {
@@ -406,11 +438,13 @@ inline fn count_begun(edit begun: Row, rooms: Row, spans: [Span]) {
 // The lanes that are still short of wood have bought a board at every step that had stock for it.
 // So they have the most boards, and the next one begins a row. Returns whether one is a snug fit.
 simd fn Batch.buy_ahead(edit self, problem: Problem, step: Size) -> Bool {
+  proved require @open.is_listed(), @open.row_count <= @boards.spans.size
   proved require @is_set_up(problem), @is_due_to_buy_ahead(problem), step == @step
   proved require every lane in 0..lane_count {
     if has_lane(@live, lane) { @tracks(problem, lane) }
   }
 
+  claim never panics
   claim @is_set_up(problem) and @is_on_course(problem)
   claim every lane in 0..lane_count {
     if has_lane(@live, lane) and (old self).rests(problem, lane) { @rests(problem, lane) }
@@ -471,11 +505,19 @@ simd fn Batch.buy_ahead(edit self, problem: Problem, step: Size) -> Bool {
 // Gives each of `lanes` a new board that can hold the next run.
 simd fn Batch.buy(edit self, problem: Problem, lanes: Mask) {
   proved require @is_between_stretches(problem), @are_homeless(problem, lanes)
+  claim never panics
+  claim terminates
+  claim if (old self).all_have_room_but(problem, lanes) { @all_have_room_but(problem, 0) }
   claim @is_between_stretches(problem) and @only_loses_stuck_lanes(problem, old @live)
 
   var waiting = lanes
   while waiting != 0 {
     invariant @is_between_stretches(problem) and @are_homeless(problem, waiting)
+    invariant if (old self).all_have_room_but(problem, lanes) {
+      @all_have_room_but(problem, waiting)
+    }
+
+    decreases waiting
 
     prove has_lane(waiting, waiting.trailing_zeros())
     place = @boards.counts[waiting.trailing_zeros()]
@@ -489,6 +531,7 @@ simd fn Batch.buy(edit self, problem: Problem, lanes: Mask) {
     prove every lane in 0..lane_count {
       if has_lane(buyers, lane) {
         @course(problem, lane).passes(@tries_after_buying(spans)[lane])
+          and @course(problem, lane).has_room(@tries_after_buying(spans)[lane])
           and place < most_boards(problem, @step + 1)
       } else {
         spans[lane] == 0
@@ -521,6 +564,7 @@ pub data Cost { waste: Int, bought: Int }
 // Returns each lane's cost, or none if it ran out of boards or was given up.
 pub fn Batch.costs(self, problem: Problem) -> List<Cost?> {
   proved require @is_finished(problem)
+  claim never panics
   claim result.size == lane_count and every lane, outcome in result {
     if outcome is some(found) {
       has_lane(@live, lane) and is_plain_cost(problem, @seeds[lane], found)
@@ -593,7 +637,9 @@ simd fn used_length(
 }
 
 pub fn Batch.packing(self, problem: Problem, lane: Lane) -> Packing? {
+  proved require @notes_homes()
   proved require @is_finished(problem)
+  claim never panics
   claim if has_lane(@live, lane) {
     result == plain_packing(problem, @seeds[lane])
   } else {

@@ -19,7 +19,9 @@ const kind_count =
 
 // Returns the `count` seeds that begin at `first`, each as its distance from `first`.
 pub fn order(problem: Problem, first: Seed, count: Size) -> List<u16> {
+  proved require Int(first) + count <= 0x1_0000_0000
   require count <= max_seeds
+  claim never panics
   claim has_each_below(result, count)
 
   var kinds = zeros(count)
@@ -40,6 +42,8 @@ pub spec fn has_each_below(distances: [u16], count: Int) -> Bool {
 
 // This is a counting sort.
 fn sort_by_kind(kinds: [u16]) -> List<u16> {
+  proved require kinds.size <= max_seeds, every kind in kinds { kind < kind_count }
+  claim never panics
   claim has_each_below(result, kinds.size)
 
   var starts = List.filled(kind_count + 1, u32(0))
@@ -73,6 +77,7 @@ fn sort_by_kind(kinds: [u16]) -> List<u16> {
       positions_differ(kinds, done, distance)
     }
 
+    proof position_is_inside(kinds, distance)
     distances[starts[kind]] = u16(distance)
     starts[kind] += 1
   }

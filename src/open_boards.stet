@@ -7,8 +7,8 @@ part proofs/blocks, proofs/scan, proofs/ties
 
 import ./job
 import ./preferences { Taste, tolerance_limit }
-import ./problem { Span }
-import ./proofs/course { Wish, max_room }
+import ./problem { Span, max_room }
+import ./proofs/course { Wish }
 import ./rows {
   Block, Lane, Mask, Row, any_reaches, block_at, block_size, cell, column, empty_block, has_lane,
   is_block, is_most, lane_count, lanes_where, most_of, reaches, row_of,
@@ -70,6 +70,9 @@ pub inline fn OpenBoards.refill(edit self, row_limit: Size, fill: fn(edit [Row])
 
 // Rooms only shrink, so a block with none of `floor` or more will never have a roomy fit.
 pub simd fn OpenBoards.list_blocks(edit self, floor: Row, taste: Taste) {
+  proved require @row_count <= max_rows, @row_count + block_size <= @rooms.size
+  claim never panics
+  claim @is_listed()
   claim @rooms == old @rooms and @row_count == old @row_count and @floor == floor
   claim every lane in 0..lane_count {
     if @row_count <= max_rows and (old self).is_filled(lane, taste) { @is_ready(lane, taste) }
@@ -98,6 +101,9 @@ pub simd fn OpenBoards.list_blocks(edit self, floor: Row, taste: Taste) {
 }
 
 pub inline fn OpenBoards.push(edit self, rooms: Row, taste: Taste) {
+  proved require @is_listed(), @row_count < max_rows
+  claim never panics
+  claim @is_listed()
   claim @row_count == old @row_count + 1 and @floor == old @floor
   claim every lane in 0..lane_count {
     if (old self).is_ready(lane, taste) and rooms[lane] <= max_room and @row_count <= max_rows {
@@ -164,6 +170,9 @@ pub inline fn OpenBoards.choose(
   live: Mask,
   may_be_snug: Bool,
 ) -> Fits {
+  proved require @is_listed(), every lane in 0..lane_count { can_serve(taste, wishes.of(lane)) }
+  claim never panics
+  claim @is_listed() and @has_slots(result.slot)
   claim @rooms == old @rooms and @row_count == old @row_count and @floor == old @floor
   claim every lane in 0..lane_count {
     if (old self).can_choose(wishes, taste, live, may_be_snug, lane) {
@@ -201,6 +210,11 @@ pub inline fn OpenBoards.choose(
     prove scales.is_for(lane, wishes.of(lane))
     prove choices[lane].is_made_right()
     @choice_wants_winners(choices[lane])
+  }
+
+  prove every lane in 0..lane_count { not wanted.has(lane, 0, taste) } by {
+    prove choices[lane].is_made_right()
+    choices[lane].never_wants_no_room()
   }
 
   fits = @first_wanted(limits, wanted, taste)
@@ -275,6 +289,8 @@ inline fn Scales.new(wishes: Wishes) -> Scales {
 
 // Notes each block's least ranks, and returns the least of all.
 inline fn OpenBoards.scan(edit self, scales: Scales, taste: Taste, with_tightest: Bool) -> Ranks {
+  proved require @is_listed()
+  claim never panics
   claim @is_rescan_of(old self, taste) and (with_tightest or result.tightest == no_rank)
   claim every lane in 0..lane_count {
     if (old self).can_scan(scales, taste, lane) {
@@ -331,7 +347,9 @@ inline fn OpenBoards.scan(edit self, scales: Scales, taste: Taste, with_tightest
 }
 
 inline fn OpenBoards.scan_tightest(edit self, scales: Scales, taste: Taste, edit best: Ranks) {
+  proved require @is_listed()
   proved require best.tightest == no_rank
+  claim never panics
   claim @is_rescan_of(old self, taste) and @keeps_other_kinds(old self, best, old best)
   claim every lane in 0..lane_count { @is_scanned(:tightest, scales, taste, best, lane) }
 
@@ -432,7 +450,7 @@ inline fn roomy_ties(best: Row, scales: Scales, taste: Taste) -> Ties {
 inline fn fullest_ties(past: Row, scales: Scales) -> Ties {
   limit = row_of(lane => {
     rest = past[lane] +% scales.floor[lane] -% scales.size[lane]
-    if past[lane] < too_long { past[lane] +% (~rest & 3) +% 1 } else { 0 }
+    if past[lane] <= max_room { past[lane] +% (~rest & 3) +% 1 } else { 0 }
   })
 
   Ties { base: scales.floor, limit }
@@ -480,6 +498,9 @@ inline fn least_mixed(block: Block, scales: Scales) -> Row {
 }
 
 inline fn OpenBoards.first_wanted(self, limits: Ranks, wanted: Ties, taste: Taste) -> Fits {
+  proved require @is_listed(), every lane in 0..lane_count { not wanted.has(lane, 0, taste) }
+  claim never panics
+  claim @has_slots(result.slot)
   claim every lane in 0..lane_count {
     if @winners_are_wanted(limits, wanted, taste, lane) {
       @is_first_wanted(result, wanted, taste, lane)
@@ -579,6 +600,9 @@ inline fn rivals(chosen: Block, slots: Row) -> Row {
 
 // Leaves `rests` of room on the boards that `choose` found.
 pub inline fn OpenBoards.cut(edit self, fits: Fits, rests: Row, taste: Taste) {
+  proved require @is_listed(), @has_slots(fits.slot), @row_count > 0
+  claim never panics
+  claim @is_listed()
   claim @row_count == old @row_count and @floor == old @floor
   claim every lane in 0..lane_count {
     if (old self).is_ready(lane, taste)

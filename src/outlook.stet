@@ -44,6 +44,7 @@ pub spec fn Outlook.is_for(self, problem: Problem) -> Bool {
 spec fn Outlook.single_end(self) -> Int { @bands.get(@single_bands - 1)?.end else 0 }
 
 pub fn Outlook.new(problem: Problem) -> Outlook {
+  claim never panics
   claim result.is_for(problem)
 
   var sizes_left = List.filled(problem.runs.size + 1, u32(0))
@@ -133,6 +134,7 @@ spec fn total_below(spans: [Row], rooms: [Row], lane: Lane, end: Int, count: Int
 
 pub simd fn Outlook.count_stubs(self, spans: [Row], rooms: [Row]) -> Stubs {
   require spans.size <= rooms.size
+  claim never panics
   claim result.spans == spans and result.rooms == rooms and @has_counted(result)
 
   var ends: [Row; band_count] = [[0; lane_count]; band_count], counts = ends, totals = ends
@@ -193,7 +195,10 @@ pub fn Outlook.least_waste(
   step: Size,
   board_count: Size,
 ) -> Int {
+  proved require step <= problem.runs.size, stubs.spans.size <= u16.max_value()
   proved require @is_for(problem), @has_counted(stubs)
+
+  claim never panics
 
   // No way of finishing the lane's packing wastes less, whatever it buys and wherever runs go.
   claim every stage: Stage {

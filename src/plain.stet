@@ -2,8 +2,8 @@
 // is.
 import ./job { max_count }
 import ./preferences { Preferences, Seed }
-import ./problem { Packing, Problem, Span }
-import ./proofs/course { Course, Try, Wish, course_of, max_room, ranks_per_kind }
+import ./problem { Packing, Problem, Span, max_room }
+import ./proofs/course { Course, Try, Wish, course_of, ranks_per_kind }
 import ./soundness { are_available, has_stock_for_all, is_sound, load, taken_from }
 
 // How good a board is for a run, from best to worst.

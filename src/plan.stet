@@ -36,6 +36,9 @@ pub type PlanError =
 pub fn make(take order: Job, old_rack: Rack, method: Method) -> Plan {
   proved require order.is_valid(), old_rack.is_within_limit()
 
+  claim never panics
+  claim terminates
+
   // Every wood gets a plan, for the job's blade. WoodPlan's own claims say what's in one.
   claim if succeeds {
     result.shop == old order.shop
@@ -165,6 +168,7 @@ fn replay_wood(shop: Shop, take wood: Wood, on_rack: [Length], seed: Seed) -> Wo
 
 fn search_wood(shop: Shop, take wood: Wood, on_rack: [Length], tries: Tries) -> WoodPlan {
   proved require wood.is_valid(), on_rack.size <= max_count
+  claim never panics
   claim if succeeds {
     result.is_replayed(shop, on_rack) and result.is_best_of(tries, shop, on_rack)
   }

@@ -7,8 +7,10 @@
 // piece and of every board, and then pieces fit exactly if their sizes add up to at most its size.
 import ./job { Blade, Length, Piece, Shop, Wood, are_matched, max_blade, max_count, max_length }
 
+pub const max_room = max_length + max_blade
+
 // A length with one blade added.
-pub type Span = u16 where 1 <= it <= max_length + max_blade
+pub type Span = u16 where 1 <= it <= max_room
 
 // The run's pieces are `first..end` in the wood's list.
 pub data Run { first: Size, end: Size, size: Span }

@@ -51,6 +51,11 @@ pub inline fn each_lane(lanes: Mask, visit: fn(Lane)) {
 
 // Replaces each index in `rows` with its entry.
 pub fn look_up(entries: [u16], edit rows: [Row]) {
+  proved require every row in rows {
+    every lane in 0..lane_count { row[lane] < entries.size }
+  }
+
+  claim never panics
   claim every at, row in rows {
     every lane in 0..lane_count { entries.get((old rows)[at][lane]) == row[lane] }
   }

@@ -33,6 +33,9 @@ const check_lead = 40
 
 // Tries the seeds from 0 to `tries - 1`. Returns none if they all run out of boards.
 pub fn best(problem: Problem, tries: Tries) -> Winner? {
+  claim never panics
+  claim terminates
+
   // The winner was tried, and the plain packer makes the same packing from its seed.
   claim if result is some(winner) {
     winner.seed < tries and plain_packing(problem, winner.seed) == winner.packing
@@ -95,7 +98,9 @@ fn best_of_round(
   count: Size,
   so_far: Score?,
 ) -> Score? {
+  proved require 0 < count <= likeness.max_seeds, Int(first) + count <= 0x1_0000_0000
   proved require outlook.is_for(problem), is_earned(problem, so_far, first)
+  claim never panics
   claim is_earned(problem, result, first + count) and keeps_up_with(result, so_far)
   claim every seed: Seed {
     if first <= seed < first + count { is_no_worse(problem, result, seed) }
@@ -130,7 +135,9 @@ fn best_of_part(
   distances: [u16],
   so_far: Score?,
 ) -> Score? {
+  proved require every distance in distances { Int(first) + distance <= u32.max_value() }
   proved require outlook.is_for(problem)
+  claim never panics
   claim comes_from(problem, result, so_far, first, distances)
   claim has_tried(problem, result, first, distances)
 

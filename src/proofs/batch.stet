@@ -23,6 +23,8 @@ pub spec fn Batch.suits(self, problem: Problem) -> Bool {
   homes.size == problem.runs.size
 }
 
+pub spec fn Batch.notes_homes(self) -> Bool { @homes is not none }
+
 spec fn Batch.has_aims_from(self, problem: Problem, first: Int) -> Bool {
   first + @aims.size <= problem.runs.size and every at, row in @aims {
     every lane in 0..lane_count { row[lane] == @course(problem, lane).aim(first + at) }
@@ -115,9 +117,18 @@ spec fn Batch.is_open(self, problem: Problem, lane: Lane) -> Bool {
     and @has_open_homes(lane)
 }
 
+spec fn Batch.has_noted_slots(self) -> Bool {
+  homes = @homes else return true
+  every step, slots in homes {
+    if @stretch.first <= step < @step { @open.row_count > 0 and @open.has_slots(slots) }
+  }
+}
+
 spec fn Batch.is_in_stretch(self, problem: Problem) -> Bool {
   @is_set_up(problem)
     and @boards.has_lent(@open.row_count)
+    and @open.is_listed()
+    and @has_noted_slots()
     and 0 <= @stretch.first <= @step
     and every lane in 0..lane_count {
       if has_lane(@live, lane) { @tracks(problem, lane) and @is_open(problem, lane) }
@@ -128,7 +139,8 @@ spec fn Batch.can_place_until(self, problem: Problem, end: Int) -> Bool {
   @is_in_stretch(problem)
     and @is_on_course(problem)
     and @has_aims_from(problem, @step)
-    and @step < end <= problem.runs.size
+    and @live != 0
+    and @step < end <= min(problem.runs.size, @step + @aims.size)
     and @stretch.least_size == problem.runs[end - 1].size
     and every lane in 0..lane_count {
       if has_lane(@live, lane) { @begun(problem, lane) == 0 }
@@ -144,6 +156,27 @@ spec fn Batch.are_homeless(self, problem: Problem, lanes: Mask) -> Bool {
         and not @course(problem, lane).has_room(@try_in(lane))
     }
   }
+}
+
+spec fn Batch.all_have_room_but(self, problem: Problem, homeless: Mask) -> Bool {
+  every lane in 0..lane_count {
+    if has_lane(@live, lane) {
+      has_lane(homeless, lane) or @course(problem, lane).has_room(@try_in(lane))
+    }
+  }
+}
+
+// A stretch places a run, or else finds all the lanes that need a board for it.
+spec fn Batch.has_moved_on(self, problem: Problem, before: Batch, homeless: Mask) -> Bool {
+  @step > before.step
+    or (@step == before.step
+      and @tries == before.tries
+      and homeless != 0
+      and @all_have_room_but(problem, homeless))
+}
+
+spec fn Batch.work_left(self, problem: Problem) -> Int {
+  2 * max(problem.runs.size - @step, 0) + Int(not @all_have_room_but(problem, 0))
 }
 
 spec fn Batch.has_no_snug_fit(self, size: Int) -> Bool {

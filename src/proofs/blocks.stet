@@ -153,6 +153,11 @@ proof fn block_least_stays(ranking: Ranking, before: [Row], after: [Row], lane: 
   claim block_least(ranking, after, lane, number) == block_least(ranking, before, lane, number)
 }
 
+// Even a lane that isn't live has a slot in one of the blocks, if there are any.
+pub spec fn OpenBoards.has_slots(self, slots: Row) -> Bool {
+  every lane in 0..lane_count { slots[lane] < max(@row_count.round_up(block_size), 1) }
+}
+
 // Whether a lane's fit is one of its boards.
 pub spec fn OpenBoards.holds(self, fits: Fits, lane: Lane, taste: Taste) -> Bool {
   fits.slot[lane] < @row_count

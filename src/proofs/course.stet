@@ -1,13 +1,10 @@
 // The course that one seed takes, as a model. Each packer is proved to follow it, and that's why
 // they agree.
-import ../job { max_blade, max_length }
 import ../plain
 import ../preferences { Preferences, Seed }
-import ../problem { Packing, Problem, Span }
+import ../problem { Packing, Problem, Span, max_room }
 import ./stage { Stage }
 import ../soundness { is_sound, load, size_at }
-
-pub const max_room = max_length + max_blade
 
 // Each kind of fit has this many ranks, and a lower rank is better.
 pub const ranks_per_kind = 0x1_0000
@@ -302,7 +299,9 @@ pub proof fn Course.passes_after_buying(self, so_far: Try) {
   require @passes(so_far), step < @problem.runs.size, not @has_room(so_far)
 
   claim if has_stock(@problem, step) {
-    @passes(@after_buying(so_far)) and so_far.boards.size < most_boards(@problem, step + 1)
+    @passes(@after_buying(so_far))
+      and @has_room(@after_buying(so_far))
+      and so_far.boards.size < most_boards(@problem, step + 1)
   } else {
     @end() is none
   }

@@ -28,3 +28,12 @@ proof fn positions_differ(kinds: [u16], earlier: Int, later: Int) {
     count_below(kinds, other) + count_equal(kinds, other) <= count_below(kinds, one)
   }
 }
+
+proof fn position_is_inside(kinds: [u16], distance: Int) {
+  require 0 <= distance < kinds.size
+  claim position(kinds, distance) < kinds.size
+
+  kind = kinds[distance]
+  prove count_equal(kinds[..distance], kind) < count_equal(kinds, kind)
+  prove count_below(kinds, kind) + count_equal(kinds, kind) <= kinds.size
+}

@@ -1,8 +1,8 @@
 // One lane's boards during a stretch, and why the best of those that are lent out is the best of
 // all.
-import ../problem { Span }
+import ../problem { Span, max_room }
 import ../rows { Lane, Row, cell, hidden }
-import ./course { Wish, max_room }
+import ./course { Wish }
 
 // `stored` has the rooms as they were when the stretch began, and `open` has the room of each board
 // in `lent` now.

@@ -364,7 +364,8 @@ spec fn is_first_in(
   own = Int(fits.slot[lane] -% first_row)
   0 <= from
     and if fits.room[lane] == 0 {
-      every j in from..block_size { not wanted.has(lane, chosen[j][lane], taste) }
+      fits.slot[lane] == 0
+        and every j in from..block_size { not wanted.has(lane, chosen[j][lane], taste) }
     } else {
       from <= own < block_size
         and chosen[own][lane] == fits.room[lane]

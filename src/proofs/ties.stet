@@ -241,9 +241,13 @@ proof fn Choice.limits_are_in_range(self) {
     @limits.of(kind, @lane) == 0 or @best.of(kind, @lane) < @limits.of(kind, @lane)
   }
 
+  prove @limits.roomy[@lane] == 0 or @best.roomy[@lane] < @roomy.limit[@lane] by { cases @taste }
+}
+
+proof fn Choice.never_wants_no_room(self) {
+  require @is_made_right()
   claim not @wants(0)
 
-  prove @limits.roomy[@lane] == 0 or @best.roomy[@lane] < @roomy.limit[@lane] by { cases @taste }
   prove not @roomy.has(@lane, 0, @taste) by { cases @taste }
 
   unfold @roomy.has(@lane, 0, @taste)
