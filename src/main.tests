@@ -139,3 +139,13 @@ test "a damaged job is planned or refused, without a panic" (position: u16, new_
   planned = plan.make(order, rack.parse(sample_rack), :search(2)) catch _ { return }
   expect full_text(planned).contains("Seed: ")
 }
+
+test "the search has 8,192 tries unless it's given another number" with scenarios {
+  with_tool(() => {
+    write_file("job", "blade 3\nwood Oak\n{samples.late_winners}")
+    write_file("rack", "wood Oak\n1 x 940\n1 x 410")
+    expect run_command("job --rack rack") == run_command("job --rack rack --seed 8112")
+    expect run_command("job --rack rack --tries 8113").stdout.ends_with("Seed: 8112\n")
+    expect not run_command("job --rack rack --tries 8112").stdout.ends_with("Seed: 8112\n")
+  })
+}

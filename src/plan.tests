@@ -1,5 +1,6 @@
 import ./job_file
 import ./samples { Sample }
+import ./syntax { Mistake }
 
 fn plan_of(lines: Str, rack_text: Str, method: Method = :search(32)) -> Plan {
   make(job_file.parse("blade 3\n{lines}"), rack.parse(rack_text), method)
@@ -74,4 +75,10 @@ test "the rules reject wrong plans" {
 
 fn boards_of(pieces: [Piece], layout: List<List<Int>>) -> List<Board> {
   layout.map(indexes => board.lay_out(:new, 1000, indexes.map(index => pieces[index]), 3))
+}
+
+test "a rack that grows past the limit keeps every leftover, though the next job refuses it" {
+  planned = plan_of("wood Oak\nstock 2000\n1 x 500", "wood Oak\n30000 x 10", :replay([0]))
+  expect planned.rack.file_text() == "wood Oak\n1 x 1497\n30000 x 10\n"
+  expect rack.parse(planned.rack.file_text()) fails Mistake { line: 3, .. }
 }

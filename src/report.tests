@@ -74,3 +74,133 @@ test "the labels line up as they would in one table" {
 
   expect full_text(planned).contains("LABELS\n{unicode.format_table(rows, [:left, :right])}\n")
 }
+
+// The proofs begin after the files are read, and end before the plan is printed. This test goes
+// from text to text, and takes what it expects from the generated order alone.
+type Species = oak | ash | elm
+type Hundreds = Int where 1 <= it <= 6
+type Copies = Int where 1 <= it <= 2
+
+data Entry { copies: Copies, length: Hundreds }
+data Section { species: Species, is_matched: Bool, entries: List<Entry> where 1 <= it.size <= 2 }
+data Leftover { species: Species, length: Hundreds }
+
+// What a piece's line has to say. `after` is the description of the piece that it has to follow.
+data Wanted { wood: Text, length: Int, description: Text, after: Text? }
+
+const stock_lines = "wood oak\nstock 2440 3050\nwood ash\nstock 2500\nwood elm\nstock 2600\n"
+
+// Woods are named again in capitals, and every grain group has the same name.
+fn job_text(sections: [Section]) -> (Text, List<Wanted>) {
+  var text = "blade 4\nkeep 192\n{stock_lines}", wanted = List<Wanted>()
+  for number, section in sections {
+    text.add("wood {section.species.name.upper_ascii()}\n")
+    if section.is_matched { text.add("grain G\n") }
+    var position = 0, after: Text? = none
+    for entry in section.entries {
+      length = 100 * entry.length
+      text.add("{entry.copies} x {length} p{number}\n")
+      for _ in 0..entry.copies {
+        position += 1
+        description = if section.is_matched {
+          "p{number} (grain: G #{position})"
+        } else {
+          "p{number}"
+        }
+
+        wanted.push(Wanted { wood: section.species.name, length, description, after })
+        if section.is_matched { after = description }
+      }
+    }
+
+    if section.is_matched { text.add("end\n") }
+  }
+
+  (text, wanted)
+}
+
+fn number_in(word: Str) -> Int { word.to_int() else panic("expected a number") }
+
+// Returns the lines after a heading, up to the next one.
+fn lines_under(text: Str, heading: Str, next: Str) -> List<Str> {
+  (_, some(rest)) = text.cut_text("{heading}\n") else panic("the heading is missing")
+  rest.cut_text(next).0.lines()
+}
+
+// Follows one board's lines, crosses off its pieces, and returns what's left of it.
+fn saw(wood: Str, length: Int, lines: [Str], edit wanted: List<Wanted>) -> Int {
+  var start = 0, previous = ""
+  for line in lines {
+    words = line.words().list()
+    (piece, description) = (number_in(words[1]), words[6..].join(" "))
+    at = wanted.find_where(
+      each => each.wood == wood and each.length == piece and each.description == description
+    ) else panic("the piece wasn't listed, or is cut twice")
+    if wanted.remove(at).after is some(neighbor) { expect previous == neighbor }
+    expect number_in(words[3]) == start and number_in(words[5]) == start + piece <= length
+    (start, previous) = (start + piece + 4, description)
+  }
+
+  length - start
+}
+
+test "a printed plan cuts the job that was written, and leaves the rack that it lists" (
+  first: Section,
+  others: List<Section>,
+  leftovers: List<Leftover>,
+) {
+  (written, listed) = job_text([first] + others)
+  var wanted = copy listed
+  var on_rack = leftovers.map(each => "{each.species.name} {150 * each.length}")
+  rack_text = on_rack.map(each => "wood {each.replace(" ", "\n1 x ")}\n").join("")
+  text = full_text(plan.make(job_file.parse(written), rack.parse(rack_text), :search(40)))
+
+  var bought = Map<Text, Int>(), waste = Map<Text, Int>()
+  for piece in listed { waste.get_or_insert(piece.wood, 0) -= piece.length }
+  for drawing in text.cut_text("\nLABELS").0.split_text("\nBoard ")[1..] {
+    lines = drawing.lines()
+    heading = lines[0].words().list()
+    (wood, length) = (heading[1].trim_suffix(","), number_in(heading[2]))
+    if heading[4] == "new" {
+      expect lines_under(stock_lines, wood, "wood")[0].words().has(heading[2])
+      bought.increment("{wood} {length}")
+    } else {
+      _ = on_rack.remove(on_rack.find("{wood} {length}") else panic("it isn't on the rack"))
+    }
+
+    offcut = saw(wood, length, lines[2..lines.size - 1], edit wanted)
+    if offcut >= 192 { on_rack.push("{wood} {offcut}") }
+    waste.get_or_insert(wood, 0) += if offcut >= 192 { length - offcut } else { length }
+  }
+
+  expect wanted.is_empty()
+  expect printed_rack(text).sorted() == on_rack.sorted()
+  expect printed_summary(text) == (bought, waste)
+}
+
+fn printed_rack(text: Str) -> List<Text> {
+  var leftovers = List<Text>(), wood = ""
+  for line in lines_under(text, "UPDATED RACK", "SUMMARY") {
+    words = line.words().list()
+    if words is ["wood", name] { wood = name }
+    if words is [count, "x", length] { leftovers.grow_by(number_in(count), "{wood} {length}") }
+  }
+
+  leftovers
+}
+
+// Returns how many of each board to buy, and each wood's waste.
+fn printed_summary(text: Str) -> (Map<Text, Int>, Map<Text, Int>) {
+  var bought = Map<Text, Int>(), waste = Map<Text, Int>()
+  for line in lines_under(text, "New boards", "\nWaste is") {
+    words = line.words().list()
+    waste[words[0]] = number_in(words[2])
+    for item in words[7..].chunks(3) {
+      if item is [count, "x", length] {
+        bought["{words[0]} {length.trim_suffix(",")}"] = number_in(count)
+      }
+    }
+  }
+
+  (bought, waste)
+}

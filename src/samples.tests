@@ -10,6 +10,20 @@ import ./report
 const kitchen_job: [u8] = embed "../examples/kitchen.job"
 const kitchen_rack: [u8] = embed "../examples/rack.txt"
 
+// With leftovers of 940 and 410, better seeds for this list keep turning up, as late as 147,784.
+pub const late_winners = """
+  stock 2440 3050
+  1 x 1210
+  2 x 881
+  5 x 719
+  1 x 644
+  4 x 503
+  6 x 353
+  3 x 290
+  4 x 203
+  3 x 167
+  """
+
 // Reads the lines of one wood, for a 3 mm blade and the default keep length of 300 mm.
 pub fn problem_of(lines: Str, leftovers: [Length] = []) -> Problem {
   order = job_file.parse("blade 3\nwood Oak\n{lines}")

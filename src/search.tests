@@ -51,19 +51,7 @@ fn plain_records(problem: Problem, tries: Tries) -> List<Winner> {
 // comes after both.
 test "a better seed wins as soon as it's tried, through rounds of the largest size" {
   set_time_limit(120s)
-  lines = """
-    stock 2440 3050
-    1 x 1210
-    2 x 881
-    5 x 719
-    1 x 644
-    4 x 503
-    6 x 353
-    3 x 290
-    4 x 203
-    3 x 167
-    """
-  problem = problem_of(lines, [940, 410])
+  problem = problem_of(samples.late_winners, [940, 410])
   records = plain_records(problem, 150_000)
   expect records.any(record => 16_384 <= record.seed < 81_920)
   expect records.any(record => record.seed >= 147_456)
