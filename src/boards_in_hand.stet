@@ -49,9 +49,6 @@ pub simd fn BoardsInHand.start_with(edit self, rack: [Span]) {
   @counts = [0; lane_count]
   for place, span in rack {
     invariant @is_padded() and @spans.size == place
-    invariant every lane in 0..lane_count {
-      @is_tidy(lane) and @spans_of(lane) == @rooms_of(lane) == rack[..place].map(each => Int(each))
-    }
 
     @add(place, [u16(span); lane_count])
   }
@@ -120,17 +117,6 @@ pub simd fn BoardsInHand.lend(
   open.refill(@rooms.size, (edit rows) => {
     var seen: [Row; max_repeated] = [[0; lane_count]; max_repeated], count: Size = 0
     for number in 0..@rooms.size / block_size {
-      invariant @lent.size == old @lent.size
-      invariant are_lent(
-        rows,
-        @lent,
-        count,
-        @rooms,
-        number * block_size,
-        least_room,
-        repeated,
-        shown,
-      )
       invariant every at, span in repeated { has_seen(seen[at], @rooms, span, number) }
 
       prove every at, span in repeated { has_seen(seen[at], @rooms, span, number + 1) } by {
@@ -141,11 +127,8 @@ pub simd fn BoardsInHand.lend(
       most = most_of(block)
       if not any_reaches(most, least_room) { continue }
       for at, span in repeated {
+        // A board is only hidden if `shown` equal ones come before it.
         invariant is_masked(block, @rooms, number, repeated, shown)
-        invariant every other, each in repeated { has_seen(seen[other], @rooms, each, number + 1) }
-        invariant every later in at..repeated.size {
-          has_seen(seen[later], @rooms, repeated[later], number)
-        }
 
         if not any_reaches(most, [span; lane_count]) { break }
         spec (whole, earlier) = (block, seen[at])
@@ -155,7 +138,6 @@ pub simd fn BoardsInHand.lend(
 
       // Every row is written, and the next one overwrites it unless it's wanted.
       for j in 0..block_size {
-        invariant @lent.size == old @lent.size
         invariant are_lent(
           rows,
           @lent,
@@ -175,10 +157,6 @@ pub simd fn BoardsInHand.lend(
 
     count
   })
-
-  prove if @is_padded() {
-    are_lent(open.rooms, @lent, open.row_count, @rooms, @rooms.size, least_room, repeated, shown)
-  }
 
   proof if @can_lend(least_room) { @lending_opens(open, least_room, repeated, shown) }
 }
@@ -205,11 +183,6 @@ pub simd fn BoardsInHand.take_back(edit self, open: OpenBoards) {
   claim every lane in 0..lane_count { @has_taken_back(old self, open, lane) }
 
   for slot, place in @lent[..open.row_count] {
-    invariant @rooms.size == old @rooms.size and if (old self).is_padded() { @is_padded() }
-    invariant every lane in 0..lane_count {
-      is_taken_back(old @rooms, @rooms, @lent, open.rooms, slot, lane)
-    }
-
     (kept, returned) = (@rooms[place], open.rooms[slot])
 
     // Rooms only shrink, and as a u16, `hidden` is more than any.

@@ -39,8 +39,6 @@ pub fn parse(text: Str) -> Job {
 
   var reader = Reader {}
   for line in syntax.lines(text) {
-    invariant reader.is_valid()
-
     if line.entry() is some(entry) { reader.add_pieces(line, entry) } else { reader.obey(line) }
   }
 
@@ -67,7 +65,6 @@ fn with_pieces(take named: Map<Text, Wood>) -> List<Wood> {
   spec var seen = 0
   var woods = List<Wood>()
   for _, wood in take named {
-    invariant job.are_different(woods)
     invariant every done in woods {
       every at in seen..entries.size { entries[at].key != unicode.name_key(done.name) }
     }

@@ -187,9 +187,6 @@ fn Batch.drop_losers(edit self, problem: Problem, outlook: Outlook, max_waste: I
 
   stubs = outlook.count_stubs(@boards.spans, @boards.rooms)
   each_lane(@live, lane => {
-    invariant @only_loses_hopeless_lanes(problem, old @live, max_waste)
-
-    prove has_lane(old @live, lane)
     proof { (old self).lane_shows_plain_stage(problem, lane) }
     floor = outlook.least_waste(problem, stubs, lane, @step, @boards.counts[lane])
     if floor > max_waste { @live &= ~only(lane) }
@@ -617,10 +614,6 @@ simd fn used_length(
 
   var total = [u32(0); lane_count]
   for place in first..boards.size {
-    invariant every lane in 0..lane_count {
-      total[lane] == used_between(boards, rooms, lane, first, place, blade, kept_room)
-    }
-
     spans = boards[place]
     row = rooms[place]
     for lane in 0..lane_count {

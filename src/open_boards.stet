@@ -206,14 +206,12 @@ pub inline fn OpenBoards.choose(
     }
   } by {
     @stays_ready(old self, lane, taste)
-    unfold @is_ready(lane, taste)
     prove scales.is_for(lane, wishes.of(lane))
     prove choices[lane].is_made_right()
     @choice_wants_winners(choices[lane])
   }
 
   prove every lane in 0..lane_count { not wanted.has(lane, 0, taste) } by {
-    prove choices[lane].is_made_right()
     choices[lane].never_wants_no_room()
   }
 
@@ -302,11 +300,6 @@ inline fn OpenBoards.scan(edit self, scales: Scales, taste: Taste, with_tightest
   if taste is :emptiest {
     best.roomy = @emptiest
     for number in 0..@ranks.size {
-      invariant @is_mid_scan(old self, scales, taste, with_tightest, best)
-      invariant every done in 0..number {
-        @has_close_fits(scales, taste, with_tightest, best, done)
-      }
-
       block = block_at(@rooms, number)
       @rank_close_fits(block, number, scales, taste, with_tightest, edit best)
     }
@@ -316,7 +309,6 @@ inline fn OpenBoards.scan(edit self, scales: Scales, taste: Taste, with_tightest
   }
 
   for at in 0..@tight_blocks.size {
-    invariant @is_mid_scan(old self, scales, taste, with_tightest, best)
     invariant every done in @tight_blocks[..at] {
       @has_close_fits(scales, taste, with_tightest, best, done)
     }
@@ -326,7 +318,6 @@ inline fn OpenBoards.scan(edit self, scales: Scales, taste: Taste, with_tightest
   }
 
   for at in 0..@roomy_blocks.size {
-    invariant @is_mid_scan(old self, scales, taste, with_tightest, best)
     invariant every done in @tight_blocks {
       @has_close_fits(scales, taste, with_tightest, best, done)
     }
@@ -354,7 +345,6 @@ inline fn OpenBoards.scan_tightest(edit self, scales: Scales, taste: Taste, edit
   claim every lane in 0..lane_count { @is_scanned(:tightest, scales, taste, best, lane) }
 
   for number in 0..@ranks.size {
-    invariant @is_rescan_of(old self, taste) and @keeps_other_kinds(old self, best, old best)
     invariant @has_found(:tightest, scales, taste, best)
     invariant every done in 0..number { @has_scanned(:tightest, scales, taste, best, done) }
 
@@ -419,13 +409,7 @@ inline fn OpenBoards.rank_block(
 inline fn most_in(rooms: [Row], number: Size) -> Row {
   claim every lane in 0..lane_count { is_most_in(result[lane], rooms, lane, number) }
 
-  block = block_at(rooms, number)
-  most = most_of(block)
-  prove every lane in 0..lane_count { is_most_in(most[lane], rooms, lane, number) } by {
-    block_has_cells(block, rooms, lane, number)
-  }
-
-  most
+  most_of(block_at(rooms, number))
 }
 
 inline fn flip(rooms: Row) -> Row { row_of(lane => ~rooms[lane]) }
@@ -620,8 +604,6 @@ pub inline fn OpenBoards.cut(edit self, fits: Fits, rests: Row, taste: Taste) {
         and rests[lane] <= max_room {
       @is_listed() and @is_filled(lane, taste) and (old self).knows_roomy(lane, taste)
     }
-  } by {
-    unfold (old self).is_ready(lane, taste)
   }
 
   if taste is not :emptiest { return }
@@ -638,16 +620,6 @@ pub inline fn OpenBoards.cut(edit self, fits: Fits, rests: Row, taste: Taste) {
           }
       }
     }
-  } by {
-    cut_changes_one_block(
-      old @rooms,
-      @rooms,
-      lane,
-      fits.slot[lane],
-      rests[lane],
-      fits.rival[lane],
-      number,
-    )
   }
 
   @emptiest = rerank(edit @ranks, row_of(lane => fits.slot[lane] / block_size), changed)
@@ -687,7 +659,6 @@ fn scatter(edit rows: [Row], places: Row, values: Row) {
   claim every lane in 0..lane_count { is_cut(old rows, rows, lane, places[lane], values[lane]) }
 
   for lane in 0..lane_count {
-    invariant every done in 0..lane { is_cut(old rows, rows, done, places[done], values[done]) }
     invariant every later in lane..lane_count {
       every at in 0..rows.size { rows[at][later] == (old rows)[at][later] }
     }

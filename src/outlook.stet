@@ -53,7 +53,6 @@ pub fn Outlook.new(problem: Problem) -> Outlook {
       sizes_left[later] == size_between(problem.runs, later, problem.runs.size)
     }
 
-    proof size_splits(problem.runs, step, step + 1, problem.runs.size)
     sizes_left[step] = sizes_left[step + 1] + run.size
   }
 
@@ -139,9 +138,6 @@ pub simd fn Outlook.count_stubs(self, spans: [Row], rooms: [Row]) -> Stubs {
 
   var ends: [Row; band_count] = [[0; lane_count]; band_count], counts = ends, totals = ends
   for band in 0..band_count { ends[band] = [@bands[band].end; lane_count] }
-  prove every band in 0..band_count {
-    every lane in 0..lane_count { ends[band][lane] == @bands[band].end }
-  }
 
   for place, whole in spans {
     invariant spans.size > u16.max_value() or every band in 0..band_count {

@@ -100,6 +100,8 @@ fn best_board(rooms: [Int], size: Span, likes: Preferences, aim: u16, mixer: u16
     if room < size { continue }
     (fit, within_fit) = judge(u16(room - size), likes, aim, mixer)
     rank = (Int(fit), Int(within_fit))
+
+    // The model has this pair as one number.
     prove wish.rank(room) == rank.0 * ranks_per_kind + rank.1
     if best is none or rank < best_rank { (best, best_rank) = (place, rank) }
   }

@@ -335,11 +335,6 @@ fn pieces_in(runs: [Run], listed: [Piece], blade: job.Blade) -> List<Piece> {
 
   var pieces = List<Piece>()
   for at, run in runs {
-    invariant are_in_order(listed, pieces)
-    invariant every index: Int {
-      pieces.count(piece => piece.index == index) == times_in(runs[..at], index)
-    }
-
     invariant size_of(pieces, blade) == runs[..at].sum(each => Int(each.size))
     invariant pieces.sum(piece => piece.length) == length_in(runs[..at], blade)
 

@@ -42,8 +42,6 @@ pub spec fn has_lane(lanes: Mask, lane: Lane) -> Bool { (lanes >> lane) & 1 == 1
 pub inline fn each_lane(lanes: Mask, visit: fn(Lane)) {
   var left = lanes
   while left != 0 {
-    invariant left & ~lanes == 0
-
     visit(left.trailing_zeros())
     left &= left - 1
   }

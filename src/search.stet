@@ -52,6 +52,7 @@ pub fn best(problem: Problem, tries: Tries) -> Winner? {
   outlook = Outlook.new(problem)
   var leader: Score? = none, done = 0
   while done < tries {
+    // The leader is one of the seeds that are done, and none of them is better.
     invariant 0 <= done <= tries and is_earned(problem, leader, done)
     invariant every seed: Seed { seed >= done or is_no_worse(problem, leader, seed) }
 
@@ -119,7 +120,6 @@ fn best_of_round(
   }
 
   for at, score in scores {
-    invariant is_earned(problem, leader, first + count) and keeps_up_with(leader, so_far)
     invariant every done in 0..at { keeps_up_with(leader, scores[done]) }
 
     keep_better(edit leader, score)
@@ -149,14 +149,12 @@ fn best_of_part(
       and _rest.remaining() == distances[tried..].chunks(lane_count).remaining()
     invariant has_tried(problem, leader, first, distances[..tried])
 
-    prove tried + group.size <= distances.size and group == distances[tried..tried + group.size]
     spec tried += group.size
     spec before = leader
 
     // The last batch fills any spare lanes with its first seed.
     var seeds: Seeds = [first + group[0]; lane_count]
     for lane, distance in group { seeds[lane] = first + distance }
-    prove every lane, distance in group { seeds[lane] == first + distance }
     prove every seed in seeds {
       any distance in distances { seed == first + distance }
     }

@@ -39,19 +39,6 @@ proof fn is_block_least(
 ) {
   require is_least(rank, ranking, block, lane), is_block(block, rooms, number)
   claim ranking.capped(rank) == block_least(ranking, rooms, lane, number)
-
-  block_has_cells(block, rooms, lane, number)
-}
-
-proof fn block_has_cells(block: Block, rooms: [Row], lane: Lane, number: Int) {
-  spec first = number * block_size
-
-  require is_block(block, rooms, number)
-
-  claim every j in 0..block_size { block[j][lane] == cell(rooms, first + j, lane) }
-  claim every slot in first..first + block_size {
-    cell(rooms, slot, lane) == block[slot - first][lane]
-  }
 }
 
 // Whether a block's rank is up to date, and `best` allows for it.
@@ -176,32 +163,6 @@ spec fn is_rival(rival: u16, rooms: [Row], lane: Lane, own: Int) -> Bool {
 spec fn is_cut(before: [Row], after: [Row], lane: Lane, own: Int, rest: u16) -> Bool {
   after.size == before.size and 0 <= own < before.size and every slot in 0..before.size {
     cell(after, slot, lane) == if slot == own { rest } else { cell(before, slot, lane) }
-  }
-}
-
-proof fn cut_changes_one_block(
-  before: [Row],
-  after: [Row],
-  lane: Lane,
-  own: Int,
-  rest: u16,
-  rival: u16,
-  number: Int,
-) {
-  require is_cut(before, after, lane, own, rest), is_rival(rival, before, lane, own)
-  claim block_least(:flipped, after, lane, number)
-    == if number == own / block_size {
-      0xffff - max(rival, rest)
-    } else {
-      block_least(:flipped, before, lane, number)
-    }
-
-  if number != own / block_size {
-    block_least_stays(:flipped, before, after, lane, number)
-  } else {
-    prove cell(after, own, lane) == rest
-    prove block_least(:flipped, after, lane, number) <= 0xffff - rest
-    prove block_least(:flipped, after, lane, number) <= 0xffff - rival
   }
 }
 

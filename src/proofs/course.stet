@@ -186,10 +186,6 @@ pub proof fn Course.placing_keeps_end(self, so_far: Try, home: Int) {
 
   claim @end_from(so_far)
     == @end_from(@after_buying_ahead(so_far.with_run(home, @problem.runs[step].size)))
-
-  prove @wish(step).best_of(so_far.rooms) == home
-  prove @has_room(so_far)
-  unfold @end_from(so_far)
 }
 
 pub proof fn Course.buying_keeps_end(self, so_far: Try) {
@@ -202,13 +198,6 @@ pub proof fn Course.buying_keeps_end(self, so_far: Try) {
     @end_from(so_far) == @end_from(@after_buying(so_far)) and @has_room(@after_buying(so_far))
   } else {
     @end_from(so_far) is none
-  }
-
-  unfold @end_from(so_far)
-  if has_stock(@problem, step) {
-    prove @after_buying(so_far).rooms[so_far.rooms.size] >= size_at(@problem.runs, step)
-    prove @has_room(@after_buying(so_far))
-    unfold @end_from(@after_buying(so_far))
   }
 }
 
@@ -265,18 +254,11 @@ proof fn Course.bought_board_has_room(self, so_far: Try) {
   require @likes.suits(@problem), so_far.boards.size <= 0xffff, so_far.adds_up(@problem)
   claim @after_buying(so_far).adds_up(@problem)
   claim if has_stock(@problem, so_far.homes.size) { @has_room(@after_buying(so_far)) }
-
-  prove if has_stock(@problem, so_far.homes.size) {
-    @after_buying(so_far).rooms[so_far.rooms.size] >= size_at(@problem.runs, so_far.homes.size)
-  }
 }
 
 pub proof fn Course.passes_its_start(self) {
   require @likes.suits(@problem)
   claim @passes(@after_buying_ahead(first_try(@problem)))
-
-  @bought_board_has_room(first_try(@problem))
-  unfold @passes(@after_buying_ahead(first_try(@problem)))
 }
 
 pub proof fn Course.passes_after_placing(self, so_far: Try, home: Int) {
@@ -287,10 +269,8 @@ pub proof fn Course.passes_after_placing(self, so_far: Try, home: Int) {
 
   claim @passes(@after_buying_ahead(placed))
 
-  unfold @passes(so_far)
   @placing_keeps_end(so_far, home)
   @bought_board_has_room(placed)
-  unfold @passes(@after_buying_ahead(placed))
 }
 
 pub proof fn Course.passes_after_buying(self, so_far: Try) {
@@ -306,9 +286,7 @@ pub proof fn Course.passes_after_buying(self, so_far: Try) {
     @end() is none
   }
 
-  unfold @passes(so_far)
   @buying_keeps_end(so_far)
-  @bought_board_has_room(so_far)
   unfold @passes(@after_buying(so_far))
 }
 
@@ -319,7 +297,6 @@ proof fn Course.end_only_adds(self, so_far: Try) {
   }
 
   step = so_far.homes.size
-  unfold @end_from(so_far)
   ready = if @has_room(so_far) { so_far } else { @after_buying(so_far) }
   if step < @problem.runs.size and @wish(step).best_of(ready.rooms) is some(home) {
     @end_only_adds(@after_buying_ahead(ready.with_run(home, @problem.runs[step].size)))
@@ -343,8 +320,5 @@ pub proof fn Course.passes_stages(self, so_far: Try, outcome: Packing?) {
       }
   }
 
-  unfold @passes(so_far)
   @end_only_adds(so_far)
-  if step == @problem.runs.size { unfold @end_from(so_far) }
-  prove if outcome is some(packing) { so_far.homes == packing.homes[..step] }
 }

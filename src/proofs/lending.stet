@@ -86,10 +86,6 @@ spec fn has_seen(seen: Row, rooms: [Row], span: Span, blocks: Int) -> Bool {
 proof fn skipping_a_block_is_safe(seen: Row, rooms: [Row], span: Span, blocks: Int) {
   require blocks >= 0
   claim if has_seen(seen, rooms, span, blocks) { has_seen(seen, rooms, span, blocks + 1) }
-
-  unfold has_seen(seen, rooms, span, blocks)
-  unfold has_seen(seen, rooms, span, blocks + 1)
-  range_list_join(0, blocks * block_size, (blocks + 1) * block_size)
 }
 
 spec fn count_in(block: Block, lane: Lane, span: u16, until: Int) -> Int {
@@ -155,8 +151,6 @@ proof fn hiding_is_safe(
   claim is_masked(after, rooms, number, repeated, shown)
     and has_seen(count, rooms, span, number + 1)
 
-  unfold has_seen(seen, rooms, span, number)
-  unfold has_seen(count, rooms, span, number + 1)
   prove every lane in 0..lane_count {
     count[lane] <= count_equal(rooms, lane, span, (number + 1) * block_size)
   } by {
@@ -169,7 +163,6 @@ proof fn hiding_is_safe(
     }
   } by {
     masked_block_has_fewer(before, rooms, lane, number, span, j)
-    unfold is_repeat(rooms, lane, number * block_size + j, repeated, shown)
   }
 }
 
@@ -243,23 +236,16 @@ proof fn BoardsInHand.lending_opens(
     }
   }
 
-  unfold are_lent(
-    open.rooms, @lent, open.row_count, @rooms, @rooms.size, least_room, repeated, shown,
-  )
   prove every slot in 0..open.row_count { slot <= @lent[slot] < @spans.size }
-  prove open.row_count == 0 or open.row_count - 1 <= @lent[open.row_count - 1] < @spans.size
   prove every lane in 0..lane_count {
     if @is_tidy(lane) and @rooms_of(lane).all(room => room <= max_room) {
       @has_opened(open, lane, least_room[lane], repeated, shown)
     }
   } by {
     loan = @loan(open, lane, least_room[lane], repeated, shown)
-    prove every place in 0..@rooms.size {
-      or_zero(@rooms_of(lane), place) == cell(@rooms, place, lane) <= max_room
-    }
 
-    prove loan.shows(@rooms_of(lane)) by { unfold loan.shows(@rooms_of(lane)) }
-    prove loan.begun(@rooms_of(lane)) == 0 by { unfold loan.begun(@rooms_of(lane)) }
+    prove loan.shows(@rooms_of(lane))
+    prove loan.begun(@rooms_of(lane)) == 0
   }
 }
 
@@ -307,11 +293,4 @@ pub proof fn BoardsInHand.taking_back_ends_loan(
     before.is_tidy(loan.lane),
     rooms.size == before.counts[loan.lane]
   claim @is_tidy(loan.lane) and @rooms_of(loan.lane) == rooms
-
-  unfold loan.shows(rooms)
-  prove every slot in 0..open.row_count {
-    loan.open[slot] == cell(open.rooms, slot, loan.lane) and loan.lent[slot] == @lent[slot]
-  }
-
-  prove every place, room in rooms { cell(@rooms, place, loan.lane) == room }
 }

@@ -16,10 +16,6 @@ proof fn positions_differ(kinds: [u16], earlier: Int, later: Int) {
   claim position(kinds, earlier) != position(kinds, later)
 
   (one, other) = (kinds[earlier], kinds[later])
-  prove count_equal(kinds[..earlier], one)
-    < count_equal(kinds[..later], one)
-    <= count_equal(kinds, one)
-  prove count_equal(kinds[..later], other) < count_equal(kinds, other)
   prove if one < other {
     count_below(kinds, one) + count_equal(kinds, one) <= count_below(kinds, other)
   }
@@ -32,8 +28,4 @@ proof fn positions_differ(kinds: [u16], earlier: Int, later: Int) {
 proof fn position_is_inside(kinds: [u16], distance: Int) {
   require 0 <= distance < kinds.size
   claim position(kinds, distance) < kinds.size
-
-  kind = kinds[distance]
-  prove count_equal(kinds[..distance], kind) < count_equal(kinds, kind)
-  prove count_below(kinds, kind) + count_equal(kinds, kind) <= kinds.size
 }

@@ -86,12 +86,9 @@ proof fn Loan.repeat_has_an_equal(self, rooms: [Int], place: Int) {
 
   claim any earlier in 0..place { rooms[earlier] == room }
 
-  unfold is_repeat(@stored, @lane, place, @repeated, @shown)
-  unfold @begun(rooms)
   if every earlier in 0..place { rooms[earlier] != room } {
     prove count_equal(@stored, @lane, room, place)
       <= range_list(0, place).count(earlier => @is_begun(rooms, earlier))
-    prove range_list(0, place).count(earlier => @is_begun(rooms, earlier)) <= @begun(rooms)
   }
 }
 
@@ -110,8 +107,6 @@ pub proof fn Loan.best_is_open(self, rooms: [Int], wish: Wish) {
   unfold @shows(rooms)
   if wish.best_of(rooms) is some(best) {
     if is_repeat(@stored, @lane, best, @repeated, @shown) { @repeat_has_an_equal(rooms, best) }
-    prove not @can_ignore(rooms, best)
-    prove any slot, place in @lent { place == best and @open[slot] == rooms[best] }
   }
 }
 
@@ -125,38 +120,10 @@ pub proof fn Loan.survives_a_cut(self, rooms: [Int], slot: Int, size: Span) {
 
   claim next.shows(left)
   claim next.begun(left) <= @begun(rooms) + Int(is_among(@repeated, @open[slot]))
-
-  unfold @shows(rooms)
-  unfold next.shows(left)
-  unfold @begun(rooms)
-  unfold next.begun(left)
-  count_differs_at(
-    range_list(0, rooms.size),
-    @lent[slot],
-    place => next.is_begun(left, place),
-    place => @is_begun(rooms, place),
-  )
 }
 
 pub spec fn with_any(values: [Int], added: Int) -> [Int] {
   if added == 0 { values } else { values + [added] }
-}
-
-proof fn repeat_stays(
-  before: [Row],
-  after: [Row],
-  lane: Lane,
-  place: Int,
-  repeated: [Span],
-  shown: Int,
-) {
-  require place >= 0,
-    every earlier in 0..=place { cell(after, earlier, lane) == cell(before, earlier, lane) }
-  claim is_repeat(after, lane, place, repeated, shown)
-    == is_repeat(before, lane, place, repeated, shown)
-
-  unfold is_repeat(after, lane, place, repeated, shown)
-  unfold is_repeat(before, lane, place, repeated, shown)
 }
 
 // Row `place` is added and lent, with a board of `span` for this lane, or none if that's 0.
@@ -178,14 +145,8 @@ pub proof fn Loan.survives_a_new_row(self, rooms: [Int], stored: [Row], place: u
 
   prove every earlier in 0..place {
     next.can_ignore(grown, earlier) == @can_ignore(rooms, earlier)
-  } by {
-    repeat_stays(@stored, stored, @lane, earlier, @repeated, @shown)
   }
 
-  unfold @shows(rooms)
-  unfold next.shows(grown)
-  unfold @begun(rooms)
-  unfold next.begun(grown)
   count_same(
     range_list(0, rooms.size),
     each => next.is_begun(grown, each),

@@ -42,10 +42,7 @@ proof fn later_boards_are_whole(stage: Stage, end: Int, count: Int) {
     == range_list(0, stage.board_count)
       .sum(place => if stage.is_stub(place, end) { stage.room(place) } else { 0 })
 
-  if count > stage.board_count {
-    later_boards_are_whole(stage, end, count - 1)
-    prove not stage.is_stub(count - 1, end)
-  }
+  if count > stage.board_count { later_boards_are_whole(stage, end, count - 1) }
 }
 
 proof fn Outlook.counts_tally(self, stubs: Stubs, lane: Lane, stage: Stage) {

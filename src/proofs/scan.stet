@@ -77,8 +77,6 @@ spec fn OpenBoards.differs_in_one_rank(self, before: OpenBoards, kind: Kind, own
 proof fn OpenBoards.stays_ready(self, before: OpenBoards, lane: Lane, taste: Taste) {
   require @is_rescan_of(before, taste), before.is_ready(lane, taste)
   claim @is_ready(lane, taste)
-
-  unfold before.is_ready(lane, taste)
 }
 
 // Whether a scan has noted a block's rank of one kind, in every lane.
@@ -150,19 +148,6 @@ proof fn OpenBoards.noting_keeps_progress(
   } by {
     unfold before.has_found(other, scales, taste, best_before)
     unfold @has_found(other, scales, taste, best)
-    cases other == kind
-  }
-
-  prove every other: Kind {
-    every number: Int {
-      if before.has_scanned(other, scales, taste, best_before, number) {
-        @has_scanned(other, scales, taste, best, number)
-      }
-    }
-  } by {
-    unfold before.has_scanned(other, scales, taste, best_before, number)
-    unfold @has_scanned(other, scales, taste, best, number)
-    cases other == kind, number == own
   }
 }
 
@@ -211,32 +196,6 @@ spec fn OpenBoards.is_scanned(
   @has_ranked(kind, scales.ranking(kind, taste, lane), lane, best.of(kind, lane))
 }
 
-proof fn OpenBoards.lane_is_scanned(
-  self,
-  kind: Kind,
-  scales: Scales,
-  taste: Taste,
-  best: Ranks,
-  lane: Lane,
-) {
-  spec ranking = scales.ranking(kind, taste, lane)
-
-  require @has_found(kind, scales, taste, best)
-  require every number in 0..@ranks.size {
-    @has_scanned(kind, scales, taste, best, number)
-      or @has_noted(kind, ranking, lane, best.of(kind, lane), number)
-  }
-
-  claim @is_scanned(kind, scales, taste, best, lane)
-
-  unfold @has_found(kind, scales, taste, best)
-  prove every number in 0..@ranks.size {
-    @has_noted(kind, ranking, lane, best.of(kind, lane), number)
-  } by {
-    unfold @has_scanned(kind, scales, taste, best, number)
-  }
-}
-
 spec fn OpenBoards.can_scan(self, scales: Scales, taste: Taste, lane: Lane) -> Bool {
   @is_ready(lane, taste) and @floor[lane] <= scales.floor[lane] <= too_long
 }
@@ -278,49 +237,6 @@ proof fn OpenBoards.scan_is_complete(
     }
   } by {
     @stays_ready(before, lane, taste)
-    unfold @is_ready(lane, taste)
-    prove every number in 0..@ranks.size {
-      @has_close_fits(scales, taste, with_tightest, best, number)
-    } by {
-      prove lists(@tight_blocks, number) or lists(@roomy_blocks, number)
-    }
-
-    @lane_is_scanned(:aimed, scales, taste, best, lane)
-    if with_tightest { @lane_is_scanned(:tightest, scales, taste, best, lane) }
-    if taste is not :emptiest {
-      prove every number in 0..@ranks.size {
-        @has_scanned(:roomy, scales, taste, best, number)
-          or @has_noted(:roomy, scales.ranking(:roomy, taste, lane), lane, best.roomy[lane], number)
-      } by {
-        if not lists(@roomy_blocks, number) {
-          @tight_needs_no_scan(scales, taste, lane, best.roomy[lane], number)
-        }
-      }
-
-      @lane_is_scanned(:roomy, scales, taste, best, lane)
-    }
-  }
-}
-
-proof fn OpenBoards.tight_needs_no_scan(
-  self,
-  scales: Scales,
-  taste: Taste,
-  lane: Lane,
-  best: u16,
-  number: Int,
-) {
-  require taste is not :emptiest, @is_listed(), @is_filled(lane, taste), @is_tight(lane, number)
-  require @floor[lane] <= scales.floor[lane] <= too_long
-  claim @has_noted(:roomy, scales.ranking(:roomy, taste, lane), lane, best, number)
-
-  ranking = scales.ranking(:roomy, taste, lane)
-  prove every slot in number * block_size..(number + 1) * block_size {
-    ranking.of(cell(@rooms, slot, lane)) == ranking.capped(0xffff)
-  } by {
-    prove is_room(cell(@rooms, slot, lane), taste)
-      and not reaches(cell(@rooms, slot, lane), @floor[lane])
-    unfold ranking.of(cell(@rooms, slot, lane))
   }
 }
 
@@ -429,20 +345,8 @@ proof fn OpenBoards.first_of_first_is_first(
     or is_rival_in(chosen, lane, fits.slot[lane] % block_size, fits.rival[lane])
   claim @is_first_wanted(fits, wanted, taste, lane)
 
-  unfold @winners_are_wanted(limits, wanted, taste, lane)
-  unfold @is_first_wanted(fits, wanted, taste, lane)
   prove every slot in 0..first_row { not wanted.has(lane, cell(@rooms, slot, lane), taste) } by {
     prove not @wins(slot / block_size, limits, lane)
-  }
-
-  if first_row / block_size < @ranks.size {
-    prove every slot in first_row..first_row + block_size {
-      cell(@rooms, slot, lane) == chosen[slot - first_row][lane]
-    }
-
-    prove fits.room[lane] != 0
-    prove first_row <= fits.slot[lane] < first_row + block_size
-    prove @holds(fits, lane, taste)
   }
 }
 
@@ -490,19 +394,6 @@ proof fn OpenBoards.choice_covers_all(self, choice: Choice) {
   } by {
     prove if slot < @row_count { @column(lane)[slot] == cell(@rooms, slot, lane) }
   }
-
-  prove every slot in 0..@ranks.size * block_size {
-    if choice.ranking(:roomy).capped(best.roomy[lane])
-        == choice.ranking(:roomy).of(cell(@rooms, slot, lane)) {
-      choice.is_possible()
-    }
-  } by {
-    unfold choice.ranking(:roomy).of(cell(@rooms, slot, lane))
-    unfold choice.ranking(:tightest).of(cell(@rooms, slot, lane))
-    cases taste
-  }
-
-  prove choice.is_possible()
 }
 
 proof fn OpenBoards.choice_wants_winners(self, choice: Choice) {
@@ -537,7 +428,6 @@ proof fn OpenBoards.first_wanted_is_best(self, choice: Choice, fits: Fits) {
 
   lane = choice.lane
   kind = winning_kind(choice.wish.tolerance, choice.best, choice.roomy, lane)
-  unfold @is_first_wanted(fits, choice.wanted, choice.taste, lane)
   @choice_covers_all(choice)
   choice.limits_are_in_range()
   if fits.room[lane] == 0 {
@@ -545,12 +435,8 @@ proof fn OpenBoards.first_wanted_is_best(self, choice: Choice, fits: Fits) {
       not choice.is_below_limit(kind, cell(@rooms, slot, lane))
         and (choice.limits.of(kind, lane) != 0 or not choice.wish.fits(cell(@rooms, slot, lane)))
     } by {
-      prove not choice.wants(cell(@rooms, slot, lane))
       choice.wants_what_beats_a_limit(cell(@rooms, slot, lane))
     }
-
-    @best_is_no_worse(kind, choice.ranking(kind), lane, choice.best.of(kind, lane))
-    prove choice.limits.of(kind, lane) == 0
   } else {
     prove every slot in 0..@row_count {
       choice.wish.fits(fits.room[lane])

@@ -84,9 +84,7 @@ pub proof fn Stage.has_no_stubs_below_zero(self) {
   require @is_valid()
   claim @stub_count(0) == 0 and @lost_room(0) == 0
 
-  prove every place in 0..@packing.boards.size { not @is_stub(place, 0) } by {
-    @load_grows(@step, @problem.runs.size, place)
-  }
+  prove every place in 0..@packing.boards.size { not @is_stub(place, 0) }
 }
 
 // A run fits in what's left of its board.
@@ -95,9 +93,6 @@ proof fn Stage.run_fits(self, step: Int) {
   claim @load_before(@step, @home(step)) <= @load_before(step, @home(step))
   claim @load_before(step, @home(step)) + size_at(@problem.runs, step)
     <= span_at(@packing, @home(step))
-
-  @load_grows(@step, step, @home(step))
-  @load_grows(step + 1, @problem.runs.size, @home(step))
 }
 
 // What some boards gain can be added up by board, or by run.
@@ -224,8 +219,6 @@ pub proof fn Stage.few_cuts_are_saved(self) {
   @gains_add_up(@step, @problem.runs.size, _ => true)
   if @problem.stock.first() is some(shortest) {
     @few_are_filled(shortest - @problem.shop.blade, @packing.boards.size)
-    prove (@saved_cuts() - @board_count) * (shortest - @problem.shop.blade)
-      <= size_between(@problem.runs, @step, @problem.runs.size)
   } else {
     prove @packing.boards.size == @board_count
   }
@@ -297,24 +290,14 @@ pub spec fn Stage.is_led_by(self, top: Int, until: Int, count: Int, size: Int) -
     and @added_size(top, until) + behind * size_at(@problem.runs, until) <= size
 }
 
-proof fn product_shrinks(count: Int, smaller: Int, larger: Int) {
-  require count >= 0, smaller <= larger
-  claim count * smaller <= count * larger
-}
-
 proof fn Stage.leads_after_one_run(self, top: Int, step: Int, count: Int, size: Int) {
   require 0 <= step < @problem.runs.size, @is_led_by(top, step, count, size)
   claim if @added_count(top, step + 1) <= count { @is_led_by(top, step + 1, count, size) }
   claim @is_led_by(top, step + 1, count + 1, size + size_at(@problem.runs, step))
 
   this = size_at(@problem.runs, step)
-  next = size_at(@problem.runs, step + 1)
   behind = count - @added_count(top, step + 1)
-  unfold @is_led_by(top, step, count, size)
-  prove behind >= -1
-  prove @added_size(top, step + 1) + behind * this <= size by { cases @is_stub(@home(step), top) }
-  product_shrinks(behind + 1, next, this)
-  if behind >= 0 { product_shrinks(behind, next, this) }
+  prove @added_size(top, step + 1) + behind * this <= size
 }
 
 // A pick keeps its lead if it passes over runs that are too long for the stubs that it has left.
@@ -337,7 +320,6 @@ pub proof fn Stage.leads_after_skipping(
   if from < until {
     @leads_after_skipping(low, top, from, until - 1, size)
     @each_run_takes_a_stub(low, top, until)
-    prove @added_count(top, until) <= count
     @leads_after_one_run(top, until - 1, count, size)
   }
 }

@@ -180,14 +180,7 @@ proof fn odd_times_is_not_zero(rest: Int, mixer: Int, bits: Int) {
   require 0 <= bits <= 16, 0 < rest < 1 << bits, mixer > 0, mixer % 2 == 1
   claim (rest * mixer) % (1 << bits) != 0
 
-  if rest % 2 == 0 {
-    odd_times_is_not_zero(rest / 2, mixer, bits - 1)
-    prove rest * mixer == 2 * (rest / 2 * mixer)
-  } else {
-    prove rest * mixer == 2 * (rest / 2 * mixer) + mixer
-  }
-
-  cases bits
+  if rest % 2 == 0 { odd_times_is_not_zero(rest / 2, mixer, bits - 1) }
 }
 
 proof fn mixed_rank_is_one_less(room: u16, size: u16, mixer: u16) {
@@ -195,7 +188,6 @@ proof fn mixed_rank_is_one_less(room: u16, size: u16, mixer: u16) {
   claim Int(room *% mixer -% (size *% mixer +% 1)) == (room -% size) *% mixer - 1
 
   odd_times_is_not_zero(room - size, mixer, 16)
-  prove room *% mixer -% size *% mixer == (room -% size) *% mixer
 }
 
 // What the roomy ties mean, for two rooms that aren't snug.
@@ -262,10 +254,6 @@ proof fn Choice.wants_what_beats_a_limit(self, room: u16) {
   claim @wants(room) == @is_below_limit(kind, room)
   claim if @wish.fits(room) { @limits.of(kind, @lane) != 0 }
 
-  unfold @wanted.has(@lane, room, @taste)
-  unfold @roomy.has(@lane, room, @taste)
-  unfold @ranking(:tightest).of(room)
-  unfold @ranking(:aimed).of(room)
   if kind is :roomy { @roomy_ties_are_right(room, room) }
 }
 
@@ -274,7 +262,6 @@ proof fn Choice.wants_the_best(self, room: u16, other: u16) {
   claim @wish.fits(room) and @wish.rank(room) + Int(not @wants(other)) <= @wish.rank(other)
 
   @wants_what_beats_a_limit(room)
-  @wants_what_beats_a_limit(other)
   unfold @ranking(:tightest).of(room)
   unfold @ranking(:tightest).of(other)
   unfold @ranking(:aimed).of(room)
