@@ -32,6 +32,7 @@ pub fn lay_out(source: Source, length: Length, pieces: [Piece], blade: Blade) ->
     every cut in result.cuts { cut.start + cut.piece.length + cut.kerf <= length }
   }
 
+  claim if succeeds and result.cuts.first() is some(first) { first.start == 0 }
   claim if succeeds { are_one_blade_apart(result.cuts, blade) }
 
   // An offcut is never longer on paper than it will be on the bench.
@@ -61,9 +62,11 @@ pub fn lay_out(source: Source, length: Length, pieces: [Piece], blade: Blade) ->
 
 // What `lay_out` promises of the saw cuts.
 pub spec fn Board.is_cut_with(self, blade: Int) -> Bool {
-  are_one_blade_apart(@cuts, blade) and every cut in @cuts {
-    cut.start + cut.piece.length + cut.kerf <= @length and (@offcut == 0 or cut.kerf == blade)
-  }
+  are_one_blade_apart(@cuts, blade)
+    and (@cuts.is_empty() or @cuts[0].start == 0)
+    and every cut in @cuts {
+      cut.start + cut.piece.length + cut.kerf <= @length and (@offcut == 0 or cut.kerf == blade)
+    }
 }
 
 spec fn are_one_blade_apart(cuts: [Cut], blade: Int) -> Bool {

@@ -43,3 +43,8 @@ pub spec fn waste_on(subject: Board, shop: Shop) -> Int {
 pub spec fn new_length(boards: [Board]) -> Int {
   boards.sum(each => if each.source is :new { Int(each.length) } else { 0 })
 }
+
+// The waste that's reported is the waste that plans are judged by.
+pub proof fn usage_has_all_waste(subject: Board, shop: Shop) {
+  claim subject.usage(shop).waste() == waste_on(subject, shop)
+}
