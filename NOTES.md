@@ -3,6 +3,7 @@
 ## Open questions
 - **Should buying less wood count for more than wasting less?** The spec says to keep the plan with the least unusable waste, and a leftover that goes on the rack isn't waste. So the winner may buy more wood than another plan, and put the difference on the rack. With stock of 2440 and 3050, a 2300 piece is cut from the 3050, since that leaves a leftover and no scrap. The program follows the spec. To hold that in check, it takes a new board only while the boards in hand are too short in total, or when none has room for the next piece. A higher `keep` also favors buying less.
 - **How short is "unusable"?** The spec doesn't say. A job sets it with `keep`, and otherwise it's anything under 300 mm.
+- **What should happen when a plan takes a wood's rack past 30,000 leftovers?** The saved rack lists them all, since they're really there. The next job then refuses that file until some are taken out.
 
 ## Rules that must always hold
 1. Every piece that I listed is cut exactly once, at its length and from its wood.

@@ -88,22 +88,37 @@ the limits can take minutes.
 
 ## What's proved, checked and tested
 
-**Proved,** for each board that's laid out (src/board.stet):
-- Its pieces, saw cuts, scrap and leftover add up to its length.
-- It has the pieces that it was given, in order, exactly one blade apart, and none past its end.
-  They're refused only if they don't fit.
-- An offcut counts as a leftover if it's at least the keep length, and otherwise as scrap.
+The proofs run from the job and the rack as they were read, to the plan that's about to be printed.
+The main claims are on `make` and `WoodPlan` in src/plan.stet, in terms from src/rules.stet. Their
+lemmas are in src/proofs/, and `stet doc FILE --code` shows a file without its proofs.
 
-**Checked on every run,** before anything is printed (src/plan.stet):
-- Every piece is cut exactly once, and grain-matched pieces are adjacent and in order. It's proved
-  that no plan skips these two checks.
-- The plain packer makes the same packing from the winning seed.
-- The waste that the packer counted is the waste on the boards.
+**Proved,** for every job, rack, seed and number of tries:
+- Every piece is cut exactly once, at its length and from its wood.
+- Each board's pieces, saw cuts, scrap and leftover add up to its length. The pieces start at one
+  end, are exactly one blade apart, and none is past the other end.
+- Grain-matched pieces are on one board, side by side and in order.
+- Every board is a stock length of its wood or one of its leftovers, and no leftover is used twice.
+- The updated rack has just the leftovers that weren't used, of every wood, and the offcuts that are
+  at least the keep length.
+- No seed that was tried gives a wood a plan with less waste, and ties go as NOTES.md says. That
+  covers every lane of the vector packer, and the tries that are given up. It may not be the least
+  waste that's possible.
+- The plain packer makes the same plan for each wood from its winning seed.
+- Planning always ends, and never panics. A job gets a plan if each piece and grain group fits some
+  stock length, and a search only refuses a wood if every seed that it tried does too.
+
+The proofs assume that memory doesn't run out, and that Stet's libraries keep their claims. They're
+about the source, and say nothing of speed.
+
+**Checked on every search,** as well as proved: the plain packer makes the same packing from the
+winning seed. That's there in case the vector code is built wrong. The tests run it a lane at a
+time, and only the scripts in slow/ try an optimized build.
 
 **Only tested:**
-- Every lane agrees with the plain packer, and the search picks the least waste of its tries. That
-  may not be the least that's possible.
-- A try that's given up couldn't have won.
-- The plan only uses boards that you have or can buy, and the updated rack is right.
-- Reading the files, and printing the plan. test/audit.sh audits the printed text of a large job,
-  and slow/largest.sh does so at the limits.
+- Reading the files and the options, including which pieces are in which grain group, and which
+  names are the same wood. It's proved only that what's read is within the limits, numbered in order
+  and has no wood twice.
+- Printing the plan, and saving the rack. src/report.tests audits the printed text of generated
+  jobs, test/audit.sh that of a large one, and slow/largest.sh does so at the limits.
+- That the search beats textbook best fit on a real kitchen, and that a seed goes on meaning what it
+  did.
