@@ -70,3 +70,8 @@ test "a grain group holds pieces of one wood, and has to end" {
   expect mistake_in("grain A\nend") == "2: the grain group has no pieces"
   expect mistake_in("end") == "1: there's no grain group to end"
 }
+
+test "a piece after a lone carriage return isn't lost in a label or a comment" {
+  order = parse("blade 3\nwood Oak\n1 x 700 Stile\r1 x 300 Rail\n# Trim\r1 x 90 Block")
+  expect order.woods[0].pieces.map(piece => piece.label) == ["Stile", "Rail", "Block"]
+}

@@ -20,3 +20,7 @@ test "mistakes are reported with their lines" {
   expect parse("wood Oak\n1 x 400 500") fails syntax.Mistake { line: 2, .. }
   expect parse("wood Oak\n30000 x 400\n1 x 5") fails syntax.Mistake { line: 3, .. }
 }
+
+test "a rack whose lines end in carriage returns keeps its leftovers" {
+  expect parse("# Bay 1\rwood Oak\r1 x 710\r").file_text() == "wood Oak\n1 x 710\n"
+}
