@@ -17,7 +17,7 @@ pub type Lines { rest: Str?, number: Int = 0 }
 pub Lines is Iterator {
   fn next(edit self) -> Line? {
     while @rest is some(text) {
-      (content, rest) = text.cut('\n')
+      (content, rest) = cut_line(text)
       @rest = rest
       @number += 1
       words = unicode.words(content)
@@ -28,6 +28,19 @@ pub Lines is Iterator {
 
     none
   }
+}
+
+// Returns the first line, and whatever follows its ending.
+fn cut_line(text: Str) -> (Str, Str?) {
+  (line, rest) = unicode.split_prefix_where(text, char => not ends_line(char))
+  if rest.is_empty() { return (line, none) }
+  ending = if rest.starts_with("\r\n") { "\r\n" } else { rest.first_chars(1) }
+  (line, rest.strip_prefix(ending))
+}
+
+// `unicode.words` takes any of these for a space, which would run two lines together.
+fn ends_line(char: Char) -> Bool {
+  char is '\n' | '\r' | '\u{b}' | '\u{c}' | '\u{85}' | '\u{2028}' | '\u{2029}'
 }
 
 // A control character on any line is reported before any other mistake.
