@@ -62,6 +62,15 @@ test "an input is never replaced" with scenarios {
   })
 }
 
+test "a second rack is refused, so that the first isn't ignored or replaced" with scenarios {
+  with_tool(() => {
+    write_file("shed", "wood Ash\n1 x 600\n")
+    outcome = run_command("job --rack rack --rack shed --tries 1 --save-rack rack")
+    expect read_file("rack") == sample_rack
+    expect outcome == refusal(2, "--rack was given twice (see --help)")
+  })
+}
+
 test "a job that can't be cut exits with 1, and saves nothing" with scenarios {
   with_tool(() => {
     expect run_command("job --tries 1 --save-rack next")
