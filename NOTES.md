@@ -23,4 +23,5 @@
 - A wood's name is matched without regard to case or spacing, and naming it again adds to it.
 - A leftover that isn't touched stays on the rack, even if it's shorter than `keep` or its wood isn't in the job. A saved rack has no comments.
 - If any piece can't be placed, the whole job is refused. A job that depends on a nearly full rack can be refused though a way exists, and more tries may find it.
+- An option can only be given once. To use two racks, put them in one file.
 - The rack is saved after the plan is printed, and isn't saved if printing fails.

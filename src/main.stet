@@ -32,7 +32,7 @@ table Trouble | exit_code: u8 {
 type Failure { trouble: Trouble, message: Text }
 
 fn main() -> u8 {
-  options = cli.read<Options>("cutlist") catch e { return cli.report(e) }
+  options = cli.read<Options>("cutlist", reject_repeats: true) catch e { return cli.report(e) }
   run(options) catch failure {
     return io.report(failure.trouble.exit_code, "cutlist: {system.unquoted_line(failure.message)}")
   }
