@@ -75,3 +75,10 @@ test "a piece after a lone carriage return isn't lost in a label or a comment" {
   order = parse("blade 3\nwood Oak\n1 x 700 Stile\r1 x 300 Rail\n# Trim\r1 x 90 Block")
   expect order.woods[0].pieces.map(piece => piece.label) == ["Stile", "Rail", "Block"]
 }
+
+test "1 200 isn't read as 1 mm" {
+  expect mistake_in("blade 3\nwood Oak\n1 x 1 200 Rail")
+    == "3: \"1 200\" looks like one length, so write it without the space"
+  expect mistake_in("blade 3\nwood Oak\nstock 2\u{a0}440\n3 x 400")
+    == "3: \"2 440\" looks like one length, so write it without the space"
+}
