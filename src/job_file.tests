@@ -82,3 +82,26 @@ test "1 200 isn't read as 1 mm" {
   expect mistake_in("blade 3\nwood Oak\nstock 2\u{a0}440\n3 x 400")
     == "3: \"2 440\" looks like one length, so write it without the space"
 }
+
+type Thousands = Int where 1000 <= it <= max_length
+
+test "a length is read whole, or refused if its thousands are set apart" (length: Thousands) {
+  line = each("1 x MM", "1 x MM Rail", "1 x MM 600 unit", "stock MM", "stock 900 MM 600", "keep MM")
+  text = "blade 3\nwood Oak\n1 x 5\n{line}"
+  order = parse(text.replace("MM", "{length}"))
+  wood = order.woods[0]
+  expect (wood.pieces.map(piece => piece.length) + wood.stock + [order.shop.keep]).max() == length
+
+  for separator in [",", ".", "'", " ", "\u{a0}", "\u{2009}", "\u{202f}"] {
+    for suffix in ["", "mm", ",5"] {
+      written = "{length.with_commas().replace(",", separator)}{suffix}"
+      expect parse(text.replace("MM", written)) fails Mistake { line: 4, .. }
+    }
+  }
+}
+
+test "a label can begin with a number that couldn't be the rest of the length" {
+  (length, label) = each((90, "600 unit"), (30, "001"), (18, "1200 unit"), (18, "45 degrees"))
+  expect parse("blade 3\nwood Oak\n1 x {length} {label}").woods[0].pieces
+    == [Piece { index: 0, label, length }]
+}
