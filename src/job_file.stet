@@ -92,9 +92,9 @@ fn Reader.obey(edit self, line: Line) {
       if @blade is not none { fail line.mistake("\"blade\" is given twice") }
       @blade = parse_blade(line, width)
     }
-    ["keep", length] => {
+    ["keep", _] => {
       if @keep is not none { fail line.mistake("\"keep\" is given twice") }
-      @keep = line.length(length)
+      @keep = line.length(1)
     }
     ["wood", ..] => {
       name = line.name()
@@ -114,13 +114,12 @@ fn Reader.obey(edit self, line: Line) {
 }
 
 fn add_stock(edit stock: List<Length>, line: Line) {
-  require line.words.size > 0
   proved require stock.all_distinct(each => each)
   claim if succeeds {
     stock.all_distinct(each => each) and stock.size <= max_length
   }
 
-  for word in line.words[1..] { _ = stock.push_unique(line.length(word)) }
+  for index in 1..line.words.size { _ = stock.push_unique(line.length(index)) }
   proof pigeonhole_in_range(stock, each => each, 1, max_length + 1)
 }
 

@@ -66,17 +66,34 @@ pub fn Line.name(self) -> Text {
   @words[1..].join(" ")
 }
 
-pub fn Line.length(self, word: Str) -> Length {
-  if word.parse_digits(10) is some(number) and Length.of(number) is some(length) { return length }
-  fail @mistake("expected whole millimeters from 1 to {max_length}, but found \"{word}\"")
+// Reads the word at `index` as a length.
+pub fn Line.length(self, index: Size) -> Length {
+  require index < @words.size
+
+  word = @words[index]
+  length = parse_length(word)
+    else fail @mistake("expected whole millimeters from 1 to {max_length}, but found \"{word}\"")
+  if @words.get(index + 1) is some(next) and is_split_length(word, next) {
+    fail @mistake("\"{word} {next}\" looks like one length, so write it without the space")
+  }
+
+  length
+}
+
+fn parse_length(digits: Str) -> Length? { Length.of(try digits.parse_digits(10)) }
+
+// Whether the words could be one length with a space after its thousands, as in "1 200".
+fn is_split_length(word: Str, next: Str) -> Bool {
+  (digits, _) = unicode.split_prefix_where(next, char => char.is_digit())
+  digits.size == 3 and parse_length("{word}{digits}") is not none
 }
 
 // Returns none if the line is of another kind.
 pub fn Line.entry(self) -> Entry? {
-  [digits, "x", length, ..] = @words else return none
+  [digits, "x", _, ..] = @words else return none
   if digits == "wood" or digits == "grain" { return none }  // A name can begin with "x".
   if digits.parse_digits(10) is some(number) and Count.of(number) is some(count) {
-    return Entry { count, length: @length(length), label: @words[3..].join(" ") }
+    return Entry { count, length: @length(2), label: @words[3..].join(" ") }
   }
 
   fail @mistake("expected a count from 1 to {max_count}, but found \"{digits}\"")
