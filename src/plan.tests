@@ -82,3 +82,8 @@ test "a rack that grows past the limit keeps every leftover, though the next job
   expect planned.rack.file_text() == "wood Oak\n1 x 1497\n30000 x 10\n"
   expect rack.parse(planned.rack.file_text()) fails Mistake { line: 3, .. }
 }
+
+test "a leftover is used though the job spaces its wood's name differently" {
+  planned = plan_of("wood Oak 19 x 57\nstock 2440\n1 x 700", "wood Oak 19x57\n1 x 700")
+  expect planned.woods[0].boards.map(each => each.source) == [:rack]
+}
