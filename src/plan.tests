@@ -87,3 +87,44 @@ test "a leftover is used though the job spaces its wood's name differently" {
   planned = plan_of("wood Oak 19 x 57\nstock 2440\n1 x 700", "wood Oak 19x57\n1 x 700")
   expect planned.woods[0].boards.map(each => each.source) == [:rack]
 }
+
+// Each is a different wood. There may be a gap at each "_".
+table Lumber    | pattern: Str {
+  rail          | "White_oak_19_x_57"
+  inch_and_half | "White_oak_1 _1/2"
+  eleven_halves | "White_oak_11/2"
+  second_grade  | "Épicéa_#_2 _19_x_57"
+  lot_21        | "Épicéa_#_21 _9_x_57"
+}
+
+table Gap    | chars: Str {
+  closed     | ""
+  space      | " "
+  wide       | " \t"
+  no_break   | "\u{a0}"
+  zero_width | "\u{200b}"
+}
+
+data Spelling { gaps: [Gap; 7], is_upper: Bool }
+
+fn Spelling.name_of(self, lumber: Lumber) -> Text {
+  var name = ""
+  for at, part in lumber.pattern.split_text("_") { name.add("{part}{@gaps[at].chars}") }
+  if @is_upper { unicode.upper(name) } else { name }
+}
+
+test "two names are one wood just if they differ only in case and spacing" (
+  one: Spelling,
+  other: Spelling,
+) {
+  (left, right) = (each(Lumber.all), each(Lumber.all))
+  (first, second) = (one.name_of(left), other.name_of(right))
+  is_same = left == right
+
+  both = "wood {first}\n1 x 700\nwood {second}\n1 x 700"
+  expect (job_file.parse("blade 3\n{both}").woods.size == 1) == is_same
+  expect (rack.parse(both).lengths(first) == [700, 700]) == is_same
+
+  planned = plan_of("wood {first}\nstock 2440\n1 x 700", "wood {second}\n1 x 700", :replay([0]))
+  expect (planned.woods[0].boards[0].source is :rack) == is_same
+}
