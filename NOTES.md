@@ -21,7 +21,7 @@
 - Each wood is searched by itself, over the seeds from 0 up, so the same input always gives the same plan. The printed seed has a number for each wood that has pieces, in the job's order.
 - A line of a job or a rack may end in LF, CR LF, CR or any other of Unicode's line breaks.
 - A length that looks split at its thousands, as in `1 x 1 200 Rail` or `stock 2 440`, is refused. So the label of a piece under 30 mm can't begin with a three-digit number.
-- A wood's name is matched without regard to case or spacing, and naming it again adds to it.
+- A wood's name is matched without regard to case, spacing or invisible characters, and naming it again adds to it. Only a space between two digits counts, so `19 x 57` is `19x57`, but `1 1/2` isn't `11/2`.
 - A leftover that isn't touched stays on the rack, even if it's shorter than `keep` or its wood isn't in the job. A saved rack has no comments.
 - If any piece can't be placed, the whole job is refused. A job that depends on a nearly full rack can be refused though a way exists, and more tries may find it.
 - An option can only be given once. To use two racks, put them in one file.

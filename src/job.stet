@@ -25,6 +25,23 @@ pub data Wood { name: Text, stock: List<Length> = [], pieces: List<Piece> = [] }
 
 pub data Job { shop: Shop, woods: List<Wood> }
 
+// Two names are the same wood if they have the same key. It leaves out case, invisible characters
+// and spaces, except for a space between digits, since "1 1/2" isn't "11/2".
+pub fn wood_key(name: Str) -> Text {
+  var key = "", follows_digit = false, follows_space = false
+  for char in name.chars {
+    if char.is_space() {
+      follows_space = true
+    } else if not unicode.is_default_ignorable(char) {
+      if follows_digit and follows_space and unicode.is_digit(char) { key.add(" ") }
+      key.push_char(char)
+      (follows_digit, follows_space) = (unicode.is_digit(char), false)
+    }
+  }
+
+  unicode.name_key(key)
+}
+
 // Whether this piece has to be cut directly after the one that's listed before it.
 pub fn Piece.continues_grain(self) -> Bool { @grain is some(grain) and grain.position > 1 }
 
@@ -59,8 +76,6 @@ pub spec fn Job.is_valid(self) -> Bool {
 // If a wood were there twice, both would take the same leftovers.
 pub spec fn are_different(woods: [Wood]) -> Bool {
   every later, wood in woods {
-    every earlier in 0..later {
-      unicode.name_key(woods[earlier].name) != unicode.name_key(wood.name)
-    }
+    every earlier in 0..later { wood_key(woods[earlier].name) != wood_key(wood.name) }
   }
 }

@@ -1,8 +1,9 @@
 // Reads a job file. README.md describes the format.
 must only panic explicitly
 
-import unicode
-import ./job { Blade, Grain, Job, Length, Piece, Shop, Wood, max_blade, max_count, max_length }
+import ./job {
+  Blade, Grain, Job, Length, Piece, Shop, Wood, max_blade, max_count, max_length, wood_key,
+}
 import ./syntax { Line, Mistake }
 
 const default_keep = 300
@@ -13,14 +14,14 @@ type OpenGroup { name: Text, line: Int, size: Size = 0 }
 type Reader {
   blade: Blade? = none,
   keep: Length? = none,
-  woods: Map<Text, Wood> = Map(),  // The keys come from unicode.name_key.
+  woods: Map<Text, Wood> = Map(),  // The keys come from wood_key.
   current_key: Text = "",
   group: OpenGroup? = none,
 }
 
 spec fn Reader.is_valid(self) -> Bool {
   (every key, wood in @woods {
-    key == unicode.name_key(wood.name) and wood.is_valid() and wood.stock.all_distinct(each => each)
+    key == wood_key(wood.name) and wood.is_valid() and wood.stock.all_distinct(each => each)
   })
     and if @group is some(group) and group.size > 0 {
       @woods.get(@current_key) is some(wood) and ends_with_group(wood.pieces, group)
@@ -58,7 +59,7 @@ pub fn parse(text: Str) -> Job {
 }
 
 fn with_pieces(take named: Map<Text, Wood>) -> List<Wood> {
-  proved require every key, wood in named { key == unicode.name_key(wood.name) and wood.is_valid() }
+  proved require every key, wood in named { key == wood_key(wood.name) and wood.is_valid() }
   claim job.are_different(result) and every wood in result { wood.is_valid() }
 
   spec entries = named.entry_list()
@@ -66,7 +67,7 @@ fn with_pieces(take named: Map<Text, Wood>) -> List<Wood> {
   var woods = List<Wood>()
   for _, wood in take named {
     invariant every done in woods {
-      every at in seen..entries.size { entries[at].key != unicode.name_key(done.name) }
+      every at in seen..entries.size { entries[at].key != wood_key(done.name) }
     }
 
     if not wood.pieces.is_empty() { woods.push(wood) }
@@ -98,7 +99,7 @@ fn Reader.obey(edit self, line: Line) {
     }
     ["wood", ..] => {
       name = line.name()
-      @current_key = unicode.name_key(name)
+      @current_key = wood_key(name)
       if not @woods.has(@current_key) { @woods[@current_key] = Wood { name } }
     }
     ["stock", _, ..] => {

@@ -1,7 +1,6 @@
 // Turns a job and a rack into boards to cut, and the rack as it will be afterward.
-import unicode
 import ./board { Board }
-import ./job { Job, Length, Piece, Shop, Wood, max_count }
+import ./job { Job, Length, Piece, Shop, Wood, max_count, wood_key }
 import ./plain
 import ./preferences { Seed }
 import ./problem { Packing, Problem, Run, is_boundary, is_run, length_in, size_of, times_in }
@@ -94,12 +93,11 @@ pub fn make(take order: Job, old_rack: Rack, method: Method) -> Plan {
 
 spec fn leaves_rack(woods: [WoodPlan], shop: Shop, before: Rack, after: Rack) -> Bool {
   (every part in woods {
-    key = unicode.name_key(part.wood.name)
+    key = wood_key(part.wood.name)
     updates_rack(part.boards, shop, before.under(key), after.under(key))
   })
     and every key: Text {
-      after.under(key) == before.under(key)
-        or any part in woods { unicode.name_key(part.wood.name) == key }
+      after.under(key) == before.under(key) or any part in woods { wood_key(part.wood.name) == key }
     }
 }
 
@@ -120,7 +118,7 @@ spec fn is_chosen_by(
   shop: Shop,
   old_rack: Rack,
 ) -> Bool {
-  on_rack = old_rack.under(unicode.name_key(part.wood.name))
+  on_rack = old_rack.under(wood_key(part.wood.name))
   part.is_replayed(shop, on_rack) and match method {
     :search(tries) => part.is_best_of(tries, shop, on_rack)
     :replay(seeds) => seeds.get(index) == part.seed

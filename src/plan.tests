@@ -1,3 +1,4 @@
+import unicode
 import ./job_file
 import ./samples { Sample }
 import ./syntax { Mistake }

@@ -1,14 +1,13 @@
 // The rack of leftover boards, and the file that lists them.
 must only panic explicitly
 
-import unicode
-import ./job { Length, max_count }
+import ./job { Length, max_count, wood_key }
 import ./syntax
 
 // One wood's leftovers, longest first.
 type Shelf { wood: Text, lengths: List<Length> = [] }
 
-// The keys come from unicode.name_key.
+// The keys come from wood_key.
 pub type Rack { shelves: Map<Text, Shelf> }
 
 pub fn Rack.new() -> Rack { Rack { shelves: Map() } }
@@ -32,7 +31,7 @@ pub fn parse(text: Str) -> Rack {
       shelf.lengths.grow_by(entry.count, entry.length)
     } else if line.words is ["wood", ..] {
       wood = line.name()
-      current_key = unicode.name_key(wood)
+      current_key = wood_key(wood)
       if not shelves.has(current_key) { shelves[current_key] = Shelf { wood } }
     } else {
       fail line.mistake("expected wood NAME or COUNT x MM")
@@ -51,19 +50,19 @@ pub spec fn Rack.under(self, key: Text) -> [Length] {
 
 // Returns a wood's leftovers, longest first, so a plan doesn't depend on the order of the file.
 pub fn Rack.lengths(self, wood: Str) -> List<Length> {
-  claim result == @under(unicode.name_key(wood))
+  claim result == @under(wood_key(wood))
 
-  shelf = @shelves.get(unicode.name_key(wood)) else return []
+  shelf = @shelves.get(wood_key(wood)) else return []
   shelf.lengths
 }
 
 pub fn Rack.set_lengths(edit self, wood: Str, lengths: [Length]) {
-  claim is_permutation(@under(unicode.name_key(wood)), lengths)
+  claim is_permutation(@under(wood_key(wood)), lengths)
   claim every key: Text {
-    key == unicode.name_key(wood) or @under(key) == (old self).under(key)
+    key == wood_key(wood) or @under(key) == (old self).under(key)
   }
 
-  edit shelf = @shelves.get_or_insert(unicode.name_key(wood), Shelf { wood })
+  edit shelf = @shelves.get_or_insert(wood_key(wood), Shelf { wood })
   shelf.lengths = lengths.sorted_by(length => -length)
 }
 
