@@ -64,6 +64,13 @@ pub fn make(take order: Job, old_rack: Rack, method: Method) -> Plan {
     fails == (method is :replay(seeds) and seeds.size != old order.woods.size)
   }
 
+  // A search only refuses a job if there's a wood that none of its seeds can cut.
+  claim if fails and method is :search(tries) {
+    any wood in old order.woods {
+      fails_every_try(old order.shop, wood, old_rack.under(wood_key(wood.name)), tries)
+    }
+  }
+
   if method is :replay(seeds) and seeds.size != order.woods.size {
     fail PlanError.wrong_seed_count(order.woods.size)
   }
@@ -142,6 +149,10 @@ spec fn WoodPlan.standing(self, shop: Shop) -> (Int, Int, Int) {
   (@boards.sum(each => waste_on(each, shop)), new_length(@boards), Int(@seed))
 }
 
+spec fn fails_every_try(shop: Shop, wood: Wood, on_rack: [Length], tries: Int) -> Bool {
+  every seed: Seed { seed >= tries or replayed(shop, wood, on_rack, seed) is none }
+}
+
 // The plan that `--seed` gives for one wood.
 spec fn replayed(shop: Shop, wood: Wood, on_rack: [Length], seed: Seed) -> WoodPlan? {
   if not wood.is_valid() or on_rack.size > max_count { return none }
@@ -172,12 +183,7 @@ fn search_wood(shop: Shop, take wood: Wood, on_rack: [Length], tries: Tries) -> 
   }
 
   // It only refuses a wood if every seed does.
-  claim if fails {
-    every seed: Seed {
-      seed >= tries or replayed(shop, old wood, on_rack, seed) is none
-    }
-  }
-
+  claim if fails { fails_every_try(shop, old wood, on_rack, tries) }
   claim if has_long_stock(old wood, shop.blade) { never fails }
 
   task = task_for(shop, wood, on_rack)
