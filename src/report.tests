@@ -155,7 +155,7 @@ test "a printed plan cuts the job that was written, and leaves the rack that it 
   rack_text = on_rack.map(each => "wood {each.replace(" ", "\n1 x ")}\n").join("")
   text = full_text(plan.make(job_file.parse(written), rack.parse(rack_text), :search(40)))
 
-  var bought = Map<Text, Int>(), waste = Map<Text, Int>()
+  var bought = Map<Text, Int>(), waste = Map<Text, Int>(), labels = List<Text>()
   for piece in listed { waste.get_or_insert(piece.wood, 0) -= piece.length }
   for drawing in text.cut_text("\nLABELS").0.split_text("\nBoard ")[1..] {
     lines = drawing.lines()
@@ -168,14 +168,26 @@ test "a printed plan cuts the job that was written, and leaves the rack that it 
       _ = on_rack.remove(on_rack.find("{wood} {length}") else panic("it isn't on the rack"))
     }
 
-    offcut = saw(wood, length, lines[2..lines.size - 1], edit wanted)
+    cuts = lines[2..lines.size - 1]
+    labels.extend(cuts.map(line => label_for(wood, line)))
+    offcut = saw(wood, length, cuts, edit wanted)
     if offcut >= 192 { on_rack.push("{wood} {offcut}") }
     waste.get_or_insert(wood, 0) += if offcut >= 192 { length - offcut } else { length }
   }
 
   expect wanted.is_empty()
+  expect printed_labels(text) == labels
   expect printed_rack(text).sorted() == on_rack.sorted()
   expect printed_summary(text) == (bought, waste)
+}
+
+fn label_for(wood: Str, cut_line: Str) -> Text {
+  words = cut_line.words().list()
+  "{words[0]} {words[1]} mm {wood} {words[6..].join(" ")}"
+}
+
+fn printed_labels(text: Str) -> List<Text> {
+  lines_under(text, "LABELS", "\nUPDATED RACK").map(line => line.words().list().join(" "))
 }
 
 fn printed_rack(text: Str) -> List<Text> {
