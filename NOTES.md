@@ -1,9 +1,14 @@
 # Notes
 
 ## Open questions
-- **Should buying less wood count for more than wasting less?** The spec says to keep the plan with the least unusable waste, and a leftover that goes on the rack isn't waste. So the winner may buy more wood than another plan, and put the difference on the rack. With stock of 2440 and 3050, a 2300 piece is cut from the 3050, since that leaves a leftover and no scrap. The program follows the spec. To hold that in check, it takes a new board only while the boards in hand are too short in total, or when none has room for the next piece. A higher `keep` also favors buying less.
+- **Should buying less wood count for more than wasting less?** The spec says to keep the plan with the least unusable waste, and a leftover that goes on the rack isn't waste. So the winner may buy more wood than another plan, and put the difference on the rack. With stock of 2440 and 3050, `4 x 740` buys two 2440s where one 3050 would do: 60% more wood, for 78 mm less waste. The program follows the spec. To hold that in check, it takes a new board only while the boards in hand are too short in total, or when none has room for the next piece. A higher `keep` also favors buying less.
 - **How short is "unusable"?** The spec doesn't say. A job sets it with `keep`, and otherwise it's anything under 300 mm.
-- **What should happen when a plan takes a wood's rack past 30,000 leftovers?** The saved rack lists them all, since they're really there. The next job then refuses that file until some are taken out.
+- **What should happen when a plan takes a wood's rack past 30,000 leftovers?** The saved rack lists them all, since they're really there. The next job then refuses that file until some are taken out, even if it doesn't use that wood.
+- **Should `--save-rack` refuse a file that's already there?** It replaces any that isn't an input. So `--save-rack rack.txt` with no `--rack` loses the shop's rack, and `--save-rack out > out` loses the printed plan. Refusing would mean deleting the last output before each rerun.
+- **Should there be a warning when a job's wood isn't on the rack?** There's none, since that's normal for a new wood. But a name that's mistyped, or has a comment after it as in `wood Oak # doors`, buys new boards and leaves the leftovers unused.
+- **Should a label that looks like part of a size be refused?** `1 x 72 cm`, `1 x 28 1/2` and `1 x 19 x 57 x 720` are pieces of 72, 28 and 19 mm, with the rest as their labels.
+- **Are two grain groups with the same name one group?** They're separate, and may go on different boards. Both are numbered from #1, so their labels can look the same.
+- **Should a job that only just fits the rack get more tries by itself?** If each leftover has only a few millimeters to spare, a job on ten of them is usually refused at the default tries, and usually planned at a million.
 
 ## Rules that must always hold
 1. Every piece that I listed is cut exactly once, at its length and from its wood.

@@ -29,7 +29,7 @@ Here is one of that plan's boards, and its summary:
 | Option | What it does |
 |-|-|
 | `--rack FILE` | Reads the leftovers that are on hand. |
-| `--save-rack FILE` | Writes the updated rack. It can't be an input, so move it over the old rack once the boards are cut. |
+| `--save-rack FILE` | Writes the updated rack, replacing FILE. That can't be an input, so move it over the old rack once the boards are cut. |
 | `--tries N` | Tries N plans for each wood, in place of 8192. `--tries 1` gives textbook best fit, which wastes 5827 mm on this kitchen against 1687 mm. |
 | `--seed SEED` | Remakes a plan from the same job and rack, with the plain packer and no search. |
 
@@ -100,12 +100,13 @@ lemmas are in src/proofs/, and `stet doc FILE --code` shows a file without its p
 - Every board is a stock length of its wood or one of its leftovers, and no leftover is used twice.
 - The updated rack has just the leftovers that weren't used, of every wood, and the offcuts that are
   at least the keep length.
-- No seed that was tried gives a wood a plan with less waste, and ties go as NOTES.md says. That
-  covers every lane of the vector packer, and the tries that are given up. It may not be the least
-  waste that's possible.
+- No seed that was tried gives a wood a plan with less waste, even a try that was given up early. A
+  tie goes to the plan that buys less, and then to the lower seed. The winner may not have the least
+  waste that's possible, or buy the least wood.
 - The plain packer makes the same plan for each wood from its winning seed.
-- Planning always ends, and never panics. A job gets a plan if each piece and grain group fits some
-  stock length, and a search only refuses a wood if every seed that it tried does too.
+- Planning always ends, and never panics.
+- A job gets a plan if each piece and grain group fits some stock length. A job that needs the rack
+  is only refused if every try fails for one of its woods, but that can happen though a way exists.
 
 The proofs assume that memory doesn't run out, and that Stet's libraries keep their claims. They're
 about the source, and say nothing of speed.
