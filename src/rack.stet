@@ -22,6 +22,8 @@ pub fn parse(text: Str) -> Rack {
 
   var shelves = Map<Text, Shelf>(), current_key = ""
   for line in syntax.lines(text) {
+    invariant every _, shelf in shelves { shelf.lengths.size <= max_count }
+
     if line.entry() is some(entry) and entry.label.is_empty() {
       edit shelf = shelves.get(current_key) else fail line.lacks_wood()
       if shelf.lengths.size + entry.count > max_count {
