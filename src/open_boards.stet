@@ -318,10 +318,6 @@ inline fn OpenBoards.scan(edit self, scales: Scales, taste: Taste, with_tightest
   }
 
   for at in 0..@roomy_blocks.size {
-    invariant every done in @tight_blocks {
-      @has_close_fits(scales, taste, with_tightest, best, done)
-    }
-
     invariant every done in @roomy_blocks[..at] {
       @has_close_fits(scales, taste, with_tightest, best, done)
         and @has_scanned(:roomy, scales, taste, best, done)

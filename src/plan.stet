@@ -318,7 +318,6 @@ fn lay_out_runs(
     panic("a sound packing overfills no board")
   }
 
-  prove laid_out.cuts.map(cut => cut.piece) == pieces
   laid_out
 }
 

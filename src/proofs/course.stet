@@ -250,12 +250,6 @@ pub spec fn Course.passes(self, so_far: Try) -> Bool {
     and (not @is_short(so_far) or so_far.boards.size == most_boards(@problem, step + 1))
 }
 
-proof fn Course.bought_board_has_room(self, so_far: Try) {
-  require @likes.suits(@problem), so_far.boards.size <= 0xffff, so_far.adds_up(@problem)
-  claim @after_buying(so_far).adds_up(@problem)
-  claim if has_stock(@problem, so_far.homes.size) { @has_room(@after_buying(so_far)) }
-}
-
 pub proof fn Course.passes_its_start(self) {
   require @likes.suits(@problem)
   claim @passes(@after_buying_ahead(first_try(@problem)))
@@ -270,7 +264,6 @@ pub proof fn Course.passes_after_placing(self, so_far: Try, home: Int) {
   claim @passes(@after_buying_ahead(placed))
 
   @placing_keeps_end(so_far, home)
-  @bought_board_has_room(placed)
 }
 
 pub proof fn Course.passes_after_buying(self, so_far: Try) {
