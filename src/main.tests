@@ -62,6 +62,19 @@ test "an input is never replaced" with scenarios {
   })
 }
 
+fn already_there(name: Str) -> CommandResult {
+  refusal(2, "{name} is already there, so give --save-rack a new name, or add --replace")
+}
+
+test "forgetting --rack doesn't lose the rack" with scenarios {
+  with_tool(() => {
+    write_file("job", "blade 3\nwood Oak\nstock 2440\n1 x 700 Stile\n")
+    outcome = run_command("job --save-rack rack")
+    expect read_file("rack") == sample_rack
+    expect outcome == already_there("rack")
+  })
+}
+
 test "a second rack is refused, so that the first isn't ignored or replaced" with scenarios {
   with_tool(() => {
     write_file("shed", "wood Ash\n1 x 600\n")
