@@ -1,4 +1,4 @@
-// cutlist JOB [--rack FILE] [--save-rack FILE] [--tries N | --seed SEED]
+// cutlist JOB [--rack FILE] [--save-rack FILE [--replace]] [--tries N | --seed SEED]
 import cli
 import io
 import system
@@ -17,6 +17,7 @@ data Options {
   job: cli.File,         // the blade, the woods and the pieces
   rack: cli.File?,       // the leftovers that are on hand
   save_rack: cli.File?,  // write the updated rack to this file
+  replace: Bool,         // let --save-rack replace a file that's already there
   tries: Tries?,         // how many plans to try for each wood, 8192 by default
   seed: Text?,           // remake a plan from its seed, with the plain packer
 } where tries is none or seed is none, "--seed remakes one plan, so it can't have --tries"
@@ -30,6 +31,18 @@ table Trouble | exit_code: u8 {
 }
 
 type Failure { trouble: Trouble, message: Text }
+
+// Only `io.save` can change a file that's already there.
+claim never uses files except [files.read, io.save_new, io.save]
+
+// That takes --replace, and a file that was found to be neither the job nor the rack.
+claim before io.save(target, _, _) {
+  any cli.read<Options>(_, _, _, _, _) returned options {
+    options.replace
+      and io.is_same_file(options.job.path(), target) returned false
+      and if options.rack is some(file) { io.is_same_file(file.path(), target) returned false }
+  }
+}
 
 fn main() -> u8 {
   options = cli.read<Options>("cutlist", reject_repeats: true) catch e { return cli.report(e) }

@@ -1,4 +1,5 @@
 // These tests run the real main on a simulated machine.
+import sim
 import server/scenarios {
   CommandResult, check_all_or_nothing, check_concurrent, read_file, run_command, start_command,
   write_file,
@@ -72,6 +73,37 @@ test "forgetting --rack doesn't lose the rack" with scenarios {
     outcome = run_command("job --save-rack rack")
     expect read_file("rack") == sample_rack
     expect outcome == already_there("rack")
+  })
+}
+
+test "another program's file is left alone, whenever it appears" with scenarios {
+  contents = each("", "wood Elm\n1 x 5\n")
+  with_tool(() => {
+    printed = run_command("job --rack rack --seed 0-0").stdout
+    var exit_codes = List<Int>(), operation = 0
+    loop {
+      operation += 1
+      name = "next{operation}"
+      (outcome, written) = sim.pause_at_file_operation(
+        operation,
+        1m,
+        () => run_command("job --rack rack --seed 0-0 --save-rack {name}"),
+        _ => write_file(name, contents),
+      )
+
+      exit_codes.push(outcome.exit_code)
+      if written is none { break }
+      expect read_file(name) == contents
+      if outcome.exit_code == 2 { expect outcome == already_there(name) }
+      if outcome.exit_code == 3 {
+        expect outcome.stdout == printed
+        expect outcome.stderr == "cutlist: the rack wasn't saved: \"{name}\": it already exists\n"
+      }
+    }
+
+    // The file came before the planning, then during it, and last after the save.
+    exit_codes.dedup()
+    expect exit_codes == [2, 3, 0]
   })
 }
 
