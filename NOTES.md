@@ -4,7 +4,6 @@
 - **Should buying less wood count for more than wasting less?** The spec says to keep the plan with the least unusable waste, and a leftover that goes on the rack isn't waste. So the winner may buy more wood than another plan, and put the difference on the rack. With stock of 2440 and 3050, `4 x 740` buys two 2440s where one 3050 would do: 60% more wood, for 78 mm less waste. The program follows the spec. To hold that in check, it takes a new board only while the boards in hand are too short in total, or when none has room for the next piece. A higher `keep` also favors buying less.
 - **How short is "unusable"?** The spec doesn't say. A job sets it with `keep`, and otherwise it's anything under 300 mm.
 - **What should happen when a plan takes a wood's rack past 30,000 leftovers?** The saved rack lists them all, since they're really there. The next job then refuses that file until some are taken out, even if it doesn't use that wood.
-- **Should `--save-rack` refuse a file that's already there?** It replaces any that isn't an input. So `--save-rack rack.txt` with no `--rack` loses the shop's rack, and `--save-rack out > out` loses the printed plan. Refusing would mean deleting the last output before each rerun.
 - **Should there be a warning when a job's wood isn't on the rack?** There's none, since that's normal for a new wood. But a name that's mistyped, or has a comment after it as in `wood Oak # doors`, buys new boards and leaves the leftovers unused.
 - **Should a label that looks like part of a size be refused?** `1 x 72 cm`, `1 x 28 1/2` and `1 x 19 x 57 x 720` are pieces of 72, 28 and 19 mm, with the rest as their labels.
 - **Are two grain groups with the same name one group?** They're separate, and may go on different boards. Both are numbered from #1, so their labels can look the same.
@@ -18,6 +17,7 @@
 5. The updated rack is what I'll really have: the leftovers that weren't touched, and the new ones that are worth keeping.
 6. Of all the plans that were tried, I get the one with the least unusable waste.
 7. The plain version, given the winning seed, makes the same plan.
+8. Saving changes no file that's already there unless I give `--replace`, and never the job or the rack that's read.
 
 ## Other rules
 - Unusable waste is sawdust plus scrap. If two plans tie, the one that buys less length wins, and then the lower seed.
@@ -29,5 +29,7 @@
 - A wood's name is matched without regard to case, spacing or invisible characters, and naming it again adds to it. Only a space between two digits counts, so `19 x 57` is `19x57`, but `1 1/2` isn't `11/2`.
 - A leftover that isn't touched stays on the rack, even if it's shorter than `keep` or its wood isn't in the job. A saved rack has no comments.
 - If any piece can't be placed, the whole job is refused. A job that depends on a nearly full rack can be refused though a way exists, and more tries may find it.
-- An option can only be given once. To use two racks, put them in one file.
+- An option that takes a value can only be given once. To use two racks, put them in one file.
 - The rack is saved after the plan is printed, and isn't saved if printing fails.
+- Without `--replace`, anything that has the `--save-rack` name is refused before planning, with exit 2: even an empty file, a folder, a device or a broken link. If the name is taken during the planning, the plan is printed, that file is left alone, and the exit code is 3.
+- `--replace` without `--save-rack` is bad input.

@@ -29,7 +29,8 @@ Here is one of that plan's boards, and its summary:
 | Option | What it does |
 |-|-|
 | `--rack FILE` | Reads the leftovers that are on hand. |
-| `--save-rack FILE` | Writes the updated rack, replacing FILE. That can't be an input, so move it over the old rack once the boards are cut. |
+| `--save-rack FILE` | Writes the updated rack to FILE, which mustn't be there yet. Move it over the old rack once the boards are cut. |
+| `--replace` | Lets `--save-rack` replace a file that's already there, but never the job or the rack that's read. |
 | `--tries N` | Tries N plans for each wood, in place of 8192. `--tries 1` gives textbook best fit, which wastes 5827 mm on this kitchen against 1687 mm. |
 | `--seed SEED` | Remakes a plan from the same job and rack, with the plain packer and no search. |
 

@@ -20,7 +20,9 @@ data Options {
   replace: Bool,         // let --save-rack replace a file that's already there
   tries: Tries?,         // how many plans to try for each wood, 8192 by default
   seed: Text?,           // remake a plan from its seed, with the plain packer
-} where tries is none or seed is none, "--seed remakes one plan, so it can't have --tries"
+}
+  where tries is none or seed is none, "--seed remakes one plan, so it can't have --tries",
+    save_rack is not none or not replace, "--replace needs --save-rack"
 
 Options is cli.Cli { job as "JOB", seed as "--seed SEED" }
 
@@ -68,6 +70,8 @@ fn run(options: Options) {
     leftovers = rack.parse(rack_text) catch mistake { fail mistake_in(file, mistake) }
   }
 
+  if options.save_rack is some(file) and not options.replace { refuse_existing(file) }
+
   planned = plan.make(order, leftovers, method) catch e { fail explain(e) }
 
   // The plan is printed first, so that a rack is never saved for a plan that nobody got.
@@ -76,10 +80,25 @@ fn run(options: Options) {
   }
 
   if options.save_rack is some(file) {
-    io.save(file.path(), planned.rack.file_text()) catch e {
+    save_rack(planned.rack, file.path(), options.replace) catch e {
       fail Failure { trouble: :lost_output, message: "the rack wasn't saved: {e}" }
     }
   }
+}
+
+fn refuse_existing(file: cli.File) {
+  exists = io.exists(file.path()) catch e { fail bad_input("{e}") }
+  if exists {
+    fail bad_input(
+      "{file.text()} is already there, so give --save-rack a new name, or add --replace"
+    )
+  }
+}
+
+// A name that was free before the planning may have been taken since.
+fn save_rack(updated: Rack, path: Path, may_replace: Bool) {
+  text = updated.file_text()
+  if may_replace { io.save(path, text) } else { io.save_new(path, text) }
 }
 
 // A job's seed has a number for each wood, as in "4102-77-915".

@@ -55,8 +55,10 @@ test "the saved rack is the printed one, and the next job can use it" with scena
 test "an input is never replaced" with scenarios {
   with_tool(() => {
     for name in ["job", "rack"] {
-      expect run_command("job --rack rack --save-rack ./{name}")
-        == refusal(2, "--save-rack would replace {name}, so give it another name")
+      for flag in ["", " --replace"] {
+        expect run_command("job --rack rack --save-rack ./{name}{flag}")
+          == refusal(2, "--save-rack would replace {name}, so give it another name")
+      }
     }
 
     expect read_file("job") == sample_job and read_file("rack") == sample_rack
@@ -73,6 +75,32 @@ test "forgetting --rack doesn't lose the rack" with scenarios {
     outcome = run_command("job --save-rack rack")
     expect read_file("rack") == sample_rack
     expect outcome == already_there("rack")
+  })
+}
+
+test "a file that's already there is refused before the planning" with scenarios {
+  with_tool(() => {
+    expect run_command("job --save-rack next").exit_code == 1
+    write_file("next", "")
+    expect run_command("job --save-rack next") == already_there("next")
+  })
+}
+
+test "--replace saves over a file, and the next job can use it" with scenarios {
+  with_tool(() => {
+    old_rack = "wood Oak\n1 x 1500\n\nwood Maple\n1 x 800\n"
+    new_rack = "wood Oak\n1 x 797\n\nwood Maple\n1 x 800\n"
+    write_file("job", "blade 3\nwood Oak\nstock 2440\n1 x 700 Stile\n")
+    write_file("rack", old_rack)
+    write_file("next", "wood Ash\n1 x 500\n")
+    printed = run_command("job --rack rack").stdout
+    expect printed.contains("UPDATED RACK\n{new_rack}\nSUMMARY")
+    expect run_command("job --rack rack --save-rack next --replace")
+      == CommandResult { exit_code: 0, stdout: printed }
+    expect read_file("next") == new_rack and read_file("rack") == old_rack
+
+    write_file("job", "blade 3\nwood Oak\nstock 2440\n1 x 797 Rail\n")
+    expect run_command("job --rack next").stdout.contains("Oak, 797 mm, from the rack")
   })
 }
 
@@ -145,6 +173,7 @@ test "bad input exits with 2" with scenarios {
         == refusal(2, "--seed expects the seed that was printed with a plan, such as 4102-77")
     }
 
+    expect run_command("job --replace") == refusal(2, "--replace needs --save-rack (see --help)")
     expect run_command("job --tries 0").exit_code == 2
     expect run_command("job --tries 5 --seed 1-2").exit_code == 2
   })
@@ -171,15 +200,30 @@ test "a reader that goes away ends the tool before the rack is saved" with scena
 test "whatever fails, the saved rack is the old one or the new one" with scenarios {
   with_tool(() => {
     write_file("next", "wood Elm\n1 x 5\n")
-    check_all_or_nothing("job --rack rack --seed 1-1 --save-rack next")
+    check_all_or_nothing("job --rack rack --seed 1-1 --save-rack next --replace")
   })
+}
+
+test "whatever fails, a rack with a new name is whole or isn't there" with scenarios {
+  with_tool(() => check_all_or_nothing("job --rack rack --seed 1-1 --save-rack next"))
 }
 
 test "two runs that save one rack act as if one ran after the other" with scenarios {
   with_tool(
     () => check_concurrent(
+      "job --rack rack --seed 0-0 --save-rack next --replace",
+      "job --rack rack --seed 1-1 --save-rack next --replace",
+    )
+  )
+}
+
+// A run that loses the name while it's planning is run again, and then has to be refused.
+test "of two runs that save to one new name, just one does" with scenarios {
+  with_tool(
+    () => check_concurrent(
       "job --rack rack --seed 0-0 --save-rack next",
       "job --rack rack --seed 1-1 --save-rack next",
+      busy: ["it already exists"],
     )
   )
 }

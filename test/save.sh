@@ -17,3 +17,22 @@ is_refused() {
 
 # The shell has just made this file, for the printed plan.
 is_refused 'out is already there' --save-rack out
+
+printf 'wood Oak\n1 x 1500\n' > rack
+cat job rack > inputs
+mkdir folder
+ln -s nowhere broken_link
+ln -s rack rack_link
+ln job job_link
+
+for name in folder broken_link rack_link; do
+  is_refused "$name is already there" --save-rack "$name"
+done
+
+for name in job_link rack_link folder/../rack; do
+  is_refused 'give it another name' --rack rack --save-rack "$name"
+  is_refused 'give it another name' --rack rack --save-rack "$name" --replace
+done
+
+test ! -e nowhere
+cat job rack | cmp - inputs
