@@ -105,3 +105,11 @@ test "a label can begin with a number that couldn't be the rest of the length" {
   expect parse("blade 3\nwood Oak\n1 x {length} {label}").woods[0].pieces
     == [Piece { index: 0, label, length }]
 }
+
+const size_advice = "give one length in whole millimeters, or reword the label"
+
+test "the rest of a size isn't taken for the label" {
+  (length, label) = each((72, "cm Stile"), (28, "1/2 Stile"), (19, "x 57 x 720 Stile"))
+  expect mistake_in("blade 3\nwood Oak\nstock 2440\n1 x {length} {label}")
+    == "4: \"{label}\" begins like part of a size, so {size_advice}"
+}
