@@ -17,13 +17,40 @@ pub data Shop { blade: Blade, keep: Length }
 // A piece's place in a grain-matched group. The first has position 1.
 pub data Grain { group: Text, position: Int }
 
+// Anything after a piece's length is its label, so this keeps "72 cm" from being cut as 72 mm.
+pub type Label = Text where not begins_like_size(it)
+
 // `index` is the piece's place in its wood's list, and tells apart pieces that look alike.
-pub data Piece { index: Size, label: Text, length: Length, grain: Grain? = none }
+pub data Piece { index: Size, label: Label, length: Length, grain: Grain? = none }
 
 // `stock` has the lengths in which new boards can be bought.
 pub data Wood { name: Text, stock: List<Length> = [], pieces: List<Piece> = [] }
 
 pub data Job { shop: Shop, woods: List<Wood> }
+
+fn begins_like_size(text: Str) -> Bool {
+  begins_with_unit(text) or begins_with_fraction(text) or begins_with_dimension(text)
+}
+
+// A capital "M" is a fair label, as in L, M and R.
+fn begins_with_unit(text: Str) -> Bool {
+  (word, _) = text.cut(' ')
+  word == "m" or word.lower_ascii() is "cm" | "in" | "inch" | "inches" | "ft" | "feet"
+}
+
+fn begins_with_fraction(text: Str) -> Bool {
+  (digits, rest) = unicode.split_prefix_where(text, char => char.is_digit())
+  not digits.is_empty() and rest.strip_prefix("/") is some(below) and begins_with_digit(below)
+}
+
+// As in "x 57".
+fn begins_with_dimension(text: Str) -> Bool {
+  ["x", "X", "×"].any(
+    times => text.strip_prefix(times) is some(rest) and begins_with_digit(rest.trim_start())
+  )
+}
+
+fn begins_with_digit(text: Str) -> Bool { text.get(0) is some(byte) and byte.is_digit() }
 
 // Two names are the same wood if they have the same key. It leaves out case, invisible characters
 // and spaces, except for a space between digits, since "1 1/2" isn't "11/2".

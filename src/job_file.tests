@@ -1,3 +1,5 @@
+import sim
+
 fn mistake_in(text: Str) -> Text {
   _ = parse(text) catch mistake { return "{mistake.line else 0}: {mistake.message}" }
   "accepted"
@@ -112,4 +114,36 @@ test "the rest of a size isn't taken for the label" {
   (length, label) = each((72, "cm Stile"), (28, "1/2 Stile"), (19, "x 57 x 720 Stile"))
   expect mistake_in("blade 3\nwood Oak\nstock 2440\n1 x {length} {label}")
     == "4: \"{label}\" begins like part of a size, so {size_advice}"
+}
+
+fn size_ending(number: u16) -> Text {
+  var unit = ""
+  for letter in sim.one_of(["cm", "in", "inch", "inches", "ft", "feet"]).chars {
+    unit.push_char(sim.one_of([letter, letter.upper_ascii()]))
+  }
+
+  times = sim.one_of(["x", "X", "×"]) + sim.one_of(["", " ", "   ", "\t", "\u{a0}"])
+  each("{unit} ", "{unit}\u{a0}", "m ", "{number}/{Sim.below(10)}", "{times}{number}")
+}
+
+test "a label that begins like a size is refused, in or out of a grain group" (
+  length: Length,
+  number: u16,
+) {
+  label = size_ending(number) + sim.one_of(["", "Stile", "\"", "mm", " x 720 Stile"])
+  (before, after) = each(("", ""), ("grain Doors", "end"))
+  expect parse(
+    "blade 3\nwood Oak\n{before}\n1 x 700 Left\n2 x {length} {label}\n{after}"
+  ) fails Mistake { line: 5, .. }
+}
+
+test "any other label is kept as it's written" {
+  for label in [
+    "M", "M 8", "mm", "Middle", "m2", "Inner rail", "in.", "cm,", "foot", "Set in", "Rail 72 cm",
+    "Rail 1/2", "1/", "/2", "1/a", "1 / 2", "1 1/2", "A1/2", "½", "Quarter round",
+    "X brace", "x", "×", "xx 2", "X-2", "x brace 2", "Box 2", "2x4",
+  ] {
+    expect parse("blade 3\nwood Oak\n1 x 600 {label}").woods[0].pieces
+      == [Piece { index: 0, label, length: 600 }]
+  }
 }
