@@ -5,7 +5,6 @@
 - **How short is "unusable"?** The spec doesn't say. A job sets it with `keep`, and otherwise it's anything under 300 mm.
 - **What should happen when a plan takes a wood's rack past 30,000 leftovers?** The saved rack lists them all, since they're really there. The next job then refuses that file until some are taken out, even if it doesn't use that wood.
 - **Should there be a warning when a job's wood isn't on the rack?** There's none, since that's normal for a new wood. But a name that's mistyped, or has a comment after it as in `wood Oak # doors`, buys new boards and leaves the leftovers unused.
-- **Should a label that looks like part of a size be refused?** `1 x 72 cm`, `1 x 28 1/2` and `1 x 19 x 57 x 720` are pieces of 72, 28 and 19 mm, with the rest as their labels.
 - **Are two grain groups with the same name one group?** They're separate, and may go on different boards. Both are numbered from #1, so their labels can look the same.
 - **Should a job that only just fits the rack get more tries by itself?** If each leftover has only a few millimeters to spare, a job on ten of them is usually refused at the default tries, and usually planned at a million.
 
@@ -18,6 +17,7 @@
 6. Of all the plans that were tried, I get the one with the least unusable waste.
 7. The plain version, given the winning seed, makes the same plan.
 8. Saving changes no file that's already there unless I give `--replace`, and never the job or the rack that's read.
+9. A job with a label that begins in one of the ways that README.md lists never gets a plan.
 
 ## Other rules
 - Unusable waste is sawdust plus scrap. If two plans tie, the one that buys less length wins, and then the lower seed.

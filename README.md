@@ -60,6 +60,17 @@ Lengths are whole millimeters, and a line that begins with `#` is a comment.
       1 x 450 Right
     end
 
+A piece has just one length. It's refused if its label begins like the rest of a size:
+
+- The first word is `cm`, `in`, `inch`, `inches`, `ft` or `feet`, in any case, or a lowercase `m`.
+- It starts with digits, a slash and a digit, as `1/2` and `3/4"` do. So write `Quarter round` for
+  `1/4 round`.
+- It starts with `x`, `X` or `×`, then any spaces, then a digit.
+
+Anything else after the length is taken as the label, such as `M`, `Inner rail`, `X brace` or
+`Rail 1/2`, unless the length looks split at its thousands, as in `1 x 1 200 Rail`. So
+`1 x 28 in. Stile` and `1 x 28 ½ Stile` are pieces of 28 mm.
+
 A rack file has just woods and lengths:
 
     wood White oak 19x57

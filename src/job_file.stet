@@ -2,7 +2,7 @@
 must only panic explicitly
 
 import ./job {
-  Blade, Grain, Job, Length, Piece, Shop, Wood, max_blade, max_count, max_length, wood_key,
+  Blade, Grain, Job, Label, Length, Piece, Shop, Wood, max_blade, max_count, max_length, wood_key,
 }
 import ./syntax { Line, Mistake }
 
@@ -133,12 +133,13 @@ fn Reader.add_pieces(edit self, line: Line, entry: syntax.Entry) {
     fail line.mistake("one wood can have at most {max_count} pieces")
   }
 
+  label = parse_label(line, entry.label)
   spec before = wood.pieces.size
   for added in 0..entry.count {
     invariant wood.pieces.size == before + added and job.are_numbered(wood.pieces)
     invariant if @group is some(group) and group.size > 0 { ends_with_group(wood.pieces, group) }
 
-    var piece = Piece { index: wood.pieces.size, label: entry.label, length: entry.length }
+    var piece = Piece { index: wood.pieces.size, label, length: entry.length }
     if edit @group is some(group) {
       group.size += 1
       piece.grain = Grain { group: group.name, position: group.size }
@@ -151,4 +152,10 @@ fn Reader.add_pieces(edit self, line: Line, entry: syntax.Entry) {
 fn parse_blade(line: Line, word: Str) -> Blade {
   if word.parse_digits(10) is some(number) and Blade.of(number) is some(blade) { return blade }
   fail line.mistake("expected whole millimeters from 0 to {max_blade} (round a fraction up)")
+}
+
+fn parse_label(line: Line, text: Str) -> Label {
+  if Label.of(text) is some(label) { return label }
+  advice = "give one length in whole millimeters, or reword the label"
+  fail line.mistake("\"{text}\" begins like part of a size, so {advice}")
 }
