@@ -247,3 +247,16 @@ test "the search has 8,192 tries unless it's given another number" with scenario
     expect not run_command("job --rack rack --tries 8112").stdout.ends_with("Seed: 8112\n")
   })
 }
+
+test "a mistyped wood is reported, and the plan stays the same" with scenarios {
+  wood = each("Oka", "Oak # doors")
+  with_tool(() => {
+    pieces = "1 x 600 M\n1 x 500 Inner rail\n1 x 400 X brace\n1 x 300 Rail 1/2\n"
+    text = "blade 3\nwood {wood}\nstock 2440\n{pieces}"
+    write_file("job", text)
+    planned = plan.make(job_file.parse(text), rack.parse(sample_rack), :replay([0]))
+    outcome = run_command("job --rack rack")
+    expect outcome.exit_code == 0 and outcome.stdout == full_text(planned)
+    expect outcome.stderr == "cutlist: the rack has no leftovers of {wood}\n"
+  })
+}
