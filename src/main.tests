@@ -260,3 +260,62 @@ test "a mistyped wood is reported, and the plan stays the same" with scenarios {
     expect outcome.stderr == "cutlist: the rack has no leftovers of {wood}\n"
   })
 }
+
+// A job and a rack spell each of these differently.
+table Species | in_job: Str     | on_rack: Str {
+  oak         | "Oak 19 x 57"   | "oak 19x57"
+  pine        | "Pine"          | "PINE"
+  graded_pine | "Pine #2"       | "pine#2"
+  maple       | "Érable \"AA\"" | "érable \"aa\""
+}
+
+// A "wood" line, which may have a length under it.
+data Section { species: Species, has_length: Bool }
+
+// Each piece takes a whole leftover, so a plan often uses up a wood's last one.
+fn Section.text_for(self, name: Str) -> Text {
+  if @has_length { "wood {name}\n1 x 500\n" } else { "wood {name}\n" }
+}
+
+test "just the woods that have pieces and had no leftovers are reported, in the job's order" (
+  listed: List<Section>,
+  last: Species,
+  shelved: List<Section>,
+) with scenarios {
+  sections = listed + [Section { species: last, has_length: true }]
+  var job_text = "blade 3\n", named = List<Species>(), wanted = ""
+  for section in sections {
+    job_text.add("{section.text_for(section.species.in_job)}stock 2440\n")
+    _ = named.push_unique(section.species)
+  }
+
+  for species in named {
+    filled = Section { species, has_length: true }
+    if sections.has(filled) and not shelved.has(filled) {
+      wanted.add("cutlist: the rack has no leftovers of {species.in_job}\n")
+    }
+  }
+
+  with_tool(() => {
+    write_file("job", job_text)
+    write_file("rack", shelved.map(section => section.text_for(section.species.on_rack)).join(""))
+    outcome = run_command("job --rack rack --tries 1")
+    expect outcome.exit_code == 0
+    expect outcome.stderr == wanted
+  })
+}
+
+test "a missing wood is only reported if a rack is given and the run succeeds" with scenarios {
+  with_tool(() => {
+    write_file("job", "blade 3\nwood Elm\nstock 2440\n1 x 700")
+    expect run_command("job --rack rack --seed 0 --save-rack next").stderr
+      == "cutlist: the rack has no leftovers of Elm\n"
+    expect run_command("job --seed 0").stderr == ""
+    expect run_command("job --rack rack --seed 0 --save-rack gone/next").stderr
+      == "cutlist: the rack wasn't saved: \"gone/next\": no such file or folder\n"
+
+    write_file("job", "blade 3\nwood Elm\n1 x 700")
+    expect run_command("job --rack rack")
+      == refusal(1, "no board of Elm is long enough for the 700 mm piece")
+  })
+}
