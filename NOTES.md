@@ -4,7 +4,6 @@
 - **Should buying less wood count for more than wasting less?** The spec says to keep the plan with the least unusable waste, and a leftover that goes on the rack isn't waste. So the winner may buy more wood than another plan, and put the difference on the rack. With stock of 2440 and 3050, `4 x 740` buys two 2440s where one 3050 would do: 60% more wood, for 78 mm less waste. The program follows the spec. To hold that in check, it takes a new board only while the boards in hand are too short in total, or when none has room for the next piece. A higher `keep` also favors buying less.
 - **How short is "unusable"?** The spec doesn't say. A job sets it with `keep`, and otherwise it's anything under 300 mm.
 - **What should happen when a plan takes a wood's rack past 30,000 leftovers?** The saved rack lists them all, since they're really there. The next job then refuses that file until some are taken out, even if it doesn't use that wood.
-- **Should there be a warning when a job's wood isn't on the rack?** There's none, since that's normal for a new wood. But a name that's mistyped, or has a comment after it as in `wood Oak # doors`, buys new boards and leaves the leftovers unused.
 - **Are two grain groups with the same name one group?** They're separate, and may go on different boards. Both are numbered from #1, so their labels can look the same.
 - **Should a job that only just fits the rack get more tries by itself?** If each leftover has only a few millimeters to spare, a job on ten of them is usually refused at the default tries, and usually planned at a million.
 
@@ -33,3 +32,4 @@
 - The rack is saved after the plan is printed, and isn't saved if printing fails.
 - Without `--replace`, anything that has the `--save-rack` name is refused before planning, with exit 2: even an empty file, a folder, a device or a broken link. If the name is taken during the planning, the plan is printed, that file is left alone, and the exit code is 3.
 - `--replace` without `--save-rack` is bad input.
+- Woods with no leftovers are reported in the order that the job first names them, and as it first spells them. That goes by the rack that was read, so a wood whose last leftover the plan uses isn't reported.

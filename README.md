@@ -77,6 +77,13 @@ A rack file has just woods and lengths:
     1 x 1610
     2 x 940
 
+When a run with `--rack` succeeds, each wood that has pieces but no leftover in that rack gets a
+line on standard error, in case its name is mistyped:
+
+    cutlist: the rack has no leftovers of Oka
+
+A `#` in a name is part of it, as in `Pine #2`, so `Oak # doors` isn't `Oak`.
+
 The packer works in 16-bit lanes, so a board can be at most 30 m long and a blade 1 m wide, and one
 wood can have at most 30,000 pieces and 30,000 leftovers.
 

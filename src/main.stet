@@ -3,7 +3,7 @@ import cli
 import io
 import system
 import ./job_file
-import ./plan { Method, PlanError }
+import ./plan { Method, Plan, PlanError }
 import ./preferences { Seed }
 import ./rack { Rack }
 import ./report
@@ -82,6 +82,17 @@ fn run(options: Options) {
   if options.save_rack is some(file) {
     save_rack(planned.rack, file.path(), options.replace) catch e {
       fail Failure { trouble: :lost_output, message: "the rack wasn't saved: {e}" }
+    }
+  }
+
+  if options.rack is not none { warn_of_missing_woods(planned, leftovers) }
+}
+
+// A wood with no leftovers may be mistyped. It may also just be new, so it isn't refused.
+fn warn_of_missing_woods(planned: Plan, old_rack: Rack) {
+  for part in planned.woods {
+    if old_rack.lengths(part.wood.name).is_empty() {
+      io.print_error("cutlist: the rack has no leftovers of {part.wood.name}")
     }
   }
 }
