@@ -1,11 +1,7 @@
 # Notes
 
 ## Open questions
-- **Should buying less wood count for more than wasting less?** The spec says to keep the plan with the least unusable waste, and a leftover that goes on the rack isn't waste. So the winner may buy more wood than another plan, and put the difference on the rack. With stock of 2440 and 3050, `4 x 740` buys two 2440s where one 3050 would do: 60% more wood, for 78 mm less waste. The program follows the spec. To hold that in check, it takes a new board only while the boards in hand are too short in total, or when none has room for the next piece. A higher `keep` also favors buying less.
-- **How short is "unusable"?** The spec doesn't say. A job sets it with `keep`, and otherwise it's anything under 300 mm.
-- **What should happen when a plan takes a wood's rack past 30,000 leftovers?** The saved rack lists them all, since they're really there. The next job then refuses that file until some are taken out, even if it doesn't use that wood.
-- **Are two grain groups with the same name one group?** They're separate, and may go on different boards. Both are numbered from #1, so their labels can look the same.
-- **Should a job that only just fits the rack get more tries by itself?** If each leftover has only a few millimeters to spare, a job on ten of them is usually refused at the default tries, and usually planned at a million.
+There are none.
 
 ## Rules that must always hold
 1. Every piece that I listed is cut exactly once, at its length and from its wood.
@@ -19,15 +15,17 @@
 9. A job with a label that begins in one of the ways that README.md lists never gets a plan.
 
 ## Other rules
-- Unusable waste is sawdust plus scrap. If two plans tie, the one that buys less length wins, and then the lower seed.
+- Unusable waste is sawdust plus scrap, and the least of it wins even where another plan buys less. If two plans tie, the one that buys less length wins, and then the lower seed.
 - A piece that ends flush with its board needs no cut after it. If less than a blade's width is left, the last cut takes just that. Nothing is allowed for trimming a board's ends.
-- There's no limit on how many boards of a stock length can be bought. A board that gets no piece isn't bought.
+- There's no limit on how many boards of a stock length can be bought. A new one is only taken while the boards in hand are too short in total, or when none has room for the next piece. A board that gets no piece isn't bought.
 - Each wood is searched by itself, over the seeds from 0 up, so the same input always gives the same plan. The printed seed has a number for each wood that has pieces, in the job's order.
 - A line of a job or a rack may end in LF, CR LF, CR or any other of Unicode's line breaks.
 - A length that looks split at its thousands, as in `1 x 1 200 Rail` or `stock 2 440`, is refused. So the label of a piece under 30 mm can't begin with a three-digit number.
 - A wood's name is matched without regard to case, spacing or invisible characters, and naming it again adds to it. Only a space between two digits counts, so `19 x 57` is `19x57`, but `1 1/2` isn't `11/2`.
 - A leftover that isn't touched stays on the rack, even if it's shorter than `keep` or its wood isn't in the job. A saved rack has no comments.
-- If any piece can't be placed, the whole job is refused. A job that depends on a nearly full rack can be refused though a way exists, and more tries may find it.
+- A saved rack may have over 30,000 leftovers of a wood. It's then refused as input, even by a job that doesn't use that wood.
+- Two grain groups with one name are separate, and may go on different boards. Their marks tell them apart.
+- If any piece can't be placed, the whole job is refused. A job that depends on a nearly full rack can be refused though a way exists. It gets no more tries than were asked for, though more may find it.
 - An option that takes a value can only be given once. To use two racks, put them in one file.
 - The rack is saved after the plan is printed, and isn't saved if printing fails.
 - Without `--replace`, anything that has the `--save-rack` name is refused before planning, with exit 2: even an empty file, a folder, a device or a broken link. If the name is taken during the planning, the plan is printed, that file is left alone, and the exit code is 3.
