@@ -109,7 +109,8 @@ the limits can take minutes.
 
 The proofs run from the job and the rack as they were read, to the plan that's about to be printed.
 The main claims are on `make` and `WoodPlan` in src/plan.stet, in terms from src/rules.stet. Their
-lemmas are in src/proofs/, and `stet doc FILE --code` shows a file without its proofs.
+lemmas are in src/proofs/, and `stet doc FILE --code` shows a file without its proofs. The claims
+about saving are in src/main.stet, and the rule for labels is the type `Label` in src/job.stet.
 
 **Proved,** for every job, rack, seed and number of tries:
 - Every piece is cut exactly once, at its length and from its wood.
@@ -126,9 +127,15 @@ lemmas are in src/proofs/, and `stet doc FILE --code` shows a file without its p
 - Planning always ends, and never panics.
 - A job gets a plan if each piece and grain group fits some stock length. A job that needs the rack
   is only refused if every try fails for one of its woods, but that can happen though a way exists.
+- No piece has a label that's recognized as the rest of a size. That this means just the ways listed
+  above is only tested.
+- Without `--replace`, the program only writes by a save that fails if the name is taken. With it, a
+  file is only replaced after it was found to be neither the job nor the rack that's read. That's
+  looked at before the planning, so it misses a link to them that's made during it.
 
 The proofs assume that memory doesn't run out, and that Stet's libraries keep their claims. They're
-about the source, and say nothing of speed.
+about the source, and say nothing of speed. On a few disks, such as some shared folders, a save can
+miss a file that's made in the instant before it ends.
 
 **Checked on every search,** as well as proved: the plain packer makes the same packing from the
 winning seed. That's there in case the vector code is built wrong. The tests run it a lane at a
@@ -140,5 +147,7 @@ time, and only the scripts in slow/ try an optimized build.
   and has no wood twice.
 - Printing the plan, and saving the rack. src/report.tests audits the printed text of generated
   jobs, test/audit.sh that of a large one, and slow/largest.sh does so at the limits.
+- That a name that's taken is refused before the planning, and which woods are reported as having no
+  leftovers.
 - That the search beats textbook best fit on a real kitchen, and that a seed goes on meaning what it
   did.
