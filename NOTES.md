@@ -5,24 +5,31 @@ There are none.
 
 ## Rules that must always hold
 1. Every piece that I listed is cut exactly once, at its length and from its wood.
-2. On every board, the pieces, the saw cuts and what's left add up to the board's length, in whole millimeters, with a full blade's width between any two pieces.
-3. Grain-matched pieces come from one board, side by side, in the order that I listed them.
+2. On every board, the pieces, saw cuts, end trim, flaws, scrap and leftovers add up to its full length, in whole millimeters, with a full blade's width between any two pieces.
+3. Grain-matched pieces come from one clear stretch of one board, side by side, in the order that I listed them.
 4. The plan only uses boards that I have or can buy, and no leftover twice.
 5. The updated rack is what I'll really have: the leftovers that weren't touched, and the new ones that are worth keeping.
-6. Of all the plans that were tried, I get the one with the least unusable waste.
+6. Of all the plans that were tried, I get the one with the least waste, as it's printed.
 7. The plain version, given the winning seed, makes the same plan.
 8. Saving changes no file that's already there unless I give `--replace`, and never the job or the rack that's read.
 9. A job with a label that begins in one of the ways that README.md lists never gets a plan.
+10. No piece includes any flaw or end trim, and no flaw goes back on the rack as clear wood.
 
 ## Other rules
-- Unusable waste is sawdust plus scrap, and the least of it wins even where another plan buys less. If two plans tie, the one that buys less length wins, and then the lower seed.
-- A piece that ends flush with its board needs no cut after it. If less than a blade's width is left, the last cut takes just that. Nothing is allowed for trimming a board's ends.
-- There's no limit on how many boards of a stock length can be bought. A new one is only taken while the boards in hand are too short in total, or when none has room for the next piece. A board that gets no piece isn't bought.
+- Waste is saw cuts, scrap and end trim, but not flaws. The least of it wins even where another plan buys less. If two plans tie, the one that buys less length wins, counting whole boards, and then the lower seed.
+- A piece that ends flush with its clear stretch needs no cut after it. If less than a blade's width is left, the last cut takes just that.
+- End trim takes just what `trim` says, even if that's less than the blade's width. `trim` covers all of its wood's stock, wherever it stands under that wood, and naming the wood again doesn't allow a second one.
+- Each flaw is widened by itself, even one at the board's left end, and then those that touch or overlap are joined.
+- A board that gets any piece has all its flaws cut out, so a short stretch of it with no piece is scrap, and counts as waste.
+- Of stretches that fit a piece equally well, the one on the board that the rack lists first is used, and then the leftmost.
+- The rack is listed longest first. Within a length, clear boards come first, and flawed ones are compared a number at a time, from the left. Only boards with the same flaws as listed share a line.
+- A piece or a grain group that no stretch can hold is exit 1. The message ends "once end trim and flaws are cut off" if any whole board is long enough, even one that they leave nothing of.
+- There's no limit on how many boards of a stock length can be bought. A new one is only taken while the clear stretches in hand are too short in total, or when none has room for the next piece. A board that gets no piece isn't bought.
 - Each wood is searched by itself, over the seeds from 0 up, so the same input always gives the same plan. The printed seed has a number for each wood that has pieces, in the job's order.
 - A line of a job or a rack may end in LF, CR LF, CR or any other of Unicode's line breaks.
 - A length that looks split at its thousands, as in `1 x 1 200 Rail` or `stock 2 440`, is refused. So the label of a piece under 30 mm can't begin with a three-digit number.
 - A wood's name is matched without regard to case, spacing or invisible characters, and naming it again adds to it. Only a space between two digits counts, so `19 x 57` is `19x57`, but `1 1/2` isn't `11/2`.
-- A leftover that isn't touched stays on the rack, even if it's shorter than `keep` or its wood isn't in the job. A saved rack has no comments.
+- A leftover that isn't touched stays on the rack with its flaws as listed, even if it's shorter than `keep`, has no clear wood or its wood isn't in the job. A saved rack has no comments.
 - A saved rack may have over 30,000 leftovers of a wood. It's then refused as input, even by a job that doesn't use that wood.
 - Two grain groups with one name are separate, and may go on different boards. Their marks tell them apart.
 - If any piece can't be placed, the whole job is refused. A job that depends on a nearly full rack can be refused though a way exists. It gets no more tries than were asked for, though more may find it.
