@@ -9,24 +9,25 @@ const full_width = 76
 // A board of `full_length` takes the full width, and shorter ones are drawn to the same scale.
 pub fn draw(subject: Board, shop: Shop, full_length: Length) -> Text {
   var line = ""
-  for cut in subject.cuts {
-    fill = if cut.piece.grain is none { "=" } else { "~" }
-    end = cut.start + cut.piece.length
-    add_part(edit line, fill, cut.piece.length, end * full_width / full_length)
-  }
+  for part in subject.stretches {
+    for cut in part.cuts {
+      fill = if cut.piece.grain is none { "=" } else { "~" }
+      add_part(edit line, fill, cut.start, cut.start + cut.piece.length, full_length)
+    }
 
-  if subject.offcut > 0 {
-    fill = if subject.usage(shop).leftover > 0 { "." } else { "x" }
-    add_part(edit line, fill, subject.offcut, subject.length * full_width / full_length)
+    fill = if part.leftover(shop) is none { "x" } else { "." }
+    add_part(edit line, fill, part.extent.end - part.offcut, part.extent.end, full_length)
   }
 
   line + "]"
 }
 
-// Even the thinnest part gets a column. Its length is shown if there's room.
-fn add_part(edit line: Text, fill: Str, length: Int, end_column: Int) {
+// Even the thinnest part gets a column, unless it's empty. Its length is shown if there's room.
+fn add_part(edit line: Text, fill: Str, start: Int, end: Int, full_length: Length) {
+  length = end - start
+  if length == 0 { return }
   line.add(if line.is_empty() { "[" } else { "|" })
-  width = max(end_column - line.size, 1)
+  width = max(end * full_width / full_length - line.size, 1)
   caption = [" {length} ", "{length}"].first_where(text => text.size + 2 <= width) else ""
   padding = width - caption.size
   line.add("{fill.repeat(padding / 2)}{caption}{fill.repeat(padding - padding / 2)}")

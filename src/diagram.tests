@@ -1,9 +1,10 @@
 import ./job_file
+import ./samples { clear_board }
 
 // At this scale, a column is 10 mm.
 fn drawing(length: Length, lines: Str) -> Text {
   order = job_file.parse("blade 3\nkeep 100\nwood Oak\n{lines}")
-  draw(board.lay_out(:new, length, order.woods[0].pieces, 3), order.shop, 760)
+  draw(clear_board(length, order.woods[0].pieces), order.shop, 760)
 }
 
 test "each kind of part is drawn to scale" {

@@ -10,6 +10,12 @@ pub const max_count = 30_000
 pub type Length = Int where 1 <= it <= max_length
 pub type Blade = Int where 0 <= it <= max_blade
 pub type Count = Int where 1 <= it <= max_count
+pub type Position = Int where 0 <= it <= max_length
+
+// A part of a board, measured from its left end.
+pub data Extent { start: Position, end: Position } where start < end
+
+pub fn Extent.length(self) -> Length { @end - @start }
 
 // An offcut of at least `keep` goes on the rack, and a shorter one is scrap.
 pub data Shop { blade: Blade, keep: Length }

@@ -1,14 +1,17 @@
 // Turns a job and a rack into boards to cut, and the rack as it will be afterward.
 import ./board { Board }
-import ./job { Job, Length, Piece, Shop, Wood, max_count, wood_key }
+import ./job { Extent, Job, Length, Piece, Shop, Wood, max_count, wood_key }
 import ./plain
 import ./preferences { Seed }
 import ./problem { Packing, Problem, Run, is_boundary, is_run, length_in, size_of, times_in }
 import ./proofs/course { plain_packing }
 import ./rack { Rack }
-import ./rules { cuts_each_piece_once, keeps_grain, new_length, times_cut, updates_rack, waste_on }
+import ./rules {
+  cuts_each_piece_once, keeps_grain, new_length, times_cut, updates_rack, waste_in, waste_on,
+}
 import ./search { Tries, Winner }
 import ./soundness { is_sound, load, taken_from, total_bought, total_taken }
+import ./stretch { Stretch }
 
 // Woods don't share boards, so each has a search and a winning seed of its own.
 pub type Method = search(Tries) | replay(List<Seed>)
@@ -223,7 +226,7 @@ fn plan_wood(take wood: Wood, on_rack: [Length], task: Problem, winner: Winner) 
       each.is_cut_with(task.shop.blade) and (each.source is :rack or wood.stock.has(each.length))
     }
 
-    invariant every each in boards { are_in_order(wood.pieces, each.cuts.map(cut => cut.piece)) }
+    invariant every each in boards { are_all_in_order(wood.pieces, each.stretches) }
     invariant every index in 0..wood.pieces.size {
       times_cut(boards, index) == runs_by_board[..place].sum(each => times_in(each, index))
     }
@@ -242,9 +245,9 @@ fn plan_wood(take wood: Wood, on_rack: [Length], task: Problem, winner: Winner) 
       continue
     }
 
-    laid_out = lay_out_runs(source, length, wood.pieces, runs, task.shop)
-    usage = laid_out.usage(task.shop)
-    if usage.leftover > 0 { leftovers.push(usage.leftover) }
+    whole = lay_out_runs(Extent { start: 0, end: length }, wood.pieces, runs, task.shop)
+    laid_out = Board { source, length, stretches: [whole] }
+    leftovers.extend(laid_out.leftovers(task.shop))
     boards.push(laid_out)
   }
 
@@ -289,14 +292,8 @@ fn group_runs(task: Problem, packing: Packing) -> List<List<Run>> {
   runs_by_board
 }
 
-fn lay_out_runs(
-  source: board.Source,
-  length: Length,
-  listed: [Piece],
-  runs: [Run],
-  shop: Shop,
-) -> Board {
-  spec room = length + shop.blade - runs.sum(run => Int(run.size))
+fn lay_out_runs(extent: Extent, listed: [Piece], runs: [Run], shop: Shop) -> Stretch {
+  spec room = extent.length() + shop.blade - runs.sum(run => Int(run.size))
   proved require job.are_numbered(listed), runs.size > 0, room >= 0
   proved require every run in runs {
     is_run(listed, run.first, run.end)
@@ -304,17 +301,17 @@ fn lay_out_runs(
   }
 
   claim never panics
-  claim result.source == source and result.length == length and result.is_cut_with(shop.blade)
+  claim result.extent == extent and result.is_cut_with(shop.blade)
   claim are_in_order(listed, result.cuts.map(cut => cut.piece))
   claim every index: Int {
     result.cuts.count(cut => cut.piece.index == index) == times_in(runs, index)
   }
 
-  claim waste_on(result, shop)
-    == taken_from(shop, length + shop.blade, room) - length_in(runs, shop.blade)
+  claim waste_in(result, shop)
+    == taken_from(shop, extent.length() + shop.blade, room) - length_in(runs, shop.blade)
 
   pieces = pieces_in(runs, listed, shop.blade)
-  laid_out = board.lay_out(source, length, pieces, shop.blade) catch _ {
+  laid_out = stretch.lay_out(extent, pieces, shop.blade) catch _ {
     panic("a sound packing overfills no board")
   }
 
@@ -365,4 +362,8 @@ spec fn are_in_order(listed: [Piece], pieces: [Piece]) -> Bool {
     listed.get(piece.index) == piece
       and (is_boundary(listed, piece.index) or (at > 0 and pieces[at - 1].index == piece.index - 1))
   }
+}
+
+spec fn are_all_in_order(listed: [Piece], stretches: [Stretch]) -> Bool {
+  every part in stretches { are_in_order(listed, part.cuts.map(cut => cut.piece)) }
 }

@@ -1,6 +1,6 @@
 import unicode
 import ./job_file
-import ./samples { Sample }
+import ./samples { Sample, clear_board }
 import ./syntax { Mistake }
 
 fn plan_of(lines: Str, rack_text: Str, method: Method = :search(32)) -> Plan {
@@ -27,7 +27,7 @@ test "any seed's plan can be cut, and leaves the rack that it says" (sample: Sam
     }
 
     var left: Int = each.length, previous = ""
-    for cut in each.cuts {
+    for cut in each.cuts() {
       expect cut.start == each.length - left and cut.piece.length <= left
       index = cut.piece.index
       expect cut.piece == wood.pieces[index]
@@ -75,7 +75,7 @@ test "the rules reject wrong plans" {
 }
 
 fn boards_of(pieces: [Piece], layout: List<List<Int>>) -> List<Board> {
-  layout.map(indexes => board.lay_out(:new, 1000, indexes.map(index => pieces[index]), 3))
+  layout.map(indexes => clear_board(1000, indexes.map(index => pieces[index])))
 }
 
 test "a rack that grows past the limit keeps every leftover, though the next job refuses it" {

@@ -33,7 +33,7 @@ fn write_diagrams<E>(planned: Plan, add: fn(Str) fails E) fails E {
 
 fn cut_table(number: Int, subject: Board) -> Text {
   var rows = List<List<Text>>()
-  for at, cut in subject.cuts {
+  for at, cut in subject.cuts() {
     place = "{cut.start} to {cut.start + cut.piece.length}"
     rows.push(["", mark(number, at), "{cut.piece.length} mm", place, description(cut.piece)])
   }
@@ -46,7 +46,7 @@ fn balance(subject: Board, shop: Shop) -> Text {
   usage = subject.usage(shop)
   var text = "pieces {usage.pieces} + saw cuts {usage.sawdust}"
   if usage.scrap > 0 { text.add(" + scrap {usage.scrap}") }
-  if usage.leftover > 0 { text.add(" + leftover {usage.leftover}") }
+  for length in usage.leftovers { text.add(" + leftover {length}") }
   "{text} = {subject.length} mm"
 }
 
@@ -56,7 +56,7 @@ fn write_labels<E>(planned: Plan, add: fn(Str) fails E) fails E {
   widest = widest_label(planned)
   each_board(planned, (number, wood, each) => {
     var rows: List<List<Text>> = [widest]
-    for at, cut in each.cuts {
+    for at, cut in each.cuts() {
       rows.push([mark(number, at), "{cut.piece.length} mm", wood, description(cut.piece)])
     }
 
@@ -69,9 +69,10 @@ fn write_labels<E>(planned: Plan, add: fn(Str) fails E) fails E {
 fn widest_label(planned: Plan) -> List<Text> {
   var widest_mark = "", longest = 0
   each_board(planned, (number, _, each) => {
-    last_mark = mark(number, each.cuts.size - 1)
+    cuts = each.cuts()
+    last_mark = mark(number, cuts.size - 1)
     if last_mark.size > widest_mark.size { widest_mark = last_mark }
-    for cut in each.cuts { longest = max(longest, cut.piece.length) }
+    for cut in cuts { longest = max(longest, cut.piece.length) }
   })
 
   // A table leaves out some invisible characters, so a name is measured as it would be shown.
@@ -95,7 +96,7 @@ fn summary(planned: Plan) -> Text {
       "{part.wood.pieces.size}",
       "{waste} mm",
       "{percent.to_fixed(1)}%",
-      "{part.boards.sum(each => each.usage(planned.shop).leftover)} mm",
+      "{part.boards.sum(each => each.leftovers(planned.shop).sum())} mm",
       shopping_list(part),
     ])
   }

@@ -67,7 +67,7 @@ test "the labels line up as they would in one table" {
   planned = plan.make(order, rack.parse(""), :replay([0, 0]))
   var rows = List<List<Text>>()
   each_board(planned, (number, wood, each) => {
-    for at, cut in each.cuts {
+    for at, cut in each.cuts() {
       rows.push([mark(number, at), "{cut.piece.length} mm", wood, cut.piece.label])
     }
   })

@@ -2,24 +2,34 @@
 // claims use these.
 import ./board { Board }
 import ./job { Length, Piece, Shop }
+import ./stretch { Stretch }
 
 pub spec fn cuts_each_piece_once(pieces: [Piece], boards: [Board]) -> Bool {
   (every index in 0..pieces.size { times_cut(boards, index) == 1 }) and every each in boards {
-    every cut in each.cuts { pieces.get(cut.piece.index) == cut.piece }
+    every part in each.stretches {
+      every cut in part.cuts { pieces.get(cut.piece.index) == cut.piece }
+    }
   }
 }
 
 pub spec fn times_cut(boards: [Board], index: Int) -> Int {
-  boards.sum(each => each.cuts.count(cut => cut.piece.index == index))
+  boards.sum(each => times_on(each.stretches, index))
 }
 
-// A piece that's matched with the one listed before it is cut directly after that one.
+pub spec fn times_on(stretches: [Stretch], index: Int) -> Int {
+  stretches.sum(part => part.cuts.count(cut => cut.piece.index == index))
+}
+
+// A piece that's matched with the one listed before it is cut directly after that one, from the
+// same stretch.
 pub spec fn keeps_grain(pieces: [Piece], boards: [Board]) -> Bool {
   every each in boards {
-    every at, cut in each.cuts {
-      index = cut.piece.index
-      if 0 < index < pieces.size and job.are_matched(pieces[index - 1], pieces[index]) {
-        at > 0 and each.cuts[at - 1].piece.index == index - 1
+    every part in each.stretches {
+      every at, cut in part.cuts {
+        index = cut.piece.index
+        if 0 < index < pieces.size and job.are_matched(pieces[index - 1], pieces[index]) {
+          at > 0 and part.cuts[at - 1].piece.index == index - 1
+        }
       }
     }
   }
@@ -31,13 +41,19 @@ pub spec fn updates_rack(boards: [Board], shop: Shop, before: [Length], after: [
   every length: Length {
     had = before.count(each => each == length)
     used = boards.count(each => each.source is :rack and each.length == length)
-    kept = boards.count(each => each.offcut == length and length >= shop.keep)
+    kept = boards.sum(
+      each => each.stretches.count(part => part.offcut == length and length >= shop.keep)
+    )
     used <= had and after.count(each => each == length) == had - used + kept
   }
 }
 
 pub spec fn waste_on(subject: Board, shop: Shop) -> Int {
-  subject.cuts.sum(cut => cut.kerf) + if subject.offcut < shop.keep { subject.offcut } else { 0 }
+  subject.stretches.sum(part => waste_in(part, shop))
+}
+
+pub spec fn waste_in(part: Stretch, shop: Shop) -> Int {
+  part.cuts.sum(cut => cut.kerf) + if part.offcut < shop.keep { part.offcut } else { 0 }
 }
 
 pub spec fn new_length(boards: [Board]) -> Int {

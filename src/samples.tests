@@ -1,11 +1,13 @@
 // Jobs and helpers that several modules' tests share.
 import sim
-import ./job { Grain, Length, Piece, Shop, Wood }
+import ./board { Board }
+import ./job { Extent, Grain, Length, Piece, Shop, Wood }
 import ./job_file
 import ./plan { Plan }
 import ./problem { Packing, Problem }
 import ./rack
 import ./report
+import ./stretch
 
 const kitchen_job: [u8] = embed "../examples/kitchen.job"
 const kitchen_rack: [u8] = embed "../examples/rack.txt"
@@ -28,6 +30,12 @@ pub const late_winners = """
 pub fn problem_of(lines: Str, leftovers: [Length] = []) -> Problem {
   order = job_file.parse("blade 3\nwood Oak\n{lines}")
   Problem.new(order.shop, order.woods[0], leftovers)
+}
+
+// Lays the pieces out on a board that's one stretch, with a 3 mm blade.
+pub fn clear_board(length: Length, pieces: [Piece]) -> Board {
+  whole = stretch.lay_out(Extent { start: 0, end: length }, pieces, 3)
+  Board { source: :new, length, stretches: [whole] }
 }
 
 pub fn kitchen_problems() -> List<Problem> {

@@ -1,0 +1,85 @@
+// One clear stretch of a board, with its pieces and saw cuts laid out from left to right.
+import ./job { Blade, Extent, Length, Piece, Position, Shop }
+
+// A piece and the saw cut after it. `start` is measured from the whole board's left end, and `kerf`
+// is how much of the stretch that cut turns to dust.
+pub data Cut { piece: Piece, start: Size, kerf: Blade }
+
+pub data Overfull {}
+
+// The offcut is at the right end, and is the whole stretch if there's no piece.
+pub type Stretch {
+  pub readonly extent: Extent,
+  pub readonly cuts: List<Cut>,
+  pub readonly offcut: Position,
+}
+  claim @cuts.sum(cut => cut.piece.length) + @cuts.sum(cut => cut.kerf) + @offcut
+    == @extent.length()
+
+pub fn lay_out(extent: Extent, pieces: [Piece], blade: Blade) -> Stretch {
+  // It refuses only pieces that don't fit, counting one blade between each two.
+  claim fails == (pieces.sum(piece => piece.length + blade) - blade > extent.length())
+  claim if succeeds { result.extent == extent }
+
+  // The stretch has just these pieces, in this order.
+  claim if succeeds {
+    result.cuts.size == pieces.size and every i, cut in result.cuts { cut.piece == pieces[i] }
+  }
+
+  // No piece hangs off an end, or loses any of its length to its neighbor's cut.
+  claim if succeeds {
+    every cut in result.cuts { cut.is_within(extent) }
+  }
+
+  claim if succeeds and result.cuts.first() is some(first) { first.start == extent.start }
+  claim if succeeds { are_one_blade_apart(result.cuts, blade) }
+
+  // An offcut is never longer on paper than it will be on the bench.
+  claim if succeeds and result.offcut > 0 {
+    every cut in result.cuts { cut.kerf == blade }
+  }
+
+  claim if succeeds {
+    result.offcut == max(extent.length() - pieces.sum(piece => piece.length + blade), 0)
+  }
+
+  var cuts = List<Cut>(), start: Size = extent.start
+  for at, piece in pieces {
+    invariant start == min(extent.end, extent.start + pieces[..at].sum(each => each.length + blade))
+
+    spare = extent.end - start - piece.length
+    if spare < 0 { fail Overfull {} }
+
+    // At the end of the stretch, part or all of the blade is past the clear wood.
+    kerf = min(blade, spare)
+    cuts.push(Cut { piece, start, kerf })
+    start += piece.length + kerf
+  }
+
+  Stretch { extent, cuts, offcut: extent.end - start }
+}
+
+// What `lay_out` promises of the saw cuts.
+pub spec fn Stretch.is_cut_with(self, blade: Int) -> Bool {
+  are_one_blade_apart(@cuts, blade)
+    and (@cuts.is_empty() or @cuts[0].start == @extent.start)
+    and every cut in @cuts {
+      cut.is_within(@extent) and (@offcut == 0 or cut.kerf == blade)
+    }
+}
+
+spec fn Cut.is_within(self, extent: Extent) -> Bool {
+  extent.start <= @start and @start + @piece.length + @kerf <= extent.end
+}
+
+spec fn are_one_blade_apart(cuts: [Cut], blade: Int) -> Bool {
+  every i in 1..cuts.size {
+    cuts[i - 1].kerf == blade
+      and cuts[i].start == cuts[i - 1].start + cuts[i - 1].piece.length + blade
+  }
+}
+
+// Returns none if the offcut is scrap.
+pub fn Stretch.leftover(self, shop: Shop) -> Length? {
+  if @offcut >= shop.keep { @offcut } else { none }
+}
