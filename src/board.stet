@@ -1,11 +1,12 @@
 // One board of a plan, which is cut as one or more clear stretches.
-import ./job { Length, Shop }
+import ./job { Length, Shop, Trim }
 import ./stretch { Cut, Stretch }
 
 pub type Source = new | rack
 
-// The stretches are in order from left to right.
-pub data Board { source: Source, length: Length, stretches: List<Stretch> }
+// `length` is the whole board's, and `trim` comes off each end. The stretches are in order from
+// left to right.
+pub data Board { source: Source, length: Length, trim: Trim = 0, stretches: List<Stretch> }
 
 pub fn Board.cuts(self) -> List<Cut> { @stretches.flat_map(part => part.cuts) }
 
@@ -21,16 +22,16 @@ pub fn Board.leftovers(self, shop: Shop) -> List<Length> {
 }
 
 pub spec fn Board.is_cut_with(self, blade: Int) -> Bool {
-  @stretches.sum(part => part.extent.length()) == @length
+  @stretches.sum(part => part.extent.length()) + 2 * @trim == @length
     and every part in @stretches { part.is_cut_with(blade) }
 }
 
 // Where a board's length goes.
-pub data Usage { pieces: Int, sawdust: Int, scrap: Int, leftovers: List<Length> }
+pub data Usage { pieces: Int, sawdust: Int, trim: Int, scrap: Int, leftovers: List<Length> }
 
 pub fn Board.usage(self, shop: Shop) -> Usage {
   claim if @is_cut_with(shop.blade) {
-    result.pieces + result.sawdust + result.scrap + result.leftovers.sum() == @length
+    result.pieces + result.sawdust + result.trim + result.scrap + result.leftovers.sum() == @length
   }
 
   claim result.pieces == @stretches.sum(part => part.cuts.sum(cut => cut.piece.length))
@@ -39,9 +40,10 @@ pub fn Board.usage(self, shop: Shop) -> Usage {
   Usage {
     pieces: @stretches.sum(part => part.cuts.sum(cut => cut.piece.length)),
     sawdust: @stretches.sum(part => part.cuts.sum(cut => cut.kerf)),
+    trim: 2 * @trim,
     scrap: @stretches.sum(part => if part.leftover(shop) is none { part.offcut } else { 0 }),
     leftovers: @leftovers(shop),
   }
 }
 
-pub fn Usage.waste(self) -> Int { @sawdust + @scrap }
+pub fn Usage.waste(self) -> Int { @sawdust + @trim + @scrap }

@@ -2,14 +2,18 @@
 import ./board { Board }
 import ./job { Length, Shop }
 
-pub const legend = "=== piece   ~~~ grain-matched   | saw cut   ... leftover   xxx scrap"
-
 const full_width = 76
+
+pub fn legend(shows_bad_wood: Bool) -> Text {
+  usual = "=== piece   ~~~ grain-matched   | saw cut   ... leftover   xxx scrap"
+  if shows_bad_wood { "{usual}   ### end trim or flaw" } else { usual }
+}
 
 // A board of `full_length` takes the full width, and shorter ones are drawn to the same scale.
 pub fn draw(subject: Board, shop: Shop, full_length: Length) -> Text {
-  var line = ""
+  var line = "", drawn = 0
   for part in subject.stretches {
+    add_part(edit line, "#", drawn, part.extent.start, full_length)
     for cut in part.cuts {
       fill = if cut.piece.grain is none { "=" } else { "~" }
       add_part(edit line, fill, cut.start, cut.start + cut.piece.length, full_length)
@@ -17,8 +21,10 @@ pub fn draw(subject: Board, shop: Shop, full_length: Length) -> Text {
 
     fill = if part.leftover(shop) is none { "x" } else { "." }
     add_part(edit line, fill, part.extent.end - part.offcut, part.extent.end, full_length)
+    drawn = part.extent.end
   }
 
+  add_part(edit line, "#", drawn, subject.length, full_length)
   line + "]"
 }
 

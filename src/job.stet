@@ -7,8 +7,11 @@ pub const max_length = 30_000
 pub const max_blade = 1000
 pub const max_count = 30_000
 
+pub const max_trim = 1000
+
 pub type Length = Int where 1 <= it <= max_length
 pub type Blade = Int where 0 <= it <= max_blade
+pub type Trim = Int where 0 <= it <= max_trim
 pub type Count = Int where 1 <= it <= max_count
 pub type Position = Int where 0 <= it <= max_length
 
@@ -29,8 +32,8 @@ pub type Label = Text where not begins_like_size(it)
 // `index` is the piece's place in its wood's list, and tells apart pieces that look alike.
 pub data Piece { index: Size, label: Label, length: Length, grain: Grain? = none }
 
-// `stock` has the lengths in which new boards can be bought.
-pub data Wood { name: Text, stock: List<Length> = [], pieces: List<Piece> = [] }
+// `stock` has the lengths in which new boards can be bought, and `trim` comes off both their ends.
+pub data Wood { name: Text, stock: List<Length> = [], trim: Trim = 0, pieces: List<Piece> = [] }
 
 pub data Job { shop: Shop, woods: List<Wood> }
 

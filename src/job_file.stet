@@ -2,7 +2,8 @@
 must only panic explicitly
 
 import ./job {
-  Blade, Grain, Job, Label, Length, Piece, Shop, Wood, max_blade, max_count, max_length, wood_key,
+  Blade, Grain, Job, Label, Length, Piece, Shop, Trim, Wood, max_blade, max_count, max_length,
+  max_trim, wood_key,
 }
 import ./syntax { Line, Mistake }
 
@@ -15,6 +16,7 @@ type Reader {
   blade: Blade? = none,
   keep: Length? = none,
   woods: Map<Text, Wood> = Map(),  // The keys come from wood_key.
+  keys_with_trim: Set<Text> = Set(),
   current_key: Text = "",
   group: OpenGroup? = none,
 }
@@ -106,10 +108,19 @@ fn Reader.obey(edit self, line: Line) {
       edit wood = @woods.get(@current_key) else fail line.lacks_wood()
       add_stock(edit wood.stock, line)
     }
+    ["trim", width] => {
+      edit wood = @woods.get(@current_key) else fail line.lacks_wood()
+      if @keys_with_trim.has(@current_key) {
+        fail line.mistake("\"trim\" is given twice for {wood.name}")
+      }
+
+      _ = @keys_with_trim.add(@current_key)
+      wood.trim = parse_trim(line, width)
+    }
     ["grain", ..] => @group = OpenGroup { name: line.name(), line: line.number }
     ["end"] => fail line.mistake("there's no grain group to end")
     else => fail line.mistake(
-      "expected COUNT x MM LABEL, blade MM, keep MM, wood NAME, stock MM... or grain NAME"
+      "expected COUNT x MM LABEL, blade MM, keep MM, wood NAME, stock MM..., trim MM or grain NAME"
     )
   }
 }
@@ -152,6 +163,11 @@ fn Reader.add_pieces(edit self, line: Line, entry: syntax.Entry) {
 fn parse_blade(line: Line, word: Str) -> Blade {
   if word.parse_digits(10) is some(number) and Blade.of(number) is some(blade) { return blade }
   fail line.mistake("expected whole millimeters from 0 to {max_blade} (round a fraction up)")
+}
+
+fn parse_trim(line: Line, word: Str) -> Trim {
+  if word.parse_digits(10) is some(number) and Trim.of(number) is some(trim) { return trim }
+  fail line.mistake("expected whole millimeters from 0 to {max_trim}, but found \"{word}\"")
 }
 
 fn parse_label(line: Line, text: Str) -> Label {

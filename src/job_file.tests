@@ -147,3 +147,23 @@ test "any other label is kept as it's written" {
       == [Piece { index: 0, label, length: 600 }]
   }
 }
+
+test "each wood has its own trim, which is 0 unless it's given" {
+  text = "blade 3\nwood Oak\n1 x 5\nwood Ash\ntrim 1000\n1 x 5\nwood Elm\n1 x 5\nwood OAK\ntrim 10"
+  expect parse(text).woods.map(wood => wood.trim) == [10, 1000, 0]
+}
+
+test "a bad trim is reported with its line" {
+  for word in ["-1", "1001", "2.5", "10mm", "99999999999999999999"] {
+    expect mistake_in("wood Oak\ntrim {word}")
+      == "2: expected whole millimeters from 0 to 1000, but found \"{word}\""
+  }
+
+  expect mistake_in("trim 10") == "1: name the wood first, as in \"wood Oak\""
+  expect mistake_in("wood Oak\ntrim 0\nwood Ash\ntrim 0\nwood oak\ntrim 0")
+    == "6: \"trim\" is given twice for Oak"
+  expect mistake_in("wood Oak\ngrain A\ntrim 10") == "3: expected a piece or \"end\""
+  for line in ["trim", "trim 1 000", "trim 10 20"] {
+    expect mistake_in("wood Oak\n{line}").starts_with("2: expected COUNT x MM LABEL")
+  }
+}

@@ -555,7 +555,7 @@ simd fn Batch.buy(edit self, problem: Problem, lanes: Mask) {
   @live &= ~waiting
 }
 
-// `bought` is the length of the new boards that were used.
+// `bought` is the whole length of the new boards that were used.
 pub data Cost { waste: Int, bought: Int }
 
 // Returns each lane's cost, or none if it ran out of boards or was given up.
@@ -573,12 +573,15 @@ pub fn Batch.costs(self, problem: Problem) -> List<Cost?> {
   blade = u16(problem.shop.blade)
   first_new = problem.rack.size
   kept_room = u16(problem.shop.keep + problem.shop.blade)
-  taken = used_length(@boards.spans, @boards.rooms, 0, blade, kept_room)
-  bought = used_length(@boards.spans, @boards.rooms, first_new, blade, u16.max_value())
+  ends = u16(2 * problem.trim)
+  (spans, rooms) = (@boards.spans, @boards.rooms)
+  from_rack = used_length(spans, rooms, 0, first_new, blade, kept_room, 0)
+  from_stock = used_length(spans, rooms, first_new, spans.size, blade, kept_room, ends)
+  bought = used_length(spans, rooms, first_new, spans.size, blade, u16.max_value(), ends)
   prove every lane in 0..lane_count {
     if has_lane(@live, lane) {
       is_plain_cost(problem, @seeds[lane], Cost {
-        waste: taken[lane] - problem.total_length,
+        waste: from_rack[lane] + from_stock[lane] - problem.total_length,
         bought: bought[lane],
       })
     }
@@ -587,7 +590,8 @@ pub fn Batch.costs(self, problem: Problem) -> List<Cost?> {
   }
 
   List.filled_by(lane_count, lane => {
-    cost = Cost { waste: Int(taken[lane]) - problem.total_length, bought: bought[lane] }
+    taken = Int(from_rack[lane]) + from_stock[lane]
+    cost = Cost { waste: taken - problem.total_length, bought: bought[lane] }
     if @live & only(lane) == 0 { none } else { some(cost) }
   })
 }
@@ -598,22 +602,24 @@ pub spec fn is_plain_cost(problem: Problem, seed: Seed, cost: Cost) -> Bool {
     and cost.bought == total_bought(problem, packing, packing.boards.size)
 }
 
-// Adds up the lengths of the boards that were cut, less the offcuts of those whose room is at least
-// `kept_room`.
+// Adds up the lengths of the boards in `first..until` that were cut, each with `ends` of trim, less
+// the offcuts of those whose room is at least `kept_room`.
 simd fn used_length(
   boards: [Row],
   rooms: [Row],
   first: Size,
+  until: Size,
   blade: u16,
   kept_room: u16,
+  ends: u16,
 ) -> [u32; lane_count] {
-  proved require boards.size <= u16.max_value()
+  proved require until <= boards.size <= u16.max_value()
   claim every lane in 0..lane_count {
-    result[lane] == used_between(boards, rooms, lane, first, boards.size, blade, kept_room)
+    result[lane] == used_between(boards, rooms, lane, first, until, blade, kept_room, ends)
   }
 
   var total = [u32(0); lane_count]
-  for place in first..boards.size {
+  for place in first..until {
     spans = boards[place]
     row = rooms[place]
     for lane in 0..lane_count {
@@ -621,7 +627,7 @@ simd fn used_length(
       // there are fewer than 2^16 boards.
       room = row[lane]
       spared = if room >= kept_room { room } else { blade }
-      used = if room == spans[lane] { 0 } else { spans[lane] -% spared }
+      used = if room == spans[lane] { 0 } else { spans[lane] -% spared +% ends }
       total[lane] = total[lane] +% u32(used)
     }
   }

@@ -149,7 +149,9 @@ fn explain(error: PlanError) -> Failure {
         "piece {long.piece.label}"
       }
 
-      message = "no board of {wood} is long enough for the {long.needed} mm {subject.trim_end()}"
+      var message =
+        "no board of {wood} is long enough for the {long.needed} mm {subject.trim_end()}"
+      if long.fits_whole_board { message.add(" once end trim and flaws are cut off") }
       Failure { trouble: :no_plan, message }
     }
     :out_of_boards(wood) => Failure {

@@ -319,3 +319,108 @@ test "a missing wood is only reported if a rack is given and the run succeeds" w
       == refusal(1, "no board of Elm is long enough for the 700 mm piece")
   })
 }
+
+// Runs a job with a rack, or with none if that's empty.
+fn expect_outcome(job_text: Str, rack_text: Str, outcome: CommandResult) {
+  with_tool(() => {
+    write_file("job", job_text)
+    write_file("rack", rack_text)
+    expect run_command(if rack_text.is_empty() { "job" } else { "job --rack rack" }) == outcome
+  })
+}
+
+test "only a trimmed wood's new boards are trimmed" with scenarios {
+  job_text = """
+    blade 3
+    keep 300
+    wood Oak
+    trim 10
+    stock 2440
+    2 x 1000 Stile
+    1 x 720 Rail
+    wood Maple
+    stock 2440
+    1 x 2440 Cleat
+    """
+  stdout = """
+    CUTTING DIAGRAMS
+    === piece   ~~~ grain-matched   | saw cut   ... leftover   xxx scrap   ### end trim or flaw
+
+    Board 1: Oak, 720 mm, from the rack
+    [======== 720 ========]
+      1.1  720 mm  0 to 720  Rail
+      pieces 720 + saw cuts 0 = 720 mm
+
+    Board 2: Oak, 2440 mm, new
+    [#|=========== 1000 ===========|============ 1000 ============|... 414 ....|#]
+      2.1  1000 mm    10 to 1010  Stile
+      2.2  1000 mm  1013 to 2013  Stile
+      pieces 2000 + saw cuts 6 + end trim 20 + leftover 414 = 2440 mm
+
+    Board 3: Maple, 2440 mm, new
+    [================================== 2440 ===================================]
+      3.1  2440 mm  0 to 2440  Cleat
+      pieces 2440 + saw cuts 0 = 2440 mm
+
+    LABELS
+    1.1   720 mm  Oak    Rail
+    2.1  1000 mm  Oak    Stile
+    2.2  1000 mm  Oak    Stile
+    3.1  2440 mm  Maple  Cleat
+
+    UPDATED RACK
+    wood Oak
+    1 x 414
+
+    SUMMARY
+    Wood   Pieces  Waste        To rack  New boards
+    Oak         3  26 mm  0.8%   414 mm  1 x 2440
+    Maple       1   0 mm  0.0%     0 mm  1 x 2440
+
+    Waste is the cuts of a 3 mm blade, end trim, and offcuts under 300 mm.
+    Seed: 0-0
+
+    """
+  stderr = "cutlist: the rack has no leftovers of Maple\n"
+  expect_outcome(job_text, "wood Oak\n1 x 720\n", CommandResult { exit_code: 0, stdout, stderr })
+}
+
+test "stock that's only long enough untrimmed isn't bought" with scenarios {
+  job_text = "blade 3\nkeep 300\nwood Oak\ntrim 10\nstock 1220 2430\n2 x 1200 Stile\n"
+  stdout = """
+    CUTTING DIAGRAMS
+    === piece   ~~~ grain-matched   | saw cut   ... leftover   xxx scrap   ### end trim or flaw
+
+    Board 1: Oak, 2430 mm, new
+    [#|============== 1200 ==============|=============== 1200 ================|x|#]
+      1.1  1200 mm    10 to 1210  Stile
+      1.2  1200 mm  1213 to 2413  Stile
+      pieces 2400 + saw cuts 6 + end trim 20 + scrap 4 = 2430 mm
+
+    LABELS
+    1.1  1200 mm  Oak  Stile
+    1.2  1200 mm  Oak  Stile
+
+    UPDATED RACK
+    It's empty.
+
+    SUMMARY
+    Wood  Pieces  Waste        To rack  New boards
+    Oak        2  30 mm  1.2%     0 mm  1 x 2430
+
+    Waste is the cuts of a 3 mm blade, end trim, and offcuts under 300 mm.
+    Seed: 0
+
+    """
+  expect_outcome(job_text, "", CommandResult { exit_code: 0, stdout })
+}
+
+const once_cut_off = "once end trim and flaws are cut off"
+
+test "a piece that only fits an untrimmed board is refused, with the reason" with scenarios {
+  expect_outcome(
+    "blade 3\nkeep 300\nwood Oak\ntrim 10\nstock 2440\n1 x 2421 Stile\n",
+    "",
+    refusal(1, "no board of Oak is long enough for the 2421 mm piece Stile {once_cut_off}"),
+  )
+}

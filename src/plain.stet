@@ -4,7 +4,7 @@ import ./job { max_count }
 import ./preferences { Preferences, Seed }
 import ./problem { Packing, Problem, Span, max_room }
 import ./proofs/course { Course, Try, Wish, course_of, ranks_per_kind }
-import ./soundness { are_available, has_stock_for_all, is_sound, load, taken_from }
+import ./soundness { are_available, has_stock_for_all, is_sound, load, taken_from, trimmed_from }
 
 // How good a board is for a run, from best to worst.
 type Fit =
@@ -122,14 +122,17 @@ fn waste(problem: Problem, boards: [Span], rooms: [Int]) -> Int {
   proved require rooms.size == boards.size <= 2 * max_count
   proved require every place, span in boards { 0 <= rooms[place] <= span }
   claim never panics
-  claim result + problem.total_length == range_list(0, boards.size)
-    .sum(place => taken_from(problem.shop, boards[place], rooms[place]))
+  claim result + problem.total_length == range_list(0, boards.size).sum(place => {
+    (span, room) = (boards[place], rooms[place])
+    taken_from(problem.shop, span, room) + trimmed_from(problem, place, span, room)
+  })
 
   var taken = 0
   for place, span in boards {
     if rooms[place] == span { continue }
     offcut = rooms[place] - problem.shop.blade
     taken += Int(span) - problem.shop.blade
+    if place >= problem.rack.size { taken += 2 * problem.trim }
     if offcut >= problem.shop.keep { taken -= offcut }
   }
 

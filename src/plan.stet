@@ -25,7 +25,10 @@ pub type WoodPlan {
   claim cuts_each_piece_once(@wood.pieces, @boards)
   claim keeps_grain(@wood.pieces, @boards)
   claim every each in @boards {
-    if each.source is :new { @wood.stock.has(each.length) }
+    match each.source {
+      :new => @wood.stock.has(each.length) and each.trim == @wood.trim
+      :rack => each.trim == 0
+    }
   }
 
 pub data Plan { shop: Shop, woods: List<WoodPlan>, rack: Rack }
@@ -62,7 +65,7 @@ pub fn make(take order: Job, old_rack: Rack, method: Method) -> Plan {
     every index, part in result.woods { is_chosen_by(method, index, part, result.shop, old_rack) }
   }
 
-  // A job gets a plan if there's stock that's long enough for every piece and grain group.
+  // A job gets a plan if there's stock that's long enough, once trimmed, for each piece and group.
   claim if every wood in old order.woods { has_long_stock(wood, old order.shop.blade) } {
     fails == (method is :replay(seeds) and seeds.size != old order.woods.size)
   }
@@ -115,7 +118,9 @@ spec fn has_long_stock(wood: Wood, blade: Int) -> Bool {
   every end in 0..=wood.pieces.size {
     every first in 0..end {
       if is_run(wood.pieces, first, end) {
-        any length in wood.stock { size_of(wood.pieces[first..end], blade) - blade <= length }
+        any length in wood.stock {
+          size_of(wood.pieces[first..end], blade) - blade <= length - 2 * wood.trim
+        }
       }
     }
   }
@@ -239,14 +244,15 @@ fn plan_wood(take wood: Wood, on_rack: [Length], task: Problem, winner: Winner) 
 
     is_on_rack = place < on_rack.size
     source: board.Source = if is_on_rack { :rack } else { :new }
-    length = if is_on_rack { on_rack[place] } else { Int(packing.boards[place]) - task.shop.blade }
+    trim = if is_on_rack { 0 } else { task.trim }
+    length = Int(packing.boards[place]) - task.shop.blade + 2 * trim
     if runs.is_empty() {
       if is_on_rack { leftovers.push(length) }
       continue
     }
 
-    whole = lay_out_runs(Extent { start: 0, end: length }, wood.pieces, runs, task.shop)
-    laid_out = Board { source, length, stretches: [whole] }
+    clear = lay_out_runs(Extent { start: trim, end: length - trim }, wood.pieces, runs, task.shop)
+    laid_out = Board { source, length, trim, stretches: [clear] }
     leftovers.extend(laid_out.leftovers(task.shop))
     boards.push(laid_out)
   }

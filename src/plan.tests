@@ -26,9 +26,10 @@ test "any seed's plan can be cut, and leaves the rack that it says" (sample: Sam
       :new => expect wood.stock.has(each.length)
     }
 
-    var left: Int = each.length, previous = ""
+    trim = if each.source is :new { wood.trim } else { 0 }
+    var left: Int = each.length - 2 * trim, previous = ""
     for cut in each.cuts() {
-      expect cut.start == each.length - left and cut.piece.length <= left
+      expect cut.start == each.length - trim - left and cut.piece.length <= left
       index = cut.piece.index
       expect cut.piece == wood.pieces[index]
       if index > 0 and sample.parts[index].is_matched and sample.parts[index - 1].is_matched {

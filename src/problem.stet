@@ -5,7 +5,10 @@
 //
 // A board with n pieces needs n - 1 cuts between them. So one blade is added to the length of every
 // piece and of every board, and then pieces fit exactly if their sizes add up to at most its size.
-import ./job { Blade, Length, Piece, Shop, Wood, are_matched, max_blade, max_count, max_length }
+// The packers only see a board's clear wood, so a new one's size leaves out its end trim.
+import ./job {
+  Blade, Length, Piece, Shop, Trim, Wood, are_matched, max_blade, max_count, max_length,
+}
 
 pub const max_room = max_length + max_blade
 
@@ -17,6 +20,7 @@ pub data Run { first: Size, end: Size, size: Span }
 
 pub type Problem {
   pub readonly shop: Shop,
+  pub readonly trim: Trim,
   pub readonly runs: List<Run>,  // longest first
   pub readonly rack: List<Span>,
   pub readonly stock: List<Span>,     // shortest first
@@ -32,7 +36,7 @@ pub type Problem {
     every earlier in 0..later { @stock[earlier] <= each }
   }
   claim every each in @rack { 1 <= each - @shop.blade <= max_length }
-  claim every each in @stock { 1 <= each - @shop.blade <= max_length }
+  claim every each in @stock { 1 <= each - @shop.blade <= max_length - 2 * @trim }
   claim @aim_sizes.size == @runs.size + 1
     and @aim_sizes[@runs.size] == 0
     and every step, run in @runs { @aim_sizes[step] == run.size }
@@ -44,25 +48,27 @@ pub type Problem {
 // of either may be unused. `homes` has each run's place in `boards`.
 pub data Packing { boards: List<Span>, homes: List<u16>, waste: Int }
 
-// No board is long enough for the run that begins with this piece.
-pub data TooLong { piece: Piece, needed: Int }
+// No clear stretch is long enough for the run that begins with this piece.
+pub data TooLong { piece: Piece, needed: Int, fits_whole_board: Bool }
 
 pub fn Problem.new(shop: Shop, wood: Wood, leftovers: [Length]) -> Problem {
   proved require wood.is_valid(), leftovers.size <= max_count
   claim never panics
   claim if succeeds { result.shop == shop and result.is_made_from(wood, leftovers) }
 
-  // It only refuses a piece or a grain group that's longer than every board.
-  claim if fails TooLong { piece, needed } {
-    (every length in wood.stock { length < needed })
+  // It only refuses a piece or a grain group that's longer than every clear stretch.
+  claim if fails TooLong { piece, needed, fits_whole_board } {
+    (every length in wood.stock { length - 2 * wood.trim < needed })
       and (every length in leftovers { length < needed })
+      and fits_whole_board == wood.stock.any(length => length >= needed)
       and any end in 0..=wood.pieces.size {
         is_run(wood.pieces, piece.index, end)
           and needed == size_of(wood.pieces[piece.index..end], shop.blade) - shop.blade
       }
   }
 
-  longest = max(wood.stock.max() else 0, leftovers.max() else 0)
+  stock = trimmed_stock(wood)
+  longest = max(stock.max() else 0, leftovers.max() else 0)
   var runs = List<Run>(), first: Size = 0
   for end in 1..wood.pieces.size + 1 {
     invariant runs.size <= first < end
@@ -73,7 +79,11 @@ pub fn Problem.new(shop: Shop, wood: Wood, leftovers: [Length]) -> Problem {
 
     if wood.pieces.get(end) is some(next) and next.continues_grain() { continue }
     needed = wood.pieces[first..end].sum(piece => piece.length + shop.blade) - shop.blade
-    if needed > longest { fail TooLong { piece: wood.pieces[first], needed } }
+    if needed > longest {
+      fits_whole_board = wood.stock.any(length => length >= needed)
+      fail TooLong { piece: wood.pieces[first], needed, fits_whole_board }
+    }
+
     runs.push(Run { first, end, size: span(needed, shop.blade) })
     first = end
   }
@@ -81,25 +91,32 @@ pub fn Problem.new(shop: Shop, wood: Wood, leftovers: [Length]) -> Problem {
   runs.sort_by(run => -Int(run.size))
   Problem {
     shop,
+    trim: wood.trim,
     runs,
     rack: leftovers.map(length => span(length, shop.blade)),
-    stock: wood.stock.sorted().map(length => span(length, shop.blade)),
+    stock: stock.sorted().map(length => span(length, shop.blade)),
     aim_sizes: runs.map(run => u16(run.size)) + [u16(0)],
     total_size: runs.sum(run => Int(run.size)),
     total_length: wood.pieces.sum(piece => piece.length),
   }
 }
 
+// What the trim leaves of each stock length, if it leaves anything.
+fn trimmed_stock(wood: Wood) -> List<Length> {
+  wood.stock.filter_map(length => Length.of(length - 2 * wood.trim))
+}
+
 pub spec fn Problem.is_made_from(self, wood: Wood, leftovers: [Length]) -> Bool {
   are_runs_of(@runs, wood.pieces, @shop.blade, wood.pieces.size)
     and @total_length == wood.pieces.sum(piece => piece.length)
+    and @trim == wood.trim
     and @rack.size == leftovers.size
     and (every place, length in leftovers { @rack[place] == length + @shop.blade })
     and (every each in @stock {
-      any length in wood.stock { each == length + @shop.blade }
+      any length in wood.stock { each == length - 2 * @trim + @shop.blade }
     })
     and every length in wood.stock {
-      any each in @stock { each == length + @shop.blade }
+      length <= 2 * @trim or any each in @stock { each == length - 2 * @trim + @shop.blade }
     }
 }
 

@@ -16,3 +16,16 @@ test "a run has to fit on some board, with its saw cuts" {
   expect problem_of("stock 802\ngrain A\n2 x 400\nend", [803]).runs.size == 1
   expect problem_of("1 x 1") fails TooLong { needed: 1, .. }
 }
+
+test "trim shortens stock but not leftovers, and stock that it leaves nothing of is dropped" {
+  problem = problem_of("trim 10\nstock 2440 19 20 21\n1 x 1", [20])
+  expect problem.stock == [4, 2423] and problem.rack == [23]
+}
+
+test "a run that's too long says whether a whole board would hold it" {
+  expect problem_of("trim 10\nstock 520\n1 x 500").runs.size == 1
+  expect problem_of("trim 10\nstock 519\n1 x 500") fails TooLong { fits_whole_board: true, .. }
+  expect problem_of("trim 10\nstock 500\n1 x 500") fails TooLong { fits_whole_board: true, .. }
+  expect problem_of("trim 10\nstock 499\n1 x 500") fails TooLong { fits_whole_board: false, .. }
+  expect problem_of("trim 250\nstock 500\n1 x 1") fails TooLong { fits_whole_board: true, .. }
+}

@@ -15,7 +15,7 @@ pub fn write<E>(planned: Plan, add: fn(Str) fails E) fails E {
 }
 
 fn write_diagrams<E>(planned: Plan, add: fn(Str) fails E) fails E {
-  add("CUTTING DIAGRAMS\n{diagram.legend}\n")
+  add("CUTTING DIAGRAMS\n{diagram.legend(any_board(planned, each => each.trim > 0))}\n")
   lengths = planned.woods.flat_map(part => part.boards.map(each => each.length))
   longest = lengths.max() else return
   each_board(planned, (number, wood, each) => {
@@ -45,6 +45,7 @@ fn cut_table(number: Int, subject: Board) -> Text {
 fn balance(subject: Board, shop: Shop) -> Text {
   usage = subject.usage(shop)
   var text = "pieces {usage.pieces} + saw cuts {usage.sawdust}"
+  if usage.trim > 0 { text.add(" + end trim {usage.trim}") }
   if usage.scrap > 0 { text.add(" + scrap {usage.scrap}") }
   for length in usage.leftovers { text.add(" + leftover {length}") }
   "{text} = {subject.length} mm"
@@ -101,10 +102,12 @@ fn summary(planned: Plan) -> Text {
     ])
   }
 
+  (blade, keep) = (planned.shop.blade, planned.shop.keep)
+  trim = if any_board(planned, each => each.trim > 0) { " end trim," } else { "" }
   """
     SUMMARY
     {unicode.format_table(rows, [:left, :right, :right, :right, :right])}
-    Waste is the cuts of a {planned.shop.blade} mm blade, and offcuts under {planned.shop.keep} mm.
+    Waste is the cuts of a {blade} mm blade,{trim} and offcuts under {keep} mm.
     Seed: {planned.woods.map(part => "{part.seed}").join("-")}
 
     """
@@ -125,6 +128,10 @@ fn each_board<E>(planned: Plan, visit: fn(Int, Str, Board) fails E) fails E {
       visit(number, part.wood.name, each)
     }
   }
+}
+
+fn any_board(planned: Plan, holds: fn(Board) -> Bool) -> Bool {
+  planned.woods.any(part => part.boards.any(holds))
 }
 
 fn mark(board_number: Int, cut_index: Int) -> Text { "{board_number}.{cut_index + 1}" }

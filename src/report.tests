@@ -60,6 +60,13 @@ test "a whole report" {
   expect full_text(plan.make(order, leftovers, :replay([0, 7]))) == expected
 }
 
+test "end trim isn't mentioned if no board is trimmed" {
+  lines = "blade 3\nwood Oak\nstock 2440\n1 x 700"
+  leftovers = rack.parse("wood Oak\n1 x 700")
+  expect full_text(plan.make(job_file.parse("{lines}\ntrim 10"), leftovers, :replay([0])))
+    == full_text(plan.make(job_file.parse(lines), leftovers, :replay([0])))
+}
+
 test "the labels line up as they would in one table" {
   order = job_file.parse(
     "blade 3\nwood Oak\nstock 1200\n1 x 1100 Long\n12 x 50\nwood 胡桃木\nstock 900\n9 x 800 Rail"

@@ -49,7 +49,7 @@ pub spec fn updates_rack(boards: [Board], shop: Shop, before: [Length], after: [
 }
 
 pub spec fn waste_on(subject: Board, shop: Shop) -> Int {
-  subject.stretches.sum(part => waste_in(part, shop))
+  subject.stretches.sum(part => waste_in(part, shop)) + 2 * subject.trim
 }
 
 pub spec fn waste_in(part: Stretch, shop: Shop) -> Int {

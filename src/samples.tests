@@ -48,6 +48,7 @@ pub fn kitchen_problems() -> List<Problem> {
 pub fn shop_problem() -> Problem {
   var lines = "blade {sim.one_of([0, 3, 40])}\nkeep {sim.one_of([1, 300, 700])}\nwood Oak\n"
   lines.add("stock {sim.one_of(["2440", "2440 3050", "1000 1001 1003 1500 1800 3660"])}\n")
+  lines.add("trim {sim.one_of([0, 0, 10, 500])}\n")
   for _ in 0..=Sim.below(24) {
     lines.add("{sim.one_of([1, 1, 4, 25])} x {sim.one_of([20, 140]) + Sim.below(810)}\n")
   }
@@ -76,6 +77,7 @@ pub data Sample {
   scale: Scale,
   keep: Units,
   stock: List<Units>,
+  trim: Int where 0 <= it <= 3,
   rack: List<Units>,
   parts: List<Part>,
 }
@@ -84,7 +86,7 @@ pub fn Sample.shop(self) -> Shop { Shop { blade: @scale.blade, keep: @keep * @sc
 
 pub fn Sample.leftovers(self) -> List<Length> { @rack.map(units => units * @scale.unit) }
 
-// Pieces are measured in thirds of a unit, so that several fit on most boards.
+// Pieces and trim are measured in thirds of a unit, so that several fit on most boards.
 pub fn Sample.wood(self) -> Wood {
   var pieces = List<Piece>(), position = 0
   for index, part in @parts {
@@ -97,7 +99,8 @@ pub fn Sample.wood(self) -> Wood {
     pieces.push(piece)
   }
 
-  Wood { name: "Oak", stock: @stock.map(units => units * @scale.unit), pieces }
+  stock: List<Length> = @stock.map(units => units * @scale.unit)
+  Wood { name: "Oak", stock, trim: (@trim * @scale.unit).ceil_div(3), pieces }
 }
 
 // Returns none if a run is too long for every board, as such a job never reaches a packer.
@@ -108,7 +111,9 @@ pub fn Sample.problem(self) -> Problem? {
 pub fn new_wood(problem: Problem, packing: Packing) -> Int {
   var total = 0
   for place in problem.rack.size..packing.boards.size {
-    if packing.homes.has(u16(place)) { total += Int(packing.boards[place]) - problem.shop.blade }
+    if packing.homes.has(u16(place)) {
+      total += Int(packing.boards[place]) - problem.shop.blade + 2 * problem.trim
+    }
   }
 
   total

@@ -70,6 +70,11 @@ test "of plans with equal waste, the one that buys less wins" {
   expect best(problem_of("stock 1000 3000\n1 x 500"), 64)?.packing.boards == [1003]
 }
 
+test "end trim is waste, so one long board beats two that fit exactly" {
+  winner = best(problem_of("trim 10\nstock 520 2000\n2 x 500"), 64) else panic("there's stock")
+  expect winner.packing == Packing { boards: [1983], homes: [0, 0], waste: 26 }
+}
+
 test "there's no winner if the rack is too small" {
   expect best(problem_of("2 x 900", [1000]), 64) is none
 }

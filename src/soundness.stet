@@ -34,17 +34,23 @@ pub spec fn size_at(runs: [Run], step: Int) -> Int {
   if 0 <= step < runs.size { runs[step].size } else { 0 }
 }
 
-// How much of a board ends up as pieces, sawdust or scrap.
+// How much of a board's clear wood ends up as pieces, sawdust or scrap.
 pub spec fn taken_from(shop: Shop, span: Int, room: Int) -> Int {
   length = span - shop.blade
   offcut = room - shop.blade
   if room == span { 0 } else if offcut >= shop.keep { length - offcut } else { length }
 }
 
-// The same, for the first `count` boards.
+// The end trim of the board at `place`, which only comes off a new one that's cut.
+pub spec fn trimmed_from(problem: Problem, place: Int, span: Int, room: Int) -> Int {
+  if place >= problem.rack.size and room != span { 2 * problem.trim } else { 0 }
+}
+
+// Both of those, for the first `count` boards.
 pub spec fn total_taken(problem: Problem, packing: Packing, count: Int) -> Int {
   range_list(0, count).sum(place => {
-    taken_from(problem.shop, span_at(packing, place), final_room(problem, packing, place))
+    (span, room) = (span_at(packing, place), final_room(problem, packing, place))
+    taken_from(problem.shop, span, room) + trimmed_from(problem, place, span, room)
   })
 }
 
@@ -56,11 +62,11 @@ pub spec fn final_room(problem: Problem, packing: Packing, place: Int) -> Int {
   span_at(packing, place) - load(problem.runs, packing.homes, place)
 }
 
-// The length of the new boards that are cut, among the first `count`.
+// The whole length of the new boards that are cut, among the first `count`.
 pub spec fn total_bought(problem: Problem, packing: Packing, count: Int) -> Int {
   range_list(problem.rack.size, count).sum(place => {
     if load(problem.runs, packing.homes, place) > 0 {
-      span_at(packing, place) - problem.shop.blade
+      span_at(packing, place) - problem.shop.blade + 2 * problem.trim
     } else {
       0
     }

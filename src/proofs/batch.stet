@@ -261,6 +261,7 @@ spec fn used_between(
   until: Int,
   blade: u16,
   kept_room: u16,
+  ends: u16,
 ) -> Int {
   decreases max(until - from, 0)
   claim 0 <= result <= max(until - from, 0) * u16.max_value()
@@ -268,8 +269,21 @@ spec fn used_between(
   if until <= from { return 0 }
   (span, room) = (cell(spans, until - 1, lane), cell(rooms, until - 1, lane))
   spared = if room >= kept_room { room } else { blade }
-  used_between(spans, rooms, lane, from, until - 1, blade, kept_room)
-    + if room == span { 0 } else { span -% spared }
+  used_between(spans, rooms, lane, from, until - 1, blade, kept_room, ends)
+    + if room == span { 0 } else { span -% spared +% ends }
+}
+
+// What a lane's first `until` rows say was taken from its boards, and was bought.
+spec fn taken_in(spans: [Row], rooms: [Row], lane: Lane, problem: Problem, until: Int) -> Int {
+  (blade, first_new) = (u16(problem.shop.blade), problem.rack.size)
+  kept_room = u16(problem.shop.keep + blade)
+  used_between(spans, rooms, lane, 0, min(until, first_new), blade, kept_room, 0)
+    + used_between(spans, rooms, lane, first_new, until, blade, kept_room, u16(2 * problem.trim))
+}
+
+spec fn bought_in(spans: [Row], rooms: [Row], lane: Lane, problem: Problem, until: Int) -> Int {
+  (blade, ends) = (u16(problem.shop.blade), u16(2 * problem.trim))
+  used_between(spans, rooms, lane, problem.rack.size, until, blade, u16.max_value(), ends)
 }
 
 proof fn rows_add_up(
@@ -280,7 +294,6 @@ proof fn rows_add_up(
   packing: Packing,
   until: Int,
 ) {
-  spec blade = u16(problem.shop.blade)
   spec count = min(until, packing.boards.size)
 
   require until >= 0, soundness.is_sound(problem, packing)
@@ -289,24 +302,21 @@ proof fn rows_add_up(
       and cell(rooms, place, lane) == soundness.final_room(problem, packing, place)
   }
 
-  claim used_between(spans, rooms, lane, 0, until, blade, u16(problem.shop.keep + blade))
-    == total_taken(problem, packing, count)
-  claim used_between(spans, rooms, lane, problem.rack.size, until, blade, u16.max_value())
-    == total_bought(problem, packing, count)
+  claim taken_in(spans, rooms, lane, problem, until) == total_taken(problem, packing, count)
+  claim bought_in(spans, rooms, lane, problem, until) == total_bought(problem, packing, count)
 
   if until > 0 { rows_add_up(spans, rooms, lane, problem, packing, until - 1) }
 }
 
 proof fn Batch.lane_ends_as_plain(self, problem: Problem, lane: Lane) {
-  spec (spans, rooms, blade) = (@boards.spans, @boards.rooms, u16(problem.shop.blade))
+  spec (spans, rooms) = (@boards.spans, @boards.rooms)
 
   require @is_finished(problem), has_lane(@live, lane)
 
   claim plain_packing(problem, @seeds[lane]) is some(packing)
     and @try_in(lane).is_like(packing)
-    and used_between(spans, rooms, lane, 0, spans.size, blade, u16(problem.shop.keep + blade))
-      == packing.waste + problem.total_length
-    and used_between(spans, rooms, lane, problem.rack.size, spans.size, blade, u16.max_value())
+    and taken_in(spans, rooms, lane, problem, spans.size) == packing.waste + problem.total_length
+    and bought_in(spans, rooms, lane, problem, spans.size)
       == total_bought(problem, packing, packing.boards.size)
 
   @course(problem, lane).passes_stages(@try_in(lane), plain_packing(problem, @seeds[lane]))
