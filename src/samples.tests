@@ -3,6 +3,7 @@ import sim
 import ./board { Board }
 import ./job { Extent, Grain, Length, Piece, Shop, Wood }
 import ./job_file
+import ./leftover { Leftover }
 import ./plan { Plan }
 import ./problem { Packing, Problem }
 import ./rack
@@ -36,6 +37,32 @@ pub fn problem_of(lines: Str, leftovers: [Length] = []) -> Problem {
 pub fn clear_board(length: Length, pieces: [Piece]) -> Board {
   whole = stretch.lay_out(Extent { start: 0, end: length }, pieces, 3)
   Board { source: :new, length, stretches: [whole] }
+}
+
+// A leftover whose flaws start and end by turns at those of the marks that are on it.
+pub fn flawed(length: Length, marks: [Int]) -> Leftover {
+  var edges = marks.filter(mark => mark <= length).sorted()
+  edges.dedup()
+  flaws =
+    List.filled_by(edges.size / 2, at => Extent { start: edges[2 * at], end: edges[2 * at + 1] })
+  Leftover { length, flaws }
+}
+
+// Finds the clear stretches by marking each bad millimeter.
+pub fn clear_by_hand(subject: Leftover, blade: Int) -> List<Extent> {
+  var is_clear = List.filled(subject.length, true)
+  for flaw in subject.flaws {
+    for at in flaw.start..flaw.end { is_clear[at] = false }
+    for at in flaw.start..min(flaw.start + blade, subject.length) { is_clear[at] = false }
+  }
+
+  var clear = List<Extent>(), start = 0
+  for alike in is_clear.chunks_by(each => each) {
+    if alike[0] { clear.push(Extent { start, end: start + alike.size }) }
+    start += alike.size
+  }
+
+  clear
 }
 
 pub fn kitchen_problems() -> List<Problem> {

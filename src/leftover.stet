@@ -1,0 +1,55 @@
+// A board on the rack, and the clear wood between its flaws.
+import ./job { Blade, Extent, Length, Position }
+
+// The flaws are as the rack lists them, and not widened, since the next job may have another blade.
+pub data Leftover { length: Length, flaws: List<Extent> = [] }
+  where (every flaw in flaws { flaw.end <= length }) and are_apart(flaws)
+
+// Whether each starts beyond the end of those before it.
+pub fn are_apart(extents: [Extent]) -> Bool {
+  every at in 1..extents.size { extents[at - 1].end < extents[at].start }
+}
+
+// What's left once the flaws are cut out, from left to right.
+pub fn Leftover.clear_stretches(self, blade: Blade) -> List<Extent> {
+  claim never panics
+  claim result.size <= @flaws.size + 1
+  claim are_clear_wood(result, Extent { start: 0, end: @length }, @flaws, blade)
+
+  var clear = List<Extent>(), start: Position = 0
+  for flaw in @flaws {
+    if start < flaw.start { clear.push(Extent { start, end: flaw.start }) }
+    start = min(max(flaw.end, flaw.start + blade), @length)
+  }
+
+  if start < @length { clear.push(Extent { start, end: @length }) }
+  clear
+}
+
+// Whether the millimeter that begins at `at` is in a flaw, or in the one saw cut that removes a
+// narrow flaw.
+pub spec fn is_flawed(flaws: [Extent], blade: Int, at: Int) -> Bool {
+  any flaw in flaws {
+    flaw.start <= at and (at < flaw.end or at < flaw.start + blade)
+  }
+}
+
+pub spec fn flawed_length(flaws: [Extent], blade: Int, length: Int) -> Int {
+  range_list(0, length).count(at => is_flawed(flaws, blade, at))
+}
+
+// Whether the stretches have each millimeter of `whole` that isn't flawed, and no other.
+pub spec fn are_clear_wood(
+  stretches: [Extent],
+  whole: Extent,
+  flaws: [Extent],
+  blade: Int,
+) -> Bool {
+  (every at in 1..stretches.size { stretches[at - 1].end < stretches[at].start })
+    and (every at: Int {
+      stretches.any(part => part.start <= at < part.end)
+        == (whole.start <= at < whole.end and not is_flawed(flaws, blade, at))
+    })
+    and stretches.sum(part => part.length()) + flawed_length(flaws, blade, whole.end)
+      == whole.length()
+}
