@@ -1,12 +1,19 @@
 // One board of a plan, which is cut as one or more clear stretches.
-import ./job { Length, Shop, Trim }
+import ./job { Extent, Length, Shop, Trim }
+import ./leftover { are_clear_wood, flawed_length }
 import ./stretch { Cut, Stretch }
 
 pub type Source = new | rack
 
-// `length` is the whole board's, and `trim` comes off each end. The stretches are in order from
-// left to right.
-pub data Board { source: Source, length: Length, trim: Trim = 0, stretches: List<Stretch> }
+// `length` is the whole board's, and `trim` comes off each end. The flaws are as the rack
+// listed them. The stretches are in order from left to right, even those that get no piece.
+pub data Board {
+  source: Source,
+  length: Length,
+  trim: Trim = 0,
+  flaws: List<Extent> = [],
+  stretches: List<Stretch>,
+}
 
 pub fn Board.cuts(self) -> List<Cut> { @stretches.flat_map(part => part.cuts) }
 
@@ -22,16 +29,36 @@ pub fn Board.leftovers(self, shop: Shop) -> List<Length> {
 }
 
 pub spec fn Board.is_cut_with(self, blade: Int) -> Bool {
-  @stretches.sum(part => part.extent.length()) + 2 * @trim == @length
+  2 * @trim < @length
+    and are_clear_wood(
+      @stretches.map(part => part.extent),
+      Extent { start: @trim, end: @length - @trim },
+      @flaws,
+      blade,
+    )
     and every part in @stretches { part.is_cut_with(blade) }
 }
 
 // Where a board's length goes.
-pub data Usage { pieces: Int, sawdust: Int, trim: Int, scrap: Int, leftovers: List<Length> }
+pub data Usage {
+  pieces: Int,
+  sawdust: Int,
+  trim: Int,
+  flaws: Int,
+  scrap: Int,
+  leftovers: List<Length>,
+}
 
 pub fn Board.usage(self, shop: Shop) -> Usage {
   claim if @is_cut_with(shop.blade) {
-    result.pieces + result.sawdust + result.trim + result.scrap + result.leftovers.sum() == @length
+    result.pieces
+          + result.sawdust
+          + result.trim
+          + result.flaws
+          + result.scrap
+          + result.leftovers.sum()
+        == @length
+      and result.flaws == flawed_length(@flaws, shop.blade, @length - @trim)
   }
 
   claim result.pieces == @stretches.sum(part => part.cuts.sum(cut => cut.piece.length))
@@ -41,9 +68,11 @@ pub fn Board.usage(self, shop: Shop) -> Usage {
     pieces: @stretches.sum(part => part.cuts.sum(cut => cut.piece.length)),
     sawdust: @stretches.sum(part => part.cuts.sum(cut => cut.kerf)),
     trim: 2 * @trim,
+    flaws: @length - 2 * @trim - @stretches.sum(part => part.extent.length()),
     scrap: @stretches.sum(part => if part.leftover(shop) is none { part.offcut } else { 0 }),
     leftovers: @leftovers(shop),
   }
 }
 
+// Flaws aren't waste, or a flawed board would never be chosen.
 pub fn Usage.waste(self) -> Int { @sawdust + @trim + @scrap }

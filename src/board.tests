@@ -13,7 +13,7 @@ test "each piece starts one blade after the last" {
   board = board_of(2440, [720, 720, 600])
   expect board.cuts().map(cut => cut.start) == [0, 723, 1446]
   expect board.usage(shop)
-    == Usage { pieces: 2040, sawdust: 9, trim: 0, scrap: 0, leftovers: [391] }
+    == Usage { pieces: 2040, sawdust: 9, trim: 0, flaws: 0, scrap: 0, leftovers: [391] }
 }
 
 test "the last cut takes only the wood that's there" {

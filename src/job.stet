@@ -18,6 +18,8 @@ pub type Position = Int where 0 <= it <= max_length
 // A part of a board, measured from its left end.
 pub data Extent { start: Position, end: Position } where start < end
 
+pub Extent is Ordered
+
 pub fn Extent.length(self) -> Length { @end - @start }
 
 // An offcut of at least `keep` goes on the rack, and a shorter one is scrap.

@@ -5,6 +5,9 @@ import ./job { Blade, Extent, Length, Position }
 pub data Leftover { length: Length, flaws: List<Extent> = [] }
   where (every flaw in flaws { flaw.end <= length }) and are_apart(flaws)
 
+// Each flaw can add a stretch for the packers to number, so it counts toward a wood's limit.
+pub spec fn counted(leftovers: [Leftover]) -> Int { leftovers.sum(each => 1 + each.flaws.size) }
+
 // Whether each starts beyond the end of those before it.
 pub fn are_apart(extents: [Extent]) -> Bool {
   every at in 1..extents.size { extents[at - 1].end < extents[at].start }

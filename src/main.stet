@@ -91,7 +91,7 @@ fn run(options: Options) {
 // A wood with no leftovers may be mistyped. It may also just be new, so it isn't refused.
 fn warn_of_missing_woods(planned: Plan, old_rack: Rack) {
   for part in planned.woods {
-    if old_rack.lengths(part.wood.name).is_empty() {
+    if old_rack.leftovers(part.wood.name).is_empty() {
       io.print_error("cutlist: the rack has no leftovers of {part.wood.name}")
     }
   }

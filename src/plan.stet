@@ -1,6 +1,7 @@
 // Turns a job and a rack into boards to cut, and the rack as it will be afterward.
 import ./board { Board }
-import ./job { Extent, Job, Length, Piece, Shop, Wood, max_count, wood_key }
+import ./job { Extent, Job, Piece, Shop, Wood, max_count, wood_key }
+import ./leftover { Leftover, counted }
 import ./plain
 import ./preferences { Seed }
 import ./problem { Packing, Problem, Run, is_boundary, is_run, length_in, size_of, times_in }
@@ -20,13 +21,13 @@ pub type WoodPlan {
   pub readonly wood: Wood,
   pub readonly seed: Seed,
   pub readonly boards: List<Board>,
-  pub readonly leftovers: List<Length>,  // all of this wood that will be on the rack
+  pub readonly leftovers: List<Leftover>,  // all of this wood that will be on the rack
 }
   claim cuts_each_piece_once(@wood.pieces, @boards)
   claim keeps_grain(@wood.pieces, @boards)
   claim every each in @boards {
     match each.source {
-      :new => @wood.stock.has(each.length) and each.trim == @wood.trim
+      :new => @wood.stock.has(each.length) and each.trim == @wood.trim and each.flaws.is_empty()
       :rack => each.trim == 0
     }
   }
@@ -91,13 +92,13 @@ pub fn make(take order: Job, old_rack: Rack, method: Method) -> Plan {
         and is_chosen_by(method, at, part, shop, old_rack)
     }
 
-    on_rack = old_rack.lengths(wood.name)
+    on_rack = old_rack.leftovers(wood.name)
     planned = match method {
       :search(tries) => search_wood(shop, wood, on_rack, tries)
       :replay(seeds) => replay_wood(shop, wood, on_rack, seeds[index])
     }
 
-    new_rack.set_lengths(planned.wood.name, planned.leftovers)
+    new_rack.set_leftovers(planned.wood.name, planned.leftovers)
     woods.push(planned)
   }
 
@@ -140,11 +141,11 @@ spec fn is_chosen_by(
   }
 }
 
-spec fn WoodPlan.is_replayed(self, shop: Shop, on_rack: [Length]) -> Bool {
+spec fn WoodPlan.is_replayed(self, shop: Shop, on_rack: [Leftover]) -> Bool {
   replayed(shop, @wood, on_rack, @seed) == self
 }
 
-spec fn WoodPlan.is_best_of(self, tries: Int, shop: Shop, on_rack: [Length]) -> Bool {
+spec fn WoodPlan.is_best_of(self, tries: Int, shop: Shop, on_rack: [Leftover]) -> Bool {
   @seed < tries and every seed: Seed {
     if seed < tries and replayed(shop, @wood, on_rack, seed) is some(other) {
       @standing(shop) <= other.standing(shop)
@@ -157,34 +158,34 @@ spec fn WoodPlan.standing(self, shop: Shop) -> (Int, Int, Int) {
   (@boards.sum(each => waste_on(each, shop)), new_length(@boards), Int(@seed))
 }
 
-spec fn fails_every_try(shop: Shop, wood: Wood, on_rack: [Length], tries: Int) -> Bool {
+spec fn fails_every_try(shop: Shop, wood: Wood, on_rack: [Leftover], tries: Int) -> Bool {
   every seed: Seed { seed >= tries or replayed(shop, wood, on_rack, seed) is none }
 }
 
 // The plan that `--seed` gives for one wood.
-spec fn replayed(shop: Shop, wood: Wood, on_rack: [Length], seed: Seed) -> WoodPlan? {
-  if not wood.is_valid() or on_rack.size > max_count { return none }
+spec fn replayed(shop: Shop, wood: Wood, on_rack: [Leftover], seed: Seed) -> WoodPlan? {
+  if not wood.is_valid() or counted(on_rack) > max_count { return none }
   replay_or_none(shop, wood, on_rack, seed)
 }
 
 // Claims go through this, since a proof only sees into code that builds lists if it's known to
 // return, as it is here whenever the result isn't none.
-fn replay_or_none(shop: Shop, wood: Wood, on_rack: [Length], seed: Seed) -> WoodPlan? {
-  proved require wood.is_valid(), on_rack.size <= max_count
+fn replay_or_none(shop: Shop, wood: Wood, on_rack: [Leftover], seed: Seed) -> WoodPlan? {
+  proved require wood.is_valid(), counted(on_rack) <= max_count
 
   replay_wood(shop, wood, on_rack, seed) catch _ { return none }
 }
 
-fn replay_wood(shop: Shop, take wood: Wood, on_rack: [Length], seed: Seed) -> WoodPlan {
-  proved require wood.is_valid(), on_rack.size <= max_count
+fn replay_wood(shop: Shop, take wood: Wood, on_rack: [Leftover], seed: Seed) -> WoodPlan {
+  proved require wood.is_valid(), counted(on_rack) <= max_count
 
   task = task_for(shop, wood, on_rack)
   packing = plain.pack(task, seed) else fail PlanError.out_of_boards(wood.name)
   plan_wood(wood, on_rack, task, Winner { seed, packing })
 }
 
-fn search_wood(shop: Shop, take wood: Wood, on_rack: [Length], tries: Tries) -> WoodPlan {
-  proved require wood.is_valid(), on_rack.size <= max_count
+fn search_wood(shop: Shop, take wood: Wood, on_rack: [Leftover], tries: Tries) -> WoodPlan {
+  proved require wood.is_valid(), counted(on_rack) <= max_count
   claim never panics
   claim if succeeds {
     result.is_replayed(shop, on_rack) and result.is_best_of(tries, shop, on_rack)
@@ -208,13 +209,13 @@ fn search_wood(shop: Shop, take wood: Wood, on_rack: [Length], tries: Tries) -> 
   plan_wood(wood, on_rack, task, winner)
 }
 
-fn task_for(shop: Shop, wood: Wood, on_rack: [Length]) -> Problem {
-  proved require wood.is_valid(), on_rack.size <= max_count
+fn task_for(shop: Shop, wood: Wood, on_rack: [Leftover]) -> Problem {
+  proved require wood.is_valid(), counted(on_rack) <= max_count
 
   Problem.new(shop, wood, on_rack) catch run { fail PlanError.too_long(wood.name, run) }
 }
 
-fn plan_wood(take wood: Wood, on_rack: [Length], task: Problem, winner: Winner) -> WoodPlan {
+fn plan_wood(take wood: Wood, on_rack: [Leftover], task: Problem, winner: Winner) -> WoodPlan {
   proved require wood.is_valid(), task.is_made_from(wood, on_rack), is_sound(task, winner.packing)
   claim never panics
   claim result.wood == old wood and result.seed == winner.seed
@@ -223,44 +224,60 @@ fn plan_wood(take wood: Wood, on_rack: [Length], task: Problem, winner: Winner) 
   claim result.boards.sum(each => waste_on(each, task.shop)) == winner.packing.waste
   claim new_length(result.boards) == total_bought(task, winner.packing, winner.packing.boards.size)
 
-  packing = winner.packing
-  runs_by_board = group_runs(task, packing)
-  var boards = List<Board>(), leftovers = List<Length>()
-  for place, runs in runs_by_board {
-    invariant every each in boards {
-      each.is_cut_with(task.shop.blade) and (each.source is :rack or wood.stock.has(each.length))
-    }
-
-    invariant every each in boards { are_all_in_order(wood.pieces, each.stretches) }
-    invariant every index in 0..wood.pieces.size {
-      times_cut(boards, index) == runs_by_board[..place].sum(each => times_in(each, index))
-    }
-
-    invariant updates_rack(boards, task.shop, on_rack[..min(place, on_rack.size)], leftovers)
-    invariant new_length(boards) == total_bought(task, packing, place)
-    invariant boards.sum(each => waste_on(each, task.shop))
-      == total_taken(task, packing, place)
-        - runs_by_board[..place].sum(each => length_in(each, task.shop.blade))
-
-    is_on_rack = place < on_rack.size
-    source: board.Source = if is_on_rack { :rack } else { :new }
-    trim = if is_on_rack { 0 } else { task.trim }
-    length = Int(packing.boards[place]) - task.shop.blade + 2 * trim
-    if runs.is_empty() {
-      if is_on_rack { leftovers.push(length) }
-      continue
-    }
-
-    clear = lay_out_runs(Extent { start: trim, end: length - trim }, wood.pieces, runs, task.shop)
-    laid_out = Board { source, length, trim, stretches: [clear] }
-    leftovers.extend(laid_out.leftovers(task.shop))
-    boards.push(laid_out)
-  }
-
-  WoodPlan { wood, seed: winner.seed, boards, leftovers }
+  runs_by_board = group_runs(task, winner.packing)
+  (from_rack, untouched) = cut_rack(wood.pieces, on_rack, task, runs_by_board)
+  boards = from_rack + cut_stock(wood.pieces, task, winner.packing, runs_by_board)
+  offcuts = boards.flat_map(each => each.leftovers(task.shop)).map(length => Leftover { length })
+  WoodPlan { wood, seed: winner.seed, boards, leftovers: untouched + offcuts }
 }
 
-// Returns each board's runs.
+// Returns the leftovers that get a piece, as boards, and then those that don't.
+fn cut_rack(
+  listed: [Piece],
+  on_rack: [Leftover],
+  task: Problem,
+  runs_by_board: [List<Run>],
+) -> (List<Board>, List<Leftover>) {
+  claim every each in result.0 { are_all_in_order(listed, each.stretches) }
+
+  var boards = List<Board>(), untouched = List<Leftover>()
+  for at, each in on_rack {
+    clear = task.leftovers[at]
+    shares = runs_by_board[clear.first..clear.end()]
+    if shares.all(runs => runs.is_empty()) {
+      untouched.push(each)
+    } else {
+      stretches = lay_out_stretches(clear.stretches, listed, shares, task.shop)
+      boards.push(Board { source: :rack, length: each.length, flaws: each.flaws, stretches })
+    }
+  }
+
+  (boards, untouched)
+}
+
+// Returns the new boards that get a piece.
+fn cut_stock(
+  listed: [Piece],
+  task: Problem,
+  packing: Packing,
+  runs_by_board: [List<Run>],
+) -> List<Board> {
+  claim every each in result { are_all_in_order(listed, each.stretches) }
+
+  var boards = List<Board>()
+  for place in task.rack.size..packing.boards.size {
+    runs = runs_by_board[place]
+    if runs.is_empty() { continue }
+    trim = task.trim
+    length = Int(packing.boards[place]) - task.shop.blade + 2 * trim
+    clear = lay_out_runs(Extent { start: trim, end: length - trim }, listed, runs, task.shop)
+    boards.push(Board { source: :new, length, trim, stretches: [clear] })
+  }
+
+  boards
+}
+
+// Returns the runs on each of the packer's boards.
 fn group_runs(task: Problem, packing: Packing) -> List<List<Run>> {
   proved require is_sound(task, packing)
   claim never panics
@@ -298,9 +315,23 @@ fn group_runs(task: Problem, packing: Packing) -> List<List<Run>> {
   runs_by_board
 }
 
+fn lay_out_stretches(
+  extents: [Extent],
+  listed: [Piece],
+  shares: [List<Run>],
+  shop: Shop,
+) -> List<Stretch> {
+  var stretches = List<Stretch>()
+  for at, extent in extents {
+    stretches.push(lay_out_runs(extent, listed, shares[at], shop))
+  }
+
+  stretches
+}
+
 fn lay_out_runs(extent: Extent, listed: [Piece], runs: [Run], shop: Shop) -> Stretch {
   spec room = extent.length() + shop.blade - runs.sum(run => Int(run.size))
-  proved require job.are_numbered(listed), runs.size > 0, room >= 0
+  proved require job.are_numbered(listed), room >= 0
   proved require every run in runs {
     is_run(listed, run.first, run.end)
       and run.size == size_of(listed[run.first..run.end], shop.blade)
@@ -314,7 +345,11 @@ fn lay_out_runs(extent: Extent, listed: [Piece], runs: [Run], shop: Shop) -> Str
   }
 
   claim waste_in(result, shop)
-    == taken_from(shop, extent.length() + shop.blade, room) - length_in(runs, shop.blade)
+    == if runs.is_empty() {
+      if extent.length() < shop.keep { extent.length() } else { 0 }
+    } else {
+      taken_from(shop, extent.length() + shop.blade, room) - length_in(runs, shop.blade)
+    }
 
   pieces = pieces_in(runs, listed, shop.blade)
   laid_out = stretch.lay_out(extent, pieces, shop.blade) catch _ {

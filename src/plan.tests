@@ -1,6 +1,6 @@
 import unicode
 import ./job_file
-import ./samples { Sample, clear_board }
+import ./samples { Sample, clear, clear_board, clear_by_hand }
 import ./syntax { Mistake }
 
 fn plan_of(lines: Str, rack_text: Str, method: Method = :search(32)) -> Plan {
@@ -12,7 +12,7 @@ test "any seed's plan can be cut, and leaves the rack that it says" (sample: Sam
   shop = sample.shop()
   wood = sample.wood()
   var before = Rack.new()
-  before.set_lengths(wood.name, sample.leftovers())
+  before.set_leftovers(wood.name, sample.leftovers())
   planned = make(Job { shop, woods: [wood] }, before, :replay([seed])) catch _ {
     // A job is only refused if some run is longer than all the stock.
     expect Problem.new(shop, wood, []) fails problem.TooLong { .. }
@@ -21,31 +21,41 @@ test "any seed's plan can be cut, and leaves the rack that it says" (sample: Sam
 
   var on_rack = sample.leftovers(), labels = List<Text>()
   for each in planned.woods[0].boards {
-    match each.source {
-      :rack => _ = on_rack.remove(on_rack.find(each.length) else panic("it isn't on the rack"))
-      :new => expect wood.stock.has(each.length)
+    extents = match each.source {
+      :rack => {
+        taken = Leftover { length: each.length, flaws: each.flaws }
+        _ = on_rack.remove(on_rack.find(taken) else panic("it isn't on the rack"))
+        clear_by_hand(taken, shop.blade)
+      }
+      :new => {
+        expect wood.stock.has(each.length)
+        [Extent { start: wood.trim, end: each.length - wood.trim }]
+      }
     }
 
-    trim = if each.source is :new { wood.trim } else { 0 }
-    var left: Int = each.length - 2 * trim, previous = ""
-    for cut in each.cuts() {
-      expect cut.start == each.length - trim - left and cut.piece.length <= left
-      index = cut.piece.index
-      expect cut.piece == wood.pieces[index]
-      if index > 0 and sample.parts[index].is_matched and sample.parts[index - 1].is_matched {
-        expect previous == "p{index - 1}"
+    expect each.stretches.map(part => part.extent) == extents and not each.cuts().is_empty()
+    for part in each.stretches {
+      var left: Int = part.extent.length(), previous = ""
+      for cut in part.cuts {
+        expect cut.start == part.extent.end - left and cut.piece.length <= left
+        index = cut.piece.index
+        expect cut.piece == wood.pieces[index]
+        if index > 0 and sample.parts[index].is_matched and sample.parts[index - 1].is_matched {
+          expect previous == "p{index - 1}"
+        }
+
+        left -= cut.piece.length + shop.blade
+        previous = cut.piece.label
+        labels.push(cut.piece.label)
       }
 
-      left -= cut.piece.length + shop.blade
-      previous = cut.piece.label
-      labels.push(cut.piece.label)
+      if left >= shop.keep { on_rack.push(Leftover { length: left }) }
     }
-
-    if left >= shop.keep { on_rack.push(left) }
   }
 
   expect labels.sorted() == wood.pieces.map(piece => piece.label).sorted()
-  expect planned.rack.lengths(wood.name).sorted() == on_rack.sorted()
+  expect planned.rack.leftovers(wood.name)
+    == on_rack.sorted_by(each => (-each.length, each.flaws[..]))
 }
 
 test "a leftover is only used for its own wood, and other woods stay on the rack" {
@@ -125,7 +135,7 @@ test "two names are one wood just if they differ only in case and spacing" (
 
   both = "wood {first}\n1 x 700\nwood {second}\n1 x 700"
   expect (job_file.parse("blade 3\n{both}").woods.size == 1) == is_same
-  expect (rack.parse(both).lengths(first) == [700, 700]) == is_same
+  expect (rack.parse(both).leftovers(first) == clear([700, 700])) == is_same
 
   planned = plan_of("wood {first}\nstock 2440\n1 x 700", "wood {second}\n1 x 700", :replay([0]))
   expect (planned.woods[0].boards[0].source is :rack) == is_same

@@ -5,10 +5,13 @@
 //
 // A board with n pieces needs n - 1 cuts between them. So one blade is added to the length of every
 // piece and of every board, and then pieces fit exactly if their sizes add up to at most its size.
-// The packers only see a board's clear wood, so a new one's size leaves out its end trim.
+//
+// To the packers, each clear stretch is a board of its own. So a leftover with flaws may be several
+// boards, and a new board's size leaves out its end trim.
 import ./job {
-  Blade, Length, Piece, Shop, Trim, Wood, are_matched, max_blade, max_count, max_length,
+  Blade, Extent, Length, Piece, Shop, Trim, Wood, are_matched, max_blade, max_count, max_length,
 }
+import ./leftover { Leftover, are_clear_wood, counted }
 
 pub const max_room = max_length + max_blade
 
@@ -18,10 +21,16 @@ pub type Span = u16 where 1 <= it <= max_room
 // The run's pieces are `first..end` in the wood's list.
 pub data Run { first: Size, end: Size, size: Span }
 
+// One leftover's stretches, which have the places from `first` on in the problem's rack.
+pub data ClearWood { first: Size, stretches: List<Extent> }
+
+pub fn ClearWood.end(self) -> Int { @first + @stretches.size }
+
 pub type Problem {
   pub readonly shop: Shop,
   pub readonly trim: Trim,
   pub readonly runs: List<Run>,  // longest first
+  pub readonly leftovers: List<ClearWood>,
   pub readonly rack: List<Span>,
   pub readonly stock: List<Span>,     // shortest first
   pub readonly aim_sizes: List<u16>,  // of the runs, and then 0 for no run
@@ -35,6 +44,7 @@ pub type Problem {
   claim every later, each in @stock {
     every earlier in 0..later { @stock[earlier] <= each }
   }
+  claim divide_rack(@leftovers, @rack, @shop.blade)
   claim every each in @rack { 1 <= each - @shop.blade <= max_length }
   claim every each in @stock { 1 <= each - @shop.blade <= max_length - 2 * @trim }
   claim @aim_sizes.size == @runs.size + 1
@@ -51,16 +61,20 @@ pub data Packing { boards: List<Span>, homes: List<u16>, waste: Int }
 // No clear stretch is long enough for the run that begins with this piece.
 pub data TooLong { piece: Piece, needed: Int, fits_whole_board: Bool }
 
-pub fn Problem.new(shop: Shop, wood: Wood, leftovers: [Length]) -> Problem {
-  proved require wood.is_valid(), leftovers.size <= max_count
+pub fn Problem.new(shop: Shop, wood: Wood, leftovers: [Leftover]) -> Problem {
+  proved require wood.is_valid(), counted(leftovers) <= max_count
   claim never panics
   claim if succeeds { result.shop == shop and result.is_made_from(wood, leftovers) }
 
   // It only refuses a piece or a grain group that's longer than every clear stretch.
   claim if fails TooLong { piece, needed, fits_whole_board } {
     (every length in wood.stock { length - 2 * wood.trim < needed })
-      and (every length in leftovers { length < needed })
-      and fits_whole_board == wood.stock.any(length => length >= needed)
+      and (every each in leftovers {
+        every part in each.clear_stretches(shop.blade) { part.length() < needed }
+      })
+      and fits_whole_board
+        == (wood.stock.any(length => length >= needed)
+          or leftovers.any(each => each.length >= needed))
       and any end in 0..=wood.pieces.size {
         is_run(wood.pieces, piece.index, end)
           and needed == size_of(wood.pieces[piece.index..end], shop.blade) - shop.blade
@@ -68,7 +82,8 @@ pub fn Problem.new(shop: Shop, wood: Wood, leftovers: [Length]) -> Problem {
   }
 
   stock = trimmed_stock(wood)
-  longest = max(stock.max() else 0, leftovers.max() else 0)
+  (clear_wood, rack) = divide(leftovers, shop.blade)
+  longest = max(stock.max() else 0, rack.max() else 0)
   var runs = List<Run>(), first: Size = 0
   for end in 1..wood.pieces.size + 1 {
     invariant runs.size <= first < end
@@ -80,7 +95,8 @@ pub fn Problem.new(shop: Shop, wood: Wood, leftovers: [Length]) -> Problem {
     if wood.pieces.get(end) is some(next) and next.continues_grain() { continue }
     needed = wood.pieces[first..end].sum(piece => piece.length + shop.blade) - shop.blade
     if needed > longest {
-      fits_whole_board = wood.stock.any(length => length >= needed)
+      fits_whole_board =
+        wood.stock.any(length => length >= needed) or leftovers.any(each => each.length >= needed)
       fail TooLong { piece: wood.pieces[first], needed, fits_whole_board }
     }
 
@@ -93,7 +109,8 @@ pub fn Problem.new(shop: Shop, wood: Wood, leftovers: [Length]) -> Problem {
     shop,
     trim: wood.trim,
     runs,
-    rack: leftovers.map(length => span(length, shop.blade)),
+    leftovers: clear_wood,
+    rack: rack.map(length => span(length, shop.blade)),
     stock: stock.sorted().map(length => span(length, shop.blade)),
     aim_sizes: runs.map(run => u16(run.size)) + [u16(0)],
     total_size: runs.sum(run => Int(run.size)),
@@ -106,12 +123,46 @@ fn trimmed_stock(wood: Wood) -> List<Length> {
   wood.stock.filter_map(length => Length.of(length - 2 * wood.trim))
 }
 
-pub spec fn Problem.is_made_from(self, wood: Wood, leftovers: [Length]) -> Bool {
+// Returns each leftover's stretches, and the lengths of them all.
+fn divide(leftovers: [Leftover], blade: Blade) -> (List<ClearWood>, List<Length>) {
+  var clear_wood = List<ClearWood>(), lengths = List<Length>()
+  for each in leftovers {
+    clear = ClearWood { first: lengths.size, stretches: each.clear_stretches(blade) }
+    for part in clear.stretches { lengths.push(part.length()) }
+    clear_wood.push(clear)
+  }
+
+  (clear_wood, lengths)
+}
+
+// Whether the rack is just the leftovers' stretches, in order.
+spec fn divide_rack(leftovers: [ClearWood], rack: [Span], blade: Int) -> Bool {
+  places_before(leftovers, leftovers.size) == rack.size and every at, clear in leftovers {
+    clear.first == places_before(leftovers, at)
+      and clear.end() <= rack.size
+      and every number, part in clear.stretches {
+        rack[clear.first + number] == part.length() + blade
+      }
+  }
+}
+
+pub spec fn places_before(leftovers: [ClearWood], at: Int) -> Int {
+  if 0 < at <= leftovers.size { leftovers[at - 1].end() } else { 0 }
+}
+
+pub spec fn Problem.is_made_from(self, wood: Wood, leftovers: [Leftover]) -> Bool {
   are_runs_of(@runs, wood.pieces, @shop.blade, wood.pieces.size)
     and @total_length == wood.pieces.sum(piece => piece.length)
     and @trim == wood.trim
-    and @rack.size == leftovers.size
-    and (every place, length in leftovers { @rack[place] == length + @shop.blade })
+    and @leftovers.size == leftovers.size
+    and (every at, each in leftovers {
+      are_clear_wood(
+        @leftovers[at].stretches,
+        Extent { start: 0, end: each.length },
+        each.flaws,
+        @shop.blade,
+      )
+    })
     and (every each in @stock {
       any length in wood.stock { each == length - 2 * @trim + @shop.blade }
     })

@@ -1,4 +1,4 @@
-import ./samples { problem_of }
+import ./samples { flawed, problem_of, problem_with }
 
 test "a grain group is one run, and runs are sorted longest first" {
   problem = problem_of("stock 2440\n1 x 100\ngrain A\n2 x 400\nend\ngrain B\n1 x 50\nend\n1 x 900")
@@ -28,4 +28,23 @@ test "a run that's too long says whether a whole board would hold it" {
   expect problem_of("trim 10\nstock 500\n1 x 500") fails TooLong { fits_whole_board: true, .. }
   expect problem_of("trim 10\nstock 499\n1 x 500") fails TooLong { fits_whole_board: false, .. }
   expect problem_of("trim 250\nstock 500\n1 x 1") fails TooLong { fits_whole_board: true, .. }
+}
+
+test "each clear stretch of a leftover is a board to the packers" {
+  leftovers = [flawed(900, [0, 10, 400, 401]), flawed(800, [0, 800]), flawed(700, [])]
+  problem = problem_with("1 x 1", leftovers)
+  expect problem.rack == [393, 500, 703]
+  expect problem.leftovers.map(each => (each.first, each.end())) == [(0, 2), (2, 2), (2, 3)]
+}
+
+test "a run has to fit in one stretch" {
+  leftovers = [flawed(900, [400, 401])]
+  expect problem_with("1 x 497", leftovers).runs.size == 1
+  expect problem_with("1 x 498", leftovers) fails TooLong { fits_whole_board: true, .. }
+  expect problem_with("1 x 900", [flawed(900, [0, 900])]) fails TooLong {
+    fits_whole_board: true,
+    ..,
+  }
+
+  expect problem_with("1 x 901", leftovers) fails TooLong { fits_whole_board: false, .. }
 }

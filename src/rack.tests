@@ -1,17 +1,20 @@
+import ./job { Length }
+import ./samples { clear }
+
 test "a rack is written longest first, with equal lengths counted together" {
   rack = parse("# Bay 1\nwood Oak\n1 x 400\n1 x 900\nwood Elm\nwood Ash\n1 x 5\nwood oak\n2 x 400")
   expect rack.file_text() == "wood Oak\n1 x 900\n3 x 400\n\nwood Ash\n1 x 5\n"
-  expect rack.lengths("OAK") == [900, 400, 400, 400]
-  expect rack.lengths("Teak").is_empty()
+  expect rack.leftovers("OAK") == clear([900, 400, 400, 400])
+  expect rack.leftovers("Teak").is_empty()
 }
 
 test "what's written reads back the same" (oak: List<Length>, ash: List<Length>) {
   var rack = Rack.new()
-  rack.set_lengths("White oak", oak)
-  rack.set_lengths("x 2", ash)  // "wood x 2" mustn't be taken for COUNT x MM.
+  rack.set_leftovers("White oak", clear(oak))
+  rack.set_leftovers("x 2", clear(ash))  // "wood x 2" mustn't be taken for COUNT x MM.
   again = parse(rack.file_text())
-  expect again.lengths("White oak").sorted() == oak.sorted()
-  expect again.lengths("x 2").sorted() == ash.sorted()
+  expect again.leftovers("White oak") == clear(oak.sorted().reversed())
+  expect again.leftovers("x 2") == clear(ash.sorted().reversed())
 }
 
 test "mistakes are reported with their lines" {

@@ -1,7 +1,8 @@
 // The rules that one wood's boards have to keep, as the person at the saw would check them. Only
 // claims use these.
 import ./board { Board }
-import ./job { Length, Piece, Shop }
+import ./job { Piece, Shop }
+import ./leftover { Leftover }
 import ./stretch { Stretch }
 
 pub spec fn cuts_each_piece_once(pieces: [Piece], boards: [Board]) -> Bool {
@@ -36,16 +37,28 @@ pub spec fn keeps_grain(pieces: [Piece], boards: [Board]) -> Bool {
 }
 
 // No leftover is used twice, or without being there. Afterward the rack has those that weren't
-// used, the offcuts that are worth keeping, and nothing else.
-pub spec fn updates_rack(boards: [Board], shop: Shop, before: [Length], after: [Length]) -> Bool {
-  every length: Length {
-    had = before.count(each => each == length)
-    used = boards.count(each => each.source is :rack and each.length == length)
-    kept = boards.sum(
-      each => each.stretches.count(part => part.offcut == length and length >= shop.keep)
-    )
-    used <= had and after.count(each => each == length) == had - used + kept
+// used, with the same flaws, the offcuts that are worth keeping, and nothing else.
+pub spec fn updates_rack(
+  boards: [Board],
+  shop: Shop,
+  before: [Leftover],
+  after: [Leftover],
+) -> Bool {
+  every kind: Leftover {
+    had = before.count(each => each == kind)
+    used = boards.count(each => is_cut_from(each, kind))
+    kept = boards.sum(each => times_kept(each, shop, kind))
+    used <= had and after.count(each => each == kind) == had - used + kept
   }
+}
+
+pub spec fn is_cut_from(subject: Board, kind: Leftover) -> Bool {
+  subject.source is :rack and subject.length == kind.length and subject.flaws == kind.flaws
+}
+
+pub spec fn times_kept(subject: Board, shop: Shop, kind: Leftover) -> Int {
+  if not kind.flaws.is_empty() or kind.length < shop.keep { return 0 }
+  subject.stretches.count(part => part.offcut == kind.length)
 }
 
 pub spec fn waste_on(subject: Board, shop: Shop) -> Int {

@@ -28,10 +28,16 @@ pub const late_winners = """
   """
 
 // Reads the lines of one wood, for a 3 mm blade and the default keep length of 300 mm.
-pub fn problem_of(lines: Str, leftovers: [Length] = []) -> Problem {
+pub fn problem_of(lines: Str, lengths: [Length] = []) -> Problem {
+  problem_with(lines, clear(lengths))
+}
+
+pub fn problem_with(lines: Str, leftovers: [Leftover]) -> Problem {
   order = job_file.parse("blade 3\nwood Oak\n{lines}")
   Problem.new(order.shop, order.woods[0], leftovers)
 }
+
+pub fn clear(lengths: [Length]) -> List<Leftover> { lengths.map(length => Leftover { length }) }
 
 // Lays the pieces out on a board that's one stretch, with a 3 mm blade.
 pub fn clear_board(length: Length, pieces: [Piece]) -> Board {
@@ -56,19 +62,19 @@ pub fn clear_by_hand(subject: Leftover, blade: Int) -> List<Extent> {
     for at in flaw.start..min(flaw.start + blade, subject.length) { is_clear[at] = false }
   }
 
-  var clear = List<Extent>(), start = 0
+  var found = List<Extent>(), start = 0
   for alike in is_clear.chunks_by(each => each) {
-    if alike[0] { clear.push(Extent { start, end: start + alike.size }) }
+    if alike[0] { found.push(Extent { start, end: start + alike.size }) }
     start += alike.size
   }
 
-  clear
+  found
 }
 
 pub fn kitchen_problems() -> List<Problem> {
   kitchen = job_file.parse(kitchen_job.utf8_lossy())
   leftovers = rack.parse(kitchen_rack.utf8_lossy())
-  kitchen.woods.map(wood => Problem.new(kitchen.shop, wood, leftovers.lengths(wood.name)))
+  kitchen.woods.map(wood => Problem.new(kitchen.shop, wood, leftovers.leftovers(wood.name)))
 }
 
 // Generates a job like a shop's, with dozens of boards, and lengths that mostly repeat.
@@ -80,7 +86,12 @@ pub fn shop_problem() -> Problem {
     lines.add("{sim.one_of([1, 1, 4, 25])} x {sim.one_of([20, 140]) + Sim.below(810)}\n")
   }
 
-  leftovers = List.filled_by(Sim.below(40), _ => Length(100 + 20 * Sim.below(120)))
+  most_marks = sim.one_of([0, 8])
+  leftovers = List.filled_by(Sim.below(40), _ => {
+    marks = List.filled_by(Sim.below(most_marks + 1), _ => Sim.below(2500))
+    flawed(100 + 20 * Sim.below(120), marks)
+  })
+
   trace((lines, leftovers))
   order = job_file.parse(lines)
   Problem.new(order.shop, order.woods[0], leftovers)
@@ -100,18 +111,24 @@ pub table Scale | unit: Int | blade: Int {
 // A piece that `is_matched` joins the grain group of the one before it, or else starts one.
 pub data Part { units: Units, is_matched: Bool }
 
+// A leftover's flaws start and end at its marks, which are in halves of a unit.
+pub data Shelved { units: Units, marks: List<Units> where it.size <= 6 }
+
 pub data Sample {
   scale: Scale,
   keep: Units,
   stock: List<Units>,
   trim: Int where 0 <= it <= 3,
-  rack: List<Units>,
+  rack: List<Shelved>,
   parts: List<Part>,
 }
 
 pub fn Sample.shop(self) -> Shop { Shop { blade: @scale.blade, keep: @keep * @scale.unit } }
 
-pub fn Sample.leftovers(self) -> List<Length> { @rack.map(units => units * @scale.unit) }
+pub fn Sample.leftovers(self) -> List<Leftover> {
+  unit = @scale.unit
+  @rack.map(each => flawed(each.units * unit, each.marks.map(mark => (mark - 1) * unit / 2)))
+}
 
 // Pieces and trim are measured in thirds of a unit, so that several fit on most boards.
 pub fn Sample.wood(self) -> Wood {
