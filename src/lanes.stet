@@ -18,7 +18,7 @@ import ./rows {
   Lane, Mask, Row, all_lanes, any_lane, cell, each_lane, has_lane, lane_count, lanes_where, look_up,
   only, row_of,
 }
-import ./soundness { total_bought, total_taken }
+import ./soundness { load, total_bought, total_stranded, total_taken }
 
 // A stretch ends after this many steps, or sooner if a lane has begun this many new boards.
 const stretch_steps = 32
@@ -577,11 +577,12 @@ pub fn Batch.costs(self, problem: Problem) -> List<Cost?> {
   (spans, rooms) = (@boards.spans, @boards.rooms)
   from_rack = used_length(spans, rooms, 0, first_new, blade, kept_room, 0)
   from_stock = used_length(spans, rooms, first_new, spans.size, blade, kept_room, ends)
+  stranded = stranded_scrap(problem, rooms)
   bought = used_length(spans, rooms, first_new, spans.size, blade, u16.max_value(), ends)
   prove every lane in 0..lane_count {
     if has_lane(@live, lane) {
       is_plain_cost(problem, @seeds[lane], Cost {
-        waste: from_rack[lane] + from_stock[lane] - problem.total_length,
+        waste: from_rack[lane] + from_stock[lane] + stranded[lane] - problem.total_length,
         bought: bought[lane],
       })
     }
@@ -590,7 +591,7 @@ pub fn Batch.costs(self, problem: Problem) -> List<Cost?> {
   }
 
   List.filled_by(lane_count, lane => {
-    taken = Int(from_rack[lane]) + from_stock[lane]
+    taken = Int(from_rack[lane]) + from_stock[lane] + stranded[lane]
     cost = Cost { waste: taken - problem.total_length, bought: bought[lane] }
     if @live & only(lane) == 0 { none } else { some(cost) }
   })
@@ -629,6 +630,32 @@ simd fn used_length(
       spared = if room >= kept_room { room } else { blade }
       used = if room == spans[lane] { 0 } else { spans[lane] -% spared +% ends }
       total[lane] = total[lane] +% u32(used)
+    }
+  }
+
+  total
+}
+
+// Adds up the stretches that are too short to keep and have no piece, on leftovers that were cut.
+simd fn stranded_scrap(problem: Problem, rooms: [Row]) -> [u32; lane_count] {
+  proved require problem.rack.size <= rooms.size
+  claim never panics
+
+  var total = [u32(0); lane_count]
+  for clear in problem.leftovers {
+    if clear.stretches.size < 2 { continue }
+    var is_cut: Row = [0; lane_count], scrap = [u32(0); lane_count]
+    for number, part in clear.stretches {
+      (span, row) = (problem.rack[clear.first + number], rooms[clear.first + number])
+      short = if part.length() < problem.shop.keep { u32(part.length()) } else { 0 }
+      is_cut = row_of(lane => if row[lane] == span { is_cut[lane] } else { 1 })
+      for lane in 0..lane_count {
+        scrap[lane] += if row[lane] == span { short } else { 0 }
+      }
+    }
+
+    for lane in 0..lane_count {
+      total[lane] += if is_cut[lane] == 0 { 0 } else { scrap[lane] }
     }
   }
 

@@ -4,7 +4,9 @@ import ./job { max_count }
 import ./preferences { Preferences, Seed }
 import ./problem { Packing, Problem, Span, max_room }
 import ./proofs/course { Course, Try, Wish, course_of, ranks_per_kind }
-import ./soundness { are_available, has_stock_for_all, is_sound, load, taken_from, trimmed_from }
+import ./soundness {
+  are_available, has_stock_for_all, is_sound, load, taken_from, total_stranded, trimmed_from,
+}
 
 // How good a board is for a run, from best to worst.
 type Fit =
@@ -71,7 +73,8 @@ pub fn pack(problem: Problem, seed: Seed) -> Packing? {
   }
 
   proof unfold course.end_from(try_of(boards, rooms, homes))
-  Packing { waste: waste(problem, boards, rooms), boards, homes }
+  scrap = stranded_scrap(problem, rooms, proof_only(homes))
+  Packing { waste: waste(problem, boards, rooms) + scrap, boards, homes }
 }
 
 spec fn try_of(boards: [Span], rooms: [Int], homes: [u16]) -> Try { Try { boards, rooms, homes } }
@@ -117,7 +120,8 @@ fn judge(rest: u16, likes: Preferences, aim: u16, mixer: u16) -> (Fit, u16) {
   (:awkward, rest)
 }
 
-// Waste is all that's taken from the boards, and becomes neither a piece nor a leftover.
+// Waste is all that's taken from the boards that are cut, and becomes neither a piece nor a
+// leftover.
 fn waste(problem: Problem, boards: [Span], rooms: [Int]) -> Int {
   proved require rooms.size == boards.size <= 2 * max_count
   proved require every place, span in boards { 0 <= rooms[place] <= span }
@@ -137,4 +141,33 @@ fn waste(problem: Problem, boards: [Span], rooms: [Int]) -> Int {
   }
 
   taken - problem.total_length
+}
+
+// A leftover that gets any piece has all its flaws cut out, so its other stretches are waste too if
+// they're too short to keep.
+fn stranded_scrap(problem: Problem, rooms: [Int], homes: ProofOnly<List<u16>>) -> Int {
+  proved require problem.rack.size <= rooms.size
+  proved require every place, span in problem.rack {
+    rooms[place] == span - load(problem.runs, homes, place)
+  }
+
+  claim never panics
+  claim result == total_stranded(problem, homes, problem.leftovers.size)
+
+  var total = 0
+  for clear in problem.leftovers {
+    var is_cut = false, scrap = 0
+    for number, part in clear.stretches {
+      place = clear.first + number
+      if rooms[place] != problem.rack[place] {
+        is_cut = true
+      } else if part.length() < problem.shop.keep {
+        scrap += part.length()
+      }
+    }
+
+    if is_cut { total += scrap }
+  }
+
+  total
 }

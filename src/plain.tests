@@ -1,4 +1,4 @@
-import ./samples { problem_of }
+import ./samples { flawed, problem_of, problem_with }
 
 test "seed 0 puts each run, longest first, where it leaves the least room" {
   problem = problem_of("stock 800 1000\n1 x 200\n1 x 700\n1 x 600\n1 x 390", [250])
@@ -20,4 +20,12 @@ test "nothing is bought if one leftover can hold the whole list" (seed: Seed) {
 test "a run that only fits a leftover fails when that's used up" (seed: Seed) {
   expect pack(problem_of("stock 800\n2 x 900", [1000]), seed) is none
   expect pack(problem_of("2 x 900", [1000]), seed) is none
+}
+
+test "a short stretch with no piece is only waste if its board is cut" {
+  // The first board's stretches are 299, 300 and 500, and the second's are 100 and 100.
+  leftovers = [flawed(1120, [299, 310, 610, 620]), flawed(210, [100, 110])]
+  expect pack(problem_with("1 x 500", leftovers), 0)?.waste == 299
+  expect pack(problem_with("1 x 500\n1 x 299", leftovers), 0)?.waste == 0
+  expect pack(problem_with("1 x 100", leftovers), 0)?.waste == 100
 }

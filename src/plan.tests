@@ -58,6 +58,13 @@ test "any seed's plan can be cut, and leaves the rack that it says" (sample: Sam
     == on_rack.sorted_by(each => (-each.length, each.flaws[..]))
 }
 
+test "a packing's waste is the waste on its boards" (sample: Sample, seed: Seed) {
+  task = sample.problem() else return
+  packing = plain.pack(task, seed) else return
+  planned = replay_wood(sample.shop(), sample.wood(), sample.leftovers(), seed)
+  expect planned.boards.sum(each => each.usage(sample.shop()).waste()) == packing.waste
+}
+
 test "a leftover is only used for its own wood, and other woods stay on the rack" {
   planned = plan_of(
     "wood Oak\nstock 1000\n1 x 500\nwood ash\n1 x 400",

@@ -1,5 +1,5 @@
 import ./plain
-import ./samples { Sample, kitchen_problems, new_wood, problem_of }
+import ./samples { Sample, flawed, kitchen_problems, new_wood, problem_of, problem_with }
 
 // This covers part of one batch, whole batches and a ragged end.
 type FewTries = Int where 1 <= it <= 70
@@ -73,6 +73,12 @@ test "of plans with equal waste, the one that buys less wins" {
 test "end trim is waste, so one long board beats two that fit exactly" {
   winner = best(problem_of("trim 10\nstock 520 2000\n2 x 500"), 64) else panic("there's stock")
   expect winner.packing == Packing { boards: [1983], homes: [0, 0], waste: 26 }
+}
+
+test "a closer fit loses if cutting out its board's flaw would leave scrap" {
+  problem = problem_with("1 x 500", [flawed(2000, []), flawed(810, [520, 530])])
+  expect plain.pack(problem, 0)?.waste == 300
+  expect best(problem, 64)?.packing.waste == 3
 }
 
 test "there's no winner if the rack is too small" {

@@ -1,7 +1,7 @@
 // What it means for a packing to be right. Only claims use these, so they share no code with the
 // packers that they judge.
 import ./job { Shop }
-import ./problem { Packing, Problem, Run, Span }
+import ./problem { ClearWood, Packing, Problem, Run, Span }
 
 // Every run is on a board that's on the rack or can be bought, no board is overfilled, and the
 // waste is counted right.
@@ -10,7 +10,10 @@ pub spec fn is_sound(problem: Problem, packing: Packing) -> Bool {
     and packing.homes.size == problem.runs.size
     and (every home in packing.homes { home < packing.boards.size })
     and (every place, span in packing.boards { load(problem.runs, packing.homes, place) <= span })
-    and packing.waste == total_taken(problem, packing, packing.boards.size) - problem.total_length
+    and packing.waste
+      == total_taken(problem, packing, packing.boards.size)
+        + total_stranded(problem, packing.homes, problem.leftovers.size)
+        - problem.total_length
 }
 
 // The boards are the whole rack, and then only stock.
@@ -52,6 +55,31 @@ pub spec fn total_taken(problem: Problem, packing: Packing, count: Int) -> Int {
     (span, room) = (span_at(packing, place), final_room(problem, packing, place))
     taken_from(problem.shop, span, room) + trimmed_from(problem, place, span, room)
   })
+}
+
+// Once a leftover gets a piece, its flaws are all cut out. That *strands* each of its stretches
+// that has no piece and is too short to keep. This is their length, on the first `count` leftovers.
+pub spec fn total_stranded(problem: Problem, homes: [Int], count: Int) -> Int {
+  claim result >= 0
+
+  clear = problem.leftovers.get(count - 1) else return 0
+  total_stranded(problem, homes, count - 1) + stranded_on(problem, homes, clear)
+}
+
+pub spec fn stranded_on(problem: Problem, homes: [Int], clear: ClearWood) -> Int {
+  is_cut = any place in clear.first..clear.end() { load(problem.runs, homes, place) > 0 }
+  if is_cut { short_and_whole(problem, homes, clear, clear.stretches.size) } else { 0 }
+}
+
+// The length of those among the first `count` stretches that have no piece and are too short to
+// keep.
+pub spec fn short_and_whole(problem: Problem, homes: [Int], clear: ClearWood, count: Int) -> Int {
+  claim 0 <= result <= max(count, 0) * job.max_length
+
+  part = clear.stretches.get(count - 1) else return 0
+  is_whole = load(problem.runs, homes, clear.first + count - 1) == 0
+  short_and_whole(problem, homes, clear, count - 1)
+    + if is_whole and part.length() < problem.shop.keep { part.length() } else { 0 }
 }
 
 pub spec fn span_at(packing: Packing, place: Int) -> Int {

@@ -315,7 +315,9 @@ proof fn Batch.lane_ends_as_plain(self, problem: Problem, lane: Lane) {
 
   claim plain_packing(problem, @seeds[lane]) is some(packing)
     and @try_in(lane).is_like(packing)
-    and taken_in(spans, rooms, lane, problem, spans.size) == packing.waste + problem.total_length
+    and taken_in(spans, rooms, lane, problem, spans.size)
+        + total_stranded(problem, packing.homes, problem.leftovers.size)
+      == packing.waste + problem.total_length
     and bought_in(spans, rooms, lane, problem, spans.size)
       == total_bought(problem, packing, packing.boards.size)
 
