@@ -13,6 +13,11 @@ pub fn are_apart(extents: [Extent]) -> Bool {
   every at in 1..extents.size { extents[at - 1].end < extents[at].start }
 }
 
+// As in "flaws 0-15 600-640".
+pub fn flaws_text(flaws: [Extent]) -> Text {
+  "flaws {flaws.map(flaw => "{flaw.start}-{flaw.end}").join(" ")}"
+}
+
 // What's left once the flaws are cut out, from left to right.
 pub fn Leftover.clear_stretches(self, blade: Blade) -> List<Extent> {
   claim never panics

@@ -1,9 +1,9 @@
 // The rack of leftover boards, and the file that lists them.
 must only panic explicitly
 
-import ./job { max_count, wood_key }
-import ./leftover { Leftover, counted }
-import ./syntax
+import ./job { Count, Extent, Length, max_count, wood_key }
+import ./leftover { Leftover, counted, flaws_text }
+import ./syntax { Line }
 
 // One wood's leftovers, longest first, and then in order of their flaws.
 type Shelf { wood: Text, leftovers: List<Leftover> = [] }
@@ -18,32 +18,82 @@ pub spec fn Rack.is_within_limit(self) -> Bool {
   every _, shelf in @shelves { counted(shelf.leftovers) <= max_count }
 }
 
+// A shelf that's being read, and how much of it counts toward the limit.
+type Listing { wood: Text, leftovers: List<Leftover> = [], count: Size = 0 }
+
 pub fn parse(text: Str) -> Rack {
   claim if succeeds { result.is_within_limit() }
 
-  var shelves = Map<Text, Shelf>(), current_key = ""
+  var listings = Map<Text, Listing>(), current_key = ""
   for line in syntax.lines(text) {
-    invariant every _, shelf in shelves { counted(shelf.leftovers) <= max_count }
+    invariant every _, listing in listings {
+      counted(listing.leftovers) == listing.count <= max_count
+    }
 
-    if line.entry() is some(entry) and entry.label.is_empty() {
-      edit shelf = shelves.get(current_key) else fail line.lacks_wood()
-      if shelf.leftovers.size + entry.count > max_count {
-        fail line.mistake("one wood can have at most {max_count} leftovers")
-      }
-
-      shelf.leftovers.grow_by(entry.count, Leftover { length: entry.length })
+    if line.entry() is some(entry) and (entry.label.is_empty() or line.words.get(3) == "flaws") {
+      edit listing = listings.get(current_key) else fail line.lacks_wood()
+      flaws = if entry.label.is_empty() { [] } else { parse_flaws(line, entry.length) }
+      listing.add(line, entry.count, Leftover { length: entry.length, flaws })
     } else if line.words is ["wood", ..] {
       wood = line.name()
       current_key = wood_key(wood)
-      if not shelves.has(current_key) { shelves[current_key] = Shelf { wood } }
+      if not listings.has(current_key) { listings[current_key] = Listing { wood } }
     } else {
       fail line.mistake("expected wood NAME or COUNT x MM")
     }
   }
 
   var rack = Rack.new()
-  for _, shelf in shelves { rack.set_leftovers(shelf.wood, shelf.leftovers) }
+  for _, listing in listings { rack.set_leftovers(listing.wood, listing.leftovers) }
   rack
+}
+
+fn Listing.add(edit self, line: Line, count: Count, each: Leftover) {
+  proved require counted(@leftovers) == @count <= max_count
+  claim counted(@leftovers) == @count <= max_count
+
+  total = @count + count * (1 + each.flaws.size)
+  if total > max_count {
+    fail line.mistake(
+      "one wood can have at most {max_count} leftovers, and each flaw counts as one"
+    )
+  }
+
+  @count = total
+  @leftovers.grow_by(count, each)
+}
+
+// Reads the ranges in a line such as "2 x 3050 flaws 0-15 600-640".
+fn parse_flaws(line: Line, length: Length) -> List<Extent> {
+  if line.words.size <= 4 {
+    fail line.mistake("expected a range after \"flaws\", such as 600-640")
+  }
+
+  var flaws = List<Extent>()
+  for word in line.words[4..] {
+    (start, end) = parse_range(word)
+      else fail line.mistake("expected whole millimeters such as 600-640, but found \"{word}\"")
+    if end <= start {
+      fail line.mistake("the flaw {word} has to end after it starts")
+    }
+
+    if end > length {
+      fail line.mistake("the flaw {word} runs past the end of the board")
+    }
+
+    if flaws.last() is some(last) and start <= last.end {
+      fail line.mistake("the flaw {word} has to start beyond the end of the one before it")
+    }
+
+    flaws.push(Extent { start, end })
+  }
+
+  flaws
+}
+
+fn parse_range(word: Str) -> (Int, Int)? {
+  (start, end) = word.cut('-')
+  (try start.parse_digits(10), try (try end).parse_digits(10))
 }
 
 // The leftovers of the wood whose name has this key.
@@ -77,7 +127,9 @@ pub fn Rack.file_text(self) -> Text {
     if shelf.leftovers.is_empty() { continue }
     var section = "wood {shelf.wood}\n"
     for alike in shelf.leftovers.chunks_by(each => (each.length, each.flaws[..])) {
-      section.add("{alike.size} x {alike[0].length}\n")
+      section.add("{alike.size} x {alike[0].length}")
+      if not alike[0].flaws.is_empty() { section.add(" {flaws_text(alike[0].flaws)}") }
+      section.add("\n")
     }
 
     sections.push(section)

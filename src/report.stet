@@ -5,6 +5,7 @@ import unicode
 import ./board { Board }
 import ./diagram
 import ./job { Length, Piece, Shop }
+import ./leftover { flaws_text }
 import ./plan { Plan, WoodPlan }
 
 // Passes the report to `add` a piece at a time.
@@ -15,7 +16,8 @@ pub fn write<E>(planned: Plan, add: fn(Str) fails E) fails E {
 }
 
 fn write_diagrams<E>(planned: Plan, add: fn(Str) fails E) fails E {
-  add("CUTTING DIAGRAMS\n{diagram.legend(any_board(planned, each => each.trim > 0))}\n")
+  has_bad_wood = any_board(planned, each => each.trim > 0 or not each.flaws.is_empty())
+  add("CUTTING DIAGRAMS\n{diagram.legend(has_bad_wood)}\n")
   lengths = planned.woods.flat_map(part => part.boards.map(each => each.length))
   longest = lengths.max() else return
   each_board(planned, (number, wood, each) => {
@@ -24,7 +26,8 @@ fn write_diagrams<E>(planned: Plan, add: fn(Str) fails E) fails E {
       :rack => "from the rack"
     }
 
-    add("\nBoard {number}: {wood}, {each.length} mm, {source}\n")
+    flaws = if each.flaws.is_empty() { "" } else { ", {flaws_text(each.flaws)}" }
+    add("\nBoard {number}: {wood}, {each.length} mm, {source}{flaws}\n")
     add("{diagram.draw(each, planned.shop, longest)}\n")
     add(cut_table(number, each))
     add("  {balance(each, planned.shop)}\n")
@@ -46,6 +49,7 @@ fn balance(subject: Board, shop: Shop) -> Text {
   usage = subject.usage(shop)
   var text = "pieces {usage.pieces} + saw cuts {usage.sawdust}"
   if usage.trim > 0 { text.add(" + end trim {usage.trim}") }
+  if usage.flaws > 0 { text.add(" + flaws {usage.flaws}") }
   if usage.scrap > 0 { text.add(" + scrap {usage.scrap}") }
   for length in usage.leftovers { text.add(" + leftover {length}") }
   "{text} = {subject.length} mm"

@@ -60,11 +60,12 @@ test "a whole report" {
   expect full_text(plan.make(order, leftovers, :replay([0, 7]))) == expected
 }
 
-test "end trim isn't mentioned if no board is trimmed" {
+test "end trim and flaws aren't explained if the plan cuts none off" {
   lines = "blade 3\nwood Oak\nstock 2440\n1 x 700"
-  leftovers = rack.parse("wood Oak\n1 x 700")
-  expect full_text(plan.make(job_file.parse("{lines}\ntrim 10"), leftovers, :replay([0])))
-    == full_text(plan.make(job_file.parse(lines), leftovers, :replay([0])))
+  leftovers = rack.parse("wood Oak\n1 x 700\n1 x 900 flaws 400-410")
+  text = full_text(plan.make(job_file.parse("{lines}\ntrim 10"), leftovers, :replay([0])))
+  expect text == full_text(plan.make(job_file.parse(lines), leftovers, :replay([0])))
+  expect not text.contains("#") and not text.contains("trim")
 }
 
 test "the labels line up as they would in one table" {
