@@ -1,6 +1,7 @@
+import ./job { Extent }
 import ./job_file
 import ./rack
-import ./samples { full_text }
+import ./samples { clear_by_hand, flawed, full_text }
 
 test "a whole report" {
   order = job_file.parse("""
@@ -87,16 +88,39 @@ test "the labels line up as they would in one table" {
 // from text to text, and takes what it expects from the generated order alone.
 type Species = oak | ash | elm
 type Hundreds = Int where 1 <= it <= 6
+type Mark = Int where 0 <= it <= 36
 type Copies = Int where 1 <= it <= 2
 
 data Entry { copies: Copies, length: Hundreds }
 data Section { species: Species, is_matched: Bool, entries: List<Entry> where 1 <= it.size <= 2 }
-data Leftover { species: Species, length: Hundreds }
+data Leftover { species: Species, length: Hundreds, marks: List<Mark> where it.size <= 6 }
+
+// As in "oak 300 flaws 50-52". Marks come in pairs that are closer together than the blade is wide.
+fn Leftover.listing(self) -> Text {
+  flaws = flawed(150 * @length, @marks.map(each => each / 2 * 50 + each % 2 * 2)).flaws
+  ranges = flaws.map(flaw => " {flaw.start}-{flaw.end}").join("")
+  "{@species.name} {150 * @length}{if flaws.is_empty() { "" } else { " flaws" }}{ranges}"
+}
 
 // What a piece's line has to say. `after` is the description of the piece that it has to follow.
 data Wanted { wood: Text, length: Int, description: Text, after: Text? }
 
-const stock_lines = "wood oak\nstock 2440 3050\nwood ash\nstock 2500\nwood elm\nstock 2600\n"
+const stock_lines = """
+  wood oak
+  stock 2440 3050
+  wood ash
+  stock 2500 30
+  trim 15
+  wood elm
+  stock 2600
+  trim 1
+
+  """
+
+fn trim_of(wood: Str) -> Int {
+  lines = lines_under(stock_lines, wood, "wood")
+  if lines.get(1) is some(line) { number_in(line.trim_prefix("trim ")) } else { 0 }
+}
 
 // Woods are named again in capitals, and every grain group has the same name.
 fn job_text(sections: [Section]) -> (Text, List<Wanted>) {
@@ -135,9 +159,9 @@ fn lines_under(text: Str, heading: Str, next: Str) -> List<Str> {
   rest.cut_text(next).0.lines()
 }
 
-// Follows one board's lines, crosses off its pieces, and returns what's left of it.
-fn saw(wood: Str, length: Int, lines: [Str], edit wanted: List<Wanted>) -> Int {
-  var start = 0, previous = ""
+// Follows one stretch's lines, crosses off its pieces, and returns what's left of it.
+fn saw(wood: Str, clear: Extent, lines: [Str], edit wanted: List<Wanted>) -> Int {
+  var start: Int = clear.start, previous = ""
   for line in lines {
     words = line.words().list()
     (piece, description) = (number_in(words[1]), words[6..].join(" "))
@@ -145,11 +169,57 @@ fn saw(wood: Str, length: Int, lines: [Str], edit wanted: List<Wanted>) -> Int {
       each => each.wood == wood and each.length == piece and each.description == description
     ) else panic("the piece wasn't listed, or is cut twice")
     if wanted.remove(at).after is some(neighbor) { expect previous == neighbor }
-    expect number_in(words[3]) == start and number_in(words[5]) == start + piece <= length
+    expect number_in(words[3]) == start and number_in(words[5]) == start + piece <= clear.end
     (start, previous) = (start + piece + 4, description)
   }
 
-  length - start
+  max(clear.end - start, 0)
+}
+
+fn word_in(line: Str, index: Size) -> Int { number_in(line.words().list()[index]) }
+
+fn flaw_in(range: Str) -> Extent {
+  ends = range.split('-').map(number_in)
+  Extent { start: ends[0], end: ends[1] }
+}
+
+fn term(name: Str, length: Int) -> Text {
+  if length == 0 { "" } else { " + {name} {length}" }
+}
+
+// Follows a board's lines and checks its sum. Returns its leftovers, and its waste.
+fn saw_board(lines: [Str], edit wanted: List<Wanted>) -> (List<Int>, Int) {
+  heading = lines[0].words().list()
+  (wood, length) = (heading[1].trim_suffix(","), number_in(heading[2]))
+  trim = if heading[4] == "new" { trim_of(wood) } else { 0 }
+  flaws = heading[min(8, heading.size)..].map(flaw_in)
+  stretches = if trim > 0 {
+    [Extent { start: trim, end: length - trim }]
+  } else {
+    clear_by_hand(leftover.Leftover { length, flaws }, 4)
+  }
+
+  cuts = lines[2..lines.size - 1]
+  var offcuts = List<Int>(), sawn = 0
+  for clear in stretches {
+    count = cuts.count(line => clear.start <= word_in(line, 3) < clear.end)
+    offcuts.push(saw(wood, clear, cuts[sawn..sawn + count], edit wanted))
+    sawn += count
+  }
+
+  expect sawn == cuts.size > 0
+  (pieces, clear_length) =
+    (cuts.sum(line => word_in(line, 1)), stretches.sum(each => each.length()))
+  (kept, sawdust) = (offcuts.filter(each => each >= 192), clear_length - pieces - offcuts.sum())
+  scrap = offcuts.sum() - kept.sum()
+  terms = [
+    term("end trim", 2 * trim),
+    term("flaws", length - 2 * trim - clear_length),
+    term("scrap", scrap),
+  ] + kept.map(each => term("leftover", each))
+  expect lines[lines.size - 1]
+    == "  pieces {pieces} + saw cuts {sawdust}{terms.join("")} = {length} mm"
+  (kept, sawdust + 2 * trim + scrap)
 }
 
 test "a printed plan cuts the job that was written, and leaves the rack that it lists" (
@@ -159,12 +229,11 @@ test "a printed plan cuts the job that was written, and leaves the rack that it 
 ) {
   (written, listed) = job_text([first] + others)
   var wanted = copy listed
-  var on_rack = leftovers.map(each => "{each.species.name} {150 * each.length}")
-  rack_text = on_rack.map(each => "wood {each.replace(" ", "\n1 x ")}\n").join("")
+  var on_rack = leftovers.map(each => each.listing())
+  rack_text = on_rack.map(each => "wood {each[..3]}\n1 x{each[3..]}\n").join("")
   text = full_text(plan.make(job_file.parse(written), rack.parse(rack_text), :search(40)))
 
   var bought = Map<Text, Int>(), waste = Map<Text, Int>(), labels = List<Text>()
-  for piece in listed { waste.get_or_insert(piece.wood, 0) -= piece.length }
   for drawing in text.cut_text("\nLABELS").0.split_text("\nBoard ")[1..] {
     lines = drawing.lines()
     heading = lines[0].words().list()
@@ -173,14 +242,14 @@ test "a printed plan cuts the job that was written, and leaves the rack that it 
       expect lines_under(stock_lines, wood, "wood")[0].words().has(heading[2])
       bought.increment("{wood} {length}")
     } else {
-      _ = on_rack.remove(on_rack.find("{wood} {length}") else panic("it isn't on the rack"))
+      listing = "{wood} {length}{lines[0].cut_text("rack,").1 else ""}"
+      _ = on_rack.remove(on_rack.find(listing) else panic("it isn't on the rack"))
     }
 
-    cuts = lines[2..lines.size - 1]
-    labels.extend(cuts.map(line => label_for(wood, line)))
-    offcut = saw(wood, length, cuts, edit wanted)
-    if offcut >= 192 { on_rack.push("{wood} {offcut}") }
-    waste.get_or_insert(wood, 0) += if offcut >= 192 { length - offcut } else { length }
+    labels.extend(lines[2..lines.size - 1].map(line => label_for(wood, line)))
+    (kept, lost) = saw_board(lines, edit wanted)
+    on_rack.extend(kept.map(offcut => "{wood} {offcut}"))
+    waste.get_or_insert(wood, 0) += lost
   }
 
   expect wanted.is_empty()
@@ -203,7 +272,9 @@ fn printed_rack(text: Str) -> List<Text> {
   for line in lines_under(text, "UPDATED RACK", "SUMMARY") {
     words = line.words().list()
     if words is ["wood", name] { wood = name }
-    if words is [count, "x", length] { leftovers.grow_by(number_in(count), "{wood} {length}") }
+    if words is [count, "x", _, ..] {
+      leftovers.grow_by(number_in(count), "{wood} {words[2..].join(" ")}")
+    }
   }
 
   leftovers
