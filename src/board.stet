@@ -28,14 +28,9 @@ pub fn Board.leftovers(self, shop: Shop) -> List<Length> {
   @stretches.filter_map(part => part.leftover(shop))
 }
 
+// Its stretches are just its clear wood, and each is cut like a board of its own.
 pub spec fn Board.is_cut_with(self, blade: Int) -> Bool {
-  2 * @trim < @length
-    and are_clear_wood(
-      @stretches.map(part => part.extent),
-      Extent { start: @trim, end: @length - @trim },
-      @flaws,
-      blade,
-    )
+  are_clear_wood(@stretches.map(part => part.extent), @trim, @length - @trim, @flaws, blade)
     and every part in @stretches { part.is_cut_with(blade) }
 }
 
@@ -50,19 +45,31 @@ pub data Usage {
 }
 
 pub fn Board.usage(self, shop: Shop) -> Usage {
-  claim if @is_cut_with(shop.blade) {
-    result.pieces
-          + result.sawdust
-          + result.trim
-          + result.flaws
-          + result.scrap
-          + result.leftovers.sum()
-        == @length
-      and result.flaws == flawed_length(@flaws, shop.blade, @length - @trim)
-  }
-
+  claim result.pieces
+      + result.sawdust
+      + result.trim
+      + result.flaws
+      + result.scrap
+      + result.leftovers.sum()
+    == @length
   claim result.pieces == @stretches.sum(part => part.cuts.sum(cut => cut.piece.length))
   claim result.scrap + result.leftovers.sum() == @stretches.sum(part => part.offcut)
+
+  // The flaws' share is the wood that's really flawed, and not just whatever makes the sum right.
+  claim if @is_cut_with(shop.blade) {
+    result.flaws == flawed_length(@flaws, shop.blade, @length - @trim)
+  }
+
+  proof {
+    stretches_add_up(@stretches, shop)
+    unfold are_clear_wood(
+      @stretches.map(part => part.extent),
+      @trim,
+      @length - @trim,
+      @flaws,
+      shop.blade,
+    )
+  }
 
   Usage {
     pieces: @stretches.sum(part => part.cuts.sum(cut => cut.piece.length)),
@@ -76,3 +83,15 @@ pub fn Board.usage(self, shop: Shop) -> Usage {
 
 // Flaws aren't waste, or a flawed board would never be chosen.
 pub fn Usage.waste(self) -> Int { @sawdust + @trim + @scrap }
+
+proof fn stretches_add_up(stretches: [Stretch], shop: Shop) {
+  claim stretches.sum(part => part.cuts.sum(cut => cut.piece.length))
+      + stretches.sum(part => part.cuts.sum(cut => cut.kerf))
+      + stretches.sum(part => part.offcut)
+    == stretches.sum(part => part.extent.length())
+  claim stretches.sum(part => if part.leftover(shop) is none { part.offcut } else { 0 })
+      + stretches.filter_map(part => part.leftover(shop)).sum()
+    == stretches.sum(part => part.offcut)
+
+  if stretches.size > 0 { stretches_add_up(stretches[..stretches.size - 1], shop) }
+}

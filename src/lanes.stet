@@ -6,11 +6,12 @@
 part proofs/batch
 
 import ./boards_in_hand { BoardsInHand, max_repeated }
+import ./job { max_length }
 import ./lane_preferences { LanePreferences, Seeds }
 import ./open_boards { Fits, OpenBoards, Wishes, too_long }
 import ./outlook { Outlook, shows }
 import ./preferences { Seed, Taste }
-import ./problem { Packing, Problem, Span, max_room }
+import ./problem { ClearWood, Packing, Problem, Span, max_room, places_before }
 import ./proofs/course { Course, Try, course_of, first_try, most_boards, plain_packing }
 import ./proofs/loan { Loan, is_among, or_zero }
 import ./proofs/stage { Stage }
@@ -18,7 +19,7 @@ import ./rows {
   Lane, Mask, Row, all_lanes, any_lane, cell, each_lane, has_lane, lane_count, lanes_where, look_up,
   only, row_of,
 }
-import ./soundness { load, total_bought, total_stranded, total_taken }
+import ./soundness { has_piece, load, short_and_whole, total_bought, total_stranded, total_taken }
 
 // A stretch ends after this many steps, or sooner if a lane has begun this many new boards.
 const stretch_steps = 32
@@ -640,12 +641,26 @@ simd fn used_length(
 simd fn stranded_scrap(problem: Problem, rooms: [Row]) -> [u32; lane_count] {
   proved require problem.rack.size <= rooms.size
   claim never panics
+  claim every lane in 0..lane_count {
+    result[lane] == stranded_in(rooms, lane, problem, problem.leftovers.size)
+  }
 
   var total = [u32(0); lane_count]
-  for clear in problem.leftovers {
+  for at, clear in problem.leftovers {
+    invariant every lane in 0..lane_count {
+      total[lane]
+        == stranded_in(rooms, lane, problem, at)
+        <= places_before(problem.leftovers, at) * max_length
+    }
+
     if clear.stretches.size < 2 { continue }
     var is_cut: Row = [0; lane_count], scrap = [u32(0); lane_count]
     for number, part in clear.stretches {
+      invariant every lane in 0..lane_count {
+        scrap[lane] == scrap_in(rooms, lane, problem, clear, number)
+          and (is_cut[lane] != 0) == is_cut_in(rooms, lane, problem, clear, number)
+      }
+
       (span, row) = (problem.rack[clear.first + number], rooms[clear.first + number])
       short = if part.length() < problem.shop.keep { u32(part.length()) } else { 0 }
       is_cut = row_of(lane => if row[lane] == span { is_cut[lane] } else { 1 })

@@ -1,4 +1,6 @@
 // A board on the rack, and the clear wood between its flaws.
+part proofs/leftover
+
 import ./job { Blade, Extent, Length, Position }
 
 // The flaws are as the rack lists them, and not widened, since the next job may have another blade.
@@ -22,15 +24,30 @@ pub fn flaws_text(flaws: [Extent]) -> Text {
 pub fn Leftover.clear_stretches(self, blade: Blade) -> List<Extent> {
   claim never panics
   claim result.size <= @flaws.size + 1
-  claim are_clear_wood(result, Extent { start: 0, end: @length }, @flaws, blade)
+  claim are_clear_wood(result, 0, @length, @flaws, blade)
 
   var clear = List<Extent>(), start: Position = 0
-  for flaw in @flaws {
+  for done, flaw in @flaws {
+    invariant clear.size <= done and start == @resumes_at(blade, done)
+    invariant are_clear_wood(clear, 0, start, @flaws, blade)
+    invariant if clear.last() is some(last) { last.end < start }
+
+    spec (before, from) = (clear, start)
     if start < flaw.start { clear.push(Extent { start, end: flaw.start }) }
     start = min(max(flaw.end, flaw.start + blade), @length)
+    proof {
+      @is_clear_before(blade, done)
+      clear_wood_grows(before, clear, from, max(from, flaw.start), start, @flaws, blade)
+    }
   }
 
+  spec before = clear
   if start < @length { clear.push(Extent { start, end: @length }) }
+  proof {
+    @is_clear_before(blade, @flaws.size)
+    clear_wood_grows(before, clear, start, @length, @length, @flaws, blade)
+  }
+
   clear
 }
 
@@ -46,18 +63,23 @@ pub spec fn flawed_length(flaws: [Extent], blade: Int, length: Int) -> Int {
   range_list(0, length).count(at => is_flawed(flaws, blade, at))
 }
 
-// Whether the stretches have each millimeter of `whole` that isn't flawed, and no other.
+// Whether the stretches have each millimeter of `start..end` that isn't flawed, and no other.
 pub spec fn are_clear_wood(
   stretches: [Extent],
-  whole: Extent,
+  start: Int,
+  end: Int,
   flaws: [Extent],
   blade: Int,
 ) -> Bool {
+  opaque
+
   (every at in 1..stretches.size { stretches[at - 1].end < stretches[at].start })
     and (every at: Int {
-      stretches.any(part => part.start <= at < part.end)
-        == (whole.start <= at < whole.end and not is_flawed(flaws, blade, at))
+      covers(stretches, at) == (start <= at < end and not is_flawed(flaws, blade, at))
     })
-    and stretches.sum(part => part.length()) + flawed_length(flaws, blade, whole.end)
-      == whole.length()
+    and stretches.sum(part => part.length()) + flawed_length(flaws, blade, end) == end - start
+}
+
+pub spec fn covers(extents: [Extent], at: Int) -> Bool {
+  any part in extents { part.start <= at < part.end }
 }

@@ -1,11 +1,12 @@
 // The plain packer, which follows one seed, one board at a time. It defines what that seed's plan
 // is.
-import ./job { max_count }
+import ./job { max_count, max_length }
 import ./preferences { Preferences, Seed }
-import ./problem { Packing, Problem, Span, max_room }
+import ./problem { Packing, Problem, Span, max_room, places_before }
 import ./proofs/course { Course, Try, Wish, course_of, ranks_per_kind }
 import ./soundness {
-  are_available, has_stock_for_all, is_sound, load, taken_from, total_stranded, trimmed_from,
+  are_available, has_piece, has_stock_for_all, is_sound, load, short_and_whole, taken_from,
+  total_stranded, trimmed_from,
 }
 
 // How good a board is for a run, from best to worst.
@@ -152,12 +153,18 @@ fn stranded_scrap(problem: Problem, rooms: [Int], homes: ProofOnly<List<u16>>) -
   }
 
   claim never panics
-  claim result == total_stranded(problem, homes, problem.leftovers.size)
+  claim result == total_stranded(problem, homes, problem.leftovers.size) <= max_count * max_length
 
   var total = 0
-  for clear in problem.leftovers {
+  for at, clear in problem.leftovers {
+    invariant total == total_stranded(problem, homes, at)
+    invariant 0 <= total <= places_before(problem.leftovers, at) * max_length
+
     var is_cut = false, scrap = 0
     for number, part in clear.stretches {
+      invariant scrap == short_and_whole(problem, homes, clear, number)
+      invariant is_cut == has_piece(problem, homes, clear.first, clear.first + number)
+
       place = clear.first + number
       if rooms[place] != problem.rack[place] {
         is_cut = true

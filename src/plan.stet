@@ -1,17 +1,25 @@
 // Turns a job and a rack into boards to cut, and the rack as it will be afterward.
+part proofs/plan
+
 import ./board { Board }
 import ./job { Extent, Job, Piece, Shop, Wood, max_count, wood_key }
 import ./leftover { Leftover, counted }
 import ./plain
 import ./preferences { Seed }
-import ./problem { Packing, Problem, Run, is_boundary, is_run, length_in, size_of, times_in }
+import ./problem {
+  ClearWood, Packing, Problem, Run, is_boundary, is_run, length_in, places_before, size_of,
+  times_in,
+}
 import ./proofs/course { plain_packing }
 import ./rack { Rack }
 import ./rules {
-  cuts_each_piece_once, keeps_grain, new_length, times_cut, updates_rack, waste_in, waste_on,
+  avoids_bad_wood, cuts_each_piece_once, is_cut_from, keeps_grain, new_length, times_cut,
+  times_kept, times_on, updates_rack, waste_in, waste_on,
 }
 import ./search { Tries, Winner }
-import ./soundness { is_sound, load, taken_from, total_bought, total_taken }
+import ./soundness {
+  has_piece, is_sound, load, short_and_whole, taken_from, total_bought, total_stranded, total_taken,
+}
 import ./stretch { Stretch }
 
 // Woods don't share boards, so each has a search and a winning seed of its own.
@@ -25,6 +33,7 @@ pub type WoodPlan {
 }
   claim cuts_each_piece_once(@wood.pieces, @boards)
   claim keeps_grain(@wood.pieces, @boards)
+  claim every each in @boards { avoids_bad_wood(each) }
   claim every each in @boards {
     match each.source {
       :new => @wood.stock.has(each.length) and each.trim == @wood.trim and each.flaws.is_empty()
@@ -202,11 +211,9 @@ fn search_wood(shop: Shop, take wood: Wood, on_rack: [Leftover], tries: Tries) -
 
   // The proofs rule this out for the source. One plain run also checks the built vector code, and
   // costs little beside a search.
-  if plain.pack(task, winner.seed) != winner.packing {
-    panic("the vector and plain packers disagree")
-  }
-
-  plan_wood(wood, on_rack, task, winner)
+  packing = plain.pack(task, winner.seed) else panic("the plain packer ran out of boards")
+  if packing != winner.packing { panic("the vector and plain packers disagree") }
+  plan_wood(wood, on_rack, task, Winner { seed: winner.seed, packing })
 }
 
 fn task_for(shop: Shop, wood: Wood, on_rack: [Leftover]) -> Problem {
@@ -224,30 +231,63 @@ fn plan_wood(take wood: Wood, on_rack: [Leftover], task: Problem, winner: Winner
   claim result.boards.sum(each => waste_on(each, task.shop)) == winner.packing.waste
   claim new_length(result.boards) == total_bought(task, winner.packing, winner.packing.boards.size)
 
-  runs_by_board = group_runs(task, winner.packing)
-  (from_rack, untouched) = cut_rack(wood.pieces, on_rack, task, runs_by_board)
-  boards = from_rack + cut_stock(wood.pieces, task, winner.packing, runs_by_board)
-  offcuts = boards.flat_map(each => each.leftovers(task.shop)).map(length => Leftover { length })
-  WoodPlan { wood, seed: winner.seed, boards, leftovers: untouched + offcuts }
+  shares = Shares {
+    listed: wood.pieces,
+    task,
+    packing: winner.packing,
+    runs: group_runs(task, winner.packing),
+  }
+
+  (from_rack, untouched) = shares.cut_rack(on_rack)
+  spec used = from_rack
+  boards = from_rack + shares.cut_stock()
+  prove every each in boards { shares.is_well_cut(each) }
+  prove every each in boards { avoids_bad_wood(each) } by {
+    rules.cuts_avoid_bad_wood(each, task.shop.blade)
+  }
+
+  prove every index: Int { times_cut(boards, index) == times_in(task.runs, index) }
+  prove every kind: Leftover {
+    boards.count(each => is_cut_from(each, kind)) == used.count(each => is_cut_from(each, kind))
+  }
+
+  leftovers = untouched + offcuts_to_keep(boards, task.shop)
+  WoodPlan { wood, seed: winner.seed, boards, leftovers }
 }
 
+// A packing, with the runs on each of its boards.
+type Shares { listed: [Piece], task: read Problem, packing: read Packing, runs: List<List<Run>> }
+
 // Returns the leftovers that get a piece, as boards, and then those that don't.
-fn cut_rack(
-  listed: [Piece],
-  on_rack: [Leftover],
-  task: Problem,
-  runs_by_board: [List<Run>],
-) -> (List<Board>, List<Leftover>) {
-  claim every each in result.0 { are_all_in_order(listed, each.stretches) }
+fn Shares.cut_rack(self, on_rack: [Leftover]) -> (List<Board>, List<Leftover>) {
+  proved require @is_valid(), problem.are_clear_wood_of(@task.leftovers, on_rack, @task.shop.blade)
+  claim never panics
+  claim @has_cut_rack(on_rack, result.0, result.1)
 
   var boards = List<Board>(), untouched = List<Leftover>()
   for at, each in on_rack {
-    clear = task.leftovers[at]
-    shares = runs_by_board[clear.first..clear.end()]
-    if shares.all(runs => runs.is_empty()) {
+    invariant every done in boards {
+      @is_well_cut(done) and done.source is :rack and done.trim == 0
+    }
+
+    invariant every index: Int {
+      times_cut(boards, index) == @times_before(places_before(@task.leftovers, at), index)
+    }
+
+    invariant boards.sum(done => waste_on(done, @task.shop))
+      == @waste_before(places_before(@task.leftovers, at))
+        + total_stranded(@task, @packing.homes, at)
+    invariant are_divided(on_rack[..at], boards, untouched)
+
+    clear = @task.leftovers[at]
+    prove clear.first == places_before(@task.leftovers, at)
+      and clear.end() == places_before(@task.leftovers, at + 1) <= @task.rack.size
+    proof @knows_if_cut(clear.first, clear.end())
+    if @runs[clear.first..clear.end()].all(runs => runs.is_empty()) {
+      proof @skips_empty_boards(clear.first, clear.end())
       untouched.push(each)
     } else {
-      stretches = lay_out_stretches(clear.stretches, listed, shares, task.shop)
+      stretches = @lay_out_stretches(clear)
       boards.push(Board { source: :rack, length: each.length, flaws: each.flaws, stretches })
     }
   }
@@ -255,26 +295,73 @@ fn cut_rack(
   (boards, untouched)
 }
 
+fn Shares.lay_out_stretches(self, clear: ClearWood) -> List<Stretch> {
+  proved require @is_valid(), clear.end() <= @task.rack.size
+  proved require every at, part in clear.stretches {
+    @task.rack[clear.first + at] == part.length() + @task.shop.blade
+  }
+
+  claim never panics
+  claim result.map(part => part.extent) == clear.stretches and @are_laid_out(clear, result)
+
+  var stretches = List<Stretch>()
+  for at, extent in clear.stretches {
+    invariant stretches.size == at
+      and every done, part in stretches { part.extent == clear.stretches[done] }
+    invariant @are_laid_out(clear, stretches)
+
+    proof @takes_one_step(clear.first + at)
+    stretches.push(lay_out_runs(extent, @listed, @runs[clear.first + at], @task.shop))
+  }
+
+  stretches
+}
+
 // Returns the new boards that get a piece.
-fn cut_stock(
-  listed: [Piece],
-  task: Problem,
-  packing: Packing,
-  runs_by_board: [List<Run>],
-) -> List<Board> {
-  claim every each in result { are_all_in_order(listed, each.stretches) }
+fn Shares.cut_stock(self) -> List<Board> {
+  proved require @is_valid()
+  claim never panics
+  claim @has_cut_stock(result, @runs.size)
 
   var boards = List<Board>()
-  for place in task.rack.size..packing.boards.size {
-    runs = runs_by_board[place]
-    if runs.is_empty() { continue }
-    trim = task.trim
-    length = Int(packing.boards[place]) - task.shop.blade + 2 * trim
-    clear = lay_out_runs(Extent { start: trim, end: length - trim }, listed, runs, task.shop)
+  for place in @task.rack.size..@runs.size {
+    invariant @has_cut_stock(boards, place)
+
+    proof @takes_one_step(place)
+    if @runs[place].is_empty() { continue }
+    trim = @task.trim
+    length = Int(@packing.boards[place]) - @task.shop.blade + 2 * trim
+    extent = Extent { start: trim, end: length - trim }
+    clear = lay_out_runs(extent, @listed, @runs[place], @task.shop)
+    proof leftover.flawless_wood_is_clear(extent, @task.shop.blade)
+    prove [clear].map(part => part.extent) == [extent]
     boards.push(Board { source: :new, length, trim, stretches: [clear] })
   }
 
   boards
+}
+
+fn offcuts_to_keep(boards: [Board], shop: Shop) -> List<Leftover> {
+  claim never panics
+  claim every kind: Leftover {
+    result.count(each => each == kind) == boards.sum(each => times_kept(each, shop, kind))
+  }
+
+  var kept = List<Leftover>()
+  for at, subject in boards {
+    invariant every kind: Leftover {
+      kept.count(each => each == kind) == boards[..at].sum(each => times_kept(each, shop, kind))
+    }
+
+    offcuts = subject.leftovers(shop).map(length => Leftover { length })
+    prove every kind: Leftover {
+      offcuts.count(each => each == kind) == times_kept(subject, shop, kind)
+    }
+
+    kept.extend(offcuts)
+  }
+
+  kept
 }
 
 // Returns the runs on each of the packer's boards.
@@ -313,20 +400,6 @@ fn group_runs(task: Problem, packing: Packing) -> List<List<Run>> {
   }
 
   runs_by_board
-}
-
-fn lay_out_stretches(
-  extents: [Extent],
-  listed: [Piece],
-  shares: [List<Run>],
-  shop: Shop,
-) -> List<Stretch> {
-  var stretches = List<Stretch>()
-  for at, extent in extents {
-    stretches.push(lay_out_runs(extent, listed, shares[at], shop))
-  }
-
-  stretches
 }
 
 fn lay_out_runs(extent: Extent, listed: [Piece], runs: [Run], shop: Shop) -> Stretch {
@@ -403,8 +476,4 @@ spec fn are_in_order(listed: [Piece], pieces: [Piece]) -> Bool {
     listed.get(piece.index) == piece
       and (is_boundary(listed, piece.index) or (at > 0 and pieces[at - 1].index == piece.index - 1))
   }
-}
-
-spec fn are_all_in_order(listed: [Piece], stretches: [Stretch]) -> Bool {
-  every part in stretches { are_in_order(listed, part.cuts.map(cut => cut.piece)) }
 }

@@ -9,7 +9,8 @@
 // To the packers, each clear stretch is a board of its own. So a leftover with flaws may be several
 // boards, and a new board's size leaves out its end trim.
 import ./job {
-  Blade, Extent, Length, Piece, Shop, Trim, Wood, are_matched, max_blade, max_count, max_length,
+  Blade, Extent, Length, Piece, Position, Shop, Trim, Wood, are_matched, max_blade, max_count,
+  max_length,
 }
 import ./leftover { Leftover, are_clear_wood, counted }
 
@@ -69,42 +70,28 @@ pub fn Problem.new(shop: Shop, wood: Wood, leftovers: [Leftover]) -> Problem {
   // It only refuses a piece or a grain group that's longer than every clear stretch.
   claim if fails TooLong { piece, needed, fits_whole_board } {
     (every length in wood.stock { length - 2 * wood.trim < needed })
-      and (every each in leftovers {
-        every part in each.clear_stretches(shop.blade) { part.length() < needed }
-      })
+      and (every each in leftovers { lacks_room(each, shop.blade, needed) })
       and fits_whole_board
         == (wood.stock.any(length => length >= needed)
           or leftovers.any(each => each.length >= needed))
-      and any end in 0..=wood.pieces.size {
-        is_run(wood.pieces, piece.index, end)
-          and needed == size_of(wood.pieces[piece.index..end], shop.blade) - shop.blade
-      }
+      and begins_run(wood.pieces, shop.blade, piece, needed)
   }
 
   stock = trimmed_stock(wood)
   (clear_wood, rack) = divide(leftovers, shop.blade)
   longest = max(stock.max() else 0, rack.max() else 0)
-  var runs = List<Run>(), first: Size = 0
-  for end in 1..wood.pieces.size + 1 {
-    invariant runs.size <= first < end
-    invariant length_in(runs, shop.blade) == wood.pieces[..first].sum(piece => piece.length)
-    invariant are_runs_of(runs, wood.pieces, shop.blade, first)
-    invariant is_boundary(wood.pieces, first)
-      and every at in first + 1..end { not is_boundary(wood.pieces, at) }
-
-    if wood.pieces.get(end) is some(next) and next.continues_grain() { continue }
-    needed = wood.pieces[first..end].sum(piece => piece.length + shop.blade) - shop.blade
-    if needed > longest {
-      fits_whole_board =
-        wood.stock.any(length => length >= needed) or leftovers.any(each => each.length >= needed)
-      fail TooLong { piece: wood.pieces[first], needed, fits_whole_board }
-    }
-
-    runs.push(Run { first, end, size: span(needed, shop.blade) })
-    first = end
+  longest_whole = max(wood.stock.max() else 0, leftovers.map(each => each.length).max() else 0)
+  prove every clear in clear_wood {
+    every part in clear.stretches { part.length() <= longest }
   }
 
-  runs.sort_by(run => -Int(run.size))
+  prove every needed: Int {
+    if needed > longest {
+      every each in leftovers { lacks_room(each, shop.blade, needed) }
+    }
+  }
+
+  runs = find_runs(wood.pieces, shop.blade, longest, longest_whole)
   Problem {
     shop,
     trim: wood.trim,
@@ -118,17 +105,89 @@ pub fn Problem.new(shop: Shop, wood: Wood, leftovers: [Leftover]) -> Problem {
   }
 }
 
+// Returns the runs, longest first. `longest` is the longest clear stretch, and `longest_whole` the
+// longest board.
+fn find_runs(
+  pieces: [Piece],
+  blade: Blade,
+  longest: Position,
+  longest_whole: Position,
+) -> List<Run> {
+  proved require pieces.size <= max_count, job.are_numbered(pieces)
+  claim never panics
+  claim if succeeds {
+    result.size <= max_count
+      and are_runs_of(result, pieces, blade, pieces.size)
+      and length_in(result, blade) == pieces.sum(piece => piece.length)
+      and every later, run in result {
+        every earlier in 0..later { result[earlier].size >= run.size }
+      }
+  }
+
+  claim if fails TooLong { piece, needed, fits_whole_board } {
+    needed > longest
+      and fits_whole_board == (needed <= longest_whole)
+      and begins_run(pieces, blade, piece, needed)
+  }
+
+  var runs = List<Run>(), first: Size = 0
+  for end in 1..pieces.size + 1 {
+    invariant runs.size <= first < end
+    invariant length_in(runs, blade) == pieces[..first].sum(piece => piece.length)
+    invariant are_runs_of(runs, pieces, blade, first)
+    invariant is_boundary(pieces, first)
+      and every at in first + 1..end { not is_boundary(pieces, at) }
+
+    if pieces.get(end) is some(next) and next.continues_grain() { continue }
+    needed = pieces[first..end].sum(piece => piece.length + blade) - blade
+    if needed > longest {
+      fail TooLong { piece: pieces[first], needed, fits_whole_board: needed <= longest_whole }
+    }
+
+    prove needed + blade == pieces[first..end].sum(piece => piece.length) + (end - first) * blade
+    runs.push(Run { first, end, size: span(needed, blade) })
+    first = end
+  }
+
+  runs.sort_by(run => -Int(run.size))
+  runs
+}
+
+// Whether `piece` is the first of a run that needs a board of this length.
+pub spec fn begins_run(pieces: [Piece], blade: Int, piece: Piece, needed: Int) -> Bool {
+  any end in 0..=pieces.size {
+    is_run(pieces, piece.index, end) and needed == size_of(pieces[piece.index..end], blade) - blade
+  }
+}
+
 // What the trim leaves of each stock length, if it leaves anything.
 fn trimmed_stock(wood: Wood) -> List<Length> {
+  claim never panics
+  claim result.size <= wood.stock.size
+  claim every each in result {
+    any length in wood.stock { each == length - 2 * wood.trim }
+  }
+
+  claim every length in wood.stock {
+    length <= 2 * wood.trim or any each in result { each == length - 2 * wood.trim }
+  }
+
   wood.stock.filter_map(length => Length.of(length - 2 * wood.trim))
 }
 
 // Returns each leftover's stretches, and the lengths of them all.
 fn divide(leftovers: [Leftover], blade: Blade) -> (List<ClearWood>, List<Length>) {
+  claim never panics
+  claim are_clear_wood_of(result.0, leftovers, blade) and result.1.size <= counted(leftovers)
+  claim divide_rack(result.0, result.1, 0)
+
   var clear_wood = List<ClearWood>(), lengths = List<Length>()
-  for each in leftovers {
+  for at, each in leftovers {
+    invariant are_clear_wood_of(clear_wood, leftovers[..at], blade)
+    invariant lengths.size <= counted(leftovers[..at]) and divide_rack(clear_wood, lengths, 0)
+
     clear = ClearWood { first: lengths.size, stretches: each.clear_stretches(blade) }
-    for part in clear.stretches { lengths.push(part.length()) }
+    lengths.extend(clear.stretches.map(part => part.length()))
     clear_wood.push(clear)
   }
 
@@ -136,13 +195,27 @@ fn divide(leftovers: [Leftover], blade: Blade) -> (List<ClearWood>, List<Length>
 }
 
 // Whether the rack is just the leftovers' stretches, in order.
-spec fn divide_rack(leftovers: [ClearWood], rack: [Span], blade: Int) -> Bool {
+spec fn divide_rack(leftovers: [ClearWood], rack: [Int], blade: Int) -> Bool {
   places_before(leftovers, leftovers.size) == rack.size and every at, clear in leftovers {
     clear.first == places_before(leftovers, at)
       and clear.end() <= rack.size
       and every number, part in clear.stretches {
         rack[clear.first + number] == part.length() + blade
       }
+  }
+}
+
+pub spec fn are_clear_wood_of(found: [ClearWood], leftovers: [Leftover], blade: Int) -> Bool {
+  found.size == leftovers.size and every at, each in leftovers {
+    are_clear_wood(found[at].stretches, 0, each.length, each.flaws, blade)
+  }
+}
+
+// Whether each of a leftover's clear stretches is shorter than `needed`.
+spec fn lacks_room(subject: Leftover, blade: Int, needed: Int) -> Bool {
+  any stretches: List<Extent> {
+    are_clear_wood(stretches, 0, subject.length, subject.flaws, blade)
+      and every part in stretches { part.length() < needed }
   }
 }
 
@@ -154,15 +227,7 @@ pub spec fn Problem.is_made_from(self, wood: Wood, leftovers: [Leftover]) -> Boo
   are_runs_of(@runs, wood.pieces, @shop.blade, wood.pieces.size)
     and @total_length == wood.pieces.sum(piece => piece.length)
     and @trim == wood.trim
-    and @leftovers.size == leftovers.size
-    and (every at, each in leftovers {
-      are_clear_wood(
-        @leftovers[at].stretches,
-        Extent { start: 0, end: each.length },
-        each.flaws,
-        @shop.blade,
-      )
-    })
+    and are_clear_wood_of(@leftovers, leftovers, @shop.blade)
     and (every each in @stock {
       any length in wood.stock { each == length - 2 * @trim + @shop.blade }
     })

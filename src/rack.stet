@@ -65,6 +65,10 @@ fn Listing.add(edit self, line: Line, count: Count, each: Leftover) {
 
 // Reads the ranges in a line such as "2 x 3050 flaws 0-15 600-640".
 fn parse_flaws(line: Line, length: Length) -> List<Extent> {
+  claim if succeeds {
+    leftover.are_apart(result) and every flaw in result { flaw.end <= length }
+  }
+
   if line.words.size <= 4 {
     fail line.mistake("expected a range after \"flaws\", such as 600-640")
   }

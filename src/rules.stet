@@ -2,7 +2,7 @@
 // claims use these.
 import ./board { Board }
 import ./job { Piece, Shop }
-import ./leftover { Leftover }
+import ./leftover { Leftover, are_clear_wood, covers, is_flawed }
 import ./stretch { Stretch }
 
 pub spec fn cuts_each_piece_once(pieces: [Piece], boards: [Board]) -> Bool {
@@ -34,6 +34,23 @@ pub spec fn keeps_grain(pieces: [Piece], boards: [Board]) -> Bool {
       }
     }
   }
+}
+
+// No piece and no offcut has any end trim in it, or any part of a flaw that the rack listed.
+pub spec fn avoids_bad_wood(subject: Board) -> Bool {
+  every part in subject.stretches {
+    (every cut in part.cuts {
+      is_good_wood(subject, cut.start, cut.start + cut.piece.length)
+    })
+      and (part.offcut == 0
+        or is_good_wood(subject, part.extent.end - part.offcut, part.extent.end))
+  }
+}
+
+spec fn is_good_wood(subject: Board, start: Int, end: Int) -> Bool {
+  subject.trim <= start
+    and end <= subject.length - subject.trim
+    and every flaw in subject.flaws { end <= flaw.start or flaw.end <= start }
 }
 
 // No leftover is used twice, or without being there. Afterward the rack has those that weren't
@@ -76,4 +93,25 @@ pub spec fn new_length(boards: [Board]) -> Int {
 // The waste that's reported is the waste that plans are judged by.
 pub proof fn usage_has_all_waste(subject: Board, shop: Shop) {
   claim subject.usage(shop).waste() == waste_on(subject, shop)
+}
+
+pub proof fn cuts_avoid_bad_wood(subject: Board, blade: Int) {
+  spec extents = subject.stretches.map(part => part.extent)
+
+  require subject.is_cut_with(blade)
+
+  claim avoids_bad_wood(subject)
+
+  unfold are_clear_wood(extents, subject.trim, subject.length - subject.trim, subject.flaws, blade)
+  prove every extent in extents { is_good_wood(subject, extent.start, extent.end) } by {
+    prove covers(extents, extent.start) and covers(extents, extent.end - 1)
+    prove every flaw in subject.flaws { extent.end <= flaw.start or flaw.end <= extent.start } by {
+      at = max(extent.start, flaw.start)
+      prove if at < min(extent.end, flaw.end) {
+        covers(extents, at) and is_flawed(subject.flaws, blade, at)
+      }
+    }
+  }
+
+  prove every part in subject.stretches { part.offcut <= part.extent.length() }
 }

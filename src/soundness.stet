@@ -67,8 +67,12 @@ pub spec fn total_stranded(problem: Problem, homes: [Int], count: Int) -> Int {
 }
 
 pub spec fn stranded_on(problem: Problem, homes: [Int], clear: ClearWood) -> Int {
-  is_cut = any place in clear.first..clear.end() { load(problem.runs, homes, place) > 0 }
+  is_cut = has_piece(problem, homes, clear.first, clear.end())
   if is_cut { short_and_whole(problem, homes, clear, clear.stretches.size) } else { 0 }
+}
+
+pub spec fn has_piece(problem: Problem, homes: [Int], from: Int, until: Int) -> Bool {
+  any place in from..until { load(problem.runs, homes, place) > 0 }
 }
 
 // The length of those among the first `count` stretches that have no piece and are too short to

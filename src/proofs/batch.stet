@@ -14,7 +14,7 @@ spec fn Batch.is_set_up(self, problem: Problem) -> Bool {
     and (every lane in 0..lane_count { @likes.courses[lane] == @course(problem, lane) })
     and @boards.is_padded()
     and @step <= problem.runs.size
-    and @boards.spans.size <= problem.rack.size + @step + 1
+    and problem.rack.size <= @boards.spans.size <= problem.rack.size + @step + 1
     and @suits(problem)
 }
 
@@ -308,6 +308,79 @@ proof fn rows_add_up(
   if until > 0 { rows_add_up(spans, rooms, lane, problem, packing, until - 1) }
 }
 
+spec fn is_whole_in(rooms: [Row], lane: Lane, problem: Problem, place: Int) -> Bool {
+  problem.rack.get(place) is some(span) and cell(rooms, place, lane) == span
+}
+
+// These two are about a leftover's first `count` stretches.
+spec fn is_cut_in(
+  rooms: [Row],
+  lane: Lane,
+  problem: Problem,
+  clear: ClearWood,
+  count: Int,
+) -> Bool {
+  count > 0
+    and (is_cut_in(rooms, lane, problem, clear, count - 1)
+      or not is_whole_in(rooms, lane, problem, clear.first + count - 1))
+}
+
+spec fn scrap_in(rooms: [Row], lane: Lane, problem: Problem, clear: ClearWood, count: Int) -> Int {
+  claim 0 <= result <= max(count, 0) * max_length
+
+  part = clear.stretches.get(count - 1) else return 0
+  is_whole = is_whole_in(rooms, lane, problem, clear.first + count - 1)
+  scrap_in(rooms, lane, problem, clear, count - 1)
+    + if is_whole and part.length() < problem.shop.keep { part.length() } else { 0 }
+}
+
+// What a lane's rows say is stranded on the first `count` leftovers.
+spec fn stranded_in(rooms: [Row], lane: Lane, problem: Problem, count: Int) -> Int {
+  clear = problem.leftovers.get(count - 1) else return 0
+  size = clear.stretches.size
+  is_cut = size > 1 and is_cut_in(rooms, lane, problem, clear, size)
+  stranded_in(rooms, lane, problem, count - 1)
+    + if is_cut { scrap_in(rooms, lane, problem, clear, size) } else { 0 }
+}
+
+spec fn shows_whole_boards(rooms: [Row], lane: Lane, problem: Problem, homes: [Int]) -> Bool {
+  every place in 0..problem.rack.size {
+    is_whole_in(rooms, lane, problem, place) == (load(problem.runs, homes, place) == 0)
+  }
+}
+
+proof fn rows_show_scrap(
+  rooms: [Row],
+  lane: Lane,
+  problem: Problem,
+  homes: [Int],
+  clear: ClearWood,
+  count: Int,
+) {
+  require shows_whole_boards(rooms, lane, problem, homes)
+  require 0 <= count <= clear.stretches.size, clear.end() <= problem.rack.size
+  claim scrap_in(rooms, lane, problem, clear, count)
+    == short_and_whole(problem, homes, clear, count)
+  claim is_cut_in(rooms, lane, problem, clear, count)
+    == has_piece(problem, homes, clear.first, clear.first + count)
+
+  if count > 0 {
+    rows_show_scrap(rooms, lane, problem, homes, clear, count - 1)
+  }
+}
+
+proof fn rows_show_stranded(rooms: [Row], lane: Lane, problem: Problem, homes: [Int], count: Int) {
+  require shows_whole_boards(rooms, lane, problem, homes), 0 <= count <= problem.leftovers.size
+  claim stranded_in(rooms, lane, problem, count) == total_stranded(problem, homes, count)
+
+  if count > 0 {
+    clear = problem.leftovers[count - 1]
+    rows_show_stranded(rooms, lane, problem, homes, count - 1)
+    rows_show_scrap(rooms, lane, problem, homes, clear, clear.stretches.size)
+    unfold short_and_whole(problem, homes, clear, clear.stretches.size) 2
+  }
+}
+
 proof fn Batch.lane_ends_as_plain(self, problem: Problem, lane: Lane) {
   spec (spans, rooms) = (@boards.spans, @boards.rooms)
 
@@ -316,7 +389,7 @@ proof fn Batch.lane_ends_as_plain(self, problem: Problem, lane: Lane) {
   claim plain_packing(problem, @seeds[lane]) is some(packing)
     and @try_in(lane).is_like(packing)
     and taken_in(spans, rooms, lane, problem, spans.size)
-        + total_stranded(problem, packing.homes, problem.leftovers.size)
+        + stranded_in(rooms, lane, problem, problem.leftovers.size)
       == packing.waste + problem.total_length
     and bought_in(spans, rooms, lane, problem, spans.size)
       == total_bought(problem, packing, packing.boards.size)
@@ -329,5 +402,6 @@ proof fn Batch.lane_ends_as_plain(self, problem: Problem, lane: Lane) {
 
   if plain_packing(problem, @seeds[lane]) is some(packing) {
     rows_add_up(spans, rooms, lane, problem, packing, spans.size)
+    rows_show_stranded(rooms, lane, problem, packing.homes, problem.leftovers.size)
   }
 }
