@@ -13,7 +13,7 @@ import ./problem {
 import ./proofs/course { plain_packing }
 import ./rack { Rack }
 import ./rules {
-  avoids_bad_wood, cuts_each_piece_once, is_cut_from, keeps_grain, new_length, times_cut,
+  avoids_bad_wood, cuts_each_piece_once, has_a_cut, is_cut_from, keeps_grain, new_length, times_cut,
   times_kept, times_on, updates_rack, waste_in, waste_on,
 }
 import ./search { Tries, Winner }
@@ -33,7 +33,7 @@ pub type WoodPlan {
 }
   claim cuts_each_piece_once(@wood.pieces, @boards)
   claim keeps_grain(@wood.pieces, @boards)
-  claim every each in @boards { avoids_bad_wood(each) }
+  claim every each in @boards { avoids_bad_wood(each) and has_a_cut(each.stretches) }
   claim every each in @boards {
     match each.source {
       :new => @wood.stock.has(each.length) and each.trim == @wood.trim and each.flaws.is_empty()
@@ -412,6 +412,7 @@ fn lay_out_runs(extent: Extent, listed: [Piece], runs: [Run], shop: Shop) -> Str
 
   claim never panics
   claim result.extent == extent and result.is_cut_with(shop.blade)
+  claim result.cuts.is_empty() == runs.is_empty()
   claim are_in_order(listed, result.cuts.map(cut => cut.piece))
   claim every index: Int {
     result.cuts.count(cut => cut.piece.index == index) == times_in(runs, index)

@@ -92,6 +92,15 @@ test "the rules reject wrong plans" {
   claim not keeps_grain(pieces, boards_of(pieces, [[2, 0], [1]]))
 }
 
+test "the rules reject a piece or a leftover that has bad wood in it" {
+  pieces = job_file.parse("blade 3\nwood Oak\n1 x 100").woods[0].pieces
+  whole = clear_board(1000, pieces)
+  claim avoids_bad_wood(whole)
+  claim not avoids_bad_wood(Board { ..whole, trim: 1 })
+  claim not avoids_bad_wood(Board { ..whole, flaws: [Extent { start: 99, end: 100 }] })
+  claim not avoids_bad_wood(Board { ..whole, flaws: [Extent { start: 999, end: 1000 }] })
+}
+
 fn boards_of(pieces: [Piece], layout: List<List<Int>>) -> List<Board> {
   layout.map(indexes => clear_board(1000, indexes.map(index => pieces[index])))
 }

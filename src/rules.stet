@@ -36,6 +36,11 @@ pub spec fn keeps_grain(pieces: [Piece], boards: [Board]) -> Bool {
   }
 }
 
+// A board that gets no piece isn't bought, and doesn't have its flaws cut out.
+pub spec fn has_a_cut(stretches: [Stretch]) -> Bool {
+  any part in stretches { not part.cuts.is_empty() }
+}
+
 // No piece and no offcut has any end trim in it, or any part of a flaw that the rack listed.
 pub spec fn avoids_bad_wood(subject: Board) -> Bool {
   every part in subject.stretches {

@@ -31,13 +31,16 @@ spec fn Shares.is_in_order(self, part: Stretch) -> Bool {
 }
 
 spec fn Shares.is_well_cut(self, subject: Board) -> Bool {
-  subject.is_cut_with(@task.shop.blade) and every part in subject.stretches { @is_in_order(part) }
+  subject.is_cut_with(@task.shop.blade)
+    and has_a_cut(subject.stretches)
+    and every part in subject.stretches { @is_in_order(part) }
 }
 
 // Whether these are a leftover's first few stretches.
 spec fn Shares.are_laid_out(self, clear: ClearWood, stretches: [Stretch]) -> Bool {
   end = clear.first + stretches.size
   (every part in stretches { part.is_cut_with(@task.shop.blade) and @is_in_order(part) })
+    and has_a_cut(stretches) == has_piece(@task, @packing.homes, clear.first, end)
     and (every index: Int {
       times_on(stretches, index) == @times_before(end, index) - @times_before(clear.first, index)
     })
