@@ -60,16 +60,7 @@ pub fn Board.usage(self, shop: Shop) -> Usage {
     result.flaws == flawed_length(@flaws, shop.blade, @length - @trim)
   }
 
-  proof {
-    stretches_add_up(@stretches, shop)
-    unfold are_clear_wood(
-      @stretches.map(part => part.extent),
-      @trim,
-      @length - @trim,
-      @flaws,
-      shop.blade,
-    )
-  }
+  proof stretches_add_up(@stretches, shop)
 
   Usage {
     pieces: @stretches.sum(part => part.cuts.sum(cut => cut.piece.length)),

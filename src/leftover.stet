@@ -35,18 +35,12 @@ pub fn Leftover.clear_stretches(self, blade: Blade) -> List<Extent> {
     spec (before, from) = (clear, start)
     if start < flaw.start { clear.push(Extent { start, end: flaw.start }) }
     start = min(max(flaw.end, flaw.start + blade), @length)
-    proof {
-      @is_clear_before(blade, done)
-      clear_wood_grows(before, clear, from, max(from, flaw.start), start, @flaws, blade)
-    }
+    proof clear_wood_grows(before, clear, from, max(from, flaw.start), start, @flaws, blade)
   }
 
   spec before = clear
   if start < @length { clear.push(Extent { start, end: @length }) }
-  proof {
-    @is_clear_before(blade, @flaws.size)
-    clear_wood_grows(before, clear, start, @length, @length, @flaws, blade)
-  }
+  proof clear_wood_grows(before, clear, start, @length, @length, @flaws, blade)
 
   clear
 }

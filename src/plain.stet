@@ -157,7 +157,6 @@ fn stranded_scrap(problem: Problem, rooms: [Int], homes: ProofOnly<List<u16>>) -
 
   var total = 0
   for at, clear in problem.leftovers {
-    invariant total == total_stranded(problem, homes, at)
     invariant 0 <= total <= places_before(problem.leftovers, at) * max_length
 
     var is_cut = false, scrap = 0

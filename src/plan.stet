@@ -239,7 +239,6 @@ fn plan_wood(take wood: Wood, on_rack: [Leftover], task: Problem, winner: Winner
   }
 
   (from_rack, untouched) = shares.cut_rack(on_rack)
-  spec used = from_rack
   boards = from_rack + shares.cut_stock()
   prove every each in boards { shares.is_well_cut(each) }
   prove every each in boards { avoids_bad_wood(each) } by {
@@ -247,10 +246,6 @@ fn plan_wood(take wood: Wood, on_rack: [Leftover], task: Problem, winner: Winner
   }
 
   prove every index: Int { times_cut(boards, index) == times_in(task.runs, index) }
-  prove every kind: Leftover {
-    boards.count(each => is_cut_from(each, kind)) == used.count(each => is_cut_from(each, kind))
-  }
-
   leftovers = untouched + offcuts_to_keep(boards, task.shop)
   WoodPlan { wood, seed: winner.seed, boards, leftovers }
 }

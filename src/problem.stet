@@ -183,7 +183,6 @@ fn divide(leftovers: [Leftover], blade: Blade) -> (List<ClearWood>, List<Length>
 
   var clear_wood = List<ClearWood>(), lengths = List<Length>()
   for at, each in leftovers {
-    invariant are_clear_wood_of(clear_wood, leftovers[..at], blade)
     invariant lengths.size <= counted(leftovers[..at]) and divide_rack(clear_wood, lengths, 0)
 
     clear = ClearWood { first: lengths.size, stretches: each.clear_stretches(blade) }

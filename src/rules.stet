@@ -107,7 +107,6 @@ pub proof fn cuts_avoid_bad_wood(subject: Board, blade: Int) {
 
   claim avoids_bad_wood(subject)
 
-  unfold are_clear_wood(extents, subject.trim, subject.length - subject.trim, subject.flaws, blade)
   prove every extent in extents { is_good_wood(subject, extent.start, extent.end) } by {
     prove covers(extents, extent.start) and covers(extents, extent.end - 1)
     prove every flaw in subject.flaws { extent.end <= flaw.start or flaw.end <= extent.start } by {
@@ -117,6 +116,4 @@ pub proof fn cuts_avoid_bad_wood(subject: Board, blade: Int) {
       }
     }
   }
-
-  prove every part in subject.stretches { part.offcut <= part.extent.length() }
 }

@@ -377,7 +377,6 @@ proof fn rows_show_stranded(rooms: [Row], lane: Lane, problem: Problem, homes: [
     clear = problem.leftovers[count - 1]
     rows_show_stranded(rooms, lane, problem, homes, count - 1)
     rows_show_scrap(rooms, lane, problem, homes, clear, clear.stretches.size)
-    unfold short_and_whole(problem, homes, clear, clear.stretches.size) 2
   }
 }
 

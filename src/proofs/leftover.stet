@@ -7,29 +7,6 @@ spec fn Leftover.resumes_at(self, blade: Int, count: Int) -> Int {
   min(max(flaw.end, flaw.start + blade), @length)
 }
 
-proof fn Leftover.flaws_rise(self, earlier: Int, later: Int) {
-  require 0 <= earlier < later < @flaws.size
-  claim @flaws[earlier].end < @flaws[later].start
-
-  if earlier + 1 < later { @flaws_rise(earlier, later - 1) }
-}
-
-// The wood is clear from there up to the next flaw, or to the board's end.
-proof fn Leftover.is_clear_before(self, blade: Int, next: Int) {
-  require 0 <= next <= @flaws.size
-  claim every at in @resumes_at(blade, next)..(@flaws.get(next)?.start else @length) {
-    not is_flawed(@flaws, blade, at)
-  }
-
-  prove every earlier in 0..next - 1 { @flaws[earlier].end < @flaws[next - 1].start } by {
-    @flaws_rise(earlier, next - 1)
-  }
-
-  prove every later in next + 1..@flaws.size { @flaws[next].end < @flaws[later].start } by {
-    @flaws_rise(next, later)
-  }
-}
-
 // The wood is clear in `from..middle`, and flawed in `middle..until`.
 proof fn flawed_length_grows(flaws: [Extent], blade: Int, from: Int, middle: Int, until: Int) {
   require 0 <= from <= middle <= until
@@ -58,17 +35,8 @@ proof fn clear_wood_grows(
   claim are_clear_wood(after, 0, until, flaws, blade)
 
   flawed_length_grows(flaws, blade, from, middle, until)
-  unfold are_clear_wood(before, 0, from, flaws, blade)
-  prove every at: Int {
-    covers(after, at) == (covers(before, at) or from <= at < middle)
-  }
-
-  unfold are_clear_wood(after, 0, until, flaws, blade)
 }
 
 pub proof fn flawless_wood_is_clear(extent: Extent, blade: Int) {
   claim are_clear_wood([extent], extent.start, extent.end, [], blade)
-
-  flawed_length_grows([], blade, 0, extent.end, extent.end)
-  unfold are_clear_wood([extent], extent.start, extent.end, [], blade)
 }

@@ -113,12 +113,6 @@ proof fn Shares.knows_if_cut(self, from: Int, until: Int) {
   require @is_valid(), 0 <= from <= until <= @runs.size
   claim @runs[from..until].all(runs => runs.is_empty())
     != has_piece(@task, @packing.homes, from, until)
-
-  prove every place in from..until {
-    @runs[from..until][place - from].is_empty() == (load(@task.runs, @packing.homes, place) == 0)
-  } by {
-    @takes_one_step(place)
-  }
 }
 
 proof fn Shares.skips_empty_boards(self, from: Int, until: Int) {
