@@ -51,6 +51,8 @@ Lengths are whole millimeters, and a line that begins with `#` is a comment.
     wood White oak 19x57
     # The lengths that you can buy. Without this line, only the rack is used.
     stock 2440 3050
+    # How much to cut off each end of a new board, from 0 to 1000. It's 0 if you leave this out.
+    trim 10
     # COUNT x LENGTH LABEL
     8 x 715 Door stile
     # These are cut from one board, side by side and in this order.
@@ -71,11 +73,14 @@ Anything else after the length is taken as the label, such as `M`, `Inner rail`,
 `Rail 1/2`, unless the length looks split at its thousands, as in `1 x 1 200 Rail`. So
 `1 x 28 in. Stile` and `1 x 28 ½ Stile` are pieces of 28 mm.
 
-A rack file has just woods and lengths:
+A rack file has just woods and lengths, with any flaws in millimeters from the board's left end:
 
     wood White oak 19x57
     1 x 1610
     2 x 940
+    2 x 3050 flaws 0-15 600-640 1500-1580
+
+Each flaw ends after it starts, lies on the board, and starts beyond the end of the one before.
 
 When a run with `--rack` succeeds, each wood that has pieces but no leftover in that rack gets a
 line on standard error, in case its name is mistyped:
@@ -85,15 +90,32 @@ line on standard error, in case its name is mistyped:
 A `#` in a name is part of it, as in `Pine #2`, so `Oak # doors` isn't `Oak`.
 
 The packer works in 16-bit lanes, so a board can be at most 30 m long and a blade 1 m wide, and one
-wood can have at most 30,000 pieces and 30,000 leftovers.
+wood can have at most 30,000 pieces and 30,000 leftovers. Each flaw counts as one more leftover.
+
+## End trim and flaws
+
+Both ends of every new board are trimmed, and rack boards aren't. Trim and flaws include the saw
+cuts that remove them, so a flaw that's narrower than the blade is widened to the right. Each clear
+stretch is then cut like a board of its own, and a grain group lies within one.
+
+    Board 1: Oak, 3050 mm, from the rack, flaws 0-15 600-640 1500-1580
+    [#|... 585 ...|#|===== 700 ======|xxx|#|~~ 450 ~~~|~~~~ 550 ~~~~|... 464 ...]
+      1.1  700 mm   640 to 1340  Stile
+      1.2  450 mm  1580 to 2030  Left (grain: Drawers #1)
+      1.3  550 mm  2033 to 2583  Right (grain: Drawers #2)
+      pieces 1700 + saw cuts 9 + flaws 135 + scrap 157 + leftover 585 + leftover 464 = 3050 mm
+
+A board that gets any piece has all its flaws cut out, and what's left of each stretch is a leftover
+or scrap. A board that gets none stays on the rack with its flaws. Waste is saw cuts, scrap and end
+trim, but not flaws. Lengths, positions and percentages go by the whole, untrimmed board.
 
 ## How it works
 
-A grain group is packed as one long piece (src/problem.stet). Pieces are placed longest first, and
-a seed decides which stock to buy and which fit to prefer (src/preferences.stet). src/plain.stet
-follows one seed in the obvious way. src/lanes.stet follows 32 at once, one in each SIMD lane, and
-scans their boards with masks. src/search.stet spreads those batches over the cores. These save
-work, and none of them changes which plan wins:
+A grain group is packed as one long piece, and each clear stretch as a board (src/problem.stet).
+Pieces are placed longest first, and a seed decides which stock to buy and which fit to prefer
+(src/preferences.stet). src/plain.stet follows one seed in the obvious way. src/lanes.stet follows
+32 at once, one in each SIMD lane, and scans their boards with masks. src/search.stet spreads those
+batches over the cores. These save work, and none of them changes which plan wins:
 
 - A batch gets seeds with similar preferences (src/likeness.stet).
 - Only the boards that some lane could use for the next few runs are scanned
@@ -103,7 +125,7 @@ work, and none of them changes which plan wins:
 On four cores of a shared Intel Xeon with AVX-512, the kitchen's 296 pieces take about 6 ms. Eight
 kitchens, with 2,000 pieces and 500,000 tries for each wood (slow/batch.sh), take under 2 s and
 4 MB, or about twice as long with only AVX2. Time grows with pieces times open boards, so a job at
-the limits can take minutes.
+the limits can take minutes. End trim or many flaws add about a fifth, as tries are given up later.
 
 ## What's proved, checked and tested
 
@@ -114,19 +136,23 @@ about saving are in src/main.stet, and the rule for labels is the type `Label` i
 
 **Proved,** for every job, rack, seed and number of tries:
 - Every piece is cut exactly once, at its length and from its wood.
-- Each board's pieces, saw cuts, scrap and leftover add up to its length. The pieces start at one
-  end, are exactly one blade apart, and none is past the other end.
-- Grain-matched pieces are on one board, side by side and in order.
-- Every board is a stock length of its wood or one of its leftovers, and no leftover is used twice.
-- The updated rack has just the leftovers that weren't used, of every wood, and the offcuts that are
-  at least the keep length.
+- No piece and no offcut has any end trim or flaw in it. A board's clear stretches are all of its
+  wood that's neither trim nor a widened flaw.
+- Each board's pieces, saw cuts, end trim, flaws, scrap and leftovers add up to its full length. In
+  each stretch, the pieces start at the left, are exactly one blade apart, and none is past the end.
+- Grain-matched pieces are in one stretch, side by side and in order.
+- Every board gets a piece. It's a stock length of its wood, with that wood's trim, or one of its
+  leftovers, untrimmed. No leftover is used twice.
+- The updated rack has just the leftovers that weren't used, of every wood and with their flaws, and
+  the offcuts that are at least the keep length.
 - No seed that was tried gives a wood a plan with less waste, even a try that was given up early. A
   tie goes to the plan that buys less, and then to the lower seed. The winner may not have the least
   waste that's possible, or buy the least wood.
 - The plain packer makes the same plan for each wood from its winning seed.
 - Planning always ends, and never panics.
-- A job gets a plan if each piece and grain group fits some stock length. A job that needs the rack
-  is only refused if every try fails for one of its woods, but that can happen though a way exists.
+- A job gets a plan if each piece and grain group fits some stock length once that's trimmed. A job
+  that needs the rack is only refused if every try fails for one of its woods, but that can happen
+  though a way exists.
 - No piece has a label that's recognized as the rest of a size. That this means just the ways listed
   above is only tested.
 - Without `--replace`, the program only writes by a save that fails if the name is taken. With it, a
@@ -142,11 +168,14 @@ winning seed. That's there in case the vector code is built wrong. The tests run
 time, and only the scripts in slow/ try an optimized build.
 
 **Only tested:**
-- Reading the files and the options, including which pieces are in which grain group, and which
-  names are the same wood. It's proved only that what's read is within the limits, numbered in order
-  and has no wood twice.
-- Printing the plan, and saving the rack. src/report.tests audits the printed text of generated
-  jobs, test/audit.sh that of a large one, and slow/largest.sh does so at the limits.
+- Reading the files and the options, including each wood's trim, each board's flaws, which pieces
+  are in which grain group, and which names are the same wood. It's proved only that what's read is
+  within the limits, numbered in order and has no wood twice, and that a board's flaws are on it and
+  in order.
+- Printing the plan, and saving the rack with its flaws. src/report.tests audits the printed text of
+  generated jobs, test/audit.sh and test/audit_flaws.sh that of large ones, and slow/largest.sh does
+  so at the limits.
+- The order of the rack, and that reordering its file changes no plan.
 - That a name that's taken is refused before the planning, and which woods are reported as having no
   leftovers.
 - That the search beats textbook best fit on a real kitchen, and that a seed goes on meaning what it
