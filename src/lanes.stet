@@ -2,7 +2,8 @@
 // that the plain packer would.
 //
 // All lanes place the same run at each step. The steps are taken in *stretches*, each of which
-// scans only the boards that are open for its runs.
+// scans only the boards that are open for its runs. Those have nothing to do with a board's clear
+// stretches, each of which is just another board here.
 part proofs/batch
 
 import ./boards_in_hand { BoardsInHand, max_repeated }
@@ -637,7 +638,7 @@ simd fn used_length(
   total
 }
 
-// Adds up the stretches that are too short to keep and have no piece, on leftovers that were cut.
+// Adds up the clear stretches that have no piece and are too short to keep, on each cut leftover.
 simd fn stranded_scrap(problem: Problem, rooms: [Row]) -> [u32; lane_count] {
   proved require problem.rack.size <= rooms.size
   claim never panics
