@@ -1,7 +1,7 @@
 # Notes
 
 ## Open questions
-There are none.
+- Where should `--shortest-first` put a grain group? Its ticket doesn't mention them, and sorting their pieces would break rule 3. So a group moves whole, and goes by the length of its last piece, which is the one that's cut from the least wood. A group of 450, 600 and 450 comes after a piece of 140, and before one of 500. Going by a group's total length would put that 500 first, and leave a shorter piece for the last cut. A group that ends in a short piece may still have it cut from a stub.
 
 ## Rules that must always hold
 1. Every piece that I listed is cut exactly once, at its length and from its wood.
@@ -14,10 +14,13 @@ There are none.
 8. Saving changes no file that's already there unless I give `--replace`, and never the job or the rack that's read.
 9. A job with a label that begins in one of the ways that README.md lists never gets a plan.
 10. No piece includes any flaw or end trim, and no flaw goes back on the rack as clear wood.
+11. With `--shortest-first`, I get the same pieces from the same boards, with the same waste and the same leftovers, as without it.
+12. A job that's run without `--shortest-first` prints the same, and as fast, as if there were no such option.
 
 ## Other rules
 - Waste is saw cuts, scrap and end trim, but not flaws. The least of it wins even where another plan buys less. If two plans tie, the one that buys less length wins, counting whole boards, and then the lower seed.
 - A piece that ends flush with its clear stretch needs no cut after it. If less than a blade's width is left, the last cut takes just that.
+- With `--shortest-first`, grain groups and single pieces whose last pieces are the same length go by their first pieces, and then stay in the order that they have without it.
 - End trim takes just what `trim` says, even if that's less than the blade's width. `trim` covers all of its wood's stock, wherever it stands under that wood, and naming the wood again doesn't allow a second one.
 - Each flaw is widened by itself, even one at the board's left end, and then those that touch or overlap are joined.
 - A board that gets any piece has all its flaws cut out, so a short stretch of it with no piece is scrap, and counts as waste.

@@ -1,4 +1,5 @@
 // One clear stretch of a board, with its pieces and saw cuts laid out from left to right.
+import ./cut_order
 import ./job { Blade, Extent, Length, Piece, Position, Shop }
 
 // A piece and the saw cut after it. `start` is measured from the whole board's left end, and `kerf`
@@ -57,6 +58,12 @@ pub fn lay_out(extent: Extent, pieces: [Piece], blade: Blade) -> Stretch {
   }
 
   Stretch { extent, cuts, offcut: extent.end - start }
+}
+
+// Lays the same pieces out again, so that the short ones come off while there's most wood to hold.
+pub fn Stretch.shortest_first(self, blade: Blade) -> Stretch {
+  pieces = cut_order.shortest_first(@cuts.map(cut => cut.piece))
+  lay_out(@extent, pieces, blade) catch _ { panic("pieces that fit do so in any order") }
 }
 
 // What `lay_out` promises of the saw cuts.
