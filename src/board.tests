@@ -35,3 +35,10 @@ test "a stretch's pieces start at its left, and its last cut stops at its right"
   expect part.cuts.map(cut => (cut.start, cut.kerf)) == [(40, 3), (543, 1)]
   expect stretch.lay_out(Extent { start: 40, end: 1042 }, pieces, 3) fails Overfull {}
 }
+
+test "with the shortest first, the piece that's now last gets the short cut" {
+  kerf = each(0..=3)
+  part = board_of(903 + kerf, [700, 200]).stretches[0].shortest_first(3)
+  expect part.cuts.map(cut => (cut.piece.length, cut.start, cut.kerf))
+    == [(200, 0, 3), (700, 203, kerf)]
+}
