@@ -33,6 +33,7 @@ Here is one of that plan's boards, and its summary:
 | `--replace` | Lets `--save-rack` replace a file that's already there, but never the job or the rack that's read. |
 | `--tries N` | Tries N plans for each wood, in place of 8192. `--tries 1` gives textbook best fit, which wastes 5827 mm on this kitchen against 1687 mm. |
 | `--seed SEED` | Remakes a plan from the same job and rack, with the plain packer and no search. |
+| `--shortest-first` | Puts each board's pieces in order from the shortest, so that those come off while there's still a long board to hold. |
 
     tmp/cutlist examples/kitchen.job --rack examples/rack.txt --seed 5001-5272-279
 

@@ -1,5 +1,5 @@
 // One board of a plan, which is cut as one or more clear stretches.
-import ./job { Extent, Length, Shop, Trim }
+import ./job { Blade, Extent, Length, Shop, Trim }
 import ./leftover { are_clear_wood, flawed_length }
 import ./stretch { Cut, Stretch }
 
@@ -26,6 +26,11 @@ pub fn Board.leftovers(self, shop: Shop) -> List<Length> {
   }
 
   @stretches.filter_map(part => part.leftover(shop))
+}
+
+// Each stretch is put in order by itself.
+pub fn Board.shortest_first(self, blade: Blade) -> Board {
+  Board { ..self, stretches: @stretches.map(part => part.shortest_first(blade)) }
 }
 
 // Its stretches are just its clear wood, and each is cut like a board of its own.

@@ -1,4 +1,5 @@
 // cutlist JOB [--rack FILE] [--save-rack FILE [--replace]] [--tries N | --seed SEED]
+//   [--shortest-first]
 import cli
 import io
 import system
@@ -20,6 +21,7 @@ data Options {
   replace: Bool,         // let --save-rack replace a file that's already there
   tries: Tries?,         // how many plans to try for each wood, 8192 by default
   seed: Text?,           // remake a plan from its seed, with the plain packer
+  shortest_first: Bool,  // cut each board's short pieces first, with grain groups kept whole
 }
   where tries is none or seed is none, "--seed remakes one plan, so it can't have --tries",
     save_rack is not none or not replace, "--replace needs --save-rack"
@@ -72,7 +74,8 @@ fn run(options: Options) {
 
   if options.save_rack is some(file) and not options.replace { refuse_existing(file) }
 
-  planned = plan.make(order, leftovers, method) catch e { fail explain(e) }
+  var planned = plan.make(order, leftovers, method) catch e { fail explain(e) }
+  if options.shortest_first { planned.put_shortest_first() }
 
   // The plan is printed first, so that a rack is never saved for a plan that nobody got.
   io.with_stdout(add => report.write(planned, text => add(text))) catch e {

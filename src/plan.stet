@@ -114,6 +114,15 @@ pub fn make(take order: Job, old_rack: Rack, method: Method) -> Plan {
   Plan { shop, woods, rack: new_rack }
 }
 
+// Changes only the order of the cuts. That comes after the search, so it can't affect what wins.
+pub fn Plan.put_shortest_first(edit self) {
+  @woods = @woods.map(part => part.shortest_first(@shop.blade))
+}
+
+fn WoodPlan.shortest_first(self, blade: job.Blade) -> WoodPlan {
+  WoodPlan { ..self, boards: @boards.map(each => each.shortest_first(blade)) }
+}
+
 spec fn leaves_rack(woods: [WoodPlan], shop: Shop, before: Rack, after: Rack) -> Bool {
   (every part in woods {
     key = wood_key(part.wood.name)
