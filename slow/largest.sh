@@ -10,3 +10,4 @@ cd "$folder"
 "$tests/audit.sh" 30000
 rm next
 "$tests/audit_flaws.sh" 30000
+"$tests/shortest_first.sh" 30000

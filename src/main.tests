@@ -931,3 +931,29 @@ test "--shortest-first is in the help, takes no value and changes no message" wi
     expect outcome.stderr == "cutlist: the rack has no leftovers of Oak\n"
   })
 }
+
+test "--shortest-first keeps a grain group side by side and in order" with scenarios {
+  job_text = """
+    blade 3
+    wood Oak
+    stock 2440
+    1 x 500 Rail
+    grain Drawers
+      1 x 450 Left
+      1 x 600 Middle
+      1 x 450 Right
+    end
+    1 x 140 Divider
+    """
+  cuts = """
+      1.1  140 mm      0 to 140  Divider
+      1.2  450 mm    143 to 593  Left (grain: Drawers #1)
+      1.3  600 mm   596 to 1196  Middle (grain: Drawers #2)
+      1.4  450 mm  1199 to 1649  Right (grain: Drawers #3)
+      1.5  500 mm  1652 to 2152  Rail
+    """
+  with_tool(() => {
+    write_file("job", job_text)
+    expect run_command("job --shortest-first --tries 1").stdout.contains(cuts)
+  })
+}

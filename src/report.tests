@@ -222,6 +222,11 @@ fn saw_board(lines: [Str], edit wanted: List<Wanted>) -> (List<Int>, Int) {
   (kept, sawdust + 2 * trim + scrap)
 }
 
+fn plan_of(written: Str, on_rack: [Text]) -> Plan {
+  rack_text = on_rack.map(each => "wood {each[..3]}\n1 x{each[3..]}\n").join("")
+  plan.make(job_file.parse(written), rack.parse(rack_text), :search(40))
+}
+
 test "a printed plan cuts the job that was written, and leaves the rack that it lists" (
   first: Section,
   others: List<Section>,
@@ -230,8 +235,9 @@ test "a printed plan cuts the job that was written, and leaves the rack that it 
   (written, listed) = job_text([first] + others)
   var wanted = copy listed
   var on_rack = leftovers.map(each => each.listing())
-  rack_text = on_rack.map(each => "wood {each[..3]}\n1 x{each[3..]}\n").join("")
-  text = full_text(plan.make(job_file.parse(written), rack.parse(rack_text), :search(40)))
+  var planned = plan_of(written, on_rack)
+  if each(false, true) { planned.put_shortest_first() }
+  text = full_text(planned)
 
   var bought = Map<Text, Int>(), waste = Map<Text, Int>(), labels = List<Text>()
   for drawing in text.cut_text("\nLABELS").0.split_text("\nBoard ")[1..] {
@@ -294,4 +300,30 @@ fn printed_summary(text: Str) -> (Map<Text, Int>, Map<Text, Int>) {
   }
 
   (bought, waste)
+}
+
+// A report without its diagrams, marks, positions and labels, and with each board's lines sorted.
+fn without_order(text: Str) -> List<Text> {
+  (drawings, some(rest)) = text.cut_text("\nLABELS") else panic("there are no labels")
+  boards = drawings.split_text("\n\n").map(drawing => {
+    lines = drawing.lines().filter(line => not line.starts_with("[")).map(line => {
+      words = line.words().list()
+      if words is [_, length, "mm", ..] { "{length} {words[6..].join(" ")}" } else { "{line}" }
+    })
+
+    lines.sorted().join("\n")
+  })
+
+  boards + ["{rest.cut_text("UPDATED RACK").1 else panic("there's no rack")}"]
+}
+
+test "putting the shortest first changes nothing that's printed but the order" (
+  first: Section,
+  others: List<Section>,
+  leftovers: List<Leftover>,
+) {
+  var planned = plan_of(job_text([first] + others).0, leftovers.map(each => each.listing()))
+  usual = full_text(planned)
+  planned.put_shortest_first()
+  expect without_order(full_text(planned)) == without_order(usual)
 }

@@ -3,6 +3,7 @@
 set -eu
 
 count=${1:-3000}  # of pieces, and of leftovers
+options=${2:-}
 
 # Each piece has its own label. The first three of every ten are a grain group.
 awk -v count="$count" 'BEGIN {
@@ -18,7 +19,7 @@ awk -v count="$count" 'BEGIN {
   for (i = 1; i <= count; i++) print "1 x", 1 + i * 6007 % 4000
 }' > rack
 
-"$PROGRAM" job --rack rack --tries 32 --save-rack next > report
+"$PROGRAM" job --rack rack --tries 32 --save-rack next $options > report
 
 awk -v count="$count" '
 function check(holds, complaint) {

@@ -3,6 +3,7 @@
 set -eu
 
 count=${1:-3000}  # of pieces, and of leftovers and flaws together
+options=${2:-}
 
 awk -v count="$count" 'BEGIN {
   print "blade 4\nkeep 500\nwood Oak\ntrim 12\nstock 30000 12000 24"
@@ -23,7 +24,7 @@ awk -v count="$count" 'BEGIN {
   }
 }' > rack
 
-"$PROGRAM" job --rack rack --tries 32 --save-rack next > report
+"$PROGRAM" job --rack rack --tries 32 --save-rack next $options > report
 
 awk -v count="$count" '
 function check(holds, complaint) {
