@@ -1,4 +1,5 @@
 // One board of a plan, which is cut as one or more clear stretches.
+import ./cut_order
 import ./job { Blade, Extent, Length, Shop, Trim }
 import ./leftover { are_clear_wood, flawed_length }
 import ./stretch { Cut, Stretch }
@@ -30,7 +31,23 @@ pub fn Board.leftovers(self, shop: Shop) -> List<Length> {
 
 // Each stretch is put in order by itself.
 pub fn Board.shortest_first(self, blade: Blade) -> Board {
+  proved require @is_cut_with(blade)
+  claim never panics
+  claim result.is_cut_with(blade) and result.is_reordering_of(self)
+  claim if @follows_grain() { result.follows_grain() }
+
   Board { ..self, stretches: @stretches.map(part => part.shortest_first(blade)) }
+}
+
+// It's the same board, and no piece has moved to another stretch.
+pub spec fn Board.is_reordering_of(self, other: Board) -> Bool {
+  Board { ..self, stretches: other.stretches } == other
+    and @stretches.size == other.stretches.size
+    and every at, part in @stretches { part.is_reordering_of(other.stretches[at]) }
+}
+
+pub spec fn Board.follows_grain(self) -> Bool {
+  every part in @stretches { cut_order.follow_on(part.pieces()) }
 }
 
 // Its stretches are just its clear wood, and each is cut like a board of its own.

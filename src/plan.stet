@@ -2,6 +2,7 @@
 part proofs/plan
 
 import ./board { Board }
+import ./cut_order
 import ./job { Extent, Job, Piece, Shop, Wood, max_count, wood_key }
 import ./leftover { Leftover, counted }
 import ./plain
@@ -13,8 +14,8 @@ import ./problem {
 import ./proofs/course { plain_packing }
 import ./rack { Rack }
 import ./rules {
-  avoids_bad_wood, cuts_each_piece_once, has_a_cut, is_cut_from, keeps_grain, new_length, times_cut,
-  times_kept, times_on, updates_rack, waste_in, waste_on,
+  avoids_bad_wood, cuts_each_piece_once, differ_only_in_order, has_a_cut, is_cut_from, keeps_grain,
+  new_length, times_cut, times_kept, times_on, updates_rack, waste_in, waste_on,
 }
 import ./search { Tries, Winner }
 import ./soundness {
@@ -31,6 +32,7 @@ pub type WoodPlan {
   pub readonly boards: List<Board>,
   pub readonly leftovers: List<Leftover>,  // all of this wood that will be on the rack
 }
+  claim job.are_numbered(@wood.pieces)
   claim cuts_each_piece_once(@wood.pieces, @boards)
   claim keeps_grain(@wood.pieces, @boards)
   claim every each in @boards { avoids_bad_wood(each) and has_a_cut(each.stretches) }
@@ -116,11 +118,39 @@ pub fn make(take order: Job, old_rack: Rack, method: Method) -> Plan {
 
 // Changes only the order of the cuts. That comes after the search, so it can't affect what wins.
 pub fn Plan.put_shortest_first(edit self) {
-  @woods = @woods.map(part => part.shortest_first(@shop.blade))
+  proved require @fits_blade()
+
+  claim never panics
+  claim terminates
+  claim @fits_blade() and @shop == old @shop and identical(@rack, old @rack)
+  claim @woods.size == old @woods.size
+    and every index, part in @woods { part.is_reordering_of((old @woods)[index], @shop) }
+
+  @woods = @woods.map(part => part.shortest_first(@shop))
 }
 
-fn WoodPlan.shortest_first(self, blade: job.Blade) -> WoodPlan {
-  WoodPlan { ..self, boards: @boards.map(each => each.shortest_first(blade)) }
+fn WoodPlan.shortest_first(self, shop: Shop) -> WoodPlan {
+  proved require every each in @boards { each.is_cut_with(shop.blade) }
+  claim never panics
+  claim result.is_reordering_of(self, shop)
+  claim every each in result.boards { each.is_cut_with(shop.blade) }
+
+  boards = @boards.map(each => each.shortest_first(shop.blade))
+  proof @allows_reordering(boards, shop)
+  WoodPlan { ..self, boards }
+}
+
+spec fn Plan.fits_blade(self) -> Bool {
+  every part in @woods {
+    every each in part.boards { each.is_cut_with(@shop.blade) }
+  }
+}
+
+spec fn WoodPlan.is_reordering_of(self, other: WoodPlan, shop: Shop) -> Bool {
+  @wood == other.wood
+    and @seed == other.seed
+    and @leftovers == other.leftovers
+    and differ_only_in_order(@boards, other.boards, shop)
 }
 
 spec fn leaves_rack(woods: [WoodPlan], shop: Shop, before: Rack, after: Rack) -> Bool {

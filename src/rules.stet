@@ -95,6 +95,49 @@ pub spec fn new_length(boards: [Board]) -> Int {
   boards.sum(each => if each.source is :new { Int(each.length) } else { 0 })
 }
 
+// Board for board, there are the same pieces, the same waste and the same leftovers.
+pub spec fn differ_only_in_order(after: [Board], before: [Board], shop: Shop) -> Bool {
+  after.size == before.size and every at, each in after {
+    each.is_reordering_of(before[at])
+      and waste_on(each, shop) == waste_on(before[at], shop)
+      and every kind: Leftover {
+        times_kept(each, shop, kind) == times_kept(before[at], shop, kind)
+      }
+  }
+}
+
+pub proof fn reordering_keeps_totals(after: Board, before: Board, shop: Shop) {
+  require after.is_reordering_of(before)
+  claim every index: Int {
+    times_on(after.stretches, index) == times_on(before.stretches, index)
+  }
+
+  claim waste_on(after, shop) == waste_on(before, shop)
+  claim every kind: Leftover {
+    times_kept(after, shop, kind) == times_kept(before, shop, kind)
+  }
+
+  claim has_a_cut(after.stretches) == has_a_cut(before.stretches)
+
+  prove every index: Int {
+    every at, part in after.stretches {
+      part.cuts.count(cut => cut.piece.index == index)
+        == before.stretches[at].cuts.count(cut => cut.piece.index == index)
+    }
+  } by {
+    reordering_keeps_count(part, before.stretches[at], index)
+  }
+}
+
+proof fn reordering_keeps_count(after: Stretch, before: Stretch, index: Int) {
+  require after.is_reordering_of(before)
+  claim after.cuts.count(cut => cut.piece.index == index)
+    == before.cuts.count(cut => cut.piece.index == index)
+
+  prove after.pieces().count(piece => piece.index == index)
+    == before.pieces().count(piece => piece.index == index)
+}
+
 // The waste that's reported is the waste that plans are judged by.
 pub proof fn usage_has_all_waste(subject: Board, shop: Shop) {
   claim subject.usage(shop).waste() == waste_on(subject, shop)

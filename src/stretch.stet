@@ -29,7 +29,7 @@ pub fn lay_out(extent: Extent, pieces: [Piece], blade: Blade) -> Stretch {
 
   // No piece hangs off an end, or loses any of its length to its neighbor's cut.
   claim if succeeds {
-    every cut in result.cuts { cut.is_within(extent) }
+    every cut in result.cuts { cut.is_within(extent) and cut.kerf <= blade }
   }
 
   claim if succeeds and result.cuts.first() is some(first) { first.start == extent.start }
@@ -62,8 +62,31 @@ pub fn lay_out(extent: Extent, pieces: [Piece], blade: Blade) -> Stretch {
 
 // Lays the same pieces out again, so that the short ones come off while there's most wood to hold.
 pub fn Stretch.shortest_first(self, blade: Blade) -> Stretch {
+  proved require @is_cut_with(blade)
+  claim never panics
+  claim result.is_cut_with(blade) and result.is_reordering_of(self)
+  claim if cut_order.follow_on(@pieces()) { cut_order.follow_on(result.pieces()) }
+
   pieces = cut_order.shortest_first(@cuts.map(cut => cut.piece))
-  lay_out(@extent, pieces, blade) catch _ { panic("pieces that fit do so in any order") }
+  proof @ends_by_total(blade)
+  prove pieces.sum(piece => piece.length + blade) == @pieces().sum(piece => piece.length + blade)
+  reordered = lay_out(@extent, pieces, blade) catch _ {
+    panic("pieces that fit do so in any order")
+  }
+
+  prove reordered.pieces() == pieces
+  prove pieces.sum(piece => piece.length) == @pieces().sum(piece => piece.length)
+  reordered
+}
+
+pub spec fn Stretch.pieces(self) -> [Piece] { @cuts.map(cut => cut.piece) }
+
+// The same wood gives the same pieces, as much sawdust and the same offcut.
+pub spec fn Stretch.is_reordering_of(self, other: Stretch) -> Bool {
+  @extent == other.extent
+    and is_permutation(@pieces(), other.pieces())
+    and @cuts.sum(cut => cut.kerf) == other.cuts.sum(cut => cut.kerf)
+    and @offcut == other.offcut
 }
 
 // What `lay_out` promises of the saw cuts.
@@ -71,7 +94,7 @@ pub spec fn Stretch.is_cut_with(self, blade: Int) -> Bool {
   are_one_blade_apart(@cuts, blade)
     and (@cuts.is_empty() or @cuts[0].start == @extent.start)
     and every cut in @cuts {
-      cut.is_within(@extent) and (@offcut == 0 or cut.kerf == blade)
+      cut.is_within(@extent) and cut.kerf <= blade and (@offcut == 0 or cut.kerf == blade)
     }
 }
 
@@ -89,4 +112,21 @@ spec fn are_one_blade_apart(cuts: [Cut], blade: Int) -> Bool {
 // Returns none if the offcut is scrap.
 pub fn Stretch.leftover(self, shop: Shop) -> Length? {
   if @offcut >= shop.keep { @offcut } else { none }
+}
+
+// Whether the pieces fit, and what they leave, goes by their total and not their order.
+proof fn Stretch.ends_by_total(self, blade: Blade) {
+  spec total = @pieces().sum(piece => piece.length + blade)
+
+  require @is_cut_with(blade)
+
+  claim total - blade <= @extent.length() and @offcut == max(@extent.length() - total, 0)
+
+  if @cuts.last() is some(last) {
+    others = @cuts[..@cuts.size - 1]
+    prove every cut in others { cut.kerf == blade }
+    prove others.sum(cut => cut.piece.length + blade)
+      == others.sum(cut => cut.piece.length) + others.sum(cut => cut.kerf)
+    prove total == others.sum(cut => cut.piece.length + blade) + last.piece.length + blade
+  }
 }
