@@ -55,7 +55,6 @@ fn split_into_runs(pieces: [Piece]) -> List<Run> {
   var runs = List<Run>(), first: Size = 0
   for end in 1..pieces.size + 1 {
     invariant runs.size <= first < end and runs.flat_map(run => run) == pieces[..first]
-    invariant end <= pieces.size or first == pieces.size
     invariant if follow_on(pieces) {
       (first == pieces.size or not pieces[first].continues_grain())
         and every run in runs { follow_on(run) }

@@ -69,7 +69,6 @@ pub fn Stretch.shortest_first(self, blade: Blade) -> Stretch {
 
   pieces = cut_order.shortest_first(@cuts.map(cut => cut.piece))
   proof @ends_by_total(blade)
-  prove pieces.sum(piece => piece.length + blade) == @pieces().sum(piece => piece.length + blade)
   reordered = lay_out(@extent, pieces, blade) catch _ {
     panic("pieces that fit do so in any order")
   }
@@ -125,8 +124,5 @@ proof fn Stretch.ends_by_total(self, blade: Blade) {
   if @cuts.last() is some(last) {
     others = @cuts[..@cuts.size - 1]
     prove every cut in others { cut.kerf == blade }
-    prove others.sum(cut => cut.piece.length + blade)
-      == others.sum(cut => cut.piece.length) + others.sum(cut => cut.kerf)
-    prove total == others.sum(cut => cut.piece.length + blade) + last.piece.length + blade
   }
 }

@@ -17,8 +17,5 @@ proof fn joining_keeps_order(runs: [Run]) {
     joined.size == runs.size and every at, run in runs { joined[at] == run[0] }
   }
 
-  if runs.size > 0 {
-    joining_keeps_order(runs[..runs.size - 1])
-    prove joined == runs[..runs.size - 1].flat_map(run => run) + runs[runs.size - 1]
-  }
+  if runs.size > 0 { joining_keeps_order(runs[..runs.size - 1]) }
 }

@@ -173,7 +173,4 @@ proof fn stays_in_order(listed: [Piece], after: Stretch, before: Stretch) {
     cut_order.follow_on(after.pieces())
   require every cut in before.cuts { listed.get(cut.piece.index) == cut.piece }
   claim are_in_order(listed, after.pieces())
-
-  prove every piece in before.pieces() { listed.get(piece.index) == piece }
-  prove every piece in after.pieces() { listed.get(piece.index) == piece }
 }
