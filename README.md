@@ -110,6 +110,25 @@ A board that gets any piece has all its flaws cut out, and what's left of each s
 or scrap. A board that gets none stays on the rack with its flaws. Waste is saw cuts, scrap and end
 trim, but not flaws. Lengths, positions and percentages go by the whole, untrimmed board.
 
+## Short pieces first
+
+With `--shortest-first`, each clear stretch's pieces run from the shortest on the left to the
+longest on the right, and those of the same length stay in their order. The diagram, positions,
+marks and labels follow that order. Nothing else changes, so a seed remakes the same boards with or
+without it.
+
+A grain group is the exception, since its pieces always stay side by side and in your order. It
+moves whole, and goes by the length of its last piece:
+
+      1.1  140 mm      0 to 140  Divider
+      1.2  450 mm    143 to 593  Left (grain: Drawers #1)
+      1.3  600 mm   596 to 1196  Middle (grain: Drawers #2)
+      1.4  450 mm  1199 to 1649  Right (grain: Drawers #3)
+      1.5  500 mm  1652 to 2152  Rail
+
+So the last cut can still be from a stub, if a stretch has only short pieces, or groups that end in
+one.
+
 ## How it works
 
 A grain group is packed as one long piece, and each clear stretch as a board (src/problem.stet).
@@ -131,9 +150,10 @@ the limits can take minutes. End trim or many flaws add about a fifth, as tries 
 ## What's proved, checked and tested
 
 The proofs run from the job and the rack as they were read, to the plan that's about to be printed.
-The main claims are on `make` and `WoodPlan` in src/plan.stet, in terms from src/rules.stet. Their
-lemmas are in src/proofs/, and `stet doc FILE --code` shows a file without its proofs. The claims
-about saving are in src/main.stet, and the rule for labels is the type `Label` in src/job.stet.
+The main claims are on `make`, `put_shortest_first` and `WoodPlan` in src/plan.stet, in terms from
+src/rules.stet. Their lemmas are in src/proofs/, and `stet doc FILE --code` shows a file without its
+proofs. The claims about saving are in src/main.stet, and the rule for labels is the type `Label` in
+src/job.stet.
 
 **Proved,** for every job, rack, seed and number of tries:
 - Every piece is cut exactly once, at its length and from its wood.
@@ -150,6 +170,11 @@ about saving are in src/main.stet, and the rule for labels is the type `Label` i
   tie goes to the plan that buys less, and then to the lower seed. The winner may not have the least
   waste that's possible, or buy the least wood.
 - The plain packer makes the same plan for each wood from its winning seed.
+- Putting the shortest first keeps all of the above, and changes only the order of the cuts. Each
+  stretch of each board has the same pieces, sawdust and offcut, and the seeds and the updated rack
+  are the same.
+- The sort that it uses (src/cut_order.stet) goes from short to long if there's no grain group, and
+  even with one, never ends in a shorter piece than it was given last.
 - Planning always ends, and never panics.
 - A job gets a plan if each piece and grain group fits some stock length once that's trimmed. A job
   that needs the rack is only refused if every try fails for one of its woods, but that can happen
@@ -176,6 +201,9 @@ time, and only the scripts in slow/ try an optimized build.
 - Printing the plan, and saving the rack with its flaws. src/report.tests audits the printed text of
   generated jobs, test/audit.sh and test/audit_flaws.sh that of large ones, and slow/largest.sh does
   so at the limits.
+- That `--shortest-first` sorts every stretch, and that none is sorted without it. So are the order
+  of ties, and just where a grain group goes. test/shortest_first.sh compares large jobs' reports
+  with and without it.
 - The order of the rack, and that reordering its file changes no plan.
 - That a name that's taken is refused before the planning, and which woods are reported as having no
   leftovers.
