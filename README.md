@@ -157,33 +157,33 @@ src/job.stet.
 
 **Proved,** for every job, rack, seed and number of tries:
 - Every piece is cut exactly once, at its length and from its wood.
-- No piece and no offcut has any end trim or flaw in it. A board's clear stretches are all of its
-  wood that's neither trim nor a widened flaw.
+- No piece and no offcut has any end trim or flaw in it. Nothing more is cut away as trim or flaw
+  than was listed, except that a narrow flaw is widened to the blade.
 - Each board's pieces, saw cuts, end trim, flaws, scrap and leftovers add up to its full length. In
   each stretch, the pieces start at the left, are exactly one blade apart, and none is past the end.
 - Grain-matched pieces are in one stretch, side by side and in order.
-- Every board gets a piece. It's a stock length of its wood, with that wood's trim, or one of its
-  leftovers, untrimmed. No leftover is used twice.
+- Every board in the plan gets a piece. A new board is a stock length of its wood, and has that
+  wood's trim. Any other is one of that wood's leftovers, untrimmed. No leftover is used twice.
 - The updated rack has just the leftovers that weren't used, of every wood and with their flaws, and
   the offcuts that are at least the keep length.
 - No seed that was tried gives a wood a plan with less waste, even a try that was given up early. A
   tie goes to the plan that buys less, and then to the lower seed. The winner may not have the least
   waste that's possible, or buy the least wood.
-- The plain packer makes the same plan for each wood from its winning seed.
+- With the same job and rack, the winning seed remakes the plan, by the plain packer.
 - Putting the shortest first keeps all of the above, and changes only the order of the cuts. Each
   stretch of each board has the same pieces, sawdust and offcut, and the seeds and the updated rack
   are the same.
-- The sort that it uses (src/cut_order.stet) goes from short to long if there's no grain group, and
-  even with one, never ends in a shorter piece than it was given last.
+- The sort for `--shortest-first` puts a stretch's pieces from short to long, unless it has a grain
+  group. Either way, the last piece is no shorter than before. Only tests show that the sort is used.
 - Planning always ends, and never panics.
 - A job gets a plan if each piece and grain group fits some stock length once that's trimmed. A job
-  that needs the rack is only refused if every try fails for one of its woods, but that can happen
-  though a way exists.
-- No piece has a label that's recognized as the rest of a size. That this means just the ways listed
-  above is only tested.
-- Without `--replace`, the program only writes by a save that fails if the name is taken. With it, a
-  file is only replaced after it was found to be neither the job nor the rack that's read. That's
-  looked at before the planning, so it misses a link to them that's made during it.
+  that needs the rack is only refused if every try fails for one of its woods. That doesn't mean that
+  it can't be cut: a few jobs that fit the rack, even of six pieces, fail at any number of tries.
+- Every piece's label has passed the check for the rest of a size, such as `cm`. That the check
+  refuses just the labels listed above is only tested.
+- Without `--replace`, saving changes no file that's already there. With it, a file is only replaced
+  if it was neither the job nor the rack that's read when the planning began. So a link to them
+  that's made during the planning is missed.
 
 The proofs assume that memory doesn't run out, and that Stet's libraries keep their claims. They're
 about the source, and say nothing of speed. On a few disks, such as some shared folders, a save can
@@ -198,12 +198,12 @@ time, and only the scripts in slow/ try an optimized build.
   are in which grain group, and which names are the same wood. It's proved only that what's read is
   within the limits, numbered in order and has no wood twice, and that a board's flaws are on it and
   in order.
-- Printing the plan, and saving the rack with its flaws. src/report.tests audits the printed text of
-  generated jobs, test/audit.sh and test/audit_flaws.sh that of large ones, and slow/largest.sh does
-  so at the limits.
-- That `--shortest-first` sorts every stretch, and that none is sorted without it. So are the order
-  of ties, and just where a grain group goes. test/shortest_first.sh compares large jobs' reports
-  with and without it.
+- Printing the plan, including its labels, totals and boards to buy, and saving the rack with its
+  flaws. src/report.tests audits the printed text of generated jobs, test/audit.sh and
+  test/audit_flaws.sh that of large ones, and slow/largest.sh does so at the limits.
+- That `--shortest-first` sorts every stretch, that none is sorted without it, that pieces of the
+  same length keep their order, and where a grain group goes. test/shortest_first.sh compares large
+  jobs' reports with and without it.
 - The order of the rack, and that reordering its file changes no plan.
 - That a name that's taken is refused before the planning, and which woods are reported as having no
   leftovers.
