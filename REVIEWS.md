@@ -44,3 +44,45 @@ README.md or NOTES.md already allows each of these. The worst is first.
    its last piece cut from 137 mm of wood, with no warning. See the open question in NOTES.md.
 6. **A job at the limits takes about two minutes** on four cores, even `30000 x 2100` from stock of
    2440 and 3050, where each board holds one piece. 5,000 pieces take under 2 s.
+
+## 2027-01-08, second review, at b15648c
+
+**No bug found.** The six gaps above still stand, since no code has changed. There are four more below.
+
+### What I tried
+- **Whether the optimized search really picks the best seed.** I wrote a packer of my own in C, which
+  follows every seed to its end. On 6,885 random jobs, with up to 150,000 tries, 70 stock lengths,
+  trim and flaws, it agreed with the program on the winning seed, the waste, the length bought and
+  which jobs are refused. About 2,000 of them ran on one core, and 323 under valgrind, which has no
+  AVX-512.
+- **A rack that's handed from job to job:** 20 chains of 100 jobs, with changing blades, keep lengths
+  and spellings, and new flawed boards. No leftover was lost, made up or used twice.
+- **A failing disk:** errors in reading, writing, syncing and renaming, and a kill or an interrupt in
+  the middle of a save. The saved rack was always wholly old or wholly new, and the exit code never 0.
+- Other ways to name the rack for `--replace`, such as `no/../rack`, `rack/`, a linked folder and
+  `/dev/fd/5`. None changed it. Also pipes as inputs, and names that are very long or aren't UTF-8.
+- UTF-16 and Windows-1252 files, joined racks that each have a byte-order mark, invisible characters
+  in sizes, wood names that nearly match, and odd forms of `--seed` and `--tries`.
+- Lopsided jobs, such as 300 pieces from 30,000 leftovers, 3,000 tiny pieces and a rack of 100,000
+  woods. None took over 3 s.
+
+### For the owner to decide
+README.md, NOTES.md or one of your tickets allows each of these. The worst is first.
+
+7. **A seed that's given with another rack makes another plan, with no warning.** Plan README.md's
+   kitchen, move the saved rack over the old one as it says, and later reprint the labels with
+   `--seed 5001-5272-279`. The exit code is 0 and the same seed is printed, but it's a plan for 72 new
+   boards in place of 68, and 132 of its 296 labels differ from the first plan's. README.md does say "the
+   same job and rack", but by then that rack is gone. Should a seed be refused if they've changed?
+8. **Listing a longer stock length can make you buy half as much wood again.** With `blade 3`,
+   `10 x 2300` and `stock 2440`, it buys 24.4 m. With `stock 2440 3660` it buys ten of 3660, or 36.6 m:
+   12.2 m more, to avoid 1.37 m of scrap. The rest goes on the rack. You settled that the least waste
+   wins, but there's no limit on what that costs, and the summary doesn't show the cheaper plan.
+9. **`--replace` brings back both losses from your ticket about the lost rack,** with exit 0.
+   `cutlist job --save-rack rack.txt --replace`, with `--rack` forgotten, drops every leftover that
+   was in rack.txt. `cutlist job --save-rack out --replace > out` leaves just the rack in `out`, and
+   the printed plan is lost. You asked for `--replace` to save as it did before.
+10. **An invisible character gets a size past the check on labels.** With a zero-width space (U+200B)
+    just before or after `cm`, `1 x 72 cm Stile` is a piece of 72 mm, with exit 0. With one before
+    `200`, `1 x 1 200 Rail` is 1 mm. Both look just like lines that are refused. It would take pasted
+    text. Wood names already ignore such characters.
