@@ -34,9 +34,9 @@ fn refusal(exit_code: u8, message: Str) -> CommandResult {
 test "the printed seed remakes the whole report" with scenarios {
   with_tool(() => {
     searched = run_command("job --rack rack --tries 100")
-    (_, some(seed)) = searched.stdout.cut_text("Seed: ") else panic("no seed was printed")
-    expect searched.exit_code == 0 and seed != "0-0\n"
-    expect run_command("job --rack rack --seed {seed.trim()}") == searched
+    seed = printed_seed(searched)
+    expect searched.exit_code == 0 and not seed.starts_with("0-0")
+    expect run_command("job --rack rack --seed {seed}") == searched
   })
 }
 
@@ -956,4 +956,60 @@ test "--shortest-first keeps a grain group side by side and in order" with scena
     write_file("job", job_text)
     expect run_command("job --shortest-first --tries 1").stdout.contains(cuts)
   })
+}
+
+fn printed_seed(outcome: CommandResult) -> Text {
+  (_, some(seed)) = outcome.stdout.cut_text("Seed: ") else panic("no seed was printed")
+  seed.trim()
+}
+
+test "a seed is refused once its own woods' leftovers have changed" with scenarios {
+  stdout = """
+    CUTTING DIAGRAMS
+    === piece   ~~~ grain-matched   | saw cut   ... leftover   xxx scrap   ### end trim or flaw
+
+    Board 1: Oak, 2000 mm, from the rack, flaws 1353-1450
+    [============== 900 ==============|===== 450 ======|###|....... 550 ........]
+      1.1  900 mm     0 to 900  Stile
+      1.2  450 mm  903 to 1353  Rail
+      pieces 1350 + saw cuts 3 + flaws 97 + leftover 550 = 2000 mm
+
+    LABELS
+    1.1  900 mm  Oak  Stile
+    1.2  450 mm  Oak  Rail
+
+    UPDATED RACK
+    wood Oak
+    1 x 550
+    2 x 350
+
+    wood Cherry
+    1 x 1800
+
+    SUMMARY
+    Wood  Pieces  Waste        To rack  New boards
+    Oak        2   3 mm  0.1%   550 mm  none
+
+    Waste is the cuts of a 3 mm blade, and offcuts under 300 mm.
+    Seed: 0/2700
+
+    """
+  oak = "wood Oak\n1 x 2000 flaws 1353-1450\n2 x 350\n"
+  with_tool(() => {
+    write_file("job", "blade 3\nkeep 300\nwood Oak\nstock 2440\n1 x 900 Stile\n1 x 450 Rail\n")
+    write_file("rack", "{oak}\nwood Cherry\n1 x 1800\n")
+    planned = run_command("job --rack rack --save-rack next")
+    expect read_file("next") == "wood Oak\n1 x 550\n2 x 350\n\nwood Cherry\n1 x 1800\n"
+    expect run_command("job --rack next --seed {printed_seed(planned)}") == another_rack(2700, 1250)
+    expect planned == CommandResult { exit_code: 0, stdout }
+
+    write_file("rack", "{oak}\nwood Cherry\n1 x 640\n")
+    expect run_command("job --rack rack --seed 0/2700")
+      == CommandResult { exit_code: 0, stdout: stdout.replace("1 x 1800", "1 x 640") }
+  })
+}
+
+fn another_rack(seed_total: Int, rack_total: Int) -> CommandResult {
+  totals = "it had {seed_total} mm of this job's woods, and there's now {rack_total} mm"
+  refusal(2, "that seed was made with another rack: {totals}")
 }
