@@ -1013,3 +1013,52 @@ fn another_rack(seed_total: Int, rack_total: Int) -> CommandResult {
   totals = "it had {seed_total} mm of this job's woods, and there's now {rack_total} mm"
   refusal(2, "that seed was made with another rack: {totals}")
 }
+
+// There are few lengths, so that different racks often have the same total.
+data Shelving { species: Species, hundreds: Int where 4 <= it <= 6, is_flawed: Bool }
+
+// Writes a rack, if there is one, and returns the option that reads it.
+fn rack_option(shelved: List<Shelving>?) -> Text {
+  boards = shelved else return ""
+  lines = boards.map(each => {
+    flaws = if each.is_flawed { " flaws 0-50" } else { "" }
+    "wood {each.species.on_rack}\n1 x {100 * each.hundreds}{flaws}\n"
+  })
+
+  write_file("rack", lines.join(""))
+  " --rack rack"
+}
+
+test "a printed seed remakes its plan, and never plans from a rack with another total" (
+  before: List<Shelving>,
+  after: List<Shelving>?,
+) with scenarios {
+  // Maple is named, but has no pieces.
+  job_text = """
+    blade 3
+    wood {Species.oak.in_job}
+    stock 2440
+    3 x 420
+    wood {Species.maple.in_job}
+    wood {Species.pine.in_job}
+    stock 2440
+    2 x 380
+    """
+  totals = [before, after else []].map(
+    shelved => shelved.filter(each => each.species is :oak | :pine).sum(each => 100 * each.hundreds)
+  )
+
+  with_tool(() => {
+    write_file("job", job_text)
+    planned = run_command("job --tries 8{rack_option(before)}")
+    seed = printed_seed(planned)
+    expect run_command("job --seed {seed} --rack rack") == planned
+
+    (numbers, total) = seed.cut('/')
+    unchecked = run_command("job --seed {numbers}{rack_option(after)}")
+    expect run_command("job --seed {seed}{rack_option(after)}")
+      == if totals[0] == totals[1] { unchecked } else { another_rack(totals[0], totals[1]) }
+    expect total == "{totals[0]}"
+    expect printed_seed(unchecked) == if after is none { numbers } else { "{numbers}/{totals[1]}" }
+  })
+}
