@@ -16,6 +16,7 @@
 10. No piece includes any flaw or end trim, and no flaw goes back on the rack as clear wood.
 11. With `--shortest-first`, I get the same pieces from the same boards, with the same waste and the same leftovers, as without it.
 12. A job that's run without `--shortest-first` prints the same, and as fast, as if there were no such option.
+13. A printed seed remakes its plan from the same job and rack. One with a total never plans from a rack with another.
 
 ## Other rules
 - Waste is saw cuts, scrap and end trim, but not flaws. The least of it wins even where another plan buys less. If two plans tie, the one that buys less length wins, counting whole boards, and then the lower seed.
@@ -29,6 +30,7 @@
 - A piece or a grain group that no stretch can hold is exit 1. The message ends "once end trim and flaws are cut off" if any whole board is long enough, even one that they leave nothing of.
 - There's no limit on how many boards of a stock length can be bought. A new one is only taken while the clear stretches in hand are too short in total, or when none has room for the next piece. A board that gets no piece isn't bought.
 - Each wood is searched by itself, over the seeds from 0 up, so the same input always gives the same plan. The printed seed has a number for each wood that has pieces, in the job's order.
+- The printed seed has a total just if `--rack` is given, whether or not `--seed` had one.
 - A line of a job or a rack may end in LF, CR LF, CR or any other of Unicode's line breaks.
 - A length that looks split at its thousands, as in `1 x 1 200 Rail` or `stock 2 440`, is refused. So the label of a piece under 30 mm can't begin with a three-digit number.
 - A wood's name is matched without regard to case, spacing or invisible characters, and naming it again adds to it. Only a space between two digits counts, so `19 x 57` is `19x57`, but `1 1/2` isn't `11/2`.

@@ -24,7 +24,7 @@ Here is one of that plan's boards, and its summary:
     Walnut trim          22   63 mm  0.3%  2777 mm  6 x 3660
 
     Waste is the cuts of a 3 mm blade, and offcuts under 300 mm.
-    Seed: 5001-5272-279
+    Seed: 5001-5272-279/9705
 
 | Option | What it does |
 |-|-|
@@ -35,7 +35,12 @@ Here is one of that plan's boards, and its summary:
 | `--seed SEED` | Remakes a plan from the same job and rack, with the plain packer and no search. |
 | `--shortest-first` | Puts each board's pieces in order from the shortest, so that those come off while there's still a long board to hold. |
 
-    tmp/cutlist examples/kitchen.job --rack examples/rack.txt --seed 5001-5272-279
+    tmp/cutlist examples/kitchen.job --rack examples/rack.txt --seed 5001-5272-279/9705
+
+With `--rack`, the seed ends with the rack's total. That's the whole length, flaws included, of its
+leftovers of the woods that have pieces. A seed whose total isn't the rack's is refused, and no
+`--rack` counts as 0. So keep the old rack if you may want to reprint. A changed job isn't noticed,
+and nor is a changed rack with the same total. A seed without a total is taken unchecked.
 
 It exits with 1 if it finds no way to cut the job, 2 for bad input, and 3 if output was lost.
 

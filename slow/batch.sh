@@ -45,4 +45,4 @@ BEGIN {
 "$PROGRAM" job --rack rack --tries 500000 > report
 
 # These won when every lane scanned every board, and no try was given up.
-grep -qx 'Seed: 218376-3736-197907' report
+grep -qx 'Seed: 218376-3736-197907/283704' report

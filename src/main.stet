@@ -4,8 +4,8 @@ import cli
 import io
 import system
 import ./job_file
+import ./job_seed { JobSeed }
 import ./plan { Method, Plan, PlanError }
-import ./preferences { Seed }
 import ./rack { Rack }
 import ./report
 import ./search { Tries }
@@ -48,6 +48,13 @@ claim before io.save(target, _, _) {
   }
 }
 
+// A seed that has a total never plans from a rack with another.
+claim before plan.make(order, old_rack, _) {
+  every job_seed.parse(_) returned parsed {
+    if parsed?.rack_total is some(total) { total == old_rack.total_of(order.woods) }
+  }
+}
+
 fn main() -> u8 {
   options = cli.read<Options>("cutlist", reject_repeats: true) catch e { return cli.report(e) }
   run(options) catch failure {
@@ -58,8 +65,9 @@ fn main() -> u8 {
 }
 
 fn run(options: Options) {
-  method: Method = if options.seed is some(text) {
-    :replay(parse_seeds(text))
+  seed = options.seed.map(text => parse_seed(text))
+  method: Method = if seed is some(given) {
+    :replay(given.woods)
   } else {
     :search(options.tries else default_tries)
   }
@@ -72,13 +80,20 @@ fn run(options: Options) {
     leftovers = rack.parse(rack_text) catch mistake { fail mistake_in(file, mistake) }
   }
 
+  total = leftovers.total_of(order.woods)
+  if seed?.rack_total is some(expected) and expected != total {
+    totals = "it had {expected} mm of this job's woods, and there's now {total} mm"
+    fail bad_input("that seed was made with another rack: {totals}")
+  }
+
   if options.save_rack is some(file) and not options.replace { refuse_existing(file) }
 
   var planned = plan.make(order, leftovers, method) catch e { fail explain(e) }
   if options.shortest_first { planned.put_shortest_first() }
 
   // The plan is printed first, so that a rack is never saved for a plan that nobody got.
-  io.with_stdout(add => report.write(planned, text => add(text))) catch e {
+  printed_total = options.rack.map(_ => total)
+  io.with_stdout(add => report.write(planned, printed_total, text => add(text))) catch e {
     fail Failure { trouble: :lost_output, message: "the plan wasn't all printed: {e}" }
   }
 
@@ -115,12 +130,9 @@ fn save_rack(updated: Rack, path: Path, may_replace: Bool) {
   if may_replace { io.save(path, text) } else { io.save_new(path, text) }
 }
 
-// A job's seed has a number for each wood, as in "4102-77-915".
-fn parse_seeds(text: Str) -> List<Seed> {
-  text.split('-').map(digits => {
-    if digits.parse_digits(10) is some(number) and u32.of(number) is some(seed) { return seed }
-    fail bad_input("--seed expects the seed that was printed with a plan, such as 4102-77")
-  })
+fn parse_seed(text: Str) -> JobSeed {
+  job_seed.parse(text)
+    else fail bad_input("--seed expects the seed that was printed with a plan, such as 4102-77")
 }
 
 // Refuses an input that the output would replace. Nothing has been cut yet, so a second run would

@@ -95,12 +95,14 @@ test "--replace saves over a file, and the next job can use it" with scenarios {
     write_file("next", "wood Ash\n1 x 500\n")
     printed = run_command("job --rack rack").stdout
     expect printed.contains("UPDATED RACK\n{new_rack}\nSUMMARY")
+    expect printed.ends_with("Seed: 0/1500\n")
     expect run_command("job --rack rack --save-rack next --replace")
       == CommandResult { exit_code: 0, stdout: printed }
     expect read_file("next") == new_rack and read_file("rack") == old_rack
 
     write_file("job", "blade 3\nwood Oak\nstock 2440\n1 x 797 Rail\n")
-    expect run_command("job --rack next").stdout.contains("Oak, 797 mm, from the rack")
+    next = run_command("job --rack next").stdout
+    expect next.contains("Oak, 797 mm, from the rack") and next.ends_with("Seed: 0/797\n")
   })
 }
 
@@ -243,8 +245,8 @@ test "the search has 8,192 tries unless it's given another number" with scenario
     write_file("job", "blade 3\nwood Oak\n{samples.late_winners}")
     write_file("rack", "wood Oak\n1 x 940\n1 x 410")
     expect run_command("job --rack rack") == run_command("job --rack rack --seed 8112")
-    expect run_command("job --rack rack --tries 8113").stdout.ends_with("Seed: 8112\n")
-    expect not run_command("job --rack rack --tries 8112").stdout.ends_with("Seed: 8112\n")
+    expect run_command("job --rack rack --tries 8113").stdout.ends_with("Seed: 8112/1350\n")
+    expect not run_command("job --rack rack --tries 8112").stdout.ends_with("Seed: 8112/1350\n")
   })
 }
 
@@ -256,7 +258,7 @@ test "a mistyped wood is reported, and the plan stays the same" with scenarios {
     write_file("job", text)
     planned = plan.make(job_file.parse(text), rack.parse(sample_rack), :replay([0]))
     outcome = run_command("job --rack rack")
-    expect outcome.exit_code == 0 and outcome.stdout == full_text(planned)
+    expect outcome.exit_code == 0 and outcome.stdout == full_text(planned, 0)
     expect outcome.stderr == "cutlist: the rack has no leftovers of {wood}\n"
   })
 }
@@ -378,7 +380,7 @@ test "only a trimmed wood's new boards are trimmed" with scenarios {
     Maple       1   0 mm  0.0%     0 mm  1 x 2440
 
     Waste is the cuts of a 3 mm blade, end trim, and offcuts under 300 mm.
-    Seed: 0-0
+    Seed: 0-0/720
 
     """
   stderr = "cutlist: the rack has no leftovers of Maple\n"
@@ -480,7 +482,7 @@ test "flawed boards are cut or kept whole, and the next job can use the saved ra
     Oak        3  166 mm  5.4%  1049 mm  none
 
     Waste is the cuts of a 3 mm blade, and offcuts under 300 mm.
-    Seed: 0
+    Seed: 0/4650
 
     """
   second = """
@@ -510,7 +512,7 @@ test "flawed boards are cut or kept whole, and the next job can use the saved ra
     Maple       2   0 mm  0.0%     0 mm  none
 
     Waste is the cuts of a 3 mm blade, and offcuts under 300 mm.
-    Seed: 0
+    Seed: 0/1203
 
     """
   with_tool(() => {
@@ -548,7 +550,7 @@ test "a flaw isn't waste, so a flawed board can win" with scenarios {
     Oak        1  10 mm  1.0%     0 mm  none
 
     Waste is the cuts of a 3 mm blade, and offcuts under 300 mm.
-    Seed: 0
+    Seed: 0/1720
 
     """
   expect_outcome(
@@ -740,7 +742,7 @@ test "with --shortest-first, the longest piece may end flush" with scenarios {
     Maple       2   5 mm  0.6%     0 mm  none
 
     Waste is the cuts of a 3 mm blade, and offcuts under 300 mm.
-    Seed: 0-0
+    Seed: 0-0/1808
 
     """
   with_tool(() => {
@@ -789,7 +791,7 @@ test "--shortest-first orders each clear stretch by itself" with scenarios {
     Oak        4  30 mm  1.2%   450 mm  none
 
     Waste is the cuts of a 3 mm blade, and offcuts under 300 mm.
-    Seed: 8
+    Seed: 8/2720
 
     """
   with_tool(() => {

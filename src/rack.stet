@@ -1,7 +1,7 @@
 // The rack of leftover boards, and the file that lists them.
 must only panic explicitly
 
-import ./job { Count, Extent, Length, max_count, wood_key }
+import ./job { Count, Extent, Length, Wood, max_count, wood_key }
 import ./leftover { Leftover, counted, flaws_text }
 import ./syntax { Line }
 
@@ -112,6 +112,14 @@ pub fn Rack.leftovers(self, wood: Str) -> List<Leftover> {
 
   shelf = @shelves.get(wood_key(wood)) else return []
   shelf.leftovers
+}
+
+// The whole length of these woods' leftovers, flaws included.
+pub fn Rack.total_of(self, woods: [Wood]) -> Int {
+  claim result == woods.sum(wood => @under(wood_key(wood.name)).sum(each => each.length))
+
+  total = woods.sum(wood => i128(@leftovers(wood.name).sum(each => each.length)))
+  Int.of(total) else panic("a rack that's so long wouldn't fit in memory")
 }
 
 pub fn Rack.set_leftovers(edit self, wood: Str, leftovers: [Leftover]) {

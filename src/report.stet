@@ -5,14 +5,15 @@ import unicode
 import ./board { Board }
 import ./diagram
 import ./job { Length, Piece, Shop }
+import ./job_seed { JobSeed }
 import ./leftover { flaws_text }
 import ./plan { Plan, WoodPlan }
 
-// Passes the report to `add` a piece at a time.
-pub fn write<E>(planned: Plan, add: fn(Str) fails E) fails E {
+// Passes the report to `add` a piece at a time. `rack_total` is none if no rack was read.
+pub fn write<E>(planned: Plan, rack_total: Int?, add: fn(Str) fails E) fails E {
   write_diagrams(planned, add)
   write_labels(planned, add)
-  add("\n{updated_rack(planned)}\n{summary(planned)}")
+  add("\n{updated_rack(planned)}\n{summary(planned, rack_total)}")
 }
 
 fn write_diagrams<E>(planned: Plan, add: fn(Str) fails E) fails E {
@@ -91,7 +92,7 @@ fn updated_rack(planned: Plan) -> Text {
   if listing.is_empty() { "UPDATED RACK\nIt's empty.\n" } else { "UPDATED RACK\n{listing}" }
 }
 
-fn summary(planned: Plan) -> Text {
+fn summary(planned: Plan, rack_total: Int?) -> Text {
   var rows: List<List<Text>> = [["Wood", "Pieces", "Waste", "", "To rack", "New boards"]]
   for part in planned.woods {
     waste = part.boards.sum(each => each.usage(planned.shop).waste())
@@ -108,11 +109,12 @@ fn summary(planned: Plan) -> Text {
 
   (blade, keep) = (planned.shop.blade, planned.shop.keep)
   trim = if any_board(planned, each => each.trim > 0) { " end trim," } else { "" }
+  seed = JobSeed { woods: planned.woods.map(part => part.seed), rack_total }
   """
     SUMMARY
     {unicode.format_table(rows, [:left, :right, :right, :right, :right])}
     Waste is the cuts of a {blade} mm blade,{trim} and offcuts under {keep} mm.
-    Seed: {planned.woods.map(part => "{part.seed}").join("-")}
+    Seed: {seed.text()}
 
     """
 }

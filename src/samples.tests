@@ -163,8 +163,8 @@ pub fn new_wood(problem: Problem, packing: Packing) -> Int {
   total
 }
 
-pub fn full_text(planned: Plan) -> Text {
+pub fn full_text(planned: Plan, rack_total: Int? = none) -> Text {
   var text = ""
-  report.write(planned, piece => text.add(piece))
+  report.write(planned, rack_total, piece => text.add(piece))
   text
 }
