@@ -7,7 +7,6 @@ fn plan_of(lines: Str, rack_text: Str, method: Method = :search(32)) -> Plan {
   make(job_file.parse("blade 3\n{lines}"), rack.parse(rack_text), method)
 }
 
-// Follows the plan as a sawyer would, taking boards off the rack and putting offcuts back.
 test "any seed's plan can be cut, and leaves the rack that it says" (sample: Sample, seed: Seed) {
   shop = sample.shop()
   wood = sample.wood()
@@ -19,7 +18,14 @@ test "any seed's plan can be cut, and leaves the rack that it says" (sample: Sam
     return
   }
 
-  var on_rack = sample.leftovers(), labels = List<Text>()
+  expect planned.shop == shop and planned.woods[0].wood == wood
+  expect_sawn(planned, sample.leftovers())
+}
+
+// Follows one wood's plan as a sawyer would, taking boards off the rack and putting offcuts back.
+fn expect_sawn(planned: Plan, leftovers: [Leftover]) {
+  (shop, wood) = (planned.shop, planned.woods[0].wood)
+  var on_rack = copy leftovers, indexes = List<Int>()
   for each in planned.woods[0].boards {
     extents = match each.source {
       :rack => {
@@ -35,25 +41,23 @@ test "any seed's plan can be cut, and leaves the rack that it says" (sample: Sam
 
     expect each.stretches.map(part => part.extent) == extents and not each.cuts().is_empty()
     for part in each.stretches {
-      var left: Int = part.extent.length(), previous = ""
+      var left: Int = part.extent.length(), previous = -1
       for cut in part.cuts {
         expect cut.start == part.extent.end - left and cut.piece.length <= left
         index = cut.piece.index
         expect cut.piece == wood.pieces[index]
-        if index > 0 and sample.parts[index].is_matched and sample.parts[index - 1].is_matched {
-          expect previous == "p{index - 1}"
-        }
+        if cut.piece.grain is some(grain) and grain.position > 1 { expect previous == index - 1 }
 
         left -= cut.piece.length + shop.blade
-        previous = cut.piece.label
-        labels.push(cut.piece.label)
+        previous = index
+        indexes.push(index)
       }
 
       if left >= shop.keep { on_rack.push(Leftover { length: left }) }
     }
   }
 
-  expect labels.sorted() == wood.pieces.map(piece => piece.label).sorted()
+  expect indexes.sorted() == List.filled_by(wood.pieces.size, index => index)
   expect planned.rack.leftovers(wood.name)
     == on_rack.sorted_by(each => (-each.length, each.flaws[..]))
 }
@@ -155,4 +159,67 @@ test "two names are one wood just if they differ only in case and spacing" (
 
   planned = plan_of("wood {first}\nstock 2440\n1 x 700", "wood {second}\n1 x 700", :replay([0]))
   expect (planned.woods[0].boards[0].source is :rack) == is_same
+}
+
+// Tries each length in each stretch. A last piece needs no cut, so it may leave less than nothing.
+fn can_cut_by_hand(lengths: [Int], stretches: [Int], blade: Int) -> Bool {
+  length = lengths.first() else return true
+  for at, left in stretches {
+    if left < length { continue }
+    var after = copy stretches
+    after[at] -= length + blade
+    if can_cut_by_hand(lengths[1..], after, blade) { return true }
+  }
+
+  false
+}
+
+// A piece, or a grain group of two.
+data Item { units: samples.Units, is_group: Bool }
+
+// A stretch that's just long enough for its items, give or take `spare`. If it `follows_flaw`, it's
+// on the same board as the one before.
+data Share {
+  items: List<Item> where 1 <= it.size <= 3,
+  spare: Int where -1 <= it <= 4,
+  follows_flaw: Bool,
+}
+
+// This makes at most 12 items.
+type FewShares = List<Share> where 1 <= it.size <= 4
+
+test "a small wood is refused just if there's no way to cut it" (shares: FewShares) {
+  blade = each(0, 3)
+  var text = "blade {blade}\nwood Oak\n", lengths = List<Int>(), leftovers = List<Leftover>()
+  for share in shares {
+    var needed = share.spare - blade
+    for item in share.items {
+      length = 10 * item.units
+      text.add(if item.is_group { "grain G\n2 x {length}\nend\n" } else { "1 x {length}\n" })
+      whole = if item.is_group { 2 * length + blade } else { length }
+      lengths.push(whole)
+      needed += whole + blade
+    }
+
+    if share.follows_flaw and leftovers.pop() is some(last) {
+      flaw = Extent { start: last.length, end: last.length + 20 }
+      leftovers.push(Leftover { length: flaw.end + needed, flaws: last.flaws + [flaw] })
+    } else {
+      leftovers.push(Leftover { length: needed })
+    }
+  }
+
+  var before = Rack.new()
+  before.set_leftovers("Oak", leftovers)
+  stretches = leftovers.flat_map(each => clear_by_hand(each, blade)).map(part => Int(part.length()))
+  has_a_way = can_cut_by_hand(lengths.sorted().reversed(), stretches, blade)
+  order = job_file.parse(text)
+  planned = make(order, before, :search(2)) catch _ {
+    expect not has_a_way
+    return
+  }
+
+  expect has_a_way
+  expect_sawn(planned, leftovers)
+  expect make(order, before, :replay([planned.woods[0].seed])).woods == planned.woods
 }
