@@ -9,6 +9,9 @@ pub const max_count = 30_000
 
 pub const max_trim = 1000
 
+// The most pieces that a small wood can have, counting a grain group as one.
+pub const max_small_runs = 12
+
 pub type Length = Int where 1 <= it <= max_length
 pub type Blade = Int where 0 <= it <= max_blade
 pub type Trim = Int where 0 <= it <= max_trim

@@ -78,6 +78,15 @@ pub fn pack(problem: Problem, seed: Seed) -> Packing? {
   Packing { waste: waste(problem, boards, rooms) + scrap, boards, homes }
 }
 
+// The packing that has each run at a given place on the rack, and buys nothing.
+pub fn on_rack(problem: Problem, take homes: List<u16>) -> Packing {
+  var rooms = problem.rack.map(span => Int(span))
+  for step, home in homes { rooms[home] -= problem.runs[step].size }
+
+  scrap = stranded_scrap(problem, rooms, proof_only(homes))
+  Packing { waste: waste(problem, problem.rack, rooms) + scrap, boards: problem.rack, homes }
+}
+
 spec fn try_of(boards: [Span], rooms: [Int], homes: [u16]) -> Try { Try { boards, rooms, homes } }
 
 // The first board wins a tie.

@@ -1,0 +1,69 @@
+// Fits a few runs on the rack if there's any way to, without regard to waste.
+//
+// Any packing can be made by going along the rack, and never going back to a board. So of all the
+// ways to place a set of runs, it's enough to keep the one that reaches least far. That comes from
+// the best way to place all but one of them, which makes 12 steps for each of 4,096 sets at most.
+import ./job { max_small_runs }
+import ./plain
+import ./problem { Packing, Problem, Span }
+
+// A run's number in the problem.
+type Step = Int where 0 <= it < max_small_runs
+
+// A set has a bit for each run.
+type RunSet = Int where 0 <= it < 1 << max_small_runs
+
+// The last board that's been reached, and how much of it is taken.
+data Reach { place: Size, used: u16 }
+
+Reach is Ordered
+
+// A way to place some of the runs. The home of each of the others is `nowhere`.
+data Way { reach: Reach, homes: List<u16> }
+
+const nowhere: u16 = 0xffff
+
+// Returns none if the runs don't fit. A change here changes the plan that the seed `fit` makes.
+pub fn pack(problem: Problem) -> Packing? {
+  proved require problem.runs.size <= max_small_runs
+
+  start = Way { reach: Reach { place: 0, used: 0 }, homes: problem.runs.map(_ => nowhere) }
+  var ways: List<Way?> = [start]
+  for set in 1..1 << problem.runs.size { ways.push(best_way(problem, ways, set)) }
+
+  whole = try ways[ways.size - 1]
+  plain.on_rack(problem, whole.homes)
+}
+
+// `ways` has the best way for each lower set.
+fn best_way(problem: Problem, ways: [Way?], set: RunSet) -> Way? {
+  var best: Way? = none
+  for step, run in problem.runs {
+    if not has(set, step) { continue }
+    others = ways[without(set, step)] else continue
+    reach = others.reach.after(run.size, problem.rack) else continue
+    if best is some(way) and way.reach <= reach { continue }
+    var homes = others.homes
+    homes[step] = u16(reach.place)
+    best = Way { reach, homes }
+  }
+
+  best
+}
+
+// A run goes on the board that's been reached, or else on the next one that can hold it.
+fn Reach.after(self, size: Span, rack: [Span]) -> Reach? {
+  if rack.get(@place) is some(span) and @used <= Int(span) - size {
+    return Reach { place: @place, used: @used + size }
+  }
+
+  for place in @place + 1..rack.size {
+    if size <= rack[place] { return Reach { place, used: size } }
+  }
+
+  none
+}
+
+fn has(set: RunSet, step: Step) -> Bool { (set >> step) & 1 == 1 }
+
+fn without(set: RunSet, step: Step) -> RunSet { set & ~(1 << step) }
