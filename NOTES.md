@@ -17,6 +17,7 @@
 11. With `--shortest-first`, I get the same pieces from the same boards, with the same waste and the same leftovers, as without it.
 12. A job that's run without `--shortest-first` prints the same, and as fast, as if there were no such option.
 13. A printed seed remakes its plan from the same job and rack. One with a total never plans from a rack with another.
+14. A small wood is only refused by the search if there's no way to cut it, and its plan keeps every rule that other plans do.
 
 ## Other rules
 - Waste is saw cuts, scrap and end trim, but not flaws. The least of it wins even where another plan buys less. If two plans tie, the one that buys less length wins, counting whole boards, and then the lower seed.
@@ -29,7 +30,7 @@
 - The rack is listed longest first. Within a length, clear boards come first, and flawed ones are compared a number at a time, from the left. Only boards with the same flaws as listed share a line.
 - A piece or a grain group that no stretch can hold is exit 1. The message ends "once end trim and flaws are cut off" if any whole board is long enough, even one that they leave nothing of.
 - There's no limit on how many boards of a stock length can be bought. A new one is only taken while the clear stretches in hand are too short in total, or when none has room for the next piece. A board that gets no piece isn't bought.
-- Each wood is searched by itself, over the seeds from 0 up, so the same input always gives the same plan. The printed seed has a number for each wood that has pieces, in the job's order.
+- Each wood is searched by itself, over the seeds from 0 up, so the same input always gives the same plan. The printed seed has a number, or `fit`, for each wood that has pieces, in the job's order.
 - The printed seed has a total just if `--rack` is given, whether or not `--seed` had one.
 - A line of a job or a rack may end in LF, CR LF, CR or any other of Unicode's line breaks.
 - A length that looks split at its thousands, as in `1 x 1 200 Rail` or `stock 2 440`, is refused. So the label of a piece under 30 mm can't begin with a three-digit number.
@@ -37,7 +38,9 @@
 - A leftover that isn't touched stays on the rack with its flaws as listed, even if it's shorter than `keep`, has no clear wood or its wood isn't in the job. A saved rack has no comments.
 - A saved rack may have over 30,000 leftovers of a wood. It's then refused as input, even by a job that doesn't use that wood.
 - Two grain groups with one name are separate, and may go on different boards. Their marks tell them apart.
-- If any piece can't be placed, the whole job is refused. A job that depends on a nearly full rack can be refused though a way exists. It gets no more tries than were asked for, though more may find it.
+- If any piece can't be placed, the whole job is refused. A wood that isn't small, and depends on a nearly full rack, can be refused though a way exists. It gets no more tries than were asked for, though more may find it.
+- A wood with a `stock` line isn't small, even if that stock is too short to use.
+- `--seed` takes `fit` for any small wood, even one that a try could cut. A number that runs out of boards is refused with the advice to list stock or raise `--tries`, even for a small wood.
 - An option that takes a value can only be given once. To use two racks, put them in one file.
 - The rack is saved after the plan is printed, and isn't saved if printing fails.
 - Without `--replace`, anything that has the `--save-rack` name is refused before planning, with exit 2: even an empty file, a folder, a device or a broken link. If the name is taken during the planning, the plan is printed, that file is left alone, and the exit code is 3.

@@ -32,7 +32,7 @@ Here is one of that plan's boards, and its summary:
 | `--save-rack FILE` | Writes the updated rack to FILE, which mustn't be there yet. Move it over the old rack once the boards are cut. |
 | `--replace` | Lets `--save-rack` replace a file that's already there, but never the job or the rack that's read. |
 | `--tries N` | Tries N plans for each wood, in place of 8192. `--tries 1` gives textbook best fit, which wastes 5827 mm on this kitchen against 1687 mm. |
-| `--seed SEED` | Remakes a plan from the same job and rack, with the plain packer and no search. |
+| `--seed SEED` | Remakes a plan from the same job and rack, with no search. |
 | `--shortest-first` | Puts each board's pieces in order from the shortest, so that those come off while there's still a long board to hold. |
 
     tmp/cutlist examples/kitchen.job --rack examples/rack.txt --seed 5001-5272-279/9705
@@ -115,6 +115,17 @@ A board that gets any piece has all its flaws cut out, and what's left of each s
 or scrap. A board that gets none stays on the rack with its flaws. Waste is saw cuts, scrap and end
 trim, but not flaws. Lengths, positions and percentages go by the whole, untrimmed board.
 
+## Small woods
+
+A wood is *small* if it has no stock and at most 12 pieces, counting a grain group as one. If every
+try fails for a small wood, it still gets a plan if there's any way to cut it from the rack. That
+may not be the way with the least waste. Its part of the seed is then the word `fit`, as in
+`0-fit/4440`, which `--seed` only takes for a small wood. If there's no way, more tries can't help:
+
+    cutlist: Oak doesn't fit the rack
+
+Any other wood that needs the rack can be refused though it fits, at any number of tries.
+
 ## Short pieces first
 
 With `--shortest-first`, each clear stretch's pieces run from the shortest on the left to the
@@ -146,6 +157,8 @@ batches over the cores. These save work, and none of them changes which plan win
 - Only the boards that some lane could use for the next few runs are scanned
   (src/boards_in_hand.stet), eight at a time (src/open_boards.stet).
 - A try is given up once it's sure to waste more than the best plan so far (src/outlook.stet).
+
+When every try fails for a small wood, src/fit.stet works through the subsets of its pieces.
 
 On four cores of a shared Intel Xeon with AVX-512, the kitchen's 296 pieces take about 6 ms. Eight
 kitchens, with 2,000 pieces and 500,000 tries for each wood (slow/batch.sh), take under 2 s and

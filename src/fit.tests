@@ -17,3 +17,8 @@ test "a rack that's long enough in total may not fit" {
   expect pack(problem_of("12 x 600", List.filled(11, 1202))) is none
   expect pack(problem_of("12 x 600", List.filled(6, 1203)))?.waste == 18
 }
+
+test "of several ways, `fit` goes on meaning the same one" {
+  problem = problem_of("1 x 700\n2 x 500\n1 x 300\n1 x 200", [1300, 1100, 900])
+  expect pack(problem)?.homes == [1, 0, 0, 1, 0]
+}

@@ -86,6 +86,11 @@ pub fn wood_key(name: Str) -> Text {
 // Whether this piece has to be cut directly after the one that's listed before it.
 pub fn Piece.continues_grain(self) -> Bool { @grain is some(grain) and grain.position > 1 }
 
+// A small wood gets a plan if there's any way to cut it, even if every try fails.
+pub fn Wood.is_small(self) -> Bool {
+  @stock.is_empty() and @pieces.count(piece => not piece.continues_grain()) <= max_small_runs
+}
+
 // Whether `second` is the piece after `first` in a grain group. Claims use this, and not
 // `continues_grain`, so that a slip in the code can't change what they mean.
 pub spec fn are_matched(first: Piece, second: Piece) -> Bool {

@@ -3,6 +3,7 @@
 import cli
 import io
 import system
+import ./job
 import ./job_file
 import ./job_seed { JobSeed }
 import ./plan { Method, Plan, PlanError }
@@ -173,6 +174,10 @@ fn explain(error: PlanError) -> Failure {
       trouble: :no_plan,
       message: "every plan ran out of {wood}: list stock that's long enough, or raise --tries",
     }
+    :no_fit(wood) => Failure { trouble: :no_plan, message: "{wood} doesn't fit the rack" }
+    :not_small(wood) => bad_input(
+      "--seed can't have fit for {wood}, which has stock or over {job.max_small_runs} pieces"
+    )
     :wrong_seed_count(expected) =>
       bad_input("--seed needs a number for each wood, and this job has {expected}")
   }

@@ -146,6 +146,10 @@ test "a second rack is refused, so that the first isn't ignored or replaced" wit
   })
 }
 
+fn ran_out_of(wood: Str) -> CommandResult {
+  refusal(1, "every plan ran out of {wood}: list stock that's long enough, or raise --tries")
+}
+
 test "a job that can't be cut exits with 1, and saves nothing" with scenarios {
   with_tool(() => {
     expect run_command("job --tries 1 --save-rack next")
@@ -157,8 +161,12 @@ test "a job that can't be cut exits with 1, and saves nothing" with scenarios {
       == refusal(1, "no board of Ash is long enough for the 903 mm grain group Top")
 
     write_file("job", "blade 3\nwood Ash\n2 x 450")
-    expect run_command("job --rack rack --tries 40")
-      == refusal(1, "every plan ran out of Ash: list stock that's long enough, or raise --tries")
+    expect run_command("job --rack rack --tries 40 --save-rack next")
+      == refusal(1, "Ash doesn't fit the rack")
+    expect read_file("next") is none
+
+    write_file("job", "blade 3\nwood Ash\n13 x 450")
+    expect run_command("job --rack rack --tries 40") == ran_out_of("Ash")
   })
 }
 
@@ -256,7 +264,7 @@ test "a mistyped wood is reported, and the plan stays the same" with scenarios {
     pieces = "1 x 600 M\n1 x 500 Inner rail\n1 x 400 X brace\n1 x 300 Rail 1/2\n"
     text = "blade 3\nwood {wood}\nstock 2440\n{pieces}"
     write_file("job", text)
-    planned = plan.make(job_file.parse(text), rack.parse(sample_rack), :replay([0]))
+    planned = plan.make(job_file.parse(text), rack.parse(sample_rack), :replay([:number(0)]))
     outcome = run_command("job --rack rack")
     expect outcome.exit_code == 0 and outcome.stdout == full_text(planned, 0)
     expect outcome.stderr == "cutlist: the rack has no leftovers of {wood}\n"
@@ -1268,5 +1276,44 @@ test "--seed remakes a plan from the word fit" with scenarios {
     write_file("rack", "wood Walnut\n1 x 2990 flaws 2110-2150\n1 x 1450\n")
     expect run_command("job --rack rack --seed 0-fit/4440 --shortest-first")
       == CommandResult { exit_code: 0, stdout, stderr }
+  })
+}
+
+test "a wood is small if it has no stock, and 12 pieces or grain groups at most" with scenarios {
+  twelve = five_pieces + "grain G\n2 x 100\nend\n".repeat(7)
+  not_small = refusal(2, "--seed can't have fit for Oak, which has stock or over 12 pieces")
+  with_tool(() => {
+    write_file("rack", "wood Oak\n1 x 1770\n1 x 1370\n7 x 203\n")
+    write_file("job", twelve)
+    searched = run_command("job --rack rack --tries 1")
+    expect printed_seed(searched) == "fit/4561"
+    expect run_command("job --rack rack --seed fit/4561") == searched
+
+    for more in ["1 x 1", "stock 5", "stock 20\ntrim 10"] {
+      write_file("job", "{twelve}{more}")
+      expect run_command("job --rack rack --tries 1") == ran_out_of("Oak")
+      expect run_command("job --rack rack --seed fit") == not_small
+    }
+
+    // That's found before any wood is planned.
+    write_file("job", "blade 3\nwood Ash\n1 x 500\nwood Oak\n13 x 5000")
+    expect run_command("job --rack rack --seed 0-fit") == not_small
+  })
+}
+
+test "--seed uses just the packer that it names" with scenarios {
+  with_tool(() => {
+    write_file("job", five_pieces)
+    write_file("rack", "wood Oak\n1 x 1770\n1 x 1370\n")
+    expect run_command("job --rack rack --seed 0") == ran_out_of("Oak")
+
+    write_file("rack", "wood Oak\n1 x 1770\n1 x 1315\n")
+    expect run_command("job --rack rack --seed fit") == refusal(1, "Oak doesn't fit the rack")
+    expect run_command("job --seed fit")
+      == refusal(1, "no board of Oak is long enough for the 1010 mm piece A")
+
+    write_file("rack", "wood Oak\n1 x 4000\n")
+    expect printed_seed(run_command("job --rack rack --tries 40")) == "0/4000"
+    expect printed_seed(run_command("job --rack rack --seed fit")) == "fit/4000"
   })
 }

@@ -3,7 +3,9 @@ part proofs/plan
 
 import ./board { Board }
 import ./cut_order
+import ./fit
 import ./job { Extent, Job, Piece, Shop, Wood, max_count, wood_key }
+import ./job_seed { WoodSeed }
 import ./leftover { Leftover, counted }
 import ./plain
 import ./preferences { Seed }
@@ -17,18 +19,18 @@ import ./rules {
   avoids_bad_wood, cuts_each_piece_once, differ_only_in_order, has_a_cut, is_cut_from, keeps_grain,
   new_length, times_cut, times_kept, times_on, updates_rack, waste_in, waste_on,
 }
-import ./search { Tries, Winner }
+import ./search { Tries }
 import ./soundness {
   has_piece, is_sound, load, short_and_whole, taken_from, total_bought, total_stranded, total_taken,
 }
 import ./stretch { Stretch }
 
 // Woods don't share boards, so each has a search and a winning seed of its own.
-pub type Method = search(Tries) | replay(List<Seed>)
+pub type Method = search(Tries) | replay(List<WoodSeed>)
 
 pub type WoodPlan {
   pub readonly wood: Wood,
-  pub readonly seed: Seed,
+  pub readonly seed: WoodSeed,
   pub readonly boards: List<Board>,
   pub readonly leftovers: List<Leftover>,  // all of this wood that will be on the rack
 }
@@ -48,6 +50,8 @@ pub data Plan { shop: Shop, woods: List<WoodPlan>, rack: Rack }
 pub type PlanError =
   | too_long(wood: Text, run: problem.TooLong)
   | out_of_boards(wood: Text)
+  | no_fit(wood: Text)
+  | not_small(wood: Text)
   | wrong_seed_count(expected: Int)
 
 pub fn make(take order: Job, old_rack: Rack, method: Method) -> Plan {
@@ -71,15 +75,15 @@ pub fn make(take order: Job, old_rack: Rack, method: Method) -> Plan {
     leaves_rack(result.woods, result.shop, old_rack, result.rack)
   }
 
-  // The plain packer makes the same plan from each wood's seed. After a search, no other seed that
-  // was tried gives a better one.
+  // Each wood's seed remakes its plan. After a search, no other seed that was tried gives a better
+  // one.
   claim if succeeds {
     every index, part in result.woods { is_chosen_by(method, index, part, result.shop, old_rack) }
   }
 
   // A job gets a plan if there's stock that's long enough, once trimmed, for each piece and group.
   claim if every wood in old order.woods { has_long_stock(wood, old order.shop.blade) } {
-    fails == (method is :replay(seeds) and seeds.size != old order.woods.size)
+    fails == (method is :replay(seeds) and not are_seeds_for(seeds, old order.woods))
   }
 
   // A search only refuses a job if there's a wood that none of its seeds can cut.
@@ -89,9 +93,7 @@ pub fn make(take order: Job, old_rack: Rack, method: Method) -> Plan {
     }
   }
 
-  if method is :replay(seeds) and seeds.size != order.woods.size {
-    fail PlanError.wrong_seed_count(order.woods.size)
-  }
+  if method is :replay(seeds) { check_seeds(seeds, order.woods) }
 
   shop = order.shop
   var woods = List<WoodPlan>(), new_rack = old_rack
@@ -114,6 +116,13 @@ pub fn make(take order: Job, old_rack: Rack, method: Method) -> Plan {
   }
 
   Plan { shop, woods, rack: new_rack }
+}
+
+fn check_seeds(seeds: [WoodSeed], woods: [Wood]) {
+  if seeds.size != woods.size { fail PlanError.wrong_seed_count(woods.size) }
+  for index, wood in woods {
+    if seeds[index] is :fit and not wood.is_small() { fail PlanError.not_small(wood.name) }
+  }
 }
 
 // Changes only the order of the cuts. That comes after the search, so it can't affect what wins.
@@ -175,6 +184,11 @@ spec fn has_long_stock(wood: Wood, blade: Int) -> Bool {
   }
 }
 
+spec fn are_seeds_for(seeds: [WoodSeed], woods: [Wood]) -> Bool {
+  seeds.size == woods.size
+    and every index, wood in woods { seeds[index] is not :fit or wood.is_small() }
+}
+
 spec fn is_chosen_by(
   method: Method,
   index: Int,
@@ -193,43 +207,52 @@ spec fn WoodPlan.is_replayed(self, shop: Shop, on_rack: [Leftover]) -> Bool {
   replayed(shop, @wood, on_rack, @seed) == self
 }
 
+// `fit` never takes the place of a try that works.
 spec fn WoodPlan.is_best_of(self, tries: Int, shop: Shop, on_rack: [Leftover]) -> Bool {
-  @seed < tries and every seed: Seed {
-    if seed < tries and replayed(shop, @wood, on_rack, seed) is some(other) {
-      @standing(shop) <= other.standing(shop)
+  :number(own) = @seed else return fails_every_try(shop, @wood, on_rack, tries)
+  own < tries and every seed: Seed {
+    if seed < tries and replayed(shop, @wood, on_rack, :number(seed)) is some(other) {
+      @standing(shop, own) <= other.standing(shop, seed)
     }
   }
 }
 
 // The least waste wins, then the least new wood, and then the lowest seed.
-spec fn WoodPlan.standing(self, shop: Shop) -> (Int, Int, Int) {
-  (@boards.sum(each => waste_on(each, shop)), new_length(@boards), Int(@seed))
+spec fn WoodPlan.standing(self, shop: Shop, seed: Seed) -> (Int, Int, Int) {
+  (@boards.sum(each => waste_on(each, shop)), new_length(@boards), Int(seed))
 }
 
 spec fn fails_every_try(shop: Shop, wood: Wood, on_rack: [Leftover], tries: Int) -> Bool {
-  every seed: Seed { seed >= tries or replayed(shop, wood, on_rack, seed) is none }
+  every seed: Seed {
+    seed >= tries or replayed(shop, wood, on_rack, :number(seed)) is none
+  }
 }
 
 // The plan that `--seed` gives for one wood.
-spec fn replayed(shop: Shop, wood: Wood, on_rack: [Leftover], seed: Seed) -> WoodPlan? {
+spec fn replayed(shop: Shop, wood: Wood, on_rack: [Leftover], seed: WoodSeed) -> WoodPlan? {
   if not wood.is_valid() or counted(on_rack) > max_count { return none }
+  if seed is :fit and not wood.is_small() { return none }
   replay_or_none(shop, wood, on_rack, seed)
 }
 
 // Claims go through this, since a proof only sees into code that builds lists if it's known to
 // return, as it is here whenever the result isn't none.
-fn replay_or_none(shop: Shop, wood: Wood, on_rack: [Leftover], seed: Seed) -> WoodPlan? {
-  proved require wood.is_valid(), counted(on_rack) <= max_count
+fn replay_or_none(shop: Shop, wood: Wood, on_rack: [Leftover], seed: WoodSeed) -> WoodPlan? {
+  proved require wood.is_valid(), counted(on_rack) <= max_count, seed is not :fit or wood.is_small()
 
   replay_wood(shop, wood, on_rack, seed) catch _ { return none }
 }
 
-fn replay_wood(shop: Shop, take wood: Wood, on_rack: [Leftover], seed: Seed) -> WoodPlan {
-  proved require wood.is_valid(), counted(on_rack) <= max_count
+fn replay_wood(shop: Shop, take wood: Wood, on_rack: [Leftover], seed: WoodSeed) -> WoodPlan {
+  proved require wood.is_valid(), counted(on_rack) <= max_count, seed is not :fit or wood.is_small()
 
   task = task_for(shop, wood, on_rack)
-  packing = plain.pack(task, seed) else fail PlanError.out_of_boards(wood.name)
-  plan_wood(wood, on_rack, task, Winner { seed, packing })
+  packing = match seed {
+    :number(number) => plain.pack(task, number) else fail PlanError.out_of_boards(wood.name)
+    :fit => fit.pack(task) else fail PlanError.no_fit(wood.name)
+  }
+
+  plan_wood(wood, on_rack, task, seed, packing)
 }
 
 fn search_wood(shop: Shop, take wood: Wood, on_rack: [Leftover], tries: Tries) -> WoodPlan {
@@ -246,13 +269,16 @@ fn search_wood(shop: Shop, take wood: Wood, on_rack: [Leftover], tries: Tries) -
   task = task_for(shop, wood, on_rack)
   prove every seed: Seed { plain_packing(task, seed) == plain.pack(task, seed) }
   prove if has_long_stock(wood, shop.blade) { plain_packing(task, 0) is not none }
-  winner = search.best(task, tries) else fail PlanError.out_of_boards(wood.name)
+  winner = search.best(task, tries) else {
+    if not wood.is_small() { fail PlanError.out_of_boards(wood.name) }
+    return replay_wood(shop, wood, on_rack, :fit)
+  }
 
   // The proofs rule this out for the source. One plain run also checks the built vector code, and
   // costs little beside a search.
   packing = plain.pack(task, winner.seed) else panic("the plain packer ran out of boards")
   if packing != winner.packing { panic("the vector and plain packers disagree") }
-  plan_wood(wood, on_rack, task, Winner { seed: winner.seed, packing })
+  plan_wood(wood, on_rack, task, :number(winner.seed), packing)
 }
 
 fn task_for(shop: Shop, wood: Wood, on_rack: [Leftover]) -> Problem {
@@ -261,22 +287,22 @@ fn task_for(shop: Shop, wood: Wood, on_rack: [Leftover]) -> Problem {
   Problem.new(shop, wood, on_rack) catch run { fail PlanError.too_long(wood.name, run) }
 }
 
-fn plan_wood(take wood: Wood, on_rack: [Leftover], task: Problem, winner: Winner) -> WoodPlan {
-  proved require wood.is_valid(), task.is_made_from(wood, on_rack), is_sound(task, winner.packing)
+fn plan_wood(
+  take wood: Wood,
+  on_rack: [Leftover],
+  task: Problem,
+  seed: WoodSeed,
+  packing: Packing,
+) -> WoodPlan {
+  proved require wood.is_valid(), task.is_made_from(wood, on_rack), is_sound(task, packing)
   claim never panics
-  claim result.wood == old wood and result.seed == winner.seed
+  claim result.wood == old wood and result.seed == seed
   claim every each in result.boards { each.is_cut_with(task.shop.blade) }
   claim updates_rack(result.boards, task.shop, on_rack, result.leftovers)
-  claim result.boards.sum(each => waste_on(each, task.shop)) == winner.packing.waste
-  claim new_length(result.boards) == total_bought(task, winner.packing, winner.packing.boards.size)
+  claim result.boards.sum(each => waste_on(each, task.shop)) == packing.waste
+  claim new_length(result.boards) == total_bought(task, packing, packing.boards.size)
 
-  shares = Shares {
-    listed: wood.pieces,
-    task,
-    packing: winner.packing,
-    runs: group_runs(task, winner.packing),
-  }
-
+  shares = Shares { listed: wood.pieces, task, packing, runs: group_runs(task, packing) }
   (from_rack, untouched) = shares.cut_rack(on_rack)
   boards = from_rack + shares.cut_stock()
   prove every each in boards { shares.is_well_cut(each) }
@@ -286,7 +312,7 @@ fn plan_wood(take wood: Wood, on_rack: [Leftover], task: Problem, winner: Winner
 
   prove every index: Int { times_cut(boards, index) == times_in(task.runs, index) }
   leftovers = untouched + offcuts_to_keep(boards, task.shop)
-  WoodPlan { wood, seed: winner.seed, boards, leftovers }
+  WoodPlan { wood, seed, boards, leftovers }
 }
 
 // A packing, with the runs on each of its boards.

@@ -12,7 +12,7 @@ test "any seed's plan can be cut, and leaves the rack that it says" (sample: Sam
   wood = sample.wood()
   var before = Rack.new()
   before.set_leftovers(wood.name, sample.leftovers())
-  planned = make(Job { shop, woods: [wood] }, before, :replay([seed])) catch _ {
+  planned = make(Job { shop, woods: [wood] }, before, :replay([:number(seed)])) catch _ {
     // A job is only refused if some run is longer than all the stock.
     expect Problem.new(shop, wood, []) fails problem.TooLong { .. }
     return
@@ -65,7 +65,7 @@ fn expect_sawn(planned: Plan, leftovers: [Leftover]) {
 test "a packing's waste is the waste on its boards" (sample: Sample, seed: Seed) {
   task = sample.problem() else return
   packing = plain.pack(task, seed) else return
-  planned = replay_wood(sample.shop(), sample.wood(), sample.leftovers(), seed)
+  planned = replay_wood(sample.shop(), sample.wood(), sample.leftovers(), :number(seed))
   expect planned.boards.sum(each => each.usage(sample.shop()).waste()) == packing.waste
 }
 
@@ -80,8 +80,12 @@ test "a leftover is only used for its own wood, and other woods stay on the rack
 
 test "a job that can't be cut is refused" {
   expect plan_of("wood Oak\nstock 400\n1 x 500", "") fails :too_long("Oak", _)
-  expect plan_of("wood Oak\n2 x 500", "wood Oak\n1 x 600") fails :out_of_boards("Oak")
-  expect plan_of("wood Oak\nstock 600\n1 x 500", "", :replay([1, 2])) fails :wrong_seed_count(1)
+  expect plan_of("wood Oak\n2 x 500", "wood Oak\n1 x 600") fails :no_fit("Oak")
+  expect plan_of("wood Oak\n13 x 500", "wood Oak\n1 x 600") fails :out_of_boards("Oak")
+  expect plan_of("wood Oak\nstock 600\n1 x 500", "", :replay([
+    :number(1),
+    :number(2),
+  ])) fails :wrong_seed_count(1)
 }
 
 test "the rules reject wrong plans" {
@@ -110,7 +114,7 @@ fn boards_of(pieces: [Piece], layout: List<List<Int>>) -> List<Board> {
 }
 
 test "a rack that grows past the limit keeps every leftover, though the next job refuses it" {
-  planned = plan_of("wood Oak\nstock 2000\n1 x 500", "wood Oak\n30000 x 10", :replay([0]))
+  planned = plan_of("wood Oak\nstock 2000\n1 x 500", "wood Oak\n30000 x 10", :replay([:number(0)]))
   expect planned.rack.file_text() == "wood Oak\n1 x 1497\n30000 x 10\n"
   expect rack.parse(planned.rack.file_text()) fails Mistake { line: 3, .. }
 }
@@ -157,7 +161,8 @@ test "two names are one wood just if they differ only in case and spacing" (
   expect (job_file.parse("blade 3\n{both}").woods.size == 1) == is_same
   expect (rack.parse(both).leftovers(first) == clear([700, 700])) == is_same
 
-  planned = plan_of("wood {first}\nstock 2440\n1 x 700", "wood {second}\n1 x 700", :replay([0]))
+  planned =
+    plan_of("wood {first}\nstock 2440\n1 x 700", "wood {second}\n1 x 700", :replay([:number(0)]))
   expect (planned.woods[0].boards[0].source is :rack) == is_same
 }
 

@@ -58,14 +58,14 @@ test "a whole report" {
     Seed: 0-7
 
     """
-  expect full_text(plan.make(order, leftovers, :replay([0, 7]))) == expected
+  expect full_text(plan.make(order, leftovers, :replay([:number(0), :number(7)]))) == expected
 }
 
 test "end trim and flaws aren't explained if the plan cuts none off" {
   lines = "blade 3\nwood Oak\nstock 2440\n1 x 700"
   leftovers = rack.parse("wood Oak\n1 x 700\n1 x 900 flaws 400-410")
-  text = full_text(plan.make(job_file.parse("{lines}\ntrim 10"), leftovers, :replay([0])))
-  expect text == full_text(plan.make(job_file.parse(lines), leftovers, :replay([0])))
+  text = full_text(plan.make(job_file.parse("{lines}\ntrim 10"), leftovers, :replay([:number(0)])))
+  expect text == full_text(plan.make(job_file.parse(lines), leftovers, :replay([:number(0)])))
   expect not text.contains("#") and not text.contains("trim")
 }
 
@@ -73,7 +73,7 @@ test "the labels line up as they would in one table" {
   order = job_file.parse(
     "blade 3\nwood Oak\nstock 1200\n1 x 1100 Long\n12 x 50\nwood 胡桃木\nstock 900\n9 x 800 Rail"
   )
-  planned = plan.make(order, rack.parse(""), :replay([0, 0]))
+  planned = plan.make(order, rack.parse(""), :replay([:number(0), :number(0)]))
   var rows = List<List<Text>>()
   each_board(planned, (number, wood, each) => {
     for at, cut in each.cuts() {
