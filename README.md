@@ -170,7 +170,7 @@ the limits can take minutes. End trim or many flaws add about a fifth, as tries 
 The proofs run from the job and the rack as they were read, to the plan that's about to be printed.
 The main claims are on `make`, `put_shortest_first` and `WoodPlan` in src/plan.stet, in terms from
 src/rules.stet. Their lemmas are in src/proofs/, and `stet doc FILE --code` shows a file without its
-proofs. The claims about saving are in src/main.stet, and the rule for labels is the type `Label` in
+proofs. The claims about saving and totals are in src/main.stet, and the rule for labels is the type `Label` in
 src/job.stet.
 
 **Proved,** for every job, rack, seed and number of tries:
@@ -187,7 +187,9 @@ src/job.stet.
 - No seed that was tried gives a wood a plan with less waste, even a try that was given up early. A
   tie goes to the plan that buys less, and then to the lower seed. The winner may not have the least
   waste that's possible, or buy the least wood.
-- With the same job and rack, the winning seed remakes the plan, by the plain packer.
+- With the same job and rack, the winning seed remakes the plan: a number by the plain packer, and
+  `fit` by src/fit.stet. A search only uses `fit` for a small wood for which every try failed.
+- Once a seed has been read as having a total, nothing is planned from a rack with another.
 - Putting the shortest first keeps all of the above, and changes only the order of the cuts. Each
   stretch of each board has the same pieces, sawdust and offcut, and the seeds and the updated rack
   are the same.
@@ -195,8 +197,9 @@ src/job.stet.
   group. Either way, the last piece is no shorter than before. Only tests show that the sort is used.
 - Planning always ends, and never panics.
 - A job gets a plan if each piece and grain group fits some stock length once that's trimmed. A job
-  that needs the rack is only refused if every try fails for one of its woods. That doesn't mean that
-  it can't be cut: a few jobs that fit the rack, even of six pieces, fail at any number of tries.
+  that needs the rack is only refused by the search if every try fails for one of its woods. If that
+  wood is small, there's also no way to share its pieces and grain groups among the rack's clear
+  stretches, with a blade between each two pieces.
 - Every piece's label has passed the check for the rest of a size, such as `cm`. That the check
   refuses just the labels listed above is only tested.
 - Without `--replace`, saving changes no file that's already there. With it, a file is only replaced
@@ -222,6 +225,7 @@ time, and only the scripts in slow/ try an optimized build.
 - That `--shortest-first` sorts every stretch, that none is sorted without it, that pieces of the
   same length keep their order, and where a grain group goes. test/shortest_first.sh compares large
   jobs' reports with and without it.
+- Printing and reading a seed and its total, which woods are small, and each refusal's message.
 - The order of the rack, and that reordering its file changes no plan.
 - That a name that's taken is refused before the planning, and which woods are reported as having no
   leftovers.

@@ -5,8 +5,8 @@ import ./preferences { Preferences, Seed }
 import ./problem { Packing, Problem, Span, max_room, places_before }
 import ./proofs/course { Course, Try, Wish, course_of, ranks_per_kind }
 import ./soundness {
-  are_available, has_piece, has_stock_for_all, is_sound, load, short_and_whole, taken_from,
-  total_stranded, trimmed_from,
+  are_available, fits_rack, has_piece, has_stock_for_all, is_sound, load, short_and_whole,
+  taken_from, total_stranded, trimmed_from,
 }
 
 // How good a board is for a run, from best to worst.
@@ -80,8 +80,18 @@ pub fn pack(problem: Problem, seed: Seed) -> Packing? {
 
 // The packing that has each run at a given place on the rack, and buys nothing.
 pub fn on_rack(problem: Problem, take homes: List<u16>) -> Packing {
+  proved require fits_rack(problem, homes)
+  claim never panics
+  claim is_sound(problem, result) and result.homes == old homes
+
   var rooms = problem.rack.map(span => Int(span))
-  for step, home in homes { rooms[home] -= problem.runs[step].size }
+  for step, home in homes {
+    invariant rooms.size == problem.rack.size and every place, span in problem.rack {
+      span - step * max_room <= rooms[place] == span - load(problem.runs, homes[..step], place)
+    }
+
+    rooms[home] -= problem.runs[step].size
+  }
 
   scrap = stranded_scrap(problem, rooms, proof_only(homes))
   Packing { waste: waste(problem, problem.rack, rooms) + scrap, boards: problem.rack, homes }

@@ -21,7 +21,8 @@ import ./rules {
 }
 import ./search { Tries }
 import ./soundness {
-  has_piece, is_sound, load, short_and_whole, taken_from, total_bought, total_stranded, total_taken,
+  fits_rack, has_piece, is_sound, load, short_and_whole, taken_from, total_bought, total_stranded,
+  total_taken,
 }
 import ./stretch { Stretch }
 
@@ -86,10 +87,11 @@ pub fn make(take order: Job, old_rack: Rack, method: Method) -> Plan {
     fails == (method is :replay(seeds) and not are_seeds_for(seeds, old order.woods))
   }
 
-  // A search only refuses a job if there's a wood that none of its seeds can cut.
+  // A search only refuses a job if there's a wood that none of its seeds can cut. If that wood is
+  // small, there's no way to cut it at all.
   claim if fails and method is :search(tries) {
     any wood in old order.woods {
-      fails_every_try(old order.shop, wood, old_rack.under(wood_key(wood.name)), tries)
+      may_be_refused(old order.shop, wood, old_rack.under(wood_key(wood.name)), tries)
     }
   }
 
@@ -111,7 +113,11 @@ pub fn make(take order: Job, old_rack: Rack, method: Method) -> Plan {
       :replay(seeds) => replay_wood(shop, wood, on_rack, seeds[index])
     }
 
+    prove planned.is_for(shop, (old order.woods)[index], on_rack)
+    prove is_chosen_by(method, index, planned, shop, old_rack)
+    prove every part in woods { wood_key(part.wood.name) != wood_key(planned.wood.name) }
     new_rack.set_leftovers(planned.wood.name, planned.leftovers)
+    prove updates_rack(planned.boards, shop, on_rack, new_rack.under(wood_key(planned.wood.name)))
     woods.push(planned)
   }
 
@@ -119,6 +125,8 @@ pub fn make(take order: Job, old_rack: Rack, method: Method) -> Plan {
 }
 
 fn check_seeds(seeds: [WoodSeed], woods: [Wood]) {
+  claim fails == not are_seeds_for(seeds, woods)
+
   if seeds.size != woods.size { fail PlanError.wrong_seed_count(woods.size) }
   for index, wood in woods {
     if seeds[index] is :fit and not wood.is_small() { fail PlanError.not_small(wood.name) }
@@ -203,6 +211,12 @@ spec fn is_chosen_by(
   }
 }
 
+spec fn WoodPlan.is_for(self, shop: Shop, wood: Wood, on_rack: [Leftover]) -> Bool {
+  @wood == wood
+    and (every each in @boards { each.is_cut_with(shop.blade) })
+    and updates_rack(@boards, shop, on_rack, @leftovers)
+}
+
 spec fn WoodPlan.is_replayed(self, shop: Shop, on_rack: [Leftover]) -> Bool {
   replayed(shop, @wood, on_rack, @seed) == self
 }
@@ -220,6 +234,25 @@ spec fn WoodPlan.is_best_of(self, tries: Int, shop: Shop, on_rack: [Leftover]) -
 // The least waste wins, then the least new wood, and then the lowest seed.
 spec fn WoodPlan.standing(self, shop: Shop, seed: Seed) -> (Int, Int, Int) {
   (@boards.sum(each => waste_on(each, shop)), new_length(@boards), Int(seed))
+}
+
+spec fn may_be_refused(shop: Shop, wood: Wood, on_rack: [Leftover], tries: Int) -> Bool {
+  fails_every_try(shop, wood, on_rack, tries)
+    and not (wood.is_small() and has_a_way(shop, wood, on_rack))
+}
+
+// Whether the pieces and grain groups can be shared out among the rack's clear stretches.
+spec fn has_a_way(shop: Shop, wood: Wood, on_rack: [Leftover]) -> Bool {
+  if not wood.is_valid() or counted(on_rack) > max_count { return false }
+  task = task_or_none(shop, wood, on_rack) else return false
+  any homes: List<Int> { fits_rack(task, homes) }
+}
+
+// It's none just if some run is longer than every stretch. See `replay_or_none` for why it's code.
+fn task_or_none(shop: Shop, wood: Wood, on_rack: [Leftover]) -> Problem? {
+  proved require wood.is_valid(), counted(on_rack) <= max_count
+
+  task_for(shop, wood, on_rack) catch _ { return none }
 }
 
 spec fn fails_every_try(shop: Shop, wood: Wood, on_rack: [Leftover], tries: Int) -> Bool {
@@ -245,8 +278,16 @@ fn replay_or_none(shop: Shop, wood: Wood, on_rack: [Leftover], seed: WoodSeed) -
 
 fn replay_wood(shop: Shop, take wood: Wood, on_rack: [Leftover], seed: WoodSeed) -> WoodPlan {
   proved require wood.is_valid(), counted(on_rack) <= max_count, seed is not :fit or wood.is_small()
+  claim never panics
+  claim if succeeds {
+    result.is_for(shop, old wood, on_rack) and result.seed == seed
+  }
+
+  claim if has_long_stock(old wood, shop.blade) { never fails }
 
   task = task_for(shop, wood, on_rack)
+  prove if has_long_stock(wood, shop.blade) { soundness.has_stock_for_all(task) }
+  prove if task.runs.is_empty() { fits_rack(task, []) }
   packing = match seed {
     :number(number) => plain.pack(task, number) else fail PlanError.out_of_boards(wood.name)
     :fit => fit.pack(task) else fail PlanError.no_fit(wood.name)
@@ -259,11 +300,12 @@ fn search_wood(shop: Shop, take wood: Wood, on_rack: [Leftover], tries: Tries) -
   proved require wood.is_valid(), counted(on_rack) <= max_count
   claim never panics
   claim if succeeds {
-    result.is_replayed(shop, on_rack) and result.is_best_of(tries, shop, on_rack)
+    result.is_for(shop, old wood, on_rack)
+      and result.is_replayed(shop, on_rack)
+      and result.is_best_of(tries, shop, on_rack)
   }
 
-  // It only refuses a wood if every seed does.
-  claim if fails { fails_every_try(shop, old wood, on_rack, tries) }
+  claim if fails { may_be_refused(shop, old wood, on_rack, tries) }
   claim if has_long_stock(old wood, shop.blade) { never fails }
 
   task = task_for(shop, wood, on_rack)

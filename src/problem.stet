@@ -116,7 +116,7 @@ fn find_runs(
   proved require pieces.size <= max_count, job.are_numbered(pieces)
   claim never panics
   claim if succeeds {
-    result.size <= max_count
+    result.size == pieces.count(piece => not piece.continues_grain())
       and are_runs_of(result, pieces, blade, pieces.size)
       and length_in(result, blade) == pieces.sum(piece => piece.length)
       and every later, run in result {
@@ -133,6 +133,7 @@ fn find_runs(
   var runs = List<Run>(), first: Size = 0
   for end in 1..pieces.size + 1 {
     invariant runs.size <= first < end
+    invariant runs.size == pieces[..first].count(piece => not piece.continues_grain())
     invariant length_in(runs, blade) == pieces[..first].sum(piece => piece.length)
     invariant are_runs_of(runs, pieces, blade, first)
     invariant is_boundary(pieces, first)
@@ -145,6 +146,7 @@ fn find_runs(
     }
 
     prove needed + blade == pieces[first..end].sum(piece => piece.length) + (end - first) * blade
+    prove pieces[first..end].count(piece => not piece.continues_grain()) == 1
     runs.push(Run { first, end, size: span(needed, blade) })
     first = end
   }
@@ -224,6 +226,7 @@ pub spec fn places_before(leftovers: [ClearWood], at: Int) -> Int {
 
 pub spec fn Problem.is_made_from(self, wood: Wood, leftovers: [Leftover]) -> Bool {
   are_runs_of(@runs, wood.pieces, @shop.blade, wood.pieces.size)
+    and @runs.size == wood.pieces.count(piece => not piece.continues_grain())
     and @total_length == wood.pieces.sum(piece => piece.length)
     and @trim == wood.trim
     and are_clear_wood_of(@leftovers, leftovers, @shop.blade)

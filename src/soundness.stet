@@ -23,6 +23,13 @@ pub spec fn are_available(problem: Problem, boards: [Span]) -> Bool {
   }
 }
 
+// Every run has a home on the rack, and no board is overfilled.
+pub spec fn fits_rack(problem: Problem, homes: [Int]) -> Bool {
+  homes.size == problem.runs.size
+    and (every home in homes { 0 <= home < problem.rack.size })
+    and every place, span in problem.rack { load(problem.runs, homes, place) <= span }
+}
+
 // The total size of the runs whose home is `place`. There may be homes for just the first few runs.
 pub spec fn load(runs: [Run], homes: [Int], place: Int) -> Int {
   claim result >= 0
