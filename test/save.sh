@@ -36,3 +36,30 @@ done
 
 test ! -e nowhere
 cat job rack | cmp - inputs
+
+# This plan is too long for a pipe to hold, so the tool can't save before it's all been read.
+printf 'blade 3\nwood Oak\nstock 2440\n2000 x 2100 Stile\n' > job
+"$PROGRAM" job --rack rack --tries 1 > plan
+
+# Runs the first argument once the plan has begun to print. The rest are options.
+run_with_change() {
+  change=$1
+  shift
+  {
+    code=0
+    "$PROGRAM" job --rack rack --tries 1 "$@" 2> error || code=$?
+    echo "$code" > code
+  } | {
+    read -r heading
+    eval "$change"
+    echo "$heading"
+    cat
+  } > out
+  cmp plan out
+}
+
+cp rack old_rack
+run_with_change 'ln -s rack next' --save-rack next --replace
+cmp old_rack rack
+test "$(cat code)" = 3
+grep -qx "cutlist: the rack wasn't saved: --save-rack would now replace rack" error
