@@ -40,12 +40,14 @@ type Failure { trouble: Trouble, message: Text }
 // Only `io.save` can change a file that's already there.
 claim never uses files except [files.read, io.save_new, io.save]
 
-// That takes --replace, and a file that was found to be neither the job nor the rack.
+// That takes --replace, and a file that was found to be neither the job nor the rack once the plan
+// had been printed.
 claim before io.save(target, _, _) {
   any cli.read<Options>(_, _, _, _, _) returned options {
-    options.replace
-      and io.is_same_file(options.job.path(), target) returned false
-      and if options.rack is some(file) { io.is_same_file(file.path(), target) returned false }
+    options.replace and report.write returned _ and after report.write returned _ {
+      io.is_same_file(options.job.path(), target) returned false
+        and if options.rack is some(file) { io.is_same_file(file.path(), target) returned false }
+    }
   }
 }
 

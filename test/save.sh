@@ -58,8 +58,33 @@ run_with_change() {
   cmp plan out
 }
 
+# However the name comes to mean an input, that input is left as it is.
+cp job old_job
 cp rack old_rack
-run_with_change 'ln -s rack next' --save-rack next --replace
-cmp old_rack rack
-test "$(cat code)" = 3
-grep -qx "cutlist: the rack wasn't saved: --save-rack would now replace rack" error
+for input in job rack; do
+  for change in \
+    'ln -s ../$input to/next' \
+    'ln $input to/next' \
+    'mv $input to/next' \
+    'mv $input to/moved; ln -s moved to/next' \
+    'mv $input to/next; ln -s to/next $input' \
+    'cp $input edited; mv edited $input; ln -s ../$input to/next' \
+    'rmdir to; ln -s folder to; ln -s ../$input folder/next'
+  do
+    for flag in --replace ''; do
+      rm -rf job rack to folder/next
+      cp old_job job
+      cp old_rack rack
+      mkdir to
+      run_with_change "$change" --save-rack to/next $flag
+      cmp "old_$input" to/next
+      test "$(cat code)" = 3
+      grep -qx "cutlist: the rack wasn't saved: --save-rack would now replace $input" error
+    done
+  done
+done
+
+# Any other file that appears is replaced, even a copy of the rack.
+run_with_change 'cp rack next' --save-rack next --replace
+test "$(cat code)" = 0
+grep -qx '2000 x 337' next
