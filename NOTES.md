@@ -44,5 +44,6 @@
 - An option that takes a value can only be given once. To use two racks, put them in one file.
 - The rack is saved after the plan is printed, and isn't saved if printing fails.
 - Without `--replace`, anything that has the `--save-rack` name is refused before planning, with exit 2: even an empty file, a folder, a device or a broken link. If the name is taken during the planning, the plan is printed, that file is left alone, and the exit code is 3.
+- For saving, the job and the rack are the files that were read, even if they've been renamed, and also whichever files have their names by then.
 - `--replace` without `--save-rack` is bad input.
 - Woods with no leftovers are reported in the order that the job first names them, and as it first spells them. That goes by the rack that was read, so a wood whose last leftover the plan uses isn't reported.

@@ -44,6 +44,11 @@ and nor is a changed rack with the same total. A seed without a total is taken u
 
 It exits with 1 if it finds no way to cut the job, 2 for bad input, and 3 if output was lost.
 
+If the `--save-rack` name comes to mean the job or the rack during the planning, by a link or a
+rename, the plan is printed, nothing is saved, and it exits with 3. That's checked once the plan has
+been printed. So with `--replace`, it can still be missed in the instant between that check and the
+end of the save.
+
 ## Job and rack files
 
 Lengths are whole millimeters, and a line that begins with `#` is a comment.
@@ -203,8 +208,8 @@ src/job.stet.
 - Every piece's label has passed the check for the rest of a size, such as `cm`. That the check
   refuses just the labels listed above is only tested.
 - Without `--replace`, saving changes no file that's already there. With it, a file is only replaced
-  if it was neither the job nor the rack that's read when the planning began. So a link to them
-  that's made during the planning is missed.
+  if it was neither the job nor the rack that's read once the plan had been printed, going by
+  the names that they were given.
 
 The proofs assume that memory doesn't run out, and that Stet's libraries keep their claims. They're
 about the source, and say nothing of speed. On a few disks, such as some shared folders, a save can
@@ -227,6 +232,7 @@ time, and only the scripts in slow/ try an optimized build.
   jobs' reports with and without it.
 - Printing and reading a seed and its total, which woods are small, and each refusal's message.
 - The order of the rack, and that reordering its file changes no plan.
+- That the job or the rack isn't replaced after it's been renamed (test/save.sh).
 - That a name that's taken is refused before the planning, and which woods are reported as having no
   leftovers.
 - That the search beats textbook best fit on a real kitchen, and that a seed goes on meaning what it

@@ -37,6 +37,9 @@ table Trouble | exit_code: u8 {
 
 type Failure { trouble: Trouble, message: Text }
 
+// The job or the rack. It's kept open, so that it's still recognized if it's renamed.
+type Input { name: cli.File, file: io.File, text: Text }
+
 // Only `io.save` can change a file that's already there.
 claim never uses files except [files.read, io.save_new, io.save]
 
@@ -75,12 +78,13 @@ fn run(options: Options) {
     :search(options.tries else default_tries)
   }
 
-  job_text = read_input(options.job, options.save_rack)
-  order = job_file.parse(job_text) catch mistake { fail mistake_in(options.job, mistake) }
-  var leftovers = Rack.new()
+  job_input = read_input(options.job, options.save_rack)
+  order = job_file.parse(job_input.text) catch mistake { fail mistake_in(options.job, mistake) }
+  var leftovers = Rack.new(), rack_input: Input? = none
   if options.rack is some(file) {
-    rack_text = read_input(file, options.save_rack)
-    leftovers = rack.parse(rack_text) catch mistake { fail mistake_in(file, mistake) }
+    input = read_input(file, options.save_rack)
+    leftovers = rack.parse(input.text) catch mistake { fail mistake_in(file, mistake) }
+    rack_input = input
   }
 
   total = leftovers.total_of(order.woods)
@@ -101,8 +105,8 @@ fn run(options: Options) {
   }
 
   if options.save_rack is some(file) {
-    save_rack(planned.rack, file.path(), options.replace) catch e {
-      fail Failure { trouble: :lost_output, message: "the rack wasn't saved: {e}" }
+    save_rack(planned.rack, file.path(), options.replace, job_input, rack_input) catch io.Error(e) {
+      fail not_saved("{e}")
     }
   }
 
@@ -127,10 +131,22 @@ fn refuse_existing(file: cli.File) {
   }
 }
 
-// A name that was free before the planning may have been taken since.
-fn save_rack(updated: Rack, path: Path, may_replace: Bool) {
+// Since the planning began, the name may have been taken, or have come to mean an input.
+fn save_rack(updated: Rack, path: Path, may_replace: Bool, job_input: Input, rack_input: Input?) {
   text = updated.file_text()
+  refuse_to_replace(job_input, path)
+  if rack_input is some(input) { refuse_to_replace(input, path) }
   if may_replace { io.save(path, text) } else { io.save_new(path, text) }
+}
+
+fn refuse_to_replace(input: Input, path: Path) {
+  if input.is_at(path) {
+    fail not_saved("--save-rack would now replace {input.name.text()}")
+  }
+}
+
+fn not_saved(reason: Str) -> Failure {
+  Failure { trouble: :lost_output, message: "the rack wasn't saved: {reason}" }
 }
 
 fn parse_seed(text: Str) -> JobSeed {
@@ -140,15 +156,27 @@ fn parse_seed(text: Str) -> JobSeed {
 
 // Refuses an input that the output would replace. Nothing has been cut yet, so a second run would
 // plan with leftovers that don't exist, and the first plan's seed would no longer remake it.
-fn read_input(file: cli.File, output: cli.File?) -> Text {
-  text = io.read_text(file.path()) catch e { fail bad_input("{e}") }
-  target = output else return text
-  is_same = io.is_same_file(file.path(), target.path()) catch e { fail bad_input("{e}") }
-  if is_same {
-    fail bad_input("--save-rack would replace {file.text()}, so give it another name")
+fn read_input(name: cli.File, output: cli.File?) -> Input {
+  input = Input.read(name) catch e { fail bad_input("{e}") }
+  target = output else return input
+  is_target = input.is_at(target.path()) catch e { fail bad_input("{e}") }
+  if is_target {
+    fail bad_input("--save-rack would replace {name.text()}, so give it another name")
   }
 
-  text
+  input
+}
+
+fn Input.read(name: cli.File) -> Input {
+  file = io.open(name.path())
+  text = file.read_all().into_text() else fail file.error(:not_utf8)
+  Input { name, file, text }
+}
+
+// Whether the path leads to the file that was read, or to one that has taken its name since.
+fn Input.is_at(self, path: Path) -> Bool {
+  io.is_same_file(@name.path(), path)
+    or (io.stat(path) is some(found) and found.is_same_file(@file.stat()))
 }
 
 fn bad_input(message: Str) -> Failure { Failure { trouble: :bad_input, message } }
