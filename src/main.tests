@@ -1317,3 +1317,36 @@ test "--seed uses just the packer that it names" with scenarios {
     expect printed_seed(run_command("job --rack rack --seed fit")) == "fit/4000"
   })
 }
+
+test "a leftover of Oak 19×57 is used for Oak 19x57" with scenarios {
+  stdout = """
+    CUTTING DIAGRAMS
+    === piece   ~~~ grain-matched   | saw cut   ... leftover   xxx scrap
+
+    Board 1: Oak 19x57, 1500 mm, from the rack
+    [======================== 1100 ========================|....... 397 ........]
+      1.1  1100 mm  0 to 1100  Stile
+      pieces 1100 + saw cuts 3 + leftover 397 = 1500 mm
+
+    LABELS
+    1.1  1100 mm  Oak 19x57  Stile
+
+    UPDATED RACK
+    wood Oak 19×57
+    1 x 1037
+    1 x 397
+
+    SUMMARY
+    Wood       Pieces  Waste        To rack  New boards
+    Oak 19x57       1   3 mm  0.2%   397 mm  none
+
+    Waste is the cuts of a 3 mm blade, and offcuts under 300 mm.
+    Seed: 0/2537
+
+    """
+  expect_outcome(
+    "blade 3\nwood Oak 19x57\nstock 2440\n1 x 1100 Stile\n",
+    "wood Oak 19×57\n1 x 1500\n\nwood Oak 19x57\n1 x 1037\n",
+    CommandResult { exit_code: 0, stdout },
+  )
+}
