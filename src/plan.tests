@@ -131,6 +131,9 @@ table Lumber    | pattern: Str {
   eleven_halves | "White_oak_11/2"
   second_grade  | "Épicéa_#_2 _19_x_57"
   lot_21        | "Épicéa_#_21 _9_x_57"
+  no_accents    | "Epicea_#_21 _9_x_57"
+  starred       | "White_oak_19_*_57"
+  box           | "Box_19_x_57"
 }
 
 table Gap    | chars: Str {
@@ -141,15 +144,21 @@ table Gap    | chars: Str {
   zero_width | "\u{200b}"
 }
 
-data Spelling { gaps: [Gap; 7], is_upper: Bool }
+// `splits_accents` writes an accented letter as two characters.
+data Spelling { gaps: [Gap; 7], is_upper: Bool, has_times_sign: Bool, splits_accents: Bool }
 
 fn Spelling.name_of(self, lumber: Lumber) -> Text {
   var name = ""
   for at, part in lumber.pattern.split_text("_") { name.add("{part}{@gaps[at].chars}") }
+  if @has_times_sign { name = name.replace("x", "×") }
+  if @splits_accents {
+    name = name.replace("É", "E\u{301}").replace("é", "e\u{301}")
+  }
+
   if @is_upper { unicode.upper(name) } else { name }
 }
 
-test "two names are one wood just if they differ only in case and spacing" (
+test "two names are one wood just if they differ only in ways that README.md lists" (
   one: Spelling,
   other: Spelling,
 ) {
