@@ -34,7 +34,7 @@
 - The printed seed has a total just if `--rack` is given, whether or not `--seed` had one.
 - A line of a job or a rack may end in LF, CR LF, CR or any other of Unicode's line breaks.
 - A length that looks split at its thousands, as in `1 x 1 200 Rail` or `stock 2 440`, is refused. So the label of a piece under 30 mm can't begin with a three-digit number.
-- A wood's name is matched without regard to case, spacing or invisible characters, and naming it again adds to it. Only a space between two digits counts, so `19 x 57` is `19x57`, but `1 1/2` isn't `11/2`.
+- Naming a wood again, in any spelling that matches, adds to it. The plan uses the job's first spelling, and the updated rack keeps the rack's first.
 - A leftover that isn't touched stays on the rack with its flaws as listed, even if it's shorter than `keep`, has no clear wood or its wood isn't in the job. A saved rack has no comments.
 - A saved rack may have over 30,000 leftovers of a wood. It's then refused as input, even by a job that doesn't use that wood.
 - Two grain groups with one name are separate, and may go on different boards. Their marks tell them apart.

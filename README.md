@@ -98,7 +98,15 @@ line on standard error, in case its name is mistyped:
 
     cutlist: the rack has no leftovers of Oka
 
-A `#` in a name is part of it, as in `Pine #2`, so `Oak # doors` isn't `Oak`.
+These differences in a wood's name are ignored:
+
+- Upper and lower case, and `×` for `x`.
+- Spaces, except that one between two digits counts. So `19 x 57` is `19x57`, but `1 1/2` isn't
+  `11/2`.
+- Invisible characters, and whether an accented letter is typed as one character or two.
+
+Any other difference makes another wood, such as `19*57` or a missing accent. A `#` in a name is part
+of it, as in `Pine #2`, so `Oak # doors` isn't `Oak`.
 
 The packer works in 16-bit lanes, so a board can be at most 30 m long and a blade 1 m wide, and one
 wood can have at most 30,000 pieces and 30,000 leftovers. Each flaw counts as one more leftover.

@@ -67,7 +67,7 @@ fn begins_with_dimension(text: Str) -> Bool {
 fn begins_with_digit(text: Str) -> Bool { text.get(0) is some(byte) and byte.is_digit() }
 
 // Two names are the same wood if they have the same key. It leaves out case, invisible characters
-// and spaces, except for a space between digits, since "1 1/2" isn't "11/2".
+// and spaces, except for a space between digits, since "1 1/2" isn't "11/2". It has "x" for "×".
 pub fn wood_key(name: Str) -> Text {
   var key = "", follows_digit = false, follows_space = false
   for char in name.chars {
@@ -75,7 +75,7 @@ pub fn wood_key(name: Str) -> Text {
       follows_space = true
     } else if not unicode.is_default_ignorable(char) {
       if follows_digit and follows_space and unicode.is_digit(char) { key.add(" ") }
-      key.push_char(char)
+      key.push_char(if char == '×' { 'x' } else { char })
       (follows_digit, follows_space) = (unicode.is_digit(char), false)
     }
   }
