@@ -1,7 +1,7 @@
 # Notes
 
 ## Open questions
-- Where should `--shortest-first` put a grain group? Its ticket doesn't mention them, and sorting their pieces would break rule 3. So a group moves whole, and goes by the length of its last piece, which is the one that's cut from the least wood. A group of 450, 600 and 450 comes after a piece of 140, and before one of 500. Going by a group's total length would put that 500 first, and leave a shorter piece for the last cut. A group that ends in a short piece may still have it cut from a stub.
+None.
 
 ## Rules that must always hold
 1. Every piece that I listed is cut exactly once, at its length and from its wood.
