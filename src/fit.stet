@@ -42,6 +42,7 @@ pub fn pack(problem: Problem) -> Packing? {
   start = Way { reach: Reach { place: 0, used: 0 }, homes: problem.runs.map(_ => nowhere) }
   var ways: List<Way?> = [start]
   for set in 1..1 << problem.runs.size {
+    // Each set so far has its best way, if it has any, and that way overfills no board.
     invariant ways.size == set and are_best(problem, ways)
     invariant every lower, way in ways { is_way_for(problem, lower, way) }
 

@@ -83,12 +83,7 @@ proof fn moving_a_run(runs: [Run], homes: [Int], step: Int, home: Int) {
   }
 
   others = homes[..homes.size - 1]
-  if step < others.size {
-    moving_a_run(runs, others, step, home)
-    prove homes.with_item_at(step, home)[..others.size] == others.with_item_at(step, home)
-  } else {
-    prove homes.with_item_at(step, home)[..others.size] == others
-  }
+  if step < others.size { moving_a_run(runs, others, step, home) }
 }
 
 spec fn is_in(set: Int, step: Int) -> Bool {
