@@ -105,8 +105,8 @@ These differences in a wood's name are ignored:
   `11/2`.
 - Invisible characters, and whether an accented letter is typed as one character or two.
 
-Any other difference makes another wood, such as `19*57` or a missing accent. A `#` in a name is part
-of it, as in `Pine #2`, so `Oak # doors` isn't `Oak`.
+Any other difference makes another wood, such as `19*57` or a missing accent. A `#` in a name is
+part of it, as in `Pine #2`, so `Oak # doors` isn't `Oak`.
 
 The packer works in 16-bit lanes, so a board can be at most 30 m long and a blade 1 m wide, and one
 wood can have at most 30,000 pieces and 30,000 leftovers. Each flaw counts as one more leftover.
@@ -183,8 +183,8 @@ the limits can take minutes. End trim or many flaws add about a fifth, as tries 
 The proofs run from the job and the rack as they were read, to the plan that's about to be printed.
 The main claims are on `make`, `put_shortest_first` and `WoodPlan` in src/plan.stet, in terms from
 src/rules.stet. Their lemmas are in src/proofs/, and `stet doc FILE --code` shows a file without its
-proofs. The claims about saving and totals are in src/main.stet, and the rule for labels is the type `Label` in
-src/job.stet.
+proofs. The claims about saving and totals are in src/main.stet, and the rule for labels is the type
+`Label` in src/job.stet.
 
 **Proved,** for every job, rack, seed and number of tries:
 - Every piece is cut exactly once, at its length and from its wood.
