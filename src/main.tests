@@ -23,12 +23,23 @@ const sample_job = """
 
 const sample_rack = "wood Oak\n1 x 730\n\nwood Ash\n1 x 900\n"
 
-fn with_tool(scene: fn()) {
-  scenarios.run(main, autostart: false, files: [("job", sample_job), ("rack", sample_rack)], scene)
+// Runs the scene on a machine that has the files "job" and "rack". The scene calls `run_command`,
+// and its command line says whether the rack is read.
+fn with_tool(job_text: Str = sample_job, rack_text: Str = sample_rack, scene: fn()) {
+  scenarios.run(main, autostart: false, files: [("job", job_text), ("rack", rack_text)], scene)
 }
 
 fn refusal(exit_code: u8, message: Str) -> CommandResult {
   CommandResult { exit_code, stderr: "cutlist: {message}\n" }
+}
+
+fn ran_out_of(wood: Str) -> CommandResult {
+  refusal(1, "every plan ran out of {wood}: list stock that's long enough, or raise --tries")
+}
+
+fn printed_seed(outcome: CommandResult) -> Text {
+  (_, some(seed)) = outcome.stdout.cut_text("Seed: ") else panic("no seed was printed")
+  seed.trim()
 }
 
 test "the printed seed remakes the whole report" with scenarios {
@@ -70,8 +81,8 @@ fn already_there(name: Str) -> CommandResult {
 }
 
 test "forgetting --rack doesn't lose the rack" with scenarios {
-  with_tool(() => {
-    write_file("job", "blade 3\nwood Oak\nstock 2440\n1 x 700 Stile\n")
+  job_text = "blade 3\nwood Oak\nstock 2440\n1 x 700 Stile\n"
+  with_tool(job_text, () => {
     outcome = run_command("job --save-rack rack")
     expect read_file("rack") == sample_rack
     expect outcome == already_there("rack")
@@ -87,11 +98,10 @@ test "a file that's already there is refused before the planning" with scenarios
 }
 
 test "--replace saves over a file, and the next job can use it" with scenarios {
-  with_tool(() => {
-    old_rack = "wood Oak\n1 x 1500\n\nwood Maple\n1 x 800\n"
-    new_rack = "wood Oak\n1 x 797\n\nwood Maple\n1 x 800\n"
-    write_file("job", "blade 3\nwood Oak\nstock 2440\n1 x 700 Stile\n")
-    write_file("rack", old_rack)
+  old_rack = "wood Oak\n1 x 1500\n\nwood Maple\n1 x 800\n"
+  new_rack = "wood Oak\n1 x 797\n\nwood Maple\n1 x 800\n"
+  job_text = "blade 3\nwood Oak\nstock 2440\n1 x 700 Stile\n"
+  with_tool(job_text, old_rack, () => {
     write_file("next", "wood Ash\n1 x 500\n")
     printed = run_command("job --rack rack").stdout
     expect printed.contains("UPDATED RACK\n{new_rack}\nSUMMARY")
@@ -144,10 +154,6 @@ test "a second rack is refused, so that the first isn't ignored or replaced" wit
     expect read_file("rack") == sample_rack
     expect outcome == refusal(2, "--rack was given twice (see --help)")
   })
-}
-
-fn ran_out_of(wood: Str) -> CommandResult {
-  refusal(1, "every plan ran out of {wood}: list stock that's long enough, or raise --tries")
 }
 
 test "a job that can't be cut exits with 1, and saves nothing" with scenarios {
@@ -249,9 +255,9 @@ test "a damaged job is planned or refused, without a panic" (position: u16, new_
 }
 
 test "the search has 8,192 tries unless it's given another number" with scenarios {
-  with_tool(() => {
-    write_file("job", "blade 3\nwood Oak\n{samples.late_winners}")
-    write_file("rack", "wood Oak\n1 x 940\n1 x 410")
+  job_text = "blade 3\nwood Oak\n{samples.late_winners}"
+  rack_text = "wood Oak\n1 x 940\n1 x 410"
+  with_tool(job_text, rack_text, () => {
     expect run_command("job --rack rack") == run_command("job --rack rack --seed 8112")
     expect run_command("job --rack rack --tries 8113").stdout.ends_with("Seed: 8112/1350\n")
     expect not run_command("job --rack rack --tries 8112").stdout.ends_with("Seed: 8112/1350\n")
@@ -260,11 +266,10 @@ test "the search has 8,192 tries unless it's given another number" with scenario
 
 test "a mistyped wood is reported, and the plan stays the same" with scenarios {
   wood = each("Oka", "Oak # doors")
-  with_tool(() => {
-    pieces = "1 x 600 M\n1 x 500 Inner rail\n1 x 400 X brace\n1 x 300 Rail 1/2\n"
-    text = "blade 3\nwood {wood}\nstock 2440\n{pieces}"
-    write_file("job", text)
-    planned = plan.make(job_file.parse(text), rack.parse(sample_rack), :replay([:number(0)]))
+  pieces = "1 x 600 M\n1 x 500 Inner rail\n1 x 400 X brace\n1 x 300 Rail 1/2\n"
+  job_text = "blade 3\nwood {wood}\nstock 2440\n{pieces}"
+  with_tool(job_text, () => {
+    planned = plan.make(job_file.parse(job_text), rack.parse(sample_rack), :replay([:number(0)]))
     outcome = run_command("job --rack rack")
     expect outcome.exit_code == 0 and outcome.stdout == full_text(planned, 0)
     expect outcome.stderr == "cutlist: the rack has no leftovers of {wood}\n"
@@ -306,9 +311,8 @@ test "just the woods that have pieces and had no leftovers are reported, in the 
     }
   }
 
-  with_tool(() => {
-    write_file("job", job_text)
-    write_file("rack", shelved.map(section => section.text_for(section.species.on_rack)).join(""))
+  rack_text = shelved.map(section => section.text_for(section.species.on_rack)).join("")
+  with_tool(job_text, rack_text, () => {
     outcome = run_command("job --rack rack --tries 1")
     expect outcome.exit_code == 0
     expect outcome.stderr == wanted
@@ -316,8 +320,8 @@ test "just the woods that have pieces and had no leftovers are reported, in the 
 }
 
 test "a missing wood is only reported if a rack is given and the run succeeds" with scenarios {
-  with_tool(() => {
-    write_file("job", "blade 3\nwood Elm\nstock 2440\n1 x 700")
+  job_text = "blade 3\nwood Elm\nstock 2440\n1 x 700"
+  with_tool(job_text, () => {
     expect run_command("job --rack rack --seed 0 --save-rack next").stderr
       == "cutlist: the rack has no leftovers of Elm\n"
     expect run_command("job --seed 0").stderr == ""
@@ -327,15 +331,6 @@ test "a missing wood is only reported if a rack is given and the run succeeds" w
     write_file("job", "blade 3\nwood Elm\n1 x 700")
     expect run_command("job --rack rack")
       == refusal(1, "no board of Elm is long enough for the 700 mm piece")
-  })
-}
-
-// Runs a job with a rack, or with none if that's empty.
-fn expect_outcome(job_text: Str, rack_text: Str, outcome: CommandResult) {
-  with_tool(() => {
-    write_file("job", job_text)
-    write_file("rack", rack_text)
-    expect run_command(if rack_text.is_empty() { "job" } else { "job --rack rack" }) == outcome
   })
 }
 
@@ -392,7 +387,10 @@ test "only a trimmed wood's new boards are trimmed" with scenarios {
 
     """
   stderr = "cutlist: the rack has no leftovers of Maple\n"
-  expect_outcome(job_text, "wood Oak\n1 x 720\n", CommandResult { exit_code: 0, stdout, stderr })
+  rack_text = "wood Oak\n1 x 720\n"
+  with_tool(job_text, rack_text, () => {
+    expect run_command("job --rack rack") == CommandResult { exit_code: 0, stdout, stderr }
+  })
 }
 
 test "stock that's only long enough untrimmed isn't bought" with scenarios {
@@ -422,17 +420,19 @@ test "stock that's only long enough untrimmed isn't bought" with scenarios {
     Seed: 0
 
     """
-  expect_outcome(job_text, "", CommandResult { exit_code: 0, stdout })
+  with_tool(job_text, () => {
+    expect run_command("job") == CommandResult { exit_code: 0, stdout }
+  })
 }
 
 const once_cut_off = "once end trim and flaws are cut off"
 
 test "a piece that only fits an untrimmed board is refused, with the reason" with scenarios {
-  expect_outcome(
-    "blade 3\nkeep 300\nwood Oak\ntrim 10\nstock 2440\n1 x 2421 Stile\n",
-    "",
-    refusal(1, "no board of Oak is long enough for the 2421 mm piece Stile {once_cut_off}"),
-  )
+  job_text = "blade 3\nkeep 300\nwood Oak\ntrim 10\nstock 2440\n1 x 2421 Stile\n"
+  with_tool(job_text, () => {
+    expect run_command("job")
+      == refusal(1, "no board of Oak is long enough for the 2421 mm piece Stile {once_cut_off}")
+  })
 }
 
 test "flawed boards are cut or kept whole, and the next job can use the saved rack" with scenarios {
@@ -523,9 +523,7 @@ test "flawed boards are cut or kept whole, and the next job can use the saved ra
     Seed: 0/1203
 
     """
-  with_tool(() => {
-    write_file("job", job_text)
-    write_file("rack", rack_text)
+  with_tool(job_text, rack_text, () => {
     expect run_command("job --rack rack --save-rack next")
       == CommandResult { exit_code: 0, stdout: first }
     saved = read_file("next") else panic("the rack wasn't saved")
@@ -561,27 +559,31 @@ test "a flaw isn't waste, so a flawed board can win" with scenarios {
     Seed: 0/1720
 
     """
-  expect_outcome(
-    "blade 3\nkeep 300\nwood Oak\n1 x 700 Stile\n",
-    "wood Oak\n1 x 1000 flaws 700-990\n1 x 720\n",
-    CommandResult { exit_code: 0, stdout },
-  )
+  job_text = "blade 3\nkeep 300\nwood Oak\n1 x 700 Stile\n"
+  rack_text = "wood Oak\n1 x 1000 flaws 700-990\n1 x 720\n"
+  with_tool(job_text, rack_text, () => {
+    expect run_command("job --rack rack") == CommandResult { exit_code: 0, stdout }
+  })
 }
 
 test "a grain group can't span a flaw" with scenarios {
-  expect_outcome(
-    "blade 3\nkeep 300\nwood Oak\ngrain Drawers\n1 x 600 Left\n1 x 600 Right\nend\n",
-    "wood Oak\n1 x 2000 flaws 900-950\n",
-    refusal(1, "no board of Oak is long enough for the 1203 mm grain group Drawers {once_cut_off}"),
-  )
+  job_text = "blade 3\nkeep 300\nwood Oak\ngrain Drawers\n1 x 600 Left\n1 x 600 Right\nend\n"
+  rack_text = "wood Oak\n1 x 2000 flaws 900-950\n"
+  with_tool(job_text, rack_text, () => {
+    expect run_command("job --rack rack") == refusal(
+      1,
+      "no board of Oak is long enough for the 1203 mm grain group Drawers {once_cut_off}",
+    )
+  })
 }
 
 test "a flaw that's off its board is bad input" with scenarios {
-  expect_outcome(
-    "blade 3\nkeep 300\nwood Oak\nstock 2440\n1 x 700 Stile\n",
-    "wood Oak\n1 x 1500 flaws 1400-1500\n1 x 900 flaws 850-901\n",
-    refusal(2, "rack:3: the flaw 850-901 runs past the end of the board"),
-  )
+  job_text = "blade 3\nkeep 300\nwood Oak\nstock 2440\n1 x 700 Stile\n"
+  rack_text = "wood Oak\n1 x 1500 flaws 1400-1500\n1 x 900 flaws 850-901\n"
+  with_tool(job_text, rack_text, () => {
+    expect run_command("job --rack rack")
+      == refusal(2, "rack:3: the flaw 850-901 runs past the end of the board")
+  })
 }
 
 test "a board's short pieces come first only with --shortest-first" with scenarios {
@@ -650,8 +652,7 @@ test "a board's short pieces come first only with --shortest-first" with scenari
     Seed: 0
 
     """
-  with_tool(() => {
-    write_file("job", job_text)
+  with_tool(job_text, () => {
     expect run_command("job --shortest-first")
       == CommandResult { exit_code: 0, stdout: shortest_first }
     expect run_command("job") == CommandResult { exit_code: 0, stdout: longest_first }
@@ -702,8 +703,7 @@ test "--shortest-first keeps the order of pieces of the same length" with scenar
     Seed: 0
 
     """
-  with_tool(() => {
-    write_file("job", job_text)
+  with_tool(job_text, () => {
     expect run_command("job --shortest-first") == CommandResult { exit_code: 0, stdout }
   })
 }
@@ -753,11 +753,9 @@ test "with --shortest-first, the longest piece may end flush" with scenarios {
     Seed: 0-0/1808
 
     """
-  with_tool(() => {
-    write_file("job", job_text)
-    write_file("rack.txt", "wood Oak\n1 x 903\n\nwood Maple\n1 x 905\n")
-    expect run_command("job --rack rack.txt --shortest-first")
-      == CommandResult { exit_code: 0, stdout }
+  rack_text = "wood Oak\n1 x 903\n\nwood Maple\n1 x 905\n"
+  with_tool(job_text, rack_text, () => {
+    expect run_command("job --rack rack --shortest-first") == CommandResult { exit_code: 0, stdout }
   })
 }
 
@@ -802,12 +800,11 @@ test "--shortest-first orders each clear stretch by itself" with scenarios {
     Seed: 8/2720
 
     """
-  with_tool(() => {
-    write_file("job", job_text)
-    write_file("rack.txt", "wood Oak\n1 x 2600 flaws 990-1030 2090-2150\n1 x 120\n")
-    expect run_command("job --rack rack.txt --shortest-first --save-rack next.txt")
+  rack_text = "wood Oak\n1 x 2600 flaws 990-1030 2090-2150\n1 x 120\n"
+  with_tool(job_text, rack_text, () => {
+    expect run_command("job --rack rack --shortest-first --save-rack next")
       == CommandResult { exit_code: 0, stdout }
-    expect read_file("next.txt") == "wood Oak\n1 x 450\n1 x 120\n"
+    expect read_file("next") == "wood Oak\n1 x 450\n1 x 120\n"
   })
 }
 
@@ -919,8 +916,7 @@ test "--shortest-first works with --tries and --seed" with scenarios {
     Seed: 7-3
 
     """
-  with_tool(() => {
-    write_file("job", job_text)
+  with_tool(job_text, () => {
     expect run_command("job --shortest-first --tries 1")
       == CommandResult { exit_code: 0, stdout: one_try }
     expect run_command("job --seed 7-3 --shortest-first")
@@ -962,15 +958,9 @@ test "--shortest-first keeps a grain group side by side and in order" with scena
       1.4  450 mm  1199 to 1649  Right (grain: Drawers #3)
       1.5  500 mm  1652 to 2152  Rail
     """
-  with_tool(() => {
-    write_file("job", job_text)
+  with_tool(job_text, () => {
     expect run_command("job --shortest-first --tries 1").stdout.contains(cuts)
   })
-}
-
-fn printed_seed(outcome: CommandResult) -> Text {
-  (_, some(seed)) = outcome.stdout.cut_text("Seed: ") else panic("no seed was printed")
-  seed.trim()
 }
 
 test "a seed is refused once its own woods' leftovers have changed" with scenarios {
@@ -1005,9 +995,9 @@ test "a seed is refused once its own woods' leftovers have changed" with scenari
 
     """
   oak = "wood Oak\n1 x 2000 flaws 1353-1450\n2 x 350\n"
-  with_tool(() => {
-    write_file("job", "blade 3\nkeep 300\nwood Oak\nstock 2440\n1 x 900 Stile\n1 x 450 Rail\n")
-    write_file("rack", "{oak}\nwood Cherry\n1 x 1800\n")
+  job_text = "blade 3\nkeep 300\nwood Oak\nstock 2440\n1 x 900 Stile\n1 x 450 Rail\n"
+  rack_text = "{oak}\nwood Cherry\n1 x 1800\n"
+  with_tool(job_text, rack_text, () => {
     planned = run_command("job --rack rack --save-rack next")
     expect read_file("next") == "wood Oak\n1 x 550\n2 x 350\n\nwood Cherry\n1 x 1800\n"
     expect run_command("job --rack next --seed {printed_seed(planned)}") == another_rack(2700, 1250)
@@ -1058,8 +1048,7 @@ test "a printed seed remakes its plan, and never plans from a rack with another 
     shelved => shelved.filter(each => each.species is :oak | :pine).sum(each => 100 * each.hundreds)
   )
 
-  with_tool(() => {
-    write_file("job", job_text)
+  with_tool(job_text, () => {
     planned = run_command("job --tries 8{rack_option(before)}")
     seed = printed_seed(planned)
     expect run_command("job --seed {seed} --rack rack") == planned
@@ -1112,18 +1101,17 @@ test "a small wood that fits the rack gets a plan, though every try fails" with 
     Seed: fit/3140
 
     """
-  expect_outcome(five_pieces, "wood Oak\n1 x 1770\n1 x 1370\n", CommandResult {
-    exit_code: 0,
-    stdout,
+  rack_text = "wood Oak\n1 x 1770\n1 x 1370\n"
+  with_tool(five_pieces, rack_text, () => {
+    expect run_command("job --rack rack") == CommandResult { exit_code: 0, stdout }
   })
 }
 
 test "a small wood that doesn't fit the rack isn't told to try more" with scenarios {
-  expect_outcome(
-    five_pieces,
-    "wood Oak\n1 x 1770\n1 x 1315\n",
-    refusal(1, "Oak doesn't fit the rack"),
-  )
+  rack_text = "wood Oak\n1 x 1770\n1 x 1315\n"
+  with_tool(five_pieces, rack_text, () => {
+    expect run_command("job --rack rack") == refusal(1, "Oak doesn't fit the rack")
+  })
 }
 
 test "a small wood can have twelve pieces" with scenarios {
@@ -1202,7 +1190,9 @@ test "a small wood can have twelve pieces" with scenarios {
 
     """
   rack_text = "wood Oak\n1 x 2580\n1 x 2430\n1 x 2270\n1 x 990\n"
-  expect_outcome(job_text, rack_text, CommandResult { exit_code: 0, stdout })
+  with_tool(job_text, rack_text, () => {
+    expect run_command("job --rack rack") == CommandResult { exit_code: 0, stdout }
+  })
 }
 
 test "--seed remakes a plan from the word fit" with scenarios {
@@ -1271,9 +1261,8 @@ test "--seed remakes a plan from the word fit" with scenarios {
 
     """
   stderr = "cutlist: the rack has no leftovers of Maple\n"
-  with_tool(() => {
-    write_file("job", job_text)
-    write_file("rack", "wood Walnut\n1 x 2990 flaws 2110-2150\n1 x 1450\n")
+  rack_text = "wood Walnut\n1 x 2990 flaws 2110-2150\n1 x 1450\n"
+  with_tool(job_text, rack_text, () => {
     expect run_command("job --rack rack --seed 0-fit/4440 --shortest-first")
       == CommandResult { exit_code: 0, stdout, stderr }
   })
@@ -1282,9 +1271,8 @@ test "--seed remakes a plan from the word fit" with scenarios {
 test "a wood is small if it has no stock, and 12 pieces or grain groups at most" with scenarios {
   twelve = five_pieces + "grain G\n2 x 100\nend\n".repeat(7)
   not_small = refusal(2, "--seed can't have fit for Oak, which has stock or over 12 pieces")
-  with_tool(() => {
-    write_file("rack", "wood Oak\n1 x 1770\n1 x 1370\n7 x 203\n")
-    write_file("job", twelve)
+  rack_text = "wood Oak\n1 x 1770\n1 x 1370\n7 x 203\n"
+  with_tool(twelve, rack_text, () => {
     searched = run_command("job --rack rack --tries 1")
     expect printed_seed(searched) == "fit/4561"
     expect run_command("job --rack rack --seed fit/4561") == searched
@@ -1302,9 +1290,8 @@ test "a wood is small if it has no stock, and 12 pieces or grain groups at most"
 }
 
 test "--seed uses just the packer that it names" with scenarios {
-  with_tool(() => {
-    write_file("job", five_pieces)
-    write_file("rack", "wood Oak\n1 x 1770\n1 x 1370\n")
+  rack_text = "wood Oak\n1 x 1770\n1 x 1370\n"
+  with_tool(five_pieces, rack_text, () => {
     expect run_command("job --rack rack --seed 0") == ran_out_of("Oak")
 
     write_file("rack", "wood Oak\n1 x 1770\n1 x 1315\n")
@@ -1344,9 +1331,9 @@ test "a leftover of Oak 19×57 is used for Oak 19x57" with scenarios {
     Seed: 0/2537
 
     """
-  expect_outcome(
-    "blade 3\nwood Oak 19x57\nstock 2440\n1 x 1100 Stile\n",
-    "wood Oak 19×57\n1 x 1500\n\nwood Oak 19x57\n1 x 1037\n",
-    CommandResult { exit_code: 0, stdout },
-  )
+  job_text = "blade 3\nwood Oak 19x57\nstock 2440\n1 x 1100 Stile\n"
+  rack_text = "wood Oak 19×57\n1 x 1500\n\nwood Oak 19x57\n1 x 1037\n"
+  with_tool(job_text, rack_text, () => {
+    expect run_command("job --rack rack") == CommandResult { exit_code: 0, stdout }
+  })
 }
