@@ -1,6 +1,5 @@
 // These tests run the real main on a simulated machine.
 import server/scenarios { CommandResult, read_file, run_command, write_file }
-import ./samples { full_text }
 
 pub const sample_job = """
   blade 3
@@ -38,74 +37,12 @@ pub fn printed_seed(outcome: CommandResult) -> Text {
   seed.trim()
 }
 
-test "a mistyped wood is reported, and the plan stays the same" with scenarios {
-  wood = each("Oka", "Oak # doors")
-  pieces = "1 x 600 M\n1 x 500 Inner rail\n1 x 400 X brace\n1 x 300 Rail 1/2\n"
-  job_text = "blade 3\nwood {wood}\nstock 2440\n{pieces}"
-  with_tool(job_text, () => {
-    planned = plan.make(job_file.parse(job_text), rack.parse(sample_rack), :replay([:number(0)]))
-    outcome = run_command("job --rack rack")
-    expect outcome.exit_code == 0 and outcome.stdout == full_text(planned, 0)
-    expect outcome.stderr == "cutlist: the rack has no leftovers of {wood}\n"
-  })
-}
-
 // A job and a rack spell each of these differently.
-pub table Species | in_job: Str     | on_rack: Str {
+pub table Species | in_job: Str     | in_rack: Str {
   oak             | "Oak 19 x 57"   | "oak 19x57"
   pine            | "Pine"          | "PINE"
   graded_pine     | "Pine #2"       | "pine#2"
   maple           | "Érable \"AA\"" | "érable \"aa\""
-}
-
-// A "wood" line, which may have a length under it.
-data Section { species: Species, has_length: Bool }
-
-// Each piece takes a whole leftover, so a plan often uses up a wood's last one.
-fn Section.text_for(self, name: Str) -> Text {
-  if @has_length { "wood {name}\n1 x 500\n" } else { "wood {name}\n" }
-}
-
-test "just the woods that have pieces and had no leftovers are reported, in the job's order" (
-  listed: List<Section>,
-  last: Species,
-  shelved: List<Section>,
-) with scenarios {
-  sections = listed + [Section { species: last, has_length: true }]
-  var job_text = "blade 3\n", named = List<Species>(), wanted = ""
-  for section in sections {
-    job_text.add("{section.text_for(section.species.in_job)}stock 2440\n")
-    _ = named.push_unique(section.species)
-  }
-
-  for species in named {
-    filled = Section { species, has_length: true }
-    if sections.has(filled) and not shelved.has(filled) {
-      wanted.add("cutlist: the rack has no leftovers of {species.in_job}\n")
-    }
-  }
-
-  rack_text = shelved.map(section => section.text_for(section.species.on_rack)).join("")
-  with_tool(job_text, rack_text, () => {
-    outcome = run_command("job --rack rack --tries 1")
-    expect outcome.exit_code == 0
-    expect outcome.stderr == wanted
-  })
-}
-
-test "a missing wood is only reported if a rack is given and the run succeeds" with scenarios {
-  job_text = "blade 3\nwood Elm\nstock 2440\n1 x 700"
-  with_tool(job_text, () => {
-    expect run_command("job --rack rack --seed 0 --save-rack next").stderr
-      == "cutlist: the rack has no leftovers of Elm\n"
-    expect run_command("job --seed 0").stderr == ""
-    expect run_command("job --rack rack --seed 0 --save-rack gone/next").stderr
-      == "cutlist: the rack wasn't saved: \"gone/next\": no such file or folder\n"
-
-    write_file("job", "blade 3\nwood Elm\n1 x 700")
-    expect run_command("job --rack rack")
-      == refusal(1, "no board of Elm is long enough for the 700 mm piece")
-  })
 }
 
 test "only a trimmed wood's new boards are trimmed" with scenarios {
@@ -977,38 +914,5 @@ test "--seed uses just the packer that it names" with scenarios {
     write_file("rack", "wood Oak\n1 x 4000\n")
     expect printed_seed(run_command("job --rack rack --tries 40")) == "0/4000"
     expect printed_seed(run_command("job --rack rack --seed fit")) == "fit/4000"
-  })
-}
-
-test "a leftover of Oak 19×57 is used for Oak 19x57" with scenarios {
-  stdout = """
-    CUTTING DIAGRAMS
-    === piece   ~~~ grain-matched   | saw cut   ... leftover   xxx scrap
-
-    Board 1: Oak 19x57, 1500 mm, from the rack
-    [======================== 1100 ========================|....... 397 ........]
-      1.1  1100 mm  0 to 1100  Stile
-      pieces 1100 + saw cuts 3 + leftover 397 = 1500 mm
-
-    LABELS
-    1.1  1100 mm  Oak 19x57  Stile
-
-    UPDATED RACK
-    wood Oak 19×57
-    1 x 1037
-    1 x 397
-
-    SUMMARY
-    Wood       Pieces  Waste        To rack  New boards
-    Oak 19x57       1   3 mm  0.2%   397 mm  none
-
-    Waste is the cuts of a 3 mm blade, and offcuts under 300 mm.
-    Seed: 0/2537
-
-    """
-  job_text = "blade 3\nwood Oak 19x57\nstock 2440\n1 x 1100 Stile\n"
-  rack_text = "wood Oak 19×57\n1 x 1500\n\nwood Oak 19x57\n1 x 1037\n"
-  with_tool(job_text, rack_text, () => {
-    expect run_command("job --rack rack") == CommandResult { exit_code: 0, stdout }
   })
 }

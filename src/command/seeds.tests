@@ -81,7 +81,7 @@ fn rack_option(shelved: List<Shelving>?) -> Text {
   boards = shelved else return ""
   lines = boards.map(each => {
     flaws = if each.is_flawed { " flaws 0-50" } else { "" }
-    "wood {each.species.on_rack}\n1 x {100 * each.hundreds}{flaws}\n"
+    "wood {each.species.in_rack}\n1 x {100 * each.hundreds}{flaws}\n"
   })
 
   write_file("rack", lines.join(""))
