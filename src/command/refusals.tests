@@ -45,6 +45,28 @@ test "a job that can't be cut exits with 1, and saves nothing" with scenarios {
   })
 }
 
+// Each command has the next one's fault as well as its own.
+test "of several faults, the same one is always reported" with scenarios {
+  with_tool(() => {
+    write_file("bad", "?")
+    for (command, message) in [
+      ("gone --seed x", "--seed expects"),
+      ("gone --save-rack gone", "\"gone\": no such file"),
+      ("bad --save-rack bad", "--save-rack would replace bad"),
+      ("bad --rack gone", "bad:1: expected COUNT x MM LABEL"),
+      ("job --rack gone --save-rack gone", "\"gone\": no such file"),
+      ("job --rack bad --save-rack bad", "--save-rack would replace bad"),
+      ("job --rack bad --seed 0/1", "bad:1: expected wood NAME"),
+      ("job --seed 0/1 --save-rack bad", "that seed was made with another rack"),
+      ("job --seed 0 --save-rack bad", "bad is already there"),
+      ("job --seed 0", "--seed needs a number for each wood"),
+    ] {
+      outcome = run_command(command)
+      expect outcome.exit_code == 2 and outcome.stderr.starts_with("cutlist: {message}")
+    }
+  })
+}
+
 // Changes one byte of the job, or cuts it short there.
 test "a damaged job is planned or refused, without a panic" (position: u16, new_byte: u8?) {
   var input = copy sample_job.bytes

@@ -54,6 +54,15 @@ test "an input is never replaced" with scenarios {
   })
 }
 
+test "the job is never replaced, even if there's no rack" with scenarios {
+  job_text = "blade 3\nwood Oak\nstock 2440\n1 x 700 Stile\n"
+  with_tool(job_text, () => {
+    expect run_command("job --save-rack job --replace")
+      == refusal(2, "--save-rack would replace job, so give it another name")
+    expect read_file("job") == job_text
+  })
+}
+
 test "forgetting --rack doesn't lose the rack" with scenarios {
   job_text = "blade 3\nwood Oak\nstock 2440\n1 x 700 Stile\n"
   with_tool(job_text, () => {

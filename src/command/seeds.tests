@@ -18,6 +18,37 @@ test "the search has 8,192 tries unless it's given another number" with scenario
   })
 }
 
+test "of two plans with the same waste, the one that buys less wins" with scenarios {
+  job_text = "blade 3\nkeep 300\nwood Oak\nstock 1000 3000\n1 x 500 Rail\n"
+  stdout = """
+    CUTTING DIAGRAMS
+    === piece   ~~~ grain-matched   | saw cut   ... leftover   xxx scrap
+
+    Board 1: Oak, 1000 mm, new
+    [================ 500 ================|................ 497 ................]
+      1.1  500 mm  0 to 500  Rail
+      pieces 500 + saw cuts 3 + leftover 497 = 1000 mm
+
+    LABELS
+    1.1  500 mm  Oak  Rail
+
+    UPDATED RACK
+    wood Oak
+    1 x 497
+
+    SUMMARY
+    Wood  Pieces  Waste        To rack  New boards
+    Oak        1   3 mm  0.3%   497 mm  1 x 1000
+
+    Waste is the cuts of a 3 mm blade, and offcuts under 300 mm.
+    Seed: 1
+
+    """
+  with_tool(job_text, () => {
+    expect run_command("job") == CommandResult { exit_code: 0, stdout }
+  })
+}
+
 test "the printed seed remakes the whole report" with scenarios {
   with_tool(() => {
     searched = run_command("job --rack rack --tries 100")
@@ -70,6 +101,14 @@ test "a seed is refused once its own woods' leftovers have changed" with scenari
     write_file("rack", "{oak}\nwood Cherry\n1 x 640\n")
     expect run_command("job --rack rack --seed 0/2700")
       == CommandResult { exit_code: 0, stdout: stdout.replace("1 x 1800", "1 x 640") }
+  })
+}
+
+test "a seed with a total is refused if there's no rack, and nothing is saved" with scenarios {
+  with_tool("blade 3\nwood Oak\nstock 2440\n1 x 700 Stile\n", () => {
+    write_file("next", "wood Oak\n1 x 797\n")
+    expect run_command("job --seed 0/1500 --save-rack next") == another_rack(1500, 0)
+    expect read_file("next") == "wood Oak\n1 x 797\n"
   })
 }
 

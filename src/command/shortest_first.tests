@@ -249,6 +249,63 @@ test "--shortest-first keeps a grain group side by side and in order" with scena
   })
 }
 
+test "with --shortest-first, a tie goes by the first piece, and then by the usual order"
+    with scenarios {
+  job_text = """
+    blade 3
+    keep 300
+    wood Oak
+    stock 2440
+    1 x 300 Rail
+    grain Doors
+    1 x 300 Left
+    1 x 300 Right
+    end
+    grain Drawers
+    1 x 200 Top
+    1 x 300 Bottom
+    end
+    1 x 200 Block
+    """
+  stdout = """
+    CUTTING DIAGRAMS
+    === piece   ~~~ grain-matched   | saw cut   ... leftover   xxx scrap
+
+    Board 1: Oak, 2440 mm, new
+    [=200=|~200~|~ 300 ~~|~~ 300 ~~|~ 300 ~~|== 300 ==|.......... 822 ..........]
+      1.1  200 mm      0 to 200  Block
+      1.2  200 mm    203 to 403  Top (grain: Drawers #1)
+      1.3  300 mm    406 to 706  Bottom (grain: Drawers #2)
+      1.4  300 mm   709 to 1009  Left (grain: Doors #1)
+      1.5  300 mm  1012 to 1312  Right (grain: Doors #2)
+      1.6  300 mm  1315 to 1615  Rail
+      pieces 1600 + saw cuts 18 + leftover 822 = 2440 mm
+
+    LABELS
+    1.1  200 mm  Oak  Block
+    1.2  200 mm  Oak  Top (grain: Drawers #1)
+    1.3  300 mm  Oak  Bottom (grain: Drawers #2)
+    1.4  300 mm  Oak  Left (grain: Doors #1)
+    1.5  300 mm  Oak  Right (grain: Doors #2)
+    1.6  300 mm  Oak  Rail
+
+    UPDATED RACK
+    wood Oak
+    1 x 822
+
+    SUMMARY
+    Wood  Pieces  Waste        To rack  New boards
+    Oak        6  18 mm  0.7%   822 mm  1 x 2440
+
+    Waste is the cuts of a 3 mm blade, and offcuts under 300 mm.
+    Seed: 0
+
+    """
+  with_tool(job_text, () => {
+    expect run_command("job --shortest-first") == CommandResult { exit_code: 0, stdout }
+  })
+}
+
 test "--shortest-first works with --tries and --seed" with scenarios {
   job_text = """
     blade 3

@@ -156,6 +156,17 @@ test "a wood is small if it has no stock, and 12 pieces or grain groups at most"
   })
 }
 
+test "a wood with stock that's long enough, or with 13 pieces, isn't small" with scenarios {
+  with_tool("blade 3\nwood Oak\nstock 2440\n1 x 700 Stile\n", "wood Oak\n1 x 1500\n", () => {
+    expect run_command("job --rack rack --seed fit/1500")
+      == refusal(2, "--seed can't have fit for Oak, which has stock or over 12 pieces")
+
+    write_file("job", "blade 3\nwood Oak\n13 x 450 Rail\n")
+    write_file("rack", "wood Oak\n12 x 900\n")
+    expect run_command("job --rack rack") == ran_out_of("Oak")
+  })
+}
+
 test "--seed remakes a plan from the word fit" with scenarios {
   job_text = """
     blade 3

@@ -202,6 +202,39 @@ test "flawed boards are cut or kept whole, and the next job can use the saved ra
   })
 }
 
+test "narrow flaws are widened and joined, and a board with no clear wood stays" with scenarios {
+  job_text = "blade 4\nkeep 300\nwood Oak\n1 x 1500 Stile\n"
+  rack_text = "wood Oak\n1 x 2000 flaws 100-101 103-105 1998-1999\n1 x 500 flaws 0-500\n"
+  stdout = """
+    CUTTING DIAGRAMS
+    === piece   ~~~ grain-matched   | saw cut   ... leftover   xxx scrap   ### end trim or flaw
+
+    Board 1: Oak, 2000 mm, from the rack, flaws 100-101 103-105 1998-1999
+    [xx|#|======================== 1500 =========================|.... 387 ....|#]
+      1.1  1500 mm  107 to 1607  Stile
+      pieces 1500 + saw cuts 4 + flaws 9 + scrap 100 + leftover 387 = 2000 mm
+
+    LABELS
+    1.1  1500 mm  Oak  Stile
+
+    UPDATED RACK
+    wood Oak
+    1 x 500 flaws 0-500
+    1 x 387
+
+    SUMMARY
+    Wood  Pieces   Waste        To rack  New boards
+    Oak        1  104 mm  5.2%   387 mm  none
+
+    Waste is the cuts of a 4 mm blade, and offcuts under 300 mm.
+    Seed: 0/2500
+
+    """
+  with_tool(job_text, rack_text, () => {
+    expect run_command("job --rack rack") == CommandResult { exit_code: 0, stdout }
+  })
+}
+
 test "a flaw isn't waste, so a flawed board can win" with scenarios {
   stdout = """
     CUTTING DIAGRAMS

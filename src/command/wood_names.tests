@@ -39,6 +39,60 @@ test "a leftover of Oak 19×57 is used for Oak 19x57" with scenarios {
   })
 }
 
+test "a wood that's named again is added to, even in a file with CR LF" with scenarios {
+  job_text = """
+    blade 3
+    wood Oak 19 x 57
+    stock 1220
+    grain Fronts
+    2 x 457 Drawer
+    end
+    # The island
+    wood OAK 19x57
+    grain Fronts
+    1 x 500 Left
+    1 x 415 Right
+    end
+    """
+  stdout = """
+    CUTTING DIAGRAMS
+    === piece   ~~~ grain-matched   | saw cut   ... leftover   xxx scrap
+
+    Board 1: Oak 19 x 57, 1220 mm, new
+    [~~~~~~~~~~~~ 500 ~~~~~~~~~~~~~|~~~~~~~~~~ 415 ~~~~~~~~~~|xxxxxx 299 xxxxxxx]
+      1.1  500 mm    0 to 500  Left (grain: Fronts #1)
+      1.2  415 mm  503 to 918  Right (grain: Fronts #2)
+      pieces 915 + saw cuts 6 + scrap 299 = 1220 mm
+
+    Board 2: Oak 19 x 57, 1220 mm, new
+    [~~~~~~~~~~~ 457 ~~~~~~~~~~~|~~~~~~~~~~~ 457 ~~~~~~~~~~~~|...... 300 .......]
+      2.1  457 mm    0 to 457  Drawer (grain: Fronts #1)
+      2.2  457 mm  460 to 917  Drawer (grain: Fronts #2)
+      pieces 914 + saw cuts 6 + leftover 300 = 1220 mm
+
+    LABELS
+    1.1  500 mm  Oak 19 x 57  Left (grain: Fronts #1)
+    1.2  415 mm  Oak 19 x 57  Right (grain: Fronts #2)
+    2.1  457 mm  Oak 19 x 57  Drawer (grain: Fronts #1)
+    2.2  457 mm  Oak 19 x 57  Drawer (grain: Fronts #2)
+
+    UPDATED RACK
+    wood Oak 19 x 57
+    1 x 300
+
+    SUMMARY
+    Wood         Pieces   Waste         To rack  New boards
+    Oak 19 x 57       4  311 mm  12.7%   300 mm  2 x 1220
+
+    Waste is the cuts of a 3 mm blade, and offcuts under 300 mm.
+    Seed: 0
+
+    """
+  with_tool("{job_text}\n".replace("\n", "\r\n"), () => {
+    expect run_command("job") == CommandResult { exit_code: 0, stdout }
+  })
+}
+
 test "a mistyped wood is reported, and the plan stays the same" with scenarios {
   wood = each("Oka", "Oak # doors")
   pieces = "1 x 600 M\n1 x 500 Inner rail\n1 x 400 X brace\n1 x 300 Rail 1/2\n"
