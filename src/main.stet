@@ -3,12 +3,14 @@
 import cli
 import io
 import system
-import ./job
+import ./failure { Failure, bad_input, lost_output, no_plan }
+import ./job { Job }
 import ./job_file
 import ./job_seed { JobSeed }
 import ./plan { Method, Plan, PlanError }
 import ./rack { Rack }
 import ./report
+import ./saver { Saver }
 import ./search { Tries }
 import ./syntax { Mistake }
 
@@ -29,16 +31,9 @@ data Options {
 
 Options is cli.Cli { job as "JOB", seed as "--seed SEED" }
 
-table Trouble | exit_code: u8 {
-  no_plan     | 1
-  bad_input   | 2
-  lost_output | 3
-}
-
-type Failure { trouble: Trouble, message: Text }
-
-// The job or the rack. It's kept open, so that it's still recognized if it's renamed.
-type Input { name: cli.File, file: io.File, text: Text }
+// The rack as it was read, and what the run has to say about it. Without --rack it's empty, and has
+// no total to print and no woods to warn of.
+type OldRack { on_hand: Rack = Rack.new(), total: Int? = none, missing_woods: List<Text> = [] }
 
 // Only `io.save` can change a file that's already there.
 claim never uses files except [files.read, io.save_new, io.save]
@@ -63,8 +58,8 @@ claim before plan.make(order, old_rack, _) {
 
 fn main() -> u8 {
   options = cli.read<Options>("cutlist", reject_repeats: true) catch e { return cli.report(e) }
-  run(options) catch failure {
-    return io.report(failure.trouble.exit_code, "cutlist: {system.unquoted_line(failure.message)}")
+  run(options) catch e {
+    return io.report(e.trouble.exit_code, "cutlist: {system.unquoted_line(e.message)}")
   }
 
   0
@@ -72,81 +67,20 @@ fn main() -> u8 {
 
 fn run(options: Options) {
   seed = options.seed.map(text => parse_seed(text))
-  method: Method = if seed is some(given) {
-    :replay(given.woods)
-  } else {
-    :search(options.tries else default_tries)
-  }
+  var saver = Saver.new(options.save_rack, options.replace)
+  order = read_job(options.job, edit saver)
+  old_rack = read_rack(options.rack, order, edit saver)
+  check_total(seed, old_rack)
+  saver.check_name()
 
-  job_input = read_input(options.job, options.save_rack)
-  order = job_file.parse(job_input.text) catch mistake { fail mistake_in(options.job, mistake) }
-  var leftovers = Rack.new(), rack_input: Input? = none
-  if options.rack is some(file) {
-    input = read_input(file, options.save_rack)
-    leftovers = rack.parse(input.text) catch mistake { fail mistake_in(file, mistake) }
-    rack_input = input
-  }
-
-  total = leftovers.total_of(order.woods)
-  if seed?.rack_total is some(expected) and expected != total {
-    totals = "it had {expected} mm of this job's woods, and there's now {total} mm"
-    fail bad_input("that seed was made with another rack: {totals}")
-  }
-
-  if options.save_rack is some(file) and not options.replace { refuse_existing(file) }
-
-  var planned = plan.make(order, leftovers, method) catch e { fail explain(e) }
+  method = method_for(seed, options.tries)
+  var planned = plan.make(order, old_rack.on_hand, method) catch e { fail explain(e) }
   if options.shortest_first { planned.put_shortest_first() }
 
   // The plan is printed first, so that a rack is never saved for a plan that nobody got.
-  printed_total = options.rack.map(_ => total)
-  io.with_stdout(add => report.write(planned, printed_total, text => add(text))) catch e {
-    fail Failure { trouble: :lost_output, message: "the plan wasn't all printed: {e}" }
-  }
-
-  if options.save_rack is some(file) {
-    save_rack(planned.rack, file.path(), options.replace, job_input, rack_input) catch io.Error(e) {
-      fail not_saved("{e}")
-    }
-  }
-
-  if options.rack is not none { warn_of_missing_woods(planned, leftovers) }
-}
-
-// A wood with no leftovers may be mistyped. It may also just be new, so it isn't refused.
-fn warn_of_missing_woods(planned: Plan, old_rack: Rack) {
-  for part in planned.woods {
-    if old_rack.leftovers(part.wood.name).is_empty() {
-      io.print_error("cutlist: the rack has no leftovers of {part.wood.name}")
-    }
-  }
-}
-
-fn refuse_existing(file: cli.File) {
-  exists = io.exists(file.path()) catch e { fail bad_input("{e}") }
-  if exists {
-    fail bad_input(
-      "{file.text()} is already there, so give --save-rack a new name, or add --replace"
-    )
-  }
-}
-
-// Since the planning began, the name may have been taken, or have come to mean an input.
-fn save_rack(updated: Rack, path: Path, may_replace: Bool, job_input: Input, rack_input: Input?) {
-  text = updated.file_text()
-  refuse_to_replace(job_input, path)
-  if rack_input is some(input) { refuse_to_replace(input, path) }
-  if may_replace { io.save(path, text) } else { io.save_new(path, text) }
-}
-
-fn refuse_to_replace(input: Input, path: Path) {
-  if input.is_at(path) {
-    fail not_saved("--save-rack would now replace {input.name.text()}")
-  }
-}
-
-fn not_saved(reason: Str) -> Failure {
-  Failure { trouble: :lost_output, message: "the rack wasn't saved: {reason}" }
+  print_plan(planned, old_rack.total)
+  saver.save(planned.rack)
+  warn_of(old_rack.missing_woods)
 }
 
 fn parse_seed(text: Str) -> JobSeed {
@@ -154,32 +88,53 @@ fn parse_seed(text: Str) -> JobSeed {
     else fail bad_input("--seed expects the seed that was printed with a plan, such as 4102-77")
 }
 
-// Refuses an input that the output would replace. Nothing has been cut yet, so a second run would
-// plan with leftovers that don't exist, and the first plan's seed would no longer remake it.
-fn read_input(name: cli.File, output: cli.File?) -> Input {
-  input = Input.read(name) catch e { fail bad_input("{e}") }
-  target = output else return input
-  is_target = input.is_at(target.path()) catch e { fail bad_input("{e}") }
-  if is_target {
-    fail bad_input("--save-rack would replace {name.text()}, so give it another name")
-  }
-
-  input
+fn read_job(name: cli.File, edit saver: Saver) -> Job {
+  (file, text) = open_and_read(name) catch e { fail bad_input("{e}") }
+  saver.protect(name, file)
+  job_file.parse(text) catch mistake { fail mistake_in(name, mistake) }
 }
 
-fn Input.read(name: cli.File) -> Input {
+fn read_rack(given: cli.File?, order: Job, edit saver: Saver) -> OldRack {
+  name = given else return OldRack {}
+  (file, text) = open_and_read(name) catch e { fail bad_input("{e}") }
+  saver.protect(name, file)
+  on_hand = rack.parse(text) catch mistake { fail mistake_in(name, mistake) }
+  woods = order.woods.map(wood => wood.name)
+  missing_woods = woods.filter(wood => on_hand.leftovers(wood).is_empty())
+  OldRack { on_hand, total: on_hand.total_of(order.woods), missing_woods }
+}
+
+fn open_and_read(name: cli.File) -> (io.File, Text) {
   file = io.open(name.path())
   text = file.read_all().into_text() else fail file.error(:not_utf8)
-  Input { name, file, text }
+  (file, text)
 }
 
-// Whether the path leads to the file that was read, or to one that has taken its name since.
-fn Input.is_at(self, path: Path) -> Bool {
-  io.is_same_file(@name.path(), path)
-    or (io.stat(path) is some(found) and found.is_same_file(@file.stat()))
+// Refuses a seed that was made with another rack.
+fn check_total(seed: JobSeed?, old_rack: OldRack) {
+  total = old_rack.total else 0
+  if seed?.rack_total is some(expected) and expected != total {
+    totals = "it had {expected} mm of this job's woods, and there's now {total} mm"
+    fail bad_input("that seed was made with another rack: {totals}")
+  }
 }
 
-fn bad_input(message: Str) -> Failure { Failure { trouble: :bad_input, message } }
+fn method_for(seed: JobSeed?, tries: Tries?) -> Method {
+  if seed is some(given) { :replay(given.woods) } else { :search(tries else default_tries) }
+}
+
+fn print_plan(planned: Plan, rack_total: Int?) {
+  io.with_stdout(add => report.write(planned, rack_total, text => add(text))) catch e {
+    fail lost_output("the plan wasn't all printed: {e}")
+  }
+}
+
+// A wood with no leftovers may be mistyped. It may also just be new, so it isn't refused.
+fn warn_of(missing_woods: [Text]) {
+  for wood in missing_woods {
+    io.print_error("cutlist: the rack has no leftovers of {wood}")
+  }
+}
 
 fn mistake_in(file: cli.File, mistake: Mistake) -> Failure {
   line = if mistake.line is some(number) { ":{number}" } else { "" }
@@ -198,13 +153,11 @@ fn explain(error: PlanError) -> Failure {
       var message =
         "no board of {wood} is long enough for the {long.needed} mm {subject.trim_end()}"
       if long.fits_whole_board { message.add(" once end trim and flaws are cut off") }
-      Failure { trouble: :no_plan, message }
+      no_plan(message)
     }
-    :out_of_boards(wood) => Failure {
-      trouble: :no_plan,
-      message: "every plan ran out of {wood}: list stock that's long enough, or raise --tries",
-    }
-    :no_fit(wood) => Failure { trouble: :no_plan, message: "{wood} doesn't fit the rack" }
+    :out_of_boards(wood) =>
+      no_plan("every plan ran out of {wood}: list stock that's long enough, or raise --tries")
+    :no_fit(wood) => no_plan("{wood} doesn't fit the rack")
     :not_small(wood) => bad_input(
       "--seed can't have fit for {wood}, which has stock or over {job.max_small_runs} pieces"
     )
