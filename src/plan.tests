@@ -1,4 +1,5 @@
 import unicode
+import ./job { Extent }
 import ./job_file
 import ./samples { Sample, clear, clear_board, clear_by_hand }
 import ./syntax { Mistake }

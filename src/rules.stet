@@ -1,7 +1,7 @@
 // The rules that one wood's boards have to keep, as the person at the saw would check them. Only
 // claims use these.
 import ./board { Board }
-import ./job { Piece, Shop }
+import ./job { Piece, Shop, Wood }
 import ./leftover { Leftover, are_clear_wood, covers, is_flawed }
 import ./stretch { Stretch }
 
@@ -39,6 +39,15 @@ pub spec fn keeps_grain(pieces: [Piece], boards: [Board]) -> Bool {
 // A board that gets no piece isn't bought, and doesn't have its flaws cut out.
 pub spec fn has_a_cut(stretches: [Stretch]) -> Bool {
   any part in stretches { not part.cuts.is_empty() }
+}
+
+// A new board is a stock length of its wood, with that wood's trim. A leftover isn't trimmed.
+pub spec fn is_board_of(subject: Board, wood: Wood) -> Bool {
+  match subject.source {
+    :new =>
+      wood.stock.has(subject.length) and subject.trim == wood.trim and subject.flaws.is_empty()
+    :rack => subject.trim == 0
+  }
 }
 
 // No piece and no offcut has any end trim in it, or any part of a flaw that the rack listed.
