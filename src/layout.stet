@@ -21,40 +21,40 @@ import ./stretch { Stretch }
 pub fn cut_boards(
   wood: Wood,
   on_rack: [Leftover],
-  task: Problem,
+  problem: Problem,
   packing: Packing,
 ) -> (List<Board>, List<Leftover>) {
-  proved require wood.is_valid(), task.is_made_from(wood, on_rack), is_sound(task, packing)
+  proved require wood.is_valid(), problem.is_made_from(wood, on_rack), is_sound(problem, packing)
   claim never panics
   claim cuts_each_piece_once(wood.pieces, result.0) and keeps_grain(wood.pieces, result.0)
   claim every each in result.0 { avoids_bad_wood(each) and has_a_cut(each.stretches) }
   claim every each in result.0 {
-    is_board_of(each, wood) and each.is_cut_with(task.shop.blade)
+    is_board_of(each, wood) and each.is_cut_with(problem.shop.blade)
   }
 
-  claim updates_rack(result.0, task.shop, on_rack, result.1)
-  claim result.0.sum(each => waste_on(each, task.shop)) == packing.waste
-  claim new_length(result.0) == total_bought(task, packing, packing.boards.size)
+  claim updates_rack(result.0, problem.shop, on_rack, result.1)
+  claim result.0.sum(each => waste_on(each, problem.shop)) == packing.waste
+  claim new_length(result.0) == total_bought(problem, packing, packing.boards.size)
 
-  shares = Shares { listed: wood.pieces, task, packing, runs: group_runs(task, packing) }
+  shares = Shares { listed: wood.pieces, problem, packing, runs: group_runs(problem, packing) }
   (from_rack, untouched) = shares.cut_rack(on_rack)
   boards = from_rack + shares.cut_stock()
   prove every each in boards { shares.is_well_cut(each) }
   prove every each in boards { avoids_bad_wood(each) } by {
-    rules.cuts_avoid_bad_wood(each, task.shop.blade)
+    rules.cuts_avoid_bad_wood(each, problem.shop.blade)
   }
 
-  prove every index: Int { times_cut(boards, index) == times_in(task.runs, index) }
-  leftovers = untouched + offcuts_to_keep(boards, task.shop)
+  prove every index: Int { times_cut(boards, index) == times_in(problem.runs, index) }
+  leftovers = untouched + offcuts_to_keep(boards, problem.shop)
   (boards, leftovers)
 }
 
 // A packing, with the runs on each of its boards.
-type Shares { listed: [Piece], task: read Problem, packing: read Packing, runs: List<List<Run>> }
+type Shares { listed: [Piece], problem: read Problem, packing: read Packing, runs: List<List<Run>> }
 
 // Returns the leftovers that get a piece, as boards, and then those that don't.
 fn Shares.cut_rack(self, on_rack: [Leftover]) -> (List<Board>, List<Leftover>) {
-  proved require @is_valid(), are_clear_wood_of(@task.leftovers, on_rack, @task.shop.blade)
+  proved require @is_valid(), are_clear_wood_of(@problem.leftovers, on_rack, @problem.shop.blade)
   claim never panics
   claim @has_cut_rack(on_rack, result.0, result.1)
 
@@ -65,17 +65,17 @@ fn Shares.cut_rack(self, on_rack: [Leftover]) -> (List<Board>, List<Leftover>) {
     }
 
     invariant every index: Int {
-      times_cut(boards, index) == @times_before(places_before(@task.leftovers, at), index)
+      times_cut(boards, index) == @times_before(places_before(@problem.leftovers, at), index)
     }
 
-    invariant boards.sum(done => waste_on(done, @task.shop))
-      == @waste_before(places_before(@task.leftovers, at))
-        + total_stranded(@task, @packing.homes, at)
+    invariant boards.sum(done => waste_on(done, @problem.shop))
+      == @waste_before(places_before(@problem.leftovers, at))
+        + total_stranded(@problem, @packing.homes, at)
     invariant are_divided(on_rack[..at], boards, untouched)
 
-    clear = @task.leftovers[at]
-    prove clear.first == places_before(@task.leftovers, at)
-      and clear.end() == places_before(@task.leftovers, at + 1) <= @task.rack.size
+    clear = @problem.leftovers[at]
+    prove clear.first == places_before(@problem.leftovers, at)
+      and clear.end() == places_before(@problem.leftovers, at + 1) <= @problem.rack.size
     proof @knows_if_cut(clear.first, clear.end())
     if @runs[clear.first..clear.end()].all(runs => runs.is_empty()) {
       proof @skips_empty_boards(clear.first, clear.end())
@@ -90,9 +90,9 @@ fn Shares.cut_rack(self, on_rack: [Leftover]) -> (List<Board>, List<Leftover>) {
 }
 
 fn Shares.lay_out_stretches(self, clear: ClearWood) -> List<Stretch> {
-  proved require @is_valid(), clear.end() <= @task.rack.size
+  proved require @is_valid(), clear.end() <= @problem.rack.size
   proved require every at, part in clear.stretches {
-    @task.rack[clear.first + at] == part.length() + @task.shop.blade
+    @problem.rack[clear.first + at] == part.length() + @problem.shop.blade
   }
 
   claim never panics
@@ -105,7 +105,7 @@ fn Shares.lay_out_stretches(self, clear: ClearWood) -> List<Stretch> {
     invariant @are_laid_out(clear, stretches)
 
     proof @takes_one_step(clear.first + at)
-    stretches.push(lay_out_runs(extent, @listed, @runs[clear.first + at], @task.shop))
+    stretches.push(lay_out_runs(extent, @listed, @runs[clear.first + at], @problem.shop))
   }
 
   stretches
@@ -118,16 +118,16 @@ fn Shares.cut_stock(self) -> List<Board> {
   claim @has_cut_stock(result, @runs.size)
 
   var boards = List<Board>()
-  for place in @task.rack.size..@runs.size {
+  for place in @problem.rack.size..@runs.size {
     invariant @has_cut_stock(boards, place)
 
     proof @takes_one_step(place)
     if @runs[place].is_empty() { continue }
-    trim = @task.trim
-    length = Int(@packing.boards[place]) - @task.shop.blade + 2 * trim
+    trim = @problem.trim
+    length = Int(@packing.boards[place]) - @problem.shop.blade + 2 * trim
     extent = Extent { start: trim, end: length - trim }
-    clear = lay_out_runs(extent, @listed, @runs[place], @task.shop)
-    proof leftover.flawless_wood_is_clear(extent, @task.shop.blade)
+    clear = lay_out_runs(extent, @listed, @runs[place], @problem.shop)
+    proof leftover.flawless_wood_is_clear(extent, @problem.shop.blade)
     prove [clear].map(part => part.extent) == [extent]
     boards.push(Board { source: :new, length, trim, stretches: [clear] })
   }
@@ -159,36 +159,36 @@ fn offcuts_to_keep(boards: [Board], shop: Shop) -> List<Leftover> {
 }
 
 // Returns the runs on each of the packer's boards.
-fn group_runs(task: Problem, packing: Packing) -> List<List<Run>> {
-  proved require is_sound(task, packing)
+fn group_runs(problem: Problem, packing: Packing) -> List<List<Run>> {
+  proved require is_sound(problem, packing)
   claim never panics
   claim result.size == packing.boards.size
   claim every place, runs in result {
-    runs.sum(run => Int(run.size)) == load(task.runs, packing.homes, place)
-      and every run in runs { task.runs.has(run) }
+    runs.sum(run => Int(run.size)) == load(problem.runs, packing.homes, place)
+      and every run in runs { problem.runs.has(run) }
   }
 
   claim every index: Int {
-    result.sum(runs => times_in(runs, index)) == times_in(task.runs, index)
+    result.sum(runs => times_in(runs, index)) == times_in(problem.runs, index)
   }
 
-  claim result.sum(runs => length_in(runs, task.shop.blade))
-    == length_in(task.runs, task.shop.blade)
+  claim result.sum(runs => length_in(runs, problem.shop.blade))
+    == length_in(problem.runs, problem.shop.blade)
 
   var runs_by_board = packing.boards.map(_ => List<Run>())
-  for step, run in task.runs {
+  for step, run in problem.runs {
     invariant runs_by_board.size == packing.boards.size
     invariant every place, runs in runs_by_board {
-      runs.sum(each => Int(each.size)) == load(task.runs, packing.homes[..step], place)
-        and every each in runs { task.runs.has(each) }
+      runs.sum(each => Int(each.size)) == load(problem.runs, packing.homes[..step], place)
+        and every each in runs { problem.runs.has(each) }
     }
 
     invariant every index: Int {
-      runs_by_board.sum(runs => times_in(runs, index)) == times_in(task.runs[..step], index)
+      runs_by_board.sum(runs => times_in(runs, index)) == times_in(problem.runs[..step], index)
     }
 
-    invariant runs_by_board.sum(runs => length_in(runs, task.shop.blade))
-      == length_in(task.runs[..step], task.shop.blade)
+    invariant runs_by_board.sum(runs => length_in(runs, problem.shop.blade))
+      == length_in(problem.runs[..step], problem.shop.blade)
 
     runs_by_board[packing.homes[step]].push(run)
   }

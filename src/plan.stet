@@ -10,7 +10,7 @@ import ./layout
 import ./leftover { Leftover, counted }
 import ./plain
 import ./preferences { Seed }
-import ./problem { Packing, Problem, is_run, size_of }
+import ./problem { Packing, Problem, TooLong, is_run, size_of }
 import ./proofs/course { plain_packing }
 import ./rack { Rack }
 import ./rules {
@@ -39,7 +39,7 @@ pub type WoodPlan {
 pub data Plan { shop: Shop, woods: List<WoodPlan>, rack: Rack }
 
 pub type PlanError =
-  | too_long(wood: Text, run: problem.TooLong)
+  | too_long(wood: Text, run: TooLong)
   | out_of_boards(wood: Text)
   | no_fit(wood: Text)
   | not_small(wood: Text)
@@ -234,15 +234,15 @@ spec fn may_be_refused(shop: Shop, wood: Wood, on_rack: [Leftover], tries: Int) 
 // Whether the pieces and grain groups can be shared out among the rack's clear stretches.
 spec fn has_a_way(shop: Shop, wood: Wood, on_rack: [Leftover]) -> Bool {
   if not wood.is_valid() or counted(on_rack) > max_count { return false }
-  task = task_or_none(shop, wood, on_rack) else return false
-  any homes: List<Int> { fits_rack(task, homes) }
+  problem = problem_or_none(shop, wood, on_rack) else return false
+  any homes: List<Int> { fits_rack(problem, homes) }
 }
 
 // It's none just if some run is longer than every stretch. See `replay_or_none` for why it's code.
-fn task_or_none(shop: Shop, wood: Wood, on_rack: [Leftover]) -> Problem? {
+fn problem_or_none(shop: Shop, wood: Wood, on_rack: [Leftover]) -> Problem? {
   proved require wood.is_valid(), counted(on_rack) <= max_count
 
-  task_for(shop, wood, on_rack) catch _ { return none }
+  problem_for(shop, wood, on_rack) catch _ { return none }
 }
 
 spec fn fails_every_try(shop: Shop, wood: Wood, on_rack: [Leftover], tries: Int) -> Bool {
@@ -275,15 +275,15 @@ fn replay_wood(shop: Shop, take wood: Wood, on_rack: [Leftover], seed: WoodSeed)
 
   claim if has_long_stock(old wood, shop.blade) { never fails }
 
-  task = task_for(shop, wood, on_rack)
-  prove if has_long_stock(wood, shop.blade) { soundness.has_stock_for_all(task) }
-  prove if task.runs.is_empty() { fits_rack(task, []) }
+  problem = problem_for(shop, wood, on_rack)
+  prove if has_long_stock(wood, shop.blade) { soundness.has_stock_for_all(problem) }
+  prove if problem.runs.is_empty() { fits_rack(problem, []) }
   packing = match seed {
-    :number(number) => plain.pack(task, number) else fail PlanError.out_of_boards(wood.name)
-    :fit => fit.pack(task) else fail PlanError.no_fit(wood.name)
+    :number(number) => plain.pack(problem, number) else fail PlanError.out_of_boards(wood.name)
+    :fit => fit.pack(problem) else fail PlanError.no_fit(wood.name)
   }
 
-  plan_wood(wood, on_rack, task, seed, packing)
+  plan_wood(wood, on_rack, problem, seed, packing)
 }
 
 fn search_wood(shop: Shop, take wood: Wood, on_rack: [Leftover], tries: Tries) -> WoodPlan {
@@ -298,22 +298,22 @@ fn search_wood(shop: Shop, take wood: Wood, on_rack: [Leftover], tries: Tries) -
   claim if fails { may_be_refused(shop, old wood, on_rack, tries) }
   claim if has_long_stock(old wood, shop.blade) { never fails }
 
-  task = task_for(shop, wood, on_rack)
-  prove every seed: Seed { plain_packing(task, seed) == plain.pack(task, seed) }
-  prove if has_long_stock(wood, shop.blade) { plain_packing(task, 0) is not none }
-  winner = search.best(task, tries) else {
+  problem = problem_for(shop, wood, on_rack)
+  prove every seed: Seed { plain_packing(problem, seed) == plain.pack(problem, seed) }
+  prove if has_long_stock(wood, shop.blade) { plain_packing(problem, 0) is not none }
+  winner = search.best(problem, tries) else {
     if not wood.is_small() { fail PlanError.out_of_boards(wood.name) }
     return replay_wood(shop, wood, on_rack, :fit)
   }
 
   // The proofs rule this out for the source. One plain run also checks the built vector code, and
   // costs little beside a search.
-  packing = plain.pack(task, winner.seed) else panic("the plain packer ran out of boards")
+  packing = plain.pack(problem, winner.seed) else panic("the plain packer ran out of boards")
   if packing != winner.packing { panic("the vector and plain packers disagree") }
-  plan_wood(wood, on_rack, task, :number(winner.seed), packing)
+  plan_wood(wood, on_rack, problem, :number(winner.seed), packing)
 }
 
-fn task_for(shop: Shop, wood: Wood, on_rack: [Leftover]) -> Problem {
+fn problem_for(shop: Shop, wood: Wood, on_rack: [Leftover]) -> Problem {
   proved require wood.is_valid(), counted(on_rack) <= max_count
 
   Problem.new(shop, wood, on_rack) catch run { fail PlanError.too_long(wood.name, run) }
@@ -322,18 +322,18 @@ fn task_for(shop: Shop, wood: Wood, on_rack: [Leftover]) -> Problem {
 fn plan_wood(
   take wood: Wood,
   on_rack: [Leftover],
-  task: Problem,
+  problem: Problem,
   seed: WoodSeed,
   packing: Packing,
 ) -> WoodPlan {
-  proved require wood.is_valid(), task.is_made_from(wood, on_rack), is_sound(task, packing)
+  proved require wood.is_valid(), problem.is_made_from(wood, on_rack), is_sound(problem, packing)
   claim never panics
   claim result.wood == old wood and result.seed == seed
-  claim every each in result.boards { each.is_cut_with(task.shop.blade) }
-  claim updates_rack(result.boards, task.shop, on_rack, result.leftovers)
-  claim result.boards.sum(each => waste_on(each, task.shop)) == packing.waste
-  claim new_length(result.boards) == total_bought(task, packing, packing.boards.size)
+  claim every each in result.boards { each.is_cut_with(problem.shop.blade) }
+  claim updates_rack(result.boards, problem.shop, on_rack, result.leftovers)
+  claim result.boards.sum(each => waste_on(each, problem.shop)) == packing.waste
+  claim new_length(result.boards) == total_bought(problem, packing, packing.boards.size)
 
-  (boards, leftovers) = layout.cut_boards(wood, on_rack, task, packing)
+  (boards, leftovers) = layout.cut_boards(wood, on_rack, problem, packing)
   WoodPlan { wood, seed, boards, leftovers }
 }

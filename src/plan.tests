@@ -15,7 +15,7 @@ test "any seed's plan can be cut, and leaves the rack that it says" (sample: Sam
   before.set_leftovers(wood.name, sample.leftovers())
   planned = make(Job { shop, woods: [wood] }, before, :replay([:number(seed)])) catch _ {
     // A job is only refused if some run is longer than all the stock.
-    expect Problem.new(shop, wood, []) fails problem.TooLong { .. }
+    expect Problem.new(shop, wood, []) fails TooLong { .. }
     return
   }
 
@@ -64,8 +64,8 @@ fn expect_sawn(planned: Plan, leftovers: [Leftover]) {
 }
 
 test "a packing's waste is the waste on its boards" (sample: Sample, seed: Seed) {
-  task = sample.problem() else return
-  packing = plain.pack(task, seed) else return
+  problem = sample.problem() else return
+  packing = plain.pack(problem, seed) else return
   planned = replay_wood(sample.shop(), sample.wood(), sample.leftovers(), :number(seed))
   expect planned.boards.sum(each => each.usage(sample.shop()).waste()) == packing.waste
 }
