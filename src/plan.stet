@@ -4,13 +4,13 @@ part proofs/plan
 import ./board { Board }
 import ./cut_order
 import ./fit
-import ./job { Job, Piece, Shop, Wood, max_count, wood_key }
+import ./job { Job, Piece, Shop, Wood, wood_key }
 import ./job_seed { WoodSeed }
 import ./layout
-import ./leftover { Leftover, counted }
+import ./leftover { Leftover }
 import ./plain
 import ./preferences { Seed }
-import ./problem { Packing, Problem, TooLong, is_run, size_of }
+import ./problem { Packing, Problem, TooLong, is_run, is_valid_input, size_of }
 import ./proofs/course { plain_packing }
 import ./rack { Rack }
 import ./rules {
@@ -183,9 +183,10 @@ spec fn has_long_stock(wood: Wood, blade: Int) -> Bool {
 }
 
 spec fn are_seeds_for(seeds: [WoodSeed], woods: [Wood]) -> Bool {
-  seeds.size == woods.size
-    and every index, wood in woods { seeds[index] is not :fit or wood.is_small() }
+  seeds.size == woods.size and every index, wood in woods { is_seed_for(seeds[index], wood) }
 }
+
+spec fn is_seed_for(seed: WoodSeed, wood: Wood) -> Bool { seed is not :fit or wood.is_small() }
 
 spec fn is_chosen_by(
   method: Method,
@@ -233,14 +234,14 @@ spec fn may_be_refused(shop: Shop, wood: Wood, on_rack: [Leftover], tries: Int) 
 
 // Whether the pieces and grain groups can be shared out among the rack's clear stretches.
 spec fn has_a_way(shop: Shop, wood: Wood, on_rack: [Leftover]) -> Bool {
-  if not wood.is_valid() or counted(on_rack) > max_count { return false }
+  if not is_valid_input(wood, on_rack) { return false }
   problem = problem_or_none(shop, wood, on_rack) else return false
   any homes: List<Int> { fits_rack(problem, homes) }
 }
 
 // It's none just if some run is longer than every stretch. See `replay_or_none` for why it's code.
 fn problem_or_none(shop: Shop, wood: Wood, on_rack: [Leftover]) -> Problem? {
-  proved require wood.is_valid(), counted(on_rack) <= max_count
+  proved require is_valid_input(wood, on_rack)
 
   problem_for(shop, wood, on_rack) catch _ { return none }
 }
@@ -253,21 +254,20 @@ spec fn fails_every_try(shop: Shop, wood: Wood, on_rack: [Leftover], tries: Int)
 
 // The plan that `--seed` gives for one wood.
 spec fn replayed(shop: Shop, wood: Wood, on_rack: [Leftover], seed: WoodSeed) -> WoodPlan? {
-  if not wood.is_valid() or counted(on_rack) > max_count { return none }
-  if seed is :fit and not wood.is_small() { return none }
+  if not (is_valid_input(wood, on_rack) and is_seed_for(seed, wood)) { return none }
   replay_or_none(shop, wood, on_rack, seed)
 }
 
 // Claims go through this, since a proof only sees into code that builds lists if it's known to
 // return, as it is here whenever the result isn't none.
 fn replay_or_none(shop: Shop, wood: Wood, on_rack: [Leftover], seed: WoodSeed) -> WoodPlan? {
-  proved require wood.is_valid(), counted(on_rack) <= max_count, seed is not :fit or wood.is_small()
+  proved require is_valid_input(wood, on_rack), is_seed_for(seed, wood)
 
   replay_wood(shop, wood, on_rack, seed) catch _ { return none }
 }
 
 fn replay_wood(shop: Shop, take wood: Wood, on_rack: [Leftover], seed: WoodSeed) -> WoodPlan {
-  proved require wood.is_valid(), counted(on_rack) <= max_count, seed is not :fit or wood.is_small()
+  proved require is_valid_input(wood, on_rack), is_seed_for(seed, wood)
   claim never panics
   claim if succeeds {
     result.is_for(shop, old wood, on_rack) and result.seed == seed
@@ -287,7 +287,7 @@ fn replay_wood(shop: Shop, take wood: Wood, on_rack: [Leftover], seed: WoodSeed)
 }
 
 fn search_wood(shop: Shop, take wood: Wood, on_rack: [Leftover], tries: Tries) -> WoodPlan {
-  proved require wood.is_valid(), counted(on_rack) <= max_count
+  proved require is_valid_input(wood, on_rack)
   claim never panics
   claim if succeeds {
     result.is_for(shop, old wood, on_rack)
@@ -314,7 +314,7 @@ fn search_wood(shop: Shop, take wood: Wood, on_rack: [Leftover], tries: Tries) -
 }
 
 fn problem_for(shop: Shop, wood: Wood, on_rack: [Leftover]) -> Problem {
-  proved require wood.is_valid(), counted(on_rack) <= max_count
+  proved require is_valid_input(wood, on_rack)
 
   Problem.new(shop, wood, on_rack) catch run { fail PlanError.too_long(wood.name, run) }
 }

@@ -62,8 +62,14 @@ pub data Packing { boards: List<Span>, homes: List<u16>, waste: Int }
 // No clear stretch is long enough for the run that begins with this piece.
 pub data TooLong { piece: Piece, needed: Int, fits_whole_board: Bool }
 
+// What has to be true of a wood and its leftovers for them to be planned. Reading the job and the
+// rack makes sure of it.
+pub spec fn is_valid_input(wood: Wood, leftovers: [Leftover]) -> Bool {
+  wood.is_valid() and counted(leftovers) <= max_count
+}
+
 pub fn Problem.new(shop: Shop, wood: Wood, leftovers: [Leftover]) -> Problem {
-  proved require wood.is_valid(), counted(leftovers) <= max_count
+  proved require is_valid_input(wood, leftovers)
   claim never panics
   claim if succeeds { result.shop == shop and result.is_made_from(wood, leftovers) }
 
