@@ -1,7 +1,7 @@
 // Every lane's boards, of which those that are open are lent out to be scanned.
 //
 // Most boards are too full for the runs that come next, or are one of many that are still whole.
-// So for a stretch of steps, just the rows that some lane could use are moved to a shorter table.
+// So for a stint of steps, just the rows that some lane could use are moved to a shorter table.
 part proofs/lending
 
 import ./open_boards { OpenBoards, max_rows, too_long }
@@ -93,7 +93,7 @@ pub const max_repeated = 8
 // Lends out each row where a lane has a board with at least its `least_room`.
 //
 // The first of several equal boards always wins. So of the boards whose room is one of `repeated`,
-// only the first `shown` are sure to be lent, and the stretch has to end once a lane has cut so
+// only the first `shown` are sure to be lent, and the stint has to end once a lane has cut so
 // many.
 pub simd fn BoardsInHand.lend(
   edit self,

@@ -1,9 +1,8 @@
 // The vector packer. It follows 32 seeds at once, one in each 16-bit lane, and gives each the plan
 // that the plain packer would.
 //
-// All lanes place the same run at each step. The steps are taken in *stretches*, each of which
-// scans only the boards that are open for its runs. Those have nothing to do with a board's clear
-// stretches, each of which is just another board here.
+// All lanes place the same run at each step. The steps are taken in *stints*, each of which
+// scans only the boards that are open for its runs.
 part proofs/batch
 
 import ./boards_in_hand { BoardsInHand, max_repeated }
@@ -22,9 +21,9 @@ import ./rows {
 }
 import ./soundness { has_piece, load, short_and_whole, total_bought, total_stranded, total_taken }
 
-// A stretch ends after this many steps, or sooner if a lane has begun this many new boards.
-const stretch_steps = 32
-const stretch_boards: u16 = 8
+// A stint ends after this many steps, or sooner if a lane has begun this many new boards.
+const stint_steps = 32
+const stint_boards: u16 = 8
 
 pub type Batch {
   pub readonly step: Size = 0,
@@ -32,7 +31,7 @@ pub type Batch {
   boards: BoardsInHand,
   open: OpenBoards,
 
-  // Each run's board. Until its stretch ends, that's a row of the open boards.
+  // Each run's board. Until its stint ends, that's a row of the open boards.
   homes: List<Row>? = none,
 
   aims: List<Row> = [],  // for the next few steps
@@ -46,7 +45,7 @@ pub type Batch {
 
   pub readonly seeds: ProofOnly<Seeds> = proof_only([0; lane_count]),
   tries: ProofOnly<List<Try>> = proof_only([]),
-  stretch: ProofOnly<Stretch> = proof_only(Stretch { first: 0, least_size: 0 }),
+  stint: ProofOnly<Stint> = proof_only(Stint { first: 0, least_size: 0 }),
 }
 
 // A batch can race one set of seeds after another, in the same memory.
@@ -104,7 +103,7 @@ pub fn Batch.race(edit self, problem: Problem, outlook: Outlook, seeds: Seeds, c
 // Each live lane is where the plain packer would be, and each of the others couldn't have won.
 pub spec fn Batch.is_racing(self, problem: Problem, seeds: Seeds, max_waste: Int?) -> Bool {
   @seeds == seeds
-    and @is_between_stretches(problem)
+    and @is_between_stints(problem)
     and @has_aims_from(problem, @step)
     and every lane, seed in seeds {
       has_lane(@live, lane) or is_hopeless(problem, seed, max_waste)
@@ -116,7 +115,7 @@ pub spec fn Batch.has_raced(self, problem: Problem, seeds: Seeds, max_waste: Int
 }
 
 pub spec fn Batch.is_finished(self, problem: Problem) -> Bool {
-  @is_between_stretches(problem) and @is_done(problem)
+  @is_between_stints(problem) and @is_done(problem)
 }
 
 // Whether the plain packer runs out of boards with this seed, or wastes more than `max_waste`.
@@ -159,31 +158,31 @@ fn Batch.is_done(self, problem: Problem) -> Bool { @step == problem.runs.size or
 
 fn Batch.advance(edit self, problem: Problem) {
   proved require @live != 0
-  proved require @is_between_stretches(problem),
+  proved require @is_between_stints(problem),
     @has_aims_from(problem, @step),
     @step < problem.runs.size
   claim never panics
   claim terminates
   claim @work_left(problem) < (old self).work_left(problem)
     and @notes_homes() == (old self).notes_homes()
-  claim @is_between_stretches(problem) and @has_aims_from(problem, @step)
+  claim @is_between_stints(problem) and @has_aims_from(problem, @step)
   claim @only_loses_stuck_lanes(problem, old @live)
 
-  end = min(@step + stretch_steps, problem.runs.size)
+  end = min(@step + stint_steps, problem.runs.size)
   (first, drawn) = (@step, @aims.size)
   @aims.grow_to(end - first, [0; lane_count])
   @likes.fill_aims(problem, first + drawn, edit @aims[drawn..])
 
   @open_for(problem, problem.runs[end - 1].size)
-  homeless = @place_stretch(problem, end)
-  @close_stretch(proof_only(problem), first)
+  homeless = @place_stint(problem, end)
+  @close_stint(proof_only(problem), first)
   @aims.remove_range(0, @step - first)
   prove homeless == 0 or has_lane(homeless, homeless.trailing_zeros())
   if homeless != 0 { @buy(problem, homeless) }
 }
 
 fn Batch.drop_losers(edit self, problem: Problem, outlook: Outlook, max_waste: Int) {
-  proved require outlook.is_for(problem), @is_between_stretches(problem)
+  proved require outlook.is_for(problem), @is_between_stints(problem)
   claim never panics
   claim @only_loses_hopeless_lanes(problem, old @live, max_waste)
 
@@ -202,25 +201,25 @@ inline fn repeated(problem: Problem, taste: Taste) -> [Span] {
 
 // Opens the boards that runs of `size` or more could go on.
 simd fn Batch.open_for(edit self, problem: Problem, size: Span) {
-  proved require @is_between_stretches(problem)
+  proved require @is_between_stints(problem)
   claim never panics
-  claim @is_in_stretch(problem) and @stretch == Stretch { first: @step, least_size: size }
+  claim @is_in_stint(problem) and @stint == Stint { first: @step, least_size: size }
   claim every lane in 0..lane_count {
     if has_lane(@live, lane) { @begun(problem, lane) == 0 }
   }
 
-  @stretch = proof_only(Stretch { first: @step, least_size: size })
+  @stint = proof_only(Stint { first: @step, least_size: size })
   least = row_of(lane => if @live & only(lane) != 0 { size } else { too_long })
-  @boards.lend(least, repeated(problem, @likes.shared_taste), stretch_boards, edit @open)
+  @boards.lend(least, repeated(problem, @likes.shared_taste), stint_boards, edit @open)
   least_roomy = row_of(lane => min(least[lane] + @likes.roomy[lane], too_long))
   @open.list_blocks(least_roomy, @likes.shared_taste)
 }
 
-fn Batch.close_stretch(edit self, problem: ProofOnly<Problem>, first: Size) {
-  proved require @is_in_stretch(problem), @is_on_course(problem), first == @stretch.first
+fn Batch.close_stint(edit self, problem: ProofOnly<Problem>, first: Size) {
+  proved require @is_in_stint(problem), @is_on_course(problem), first == @stint.first
   claim never panics
   claim @notes_homes() == (old self).notes_homes()
-  claim @is_between_stretches(problem)
+  claim @is_between_stints(problem)
 
   if edit @homes is some(homes) { look_up(@boards.lent, edit homes[first..@step]) }
   @boards.take_back(@open)
@@ -238,13 +237,13 @@ fn Batch.close_stretch(edit self, problem: ProofOnly<Problem>, first: Size) {
 
 // Places runs, up to the step `end` at most. If some lanes have no room for a run, it stops before
 // that step, and returns them.
-simd fn Batch.place_stretch(edit self, problem: Problem, end: Size) -> Mask {
+simd fn Batch.place_stint(edit self, problem: Problem, end: Size) -> Mask {
   proved require @can_place_until(problem, end)
   claim never panics
   claim @has_moved_on(problem, old self, result)
     and @step <= end
     and @notes_homes() == (old self).notes_homes()
-  claim @is_in_stretch(problem) and @is_on_course(problem) and @are_homeless(problem, result)
+  claim @is_in_stint(problem) and @is_on_course(problem) and @are_homeless(problem, result)
 
   match @likes.shared_taste {
     :fullest => @place_runs(problem, end, :fullest)
@@ -259,7 +258,7 @@ inline fn Batch.place_runs(edit self, problem: Problem, end: Size, taste: Taste)
   claim @has_moved_on(problem, old self, result)
     and @step <= end
     and @notes_homes() == (old self).notes_homes()
-  claim @is_in_stretch(problem) and @is_on_course(problem) and @are_homeless(problem, result)
+  claim @is_in_stint(problem) and @is_on_course(problem) and @are_homeless(problem, result)
 
   var begun: Row = [0; lane_count]
   var never_snug: u16 = 0  // a size for which no lane has a snug fit
@@ -267,9 +266,9 @@ inline fn Batch.place_runs(edit self, problem: Problem, end: Size, taste: Taste)
   prove has_lane(@live, @live.trailing_zeros())
   for step in first..end {
     invariant @notes_homes() == (old self).notes_homes() and (step > first or @tries == old @tries)
-    invariant @step == step and @is_in_stretch(problem) and @is_on_course(problem)
+    invariant @step == step and @is_in_stint(problem) and @is_on_course(problem)
     invariant every lane in 0..lane_count {
-      if has_lane(@live, lane) { @begun(problem, lane) <= begun[lane] < stretch_boards }
+      if has_lane(@live, lane) { @begun(problem, lane) <= begun[lane] < stint_boards }
     }
 
     invariant if problem.runs.get(step) is some(run) and run.size == never_snug {
@@ -301,7 +300,7 @@ inline fn Batch.place_runs(edit self, problem: Problem, end: Size, taste: Taste)
     count_begun(edit begun, fits.room, repeated(problem, taste))
 
     if @buying != 0 and @buy_ahead(problem, step + 1) { never_snug = 0 }
-    if lanes_where(lane => begun[lane] >= stretch_boards) & @live != 0 { break }
+    if lanes_where(lane => begun[lane] >= stint_boards) & @live != 0 { break }
   }
 
   0
@@ -316,18 +315,18 @@ inline fn Batch.choose_fits(
   may_be_snug: Bool,
 ) -> Fits {
   proved require every lane in 0..lane_count { aim[lane] == @course(problem, lane).aim(step) }
-  proved require @is_in_stretch(problem),
+  proved require @is_in_stint(problem),
     step == @step < problem.runs.size,
     taste == @likes.shared_taste
-  proved require problem.runs[step].size >= @stretch.least_size,
+  proved require problem.runs[step].size >= @stint.least_size,
     may_be_snug or @has_no_snug_fit(problem.runs[step].size)
   proved require every lane in 0..lane_count {
-    if has_lane(@live, lane) { @begun(problem, lane) < stretch_boards }
+    if has_lane(@live, lane) { @begun(problem, lane) < stint_boards }
   }
 
   claim never panics
   claim @open.has_slots(result.slot)
-  claim @is_in_stretch(problem)
+  claim @is_in_stint(problem)
   claim every lane in 0..lane_count {
     if has_lane(@live, lane) {
       @is_plain_fit(problem, result, lane)
@@ -369,7 +368,7 @@ inline fn Batch.cut_fits(
   taste: Taste,
 ) {
   spec size = problem.runs[step].size
-  proved require @is_in_stretch(problem),
+  proved require @is_in_stint(problem),
     @is_on_course(problem),
     step == @step < problem.runs.size,
     taste == @likes.shared_taste
@@ -382,7 +381,7 @@ inline fn Batch.cut_fits(
   proved require @open.has_slots(fits.slot), @open.row_count > 0
   claim never panics
   claim @notes_homes() == (old self).notes_homes()
-  claim @step == step + 1 and @is_in_stretch(problem) and @is_due_to_buy_ahead(problem)
+  claim @step == step + 1 and @is_in_stint(problem) and @is_due_to_buy_ahead(problem)
   claim every lane in 0..lane_count {
     if has_lane(@live, lane) {
       @begun(problem, lane)
@@ -420,13 +419,13 @@ inline fn Batch.cut_fits(
 inline fn count_begun(edit begun: Row, rooms: Row, spans: [Span]) {
   proved require spans.size <= max_repeated
   claim every lane in 0..lane_count {
-    (old begun)[lane] >= stretch_boards
+    (old begun)[lane] >= stint_boards
       or begun[lane] >= (old begun)[lane] + Int(is_among(spans, rooms[lane]))
   }
 
   for at, span in spans {
     invariant every lane in 0..lane_count {
-      (old begun)[lane] >= stretch_boards
+      (old begun)[lane] >= stint_boards
         or Int(is_among(spans[..at], rooms[lane])) <= begun[lane] - (old begun)[lane] <= at
     }
 
@@ -449,8 +448,8 @@ simd fn Batch.buy_ahead(edit self, problem: Problem, step: Size) -> Bool {
     if has_lane(@live, lane) and (old self).rests(problem, lane) { @rests(problem, lane) }
   }
 
-  claim if (old self).is_in_stretch(problem) {
-    @is_in_stretch(problem)
+  claim if (old self).is_in_stint(problem) {
+    @is_in_stint(problem)
       and (every lane in 0..lane_count {
         if has_lane(@live, lane) { @begun(problem, lane) == (old self).begun(problem, lane) }
       })
@@ -484,7 +483,7 @@ simd fn Batch.buy_ahead(edit self, problem: Problem, step: Size) -> Bool {
   }
 
   prove every lane in 0..lane_count {
-    if has_lane(@live, lane) and (old self).is_in_stretch(problem) {
+    if has_lane(@live, lane) and (old self).is_in_stint(problem) {
       @is_open(problem, lane) and @begun(problem, lane) == (old self).begun(problem, lane)
     }
   } by {
@@ -503,15 +502,15 @@ simd fn Batch.buy_ahead(edit self, problem: Problem, step: Size) -> Bool {
 
 // Gives each of `lanes` a new board that can hold the next run.
 simd fn Batch.buy(edit self, problem: Problem, lanes: Mask) {
-  proved require @is_between_stretches(problem), @are_homeless(problem, lanes)
+  proved require @is_between_stints(problem), @are_homeless(problem, lanes)
   claim never panics
   claim terminates
   claim if (old self).all_have_room_but(problem, lanes) { @all_have_room_but(problem, 0) }
-  claim @is_between_stretches(problem) and @only_loses_stuck_lanes(problem, old @live)
+  claim @is_between_stints(problem) and @only_loses_stuck_lanes(problem, old @live)
 
   var waiting = lanes
   while waiting != 0 {
-    invariant @is_between_stretches(problem) and @are_homeless(problem, waiting)
+    invariant @is_between_stints(problem) and @are_homeless(problem, waiting)
     invariant if (old self).all_have_room_but(problem, lanes) {
       @all_have_room_but(problem, waiting)
     }

@@ -132,5 +132,5 @@ test "a race stops early if every try is hopeless" {
     first_check: 0,
   })
 
-  expect batch.live == 0 and batch.step <= stretch_steps
+  expect batch.live == 0 and batch.step <= stint_steps
 }

@@ -1,4 +1,4 @@
-// How a batch's rows stand for its live lanes' tries, between stretches and during one.
+// How a batch's rows stand for its live lanes' tries, between stints and during one.
 part of lanes
 
 spec fn Batch.try_in(self, lane: Lane) -> Try {
@@ -76,23 +76,17 @@ spec fn Batch.rests(self, problem: Problem, lane: Lane) -> Bool {
     and @has_homes(lane, @step)
 }
 
-spec fn Batch.is_between_stretches(self, problem: Problem) -> Bool {
+spec fn Batch.is_between_stints(self, problem: Problem) -> Bool {
   @is_set_up(problem) and @is_on_course(problem) and every lane in 0..lane_count {
     if has_lane(@live, lane) { @rests(problem, lane) }
   }
 }
 
-// A stretch's first step, and the size of its shortest run.
-spec data Stretch { first: Int, least_size: Int }
+// A stint's first step, and the size of its shortest run.
+spec data Stint { first: Int, least_size: Int }
 
 spec fn Batch.loan(self, problem: Problem, lane: Lane) -> Loan {
-  @boards.loan(
-    @open,
-    lane,
-    @stretch.least_size,
-    repeated(problem, @likes.shared_taste),
-    stretch_boards,
-  )
+  @boards.loan(@open, lane, @stint.least_size, repeated(problem, @likes.shared_taste), stint_boards)
 }
 
 spec fn Batch.begun(self, problem: Problem, lane: Lane) -> Int {
@@ -101,7 +95,7 @@ spec fn Batch.begun(self, problem: Problem, lane: Lane) -> Int {
 
 spec fn Batch.has_open_homes(self, lane: Lane) -> Bool {
   homes = @homes else return true
-  every step in @stretch.first..@step {
+  every step in @stint.first..@step {
     slot = cell(homes, step, lane)
     slot < @open.row_count
       and @boards.lent.get(slot) is some(home)
@@ -111,37 +105,37 @@ spec fn Batch.has_open_homes(self, lane: Lane) -> Bool {
 
 spec fn Batch.is_open(self, problem: Problem, lane: Lane) -> Bool {
   @open.is_ready(lane, @likes.shared_taste)
-    and @open.floor[lane] == min(@stretch.least_size + @likes.roomy[lane], too_long)
+    and @open.floor[lane] == min(@stint.least_size + @likes.roomy[lane], too_long)
     and @loan(problem, lane).shows(@try_in(lane).rooms)
-    and @has_homes(lane, @stretch.first)
+    and @has_homes(lane, @stint.first)
     and @has_open_homes(lane)
 }
 
 spec fn Batch.has_noted_slots(self) -> Bool {
   homes = @homes else return true
   every step, slots in homes {
-    if @stretch.first <= step < @step { @open.row_count > 0 and @open.has_slots(slots) }
+    if @stint.first <= step < @step { @open.row_count > 0 and @open.has_slots(slots) }
   }
 }
 
-spec fn Batch.is_in_stretch(self, problem: Problem) -> Bool {
+spec fn Batch.is_in_stint(self, problem: Problem) -> Bool {
   @is_set_up(problem)
     and @boards.has_lent(@open.row_count)
     and @open.is_listed()
     and @has_noted_slots()
-    and 0 <= @stretch.first <= @step
+    and 0 <= @stint.first <= @step
     and every lane in 0..lane_count {
       if has_lane(@live, lane) { @tracks(problem, lane) and @is_open(problem, lane) }
     }
 }
 
 spec fn Batch.can_place_until(self, problem: Problem, end: Int) -> Bool {
-  @is_in_stretch(problem)
+  @is_in_stint(problem)
     and @is_on_course(problem)
     and @has_aims_from(problem, @step)
     and @live != 0
     and @step < end <= min(problem.runs.size, @step + @aims.size)
-    and @stretch.least_size == problem.runs[end - 1].size
+    and @stint.least_size == problem.runs[end - 1].size
     and every lane in 0..lane_count {
       if has_lane(@live, lane) { @begun(problem, lane) == 0 }
     }
@@ -166,7 +160,7 @@ spec fn Batch.all_have_room_but(self, problem: Problem, homeless: Mask) -> Bool 
   }
 }
 
-// A stretch places a run, or else finds all the lanes that need a board for it.
+// A stint places a run, or else finds all the lanes that need a board for it.
 spec fn Batch.has_moved_on(self, problem: Problem, before: Batch, homeless: Mask) -> Bool {
   @step > before.step
     or (@step == before.step

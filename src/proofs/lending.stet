@@ -200,7 +200,7 @@ spec fn is_spare(rooms: [Row], place: Int, least_room: Row, repeated: [Span], sh
   }
 }
 
-// Whether a lane can begin a stretch on the open boards.
+// Whether a lane can begin a stint on the open boards.
 pub spec fn BoardsInHand.has_opened(
   self,
   open: OpenBoards,

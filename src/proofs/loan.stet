@@ -1,10 +1,10 @@
-// One lane's boards during a stretch, and why the best of those that are lent out is the best of
+// One lane's boards during a stint, and why the best of those that are lent out is the best of
 // all.
 import ../problem { Span, max_room }
 import ../rows { Lane, Row, cell, hidden }
 import ./course { Wish }
 
-// `stored` has the rooms as they were when the stretch began, and `open` has the room of each board
+// `stored` has the rooms as they were when the stint began, and `open` has the room of each board
 // in `lent` now.
 pub spec data Loan {
   lane: Lane,
@@ -70,7 +70,7 @@ spec fn Loan.is_begun(self, rooms: [Int], place: Int) -> Bool {
     and or_zero(rooms, place) != cell(@stored, place, @lane)
 }
 
-// How many of the repeated boards have been cut in this stretch.
+// How many of the repeated boards have been cut in this stint.
 pub spec fn Loan.begun(self, rooms: [Int]) -> Int {
   opaque
   range_list(0, rooms.size).count(place => @is_begun(rooms, place))
