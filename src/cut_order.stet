@@ -3,8 +3,8 @@ part proofs/cut_order
 
 import ./job { Piece }
 
-// A single piece, or a whole grain group.
-type Run = List<Piece> where it.size > 0
+// Pieces that move together: a single piece, or a whole grain group.
+type Bundle = List<Piece> where it.size > 0
 
 // A grain group moves whole. It goes by its last piece and not its total length, since that piece
 // is cut from the least wood. The first piece settles a tie, so that a group of 200 and 300 comes
@@ -24,12 +24,12 @@ pub fn shortest_first(pieces: [Piece]) -> List<Piece> {
     result.last() is some(last) and last.length >= was_last.length
   }
 
-  var runs = split_into_runs(pieces)
-  proof joining_keeps_pieces(runs)
-  runs.sort_by(run => (run[run.size - 1].length, run[0].length))
-  proof joining_keeps_pieces(runs)
-  proof joining_keeps_order(runs)
-  runs.flat_map(run => run)
+  var bundles = split_into_bundles(pieces)
+  proof joining_keeps_pieces(bundles)
+  bundles.sort_by(bundle => (bundle[bundle.size - 1].length, bundle[0].length))
+  proof joining_keeps_pieces(bundles)
+  proof joining_keeps_order(bundles)
+  bundles.flat_map(bundle => bundle)
 }
 
 // Each piece of a grain group but its first comes directly after the one that's listed before it.
@@ -41,33 +41,33 @@ pub spec fn follow_on(pieces: [Piece]) -> Bool {
   }
 }
 
-fn split_into_runs(pieces: [Piece]) -> List<Run> {
+fn split_into_bundles(pieces: [Piece]) -> List<Bundle> {
   claim never panics
-  claim result.flat_map(run => run) == pieces
+  claim result.flat_map(bundle => bundle) == pieces
   claim if follow_on(pieces) {
-    every run in result { follow_on(run) }
+    every bundle in result { follow_on(bundle) }
   }
 
   claim if every piece in pieces { piece.grain is none } {
-    every run in result { run.size == 1 }
+    every bundle in result { bundle.size == 1 }
   }
 
-  var runs = List<Run>(), first: Size = 0
+  var bundles = List<Bundle>(), first: Size = 0
   for end in 1..pieces.size + 1 {
-    invariant runs.size <= first < end and runs.flat_map(run => run) == pieces[..first]
+    invariant bundles.size <= first < end and bundles.flat_map(bundle => bundle) == pieces[..first]
     invariant if follow_on(pieces) {
       (first == pieces.size or not pieces[first].continues_grain())
-        and every run in runs { follow_on(run) }
+        and every bundle in bundles { follow_on(bundle) }
     }
 
     invariant if every piece in pieces { piece.grain is none } {
-      first == end - 1 and every run in runs { run.size == 1 }
+      first == end - 1 and every bundle in bundles { bundle.size == 1 }
     }
 
     if pieces.get(end) is some(next) and next.continues_grain() { continue }
-    runs.push(pieces[first..end])
+    bundles.push(pieces[first..end])
     first = end
   }
 
-  runs
+  bundles
 }

@@ -2,18 +2,18 @@ import ./job_file
 import ./samples { Sample }
 
 // Each list is a grain group, unless it has just one length.
-fn pieces_of(runs: List<List<Int>>) -> List<Piece> {
+fn pieces_of(bundles: List<List<Int>>) -> List<Piece> {
   var text = "blade 3\nwood Oak\n"
-  for run in runs {
-    lines = run.map(length => "1 x {length}\n").join("")
-    text.add(if run.size == 1 { lines } else { "grain G\n{lines}end\n" })
+  for bundle in bundles {
+    lines = bundle.map(length => "1 x {length}\n").join("")
+    text.add(if bundle.size == 1 { lines } else { "grain G\n{lines}end\n" })
   }
 
   job_file.parse(text).woods[0].pieces
 }
 
-fn lengths_in_order(runs: List<List<Int>>) -> List<Int> {
-  shortest_first(pieces_of(runs)).map(piece => Int(piece.length))
+fn lengths_in_order(bundles: List<List<Int>>) -> List<Int> {
+  shortest_first(pieces_of(bundles)).map(piece => Int(piece.length))
 }
 
 test "pieces of the same length stay in their order" {

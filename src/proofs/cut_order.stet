@@ -1,21 +1,22 @@
-// What carries over from some runs to the list of all their pieces.
+// What carries over from some bundles to the list of all their pieces.
 part of cut_order
 
-proof fn joining_keeps_pieces(runs: [Run]) {
+proof fn joining_keeps_pieces(bundles: [Bundle]) {
   claim every piece: Piece {
-    runs.flat_map(run => run).count_of(piece) == runs.sum(run => run.count_of(piece))
+    bundles.flat_map(bundle => bundle).count_of(piece)
+      == bundles.sum(bundle => bundle.count_of(piece))
   }
 
-  if runs.size > 0 { joining_keeps_pieces(runs[..runs.size - 1]) }
+  if bundles.size > 0 { joining_keeps_pieces(bundles[..bundles.size - 1]) }
 }
 
-proof fn joining_keeps_order(runs: [Run]) {
-  spec joined = runs.flat_map(run => run)
+proof fn joining_keeps_order(bundles: [Bundle]) {
+  spec joined = bundles.flat_map(bundle => bundle)
 
-  claim if every run in runs { follow_on(run) } { follow_on(joined) }
-  claim if every run in runs { run.size == 1 } {
-    joined.size == runs.size and every at, run in runs { joined[at] == run[0] }
+  claim if every bundle in bundles { follow_on(bundle) } { follow_on(joined) }
+  claim if every bundle in bundles { bundle.size == 1 } {
+    joined.size == bundles.size and every at, bundle in bundles { joined[at] == bundle[0] }
   }
 
-  if runs.size > 0 { joining_keeps_order(runs[..runs.size - 1]) }
+  if bundles.size > 0 { joining_keeps_order(bundles[..bundles.size - 1]) }
 }
