@@ -6,9 +6,9 @@
 part proofs/fit
 
 import ./job { max_small_runs }
-import ./plain
-import ./problem { Packing, Problem, Run, Span }
+import ./problem { Packing, Problem, Run, Span, max_room }
 import ./soundness { fits_rack, is_sound, load }
+import ./waste { stranded_scrap, waste_from_cuts }
 
 // A run's number in the problem.
 type Step = Int where 0 <= it < max_small_runs
@@ -57,7 +57,30 @@ pub fn pack(problem: Problem) -> Packing? {
   }
 
   whole = try ways[ways.size - 1]
-  plain.on_rack(problem, whole.homes)
+  packing_with(problem, whole.homes)
+}
+
+// The packing that has each run at a given place on the rack, and buys nothing.
+fn packing_with(problem: Problem, take homes: List<u16>) -> Packing {
+  proved require fits_rack(problem, homes)
+  claim never panics
+  claim is_sound(problem, result) and result.homes == old homes
+
+  var rooms = problem.rack.map(span => Int(span))
+  for step, home in homes {
+    invariant rooms.size == problem.rack.size and every place, span in problem.rack {
+      span - step * max_room <= rooms[place] == span - load(problem.runs, homes[..step], place)
+    }
+
+    rooms[home] -= problem.runs[step].size
+  }
+
+  scrap = stranded_scrap(problem, rooms, proof_only(homes))
+  Packing {
+    waste: waste_from_cuts(problem, problem.rack, rooms) + scrap,
+    boards: problem.rack,
+    homes,
+  }
 }
 
 // `ways` has the best way for each lower set.

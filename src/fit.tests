@@ -1,3 +1,4 @@
+import ./plain
 import ./samples { clear, flawed, problem_of, problem_with }
 
 test "it finds a way that best fit misses, and none if the rack is a millimeter shorter" {

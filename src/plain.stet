@@ -1,13 +1,10 @@
 // The plain packer, which follows one seed, one board at a time. It defines what that seed's plan
 // is.
-import ./job { max_count, max_length }
 import ./preferences { Preferences, Seed }
-import ./problem { Packing, Problem, Span, max_room, places_before }
+import ./problem { Packing, Problem, Span, max_room }
 import ./proofs/course { Course, Try, Wish, course_of, ranks_per_kind }
-import ./soundness {
-  are_available, fits_rack, has_piece, has_stock_for_all, is_sound, load, short_and_whole,
-  taken_from, total_stranded, trimmed_from,
-}
+import ./soundness { are_available, has_stock_for_all, is_sound, load }
+import ./waste { stranded_scrap, waste_from_cuts }
 
 // How good a board is for a run, from best to worst.
 type Fit =
@@ -75,26 +72,7 @@ pub fn pack(problem: Problem, seed: Seed) -> Packing? {
 
   proof unfold course.end_from(try_of(boards, rooms, homes))
   scrap = stranded_scrap(problem, rooms, proof_only(homes))
-  Packing { waste: waste(problem, boards, rooms) + scrap, boards, homes }
-}
-
-// The packing that has each run at a given place on the rack, and buys nothing.
-pub fn on_rack(problem: Problem, take homes: List<u16>) -> Packing {
-  proved require fits_rack(problem, homes)
-  claim never panics
-  claim is_sound(problem, result) and result.homes == old homes
-
-  var rooms = problem.rack.map(span => Int(span))
-  for step, home in homes {
-    invariant rooms.size == problem.rack.size and every place, span in problem.rack {
-      span - step * max_room <= rooms[place] == span - load(problem.runs, homes[..step], place)
-    }
-
-    rooms[home] -= problem.runs[step].size
-  }
-
-  scrap = stranded_scrap(problem, rooms, proof_only(homes))
-  Packing { waste: waste(problem, problem.rack, rooms) + scrap, boards: problem.rack, homes }
+  Packing { waste: waste_from_cuts(problem, boards, rooms) + scrap, boards, homes }
 }
 
 spec fn try_of(boards: [Span], rooms: [Int], homes: [u16]) -> Try { Try { boards, rooms, homes } }
@@ -138,61 +116,4 @@ fn judge(rest: u16, likes: Preferences, aim: u16, mixer: u16) -> (Fit, u16) {
   if rest >= aim and rest - aim <= likes.tolerance { return (:aimed, rest - aim) }
   if rest >= likes.roomy { return (:roomy, (rest *% mixer) / 4) }
   (:awkward, rest)
-}
-
-// Waste is all that's taken from the boards that are cut, and becomes neither a piece nor a
-// leftover.
-fn waste(problem: Problem, boards: [Span], rooms: [Int]) -> Int {
-  proved require rooms.size == boards.size <= 2 * max_count
-  proved require every place, span in boards { 0 <= rooms[place] <= span }
-  claim never panics
-  claim result + problem.total_length == range_list(0, boards.size).sum(place => {
-    (span, room) = (boards[place], rooms[place])
-    taken_from(problem.shop, span, room) + trimmed_from(problem, place, span, room)
-  })
-
-  var taken = 0
-  for place, span in boards {
-    if rooms[place] == span { continue }
-    offcut = rooms[place] - problem.shop.blade
-    taken += Int(span) - problem.shop.blade
-    if place >= problem.rack.size { taken += 2 * problem.trim }
-    if offcut >= problem.shop.keep { taken -= offcut }
-  }
-
-  taken - problem.total_length
-}
-
-// A leftover that gets any piece has all its flaws cut out, so its other stretches are waste too if
-// they're too short to keep.
-fn stranded_scrap(problem: Problem, rooms: [Int], homes: ProofOnly<List<u16>>) -> Int {
-  proved require problem.rack.size <= rooms.size
-  proved require every place, span in problem.rack {
-    rooms[place] == span - load(problem.runs, homes, place)
-  }
-
-  claim never panics
-  claim result == total_stranded(problem, homes, problem.leftovers.size) <= max_count * max_length
-
-  var total = 0
-  for at, clear in problem.leftovers {
-    invariant 0 <= total <= places_before(problem.leftovers, at) * max_length
-
-    var is_cut = false, scrap = 0
-    for number, part in clear.stretches {
-      invariant scrap == short_and_whole(problem, homes, clear, number)
-      invariant is_cut == has_piece(problem, homes, clear.first, clear.first + number)
-
-      place = clear.first + number
-      if rooms[place] != problem.rack[place] {
-        is_cut = true
-      } else if part.length() < problem.shop.keep {
-        scrap += part.length()
-      }
-    }
-
-    if is_cut { total += scrap }
-  }
-
-  total
 }
