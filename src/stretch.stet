@@ -20,24 +20,11 @@ pub type Stretch {
 pub fn lay_out(extent: Extent, pieces: [Piece], blade: Blade) -> Stretch {
   // It refuses only pieces that don't fit, counting one blade between each two.
   claim fails == (pieces.sum(piece => piece.length + blade) - blade > extent.length())
-  claim if succeeds { result.extent == extent }
+  claim if succeeds { result.extent == extent and result.is_cut_with(blade) }
 
   // The stretch has just these pieces, in this order.
   claim if succeeds {
     result.cuts.size == pieces.size and every i, cut in result.cuts { cut.piece == pieces[i] }
-  }
-
-  // No piece hangs off an end, or loses any of its length to its neighbor's cut.
-  claim if succeeds {
-    every cut in result.cuts { cut.is_within(extent) and cut.kerf <= blade }
-  }
-
-  claim if succeeds and result.cuts.first() is some(first) { first.start == extent.start }
-  claim if succeeds { are_one_blade_apart(result.cuts, blade) }
-
-  // An offcut is never longer on paper than it will be on the bench.
-  claim if succeeds and result.offcut > 0 {
-    every cut in result.cuts { cut.kerf == blade }
   }
 
   claim if succeeds {
@@ -88,7 +75,8 @@ pub spec fn Stretch.is_reordering_of(self, other: Stretch) -> Bool {
     and @offcut == other.offcut
 }
 
-// What `lay_out` promises of the saw cuts.
+// The pieces start at the left, and are one blade apart. None hangs off an end, or loses any of its
+// length to its neighbor's cut. An offcut is never longer on paper than it will be on the bench.
 pub spec fn Stretch.is_cut_with(self, blade: Int) -> Bool {
   are_one_blade_apart(@cuts, blade)
     and (@cuts.is_empty() or @cuts[0].start == @extent.start)
