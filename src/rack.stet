@@ -5,10 +5,10 @@ import ./job { Count, Extent, Length, Wood, max_count, wood_key }
 import ./leftover { Leftover, counted, flaws_text }
 import ./syntax { Line }
 
-// One wood's leftovers, longest first, and then in order of their flaws.
+// One wood's leftovers.
 type Shelf { wood: Text, leftovers: List<Leftover> = [] }
 
-// The keys come from wood_key.
+// The keys come from wood_key. Each shelf is sorted longest first, and then in order of its flaws.
 pub type Rack { shelves: Map<Text, Shelf> }
 
 pub fn Rack.new() -> Rack { Rack { shelves: Map() } }
@@ -18,8 +18,9 @@ pub spec fn Rack.is_within_limit(self) -> Bool {
   every _, shelf in @shelves { counted(shelf.leftovers) <= max_count }
 }
 
-// A shelf that's being read, and how much of it counts toward the limit.
-type Listing { wood: Text, leftovers: List<Leftover> = [], count: Size = 0 }
+// A shelf that's being read, and how much of it counts toward the limit. That's kept so that each
+// line needn't count the shelf again. A Rack has no use for it, since only reading has the limit.
+type Listing { shelf: Shelf, count: Size = 0 }
 
 pub fn parse(text: Str) -> Rack {
   claim if succeeds { result.is_within_limit() }
@@ -27,7 +28,7 @@ pub fn parse(text: Str) -> Rack {
   var listings = Map<Text, Listing>(), current_key = ""
   for line in syntax.lines(text) {
     invariant every _, listing in listings {
-      counted(listing.leftovers) == listing.count <= max_count
+      counted(listing.shelf.leftovers) == listing.count <= max_count
     }
 
     if line.entry() is some(entry) and (entry.label.is_empty() or line.words.get(3) == "flaws") {
@@ -37,20 +38,23 @@ pub fn parse(text: Str) -> Rack {
     } else if line.words is ["wood", ..] {
       wood = line.name()
       current_key = wood_key(wood)
-      if not listings.has(current_key) { listings[current_key] = Listing { wood } }
+      if not listings.has(current_key) { listings[current_key] = Listing { shelf: Shelf { wood } } }
     } else {
       fail line.mistake("expected wood NAME or COUNT x MM")
     }
   }
 
   var rack = Rack.new()
-  for _, listing in listings { rack.set_leftovers(listing.wood, listing.leftovers) }
+  for _, listing in listings {
+    rack.set_leftovers(listing.shelf.wood, listing.shelf.leftovers)
+  }
+
   rack
 }
 
 fn Listing.add(edit self, line: Line, count: Count, each: Leftover) {
-  proved require counted(@leftovers) == @count <= max_count
-  claim counted(@leftovers) == @count <= max_count
+  proved require counted(@shelf.leftovers) == @count <= max_count
+  claim counted(@shelf.leftovers) == @count <= max_count
 
   total = @count + count * (1 + each.flaws.size)
   if total > max_count {
@@ -60,7 +64,7 @@ fn Listing.add(edit self, line: Line, count: Count, each: Leftover) {
   }
 
   @count = total
-  @leftovers.grow_by(count, each)
+  @shelf.leftovers.grow_by(count, each)
 }
 
 // Reads the ranges in a line such as "2 x 3050 flaws 0-15 600-640".
