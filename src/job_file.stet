@@ -12,21 +12,25 @@ const default_keep = 300
 // A grain-matched group whose `end` hasn't been read yet.
 type OpenGroup { name: Text, line: Int, size: Size = 0 }
 
+// A wood that's being read. Its own trim can't tell "trim 0" from no such line, and a second line
+// is refused after either.
+type Draft { wood: Wood, has_trim: Bool = false }
+
 type Reader {
   blade: Blade? = none,
   keep: Length? = none,
-  woods: Map<Text, Wood> = Map(),  // The keys come from wood_key.
-  keys_with_trim: Set<Text> = Set(),
+  drafts: Map<Text, Draft> = Map(),  // The keys come from wood_key.
   current_key: Text = "",
   group: OpenGroup? = none,
 }
 
 spec fn Reader.is_valid(self) -> Bool {
-  (every key, wood in @woods {
+  (every key, draft in @drafts {
+    wood = draft.wood
     key == wood_key(wood.name) and wood.is_valid() and wood.stock.all_distinct(each => each)
   })
     and if @group is some(group) and group.size > 0 {
-      @woods.get(@current_key) is some(wood) and ends_with_group(wood.pieces, group)
+      @drafts.get(@current_key) is some(draft) and ends_with_group(draft.wood.pieces, group)
     }
 }
 
@@ -52,7 +56,7 @@ pub fn parse(text: Str) -> Job {
   blade = reader.blade
     else fail Mistake { line: none, message: "the saw blade's width is missing, as in \"blade 3\"" }
 
-  woods = with_pieces(take reader.woods)
+  woods = with_pieces(take reader.drafts)
   if woods.is_empty() {
     fail Mistake { line: none, message: "there are no pieces to cut" }
   }
@@ -60,19 +64,22 @@ pub fn parse(text: Str) -> Job {
   Job { shop: Shop { blade, keep: reader.keep else default_keep }, woods }
 }
 
-fn with_pieces(take named: Map<Text, Wood>) -> List<Wood> {
-  proved require every key, wood in named { key == wood_key(wood.name) and wood.is_valid() }
+fn with_pieces(take drafts: Map<Text, Draft>) -> List<Wood> {
+  proved require every key, draft in drafts {
+    key == wood_key(draft.wood.name) and draft.wood.is_valid()
+  }
+
   claim job.are_different(result) and every wood in result { wood.is_valid() }
 
-  spec entries = named.entry_list()
+  spec entries = drafts.entry_list()
   spec var seen = 0
   var woods = List<Wood>()
-  for _, wood in take named {
+  for _, draft in take drafts {
     invariant every done in woods {
       every at in seen..entries.size { entries[at].key != wood_key(done.name) }
     }
 
-    if not wood.pieces.is_empty() { woods.push(wood) }
+    if not draft.wood.pieces.is_empty() { woods.push(take draft.wood) }
     spec seen += 1
   }
 
@@ -102,20 +109,20 @@ fn Reader.obey(edit self, line: Line) {
     ["wood", ..] => {
       name = line.name()
       @current_key = wood_key(name)
-      if not @woods.has(@current_key) { @woods[@current_key] = Wood { name } }
+      if not @drafts.has(@current_key) { @drafts[@current_key] = Draft { wood: Wood { name } } }
     }
     ["stock", _, ..] => {
-      edit wood = @woods.get(@current_key) else fail line.lacks_wood()
-      add_stock(edit wood.stock, line)
+      edit draft = @drafts.get(@current_key) else fail line.lacks_wood()
+      add_stock(edit draft.wood.stock, line)
     }
     ["trim", width] => {
-      edit wood = @woods.get(@current_key) else fail line.lacks_wood()
-      if @keys_with_trim.has(@current_key) {
-        fail line.mistake("\"trim\" is given twice for {wood.name}")
+      edit draft = @drafts.get(@current_key) else fail line.lacks_wood()
+      if draft.has_trim {
+        fail line.mistake("\"trim\" is given twice for {draft.wood.name}")
       }
 
-      _ = @keys_with_trim.add(@current_key)
-      wood.trim = parse_trim(line, width)
+      draft.has_trim = true
+      draft.wood.trim = parse_trim(line, width)
     }
     ["grain", ..] => @group = OpenGroup { name: line.name(), line: line.number }
     ["end"] => fail line.mistake("there's no grain group to end")
@@ -139,7 +146,8 @@ fn Reader.add_pieces(edit self, line: Line, entry: syntax.Entry) {
   proved require @is_valid()
   claim if succeeds { @is_valid() }
 
-  edit wood = @woods.get(@current_key) else fail line.lacks_wood()
+  edit draft = @drafts.get(@current_key) else fail line.lacks_wood()
+  edit wood = draft.wood
   if wood.pieces.size + entry.count > max_count {
     fail line.mistake("one wood can have at most {max_count} pieces")
   }
