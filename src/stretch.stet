@@ -34,6 +34,8 @@ pub fn lay_out(extent: Extent, pieces: [Piece], blade: Blade) -> Stretch {
   var cuts = List<Cut>(), start: Size = extent.start
   for at, piece in pieces {
     invariant start == min(extent.end, extent.start + pieces[..at].sum(each => each.length + blade))
+    invariant are_one_blade_apart(cuts, blade)
+    invariant if cuts.last() is some(last) { start == last.start + last.piece.length + last.kerf }
 
     spare = extent.end - start - piece.length
     if spare < 0 { fail Overfull {} }
