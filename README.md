@@ -233,7 +233,7 @@ time, and only the scripts in slow/ try an optimized build.
   within the limits, numbered in order and has no wood twice, and that a board's flaws are on it and
   in order.
 - Printing the plan, including its labels, totals and boards to buy, and saving the rack with its
-  flaws. src/report.tests audits the printed text of generated jobs, test/audit.sh and
+  flaws. src/report.tests audits the printed text of generated jobs, test/audit_grain.sh and
   test/audit_flaws.sh that of large ones, and slow/largest.sh does so at the limits.
 - That `--shortest-first` sorts every stretch, that none is sorted without it, that pieces of the
   same length keep their order, and where a grain group goes. test/shortest_first.sh compares large

@@ -7,7 +7,7 @@ tests=$(cd "$(dirname "$0")/../test" && pwd)
 folder=$(mktemp -d)
 trap 'rm -r "$folder"' EXIT
 cd "$folder"
-"$tests/audit.sh" 30000
+"$tests/audit_grain.sh" 30000
 rm next
 "$tests/audit_flaws.sh" 30000
 "$tests/shortest_first.sh" 30000

@@ -14,7 +14,7 @@ without_order() {
     { print board, $0 }' "$1" | sort
 }
 
-for audit in audit.sh audit_flaws.sh; do
+for audit in audit_grain.sh audit_flaws.sh; do
   rm -f next usual_next
   "$tests/$audit" "$count" --shortest-first
   "$PROGRAM" job --rack rack --tries 32 --save-rack usual_next > usual
