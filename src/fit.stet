@@ -42,8 +42,10 @@ pub fn pack(problem: Problem) -> Packing? {
   start = Way { reach: Reach { place: 0, used: 0 }, homes: problem.runs.map(_ => nowhere) }
   var ways: List<Way?> = [start]
   for set in 1..1 << problem.runs.size {
-    // Each set so far has its best way, if it has any, and that way overfills no board.
+    // Each set so far has its best way, if it has any.
     invariant ways.size == set and are_best(problem, ways)
+
+    // That way places just the set's runs, and overfills no board.
     invariant every lower, way in ways { is_way_for(problem, lower, way) }
 
     ways.push(best_way(problem, ways, set))

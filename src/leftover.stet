@@ -29,7 +29,11 @@ pub fn Leftover.clear_stretches(self, blade: Blade) -> List<Extent> {
   var clear = List<Extent>(), start: Position = 0
   for done, flaw in @flaws {
     invariant clear.size <= done and start == @resumes_at(blade, done)
+
+    // The clear wood before `start` has all been found.
     invariant are_clear_wood(clear, 0, start, @flaws, blade)
+
+    // A flaw follows the last stretch, so the next one can't touch it.
     invariant if clear.last() is some(last) { last.end < start }
 
     spec (before, from) = (clear, start)
