@@ -1,6 +1,6 @@
 #!/bin/sh
 # Audits jobs with the most pieces, leftovers and flaws that one wood can have. Set PROGRAM to the
-# built program's full path. With an optimized build it takes under two minutes, mostly in awk.
+# built program's full path. With an optimized build it takes about half a minute.
 set -eu
 
 tests=$(cd "$(dirname "$0")/../test" && pwd)
